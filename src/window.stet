@@ -1,0 +1,54 @@
+// Times and maintenance windows.
+import zone
+
+// Seconds since 1970 in UTC, in the years 0 to 9999, which are those that ISO 8601 can write.
+pub type Time = Int where -62_167_219_200 <= it <= 253_402_300_799
+
+// A window includes its start but not its end.
+pub data Window { start: Time, end: Time } where start < end
+
+pub fn Window.covers(self, time: Time) -> Bool { @start <= time < @end }
+
+pub fn Window.overlaps(self, other: Window) -> Bool {
+  claim result == any time: Time { @covers(time) and other.covers(time) }
+
+  // Windows that only touch don't overlap.
+  claim if @end == other.start or other.end == @start { not result }
+
+  spec first = max(@start, other.start)
+  prove if @start < other.end and other.start < @end { @covers(first) and other.covers(first) }
+  @start < other.end and other.start < @end
+}
+
+pub fn Window.shared_with(self, other: Window) -> Window {
+  require @overlaps(other)
+  claim every time: Time {
+    result.covers(time) == (@covers(time) and other.covers(time))
+  }
+
+  Window { start: max(@start, other.start), end: min(@end, other.end) }
+}
+
+// Returns none if the window would end after the year 9999.
+pub fn Window.moved_to(self, start: Time) -> Window? {
+  claim if result is some(moved) { moved.start == start and moved.end - start == @end - @start }
+
+  Window { start, end: try Time.of(start + (@end - @start)) }
+}
+
+pub Window is Shown {
+  fn text(self) -> Text { "from {format_time(@start)} to {format_time(@end)}" }
+}
+
+// Reads an ISO 8601 time in whole seconds. It needs an offset, since a wrong guess at a team's zone
+// would hide a collision.
+pub fn parse_time(text: Str) -> Time? {
+  parsed = try zone.parse_iso8601(text)
+  moment = try parsed.moment()
+  if moment.ms() % 1000 != 0 or parsed.extra_nanos != 0 { return none }
+  Time.of(moment.seconds())
+}
+
+fn format_time(time: Time) -> Text {
+  zone.format(if time % 60 == 0 { "%FT%RZ" } else { "%FT%TZ" }, Moment.from_seconds(time))
+}

@@ -1,0 +1,34 @@
+test "windows that touch don't overlap, and those that share a second do" {
+  early = Window { start: 0, end: 60 }
+  expect not early.overlaps(Window { start: 60, end: 120 })
+  expect early.shared_with(Window { start: 59, end: 120 }) == Window { start: 59, end: 60 }
+}
+
+test parse_time {
+  "1970-01-01T00:01Z"              => 60
+  "1970-01-01T01:00:07+01:00"      => 7
+  "1969-12-31T23:59Z"              => -60
+  "9999-12-31T23:59:59Z"           => 253_402_300_799
+  "9999-12-31T23:59-01:00"         => none
+  "2027-01-16T22:00"               => none
+  "2027-01-16"                     => none
+  "2027-02-29T22:00Z"              => none
+  "2027-01-16T22:00:00.5Z"         => none
+  "2027-01-16T22:00:00.000000001Z" => none
+  ""                               => none
+}
+
+test format_time {
+  60 => "1970-01-01T00:01Z"
+  61 => "1970-01-01T00:01:01Z"
+}
+
+test "a printed time reads back the same" (time: Time) {
+  expect parse_time(format_time(time)) == time
+}
+
+test "a window can't be moved past the year 9999" {
+  minute = Window { start: 0, end: 60 }
+  expect minute.moved_to(253_402_300_739)?.end == 253_402_300_799
+  expect minute.moved_to(253_402_300_740) is none
+}
