@@ -1,0 +1,69 @@
+// A slow and obvious model of outages, and small random plans to try it on. It uses the program's
+// types but none of its functions.
+import random
+import ./plan { Change, ChangeId, Need, Plan, Service, ServiceId }
+import ./window { Time, Window }
+
+pub fn ids_below(count: Size) -> List<Size> { List.filled_by(count, id => Size(id)) }
+
+pub fn down(plan: Plan, changes: [ChangeId]) -> Set<ServiceId> {
+  var lost = Set.of(changes.flat_map(change => plan.changes[change].stops))
+  loop {
+    before = lost.size
+    for id, service in plan.services {
+      if service.needs.any(need => need.all(provider => lost.has(provider))) { lost.add(id) }
+    }
+
+    if lost.size == before { return lost }
+  }
+}
+
+// The services that are taken down by those of the changes that are safe for them alone.
+pub fn endangered(plan: Plan, changes: [ChangeId]) -> List<ServiceId> {
+  down(plan, changes).keys().sorted().filter(service => {
+    down(plan, changes.filter(change => not down(plan, [change]).has(service))).has(service)
+  })
+}
+
+pub fn under_way(plan: Plan, time: Time) -> List<ChangeId> {
+  ids_below(plan.changes.size).filter(id => {
+    plan.changes[id].window.start <= time < plan.changes[id].window.end
+  })
+}
+
+// Every window of a random plan is over by this time. It's short, so that windows often tie or
+// touch.
+pub const horizon = 10
+
+// The first services need nothing and are the ones that changes mostly stop. The others mostly need
+// those, but may need anything, which makes chains and cycles.
+pub fn random_plan(seed: u64) -> Plan {
+  var rng = random.new(seed)
+  machines = ids_below(rng.between(2, 4))
+  all = ids_below(machines.size + rng.between(1, 5))
+  var plan = Plan { services: [], changes: [] }
+  for id in all {
+    var needs = List<Need>()
+    need_count = if machines.has(id) { 0 } else { rng.between(1, 2) }
+    for _ in 0..need_count {
+      providers = if rng.chance(0.6) { machines } else { all }
+      needs.push(some_of(edit rng, providers, 4))
+    }
+
+    plan.services.push(Service { name: "s{id}", needs })
+  }
+
+  for id in ids_below(rng.between(0, 8)) {
+    start = rng.between(0, horizon / 2)
+    window = Window { start, end: start + rng.between(1, horizon / 2) }
+    stops = if rng.chance(0.8) { some_of(edit rng, machines, 1) } else { some_of(edit rng, all, 2) }
+    plan.changes.push(Change { name: "c{id}", window, stops })
+  }
+
+  plan
+}
+
+fn some_of(edit rng: random.Rng, services: [ServiceId], most: Size) -> List<ServiceId> {
+  count = rng.between(1, min(most, services.size))
+  rng.sample(services, count)
+}

@@ -1,0 +1,53 @@
+// Works out what goes down, and why, when some changes are applied together.
+import ./bits { Bits }
+import ./plan { ChangeId, Plan, ServiceId }
+
+// `need` is a position in the service's needs.
+pub data Dependent { service: ServiceId, need: Size }
+
+// Returns, for each service, the needs that name it.
+pub fn find_dependents(plan: Plan) -> List<List<Dependent>> {
+  var dependents = List.filled(plan.services.size, List<Dependent>())
+  for id, service in plan.services {
+    for need, alternatives in service.needs {
+      for provider in alternatives { dependents[provider].push(Dependent { service: id, need }) }
+    }
+  }
+
+  dependents
+}
+
+pub type Cause = stopped_by(ChangeId) | unmet_need(Size)
+pub data Loss { service: ServiceId, cause: Cause }
+
+// Each loss is listed after those that caused it, so following causes never leads round a cycle.
+pub type Outage { pub readonly down: Bits, pub readonly losses: List<Loss> }
+
+pub fn Outage.new(plan: Plan, dependents: [List<Dependent>], changes: [ChangeId]) -> Outage {
+  var outage = Outage { down: Bits(plan.services.size), losses: [] }
+  for change in changes {
+    for service in plan.changes[change].stops {
+      if not outage.down.has(service) { outage.lose(service, :stopped_by(change)) }
+    }
+  }
+
+  var next: Size = 0
+  while next < outage.losses.size {
+    provider = outage.losses[next].service
+    next += 1
+    for dependent in dependents[provider] {
+      if outage.down.has(dependent.service) { continue }
+      alternatives = plan.services[dependent.service].needs[dependent.need]
+      if alternatives.all(alternative => outage.down.has(alternative)) {
+        outage.lose(dependent.service, :unmet_need(dependent.need))
+      }
+    }
+  }
+
+  outage
+}
+
+fn Outage.lose(edit self, service: ServiceId, cause: Cause) {
+  @down.add(service)
+  @losses.push(Loss { service, cause })
+}
