@@ -25,6 +25,13 @@ pub fn endangered(plan: Plan, changes: [ChangeId]) -> List<ServiceId> {
   })
 }
 
+// The services that a group of changes takes down, but wouldn't without any one of them.
+pub fn lost_only_together(plan: Plan, group: [ChangeId]) -> List<ServiceId> {
+  down(plan, group).keys().sorted().filter(service => {
+    group.all(spared => not down(plan, group.filter(change => change != spared)).has(service))
+  })
+}
+
 pub fn under_way(plan: Plan, time: Time) -> List<ChangeId> {
   ids_below(plan.changes.size).filter(id => {
     plan.changes[id].window.start <= time < plan.changes[id].window.end
