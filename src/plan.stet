@@ -14,3 +14,8 @@ pub data Service { name: Text, needs: List<Need> }
 pub data Change { name: Text, window: Window, stops: List<ServiceId> }
 
 pub data Plan { services: List<Service>, changes: List<Change> }
+
+// Changes that start together keep the order that they were listed in.
+pub fn Plan.changes_by_start(self) -> List<ChangeId> {
+  List.filled_by(@changes.size, id => ChangeId(id)).sorted_by(id => @changes[id].window.start)
+}
