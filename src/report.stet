@@ -1,0 +1,66 @@
+// Checks a plan, and words what it finds.
+import ./chains { Chain, chains_behind }
+import ./collisions { Collision }
+import ./plan { ChangeId, Plan, ServiceId }
+import ./risks { Risks }
+
+pub data Report { text: Text, has_collisions: Bool }
+
+pub fn check_plan(take plan: Plan) -> Report {
+  risks = Risks(plan)
+  found = collisions.find(risks)
+
+  var text = ""
+  for collision in found { text.add(describe_collision(risks, collision)) }
+  text.add(section("Down under one change alone, and taken as planned:", knock_on_effects(risks)))
+  text.add(summary(risks.plan, found.size))
+  Report { text, has_collisions: not found.is_empty() }
+}
+
+fn describe_collision(risks: Risks, collision: Collision) -> Text {
+  plan = risks.plan
+  chains = chains_behind(plan, risks.outage(collision.changes), collision.services)
+  var lines: List<Text> = ["Endangered: {service_names(plan, collision.services, ", ")}", "Chains:"]
+  for chain in chains { lines.push("  {describe_chain(plan, chain)}") }
+  section("Collision of {change_names(plan, collision.changes)} {collision.window}", lines)
+}
+
+fn describe_chain(plan: Plan, chain: Chain) -> Text {
+  path = service_names(plan, chain.services, " -> ")
+  match chain.ending {
+    :stopped_by(change) => "{path} (stopped by {plan.changes[change].name})"
+    :no_alternative(need) => "{path} -> {service_names(plan, need, " | ")}"
+    :traced_earlier => "{path} (see above)"
+  }
+}
+
+// These aren't collisions, but a reader mustn't take "no collisions" to mean that they stay up.
+fn knock_on_effects(risks: Risks) -> List<Text> {
+  var lines = List<Text>()
+  for id, change in risks.plan.changes {
+    losses = risks.outage([id]).losses.filter(loss => loss.cause is :unmet_need(_))
+    if losses.is_empty() { continue }
+    services = losses.map(loss => loss.service).sorted()
+    lines.push("{change.name} also takes down {service_names(risks.plan, services, ", ")}")
+  }
+
+  lines
+}
+
+fn summary(plan: Plan, collision_count: Int) -> Text {
+  changes = plan.changes.size.with_noun("change", "changes")
+  services = plan.services.size.with_noun("service", "services")
+  "{collision_count.with_noun("collision", "collisions")} among {changes} and {services}.\n"
+}
+
+fn section(heading: Str, lines: [Text]) -> Text {
+  if lines.is_empty() { "" } else { "{heading}\n  {lines.join("\n  ")}\n\n" }
+}
+
+fn service_names(plan: Plan, services: [ServiceId], separator: Str) -> Text {
+  services.map(id => plan.services[id].name[..]).join(separator)
+}
+
+fn change_names(plan: Plan, changes: [ChangeId]) -> Text {
+  changes.map(id => plan.changes[id].name[..]).join(" + ")
+}
