@@ -1,11 +1,12 @@
 import ./collisions
 import ./model
+import ./postponements
 import ./risks { Risks }
 
 test "the chains alone are enough to show that each outage happens" (seed: u64) {
   plan = model.random_plan(seed)
   risks = Risks(plan)
-  for collision in collisions.find(risks) {
+  for collision in collisions.find(risks, postponements.choose(risks)) {
     // This gets only the dependencies and stops that the chains mention.
     var shown = copy plan
     for edit service in shown.services { service.needs.clear() }

@@ -1,6 +1,7 @@
 // Finds the changes that are safe alone but cause an outage together.
 import parallel
 import ./plan { ChangeId, Plan, ServiceId }
+import ./postponements { Postponement }
 import ./risks { Risks }
 import ./window { Time, Window }
 
@@ -9,9 +10,13 @@ import ./window { Time, Window }
 pub data Collision { changes: List<ChangeId>, window: Window, services: List<ServiceId> }
 
 // Returns every pair that collides. There can be exponentially many larger groups, so it returns
-// enough of those to account for every endangered service at every moment.
-pub fn find(risks: Risks) -> List<Collision> {
+// enough of those to account for every postponement, and every endangered service at every moment.
+pub fn find(risks: Risks, postponed: [Postponement]) -> List<Collision> {
   var found = colliding_pairs(risks)
+  for postponement in postponed {
+    if postponement.culprits.size > 2 { found.push(collision_of(risks, postponement.culprits)) }
+  }
+
   found.append(unexplained_groups(risks, found))
   found.sort_by(collision => (collision.window.start, collision.changes[..]))
   found
@@ -51,8 +56,7 @@ fn unexplained_groups(risks: Risks, known: [Collision]) -> List<Collision> {
 
     for service in risks.endangered(under_way, id => not is_explained(explained_until, id, now)) {
       if is_explained(explained_until, service, now) { continue }
-      collision = examine(risks, risks.culprits(under_way, service))
-        else panic("an endangered service has culprits")
+      collision = collision_of(risks, risks.culprits(under_way, service))
       explain(edit explained_until, collision)
       found.push(collision)
     }
@@ -77,6 +81,10 @@ fn turning_points(plan: Plan) -> List<Time> {
   var times = plan.changes.flat_map(change => [change.window.start, change.window.end]).sorted()
   times.dedup()
   times
+}
+
+fn collision_of(risks: Risks, culprits: [ChangeId]) -> Collision {
+  examine(risks, culprits) else panic("culprits collide")
 }
 
 // The group's windows have to share a moment. Returns none if no outage takes the whole group.

@@ -1,13 +1,18 @@
 import ./model
 import ./samples { sample }
 
+fn collisions_in(plan: Plan) -> List<Collision> {
+  risks = Risks(plan)
+  find(risks, postponements.choose(risks))
+}
+
 fn summary(plan: Plan) -> Text {
-  find(Risks(plan))
-    .map(found => {
-      names = found.services.map(id => plan.services[id].name).join(" ")
-      "{found.changes} {found.window.start}..{found.window.end} {names}"
-    })
-    .join("; ")
+  lines = collisions_in(plan).map(found => {
+    names = found.services.map(id => plan.services[id].name).join(" ")
+    "{found.changes} {found.window.start}..{found.window.end} {names}"
+  })
+
+  lines.join("; ")
 }
 
 const pair = "service db needs a | b\nservice app needs db"
@@ -29,13 +34,18 @@ test "an outage is followed past the end of the first group that explains it" {
     == "[0, 2, 3] 0..3 db; [1, 2, 3] 0..9 db"
 }
 
+test "every change that has to move is in a collision" {
+  expect summary(sample(trio, [("b", 0, 9), ("c", 0, 9), ("a", 0, 9), ("a", 2, 4)]))
+    == "[0, 1, 2] 0..9 db; [0, 1, 3] 2..4 db"
+}
+
 test "a change that stops a service outright doesn't hide a collision over it" {
   expect summary(sample(pair, [("db", 0, 9), ("a", 0, 5), ("b", 4, 9)])) == "[1, 2] 4..5 db app"
 }
 
 test "no outage is missed" (seed: u64) {
   plan = model.random_plan(seed)
-  found = find(Risks(plan))
+  found = collisions_in(plan)
   for time in 0..model.horizon {
     changes = model.under_way(plan, time)
     current = found.filter(collision => collision.window.start <= time < collision.window.end)
@@ -53,7 +63,7 @@ test "no outage is missed" (seed: u64) {
 
 test "there are no false alarms or repeats" (seed: u64) {
   plan = model.random_plan(seed)
-  found = find(Risks(plan))
+  found = collisions_in(plan)
   expect Set.of(found.map(collision => collision.changes)).size == found.size
   for collision in found {
     expect collision.changes.size >= 2 and not collision.services.is_empty()

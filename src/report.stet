@@ -2,13 +2,15 @@
 import ./chains { Chain, chains_behind }
 import ./collisions { Collision }
 import ./plan { ChangeId, Plan, ServiceId }
+import ./postponements
 import ./risks { Risks }
 
 pub data Report { text: Text, has_collisions: Bool }
 
 pub fn check_plan(take plan: Plan) -> Report {
   risks = Risks(plan)
-  found = collisions.find(risks)
+  postponed = postponements.choose(risks)
+  found = collisions.find(risks, postponed)
 
   var text = ""
   for collision in found { text.add(describe_collision(risks, collision)) }

@@ -69,6 +69,11 @@ pub fn Risks.endangered(
   found.sorted()
 }
 
+// Returns the services that a change threatens, and that are endangered when it joins the others.
+pub fn Risks.endangered_by(self, change: ChangeId, others: [ChangeId]) -> List<ServiceId> {
+  @endangered(others + [change], service => @threatens(change, service))
+}
+
 // Given changes that endanger a service, returns some that still do, with none to spare.
 pub fn Risks.culprits(self, changes: [ChangeId], service: ServiceId) -> List<ChangeId> {
   var group = changes.filter(change => @threatens(change, service)).sorted()

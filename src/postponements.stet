@@ -1,0 +1,23 @@
+// Chooses which changes have to move.
+import ./plan { ChangeId }
+import ./risks { Risks }
+
+// `culprits` is a group that collides, of this change and some that stay.
+pub data Postponement { change: ChangeId, culprits: List<ChangeId> }
+
+// First come, first served: a change stays unless it collides with earlier ones that stay. Those
+// have all begun by its start, so that's the only moment to check.
+pub fn choose(risks: Risks) -> List<Postponement> {
+  changes = risks.plan.changes
+  var postponed = List<Postponement>(), staying = List<ChangeId>()
+  for change in risks.plan.changes_by_start() {
+    staying.retain(other => changes[other].window.overlaps(changes[change].window))
+    if risks.endangered_by(change, staying).first() is some(service) {
+      postponed.push(Postponement { change, culprits: risks.culprits(staying + [change], service) })
+    } else {
+      staying.push(change)
+    }
+  }
+
+  postponed
+}

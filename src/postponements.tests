@@ -1,0 +1,26 @@
+import ./model
+import ./plan { Plan }
+import ./samples { sample }
+
+fn postponed_in(plan: Plan) -> List<ChangeId> { choose(Risks(plan)).map(each => each.change) }
+
+test "the change that starts later moves, or in a tie the one that's listed later" {
+  pair = "service db needs a | b"
+  expect postponed_in(sample(pair, [("a", 1, 5), ("b", 0, 5)])) == [0]
+  expect postponed_in(sample(pair, [("a", 0, 5), ("b", 0, 5)])) == [1]
+  expect postponed_in(sample(pair, [("a", 0, 2), ("b", 1, 4), ("a", 3, 5)])) == [1]
+}
+
+test "the changes that stay never collide, and no other could have stayed" (seed: u64) {
+  plan = model.random_plan(seed)
+  postponed = postponed_in(plan)
+  for time in 0..model.horizon {
+    staying = model.under_way(plan, time).filter(change => not postponed.has(change))
+    expect model.endangered(plan, staying).is_empty()
+  }
+
+  for postponement in choose(Risks(plan)) {
+    expect postponement.culprits.filter(change => postponed.has(change)) == [postponement.change]
+    expect not model.lost_only_together(plan, postponement.culprits).is_empty()
+  }
+}
