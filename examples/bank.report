@@ -14,6 +14,10 @@ Collision of CHG-201 + CHG-202 + CHG-203 from 2027-01-23T22:00Z to 2027-01-23T23
     hsm-2 (stopped by CHG-202)
     hsm-3 (stopped by CHG-203)
 
+Later slots to try:
+  CHG-102 from 2027-01-17T02:30Z to 2027-01-17T04:30Z
+  CHG-203 from 2027-01-23T23:00Z to 2027-01-24T01:00Z
+
 Down under one change alone, and taken as planned:
   CHG-101 also takes down db-a
 

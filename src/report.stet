@@ -4,6 +4,7 @@ import ./collisions { Collision }
 import ./plan { ChangeId, Plan, ServiceId }
 import ./postponements
 import ./risks { Risks }
+import ./slots { Suggestion }
 
 pub data Report { text: Text, has_collisions: Bool }
 
@@ -11,9 +12,12 @@ pub fn check_plan(take plan: Plan) -> Report {
   risks = Risks(plan)
   postponed = postponements.choose(risks)
   found = collisions.find(risks, postponed)
+  suggestions = slots.suggest(risks, postponed.map(postponement => postponement.change))
+  advice = suggestions.map(suggestion => describe_suggestion(risks.plan, suggestion))
 
   var text = ""
   for collision in found { text.add(describe_collision(risks, collision)) }
+  text.add(section("Later slots to try:", advice))
   text.add(section("Down under one change alone, and taken as planned:", knock_on_effects(risks)))
   text.add(summary(risks.plan, found.size))
   Report { text, has_collisions: not found.is_empty() }
@@ -34,6 +38,12 @@ fn describe_chain(plan: Plan, chain: Chain) -> Text {
     :no_alternative(need) => "{path} -> {service_names(plan, need, " | ")}"
     :traced_earlier => "{path} (see above)"
   }
+}
+
+fn describe_suggestion(plan: Plan, suggestion: Suggestion) -> Text {
+  name = plan.changes[suggestion.change].name
+  slot = suggestion.slot else return "{name} has no safe slot before the end of the year 9999"
+  "{name} {slot}"
 }
 
 // These aren't collisions, but a reader mustn't take "no collisions" to mean that they stay up.

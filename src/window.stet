@@ -1,8 +1,12 @@
 // Times and maintenance windows.
 import zone
 
-// Seconds since 1970 in UTC, in the years 0 to 9999, which are those that ISO 8601 can write.
-pub type Time = Int where -62_167_219_200 <= it <= 253_402_300_799
+// These span the years 0 to 9999, which are those that ISO 8601 can write.
+const first_time = -62_167_219_200
+pub const last_time = 253_402_300_799
+
+// Seconds since 1970, in UTC.
+pub type Time = Int where first_time <= it <= last_time
 
 // A window includes its start but not its end.
 pub data Window { start: Time, end: Time } where start < end

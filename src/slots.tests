@@ -1,0 +1,76 @@
+import ./model
+import ./plan { Plan }
+import ./postponements
+import ./samples { sample }
+
+fn suggestions_for(plan: Plan) -> List<Suggestion> {
+  risks = Risks(plan)
+  suggest(risks, postponements.choose(risks).map(postponement => postponement.change))
+}
+
+fn summary(plan: Plan) -> Text {
+  lines = suggestions_for(plan).map(suggestion => {
+    slot = suggestion.slot else return "C{suggestion.change} never"
+    "C{suggestion.change} {slot.start}..{slot.end}"
+  })
+
+  lines.join("; ")
+}
+
+const pair = "service db needs a | b"
+
+test "a slot fills a gap that's just long enough, and skips one that isn't" {
+  expect summary(sample(pair, [("a", 0, 5), ("b", 1, 4), ("a", 8, 20)])) == "C1 5..8"
+  expect summary(sample(pair, [("a", 0, 5), ("b", 1, 4), ("a", 7, 20)])) == "C1 20..23"
+}
+
+test "a slot avoids two changes that are only dangerous together" {
+  services = "{pair}\nservice cards needs b | c | d"
+  expect summary(sample(services, [("a", 0, 5), ("b", 1, 4), ("c", 6, 9), ("d", 7, 20)]))
+    == "C1 9..12"
+}
+
+test "two slots don't collide with each other" {
+  services = "service db needs a | b, a | c, b | c"
+  expect summary(sample(services, [("a", 0, 5), ("b", 0, 5), ("c", 0, 5)])) == "C1 5..10; C2 10..15"
+}
+
+test "there's no slot after the year 9999" {
+  expect summary(sample(pair, [("a", 0, last_time - 2), ("b", 1, 4)])) == "C1 never"
+  expect summary(sample(pair, [("a", 0, last_time - 3), ("b", 1, 4)]))
+    == "C1 {last_time - 3}..{last_time}"
+}
+
+fn Suggestion.window(self) -> Window { @slot else panic("a random plan always has room") }
+
+fn after_taking(take plan: Plan, suggestions: [Suggestion]) -> Plan {
+  for suggestion in suggestions { plan.changes[suggestion.change].window = suggestion.window() }
+  plan
+}
+
+fn down_at(plan: Plan, time: Time) -> Set<Size> { model.down(plan, model.under_way(plan, time)) }
+
+test "no choice of suggestions creates a new outage" (seed: u64) {
+  plan = model.random_plan(seed)
+  suggestions = suggestions_for(plan)
+  for choice in 1..(1 << suggestions.size) {
+    taken = model.ids_below(suggestions.size)
+      .filter(at => ((choice >> at) & 1) == 1)
+      .map(at => suggestions[at])
+    revised = after_taking(plan, taken)
+    for time in 0..(taken.map(suggestion => suggestion.window().end).max() else 0) {
+      // A service may be down only if it would have been anyway, or a change stops it unaided.
+      var excused = down_at(plan, time)
+      for change in model.under_way(revised, time) { excused.add_all(model.down(plan, [change])) }
+      expect excused.has_all(down_at(revised, time))
+    }
+  }
+}
+
+test "taking every suggestion leaves no collision" (seed: u64) {
+  plan = model.random_plan(seed)
+  revised = after_taking(plan, suggestions_for(plan))
+  for time in 0..(revised.changes.map(change => change.window.end).max() else 0) {
+    expect model.endangered(revised, model.under_way(revised, time)).is_empty()
+  }
+}
