@@ -13,7 +13,8 @@ pub fn choose(risks: Risks) -> List<Postponement> {
   for change in risks.plan.changes_by_start() {
     staying.retain(other => changes[other].window.overlaps(changes[change].window))
     if risks.endangered_by(change, staying).first() is some(service) {
-      postponed.push(Postponement { change, culprits: risks.culprits(staying + [change], service) })
+      culprits = risks.culprits(copy staying + [change], service)
+      postponed.push(Postponement { change, culprits })
     } else {
       staying.push(change)
     }

@@ -6,7 +6,7 @@
 import parallel
 import ./bits { Bits }
 import ./matrix
-import ./outage { Dependent, Outage, find_dependents }
+import ./outage { Dependent, Outage, down_in_each, find_dependents, max_scenarios }
 import ./plan { ChangeId, Plan, ServiceId }
 
 pub type Risks {
@@ -61,9 +61,13 @@ pub fn Risks.endangered(
     if threats.size >= 2 { in_doubt.get_or_insert(threats, []).push(service) }
   }
 
-  for threats, services in in_doubt {
-    outage = @outage(threats)
-    found.append(services.filter(service => outage.down.has(service)))
+  // Those may be down because of one change alone, so try each again under just its threats.
+  scenarios = in_doubt.keys()
+  for batch in scenarios.chunks(max_scenarios) {
+    down = down_in_each(@plan, @dependents, batch)
+    for lane, threats in batch {
+      found.append(in_doubt[threats].filter(service => ((down[service] >> lane) & 1) != 0))
+    }
   }
 
   found.sorted()
