@@ -51,6 +51,12 @@ fn earliest_slot(risks: Risks, change: ChangeId, planned: Window, bookings: [Boo
     if checked_until >= slot.end { return slot }
 
     next = next_turning_point(bookings, checked_until)
+    prove every time in checked_until..next {
+      booked_at(bookings, time) == booked_at(bookings, checked_until)
+    } by {
+      same_bookings(bookings, time, checked_until)
+    }
+
     if not is_safe(risks, change, booked_at(bookings, checked_until)) { start = next }
     checked_until = next
   }
@@ -66,6 +72,13 @@ fn booked_at(bookings: [Booking], time: Time) -> List<ChangeId> {
   }
 
   bookings.filter(booking => booking.window.covers(time)).map(booking => booking.change)
+}
+
+proof fn same_bookings(bookings: [Booking], a: Time, b: Time) {
+  require every booking in bookings { booking.window.covers(a) == booking.window.covers(b) }
+  claim booked_at(bookings, a) == booked_at(bookings, b)
+
+  if bookings.size > 0 { same_bookings(bookings[..bookings.size - 1], a, b) }
 }
 
 // Returns the next time that a booking starts or ends, or else the last time that there is.
