@@ -43,6 +43,8 @@ fn earliest_slot(risks: Risks, change: ChangeId, planned: Window, bookings: [Boo
   var start = next_turning_point(bookings, planned.start), checked_until = start
   loop {
     invariant planned.start < start <= checked_until
+
+    // The safe stretch grows until the slot fits in it, and starts again after any danger.
     invariant every time in start..checked_until {
       is_safe(risks, change, booked_at(bookings, time))
     }

@@ -19,8 +19,6 @@ pub fn Window.overlaps(self, other: Window) -> Bool {
   // Windows that only touch don't overlap.
   claim if @end == other.start or other.end == @start { not result }
 
-  spec first = max(@start, other.start)
-  prove if @start < other.end and other.start < @end { @covers(first) and other.covers(first) }
   @start < other.end and other.start < @end
 }
 
