@@ -32,6 +32,22 @@ pub fn lost_only_together(plan: Plan, group: [ChangeId]) -> List<ServiceId> {
   })
 }
 
+// The services that a change reaches, but that survive it.
+pub fn threatened(plan: Plan, change: ChangeId) -> Set<ServiceId> {
+  down(without_alternatives(plan), [change]).difference(down(plan, [change]))
+}
+
+// A change reaches what it would take down if no dependency had an alternative.
+fn without_alternatives(take plan: Plan) -> Plan {
+  for edit service in plan.services {
+    providers = service.needs.flat_map(need => need.list())
+    service.needs.clear()
+    for provider in providers { service.needs.push([provider]) }
+  }
+
+  plan
+}
+
 pub fn under_way(plan: Plan, time: Time) -> List<ChangeId> {
   ids_below(plan.changes.size).filter(id => {
     plan.changes[id].window.start <= time < plan.changes[id].window.end

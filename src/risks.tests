@@ -17,25 +17,11 @@ test "the endangered services match the model, and each has culprits" (seed: u64
   }
 }
 
-// A change reaches what it would take down if no dependency had an alternative.
-fn without_alternatives(take plan: Plan) -> Plan {
-  for edit service in plan.services {
-    providers = service.needs.flat_map(need => need.list())
-    service.needs.clear()
-    for provider in providers { service.needs.push([provider]) }
-  }
-
-  plan
-}
-
 test "changes are rivals just if both reach a service that survives each" (seed: u64) {
   plan = model.random_plan(seed)
   risks = Risks(plan)
   changes = model.ids_below(plan.changes.size)
-  threatened = changes.map(change => {
-    model.down(without_alternatives(plan), [change]).difference(model.down(plan, [change]))
-  })
-
+  threatened = changes.map(change => model.threatened(plan, change))
   for a in changes {
     expect risks.rivals_of(a)
       == changes.filter(b => a != b and threatened[a].has_any(threatened[b]))

@@ -74,3 +74,22 @@ test "taking every suggestion leaves no collision" (seed: u64) {
     expect model.endangered(revised, model.under_way(revised, time)).is_empty()
   }
 }
+
+test "each slot is the first that trying every second would find" (seed: u64) {
+  plan = model.random_plan(seed)
+  suggestions = suggestions_for(plan)
+  for at, suggestion in suggestions {
+    revised = after_taking(plan, suggestions[..at])
+    threatened = model.threatened(plan, suggestion.change)
+    planned = plan.changes[suggestion.change].window
+    var start = planned.start, time = start
+    while time < start + planned.end - planned.start {
+      changes =
+        Set.of(model.under_way(plan, time) + model.under_way(revised, time) + [suggestion.change])
+      time += 1
+      if threatened.has_any(Set.of(model.endangered(plan, changes.keys()))) { start = time }
+    }
+
+    expect suggestion.window() == Window { start, end: time }
+  }
+}
