@@ -21,3 +21,18 @@
    that's under way then, whichever of the other suggestions I take.
 6. If I take all of the suggestions, no collision is left.
 7. A plan with a mistake in it, such as a misspelled service, is refused and never called safe.
+
+## Other rules
+- Every pair that collides is listed. There can be exponentially many larger groups, so only enough
+  are listed to cover each endangered service at each moment, and each change that has to move.
+- A collision is listed even if another change stops the same service outright at that time.
+- Collisions are listed by their start, and names in the order of the plan.
+- Where a service is down for several reasons, its chain shows one.
+- The change that starts last is the one to move, or in a tie the one that's listed last.
+- A slot is the earliest in which no service is endangered that depends on the change and survives
+  it alone. Other changes count in both their planned windows and any slots already suggested.
+- A slot never ends after the year 9999. If it would have to, the report says that there's none.
+- Today's date plays no part, so changes in the past are checked like any others.
+- Names are case-sensitive single words, without `,`, `|`, `#` or control characters.
+- A plan is refused at the first mistake that's found. That includes an unknown service, a name
+  that's declared twice, a repeat among alternatives or stops, an empty window, and no services.
