@@ -86,6 +86,52 @@ pub fn random_plan(seed: u64) -> Plan {
   plan
 }
 
+// A larger plan in layers, with a few cycles. Its changes come on several nights, which are close
+// enough for a slot to run into the next.
+pub fn layered_plan(seed: u64) -> Plan {
+  var rng = random.new(seed)
+  all = ids_below(rng.between(6, 24))
+  machines = all[..rng.between(3, all.size / 2)]
+  var plan = Plan { services: [], changes: [] }
+  for id in all {
+    var needs = List<Need>()
+    need_count = if id < machines.size { 0 } else { rng.between(1, 3) }
+    for _ in 0..need_count {
+      providers = if rng.chance(0.1) { all[..] } else { all[..id] }
+      needs.push(some_of(edit rng, providers, 3))
+    }
+
+    plan.services.push(Service { name: "s{id}", needs })
+  }
+
+  nights = rng.between(1, 5)
+  spacing = rng.between(8, 24)
+  for id in ids_below(rng.between(1, 6 * nights)) {
+    start = spacing * rng.below(nights) + rng.below(5)
+    window = Window { start, end: start + rng.between(1, 6) }
+    stops = if rng.chance(0.7) { some_of(edit rng, machines, 1) } else { some_of(edit rng, all, 2) }
+    plan.changes.push(Change { name: "c{id}", window, stops })
+  }
+
+  plan
+}
+
+pub fn text_of(plan: Plan) -> Text {
+  var text = ""
+  for service in plan.services {
+    needs = service.needs.map(need => need.map(id => plan.services[id].name).join(" | "))
+    text.add("service {service.name}{if needs.size > 0 { " needs " } else { "" }}")
+    text.add("{needs.join(", ")}\n")
+  }
+
+  for change in plan.changes {
+    stops = change.stops.map(id => plan.services[id].name).join(", ")
+    text.add("change {change.name} {change.window} stops {stops}\n")
+  }
+
+  text
+}
+
 fn some_of(edit rng: random.Rng, services: [ServiceId], most: Size) -> List<ServiceId> {
   count = rng.between(1, min(most, services.size))
   rng.sample(services, count)

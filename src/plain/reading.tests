@@ -1,0 +1,91 @@
+// The plain way to read a plan, which the program's parser is compared with.
+import ../parser { BadPlan, Mistake }
+import ../plan { Change, Need, Plan, Service, ServiceId }
+import ../window { Time, Window, parse_time }
+
+type ServiceIds = Map<Text, ServiceId>
+
+pub fn parse(input: [u8]) -> Plan {
+  text = input.utf8() else fail BadPlan.not_utf8
+
+  // Services are numbered first, so that a line can name one that's declared further down.
+  var ids = ServiceIds()
+  each_statement(text, words => {
+    if words is ["service", name, ..] {
+      check_name(name)
+      if ids.has(name) { fail Mistake.declared_twice(name) }
+      id = ids.size
+      ids[name] = id
+    }
+  })
+
+  var plan = Plan { services: [], changes: [] }, change_names = Set<Text>()
+  each_statement(text, words => match words[0] {
+    "service" => plan.services.push(parse_service(words, ids))
+    "change" => {
+      change = parse_change(words, ids)
+      if not change_names.add(change.name) { fail Mistake.declared_twice(change.name) }
+      plan.changes.push(change)
+    }
+    else => fail Mistake.unknown_statement
+  })
+
+  // An export that failed and left nothing mustn't look like a safe plan.
+  if plan.services.is_empty() { fail BadPlan.no_services }
+  plan
+}
+
+// Passes on the words of each line that has any before its comment.
+fn each_statement(text: Str, handle: fn([Str]) fails Mistake) {
+  for index, line in text.lines() {
+    words = line.cut('#').0.words().list()
+    if words.is_empty() { continue }
+    handle(words) catch mistake { fail BadPlan.on_line(index + 1, mistake) }
+  }
+}
+
+fn parse_service(words: [Str], ids: ServiceIds) -> Service {
+  if words is [_, name] { return Service { name, needs: [] } }
+  [_, name, "needs", ..] = words else fail Mistake.malformed_service
+  list = words[3..].join(" ")
+  var needs = List<Need>()
+  for alternatives in list.split(',') {
+    needs.push(find_services(alternatives.split('|').list(), ids))
+  }
+
+  Service { name, needs }
+}
+
+fn parse_change(words: [Str], ids: ServiceIds) -> Change {
+  [_, name, "from", from, "to", to, "stops", ..] = words else fail Mistake.malformed_change
+  check_name(name)
+  start = read_time(from)
+  end = read_time(to)
+  if end <= start { fail Mistake.empty_window }
+  list = words[7..].join(" ")
+  Change { name, window: Window { start, end }, stops: find_services(list.split(',').list(), ids) }
+}
+
+// A repeat is refused because it's likely a slip, such as `db-a | db-a` for a redundant pair.
+fn find_services(names: [Str], ids: ServiceIds) -> List<ServiceId> {
+  var found = Set<ServiceId>()
+  for spaced_name in names {
+    name = spaced_name.trim()
+    check_name(name)
+    id = ids.get(name) else fail Mistake.unknown_service(name)
+    if not found.add(id) { fail Mistake.listed_twice(name) }
+  }
+
+  found.keys()
+}
+
+fn check_name(name: Str) {
+  if name.is_empty() { fail Mistake.missing_name }
+  for char in name.chars {
+    if char is ',' | '|' or char.is_space() or char.is_unsafe_to_print() {
+      fail Mistake.bad_name(name)
+    }
+  }
+}
+
+fn read_time(text: Str) -> Time { parse_time(text) else fail Mistake.bad_time(text) }

@@ -1,0 +1,20 @@
+import ./model
+import ./parser
+import ./plain/checking
+import ./plain/reading
+
+const bank_plan: [u8] = embed "../examples/bank.plan"
+
+fn expect_plain_report(input: [u8]) {
+  expect check_plan(parser.parse(input)).text == checking.report(reading.parse(input))
+}
+
+test "the example's report is the plain version's" { expect_plain_report(bank_plan) }
+
+test "a small plan's report is the plain version's" (seed: u64) {
+  expect_plain_report(model.text_of(model.random_plan(seed)))
+}
+
+test "a layered plan's report is the plain version's" (seed: u64) {
+  expect_plain_report(model.text_of(model.layered_plan(seed)))
+}
