@@ -11,7 +11,7 @@ pub fn Bits.new(width: Size) -> Bits {
   Bits { words: List.filled(width.ceil_div(64).round_up(block_words), u64(0)) }
 }
 
-pub fn Bits.of(width: Size, members: [Size]) -> Bits {
+pub fn Bits.of(width: Size, members: [u32]) -> Bits {
   var bits = Bits(width)
   for member in members { bits.add(member) }
   bits
@@ -30,9 +30,9 @@ pub simd fn Bits.count(self) -> Int {
 }
 
 // Returns the members in ascending order.
-pub fn Bits.list(self) -> List<Size> {
-  var members = List<Size>()
-  @each(member => members.push(member))
+pub fn Bits.list(self) -> List<u32> {
+  var members = List<u32>()
+  @each(member => members.push(u32(member)))
   members
 }
 

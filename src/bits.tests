@@ -2,10 +2,10 @@ const width = 1100  // This takes three blocks, and doesn't fill the last.
 
 type Member = Int where 0 <= it < width
 
-fn row_of(members: [Member]) -> Bits { Bits.of(width, members.map(member => Size(member))) }
+fn row_of(members: [Member]) -> Bits { Bits.of(width, members.map(member => u32(member))) }
 
-fn numbers_where(is_member: fn(Member) -> Bool) -> List<Size> {
-  List.filled_by(width, n => Size(n)).filter(n => is_member(n))
+fn numbers_where(is_member: fn(Member) -> Bool) -> List<u32> {
+  List.filled_by(width, n => u32(n)).filter(n => is_member(n))
 }
 
 test "a row acts as a set" (a: List<Member>, b: List<Member>) {

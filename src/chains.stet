@@ -1,13 +1,13 @@
 // Traces endangered services back to the changes that are responsible.
 import ./outage { Cause, Outage }
-import ./plan { ChangeId, Need, Plan, ServiceId }
+import ./plan { ChangeId, Plan, ServiceId }
 
 // Each service is down because the next one is, and the ending says why the last one is.
 pub data Chain { services: List<ServiceId>, ending: Ending }
 
 pub type Ending =
   | stopped_by(ChangeId)
-  | no_alternative(Need)  // Each of these is traced in another chain.
+  | no_alternative(List<ServiceId>)  // Each of these is traced in another chain.
   | traced_earlier
 
 type Causes = Map<ServiceId, Cause>
@@ -38,7 +38,7 @@ fn follow(plan: Plan, edit untraced: Causes, first: ServiceId) -> Chain {
     match cause {
       :stopped_by(change) => return Chain { services, ending: :stopped_by(change) }
       :unmet_need(at) => {
-        need = plan.services[service].needs[at]
+        need = plan.needs.at(at)
         if need.size > 1 { return Chain { services, ending: :no_alternative(need) } }
         service = need[0]
       }

@@ -1,18 +1,19 @@
 import ./collisions
 import ./model
+import ./plain/plans
 import ./postponements
 import ./risks { Risks }
 
 test "the chains alone are enough to show that each outage happens" (seed: u64) {
   plan = model.random_plan(seed)
-  risks = Risks(plan)
+  risks = Risks(plan.packed())
   for collision in collisions.find(risks, postponements.choose(risks)) {
     // This gets only the dependencies and stops that the chains mention.
     var shown = copy plan
     for edit service in shown.services { service.needs.clear() }
     for edit change in shown.changes { change.stops.clear() }
 
-    for chain in chains_behind(plan, risks.outage(collision.changes), collision.services) {
+    for chain in chains_behind(risks.plan, risks.outage(collision.changes), collision.services) {
       for at, provider in chain.services[1..] {
         shown.services[chain.services[at]].needs.push([provider])
       }
@@ -26,7 +27,7 @@ test "the chains alone are enough to show that each outage happens" (seed: u64) 
     }
 
     for id, service in shown.services {
-      expect causes_given(shown, id) <= 1
+      expect causes_given(shown, ServiceId(id)) <= 1
       expect service.needs.all(need => plan.services[id].needs.has(need))
     }
 
@@ -38,6 +39,6 @@ test "the chains alone are enough to show that each outage happens" (seed: u64) 
   }
 }
 
-fn causes_given(shown: Plan, service: ServiceId) -> Int {
+fn causes_given(shown: plans.Plan, service: ServiceId) -> Int {
   shown.services[service].needs.size + shown.changes.count(change => change.stops.has(service))
 }

@@ -23,12 +23,11 @@ pub fn find(risks: Risks, postponed: [Postponement]) -> List<Collision> {
 }
 
 fn colliding_pairs(risks: Risks) -> List<Collision> {
-  changes = risks.plan.changes
-  by_first = parallel.filled_by(changes.size, first => {
+  windows = risks.plan.windows
+  by_first = parallel.filled_by(windows.size, id => {
+    first = ChangeId(id)
     var rivals = risks.rivals_of(first)
-    rivals.retain(
-      second => first < second and changes[first].window.overlaps(changes[second].window)
-    )
+    rivals.retain(second => first < second and windows[first].overlaps(windows[second]))
     rivals.filter_map(second => examine(risks, [first, second]))
   })
 
@@ -43,8 +42,8 @@ fn unexplained_groups(risks: Risks, known: [Collision]) -> List<Collision> {
   var known_to_come = known.sorted_indexes((a, b) => a.window.start > b.window.start)
   var explained_until = Map<ServiceId, Time>()
   for now in turning_points(plan) {
-    under_way.retain(change => plan.changes[change].window.covers(now))
-    while changes_to_come.last() is some(change) and plan.changes[change].window.start == now {
+    under_way.retain(change => plan.windows[change].covers(now))
+    while changes_to_come.last() is some(change) and plan.windows[change].start == now {
       under_way.push(change)
       _ = changes_to_come.pop()
     }
@@ -78,7 +77,7 @@ fn is_explained(explained_until: Map<ServiceId, Time>, service: ServiceId, now: 
 
 // Ends count too, since one group may outlast another that explained the same service.
 fn turning_points(plan: Plan) -> List<Time> {
-  var times = plan.changes.flat_map(change => [change.window.start, change.window.end]).sorted()
+  var times = plan.windows.flat_map(window => [window.start, window.end]).sorted()
   times.dedup()
   times
 }
@@ -93,9 +92,9 @@ fn examine(risks: Risks, group: [ChangeId]) -> Collision? {
   services.retain(service => group.all(change => risks.threatens(change, service)))
   if services.is_empty() { return none }
 
-  var window = risks.plan.changes[group[0]].window
+  var window = risks.plan.windows[group[0]]
   for spared in group {
-    window = window.shared_with(risks.plan.changes[spared].window)
+    window = window.shared_with(risks.plan.windows[spared])
     without = risks.outage(group.filter(change => change != spared))
     services.retain(service => not without.down.has(service))
   }

@@ -1,12 +1,13 @@
 import ./model
+import ./plain/plans
 import ./samples { sample }
 
-fn collisions_in(plan: Plan) -> List<Collision> {
-  risks = Risks(plan)
+fn collisions_in(plan: plans.Plan) -> List<Collision> {
+  risks = Risks(plan.packed())
   find(risks, postponements.choose(risks))
 }
 
-fn summary(plan: Plan) -> Text {
+fn summary(plan: plans.Plan) -> Text {
   lines = collisions_in(plan).map(found => {
     names = found.services.map(id => plan.services[id].name).join(" ")
     "{found.changes} {found.window.start}..{found.window.end} {names}"

@@ -29,7 +29,7 @@ pub fn closure(edges: [Bits]) -> List<Bits> {
   // shortest path is just that long. No pair is in the frontier twice, so cycles can't prolong it.
   var distance = 0
   var near = parallel.filled_by(size, _ => Bits(size))
-  var frontier = parallel.filled_by(size, node => Bits.of(size, [node]))
+  var frontier = parallel.filled_by(size, node => Bits.of(size, [u32(node)]))
   var next = parallel.filled_by(size, _ => Bits(size))
   loop {
     frontier_count = count(frontier)

@@ -1,8 +1,8 @@
 import random
 
 // A plain depth-first search, which uses no matrices.
-fn search(graph: [List<Size>], start: Size) -> List<Size> {
-  var seen = Set.of([start]), waiting: List<Size> = [start]
+fn search(graph: [List<u32>], start: u32) -> List<u32> {
+  var seen = Set.of([start]), waiting: List<u32> = [start]
   while waiting.pop() is some(node) {
     for next in graph[node] {
       if seen.add(next) { waiting.push(next) }
@@ -12,20 +12,20 @@ fn search(graph: [List<Size>], start: Size) -> List<Size> {
   seen.keys().sorted()
 }
 
-fn matrix_of(rows: [List<Size>], width: Size) -> List<Bits> { rows.map(row => Bits.of(width, row)) }
+fn matrix_of(rows: [List<u32>], width: Size) -> List<Bits> { rows.map(row => Bits.of(width, row)) }
 
-fn expect_closure_matches_search(graph: [List<Size>]) {
+fn expect_closure_matches_search(graph: [List<u32>]) {
   found = closure(matrix_of(graph, graph.size)).map(row => row.list())
-  expect found == List.filled_by(graph.size, node => search(graph, node))
+  expect found == List.filled_by(graph.size, node => search(graph, u32(node)))
 }
 
-fn random_rows(edit rng: random.Rng, height: Size, width: Size, most: Size) -> List<List<Size>> {
-  List.filled_by(height, _ => List.filled_by(rng.between(0, most), _ => Size(rng.below(width))))
+fn random_rows(edit rng: random.Rng, height: Size, width: Size, most: Size) -> List<List<u32>> {
+  List.filled_by(height, _ => List.filled_by(rng.between(0, most), _ => u32(rng.below(width))))
 }
 
 test "the closure equals a search on every graph of up to three nodes" {
   for size in 0..=3 {
-    nodes = List.filled_by(size, node => Size(node))
+    nodes = List.filled_by(size, node => u32(node))
     for edges in 0..(1 << (size * size)) {
       expect_closure_matches_search(
         nodes.map(from => nodes.filter(to => ((edges >> (from * size + to)) & 1) == 1))
@@ -46,7 +46,7 @@ test "the closure equals a search on long chains and rings" {
   set_time_limit(120s)
   size = each(63, 64, 65, 513)
   is_ring = each(false, true)
-  var graph: List<List<Size>> = List.filled_by(size, node => [Size((node + 1) % size)].list())
+  var graph: List<List<u32>> = List.filled_by(size, node => [u32((node + 1) % size)].list())
   if not is_ring { graph[size - 1].clear() }
   expect_closure_matches_search(graph)
 }

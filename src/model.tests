@@ -1,17 +1,20 @@
 // A slow and obvious model of outages, and small random plans to try it on. It uses the program's
 // types but none of its functions.
 import random
-import ./plan { Change, ChangeId, Need, Plan, Service, ServiceId }
+import ./plain/plans { Change, Need, Plan, Service }
+import ./plan { ChangeId, ServiceId }
 import ./window { Time, Window }
 
-pub fn ids_below(count: Size) -> List<Size> { List.filled_by(count, id => Size(id)) }
+pub fn ids_below(count: Size) -> List<u32> { List.filled_by(count, id => u32(id)) }
 
 pub fn down(plan: Plan, changes: [ChangeId]) -> Set<ServiceId> {
   var lost = Set.of(changes.flat_map(change => plan.changes[change].stops))
   loop {
     before = lost.size
     for id, service in plan.services {
-      if service.needs.any(need => need.all(provider => lost.has(provider))) { lost.add(id) }
+      if service.needs.any(need => need.all(provider => lost.has(provider))) {
+        lost.add(ServiceId(id))
+      }
     }
 
     if lost.size == before { return lost }

@@ -1,32 +1,31 @@
 // Works out what goes down, and why, when some changes are applied together.
 import ./bits { Bits }
-import ./plan { ChangeId, Plan, ServiceId }
+import ./plan { ChangeId, NeedId, Plan, ServiceId }
 
-// `need` is a position in the service's needs.
-pub data Dependent { service: ServiceId, need: Size }
+pub data Dependent { service: ServiceId, need: NeedId }
 
 // Returns, for each service, the needs that name it.
 pub fn find_dependents(plan: Plan) -> List<List<Dependent>> {
-  var dependents = List.filled(plan.services.size, List<Dependent>())
-  for id, service in plan.services {
-    for need, alternatives in service.needs {
-      for provider in alternatives { dependents[provider].push(Dependent { service: id, need }) }
-    }
+  var dependents = List.filled(plan.services.count(), List<Dependent>())
+  for service in 0..ServiceId(plan.services.count()) {
+    plan.each_need(service, (need, alternatives) => {
+      for provider in alternatives { dependents[provider].push(Dependent { service, need }) }
+    })
   }
 
   dependents
 }
 
-pub type Cause = stopped_by(ChangeId) | unmet_need(Size)
+pub type Cause = stopped_by(ChangeId) | unmet_need(NeedId)
 pub data Loss { service: ServiceId, cause: Cause }
 
 // Each loss is listed after those that caused it, so following causes never leads round a cycle.
 pub type Outage { pub readonly down: Bits, pub readonly losses: List<Loss> }
 
 pub fn Outage.new(plan: Plan, dependents: [List<Dependent>], changes: [ChangeId]) -> Outage {
-  var outage = Outage { down: Bits(plan.services.size), losses: [] }
+  var outage = Outage { down: Bits(plan.services.count()), losses: [] }
   for change in changes {
-    for service in plan.changes[change].stops {
+    for service in plan.stops.at(change) {
       if not outage.down.has(service) { outage.lose(service, :stopped_by(change)) }
     }
   }
@@ -37,7 +36,7 @@ pub fn Outage.new(plan: Plan, dependents: [List<Dependent>], changes: [ChangeId]
     next += 1
     for dependent in dependents[provider] {
       if outage.down.has(dependent.service) { continue }
-      alternatives = plan.services[dependent.service].needs[dependent.need]
+      alternatives = plan.needs.at(dependent.need)
       if alternatives.all(alternative => outage.down.has(alternative)) {
         outage.lose(dependent.service, :unmet_need(dependent.need))
       }
@@ -63,10 +62,10 @@ pub fn down_in_each(
 ) -> List<u64> {
   require scenarios.size <= max_scenarios
 
-  var down = List.filled(plan.services.size, u64(0)), changed = Deque<ServiceId>()
+  var down = List.filled(plan.services.count(), u64(0)), changed = Deque<ServiceId>()
   for lane, changes in scenarios {
     for change in changes {
-      for service in plan.changes[change].stops {
+      for service in plan.stops.at(change) {
         if down[service] == 0 { changed.push_back(service) }
         down[service] |= u64(1) << lane
       }
@@ -77,7 +76,7 @@ pub fn down_in_each(
     for dependent in dependents[provider] {
       var lost = down[provider] & ~down[dependent.service]
       if lost == 0 { continue }
-      alternatives = plan.services[dependent.service].needs[dependent.need]
+      alternatives = plan.needs.at(dependent.need)
       for alternative in alternatives { lost &= down[alternative] }
       if lost != 0 {
         down[dependent.service] |= lost

@@ -2,7 +2,7 @@ import ./model
 import ./parser
 
 fn outage_of_all(plan: Plan) -> Outage {
-  Outage(plan, find_dependents(plan), model.ids_below(plan.changes.size))
+  Outage(plan, find_dependents(plan), model.ids_below(plan.changes.count()))
 }
 
 fn lost_without(stops: Str) -> Text {
@@ -15,7 +15,7 @@ fn lost_without(stops: Str) -> Text {
     service pong needs ping, either
     change c from 2027-01-16T22:00Z to 2027-01-16T23:00Z stops {stops}
     """)
-  outage_of_all(plan).down.list().map(id => plan.services[id].name).join(" ")
+  outage_of_all(plan).down.list().map(id => plan.services.text(id)).join(" ")
 }
 
 test lost_without {
@@ -27,16 +27,18 @@ test lost_without {
 
 test "an outage matches the model, and each loss follows from earlier ones" (seed: u64) {
   plan = model.random_plan(seed)
+  packed = plan.packed()
   for time in 0..model.horizon {
     changes = model.under_way(plan, time)
-    outage = Outage(plan, find_dependents(plan), changes)
+    outage = Outage(packed, find_dependents(packed), changes)
     expect Set.of(outage.down.list()) == model.down(plan, changes)
 
     var lost = List<ServiceId>()
     for loss in outage.losses {
       expect match loss.cause {
         :stopped_by(change) => changes.has(change) and plan.changes[change].stops.has(loss.service)
-        :unmet_need(need) => plan.services[loss.service].needs[need].all(id => lost.has(id))
+        :unmet_need(need) => plan.services[loss.service].needs[need
+          - packed.first_needs[loss.service]].all(id => lost.has(id))
       }
 
       lost.push(loss.service)
@@ -48,8 +50,9 @@ test "an outage matches the model, and each loss follows from earlier ones" (see
 
 test "scenarios that run side by side each match the model" (seed: u64) {
   plan = model.random_plan(seed)
+  packed = plan.packed()
   scenarios = List.filled_by(max_scenarios, lane => model.under_way(plan, lane % model.horizon))
-  down = down_in_each(plan, find_dependents(plan), scenarios)
+  down = down_in_each(packed, find_dependents(packed), scenarios)
   for lane, changes in scenarios {
     lost = model.ids_below(down.size).filter(service => ((down[service] >> lane) & 1) == 1)
     expect Set.of(lost) == model.down(plan, changes)

@@ -1,5 +1,5 @@
 // Reads a plan. README.md describes the format.
-import ./plan { Change, Need, Plan, Service, ServiceId }
+import ./plan { NeedId, Plan, ServiceId }
 import ./window { Time, Window, parse_time }
 
 pub type Mistake =
@@ -50,24 +50,23 @@ pub fn parse(input: [u8]) -> Plan {
     if words is ["service", name, ..] {
       check_name(name)
       if ids.has(name) { fail Mistake.declared_twice(name) }
-      id = ids.size
+      id = ServiceId(ids.size)
       ids[name] = id
     }
   })
 
-  var plan = Plan { services: [], changes: [] }, change_names = Set<Text>()
+  var plan = Plan {}, change_names = Set<Text>()
   each_statement(text, words => match words[0] {
-    "service" => plan.services.push(parse_service(words, ids))
+    "service" => add_service(edit plan, words, ids)
     "change" => {
-      change = parse_change(words, ids)
-      if not change_names.add(change.name) { fail Mistake.declared_twice(change.name) }
-      plan.changes.push(change)
+      add_change(edit plan, words, ids)
+      if not change_names.add(words[1]) { fail Mistake.declared_twice(words[1]) }
     }
     else => fail Mistake.unknown_statement
   })
 
   // An export that failed and left nothing mustn't look like a safe plan.
-  if plan.services.is_empty() { fail BadPlan.no_services }
+  if plan.services.count() == 0 { fail BadPlan.no_services }
   plan
 }
 
@@ -80,26 +79,29 @@ fn each_statement(text: Str, handle: fn([Str]) fails Mistake) {
   }
 }
 
-fn parse_service(words: [Str], ids: ServiceIds) -> Service {
-  if words is [_, name] { return Service { name, needs: [] } }
-  [_, name, "needs", ..] = words else fail Mistake.malformed_service
-  list = words[3..].join(" ")
-  var needs = List<Need>()
-  for alternatives in list.split(',') {
-    needs.push(find_services(alternatives.split('|').list(), ids))
+fn add_service(edit plan: Plan, words: [Str], ids: ServiceIds) {
+  if words.size != 2 {
+    [_, _, "needs", ..] = words else fail Mistake.malformed_service
+    list = words[3..].join(" ")
+    for alternatives in list.split(',') {
+      plan.needs.push(find_services(alternatives.split('|').list(), ids))
+    }
   }
 
-  Service { name, needs }
+  plan.services.push(words[1])
+  plan.first_needs.push(NeedId(plan.needs.count()))
 }
 
-fn parse_change(words: [Str], ids: ServiceIds) -> Change {
+fn add_change(edit plan: Plan, words: [Str], ids: ServiceIds) {
   [_, name, "from", from, "to", to, "stops", ..] = words else fail Mistake.malformed_change
   check_name(name)
   start = read_time(from)
   end = read_time(to)
   if end <= start { fail Mistake.empty_window }
   list = words[7..].join(" ")
-  Change { name, window: Window { start, end }, stops: find_services(list.split(',').list(), ids) }
+  plan.stops.push(find_services(list.split(',').list(), ids))
+  plan.changes.push(name)
+  plan.windows.push(Window { start, end })
 }
 
 // A repeat is refused because it's likely a slip, such as `db-a | db-a` for a redundant pair.

@@ -1,14 +1,21 @@
+import ./plain/plans { Change, Service }
+
 const hour = "from 1970-01-01T00:00Z to 1970-01-01T01:00Z"
 
 test "a plan may have comments, blank lines, CR LF and names that are declared later" {
   plan = parse(
     "change c {hour} stops a,b # why\r\n\n service app\tneeds a|b , app\nservice a\nservice b"
   )
-  expect plan.services.map(service => service.name).join(" ") == "app a b"
-  expect "{plan.services[0].needs}" == "[[1, 2], [0]]"
-  expect plan.services[1].needs.is_empty()
-  expect plan.changes
-    == [Change { name: "c", window: Window { start: 0, end: 3600 }, stops: [1, 2] }]
+  expected = plans.Plan {
+    services: [
+      Service { name: "app", needs: [[1, 2], [0]] },
+      Service { name: "a", needs: [] },
+      Service { name: "b", needs: [] },
+    ],
+    changes: [Change { name: "c", window: Window { start: 0, end: 3600 }, stops: [1, 2] }],
+  }
+
+  expect plan == expected.packed()
 }
 
 fn mistake_in(line: Str) -> Mistake? {

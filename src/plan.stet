@@ -1,21 +1,35 @@
-// What the change office supplies.
+// What the change office supplies, in a few flat lists.
+import ./lists { Lists }
+import ./names { Names }
 import ./window { Window }
 
-pub type ServiceId = Size  // A position in a plan's services.
-pub type ChangeId = Size   // A position in a plan's changes.
+// These are positions, in the order of the plan.
+pub type ServiceId = u32
+pub type NeedId = u32
+pub type ChangeId = u32
 
-// A need is met while any of its alternatives is up. A required dependency has just one.
-pub type Need = List<ServiceId> where it.size > 0
+pub data Plan {
+  services: Names = Names(),
 
-// A service is down if any of its needs isn't met.
-pub data Service { name: Text, needs: List<Need> }
+  // A service is down if any of its needs isn't met. Its needs end where the next service's begin.
+  first_needs: List<NeedId> = [0],
 
-// A change takes the services that it stops down for the whole of its window.
-pub data Change { name: Text, window: Window, stops: List<ServiceId> }
+  // A need is met while any of its alternatives is up. A required dependency has just one.
+  needs: Lists<ServiceId> = Lists(),
 
-pub data Plan { services: List<Service>, changes: List<Change> }
+  // A change takes the services that it stops down for the whole of its window.
+  changes: Names = Names(),
+  windows: List<Window> = [],
+  stops: Lists<ServiceId> = Lists(),
+}
+
+pub inline fn Plan.each_need(self, service: Size, visit: fn(NeedId, [ServiceId])) {
+  for need in @first_needs[service]..@first_needs[service + 1] { visit(need, @needs.at(need)) }
+}
 
 // Changes that start together keep the order that they were listed in.
 pub fn Plan.changes_by_start(self) -> List<ChangeId> {
-  List.filled_by(@changes.size, id => ChangeId(id)).sorted_by(id => @changes[id].window.start)
+  var order = List.filled_by(@windows.size, id => ChangeId(id))
+  order.sort_by_int(id => @windows[id].start)
+  order
 }

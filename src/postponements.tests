@@ -1,8 +1,10 @@
 import ./model
-import ./plan { Plan }
+import ./plain/plans { Plan }
 import ./samples { sample }
 
-fn postponed_in(plan: Plan) -> List<ChangeId> { choose(Risks(plan)).map(each => each.change) }
+fn postponed_in(plan: Plan) -> List<ChangeId> {
+  choose(Risks(plan.packed())).map(each => each.change)
+}
 
 test "the change that starts later moves, or in a tie the one that's listed later" {
   pair = "service db needs a | b"
@@ -19,7 +21,7 @@ test "the changes that stay never collide, and no other could have stayed" (seed
     expect model.endangered(plan, staying).is_empty()
   }
 
-  for postponement in choose(Risks(plan)) {
+  for postponement in choose(Risks(plan.packed())) {
     expect postponement.culprits.filter(change => postponed.has(change)) == [postponement.change]
     expect not model.lost_only_together(plan, postponement.culprits).is_empty()
   }

@@ -34,14 +34,14 @@ fn describe_collision(risks: Risks, collision: Collision) -> Text {
 fn describe_chain(plan: Plan, chain: Chain) -> Text {
   path = service_names(plan, chain.services, " -> ")
   match chain.ending {
-    :stopped_by(change) => "{path} (stopped by {plan.changes[change].name})"
+    :stopped_by(change) => "{path} (stopped by {plan.changes.text(change)})"
     :no_alternative(need) => "{path} -> {service_names(plan, need, " | ")}"
     :traced_earlier => "{path} (see above)"
   }
 }
 
 fn describe_suggestion(plan: Plan, suggestion: Suggestion) -> Text {
-  name = plan.changes[suggestion.change].name
+  name = plan.changes.text(suggestion.change)
   slot = suggestion.slot else return "{name} has no safe slot before the end of the year 9999"
   "{name} {slot}"
 }
@@ -49,19 +49,21 @@ fn describe_suggestion(plan: Plan, suggestion: Suggestion) -> Text {
 // These aren't collisions, but a reader mustn't take "no collisions" to mean that they stay up.
 fn knock_on_effects(risks: Risks) -> List<Text> {
   var lines = List<Text>()
-  for id, change in risks.plan.changes {
+  for id in 0..ChangeId(risks.plan.changes.count()) {
     losses = risks.outage([id]).losses.filter(loss => loss.cause is :unmet_need(_))
     if losses.is_empty() { continue }
     services = losses.map(loss => loss.service).sorted()
-    lines.push("{change.name} also takes down {service_names(risks.plan, services, ", ")}")
+    lines.push(
+      "{risks.plan.changes.text(id)} also takes down {service_names(risks.plan, services, ", ")}"
+    )
   }
 
   lines
 }
 
 fn summary(plan: Plan, collision_count: Int) -> Text {
-  changes = plan.changes.size.with_noun("change", "changes")
-  services = plan.services.size.with_noun("service", "services")
+  changes = plan.changes.count().with_noun("change", "changes")
+  services = plan.services.count().with_noun("service", "services")
   "{collision_count.with_noun("collision", "collisions")} among {changes} and {services}.\n"
 }
 
@@ -70,9 +72,9 @@ fn section(heading: Str, lines: [Text]) -> Text {
 }
 
 fn service_names(plan: Plan, services: [ServiceId], separator: Str) -> Text {
-  services.map(id => plan.services[id].name[..]).join(separator)
+  services.map(id => plan.services.text(id)).join(separator)
 }
 
 fn change_names(plan: Plan, changes: [ChangeId]) -> Text {
-  changes.map(id => plan.changes[id].name[..]).join(" + ")
+  changes.map(id => plan.changes.text(id)).join(" + ")
 }

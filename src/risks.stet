@@ -20,20 +20,20 @@ pub fn Risks.new(take plan: Plan) -> Risks {
   dependents = find_dependents(plan)
   var threatened = reach_of_changes(plan, dependents)
   threatened.parallel_each((change, edit services) => {
-    services.remove_all(Outage(plan, dependents, [change]).down)
+    services.remove_all(Outage(plan, dependents, [ChangeId(change)]).down)
   })
 
   // This product intersects the rows of every pair of changes.
-  threats = matrix.transposed(threatened, plan.services.size)
-  rivals = matrix.product(threatened, threats, plan.changes.size)
+  threats = matrix.transposed(threatened, plan.services.count())
+  rivals = matrix.product(threatened, threats, plan.changes.count())
   Risks { plan, dependents, threats, rivals }
 }
 
 // Returns, for each change, what it stops and all that depends on that, even as an alternative.
 fn reach_of_changes(plan: Plan, dependents: [List<Dependent>]) -> List<Bits> {
-  width = plan.services.size
+  width = plan.services.count()
   edges = parallel.map(dependents, row => Bits.of(width, row.map(dependent => dependent.service)))
-  stops = parallel.map(plan.changes, change => Bits.of(width, change.stops))
+  stops = parallel.filled_by(plan.changes.count(), change => Bits.of(width, plan.stops.at(change)))
   matrix.product(stops, matrix.closure(edges), width)
 }
 

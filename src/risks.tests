@@ -3,7 +3,7 @@ import ./parser
 
 test "the endangered services match the model, and each has culprits" (seed: u64) {
   plan = model.random_plan(seed)
-  risks = Risks(plan)
+  risks = Risks(plan.packed())
   for time in 0..model.horizon {
     changes = model.under_way(plan, time)
     services = risks.endangered(changes, _ => true)
@@ -19,7 +19,7 @@ test "the endangered services match the model, and each has culprits" (seed: u64
 
 test "changes are rivals just if both reach a service that survives each" (seed: u64) {
   plan = model.random_plan(seed)
-  risks = Risks(plan)
+  risks = Risks(plan.packed())
   changes = model.ids_below(plan.changes.size)
   threatened = changes.map(change => model.threatened(plan, change))
   for a in changes {

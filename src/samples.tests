@@ -1,15 +1,20 @@
 // Builds small plans for the tests that are written by hand.
-import ./parser
-import ./plan { Change, Plan }
+import ./plain/plans { Change, Plan }
+import ./plain/reading
+import ./plan { ServiceId }
 import ./window { Time, Window }
 
 // Each change is the service that it stops, its start and its end. Services a to e need nothing.
 pub fn sample(services: Str, changes: [(Str, Time, Time)]) -> Plan {
-  var plan = parser.parse("service a\nservice b\nservice c\nservice d\nservice e\n{services}")
+  var plan = reading.parse("service a\nservice b\nservice c\nservice d\nservice e\n{services}")
   for id, (name, start, end) in changes {
     stopped =
       plan.services.find_where(service => service.name == name) else panic("no such service")
-    plan.changes.push(Change { name: "C{id}", window: Window { start, end }, stops: [stopped] })
+    plan.changes.push(Change {
+      name: "C{id}",
+      window: Window { start, end },
+      stops: [ServiceId(stopped)],
+    })
   }
 
   plan

@@ -12,9 +12,9 @@ type Booking { change: ChangeId, window: Window }
 // take any of the suggestions and leave the rest.
 pub fn suggest(risks: Risks, changes: [ChangeId]) -> List<Suggestion> {
   var suggestions = List<Suggestion>()
-  var windows: List<List<Window>> = risks.plan.changes.map(change => [change.window])
+  var windows: List<List<Window>> = risks.plan.windows.map(window => [window])
   for change in changes {
-    planned = risks.plan.changes[change].window
+    planned = risks.plan.windows[change]
     var bookings = List<Booking>()
     for rival in risks.rivals_of(change) {
       for window in windows[rival] {

@@ -1,10 +1,10 @@
 import ./model
-import ./plan { Plan }
+import ./plain/plans { Plan }
 import ./postponements
 import ./samples { sample }
 
 fn suggestions_for(plan: Plan) -> List<Suggestion> {
-  risks = Risks(plan)
+  risks = Risks(plan.packed())
   suggest(risks, postponements.choose(risks).map(postponement => postponement.change))
 }
 
@@ -48,7 +48,7 @@ fn after_taking(take plan: Plan, suggestions: [Suggestion]) -> Plan {
   plan
 }
 
-fn down_at(plan: Plan, time: Time) -> Set<Size> { model.down(plan, model.under_way(plan, time)) }
+fn down_at(plan: Plan, time: Time) -> Set<u32> { model.down(plan, model.under_way(plan, time)) }
 
 test "no choice of suggestions creates a new outage" (seed: u64) {
   plan = model.random_plan(seed)

@@ -1,6 +1,7 @@
 // The plain way to check a plan, which the program's report has to match byte for byte.
 import ../model { ids_below }
-import ../plan { ChangeId, Plan, ServiceId }
+import ../plan { ChangeId, ServiceId }
+import ./plans { Plan }
 import ../window { Time, Window }
 
 type Cause = stopped_by(ChangeId) | unmet_need(Size)
@@ -16,7 +17,7 @@ fn Checker.new(plan: Plan) -> Checker {
   var dependents = List.filled(plan.services.size, List<(ServiceId, Size)>())
   for id, service in plan.services {
     for need, alternatives in service.needs {
-      for provider in alternatives { dependents[provider].push((id, need)) }
+      for provider in alternatives { dependents[provider].push((ServiceId(id), need)) }
     }
   }
 
@@ -29,7 +30,7 @@ fn Checker.new(plan: Plan) -> Checker {
       }
     }
 
-    checker.threatened.push(reach.difference(Set.of(checker.outage([id]).keys())))
+    checker.threatened.push(reach.difference(Set.of(checker.outage([ChangeId(id)]).keys())))
   }
 
   checker
@@ -211,7 +212,10 @@ pub fn report(plan: Plan) -> Text {
 
   var effects = List<Text>()
   for id, change in plan.changes {
-    lost = checker.outage([id]).keys().sorted().filter(service => not change.stops.has(service))
+    lost = checker.outage([ChangeId(id)])
+      .keys()
+      .sorted()
+      .filter(service => not change.stops.has(service))
     if lost.size > 0 {
       effects.push("{change.name} also takes down {checker.names(lost, ", ")}")
     }

@@ -1,6 +1,7 @@
 // The plain way to read a plan, which the program's parser is compared with.
 import ../parser { BadPlan, Mistake }
-import ../plan { Change, Need, Plan, Service, ServiceId }
+import ../plan { ServiceId }
+import ./plans { Change, Need, Plan, Service }
 import ../window { Time, Window, parse_time }
 
 type ServiceIds = Map<Text, ServiceId>
@@ -14,7 +15,7 @@ pub fn parse(input: [u8]) -> Plan {
     if words is ["service", name, ..] {
       check_name(name)
       if ids.has(name) { fail Mistake.declared_twice(name) }
-      id = ids.size
+      id = ServiceId(ids.size)
       ids[name] = id
     }
   })

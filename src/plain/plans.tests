@@ -1,0 +1,26 @@
+// A plan as plain records, which is how the tests and their models see one.
+import ../plan { ChangeId, ServiceId }
+import ../window { Window }
+
+pub type Need = List<ServiceId> where it.size > 0
+pub data Service { name: Text, needs: List<Need> }
+pub data Change { name: Text, window: Window, stops: List<ServiceId> }
+pub data Plan { services: List<Service>, changes: List<Change> }
+
+// Returns the same plan in the program's own form.
+pub fn Plan.packed(self) -> plan.Plan {
+  var packed = plan.Plan {}
+  for service in @services {
+    packed.services.push(service.name)
+    for need in service.needs { packed.needs.push(need) }
+    packed.first_needs.push(u32(packed.needs.count()))
+  }
+
+  for change in @changes {
+    packed.changes.push(change.name)
+    packed.windows.push(change.window)
+    packed.stops.push(change.stops)
+  }
+
+  packed
+}
