@@ -1,6 +1,8 @@
 // Checks a plan, and words what it finds.
 import ./chains { Chain, chains_behind }
 import ./collisions { Collision }
+import ./graph { Graph }
+import ./reach { Reach }
 import ./plan { ChangeId, Plan, ServiceId }
 import ./postponements
 import ./risks { Risks }
@@ -9,6 +11,7 @@ import ./slots { Suggestion }
 pub data Report { text: Text, has_collisions: Bool }
 
 pub fn check_plan(take plan: Plan) -> Report {
+  reach = Reach(plan, Graph(plan))
   risks = Risks(plan)
   postponed = postponements.choose(risks)
   found = collisions.find(risks, postponed)
@@ -18,7 +21,12 @@ pub fn check_plan(take plan: Plan) -> Report {
   var text = ""
   for collision in found { text.add(describe_collision(risks, collision)) }
   text.add(section("Later slots to try:", advice))
-  text.add(section("Down under one change alone, and taken as planned:", knock_on_effects(risks)))
+  text.add(
+    section(
+      "Down under one change alone, and taken as planned:",
+      knock_on_effects(risks.plan, reach),
+    )
+  )
   text.add(summary(risks.plan, found.size))
   Report { text, has_collisions: not found.is_empty() }
 }
@@ -47,15 +55,13 @@ fn describe_suggestion(plan: Plan, suggestion: Suggestion) -> Text {
 }
 
 // These aren't collisions, but a reader mustn't take "no collisions" to mean that they stay up.
-fn knock_on_effects(risks: Risks) -> List<Text> {
+fn knock_on_effects(plan: Plan, reach: Reach) -> List<Text> {
   var lines = List<Text>()
-  for id in 0..ChangeId(risks.plan.changes.count()) {
-    losses = risks.outage([id]).losses.filter(loss => loss.cause is :unmet_need(_))
-    if losses.is_empty() { continue }
-    services = losses.map(loss => loss.service).sorted()
-    lines.push(
-      "{risks.plan.changes.text(id)} also takes down {service_names(risks.plan, services, ", ")}"
-    )
+  for id in 0..ChangeId(plan.changes.count()) {
+    stops = Set.of(plan.stops.at(id))
+    services = reach.down(id).filter(service => not stops.has(service))
+    if services.is_empty() { continue }
+    lines.push("{plan.changes.text(id)} also takes down {service_names(plan, services, ", ")}")
   }
 
   lines

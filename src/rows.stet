@@ -1,0 +1,52 @@
+// A row of a Boolean matrix that's one vector wide. Wider matrices are worked on a strip at a time.
+//
+// These are vector instructions wherever they're inlined into a `simd` function.
+import masks
+
+const words = 4
+pub const lanes = 64 * words
+
+pub type Lane = Int where 0 <= it < lanes
+pub type Row { bits: [u64; words] }
+
+pub const empty_row = Row { bits: [0; words] }
+
+pub inline fn Row.has(self, lane: Lane) -> Bool { ((@bits[lane / 64] >> (lane % 64)) & 1) != 0 }
+
+pub inline fn Row.add(edit self, lane: Lane) { @bits[lane / 64] |= u64(1) << (lane % 64) }
+
+pub inline fn Row.remove(edit self, lane: Lane) { @bits[lane / 64] &= ~(u64(1) << (lane % 64)) }
+
+pub inline fn Row.is_empty(self) -> Bool {
+  var all_bits: u64 = 0
+  for k in 0..words { all_bits |= @bits[k] }
+  all_bits == 0
+}
+
+pub inline fn Row.union(self, other: Row) -> Row { combine(self, other, (a, b) => a | b) }
+
+pub inline fn Row.intersection(self, other: Row) -> Row { combine(self, other, (a, b) => a & b) }
+
+pub inline fn Row.difference(self, other: Row) -> Row { combine(self, other, (a, b) => a & ~b) }
+
+inline fn combine(ours: Row, theirs: Row, operation: fn(u64, u64) -> u64) -> Row {
+  var bits = [u64(0); words]
+  for k in 0..words { bits[k] = operation(ours.bits[k], theirs.bits[k]) }
+  Row { bits }
+}
+
+// Visits the lanes that are set, in ascending order. Most rows have few, so empty words are
+// skipped.
+pub inline fn Row.each(self, visit: fn(Lane)) {
+  var used: u64 = 0
+  for k in 0..words { used |= u64(Int(@bits[k] != 0)) << k }
+  each_bit(used, k => each_bit(@bits[k], bit => visit(64 * k + bit)))
+}
+
+pub inline fn each_bit(word: u64, visit: fn(Size)) {
+  var left = word
+  while left != 0 {
+    visit(masks.first_set_bit(left))
+    left = masks.clear_first_set_bit(left)
+  }
+}
