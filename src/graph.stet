@@ -52,3 +52,8 @@ pub inline fn Graph.size(self) -> Size { @dependents.count() }
 pub inline fn Graph.alternatives(self, link: LinkId) -> [Link] {
   @links[@links[link].first..@links[link].end]
 }
+
+// Returns the first link of this service, or of the next that has any.
+pub fn Graph.first_link(self, service: ServiceId) -> LinkId {
+  LinkId(@links.partition_point(link => link.service < service))
+}

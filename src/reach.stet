@@ -6,7 +6,8 @@ import parallel
 import ./graph { Graph, LinkId, required }
 import ./lists { Lists }
 import ./plan { ChangeId, Plan, ServiceId }
-import ./rows { Lane, Row, each_bit, empty_row, lanes }
+import ./rows { Lane, Row, empty_row, lanes }
+import ./sets { IdSet, sorted_has }
 
 // Changes that stop the same single service share a column of the matrix, which has its number.
 // Each change that stops several has a column of its own after those.
@@ -66,8 +67,7 @@ pub inline fn Reach.cut(self, change: ChangeId) -> [LinkId] {
 }
 
 pub fn Reach.takes_down(self, change: ChangeId, service: ServiceId) -> Bool {
-  down = @down(change)
-  down.get(down.partition_point(other => other < service)) == service
+  sorted_has(@down(change), service)
 }
 
 // One vector's width of the matrix that says which services are down in which columns. Few of its
@@ -77,11 +77,11 @@ type Strip {
   rows: List<Row> = [empty_row],
   is_waiting: List<Bool> = [false],  // For each row.
   waiting: Deque<ServiceId> = Deque(),
-  has_row: List<u64>,  // A bit for each service.
+  has_row: IdSet,
 }
 
 fn Strip.new(size: Size) -> Strip {
-  Strip { places: List.filled(size, u32(0)), has_row: List.filled(size.ceil_div(64), u64(0)) }
+  Strip { places: List.filled(size, u32(0)), has_row: IdSet(size) }
 }
 
 inline fn Strip.row(self, service: ServiceId) -> Row { @rows[@places[service]] }
@@ -92,7 +92,7 @@ inline fn Strip.open(edit self, service: ServiceId) -> Size {
     @places[service] = u32(@rows.size)
     @rows.push(empty_row)
     @is_waiting.push(false)
-    @has_row[service / 64] |= u64(1) << (service % 64)
+    @has_row.add(service)
   }
 
   place = @places[service]
@@ -131,9 +131,7 @@ simd fn Strip.close(edit self, graph: Graph) {
 // Lists each column's members, and leaves the strip empty.
 simd fn Strip.move_to(edit self, edit part: Part, graph: Graph) {
   var services = List<ServiceId>(), down = List<(u8, ServiceId)>(), cut = List<(u8, LinkId)>()
-  for at, word in @has_row {
-    each_bit(word, bit => services.push(ServiceId(64 * at + bit)))
-  }
+  @has_row.move_to(edit services)
 
   for provider in services {
     row = @row(provider)
@@ -147,7 +145,6 @@ simd fn Strip.move_to(edit self, edit part: Part, graph: Graph) {
   part.down.push_groups(lanes, 0, add => for (lane, service) in down { add(lane, service) })
   part.cut.push_groups(lanes, 0, add => for (lane, link) in cut { add(lane, link) })
   for service in services { @places[service] = 0 }
-  @has_row.fill(0)
   @rows.truncate(1)
   @is_waiting.truncate(1)
 }

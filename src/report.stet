@@ -1,7 +1,6 @@
 // Checks a plan, and words what it finds.
 import ./chains { Chain, chains_behind }
 import ./collisions { Collision }
-import ./graph { Graph }
 import ./reach { Reach }
 import ./plan { ChangeId, Plan, ServiceId }
 import ./postponements
@@ -11,7 +10,6 @@ import ./slots { Suggestion }
 pub data Report { text: Text, has_collisions: Bool }
 
 pub fn check_plan(take plan: Plan) -> Report {
-  reach = Reach(plan, Graph(plan))
   risks = Risks(plan)
   postponed = postponements.choose(risks)
   found = collisions.find(risks, postponed)
@@ -24,7 +22,7 @@ pub fn check_plan(take plan: Plan) -> Report {
   text.add(
     section(
       "Down under one change alone, and taken as planned:",
-      knock_on_effects(risks.plan, reach),
+      knock_on_effects(risks.plan, risks.reach),
     )
   )
   text.add(summary(risks.plan, found.size))

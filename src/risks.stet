@@ -5,12 +5,16 @@
 // change never hides a danger, even if it stops that service outright. The slots rely on that.
 import parallel
 import ./bits { Bits }
+import ./graph { Graph }
+import ./reach { Reach }
 import ./matrix
 import ./outage { Dependent, Outage, down_in_each, find_dependents, max_scenarios }
 import ./plan { ChangeId, Plan, ServiceId }
 
 pub type Risks {
   pub readonly plan: Plan,
+  pub readonly graph: Graph,
+  pub readonly reach: Reach,
   dependents: List<List<Dependent>>,
   threats: List<Bits>,  // For each service, the changes that threaten it.
   rivals: List<Bits>,   // For each change, the changes that threaten a service that it does.
@@ -26,7 +30,9 @@ pub fn Risks.new(take plan: Plan) -> Risks {
   // This product intersects the rows of every pair of changes.
   threats = matrix.transposed(threatened, plan.services.count())
   rivals = matrix.product(threatened, threats, plan.changes.count())
-  Risks { plan, dependents, threats, rivals }
+  graph = Graph(plan)
+  reach = Reach(plan, graph)
+  Risks { plan, graph, reach, dependents, threats, rivals }
 }
 
 // Returns, for each change, what it stops and all that depends on that, even as an alternative.

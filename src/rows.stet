@@ -1,7 +1,7 @@
 // A row of a Boolean matrix that's one vector wide. Wider matrices are worked on a strip at a time.
 //
 // These are vector instructions wherever they're inlined into a `simd` function.
-import masks
+import ./sets { each_bit }
 
 const words = 4
 pub const lanes = 64 * words
@@ -41,12 +41,4 @@ pub inline fn Row.each(self, visit: fn(Lane)) {
   var used: u64 = 0
   for k in 0..words { used |= u64(Int(@bits[k] != 0)) << k }
   each_bit(used, k => each_bit(@bits[k], bit => visit(64 * k + bit)))
-}
-
-pub inline fn each_bit(word: u64, visit: fn(Size)) {
-  var left = word
-  while left != 0 {
-    visit(masks.first_set_bit(left))
-    left = masks.clear_first_set_bit(left)
-  }
 }

@@ -2,7 +2,7 @@
 import zone
 
 // These span the years 0 to 9999, which are those that ISO 8601 can write.
-const first_time = -62_167_219_200
+pub const first_time = -62_167_219_200
 pub const last_time = 253_402_300_799
 
 // Seconds since 1970, in UTC.

@@ -1,0 +1,75 @@
+// Records when each link is cut, and when each service may be down through several changes
+// together.
+import ./graph { Graph, LinkId }
+import ./plan { ChangeId, ServiceId }
+import ./window { Time, Window, first_time }
+
+// Each link and each service has a chain of entries, with those that end last at its head. Every
+// chain ends in the first entry, which is over before any time that's asked about.
+type Entry { start: Time, end: Time, change: ChangeId, next: u32 }
+
+pub type Bookings {
+  entries: List<Entry> = [Entry { start: first_time, end: first_time, change: 0, next: 0 }],
+  cuts: List<u32>,    // For each link, the changes that cut it.
+  doubts: List<u32>,  // For each service. Whenever it's endangered, it's in doubt.
+}
+
+pub fn Bookings.new(graph: Graph) -> Bookings {
+  Bookings {
+    cuts: List.filled(graph.links.size, u32(0)),
+    doubts: List.filled(graph.size(), u32(0)),
+  }
+}
+
+pub inline fn Bookings.cut(edit self, link: LinkId, change: ChangeId, window: Window) {
+  added = u32(@entries.size)
+  var next = @cuts[link]
+  if @entries[next].end <= window.end {
+    @cuts[link] = added
+  } else {
+    var before = next
+    while @entries[@entries[before].next].end > window.end { before = @entries[before].next }
+    next = replace(edit @entries[before].next, added)
+  }
+
+  @entries.push(Entry { start: window.start, end: window.end, change, next })
+}
+
+// Returns false, and adds nothing, if the service is already in doubt for that long.
+pub inline fn Bookings.doubt(edit self, service: ServiceId, now: Time, until: Time) -> Bool {
+  if until <= max(now, @doubted_until(service)) { return false }
+  next = replace(edit @doubts[service], u32(@entries.size))
+  @entries.push(Entry { start: now, end: until, change: 0, next })
+  true
+}
+
+pub inline fn Bookings.cut_until(self, link: LinkId) -> Time { @entries[@cuts[link]].end }
+
+pub inline fn Bookings.doubted_until(self, service: ServiceId) -> Time {
+  @entries[@doubts[service]].end
+}
+
+// Visits the cuts that end after a time.
+pub inline fn Bookings.each_cut(self, link: LinkId, after: Time, visit: fn(ChangeId, Time, Time)) {
+  @each_from(@cuts[link], after, entry => visit(entry.change, entry.start, entry.end))
+}
+
+// Visits the periods of doubt that end after a time.
+pub inline fn Bookings.each_doubt(self, service: ServiceId, after: Time, visit: fn(Time, Time)) {
+  @each_from(@doubts[service], after, entry => visit(entry.start, entry.end))
+}
+
+inline fn Bookings.each_from(self, head: u32, after: Time, visit: fn(Entry)) {
+  var at = head
+  while @entries[at].end > after {
+    visit(@entries[at])
+    at = @entries[at].next
+  }
+}
+
+// Returns the changes whose cuts end after a time.
+pub fn Bookings.cutters(self, link: LinkId, after: Time) -> List<ChangeId> {
+  var changes = List<ChangeId>()
+  @each_cut(link, after, (change, _, _) => changes.push(change))
+  changes
+}

@@ -1,0 +1,12 @@
+test "a set of ids acts as a Set" (added: List<u8>, removed: List<u8>) {
+  var set = IdSet(256), members = List<u32>()
+  for id in added { set.add(id) }
+  for id in removed { set.remove(id) }
+  expected = Set.of(added).difference(Set.of(removed)).keys().sorted().map(id => u32(id))
+  for id in 0..u32(256) {
+    expect set.has(id) == expected.has(id) and sorted_has(expected, id) == expected.has(id)
+  }
+
+  set.move_to(edit members)
+  expect members == expected and set == IdSet(256)
+}
