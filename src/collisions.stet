@@ -1,103 +1,215 @@
-// Finds the changes that are safe alone but cause an outage together.
-import parallel
-import ./plan { ChangeId, Plan, ServiceId }
-import ./postponements { Postponement }
+// Sweeps through time for the changes that are safe alone but cause an outage together.
+//
+// Each change's reach is intersected with that of every change still under way, all at once, by
+// looking up who has cut the other links of the needs that it cuts. Pairs that meet there are
+// examined. Larger groups show up as services that are in doubt for longer than any collision
+// explains.
+import ./bookings { Bookings }
+import ./culprits
+import ./graph { LinkId, required }
+import ./plan { ChangeId, ServiceId }
+import ./postponements { Chooser, Postponement }
 import ./risks { Risks }
-import ./window { Time, Window }
+import ./window { Time, Window, first_time, last_time }
 
 // All of the changes are under way throughout the window, and it takes all of them to bring each of
 // the services down. Both lists are in ascending order.
 pub data Collision { changes: List<ChangeId>, window: Window, services: List<ServiceId> }
 
-// Returns every pair that collides. There can be exponentially many larger groups, so it returns
-// enough of those to account for every postponement, and every endangered service at every moment.
-pub fn find(risks: Risks, postponed: [Postponement]) -> List<Collision> {
-  var found = colliding_pairs(risks)
-  for postponement in postponed {
-    if postponement.culprits.size > 2 { found.push(collision_of(risks, postponement.culprits)) }
+pub data Findings { collisions: List<Collision>, postponed: List<Postponement>, bookings: Bookings }
+
+type Sweep {
+  bookings: Bookings,
+  chooser: Chooser,
+  found: List<Collision> = [],
+  postponed: List<Postponement> = [],
+
+  // For each service, the collision over it that ends last, as a position in `ends`.
+  explanations: List<u32>,
+  ends: List<Time> = [first_time],
+
+  watched: List<ServiceId> = [],    // Those that may be in doubt for longer than is explained.
+  spreading: List<ServiceId> = [],  // Those whose dependents have yet to hear of a new doubt.
+}
+
+// Finds every pair that collides. There can be exponentially many larger groups, so it finds enough
+// of those to account for every postponement, and every endangered service at every moment. The
+// changes have to be in order of their starts.
+pub fn find(risks: Risks, changes: [ChangeId]) -> Findings {
+  var sweep = Sweep {
+    bookings: Bookings(risks.graph),
+    chooser: Chooser(risks),
+    explanations: List.filled(risks.graph.size(), u32(0)),
   }
 
-  found.append(unexplained_groups(risks, found))
-  found.sort_by(collision => (collision.window.start, collision.changes[..]))
-  found
-}
-
-fn colliding_pairs(risks: Risks) -> List<Collision> {
-  windows = risks.plan.windows
-  by_first = parallel.filled_by(windows.size, id => {
-    first = ChangeId(id)
-    var rivals = risks.rivals_of(first)
-    rivals.retain(second => first < second and windows[first].overlaps(windows[second]))
-    rivals.filter_map(second => examine(risks, [first, second]))
-  })
-
-  by_first.flatten()
-}
-
-// Sweeps through time, and finds culprits for each endangered service that no collision explains.
-fn unexplained_groups(risks: Risks, known: [Collision]) -> List<Collision> {
-  plan = risks.plan
-  var found = List<Collision>(), under_way = List<ChangeId>()
-  var changes_to_come = plan.changes_by_start().reversed()
-  var known_to_come = known.sorted_indexes((a, b) => a.window.start > b.window.start)
-  var explained_until = Map<ServiceId, Time>()
-  for now in turning_points(plan) {
-    under_way.retain(change => plan.windows[change].covers(now))
-    while changes_to_come.last() is some(change) and plan.windows[change].start == now {
-      under_way.push(change)
-      _ = changes_to_come.pop()
+  var now: Time = first_time, failing = List<LinkId>()
+  for change in changes {
+    window = risks.plan.windows[change]
+    if window.start > now {
+      sweep.find_groups_between(risks, now, window.start)
+      now = window.start
     }
 
-    while known_to_come.last() is some(at) and known[at].window.start == now {
-      explain(edit explained_until, known[at])
-      _ = known_to_come.pop()
+    links = risks.reach.cut(change)
+    for link in links { sweep.bookings.cut(link, change, window) }
+    for link in links {
+      if sweep.unmet_until(risks, link, now) > now { failing.push(link) }
     }
 
-    for service in risks.endangered(under_way, id => not is_explained(explained_until, id, now)) {
-      if is_explained(explained_until, service, now) { continue }
-      collision = collision_of(risks, risks.culprits(under_way, service))
-      explain(edit explained_until, collision)
-      found.push(collision)
+    if not failing.is_empty() {
+      sweep.handle_failing_needs(risks, change, failing)
+      failing.clear()
     }
   }
 
-  found
+  sweep.find_groups_between(risks, now, last_time)
+  sweep.found.sort_by(collision => (collision.window.start, collision.changes[..]))
+  Findings {
+    collisions: take sweep.found,
+    postponed: take sweep.postponed,
+    bookings: take sweep.bookings,
+  }
 }
 
-fn explain(edit explained_until: Map<ServiceId, Time>, collision: Collision) {
+// Returns the time until which every alternative of a link's need is cut or in doubt. If one isn't
+// now, the answer is no later than now.
+inline fn Sweep.unmet_until(self, risks: Risks, link: LinkId, now: Time) -> Time {
+  need = risks.graph.links[link]
+  var until: Time = last_time, other = link
+  loop {
+    // This link comes last, since it's the one that's known to be lost.
+    other = if other + 1 == need.end { need.first } else { other + 1 }
+    provider = risks.graph.links[other].provider
+    until = min(until, max(@bookings.cut_until(other), @bookings.doubted_until(provider)))
+    if until <= now or other == link { return until }
+  }
+}
+
+fn Sweep.handle_failing_needs(edit self, risks: Risks, change: ChangeId, links: [LinkId]) {
+  now = risks.plan.windows[change].start
+  for other in @partners(risks, change, links) {
+    @add(examine(risks, [min(change, other), max(change, other)]))
+  }
+
+  if @chooser.judge(risks, @bookings, change, links) is some(postponement) {
+    if postponement.culprits.size > 2 { @add(examine(risks, postponement.culprits)) }
+    @postponed.push(postponement)
+  }
+
+  for link in links {
+    @doubt(risks.graph.links[link].service, now, @unmet_until(risks, link, now))
+  }
+
+  var next: Size = 0
+  while next < @spreading.size {
+    provider = @spreading[next]
+    next += 1
+    for dependent in risks.graph.dependents.at(provider) {
+      until = if dependent.link == required {
+        @bookings.doubted_until(provider)
+      } else {
+        @unmet_until(risks, dependent.link, now)
+      }
+
+      @doubt(dependent.service, now, until)
+    }
+  }
+
+  @spreading.clear()
+}
+
+// Returns the changes under way that cut all that this one leaves of some need.
+fn Sweep.partners(self, risks: Risks, change: ChangeId, links: [LinkId]) -> List<ChangeId> {
+  var partners = List<ChangeId>(), left = List<LinkId>()
+  for link in links {
+    need = risks.graph.links[link]
+    left.clear()
+    for other in need.first..need.end {
+      if not risks.reach.takes_down(change, risks.graph.links[other].provider) { left.push(other) }
+    }
+
+    @bookings.each_cut(left[0], risks.plan.windows[change].start, (partner, _, _) => {
+      if left[1..].all(
+        other => risks.reach.takes_down(partner, risks.graph.links[other].provider)
+      ) {
+        partners.push(partner)
+      }
+    })
+  }
+
+  partners.sort()
+  partners.dedup()
+  partners
+}
+
+inline fn Sweep.doubt(edit self, service: ServiceId, now: Time, until: Time) {
+  if not @bookings.doubt(service, now, until) { return }
+  @spreading.push(service)
+  if until > @explained_until(service) { @watched.push(service) }
+}
+
+inline fn Sweep.explained_until(self, service: ServiceId) -> Time { @ends[@explanations[service]] }
+
+fn Sweep.add(edit self, take collision: Collision) {
+  place = u32(@ends.size)
+  @ends.push(collision.window.end)
   for service in collision.services {
-    edit until = explained_until.get_or_insert(service, collision.window.end)
-    until = max(until, collision.window.end)
+    if @explained_until(service) < collision.window.end { @explanations[service] = place }
+  }
+
+  @found.push(collision)
+}
+
+// Finds culprits for each endangered service that no collision explains. No change starts between
+// the two times, but one group may outlast another that explained the same service.
+fn Sweep.find_groups_between(edit self, risks: Risks, start: Time, end: Time) {
+  var now = start
+  while now < end and not @watched.is_empty() {
+    var watched = @watched.take()
+    watched.sort()
+    watched.dedup()
+    @find_groups(risks, watched, now)
+
+    watched.retain(
+      service => @bookings.doubted_until(service) > max(now, @explained_until(service))
+    )
+    var next = end
+    for service in watched {
+      if @explained_until(service) > now { next = min(next, @explained_until(service)) }
+    }
+
+    @watched = watched
+    now = next
   }
 }
 
-fn is_explained(explained_until: Map<ServiceId, Time>, service: ServiceId, now: Time) -> Bool {
-  explained_until.get(service) is some(until) and now < until
+fn Sweep.find_groups(edit self, risks: Risks, services: [ServiceId], now: Time) {
+  var safe = Set<ServiceId>()
+  for service in services {
+    if @explained_until(service) > now or @bookings.doubted_until(service) <= now { continue }
+    if safe.has(service) { continue }
+    verdict = culprits.judge(
+      risks,
+      service,
+      link => @bookings.cutters(link, now),
+      id => @bookings.doubted_until(id) > now and not safe.has(id),
+    )
+
+    match verdict {
+      :endangered_by(group) => @add(examine(risks, group))
+      :safe(others) => safe.extend(others)
+    }
+  }
 }
 
-// Ends count too, since one group may outlast another that explained the same service.
-fn turning_points(plan: Plan) -> List<Time> {
-  var times = plan.windows.flat_map(window => [window.start, window.end]).sorted()
-  times.dedup()
-  times
-}
-
-fn collision_of(risks: Risks, culprits: [ChangeId]) -> Collision {
-  examine(risks, culprits) else panic("culprits collide")
-}
-
-// The group's windows have to share a moment. Returns none if no outage takes the whole group.
-fn examine(risks: Risks, group: [ChangeId]) -> Collision? {
-  var services = risks.outage(group).down.list()
-  services.retain(service => group.all(change => risks.threatens(change, service)))
-  if services.is_empty() { return none }
-
-  var window = risks.plan.windows[group[0]]
+// The group has to collide.
+fn examine(risks: Risks, group: [ChangeId]) -> Collision {
+  var services = risks.outage(group).down.list(), window = risks.plan.windows[group[0]]
   for spared in group {
     window = window.shared_with(risks.plan.windows[spared])
     without = risks.outage(group.filter(change => change != spared))
     services.retain(service => not without.down.has(service))
   }
 
-  if services.is_empty() { none } else { Collision { changes: group, window, services } }
+  Collision { changes: group, window, services }
 }

@@ -113,11 +113,3 @@ fn Chooser.first_culprits(
 
   panic("a service is endangered once every alternative of a need is cut")
 }
-
-pub fn choose(risks: Risks) -> List<Postponement> {
-  var bookings = Bookings(risks.graph), chooser = Chooser(risks)
-  risks.plan.changes_by_start().filter_map(change => {
-    for link in risks.reach.cut(change) { bookings.cut(link, change, risks.plan.windows[change]) }
-    chooser.judge(risks, bookings, change, risks.reach.cut(change))
-  })
-}

@@ -1,6 +1,11 @@
+import ./collisions
 import ./model
 import ./plain/plans { Plan }
 import ./samples { sample }
+
+fn choose(risks: Risks) -> List<Postponement> {
+  collisions.find(risks, risks.plan.changes_by_start()).postponed
+}
 
 fn postponed_in(plan: Plan) -> List<ChangeId> {
   choose(Risks(plan.packed())).map(each => each.change)

@@ -3,7 +3,6 @@ import ./chains { Chain, chains_behind }
 import ./collisions { Collision }
 import ./reach { Reach }
 import ./plan { ChangeId, Plan, ServiceId }
-import ./postponements
 import ./risks { Risks }
 import ./slots { Suggestion }
 
@@ -11,9 +10,9 @@ pub data Report { text: Text, has_collisions: Bool }
 
 pub fn check_plan(take plan: Plan) -> Report {
   risks = Risks(plan)
-  postponed = postponements.choose(risks)
-  found = collisions.find(risks, postponed)
-  suggestions = slots.suggest(risks, postponed.map(postponement => postponement.change))
+  findings = collisions.find(risks, risks.plan.changes_by_start())
+  found = findings.collisions
+  suggestions = slots.suggest(risks, findings.postponed.map(postponement => postponement.change))
   advice = suggestions.map(suggestion => describe_suggestion(risks.plan, suggestion))
 
   var text = ""

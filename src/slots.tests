@@ -1,11 +1,12 @@
 import ./model
 import ./plain/plans { Plan }
-import ./postponements
+import ./collisions
 import ./samples { sample }
 
 fn suggestions_for(plan: Plan) -> List<Suggestion> {
   risks = Risks(plan.packed())
-  suggest(risks, postponements.choose(risks).map(postponement => postponement.change))
+  findings = collisions.find(risks, risks.plan.changes_by_start())
+  suggest(risks, findings.postponed.map(postponement => postponement.change))
 }
 
 fn summary(plan: Plan) -> Text {
