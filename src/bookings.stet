@@ -2,7 +2,7 @@
 // together.
 import ./graph { Graph, LinkId }
 import ./plan { ChangeId, ServiceId }
-import ./window { Time, Window, first_time }
+import ./window { Time, Window, first_time, last_time }
 
 // Each link and each service has a chain of entries, with those that end last at its head. Every
 // chain ends in the first entry, which is over before any time that's asked about.
@@ -43,7 +43,7 @@ pub inline fn Bookings.doubt(edit self, service: ServiceId, now: Time, until: Ti
   true
 }
 
-pub inline fn Bookings.cut_until(self, link: LinkId) -> Time { @entries[@cuts[link]].end }
+inline fn Bookings.cut_until(self, link: LinkId) -> Time { @entries[@cuts[link]].end }
 
 pub inline fn Bookings.doubted_until(self, service: ServiceId) -> Time {
   @entries[@doubts[service]].end
@@ -72,4 +72,31 @@ pub fn Bookings.cutters(self, link: LinkId, after: Time) -> List<ChangeId> {
   var changes = List<ChangeId>()
   @each_cut(link, after, (change, _, _) => changes.push(change))
   changes
+}
+
+// Returns the periods in which a link is cut, latest first, as far back as some time.
+pub fn Bookings.cut_periods(self, link: LinkId, after: Time) -> List<Window> {
+  var periods = List<Window>()
+  @each_cut(link, after, (_, start, end) => {
+    if edit periods.last() is some(last) and last.start <= end {
+      last = Window { start: min(last.start, start), end: last.end }
+    } else {
+      periods.push(Window { start, end })
+    }
+  })
+
+  periods
+}
+
+// Returns a time after which some alternative of a link's need is neither cut nor in doubt. It's
+// the earliest such time, unless that's no later than `now`.
+pub inline fn Bookings.unmet_until(self, graph: Graph, link: LinkId, now: Time) -> Time {
+  need = graph.links[link]
+  var until: Time = last_time, other = link
+  loop {
+    // This link comes last, since callers know that it's lost.
+    other = if other + 1 == need.end { need.first } else { other + 1 }
+    until = min(until, max(@cut_until(other), @doubted_until(graph.links[other].provider)))
+    if until <= now or other == link { return until }
+  }
 }

@@ -53,7 +53,7 @@ pub fn find(risks: Risks, changes: [ChangeId]) -> Findings {
     links = risks.reach.cut(change)
     for link in links { sweep.bookings.cut(link, change, window) }
     for link in links {
-      if sweep.unmet_until(risks, link, now) > now { failing.push(link) }
+      if sweep.bookings.unmet_until(risks.graph, link, now) > now { failing.push(link) }
     }
 
     if not failing.is_empty() {
@@ -71,20 +71,6 @@ pub fn find(risks: Risks, changes: [ChangeId]) -> Findings {
   }
 }
 
-// Returns the time until which every alternative of a link's need is cut or in doubt. If one isn't
-// now, the answer is no later than now.
-inline fn Sweep.unmet_until(self, risks: Risks, link: LinkId, now: Time) -> Time {
-  need = risks.graph.links[link]
-  var until: Time = last_time, other = link
-  loop {
-    // This link comes last, since it's the one that's known to be lost.
-    other = if other + 1 == need.end { need.first } else { other + 1 }
-    provider = risks.graph.links[other].provider
-    until = min(until, max(@bookings.cut_until(other), @bookings.doubted_until(provider)))
-    if until <= now or other == link { return until }
-  }
-}
-
 fn Sweep.handle_failing_needs(edit self, risks: Risks, change: ChangeId, links: [LinkId]) {
   now = risks.plan.windows[change].start
   for other in @partners(risks, change, links) {
@@ -97,7 +83,7 @@ fn Sweep.handle_failing_needs(edit self, risks: Risks, change: ChangeId, links: 
   }
 
   for link in links {
-    @doubt(risks.graph.links[link].service, now, @unmet_until(risks, link, now))
+    @doubt(risks.graph.links[link].service, now, @bookings.unmet_until(risks.graph, link, now))
   }
 
   var next: Size = 0
@@ -108,7 +94,7 @@ fn Sweep.handle_failing_needs(edit self, risks: Risks, change: ChangeId, links: 
       until = if dependent.link == required {
         @bookings.doubted_until(provider)
       } else {
-        @unmet_until(risks, dependent.link, now)
+        @bookings.unmet_until(risks.graph, dependent.link, now)
       }
 
       @doubt(dependent.service, now, until)
@@ -120,14 +106,9 @@ fn Sweep.handle_failing_needs(edit self, risks: Risks, change: ChangeId, links: 
 
 // Returns the changes under way that cut all that this one leaves of some need.
 fn Sweep.partners(self, risks: Risks, change: ChangeId, links: [LinkId]) -> List<ChangeId> {
-  var partners = List<ChangeId>(), left = List<LinkId>()
+  var partners = List<ChangeId>()
   for link in links {
-    need = risks.graph.links[link]
-    left.clear()
-    for other in need.first..need.end {
-      if not risks.reach.takes_down(change, risks.graph.links[other].provider) { left.push(other) }
-    }
-
+    left = risks.links_left(change, link)
     @bookings.each_cut(left[0], risks.plan.windows[change].start, (partner, _, _) => {
       if left[1..].all(
         other => risks.reach.takes_down(partner, risks.graph.links[other].provider)

@@ -1,5 +1,6 @@
 import ./model
 import ./plain/plans
+import ./plain/reading
 import ./samples { sample }
 
 fn collisions_in(plan: plans.Plan) -> List<Collision> {
@@ -74,4 +75,19 @@ test "there are no false alarms or repeats" (seed: u64) {
       expect is_under_way == (collision.window.start <= time < collision.window.end)
     }
   }
+}
+
+test "each of many pairs is found though its service is stopped outright" {
+  var text = ""
+  for n in 0..70 {
+    spare = if n % 3 == 0 { "| spare" } else { "" }
+    text.add("service db{n} needs a{n} | b{n} {spare}\nservice a{n}\nservice b{n}\n")
+    for name in ["db", "a", "b"] {
+      text.add("change {name}{n} from 2027-01-16T22:00Z to 2027-01-16T23:00Z stops {name}{n}\n")
+    }
+  }
+
+  found = collisions_in(reading.parse("{text}service spare"))
+  expect found.flat_map(collision => collision.services)
+    == model.ids_below(70).filter(n => n % 3 != 0).map(n => ServiceId(3 * n))
 }

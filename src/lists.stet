@@ -42,3 +42,8 @@ pub inline fn Lists.push_groups<T: Plain>(
     ends[group] += 1
   })
 }
+
+// Returns the items of several lists that are neighbors.
+pub inline fn Lists.between<T: Plain>(self, first: Size, end: Size) -> [T] {
+  @items[@starts[first]..@starts[end]]
+}

@@ -50,40 +50,3 @@ fn Outage.lose(edit self, service: ServiceId, cause: Cause) {
   @down.add(service)
   @losses.push(Loss { service, cause })
 }
-
-pub const max_scenarios = 64
-
-// Applies many sets of changes side by side, one in each bit of a word. Returns, for each service,
-// the scenarios in which it's down.
-pub fn down_in_each(
-  plan: Plan,
-  dependents: [List<Dependent>],
-  scenarios: [List<ChangeId>],
-) -> List<u64> {
-  require scenarios.size <= max_scenarios
-
-  var down = List.filled(plan.services.count(), u64(0)), changed = Deque<ServiceId>()
-  for lane, changes in scenarios {
-    for change in changes {
-      for service in plan.stops.at(change) {
-        if down[service] == 0 { changed.push_back(service) }
-        down[service] |= u64(1) << lane
-      }
-    }
-  }
-
-  while changed.pop_front() is some(provider) {
-    for dependent in dependents[provider] {
-      var lost = down[provider] & ~down[dependent.service]
-      if lost == 0 { continue }
-      alternatives = plan.needs.at(dependent.need)
-      for alternative in alternatives { lost &= down[alternative] }
-      if lost != 0 {
-        down[dependent.service] |= lost
-        changed.push_back(dependent.service)
-      }
-    }
-  }
-
-  down
-}

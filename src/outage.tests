@@ -47,14 +47,3 @@ test "an outage matches the model, and each loss follows from earlier ones" (see
     expect lost.sorted() == outage.down.list()
   }
 }
-
-test "scenarios that run side by side each match the model" (seed: u64) {
-  plan = model.random_plan(seed)
-  packed = plan.packed()
-  scenarios = List.filled_by(max_scenarios, lane => model.under_way(plan, lane % model.horizon))
-  down = down_in_each(packed, find_dependents(packed), scenarios)
-  for lane, changes in scenarios {
-    lost = model.ids_below(down.size).filter(service => ((down[service] >> lane) & 1) == 1)
-    expect Set.of(lost) == model.down(plan, changes)
-  }
-}

@@ -27,6 +27,11 @@ pub inline fn Plan.each_need(self, service: Size, visit: fn(NeedId, [ServiceId])
   for need in @first_needs[service]..@first_needs[service + 1] { visit(need, @needs.at(need)) }
 }
 
+// Returns the alternatives of all of a service's needs.
+pub inline fn Plan.providers(self, service: Size) -> [ServiceId] {
+  @needs.between(@first_needs[service], @first_needs[service + 1])
+}
+
 // Changes that start together keep the order that they were listed in.
 pub fn Plan.changes_by_start(self) -> List<ChangeId> {
   var order = List.filled_by(@windows.size, id => ChangeId(id))

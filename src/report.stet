@@ -12,7 +12,8 @@ pub fn check_plan(take plan: Plan) -> Report {
   risks = Risks(plan)
   findings = collisions.find(risks, risks.plan.changes_by_start())
   found = findings.collisions
-  suggestions = slots.suggest(risks, findings.postponed.map(postponement => postponement.change))
+  moved = findings.postponed.map(postponement => postponement.change)
+  suggestions = slots.suggest(risks, moved, found, findings.bookings)
   advice = suggestions.map(suggestion => describe_suggestion(risks.plan, suggestion))
 
   var text = ""

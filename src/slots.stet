@@ -1,101 +1,190 @@
 // Finds later slots for the changes that have to move.
-import ./plan { ChangeId }
+//
+// A time is dangerous for a change if a service that it threatens would be endangered then. Either
+// a collision already endangers that service, or the change would cut the last alternative of a
+// need. A slot endangers nothing new, so the collisions stay the same as slots are booked.
+import ./bookings { Bookings }
+import ./collisions { Collision }
+import ./culprits
+import ./graph { LinkId }
+import ./plan { ChangeId, ServiceId }
 import ./risks { Risks }
+import ./rows { Row, empty_row, lanes }
 import ./window { Time, Window, last_time }
 
 // There's no slot only if it would end after the year 9999.
 pub data Suggestion { change: ChangeId, slot: Window? }
 
-type Booking { change: ChangeId, window: Window }
-
 // A change that has been given a slot stays booked in its planned window too. The office may then
-// take any of the suggestions and leave the rest.
-pub fn suggest(risks: Risks, changes: [ChangeId]) -> List<Suggestion> {
+// take any of the suggestions and leave the rest. The changes and the collisions have to be in
+// order of their starts.
+pub fn suggest(
+  risks: Risks,
+  changes: [ChangeId],
+  collisions: [Collision],
+  take bookings: Bookings,
+) -> List<Suggestion> {
   var suggestions = List<Suggestion>()
-  var windows: List<List<Window>> = risks.plan.windows.map(window => [window])
-  for change in changes {
-    planned = risks.plan.windows[change]
-    var bookings = List<Booking>()
-    for rival in risks.rivals_of(change) {
-      for window in windows[rival] {
-        if window.end > planned.start { bookings.push(Booking { change: rival, window }) }
+  for strip in changes.chunks(lanes) {
+    var dangers = collisions_in_reach(risks, strip, collisions)
+    for lane, change in strip {
+      slot = find_slot(risks, bookings, change, edit dangers[lane])
+      if slot is some(window) {
+        for link in risks.reach.cut(change) { bookings.cut(link, change, window) }
       }
-    }
 
-    slot = earliest_slot(risks, change, planned, bookings)
-    if slot is some(window) { windows[change].push(window) }
-    suggestions.push(Suggestion { change, slot })
+      suggestions.push(Suggestion { change, slot })
+    }
   }
 
   suggestions
 }
 
-// The planned window isn't safe, so the earliest slot begins as some booking ends.
-fn earliest_slot(risks: Risks, change: ChangeId, planned: Window, bookings: [Booking]) -> Window? {
-  claim if result is some(slot) {
+// Returns, for each change, the periods in which a collision endangers a service that it threatens.
+simd fn collisions_in_reach(
+  risks: Risks,
+  changes: [ChangeId],
+  collisions: [Collision],
+) -> List<List<Window>> {
+  threats = risks.threats(changes)
+  var periods = List.filled(changes.size, List<Window>())
+  for collision in collisions {
+    window = collision.window
+    if window.end <= risks.plan.windows[changes[0]].start { continue }
+    var meeting = empty_row
+    for service in collision.services { meeting = meeting.union(threats[service]) }
+    meeting.each(lane => {
+      if edit periods[lane].last() is some(last) and last.end >= window.start {
+        last = Window { start: last.start, end: max(last.end, window.end) }
+      } else {
+        periods[lane].push(window)
+      }
+    })
+  }
+
+  periods
+}
+
+fn find_slot(
+  risks: Risks,
+  bookings: Bookings,
+  change: ChangeId,
+  edit dangers: List<Window>,
+) -> Window? {
+  planned = risks.plan.windows[change]
+  var doubted = List<LinkId>()
+  for link in risks.reach.cut(change) {
+    if bookings.unmet_until(risks.graph, link, planned.start) <= planned.start { continue }
+    left = risks.links_left(change, link)
+    var all_cut = bookings.cut_periods(left[0], planned.start)
+    for other in left[1..] {
+      all_cut = shared_periods(all_cut, bookings.cut_periods(other, planned.start))
+    }
+
+    dangers.extend(all_cut)
+    doubted.extend(left)
+  }
+
+  loop {
+    dangers.sort_by(danger => danger.start)
+    slot = try earliest_slot(planned, dangers)
+    danger = hidden_danger(risks, bookings, change, doubted, slot) else return slot
+    dangers.push(danger)
+  }
+}
+
+// Each list has to be in descending order, with no overlaps.
+fn shared_periods(ours: [Window], theirs: [Window]) -> List<Window> {
+  var shared = List<Window>(), our_next: Size = 0, their_next: Size = 0
+  while ours.get(our_next) is some(our) and theirs.get(their_next) is some(their) {
+    if our.overlaps(their) { shared.push(our.shared_with(their)) }
+    if our.start > their.start { our_next += 1 } else { their_next += 1 }
+  }
+
+  shared
+}
+
+// This takes two passes if the dangers are in order of their starts.
+fn earliest_slot(planned: Window, dangers: [Window]) -> Window? {
+  tested claim if result is some(slot) {
     slot.start > planned.start and slot.end - slot.start == planned.end - planned.start
   }
 
-  claim if result is some(slot) {
-    every time in slot.start..slot.end { is_safe(risks, change, booked_at(bookings, time)) }
+  tested claim if result is some(slot) {
+    every danger in dangers { not danger.overlaps(slot) }
   }
 
-  var start = next_turning_point(bookings, planned.start), checked_until = start
+  var slot = try planned.moved_to(planned.start + 1)
   loop {
-    invariant planned.start < start <= checked_until
-
-    // The safe stretch grows until the slot fits in it, and starts again after any danger.
-    invariant every time in start..checked_until {
-      is_safe(risks, change, booked_at(bookings, time))
+    tried = slot.start
+    for danger in dangers {
+      if danger.overlaps(slot) { slot = try planned.moved_to(danger.end) }
     }
 
-    slot = try planned.moved_to(start)
-    if checked_until >= slot.end { return slot }
+    if slot.start == tried { return slot }
+  }
+}
 
-    next = next_turning_point(bookings, checked_until)
-    prove every time in checked_until..next {
-      booked_at(bookings, time) == booked_at(bookings, checked_until)
-    } by {
-      same_bookings(bookings, time, checked_until)
+// Looks for a period of the slot in which the change would fail a need because the provider of one
+// of these links is down through other changes together.
+fn hidden_danger(
+  risks: Risks,
+  bookings: Bookings,
+  change: ChangeId,
+  links: [LinkId],
+  slot: Window,
+) -> Window? {
+  for link in links {
+    var is_in_doubt = false
+    bookings.each_doubt(risks.graph.links[link].provider, slot.start, (start, _) => {
+      if start < slot.end { is_in_doubt = true }
+    })
+
+    var now = slot.start
+    while is_in_doubt and now < slot.end {
+      (is_endangered, until) = try_at(risks, bookings, change, risks.graph.links[link].service, now)
+      if is_endangered { return Window { start: now, end: until } }
+      now = until
     }
-
-    if not is_safe(risks, change, booked_at(bookings, checked_until)) { start = next }
-    checked_until = next
-  }
-}
-
-fn is_safe(risks: Risks, change: ChangeId, others: [ChangeId]) -> Bool {
-  risks.endangered_by(change, others).is_empty()
-}
-
-fn booked_at(bookings: [Booking], time: Time) -> List<ChangeId> {
-  claim every booking in bookings {
-    if booking.window.start <= time < booking.window.end { result.has(booking.change) }
   }
 
-  bookings.filter(booking => booking.window.covers(time)).map(booking => booking.change)
+  none
 }
 
-proof fn same_bookings(bookings: [Booking], a: Time, b: Time) {
-  require every booking in bookings { booking.window.covers(a) == booking.window.covers(b) }
-  claim booked_at(bookings, a) == booked_at(bookings, b)
+// Returns whether a service is endangered if the change joins all that's booked at some time, and
+// until when that answer is sure to hold.
+fn try_at(
+  risks: Risks,
+  bookings: Bookings,
+  change: ChangeId,
+  service: ServiceId,
+  now: Time,
+) -> (Bool, Time) {
+  var cut_until: Time = last_time, doubt_until: Time = last_time
+  verdict = culprits.judge(
+    risks,
+    service,
+    link => {
+      var cutters = List<ChangeId>()
+      bookings.each_cut(link, risks.plan.windows[change].start, (other, start, end) => {
+        if other == change or start <= now < end { cutters.push(other) }
+        if end > now {
+          cut_until = min(cut_until, if start > now { start } else { end })
+        }
+      })
 
-  if bookings.size > 0 { same_bookings(bookings[..bookings.size - 1], a, b) }
-}
+      cutters
+    },
+    provider => {
+      var is_in_doubt = false
+      bookings.each_doubt(provider, now, (start, end) => {
+        if start <= now { is_in_doubt = true }
+        doubt_until = min(doubt_until, if start > now { start } else { end })
+      })
 
-// Returns the next time that a booking starts or ends, or else the last time that there is.
-fn next_turning_point(bookings: [Booking], now: Time) -> Time {
-  require now < last_time
-  claim result > now
-  claim every booking in bookings {
-    not now < booking.window.start < result and not now < booking.window.end < result
-  }
+      is_in_doubt
+    },
+  )
 
-  var next: Time = last_time
-  for booking in bookings {
-    if booking.window.start > now { next = min(next, booking.window.start) }
-    if booking.window.end > now { next = min(next, booking.window.end) }
-  }
-
-  next
+  (verdict is :endangered_by(_), min(cut_until, doubt_until))
 }

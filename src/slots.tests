@@ -1,12 +1,12 @@
 import ./model
 import ./plain/plans { Plan }
-import ./collisions
 import ./samples { sample }
 
 fn suggestions_for(plan: Plan) -> List<Suggestion> {
   risks = Risks(plan.packed())
   findings = collisions.find(risks, risks.plan.changes_by_start())
-  suggest(risks, findings.postponed.map(postponement => postponement.change))
+  moved = findings.postponed.map(postponement => postponement.change)
+  suggest(risks, moved, findings.collisions, findings.bookings)
 }
 
 fn summary(plan: Plan) -> Text {
@@ -29,6 +29,19 @@ test "a slot avoids two changes that are only dangerous together" {
   services = "{pair}\nservice cards needs b | c | d"
   expect summary(sample(services, [("a", 0, 5), ("b", 1, 4), ("c", 6, 9), ("d", 7, 20)]))
     == "C1 9..12"
+}
+
+test "a slot avoids a time when its other alternative is down through a collision" {
+  services = "{pair}\nservice queue needs c | d\nservice cards needs b | queue"
+  expect summary(sample(services, [("a", 0, 5), ("b", 1, 4), ("c", 6, 9), ("d", 7, 20)]))
+    == "C1 9..12; C3 9..22"
+}
+
+test "more changes than fit in a strip all get slots" {
+  var changes: List<(Str, Time, Time)> = [("a", 0, 5)]
+  changes.grow_by(lanes + 2, ("b", 0, 2))
+  suggestions = suggestions_for(sample(pair, changes))
+  expect suggestions.map(suggestion => suggestion.window().start) == List.filled(lanes + 2, Time(5))
 }
 
 test "two slots don't collide with each other" {

@@ -1,4 +1,6 @@
 import random
+import ./model
+import ./plain/plans
 
 // A plain depth-first search, which uses no matrices.
 fn search(graph: [List<u32>], start: u32) -> List<u32> {
@@ -12,11 +14,27 @@ fn search(graph: [List<u32>], start: u32) -> List<u32> {
   seen.keys().sorted()
 }
 
-fn matrix_of(rows: [List<u32>], width: Size) -> List<Bits> { rows.map(row => Bits.of(width, row)) }
-
+// Each edge leads from a service to a dependent.
 fn expect_closure_matches_search(graph: [List<u32>]) {
-  found = closure(matrix_of(graph, graph.size)).map(row => row.list())
-  expect found == List.filled_by(graph.size, node => search(graph, u32(node)))
+  var plan = plans.Plan {
+    services: graph.map(_ => plans.Service { name: "s", needs: [] }),
+    changes: [],
+  }
+
+  for provider, dependents in graph {
+    for dependent in dependents { plan.services[dependent].needs.push([u32(provider)]) }
+  }
+
+  closure = Closure(plan.packed())
+  nodes = model.ids_below(graph.size)
+  for starts in nodes.chunks(rows.lanes) {
+    var strip = List.filled(graph.size, rows.empty_row)
+    for lane, start in starts { strip[start].add(lane) }
+    closure.multiply(edit strip)
+    for lane, start in starts {
+      expect nodes.filter(node => strip[node].has(lane)) == search(graph, start)
+    }
+  }
 }
 
 fn random_rows(edit rng: random.Rng, height: Size, width: Size, most: Size) -> List<List<u32>> {
@@ -41,7 +59,7 @@ test "the closure equals a search on random graphs" (seed: u64) {
   expect_closure_matches_search(random_rows(edit rng, size, size, most))
 }
 
-// These are deep and thin, so they're closed by squaring. The sizes straddle a word and a block.
+// The sizes straddle a word and a strip.
 test "the closure equals a search on long chains and rings" {
   set_time_limit(120s)
   size = each(63, 64, 65, 513)
@@ -49,14 +67,4 @@ test "the closure equals a search on long chains and rings" {
   var graph: List<List<u32>> = List.filled_by(size, node => [u32((node + 1) % size)].list())
   if not is_ring { graph[size - 1].clear() }
   expect_closure_matches_search(graph)
-}
-
-test "a product with a transpose says which rows intersect" (seed: u64) {
-  var rng = random.new(seed)
-  left = random_rows(edit rng, 9, 70, 8)
-  right = random_rows(edit rng, 13, 70, 8)
-  meets = product(matrix_of(left, 70), transposed(matrix_of(right, 70), 70), right.size)
-  for i, row in left {
-    for j, other in right { expect meets[i].has(j) == row.any(n => other.has(n)) }
-  }
 }
