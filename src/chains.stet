@@ -1,47 +1,91 @@
-// Traces endangered services back to the changes that are responsible.
+// Examines a collision in detail: what it endangers, and the chains that lead back to its changes.
 import ./outage { Cause, Outage }
-import ./plan { ChangeId, Plan, ServiceId }
+import ./plan { ChangeId, ServiceId }
+import ./risks { Risks }
+import ./sets { IdSet }
+import ./window { Window }
 
-// Each service is down because the next one is, and the ending says why the last one is.
-pub data Chain { services: List<ServiceId>, ending: Ending }
-
-pub type Ending =
-  | stopped_by(ChangeId)
-  | no_alternative(List<ServiceId>)  // Each of these is traced in another chain.
-  | traced_earlier
-
-type Causes = Map<ServiceId, Cause>
-
-// Gives each service's cause just once, so the chains don't grow with the number of paths.
-pub fn chains_behind(plan: Plan, outage: Outage, endangered: [ServiceId]) -> List<Chain> {
-  var untraced = Map.of(outage.losses, loss => (loss.service, loss.cause))
-
-  // The last service to be lost is traced first, so that chains start from their far ends.
-  wanted = Set.of(endangered)
-  var waiting = outage.losses.map(loss => loss.service).filter(service => wanted.has(service))
-  var chains = List<Chain>()
-  while waiting.pop() is some(service) {
-    if not untraced.has(service) { continue }
-    chain = follow(plan, edit untraced, service)
-    if chain.ending is :no_alternative(need) { waiting.append(need.reversed()) }
-    chains.push(chain)
-  }
-
-  chains
+// All of the changes are under way throughout the window, and it takes all of them to bring each of
+// the services down. Both are in ascending order.
+pub data Collision {
+  changes: List<ChangeId>,
+  window: Window,
+  services: List<ServiceId>,
+  chains: List<Step>,
 }
 
-fn follow(plan: Plan, edit untraced: Causes, first: ServiceId) -> Chain {
-  var services = List<ServiceId>(), service = first
-  loop {
-    services.push(service)
-    cause = untraced.swap_remove(service) else return Chain { services, ending: :traced_earlier }
-    match cause {
-      :stopped_by(change) => return Chain { services, ending: :stopped_by(change) }
-      :unmet_need(at) => {
-        need = plan.needs.at(at)
-        if need.size > 1 { return Chain { services, ending: :no_alternative(need) } }
-        service = need[0]
-      }
+// A chain goes on to the next step if its cause is a required dependency, and otherwise ends. The
+// alternatives of a need are traced in other chains. There's no cause if it was given earlier.
+pub data Step { service: ServiceId, cause: Cause? }
+
+type Mark = spared | endangered | traced
+
+// The working space, which is kept from one collision to the next.
+pub type Examiner {
+  outage: Outage,
+  sorter: IdSet,
+  marks: List<Mark> = [],  // For each loss.
+  waiting: List<ServiceId> = [],
+  steps: List<Step> = [],
+}
+
+pub fn Examiner.new(risks: Risks) -> Examiner {
+  Examiner { outage: Outage(risks), sorter: IdSet(risks.graph.size()) }
+}
+
+// The group has to collide.
+pub fn Examiner.examine(edit self, risks: Risks, take group: List<ChangeId>) -> Collision {
+  var window = risks.plan.windows[group[0]]
+  for spared in group {
+    window = window.shared_with(risks.plan.windows[spared])
+
+    // This gathers what's down without the whole group.
+    if group.size == 2 {
+      @waiting.extend(risks.reach.down(spared))
+    } else {
+      @outage.apply(risks, group.filter(change => change != spared))
+      for loss in @outage.losses { @waiting.push(loss.service) }
     }
   }
+
+  @outage.apply(risks, group)
+  @marks.clear()
+  @marks.grow_to(@outage.losses.size, :endangered)
+  for service in @waiting { @marks[@outage.place(service)] = :spared }
+  @waiting.clear()
+  for place, loss in @outage.losses {
+    if @marks[place] is :endangered { @waiting.push(loss.service) }
+  }
+
+  var services = copy @waiting
+  @sorter.sort(edit services)
+  Collision { changes: group, window, services, chains: @trace(risks) }
+}
+
+// Gives each service's cause just once, so the chains don't grow with the number of paths. The last
+// service to be lost is traced first, so that chains start from their far ends.
+fn Examiner.trace(edit self, risks: Risks) -> List<Step> {
+  @steps.clear()
+  while @waiting.pop() is some(first) {
+    if @marks[@outage.place(first)] is :traced { continue }
+    var service = first
+    loop {
+      place = @outage.place(service)
+      if replace(edit @marks[place], :traced) is :traced {
+        @steps.push(Step { service, cause: none })
+        break
+      }
+
+      cause = @outage.losses[place].cause
+      @steps.push(Step { service, cause })
+      if cause is :no_alternative(need) {
+        for link in reverse risks.graph.alternatives(need) { @waiting.push(link.provider) }
+      }
+
+      :requires(provider) = cause else break
+      service = provider
+    }
+  }
+
+  copy @steps
 }

@@ -1,7 +1,6 @@
 import ./collisions
 import ./model
 import ./plain/plans
-import ./risks { Risks }
 
 test "the chains alone are enough to show that each outage happens" (seed: u64) {
   plan = model.random_plan(seed)
@@ -12,16 +11,18 @@ test "the chains alone are enough to show that each outage happens" (seed: u64) 
     for edit service in shown.services { service.needs.clear() }
     for edit change in shown.changes { change.stops.clear() }
 
-    for chain in chains_behind(risks.plan, risks.outage(collision.changes), collision.services) {
-      for at, provider in chain.services[1..] {
-        shown.services[chain.services[at]].needs.push([provider])
-      }
-
-      last = chain.services[chain.services.size - 1]
-      match chain.ending {
-        :stopped_by(change) => shown.changes[change].stops.push(last)
-        :no_alternative(need) => shown.services[last].needs.push(need)
-        :traced_earlier => expect causes_given(shown, last) == 1
+    for at, step in collision.chains {
+      match step.cause {
+        some(:requires(provider)) => {
+          expect collision.chains[at + 1].service == provider
+          shown.services[step.service].needs.push([provider])
+        }
+        some(:stopped_by(change)) => shown.changes[change].stops.push(step.service)
+        some(:no_alternative(need)) => {
+          alternatives = risks.graph.alternatives(need).map(link => link.provider)
+          shown.services[step.service].needs.push(alternatives)
+        }
+        none => expect causes_given(shown, step.service) == 1
       }
     }
 

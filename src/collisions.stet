@@ -5,22 +5,20 @@
 // examined. Larger groups show up as services that are in doubt for longer than any collision
 // explains.
 import ./bookings { Bookings }
+import ./chains { Collision, Examiner }
 import ./culprits
 import ./graph { LinkId, required }
 import ./plan { ChangeId, ServiceId }
 import ./postponements { Chooser, Postponement }
 import ./risks { Risks }
-import ./window { Time, Window, first_time, last_time }
-
-// All of the changes are under way throughout the window, and it takes all of them to bring each of
-// the services down. Both lists are in ascending order.
-pub data Collision { changes: List<ChangeId>, window: Window, services: List<ServiceId> }
+import ./window { Time, first_time, last_time }
 
 pub data Findings { collisions: List<Collision>, postponed: List<Postponement>, bookings: Bookings }
 
 type Sweep {
   bookings: Bookings,
   chooser: Chooser,
+  examiner: Examiner,
   found: List<Collision> = [],
   postponed: List<Postponement> = [],
 
@@ -39,6 +37,7 @@ pub fn find(risks: Risks, changes: [ChangeId]) -> Findings {
   var sweep = Sweep {
     bookings: Bookings(risks.graph),
     chooser: Chooser(risks),
+    examiner: Examiner(risks),
     explanations: List.filled(risks.graph.size(), u32(0)),
   }
 
@@ -74,11 +73,11 @@ pub fn find(risks: Risks, changes: [ChangeId]) -> Findings {
 fn Sweep.handle_failing_needs(edit self, risks: Risks, change: ChangeId, links: [LinkId]) {
   now = risks.plan.windows[change].start
   for other in @partners(risks, change, links) {
-    @add(examine(risks, [min(change, other), max(change, other)]))
+    @add(risks, [min(change, other), max(change, other)])
   }
 
   if @chooser.judge(risks, @bookings, change, links) is some(postponement) {
-    if postponement.culprits.size > 2 { @add(examine(risks, postponement.culprits)) }
+    if postponement.culprits.size > 2 { @add(risks, postponement.culprits) }
     @postponed.push(postponement)
   }
 
@@ -131,7 +130,8 @@ inline fn Sweep.doubt(edit self, service: ServiceId, now: Time, until: Time) {
 
 inline fn Sweep.explained_until(self, service: ServiceId) -> Time { @ends[@explanations[service]] }
 
-fn Sweep.add(edit self, take collision: Collision) {
+fn Sweep.add(edit self, risks: Risks, take group: List<ChangeId>) {
+  collision = @examiner.examine(risks, group)
   place = u32(@ends.size)
   @ends.push(collision.window.end)
   for service in collision.services {
@@ -177,20 +177,8 @@ fn Sweep.find_groups(edit self, risks: Risks, services: [ServiceId], now: Time) 
     )
 
     match verdict {
-      :endangered_by(group) => @add(examine(risks, group))
+      :endangered_by(group) => @add(risks, group)
       :safe(others) => safe.extend(others)
     }
   }
-}
-
-// The group has to collide.
-fn examine(risks: Risks, group: [ChangeId]) -> Collision {
-  var services = risks.outage(group).down.list(), window = risks.plan.windows[group[0]]
-  for spared in group {
-    window = window.shared_with(risks.plan.windows[spared])
-    without = risks.outage(group.filter(change => change != spared))
-    services.retain(service => not without.down.has(service))
-  }
-
-  Collision { changes: group, window, services }
 }

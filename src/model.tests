@@ -1,7 +1,7 @@
 // A slow and obvious model of outages, and small random plans to try it on. It uses the program's
 // types but none of its functions.
 import random
-import ./plain/plans { Change, Need, Plan, Service }
+import ./plain/plans { Change, Need, Plan, Service, format_window }
 import ./plan { ChangeId, ServiceId }
 import ./window { Time, Window }
 
@@ -129,7 +129,7 @@ pub fn text_of(plan: Plan) -> Text {
 
   for change in plan.changes {
     stops = change.stops.map(id => plan.services[id].name).join(", ")
-    text.add("change {change.name} {change.window} stops {stops}\n")
+    text.add("change {change.name} {format_window(change.window)} stops {stops}\n")
   }
 
   text

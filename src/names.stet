@@ -14,3 +14,27 @@ pub fn Names.push(edit self, name: [u8]) {
   @bytes.extend(name)
   @starts.push(@bytes.size)
 }
+
+pub inline fn Names.write(self, edit text: List<u8>, id: Size) {
+  add_part(edit text, @bytes, @starts[id], @starts[id + 1])
+}
+
+pub inline fn Names.write_all(self, edit text: List<u8>, ids: [u32], separator: Str) {
+  for at, id in ids {
+    if at > 0 { text.extend(separator) }
+    @write(edit text, id)
+  }
+}
+
+const block_size = 32
+
+// Adds `source[start..end]`. Copying a whole block and cutting it back takes no call or loop.
+pub inline fn add_part(edit text: List<u8>, source: [u8], start: Size, end: Size) {
+  if end - start <= block_size and start + block_size <= source.size {
+    size = text.size + (end - start)
+    text.extend(source[start..start + block_size])
+    text.truncate(size)
+  } else {
+    text.extend(source[start..end])
+  }
+}

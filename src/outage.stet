@@ -1,52 +1,56 @@
 // Works out what goes down, and why, when some changes are applied together.
-import ./bits { Bits }
-import ./plan { ChangeId, NeedId, Plan, ServiceId }
+import ./graph { LinkId, required }
+import ./plan { ChangeId, ServiceId }
+import ./risks { Risks }
 
-pub data Dependent { service: ServiceId, need: NeedId }
+pub type Cause =
+  | stopped_by(ChangeId)
+  | requires(ServiceId)
+  | no_alternative(LinkId)  // Any one link of the need.
 
-// Returns, for each service, the needs that name it.
-pub fn find_dependents(plan: Plan) -> List<List<Dependent>> {
-  var dependents = List.filled(plan.services.count(), List<Dependent>())
-  for service in 0..ServiceId(plan.services.count()) {
-    plan.each_need(service, (need, alternatives) => {
-      for provider in alternatives { dependents[provider].push(Dependent { service, need }) }
-    })
-  }
-
-  dependents
-}
-
-pub type Cause = stopped_by(ChangeId) | unmet_need(NeedId)
 pub data Loss { service: ServiceId, cause: Cause }
 
 // Each loss is listed after those that caused it, so following causes never leads round a cycle.
-pub type Outage { pub readonly down: Bits, pub readonly losses: List<Loss> }
+pub type Outage {
+  pub readonly losses: List<Loss> = [],
+  ranks: List<u32>,  // For each service, its position in `losses` counting from 1, or 0 if it's up.
+}
 
-pub fn Outage.new(plan: Plan, dependents: [List<Dependent>], changes: [ChangeId]) -> Outage {
-  var outage = Outage { down: Bits(plan.services.count()), losses: [] }
+pub fn Outage.new(risks: Risks) -> Outage {
+  Outage { ranks: List.filled(risks.graph.size(), u32(0)) }
+}
+
+pub inline fn Outage.has(self, service: ServiceId) -> Bool { @ranks[service] != 0 }
+
+// Returns where a service that's down is in `losses`.
+pub inline fn Outage.place(self, service: ServiceId) -> Size { @ranks[service] - 1 }
+
+// Replaces the outage with that of these changes.
+pub fn Outage.apply(edit self, risks: Risks, changes: [ChangeId]) {
+  for loss in @losses { @ranks[loss.service] = 0 }
+  @losses.clear()
   for change in changes {
-    for service in plan.stops.at(change) {
-      if not outage.down.has(service) { outage.lose(service, :stopped_by(change)) }
+    for service in risks.plan.stops.at(change) {
+      if not @has(service) { @lose(service, :stopped_by(change)) }
     }
   }
 
   var next: Size = 0
-  while next < outage.losses.size {
-    provider = outage.losses[next].service
+  while next < @losses.size {
+    provider = @losses[next].service
     next += 1
-    for dependent in dependents[provider] {
-      if outage.down.has(dependent.service) { continue }
-      alternatives = plan.needs.at(dependent.need)
-      if alternatives.all(alternative => outage.down.has(alternative)) {
-        outage.lose(dependent.service, :unmet_need(dependent.need))
+    for dependent in risks.graph.dependents.at(provider) {
+      if @has(dependent.service) { continue }
+      if dependent.link == required {
+        @lose(dependent.service, :requires(provider))
+      } else if risks.graph.alternatives(dependent.link).all(link => @has(link.provider)) {
+        @lose(dependent.service, :no_alternative(dependent.link))
       }
     }
   }
-
-  outage
 }
 
-fn Outage.lose(edit self, service: ServiceId, cause: Cause) {
-  @down.add(service)
+inline fn Outage.lose(edit self, service: ServiceId, cause: Cause) {
   @losses.push(Loss { service, cause })
+  @ranks[service] = u32(@losses.size)
 }

@@ -1,9 +1,7 @@
 import ./model
 import ./parser
 
-fn outage_of_all(plan: Plan) -> Outage {
-  Outage(plan, find_dependents(plan), model.ids_below(plan.changes.count()))
-}
+fn Outage.down(self) -> List<ServiceId> { model.ids_below(@ranks.size).filter(id => @has(id)) }
 
 fn lost_without(stops: Str) -> Text {
   plan = parser.parse("""
@@ -15,7 +13,10 @@ fn lost_without(stops: Str) -> Text {
     service pong needs ping, either
     change c from 2027-01-16T22:00Z to 2027-01-16T23:00Z stops {stops}
     """)
-  outage_of_all(plan).down.list().map(id => plan.services.text(id)).join(" ")
+  risks = Risks(plan)
+  var outage = Outage(risks)
+  outage.apply(risks, [0])
+  outage.down().map(id => risks.plan.services.text(id)).join(" ")
 }
 
 test lost_without {
@@ -27,23 +28,28 @@ test lost_without {
 
 test "an outage matches the model, and each loss follows from earlier ones" (seed: u64) {
   plan = model.random_plan(seed)
-  packed = plan.packed()
+  risks = Risks(plan.packed())
+  var outage = Outage(risks)
   for time in 0..model.horizon {
     changes = model.under_way(plan, time)
-    outage = Outage(packed, find_dependents(packed), changes)
-    expect Set.of(outage.down.list()) == model.down(plan, changes)
+    outage.apply(risks, changes)
+    expect Set.of(outage.down()) == model.down(plan, changes)
 
     var lost = List<ServiceId>()
     for loss in outage.losses {
+      needs = plan.services[loss.service].needs
       expect match loss.cause {
         :stopped_by(change) => changes.has(change) and plan.changes[change].stops.has(loss.service)
-        :unmet_need(need) => plan.services[loss.service].needs[need
-          - packed.first_needs[loss.service]].all(id => lost.has(id))
+        :requires(id) => needs.has([id]) and lost.has(id)
+        :no_alternative(need) => {
+          alternatives = risks.graph.alternatives(need).map(link => link.provider)
+          needs.any(ids => ids == alternatives) and alternatives.all(id => lost.has(id))
+        }
       }
 
       lost.push(loss.service)
     }
 
-    expect lost.sorted() == outage.down.list()
+    expect lost.sorted() == outage.down()
   }
 }

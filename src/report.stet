@@ -1,12 +1,12 @@
 // Checks a plan, and words what it finds.
-import ./chains { Chain, chains_behind }
-import ./collisions { Collision }
-import ./reach { Reach }
-import ./plan { ChangeId, Plan, ServiceId }
+import ./chains { Collision }
+import ./collisions
+import ./plan { ChangeId, Plan }
 import ./risks { Risks }
+import ./sets { sorted_has }
 import ./slots { Suggestion }
 
-pub data Report { text: Text, has_collisions: Bool }
+pub data Report { text: List<u8>, has_collisions: Bool }
 
 pub fn check_plan(take plan: Plan) -> Report {
   risks = Risks(plan)
@@ -14,71 +14,99 @@ pub fn check_plan(take plan: Plan) -> Report {
   found = findings.collisions
   moved = findings.postponed.map(postponement => postponement.change)
   suggestions = slots.suggest(risks, moved, found, findings.bookings)
-  advice = suggestions.map(suggestion => describe_suggestion(risks.plan, suggestion))
 
-  var text = ""
-  for collision in found { text.add(describe_collision(risks, collision)) }
-  text.add(section("Later slots to try:", advice))
-  text.add(
-    section(
-      "Down under one change alone, and taken as planned:",
-      knock_on_effects(risks.plan, risks.reach),
-    )
-  )
-  text.add(summary(risks.plan, found.size))
+  var text = List<u8>(), advice = List<u8>(), effects = List<u8>()
+  for collision in found { add_collision(edit text, risks, collision) }
+  for suggestion in suggestions { add_suggestion(edit advice, risks.plan, suggestion) }
+  for change in 0..ChangeId(risks.plan.changes.count()) {
+    add_knock_on(edit effects, risks, change)
+  }
+
+  add_section(edit text, "Later slots to try:", advice)
+  add_section(edit text, "Down under one change alone, and taken as planned:", effects)
+  text.extend(summary(risks.plan, found.size))
   Report { text, has_collisions: not found.is_empty() }
 }
 
-fn describe_collision(risks: Risks, collision: Collision) -> Text {
+fn add_section(edit text: List<u8>, heading: Str, lines: [u8]) {
+  if not lines.is_empty() { text.extend(concat([heading, "\n", lines, "\n"])) }
+}
+
+fn add_collision(edit text: List<u8>, risks: Risks, collision: Collision) {
   plan = risks.plan
-  chains = chains_behind(plan, risks.outage(collision.changes), collision.services)
-  var lines: List<Text> = ["Endangered: {service_names(plan, collision.services, ", ")}", "Chains:"]
-  for chain in chains { lines.push("  {describe_chain(plan, chain)}") }
-  section("Collision of {change_names(plan, collision.changes)} {collision.window}", lines)
-}
+  text.extend("Collision of ")
+  plan.changes.write_all(edit text, collision.changes, " + ")
+  text.push(' ')
+  collision.window.write(edit text)
+  text.extend("\n  Endangered: ")
+  plan.services.write_all(edit text, collision.services, ", ")
+  text.extend("\n  Chains:\n    ")
+  for step in collision.chains {
+    plan.services.write(edit text, step.service)
+    match step.cause {
+      some(:requires(_)) => text.extend(" -> ")
+      none => text.extend(" (see above)\n    ")
+      some(:stopped_by(change)) => {
+        text.extend(" (stopped by ")
+        plan.changes.write(edit text, change)
+        text.extend(")\n    ")
+      }
+      some(:no_alternative(need)) => {
+        for at, link in risks.graph.alternatives(need) {
+          if at == 0 { text.extend(" -> ") } else { text.extend(" | ") }
+          plan.services.write(edit text, link.provider)
+        }
 
-fn describe_chain(plan: Plan, chain: Chain) -> Text {
-  path = service_names(plan, chain.services, " -> ")
-  match chain.ending {
-    :stopped_by(change) => "{path} (stopped by {plan.changes.text(change)})"
-    :no_alternative(need) => "{path} -> {service_names(plan, need, " | ")}"
-    :traced_earlier => "{path} (see above)"
+        text.extend("\n    ")
+      }
+    }
   }
+
+  // A blank line takes the place of the indent for another chain.
+  text.truncate(text.size - 4)
+  text.push('\n')
 }
 
-fn describe_suggestion(plan: Plan, suggestion: Suggestion) -> Text {
-  name = plan.changes.text(suggestion.change)
-  slot = suggestion.slot else return "{name} has no safe slot before the end of the year 9999"
-  "{name} {slot}"
+fn add_suggestion(edit text: List<u8>, plan: Plan, suggestion: Suggestion) {
+  text.extend("  ")
+  plan.changes.write(edit text, suggestion.change)
+  text.push(' ')
+  match suggestion.slot {
+    some(slot) => slot.write(edit text)
+    none => text.extend("has no safe slot before the end of the year 9999")
+  }
+
+  text.push('\n')
 }
 
 // These aren't collisions, but a reader mustn't take "no collisions" to mean that they stay up.
-fn knock_on_effects(plan: Plan, reach: Reach) -> List<Text> {
-  var lines = List<Text>()
-  for id in 0..ChangeId(plan.changes.count()) {
-    stops = Set.of(plan.stops.at(id))
-    services = reach.down(id).filter(service => not stops.has(service))
-    if services.is_empty() { continue }
-    lines.push("{plan.changes.text(id)} also takes down {service_names(plan, services, ", ")}")
+inline fn add_knock_on(edit text: List<u8>, risks: Risks, change: ChangeId) {
+  plan = risks.plan
+  down = risks.reach.down(change)
+  stops = plan.stops.at(change)
+  if down.size == stops.size { return }
+
+  text.extend("  ")
+  plan.changes.write(edit text, change)
+  text.extend(" also takes down ")
+  if stops is [stopped] {
+    for service in down {
+      if service == stopped { continue }
+      plan.services.write(edit text, service)
+      text.extend(", ")
+    }
+
+    text.truncate(text.size - 2)
+  } else {
+    sorted_stops = stops.sorted()
+    plan.services.write_all(edit text, down.filter(id => not sorted_has(sorted_stops, id)), ", ")
   }
 
-  lines
+  text.push('\n')
 }
 
 fn summary(plan: Plan, collision_count: Int) -> Text {
   changes = plan.changes.count().with_noun("change", "changes")
   services = plan.services.count().with_noun("service", "services")
   "{collision_count.with_noun("collision", "collisions")} among {changes} and {services}.\n"
-}
-
-fn section(heading: Str, lines: [Text]) -> Text {
-  if lines.is_empty() { "" } else { "{heading}\n  {lines.join("\n  ")}\n\n" }
-}
-
-fn service_names(plan: Plan, services: [ServiceId], separator: Str) -> Text {
-  services.map(id => plan.services.text(id)).join(separator)
-}
-
-fn change_names(plan: Plan, changes: [ChangeId]) -> Text {
-  changes.map(id => plan.changes.text(id)).join(" + ")
 }

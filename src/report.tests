@@ -6,7 +6,7 @@ import ./plain/reading
 const bank_plan: [u8] = embed "../examples/bank.plan"
 
 fn expect_plain_report(input: [u8]) {
-  expect check_plan(parser.parse(input)).text == checking.report(reading.parse(input))
+  expect check_plan(parser.parse(input)).text.utf8_lossy() == checking.report(reading.parse(input))
 }
 
 test "the example's report is the plain version's" { expect_plain_report(bank_plan) }

@@ -5,7 +5,6 @@
 // change never hides a danger, even if it stops that service outright. The slots rely on that.
 import ./closure { Closure }
 import ./graph { Graph, LinkId }
-import ./outage { Dependent, Outage, find_dependents }
 import ./plan { ChangeId, Plan }
 import ./reach { Reach }
 import ./rows { Row, empty_row, lanes }
@@ -15,18 +14,14 @@ pub type Risks {
   pub readonly graph: Graph,
   pub readonly reach: Reach,
   closure: Closure,
-  dependents: List<List<Dependent>>,
 }
 
 pub fn Risks.new(take plan: Plan) -> Risks {
-  dependents = find_dependents(plan)
   graph = Graph(plan)
   closure = Closure(plan)
   reach = Reach(plan, graph)
-  Risks { plan, graph, reach, closure, dependents }
+  Risks { plan, graph, reach, closure }
 }
-
-pub fn Risks.outage(self, changes: [ChangeId]) -> Outage { Outage(@plan, @dependents, changes) }
 
 // Returns, for each service, which of these changes threaten it.
 pub fn Risks.threats(self, changes: [ChangeId]) -> List<Row> {

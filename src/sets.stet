@@ -18,6 +18,14 @@ pub fn IdSet.move_to(edit self, edit list: List<u32>) {
   }
 }
 
+// Sorts a list that has no repeats. The set has to be empty, and is left so.
+pub fn IdSet.sort(edit self, edit ids: List<u32>) {
+  if 16 * ids.size < @words.size { return ids.sort() }
+  for id in ids { @add(id) }
+  ids.clear()
+  @move_to(edit ids)
+}
+
 pub inline fn each_bit(word: u64, visit: fn(Size)) {
   var left = word
   while left != 0 {

@@ -10,3 +10,10 @@ test "a set of ids acts as a Set" (added: List<u8>, removed: List<u8>) {
   set.move_to(edit members)
   expect members == expected and set == IdSet(256)
 }
+
+test "a set sorts both few ids and many" (ids: List<u8>) {
+  var set = IdSet(each(256, 65_536)), unique_ids = Set.of(ids).keys().map(id => u32(id))
+  expected = unique_ids.sorted()
+  set.sort(edit unique_ids)
+  expect unique_ids == expected
+}

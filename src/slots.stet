@@ -4,7 +4,7 @@
 // a collision already endangers that service, or the change would cut the last alternative of a
 // need. A slot endangers nothing new, so the collisions stay the same as slots are booked.
 import ./bookings { Bookings }
-import ./collisions { Collision }
+import ./chains { Collision }
 import ./culprits
 import ./graph { LinkId }
 import ./plan { ChangeId, ServiceId }

@@ -1,3 +1,4 @@
+import ./collisions
 import ./model
 import ./plain/plans { Plan }
 import ./samples { sample }

@@ -1,4 +1,5 @@
 // Times and maintenance windows.
+import time as calendar
 import zone
 
 // These span the years 0 to 9999, which are those that ISO 8601 can write.
@@ -38,8 +39,11 @@ pub fn Window.moved_to(self, start: Time) -> Window? {
   Window { start, end: try Time.of(start + (@end - @start)) }
 }
 
-pub Window is Shown {
-  fn text(self) -> Text { "from {format_time(@start)} to {format_time(@end)}" }
+pub fn Window.write(self, edit text: List<u8>) {
+  text.extend("from ")
+  write_time(edit text, @start)
+  text.extend(" to ")
+  write_time(edit text, @end)
 }
 
 // Reads an ISO 8601 time in whole seconds. It needs an offset, since a wrong guess at a team's zone
@@ -51,6 +55,25 @@ pub fn parse_time(text: Str) -> Time? {
   Time.of(moment.seconds())
 }
 
-fn format_time(time: Time) -> Text {
-  zone.format(if time % 60 == 0 { "%FT%RZ" } else { "%FT%TZ" }, Moment.from_seconds(time))
+// Adds a time in UTC, with its seconds only if it has any.
+fn write_time(edit text: List<u8>, time: Time) {
+  date = calendar.date(Moment.from_seconds(time))
+  seconds = time.floor_mod(86_400)
+  add_two_digits(edit text, date.year / 100)
+  add_two_digits(edit text, date.year % 100)
+  add_field(edit text, '-', date.month)
+  add_field(edit text, '-', date.day)
+  add_field(edit text, 'T', seconds / 3600)
+  add_field(edit text, ':', seconds / 60 % 60)
+  if seconds % 60 != 0 { add_field(edit text, ':', seconds % 60) }
+  text.push('Z')
+}
+
+inline fn add_field(edit text: List<u8>, separator: u8, number: Int) {
+  text.push(separator)
+  add_two_digits(edit text, number)
+}
+
+inline fn add_two_digits(edit text: List<u8>, number: Int) {
+  text.extend([u8(48 + number / 10), u8(48 + number % 10)])
 }

@@ -1,3 +1,5 @@
+import ./plain/plans
+
 test "windows that touch don't overlap, and those that share a second do" {
   early = Window { start: 0, end: 60 }
   expect not early.overlaps(Window { start: 60, end: 120 })
@@ -16,6 +18,17 @@ test parse_time {
   "2027-01-16T22:00:00.5Z"         => none
   "2027-01-16T22:00:00.000000001Z" => none
   ""                               => none
+}
+
+fn format_time(time: Time) -> Text {
+  var text = List<u8>()
+  write_time(edit text, time)
+  text.utf8_lossy()
+}
+
+test "a time is printed as the plain version prints it" (time: Time) {
+  expect format_time(time) == plans.format_time(time)
+  expect format_time(time - time.floor_mod(60)) == plans.format_time(time - time.floor_mod(60))
 }
 
 test format_time {

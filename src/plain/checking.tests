@@ -1,7 +1,7 @@
 // The plain way to check a plan, which the program's report has to match byte for byte.
 import ../model { ids_below }
 import ../plan { ChangeId, ServiceId }
-import ./plans { Plan }
+import ./plans { Plan, format_window }
 import ../window { Time, Window }
 
 type Cause = stopped_by(ChangeId) | unmet_need(Size)
@@ -195,7 +195,12 @@ pub fn report(plan: Plan) -> Text {
   for collision in found {
     names = collision.changes.map(id => plan.changes[id].name[..]).join(" + ")
     lines: List<Text> = ["Endangered: {checker.names(collision.services, ", ")}", "Chains:"]
-    text.add(section("Collision of {names} {collision.window}", lines + checker.chains(collision)))
+    text.add(
+      section(
+        "Collision of {names} {format_window(collision.window)}",
+        lines + checker.chains(collision),
+      )
+    )
   }
 
   var bookings = ids_below(plan.changes.size).map(id => (id, plan.changes[id].window))
@@ -204,7 +209,7 @@ pub fn report(plan: Plan) -> Text {
     name = plan.changes[change].name
     if checker.slot(change, bookings) is some(slot) {
       bookings.push((change, slot))
-      advice.push("{name} {slot}")
+      advice.push("{name} {format_window(slot)}")
     } else {
       advice.push("{name} has no safe slot before the end of the year 9999")
     }

@@ -1,6 +1,7 @@
 // A plan as plain records, which is how the tests and their models see one.
+import zone
 import ../plan { ChangeId, ServiceId }
-import ../window { Window }
+import ../window { Time, Window }
 
 pub type Need = List<ServiceId> where it.size > 0
 pub data Service { name: Text, needs: List<Need> }
@@ -23,4 +24,12 @@ pub fn Plan.packed(self) -> plan.Plan {
   }
 
   packed
+}
+
+pub fn format_time(time: Time) -> Text {
+  zone.format(if time % 60 == 0 { "%FT%RZ" } else { "%FT%TZ" }, Moment.from_seconds(time))
+}
+
+pub fn format_window(window: Window) -> Text {
+  "from {format_time(window.start)} to {format_time(window.end)}"
 }
