@@ -39,6 +39,46 @@ pub fn Window.moved_to(self, start: Time) -> Window? {
   Window { start, end: try Time.of(start + (@end - @start)) }
 }
 
+pub const usual_time_size = 17
+
+// Reads the form 2027-01-16T22:00Z quickly. For any other, which may still be a time, returns none.
+pub inline fn parse_usual_time(text: [u8]) -> Time? {
+  require text.size == usual_time_size
+
+  date = try digit_pairs(text.load_le64(0), "0000-00-")
+  clock = try digit_pairs(text.load_le64(8), "00T00:00")
+  year = 100 * byte_of(date, 0) + byte_of(date, 2)
+  (month, day) = (byte_of(date, 5), byte_of(clock, 0))
+  (hour, minute) = (byte_of(clock, 3), byte_of(clock, 6))
+  if text[16] != 'Z' or not 1 <= month <= 12 or hour > 23 or minute > 59 { return none }
+
+  // The leap days that come before a month are those of the years up to this one, or the last.
+  // They're counted from the year -400, to keep the number positive.
+  years = u32(year + 399 + Int(month > 2))
+  days =
+    365 * year + Int(years / 4 - years / 100 + years / 400) - 96 + days_before[month - 1] + day - 1
+  if not 1 <= day <= days_before[month] - days_before[month - 1] { return none }
+  first_time + 86_400 * days + 3600 * hour + 60 * minute
+}
+
+// These are for a common year, so the 29th of February is left to parse_time.
+const days_before = [0, 31, 59, 90, 120, 151, 181, 212, 243, 273, 304, 334, 365]
+
+// Checks eight bytes against a pattern in which 0 stands for any digit. Each byte of the result is
+// the number that the two digits from that place make.
+inline fn digit_pairs(word: u64, pattern: [u8]) -> u64? {
+  var margins: u64 = 0  // Adding these sets the top bit of any byte that's too large.
+  for at in 0..8 {
+    margins |= (if pattern[at] == '0' { u64(0x76) } else { u64(0x7f) }) << (8 * at)
+  }
+
+  digits = word ^ pattern.load_le64(0)
+  if ((digits | (digits +% margins)) & 0x8080_8080_8080_8080) != 0 { return none }
+  digits * 10 + (digits >> 8)
+}
+
+inline fn byte_of(word: u64, place: Size) -> Int { Int((word >> (8 * place)) & 255) }
+
 pub fn Window.write(self, edit text: List<u8>) {
   text.extend("from ")
   write_time(edit text, @start)

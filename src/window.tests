@@ -45,3 +45,18 @@ test "a window can't be moved past the year 9999" {
   expect minute.moved_to(253_402_300_739)?.end == 253_402_300_799
   expect minute.moved_to(253_402_300_740) is none
 }
+
+test "the usual form is read as any other is" (time: Time, place: u8, byte: u8, digit: u8) {
+  usual = plans.format_time(time - time.floor_mod(60))
+  expect parse_usual_time(usual) == parse_time(usual) or usual.contains("-02-29T")
+
+  var damaged = copy usual.bytes
+  damaged[place % usual_time_size] = each(byte, '0' + digit % 10)
+  if parse_usual_time(damaged) is some(found) { expect parse_time(damaged.utf8_lossy()) == found }
+}
+
+test "the usual form agrees around each kind of leap year" {
+  year = each("0000", "0001", "0004", "0100", "1900", "2000", "2027", "2028", "9999")
+  day = each("01-01", "02-28", "03-01", "12-31", "04-31", "02-30", "00-01", "13-01", "01-00")
+  expect parse_usual_time("{year}-{day}T23:59Z") == parse_time("{year}-{day}T23:59Z")
+}

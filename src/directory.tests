@@ -1,0 +1,18 @@
+// The names differ only in their lengths and in one byte, which may be anywhere.
+fn name_of(size: u8, odd_place: u8) -> List<u8> {
+  List.filled_by(size % 40, at => if at == odd_place % 40 { u8(0) } else { u8('a') })
+}
+
+test "a directory finds what a search does" (shapes: List<(u8, u8)>, wanted: (u8, u8), spare: u8) {
+  var given = shapes.map(shape => name_of(shape.0, shape.1)), names = Names()
+  for name in given { names.push(name) }
+  directory = Directory(names)
+  repeat = List.filled_by(given.size, id => u32(id)).first_where(id => given[..id].has(given[id]))
+  expect directory.first_repeat == repeat
+
+  given.truncate(repeat else u32(given.size))
+  for name in given + [name_of(wanted.0, wanted.1)] {
+    text = concat(["x", name, "y".repeat(spare % 20)])
+    expect directory.find(names, text, 1, 1 + name.size) == given.find(name).map(id => u32(id))
+  }
+}
