@@ -47,3 +47,9 @@ pub inline fn Lists.push_groups<T: Plain>(
 pub inline fn Lists.between<T: Plain>(self, first: Size, end: Size) -> [T] {
   @items[@starts[first]..@starts[end]]
 }
+
+pub fn Lists.extend<T: Plain>(edit self, more: Lists<T>) {
+  base = u32(@items.size)
+  @items.extend(more.items)
+  for end in more.starts[1..] { @starts.push(base + end) }
+}

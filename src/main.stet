@@ -1,6 +1,7 @@
 import cli
 import io
 import system
+import ./mistakes { BadPlan }
 import ./parser
 import ./report { check_plan }
 
@@ -25,15 +26,18 @@ table Exit    | code: u8 {
 
 fn main() -> u8 {
   options = cli.read<Options>("collide") catch e { return cli.report(e) }
-  input = read_input(options.plan) catch e { return complain(:bad_input, "{e}") }
-  plan = parser.parse(input) catch e { return complain(:bad_input, e.message()) }
+  plan = parser.read_plan(io.reader_or_stdin(options.plan?.path())) catch e {
+    return match e {
+      io.Error(error) => complain(:bad_input, "{error}")
+      BadPlan(problem) => complain(:bad_input, problem.message())
+    }
+  }
+
   report = check_plan(plan)
   io.write_stdout(report.text) catch e { return complain(:lost_output, "output was lost: {e}") }
 
   if report.has_collisions { Exit.collision.code } else { Exit.clear.code }
 }
-
-fn read_input(file: cli.FileOrDash?) -> List<u8> { io.reader_or_stdin(file?.path()).read_all() }
 
 fn complain(exit: Exit, message: Str) -> u8 {
   io.report(exit.code, "collide: {system.unquoted_line(message)}")

@@ -38,3 +38,14 @@ pub inline fn add_part(edit text: List<u8>, source: [u8], start: Size, end: Size
     text.extend(source[start..end])
   }
 }
+
+pub inline fn Names.push_part(edit self, text: [u8], start: Size, end: Size) {
+  add_part(edit @bytes, text, start, end)
+  @starts.push(@bytes.size)
+}
+
+pub fn Names.extend(edit self, more: Names) {
+  base = @bytes.size
+  @bytes.extend(more.bytes)
+  for end in more.starts[1..] { @starts.push(base + end) }
+}

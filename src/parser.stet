@@ -1,129 +1,145 @@
-// Reads a plan. README.md describes the format.
-import ./plan { NeedId, Plan, ServiceId }
-import ./window { Time, Window, parse_time }
+// Reads a plan, in pieces that are parsed side by side. README.md describes the format.
+import cores
+import io
+import parallel
+import ./directory { Directory }
+import ./mentions { look_up }
+import ./mistakes { BadPlan, Mistake }
+import ./outline { Flaw, Outline, bare_service, change_with_stops, outline, service_with_needs }
+import ./plan { Plan }
 
-pub type Mistake =
-  | unknown_statement
-  | malformed_service
-  | malformed_change
-  | missing_name
-  | bad_name(Text)
-  | declared_twice(Text)
-  | listed_twice(Text)
-  | unknown_service(Text)
-  | bad_time(Text)
-  | empty_window
-
-pub type BadPlan = not_utf8 | no_services | on_line(Int, Mistake)
-
-pub fn BadPlan.message(self) -> Text {
-  match self {
-    :not_utf8 => "the plan isn't UTF-8"
-    :no_services => "the plan has no services"
-    :on_line(number, mistake) => "line {number}: {mistake.message()}"
+// Parses a plan that's already in memory, on one core.
+pub fn parse(input: [u8], chunk_size: Size = 4096) -> Plan {
+  var cutter = Cutter {}, draft = Draft {}
+  for chunk in input.chunks(chunk_size) {
+    if cutter.add(chunk) is some(piece) { draft.add(outline(piece)) }
   }
+
+  if cutter.finish() is some(piece) { draft.add(outline(piece)) }
+  draft.finish()
 }
 
-fn Mistake.message(self) -> Text {
-  match self {
-    :unknown_statement => "expected 'service' or 'change'"
-    :malformed_service => "expected 'service NAME' or 'service NAME needs A, B | C'"
-    :malformed_change => "expected 'change NAME from TIME to TIME stops A, B'"
-    :missing_name => "a name is missing"
-    :bad_name(text) => "'{text}' isn't a name, which is one word without ',' or '|'"
-    :declared_twice(name) => "'{name}' is declared twice"
-    :listed_twice(name) => "'{name}' is listed twice"
-    :unknown_service(name) => "no service is named '{name}'"
-    :bad_time(text) => "'{text}' isn't a time like 2027-01-16T22:00Z or 2027-01-16T23:00:30+01:00"
-    :empty_window => "a window has to end after it starts"
-  }
+pub fn read_plan(take reader: io.Reader) -> Plan {
+  (draft, _) = cores.fold_stream(
+    Input { reader },
+    Input.next,
+    :in_order,
+    Draft {},
+    piece => outline(piece),
+    (edit draft, take found) => draft.add(found),
+  )
+
+  draft.finish()
 }
 
-type ServiceIds = Map<Text, ServiceId>
+type Input { reader: io.Reader, cutter: Cutter = Cutter {} }
 
-pub fn parse(input: [u8]) -> Plan {
-  text = input.utf8() else fail BadPlan.not_utf8
+fn Input.next(edit self) -> List<u8>? {
+  while @reader.next() is some(chunk) {
+    if @cutter.add(chunk) is some(piece) { return piece }
+  }
 
-  // Services are numbered first, so that a line can name one that's declared further down.
-  var ids = ServiceIds()
-  each_statement(text, words => {
-    if words is ["service", name, ..] {
-      check_name(name)
-      if ids.has(name) { fail Mistake.declared_twice(name) }
-      id = ServiceId(ids.size)
-      ids[name] = id
-    }
+  @cutter.finish()
+}
+
+// Turns chunks of input into pieces that are whole lines, each ending in a line feed.
+type Cutter { unfinished: List<u8> = [], has_begun: Bool = false }
+
+const byte_order_mark = "\u{feff}"
+
+fn Cutter.add(edit self, chunk: [u8]) -> List<u8>? {
+  last = chunk.find_last('\n') else {
+    @unfinished.extend(chunk)
+    return none
+  }
+
+  var piece = replace(edit @unfinished, copy chunk[last + 1..])
+  piece.extend(chunk[..=last])
+  if not replace(edit @has_begun, true) and piece.starts_with(byte_order_mark) {
+    piece.remove_range(0, byte_order_mark.size)
+  }
+
+  piece
+}
+
+fn Cutter.finish(edit self) -> List<u8>? {
+  if @unfinished.is_empty() { none } else { @add("\n") }
+}
+
+// A plan that has its names and windows, but not yet its needs and stops.
+type Draft {
+  plan: Plan = Plan {},
+  lists: List<List<u8>> = [],  // For each piece.
+  is_utf8: Bool = true,
+  name_flaw: Flaw? = none,
+  other_flaw: Flaw? = none,
+}
+
+fn Draft.add(edit self, take found: Outline) {
+  @plan.services.extend(found.services)
+  @plan.changes.extend(found.changes)
+  @plan.windows.extend(found.windows)
+  if not found.is_utf8 { @is_utf8 = false }
+  if @name_flaw is none { @name_flaw = @locate(@lists.size, found.name_flaw) }
+  if @other_flaw is none { @other_flaw = @locate(@lists.size, found.other_flaw) }
+  @lists.push(take found.lists)
+}
+
+// The services' names are checked before all else. After that, the earliest mistake is reported.
+fn Draft.finish(take self) -> Plan {
+  if not @is_utf8 { fail BadPlan.not_utf8 }
+  (directory, repeated_change) = parallel.both_complete(
+    () => Directory(@plan.services),
+    () => Directory(@plan.changes).first_repeat,
+  )
+  repeated_service = directory.first_repeat.map(id => {
+    @declared_twice([bare_service, service_with_needs], id, @plan.services.text(id))
   })
 
-  var plan = Plan {}, change_names = Set<Text>()
-  each_statement(text, words => match words[0] {
-    "service" => add_service(edit plan, words, ids)
-    "change" => {
-      add_change(edit plan, words, ids)
-      if not change_names.add(words[1]) { fail Mistake.declared_twice(words[1]) }
-    }
-    else => fail Mistake.unknown_statement
-  })
+  refuse_first([@name_flaw, repeated_service])
+
+  var list_flaw: Flaw? = none
+  for piece, found in parallel.map(@lists, lists => look_up(lists, @plan.services, directory)) {
+    if list_flaw is none { list_flaw = @locate(piece, found.flaw) }
+    for end in found.need_ends { @plan.first_needs.push(u32(@plan.needs.count()) + end) }
+    @plan.needs.extend(found.needs)
+    @plan.stops.extend(found.stops)
+  }
+
+  refuse_first([
+    @other_flaw,
+    list_flaw,
+    repeated_change.map(id => @declared_twice([change_with_stops], id, @plan.changes.text(id))),
+  ])
 
   // An export that failed and left nothing mustn't look like a safe plan.
-  if plan.services.count() == 0 { fail BadPlan.no_services }
-  plan
+  if @plan.services.count() == 0 { fail BadPlan.no_services }
+  take @plan
 }
 
-// Passes on the words of each line that has any before its comment.
-fn each_statement(text: Str, handle: fn([Str]) fails Mistake) {
-  for index, line in text.lines() {
-    words = line.cut('#').0.words().list()
-    if words.is_empty() { continue }
-    handle(words) catch mistake { fail BadPlan.on_line(index + 1, mistake) }
+fn refuse_first(flaws: [Flaw?]) {
+  if flaws.filter_map(flaw => flaw).min_by(flaw => flaw.line) is some(first) {
+    fail BadPlan.on_line(first.line, first.mistake)
   }
 }
 
-fn add_service(edit plan: Plan, words: [Str], ids: ServiceIds) {
-  if words.size != 2 {
-    [_, _, "needs", ..] = words else fail Mistake.malformed_service
-    list = words[3..].join(" ")
-    for alternatives in list.split(',') {
-      plan.needs.push(find_services(alternatives.split('|').list(), ids))
-    }
-  }
-
-  plan.services.push(words[1])
-  plan.first_needs.push(NeedId(plan.needs.count()))
-}
-
-fn add_change(edit plan: Plan, words: [Str], ids: ServiceIds) {
-  [_, name, "from", from, "to", to, "stops", ..] = words else fail Mistake.malformed_change
-  check_name(name)
-  start = read_time(from)
-  end = read_time(to)
-  if end <= start { fail Mistake.empty_window }
-  list = words[7..].join(" ")
-  plan.stops.push(find_services(list.split(',').list(), ids))
-  plan.changes.push(name)
-  plan.windows.push(Window { start, end })
-}
-
-// A repeat is refused because it's likely a slip, such as `db-a | db-a` for a redundant pair.
-fn find_services(names: [Str], ids: ServiceIds) -> List<ServiceId> {
-  var found = Set<ServiceId>()
-  for spaced_name in names {
-    name = spaced_name.trim()
-    check_name(name)
-    id = ids.get(name) else fail Mistake.unknown_service(name)
-    if not found.add(id) { fail Mistake.listed_twice(name) }
-  }
-
-  found.keys()
-}
-
-fn check_name(name: Str) {
-  if name.is_empty() { fail Mistake.missing_name }
-  for char in name.chars {
-    if char is ',' | '|' or char.is_space() or char.is_unsafe_to_print() {
-      fail Mistake.bad_name(name)
-    }
+// Counts a flaw's line from the top of the plan, and not of its piece.
+fn Draft.locate(self, piece: Size, flaw: Flaw?) -> Flaw? {
+  found = try flaw
+  Flaw {
+    ..found,
+    line: found.line + @lists[..piece].sum(lists => lists.count(byte => byte == '\n')),
   }
 }
 
-fn read_time(text: Str) -> Time { parse_time(text) else fail Mistake.bad_time(text) }
+// Finds the line of a declaration, given its position among those that have these tags.
+fn Draft.declared_twice(self, tags: [u8], id: u32, name: Str) -> Flaw {
+  lists = @lists.flatten()
+  var left = Int(id)
+  line = lists.split('\n').list().find_where(list => {
+    if list.first() is some(tag) and tags.has(tag) { left -= 1 }
+    left < 0
+  })
+
+  Flaw { line: 1 + (line else panic("it was declared")), mistake: :declared_twice(name) }
+}

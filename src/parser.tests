@@ -1,4 +1,8 @@
+import random
+import ./model
 import ./plain/plans { Change, Service }
+import ./plain/reading
+import ./window { Window }
 
 const hour = "from 1970-01-01T00:00Z to 1970-01-01T01:00Z"
 
@@ -56,3 +60,85 @@ test "a window needs real times, in order" {
 
 expect parse("# nothing\n") fails BadPlan.no_services
 expect parse([u8(255)]) fails BadPlan.not_utf8
+
+fn expect_plain_reading(input: [u8], chunk_size: Size) {
+  expected = reading.parse(input) catch problem {
+    _ = parse(input, chunk_size) catch found {
+      expect found == problem
+      return
+    }
+
+    panic("the plain version refuses it: {problem.message()}")
+  }
+
+  expect parse(input, chunk_size) == expected.packed()
+}
+
+const scraps: List<Text> = [
+  " ",
+  "  ",
+  "\t",
+  "\r",
+  "\u{c}",
+  "\u{b}",
+  "\n",
+  "\r\n",
+  "#",
+  " # note, a | b",
+  ",",
+  "|",
+  "é",
+  "\u{a0}",
+  "\u{feff}",
+  "\u{7f}",
+  "\u{0}",
+  "\u{202e}",
+  "0",
+  "1",
+  "s1",
+  ", s0",
+  " | s1",
+  " needs ",
+  " stops ",
+  "\nservice s1\n",
+  "\nservice né\nservice x needs né | s0 , né\n",
+  "\nchange c1 {hour} stops s0\n",
+  "\nservice a-name-that-is-longer-than-one-block-of-bytes\n",
+  "\nchange ",
+  "\nservice ",
+]
+
+test "a damaged plan is read or refused just as the plain version would" (seed: u64) {
+  var rng = random.new(seed), input = model.text_of(model.random_plan(seed)).into_bytes()
+  for _ in 0..rng.between(0, 4) {
+    var at = rng.between(0, input.size)
+    if rng.chance(0.6) {
+      at += input[at..].find_or_end(if rng.chance(0.5) { ' ' } else { '\n' })
+    }
+
+    if rng.chance(0.05) { at = 0 }
+    removed = if rng.chance(0.7) { 0 } else { min(rng.between(1, 6), input.size - at) }
+    added = if rng.chance(0.03) {
+      [u8(0xc3)].list()
+    } else {
+      copy scraps[rng.below(scraps.size)].bytes
+    }
+
+    input.replace_range(at, at + removed, added)
+  }
+
+  expect_plain_reading(input, rng.between(1, 400))
+}
+
+test "a repeat is found in a list of any length" {
+  size = each(2, 16, 17, 18, 40)
+  names = List.filled_by(size, id => "s{id}")
+  services = names.map(name => "service {name}\n").join("")
+  repeat = each("", " | s0", " | s{size - 1}")
+  expect_plain_reading("{services}service all needs {names.join(" | ")}{repeat}", 4096)
+}
+
+test "only the first line may begin with a byte order mark" {
+  input = each("\u{feff}service a", "\u{feff}", "\u{feff}\u{feff}service a", "\n\u{feff}service a")
+  expect_plain_reading(input, each(1, 2, 4096))
+}

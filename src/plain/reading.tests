@@ -1,5 +1,5 @@
 // The plain way to read a plan, which the program's parser is compared with.
-import ../parser { BadPlan, Mistake }
+import ../mistakes { BadPlan, Mistake }
 import ../plan { ServiceId }
 import ./plans { Change, Need, Plan, Service }
 import ../window { Time, Window, parse_time }

@@ -1,0 +1,47 @@
+// What can be wrong with a plan.
+
+pub type Mistake =
+  | unknown_statement
+  | malformed_service
+  | malformed_change
+  | missing_name
+  | bad_name(Text)
+  | declared_twice(Text)
+  | listed_twice(Text)
+  | unknown_service(Text)
+  | bad_time(Text)
+  | empty_window
+
+pub type BadPlan = not_utf8 | no_services | on_line(Int, Mistake)
+
+pub fn BadPlan.message(self) -> Text {
+  match self {
+    :not_utf8 => "the plan isn't UTF-8"
+    :no_services => "the plan has no services"
+    :on_line(number, mistake) => "line {number}: {mistake.message()}"
+  }
+}
+
+fn Mistake.message(self) -> Text {
+  match self {
+    :unknown_statement => "expected 'service' or 'change'"
+    :malformed_service => "expected 'service NAME' or 'service NAME needs A, B | C'"
+    :malformed_change => "expected 'change NAME from TIME to TIME stops A, B'"
+    :missing_name => "a name is missing"
+    :bad_name(text) => "'{text}' isn't a name, which is one word without ',' or '|'"
+    :declared_twice(name) => "'{name}' is declared twice"
+    :listed_twice(name) => "'{name}' is listed twice"
+    :unknown_service(name) => "no service is named '{name}'"
+    :bad_time(text) => "'{text}' isn't a time like 2027-01-16T22:00Z or 2027-01-16T23:00:30+01:00"
+    :empty_window => "a window has to end after it starts"
+  }
+}
+
+pub fn check_name(name: Str) {
+  if name.is_empty() { fail Mistake.missing_name }
+  for char in name.chars {
+    if char is ',' | '|' or char.is_space() or char.is_unsafe_to_print() {
+      fail Mistake.bad_name(name)
+    }
+  }
+}

@@ -1,0 +1,105 @@
+// The first of the parser's two passes, which needs nothing but the lines that it's given.
+//
+// A line may name a service that's declared further down, so each list of services is put aside for
+// the second pass. The rest of the text can then be dropped.
+import ./cursor { Cursor, Word, check_word, text_of }
+import ./mistakes { Mistake }
+import ./names { Names, add_part }
+import ./window { Time, Window, parse_time, parse_usual_time, usual_time_size }
+
+// `lists` has a line for each line of the plan. One that declares something begins with one of
+// these.
+pub const bare_service: u8 = 's'
+pub const service_with_needs: u8 = 'n'
+pub const change_with_stops: u8 = 'c'
+
+// Lines count from 1 in each piece of the plan.
+pub data Flaw { line: Int, mistake: Mistake }
+
+pub data Outline {
+  services: Names = Names(),
+  changes: Names = Names(),
+  windows: List<Window> = [],
+  lists: List<u8> = [],
+  is_utf8: Bool = true,
+  name_flaw: Flaw? = none,   // The first in the name of a service.
+  other_flaw: Flaw? = none,  // The first of any other kind.
+}
+
+// The text has to end in a line feed.
+pub simd fn outline(text: [u8]) -> Outline {
+  if text.utf8() is none { return Outline { is_utf8: false } }
+
+  var found = Outline {}, cursor = Cursor { text }, line = 1
+  while cursor.at < text.size {
+    found.add_statement(edit cursor, line) catch mistake {
+      if found.other_flaw is none { found.other_flaw = Flaw { line, mistake } }
+    }
+
+    found.lists.push('\n')
+    cursor.next_line()
+    line += 1
+  }
+
+  found
+}
+
+inline fn Outline.add_statement(edit self, edit cursor: Cursor, line: Int) {
+  if cursor.accept("change") {
+    @add_change(edit cursor)
+  } else if cursor.accept("service") {
+    @add_service(edit cursor, line)
+  } else if cursor.has_word() {
+    fail Mistake.unknown_statement
+  }
+}
+
+inline fn Outline.add_service(edit self, edit cursor: Cursor, line: Int) {
+  name = cursor.word()
+  if name.start == name.end { fail Mistake.malformed_service }
+  check_word(cursor.text, name) catch mistake {
+    if @name_flaw is none { @name_flaw = Flaw { line, mistake } }
+    return
+  }
+
+  @services.push_part(cursor.text, name.start, name.end)
+  if cursor.accept("needs") { return @add_list(service_with_needs, edit cursor) }
+  @lists.push(bare_service)
+  if cursor.has_word() { fail Mistake.malformed_service }
+}
+
+inline fn Outline.add_change(edit self, edit cursor: Cursor) {
+  name = cursor.word()
+  if not cursor.accept("from") { fail Mistake.malformed_change }
+  (from, start) = read_time(edit cursor)
+  if not cursor.accept("to") { fail Mistake.malformed_change }
+  (to, end) = read_time(edit cursor)
+  if not cursor.accept("stops") { fail Mistake.malformed_change }
+
+  check_word(cursor.text, name)
+  start_time = start else fail Mistake.bad_time(text_of(cursor.text, from))
+  end_time = end else fail Mistake.bad_time(text_of(cursor.text, to))
+  if end_time <= start_time { fail Mistake.empty_window }
+  @changes.push_part(cursor.text, name.start, name.end)
+  @windows.push(Window { start: start_time, end: end_time })
+  @add_list(change_with_stops, edit cursor)
+}
+
+inline fn read_time(edit cursor: Cursor) -> (Word, Time?) {
+  cursor.skip_spaces()
+  if cursor.ahead(usual_time_size) is some(text) and parse_usual_time(text) is some(time) {
+    cursor.at += usual_time_size
+    return (Word { start: cursor.at - usual_time_size, end: cursor.at, is_plain: true }, time)
+  }
+
+  word = cursor.word()
+  (word, parse_time(cursor.text[word.start..word.end].utf8() else panic("words are UTF-8")))
+}
+
+inline fn Outline.add_list(edit self, tag: u8, edit cursor: Cursor) {
+  cursor.skip_spaces()
+  start = cursor.at
+  cursor.finish_statement()
+  @lists.push(tag)
+  add_part(edit @lists, cursor.text, start, cursor.at)
+}
