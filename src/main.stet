@@ -3,7 +3,8 @@ import io
 import system
 import ./mistakes { BadPlan }
 import ./parser
-import ./report { check_plan }
+import ./report { Output, write_report }
+import ./risks { Risks }
 
 // Finds planned changes that are safe alone but cause an outage together.
 //
@@ -33,10 +34,17 @@ fn main() -> u8 {
     }
   }
 
-  report = check_plan(plan)
-  io.write_stdout(report.text) catch e { return complain(:lost_output, "output was lost: {e}") }
+  (_, collision_count) = write_report(Risks(plan), StandardOutput {}) catch e {
+    return complain(:lost_output, "output was lost: {e}")
+  }
 
-  if report.has_collisions { Exit.collision.code } else { Exit.clear.code }
+  if collision_count > 0 { Exit.collision.code } else { Exit.clear.code }
+}
+
+type StandardOutput {}
+
+StandardOutput is Output {
+  fn write(edit self, text: [u8]) { io.write_stdout(text) }
 }
 
 fn complain(exit: Exit, message: Str) -> u8 {

@@ -4,7 +4,7 @@ import ./plain/plans { Plan }
 import ./samples { sample }
 
 fn choose(risks: Risks) -> List<Postponement> {
-  collisions.find(risks, risks.plan.changes_by_start()).postponed
+  collisions.find(risks, risks.changes_by_start).postponed
 }
 
 fn postponed_in(plan: Plan) -> List<ChangeId> {

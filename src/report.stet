@@ -1,38 +1,82 @@
 // Checks a plan, and words what it finds.
+import cores
+import io
+import ./batches
 import ./chains { Collision }
-import ./collisions
 import ./plan { ChangeId, Plan }
 import ./risks { Risks }
 import ./sets { sorted_has }
 import ./slots { Suggestion }
 
-pub data Report { text: List<u8>, has_collisions: Bool }
+// Where the report goes, a piece at a time.
+pub trait Output { write(edit self, text: [u8]) fails io.Error }
 
-pub fn check_plan(take plan: Plan) -> Report {
-  risks = Risks(plan)
-  findings = collisions.find(risks, risks.plan.changes_by_start())
-  found = findings.collisions
-  moved = findings.postponed.map(postponement => postponement.change)
-  suggestions = slots.suggest(risks, moved, found, findings.bookings)
+// Writes the report while it's being worked out. Returns the output, and the number of collisions.
+pub fn write_report<T: Output + Owned>(risks: Risks, take output: T) -> (T, Size) {
+  // Each batch has to set up some space for every service and link, so it mustn't be too small.
+  divided = batches.divide(risks, (risks.graph.size() + risks.graph.links.size) / 32)
+  var progress = cores.fold(
+    divided,
+    :in_order,
+    Progress { output },
+    batch => {
+      (found, suggestions) = batches.check(risks, batch)
+      var text = List<u8>()
+      for collision in found { add_collision(edit text, risks, collision) }
+      (text, found.size, suggestions)
+    },
+    (edit progress, take outcome) => {
+      if outcome.1 > 0 { progress.output.write(outcome.0) }
+      progress.collision_count += outcome.1
+      progress.suggestions.push(take outcome.2)
+    },
+  )
 
-  var text = List<u8>(), advice = List<u8>(), effects = List<u8>()
-  for collision in found { add_collision(edit text, risks, collision) }
-  for suggestion in suggestions { add_suggestion(edit advice, risks.plan, suggestion) }
-  for change in 0..ChangeId(risks.plan.changes.count()) {
-    add_knock_on(edit effects, risks, change)
+  var advice = List<u8>()
+  for suggestion in batches.settle(risks, divided, progress.suggestions) {
+    add_suggestion(edit advice, risks.plan, suggestion)
   }
 
-  add_section(edit text, "Later slots to try:", advice)
-  add_section(edit text, "Down under one change alone, and taken as planned:", effects)
-  text.extend(summary(risks.plan, found.size))
-  Report { text, has_collisions: not found.is_empty() }
+  progress.write_lines("Later slots to try:\n", advice)
+  progress.end_section()
+
+  change_count = risks.plan.changes.count()
+  progress = cores.fold(
+    List.filled_by(change_count.ceil_div(changes_per_piece), piece => piece * changes_per_piece),
+    :in_order,
+    progress,
+    first => knock_on_effects(risks, first, min(first + changes_per_piece, change_count)),
+    (edit written, take lines) => {
+      written.write_lines("Down under one change alone, and taken as planned:\n", lines)
+    },
+  )
+
+  progress.end_section()
+  progress.output.write(summary(risks.plan, progress.collision_count))
+  (take progress.output, progress.collision_count)
 }
 
-fn add_section(edit text: List<u8>, heading: Str, lines: [u8]) {
-  if not lines.is_empty() { text.extend(concat([heading, "\n", lines, "\n"])) }
+const changes_per_piece = 2048
+
+type Progress<T> {
+  output: T,
+  collision_count: Size = 0,
+  suggestions: List<List<Suggestion>> = [],  // For each batch.
+  is_in_section: Bool = false,
 }
 
-fn add_collision(edit text: List<u8>, risks: Risks, collision: Collision) {
+// A section that has no lines is left out, heading and all.
+fn Progress.write_lines<T: Output>(edit self, heading: Str, lines: [u8]) {
+  if lines.is_empty() { return }
+  if not replace(edit @is_in_section, true) { @output.write(heading) }
+  @output.write(lines)
+}
+
+fn Progress.end_section<T: Output>(edit self) {
+  if replace(edit @is_in_section, false) { @output.write("\n") }
+}
+
+simd fn add_collision(edit text: List<u8>, risks: Risks, collision: Collision) {
   plan = risks.plan
   text.extend("Collision of ")
   plan.changes.write_all(edit text, collision.changes, " + ")
@@ -80,6 +124,12 @@ fn add_suggestion(edit text: List<u8>, plan: Plan, suggestion: Suggestion) {
 }
 
 // These aren't collisions, but a reader mustn't take "no collisions" to mean that they stay up.
+simd fn knock_on_effects(risks: Risks, first: Size, end: Size) -> List<u8> {
+  var text = List<u8>()
+  for change in first..end { add_knock_on(edit text, risks, ChangeId(change)) }
+  text
+}
+
 inline fn add_knock_on(edit text: List<u8>, risks: Risks, change: ChangeId) {
   plan = risks.plan
   down = risks.reach.down(change)

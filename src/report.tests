@@ -5,8 +5,15 @@ import ./plain/reading
 
 const bank_plan: [u8] = embed "../examples/bank.plan"
 
+type Page { text: List<u8> = [] }
+
+Page is Output {
+  fn write(edit self, text: [u8]) { @text.extend(text) }
+}
+
 fn expect_plain_report(input: [u8]) {
-  expect check_plan(parser.parse(input)).text.utf8_lossy() == checking.report(reading.parse(input))
+  (page, _) = write_report(Risks(parser.parse(input)), Page {})
+  expect page.text.utf8_lossy() == checking.report(reading.parse(input))
 }
 
 test "the example's report is the plain version's" { expect_plain_report(bank_plan) }

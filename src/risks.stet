@@ -3,6 +3,7 @@
 // A change *threatens* a service that depends on something it stops, but that survives it alone.
 // Changes *endanger* a service if those of them that threaten it take it down together. Adding a
 // change never hides a danger, even if it stops that service outright. The slots rely on that.
+import parallel
 import ./closure { Closure }
 import ./graph { Graph, LinkId }
 import ./plan { ChangeId, Plan }
@@ -11,16 +12,20 @@ import ./rows { Row, empty_row, lanes }
 
 pub type Risks {
   pub readonly plan: Plan,
+  pub readonly changes_by_start: List<ChangeId>,
   pub readonly graph: Graph,
   pub readonly reach: Reach,
   closure: Closure,
 }
 
 pub fn Risks.new(take plan: Plan) -> Risks {
-  graph = Graph(plan)
-  closure = Closure(plan)
+  (graph, (closure, changes_by_start)) = parallel.both_complete(
+    () => Graph(plan),
+    () => parallel.both_complete(() => Closure(plan), () => plan.changes_by_start()),
+  )
+
   reach = Reach(plan, graph)
-  Risks { plan, graph, reach, closure }
+  Risks { plan, changes_by_start, graph, reach, closure }
 }
 
 // Returns, for each service, which of these changes threaten it.

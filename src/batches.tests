@@ -1,0 +1,32 @@
+import ./model
+import ./samples { sample }
+
+fn expect_batches_match_whole(risks: Risks) {
+  batches = divide(risks, 1)
+  separate = batches.map(batch => check(risks, batch))
+  (found, suggestions) = check(risks, Batch { first: 0, end: risks.changes_by_start.size })
+  expect separate.flat_map(outcome => outcome.0) == found
+  expect settle(risks, batches, separate.map(outcome => outcome.1)) == suggestions
+}
+
+test "checking in batches gives what checking all at once does" (seed: u64) {
+  expect_batches_match_whole(Risks(model.layered_plan(seed).packed()))
+}
+
+test "a slot that runs into later batches takes account of them" {
+  plan = sample("service db needs a | b, a | c, b | c", [
+    ("a", 0, 5),
+    ("b", 0, 5),
+    ("c", 0, 5),
+    ("a", 10, 12),
+    ("a", 16, 18),
+    ("b", 22, 24),
+    ("a", 99, 100),
+  ])
+  risks = Risks(plan.packed())
+  batches = divide(risks, 1)
+  expect batches.size == 5
+  settled = settle(risks, batches, batches.map(batch => check(risks, batch).1))
+  expect settled.map(suggestion => suggestion.slot?.start else -1) == [5, 24]
+  expect_batches_match_whole(risks)
+}
