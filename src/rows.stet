@@ -3,7 +3,7 @@
 // These are vector instructions wherever they're inlined into a `simd` function.
 import ./sets { each_bit }
 
-const words = 4
+const words = 2
 pub const lanes = 64 * words
 
 pub type Lane = Int where 0 <= it < lanes
