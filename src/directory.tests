@@ -13,6 +13,20 @@ test "a directory finds what a search does" (shapes: List<(u8, u8)>, wanted: (u8
   given.truncate(repeat else u32(given.size))
   for name in given + [name_of(wanted.0, wanted.1)] {
     text = concat(["x", name, "y".repeat(spare % 20)])
-    expect directory.find(names, text, 1, 1 + name.size) == given.find(name).map(id => u32(id))
+    for guess in [directory.guess(text, 1, 1 + name.size), 0, u32(min(spare, given.size))] {
+      expect directory.find(names, text, 1, 1 + name.size, guess)
+        == given.find(name).map(id => u32(id))
+    }
+  }
+}
+
+test "every name is found in a table that's large enough to be crowded in places" {
+  var names = Names()
+  for id in 0..3000 { names.push("host-{id}") }
+  directory = Directory(names)
+  expect directory.first_repeat is none
+  for id in 0..u32(3000) {
+    name = names.at(id)
+    expect directory.find(names, name, 0, name.size, directory.guess(name, 0, name.size)) == id
   }
 }

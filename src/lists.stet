@@ -53,3 +53,10 @@ pub fn Lists.extend<T: Plain>(edit self, more: Lists<T>) {
   @items.extend(more.items)
   for end in more.starts[1..] { @starts.push(base + end) }
 }
+
+// Returns lists of the same sizes that hold other items.
+pub fn Lists.with_items<T: Plain, U: Plain>(self, take items: List<U>) -> Lists<U> {
+  require items.size == @items.size
+
+  Lists { items, starts: @starts }
+}
