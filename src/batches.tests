@@ -2,11 +2,12 @@ import ./model
 import ./samples { sample }
 
 fn expect_batches_match_whole(risks: Risks) {
-  batches = divide(risks, 1)
-  separate = batches.map(batch => check(risks, batch))
-  (found, suggestions) = check(risks, Batch { first: 0, end: risks.changes_by_start.size })
+  timetable = Timetable(risks.plan.windows, 1)
+  batches = timetable.batches
+  separate = List.filled_by(batches.count(), at => check(risks, batches.at(at)))
+  (found, suggestions) = check(risks, model.ids_below(batches.items.size))
   expect separate.flat_map(outcome => outcome.0) == found
-  expect settle(risks, batches, separate.map(outcome => outcome.1)) == suggestions
+  expect settle(risks, timetable, separate.map(outcome => outcome.1)) == suggestions
 }
 
 test "checking in batches gives what checking all at once does" (seed: u64) {
@@ -24,9 +25,11 @@ test "a slot that runs into later batches takes account of them" {
     ("a", 99, 100),
   ])
   risks = Risks(plan.packed())
-  batches = divide(risks, 1)
-  expect batches.size == 5
-  settled = settle(risks, batches, batches.map(batch => check(risks, batch).1))
+  timetable = Timetable(risks.plan.windows, 1)
+  batches = timetable.batches
+  expect batches.count() == 5
+  separate = List.filled_by(batches.count(), at => check(risks, batches.at(at)).1)
+  settled = settle(risks, timetable, separate)
   expect settled.map(suggestion => suggestion.slot?.start else -1) == [5, 24]
   expect_batches_match_whole(risks)
 }

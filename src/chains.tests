@@ -5,7 +5,7 @@ import ./plain/plans
 test "the chains alone are enough to show that each outage happens" (seed: u64) {
   plan = model.random_plan(seed)
   risks = Risks(plan.packed())
-  for collision in collisions.find(risks, risks.changes_by_start).collisions {
+  for collision in collisions.find(risks, model.ids_below(risks.plan.changes.count())).collisions {
     // This gets only the dependencies and stops that the chains mention.
     var shown = copy plan
     for edit service in shown.services { service.needs.clear() }

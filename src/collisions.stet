@@ -11,7 +11,7 @@ import ./graph { LinkId, required }
 import ./plan { ChangeId, ServiceId }
 import ./postponements { Chooser, Postponement }
 import ./risks { Risks }
-import ./window { Time, first_time, last_time }
+import ./window { Time, Window, first_time, last_time }
 
 pub data Findings { collisions: List<Collision>, postponed: List<Postponement>, bookings: Bookings }
 
@@ -31,8 +31,8 @@ type Sweep {
 }
 
 // Finds every pair that collides. There can be exponentially many larger groups, so it finds enough
-// of those to account for every postponement, and every endangered service at every moment. The
-// changes have to be in order of their starts.
+// of those to account for every postponement, and every endangered service at every moment.
+// Changes that start together are taken in the order given.
 pub fn find(risks: Risks, changes: [ChangeId]) -> Findings {
   var sweep = Sweep {
     bookings: Bookings(risks.graph),
@@ -42,14 +42,12 @@ pub fn find(risks: Risks, changes: [ChangeId]) -> Findings {
   }
 
   var now: Time = first_time, failing = List<LinkId>()
-  for change in changes {
-    window = risks.plan.windows[change]
+  for (change, window, links) in in_order(risks, changes) {
     if window.start > now {
       sweep.find_groups_between(risks, now, window.start)
       now = window.start
     }
 
-    links = risks.reach.cut(change)
     for link in links { sweep.bookings.cut(link, change, window) }
     for link in links {
       if sweep.bookings.unmet_until(risks.graph, link, now) > now { failing.push(link) }
@@ -68,6 +66,14 @@ pub fn find(risks: Risks, changes: [ChangeId]) -> Findings {
     postponed: take sweep.postponed,
     bookings: take sweep.bookings,
   }
+}
+
+// Gathering these in short loops lets their reads from the large tables overlap.
+fn in_order(risks: Risks, changes: [ChangeId]) -> List<(ChangeId, Window, [LinkId])> {
+  var entries = changes.map(change => (change, risks.plan.windows[change], risks.reach.cut(change)))
+  for entry in entries { entry.2.prefetch(0) }
+  entries.sort_by_int(entry => entry.1.start)
+  entries
 }
 
 fn Sweep.handle_failing_needs(edit self, risks: Risks, change: ChangeId, links: [LinkId]) {

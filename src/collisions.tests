@@ -5,7 +5,7 @@ import ./samples { sample }
 
 fn collisions_in(plan: plans.Plan) -> List<Collision> {
   risks = Risks(plan.packed())
-  find(risks, risks.changes_by_start).collisions
+  find(risks, model.ids_below(risks.plan.changes.count())).collisions
 }
 
 fn summary(plan: plans.Plan) -> Text {

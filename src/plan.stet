@@ -31,10 +31,3 @@ pub inline fn Plan.each_need(self, service: Size, visit: fn(NeedId, [ServiceId])
 pub inline fn Plan.providers(self, service: Size) -> [ServiceId] {
   @needs.between(@first_needs[service], @first_needs[service + 1])
 }
-
-// Changes that start together keep the order that they were listed in.
-pub fn Plan.changes_by_start(self) -> List<ChangeId> {
-  var order = List.filled_by(@windows.size, id => ChangeId(id))
-  order.sort_by_int(id => @windows[id].start)
-  order
-}

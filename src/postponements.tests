@@ -4,7 +4,7 @@ import ./plain/plans { Plan }
 import ./samples { sample }
 
 fn choose(risks: Risks) -> List<Postponement> {
-  collisions.find(risks, risks.changes_by_start).postponed
+  collisions.find(risks, model.ids_below(risks.plan.changes.count())).postponed
 }
 
 fn postponed_in(plan: Plan) -> List<ChangeId> {

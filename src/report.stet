@@ -13,67 +13,79 @@ pub trait Output { write(edit self, text: [u8]) fails io.Error }
 
 // Writes the report while it's being worked out. Returns the output, and the number of collisions.
 pub fn write_report<T: Output + Owned>(risks: Risks, take output: T) -> (T, Size) {
-  // Each batch has to set up some space for every service and link, so it mustn't be too small.
-  divided = batches.divide(risks, (risks.graph.size() + risks.graph.links.size) / 32)
-  var progress = cores.fold(
-    divided,
+  var jobs = List.filled_by(risks.timetable.batches.count(), at => Job.check_batch(at))
+  for first in 0..risks.plan.changes.count() by changes_per_job { jobs.push(:list_effects(first)) }
+
+  var writer = cores.fold(
+    jobs,
     :in_order,
-    Progress { output },
-    batch => {
-      (found, suggestions) = batches.check(risks, batch)
-      var text = List<u8>()
-      for collision in found { add_collision(edit text, risks, collision) }
-      (text, found.size, suggestions)
-    },
-    (edit progress, take outcome) => {
-      if outcome.1 > 0 { progress.output.write(outcome.0) }
-      progress.collision_count += outcome.1
-      progress.suggestions.push(take outcome.2)
-    },
+    Writer { output },
+    job => job.run(risks),
+    (edit written, take piece) => written.add(risks, piece),
   )
 
-  var advice = List<u8>()
-  for suggestion in batches.settle(risks, divided, progress.suggestions) {
-    add_suggestion(edit advice, risks.plan, suggestion)
-  }
-
-  progress.write_lines("Later slots to try:\n", advice)
-  progress.end_section()
-
-  change_count = risks.plan.changes.count()
-  progress = cores.fold(
-    List.filled_by(change_count.ceil_div(changes_per_piece), piece => piece * changes_per_piece),
-    :in_order,
-    progress,
-    first => knock_on_effects(risks, first, min(first + changes_per_piece, change_count)),
-    (edit written, take lines) => {
-      written.write_lines("Down under one change alone, and taken as planned:\n", lines)
-    },
-  )
-
-  progress.end_section()
-  progress.output.write(summary(risks.plan, progress.collision_count))
-  (take progress.output, progress.collision_count)
+  if writer.has_effects { writer.output.write("\n") }
+  writer.output.write(summary(risks.plan, writer.collision_count))
+  (take writer.output, writer.collision_count)
 }
 
-const changes_per_piece = 2048
+const changes_per_job = 2048
 
-type Progress<T> {
+type Job = check_batch(Size) | list_effects(first: Size)
+
+type Piece =
+  | collisions(text: List<u8>, count: Size, suggestions: List<Suggestion>)
+  | effects(List<u8>)
+
+fn Job.run(self, risks: Risks) -> Piece {
+  match self {
+    :check_batch(at) => {
+      (found, suggestions) = batches.check(risks, risks.timetable.batches.at(at))
+      var text = List<u8>()
+      for collision in found { add_collision(edit text, risks, collision) }
+      :collisions(text, found.size, suggestions)
+    }
+    :list_effects(first) => {
+      :effects(
+        knock_on_effects(risks, first, min(first + changes_per_job, risks.plan.changes.count()))
+      )
+    }
+  }
+}
+
+type Writer<T> {
   output: T,
   collision_count: Size = 0,
-  suggestions: List<List<Suggestion>> = [],  // For each batch.
-  is_in_section: Bool = false,
+  suggestions: List<List<Suggestion>> = [],  // For each batch so far.
+  has_effects: Bool = false,
 }
 
 // A section that has no lines is left out, heading and all.
-fn Progress.write_lines<T: Output>(edit self, heading: Str, lines: [u8]) {
-  if lines.is_empty() { return }
-  if not replace(edit @is_in_section, true) { @output.write(heading) }
-  @output.write(lines)
+fn Writer.add<T: Output>(edit self, risks: Risks, take piece: Piece) {
+  match take piece {
+    :collisions(text, count, suggestions) => {
+      if count > 0 { @output.write(text) }
+      @collision_count += count
+      @suggestions.push(suggestions)
+      if @suggestions.size == risks.timetable.batches.count() and @collision_count > 0 {
+        @output.write(advice(risks.plan, batches.settle(risks, risks.timetable, @suggestions)))
+      }
+    }
+    :effects(text) => if not text.is_empty() {
+      if not replace(edit @has_effects, true) {
+        @output.write("Down under one change alone, and taken as planned:\n")
+      }
+
+      @output.write(text)
+    }
+  }
 }
 
-fn Progress.end_section<T: Output>(edit self) {
-  if replace(edit @is_in_section, false) { @output.write("\n") }
+fn advice(plan: Plan, suggestions: [Suggestion]) -> List<u8> {
+  var text = copy "Later slots to try:\n".bytes
+  for suggestion in suggestions { add_suggestion(edit text, plan, suggestion) }
+  text.push('\n')
+  text
 }
 
 simd fn add_collision(edit text: List<u8>, risks: Risks, collision: Collision) {
@@ -125,8 +137,17 @@ fn add_suggestion(edit text: List<u8>, plan: Plan, suggestion: Suggestion) {
 
 // These aren't collisions, but a reader mustn't take "no collisions" to mean that they stay up.
 simd fn knock_on_effects(risks: Risks, first: Size, end: Size) -> List<u8> {
+  // Picking the changes first takes no branch, so the reads of their reaches overlap.
+  var picked = List.filled(end - first, ChangeId(0)), count: Size = 0
+  for change in ChangeId(first)..ChangeId(end) {
+    down = risks.reach.down(change)
+    down.prefetch(0)
+    picked[count] = change
+    count += Int(down.size > risks.plan.stops.at(change).size)
+  }
+
   var text = List<u8>()
-  for change in first..end { add_knock_on(edit text, risks, ChangeId(change)) }
+  for change in picked[..count] { add_knock_on(edit text, risks, change) }
   text
 }
 
@@ -134,8 +155,6 @@ inline fn add_knock_on(edit text: List<u8>, risks: Risks, change: ChangeId) {
   plan = risks.plan
   down = risks.reach.down(change)
   stops = plan.stops.at(change)
-  if down.size == stops.size { return }
-
   text.extend("  ")
   plan.changes.write(edit text, change)
   text.extend(" also takes down ")

@@ -9,23 +9,26 @@ import ./graph { Graph, LinkId }
 import ./plan { ChangeId, Plan }
 import ./reach { Reach }
 import ./rows { Row, empty_row, lanes }
+import ./timetable { Timetable }
 
 pub type Risks {
   pub readonly plan: Plan,
-  pub readonly changes_by_start: List<ChangeId>,
+  pub readonly timetable: Timetable,
   pub readonly graph: Graph,
   pub readonly reach: Reach,
   closure: Closure,
 }
 
 pub fn Risks.new(take plan: Plan) -> Risks {
-  (graph, (closure, changes_by_start)) = parallel.both_complete(
+  // Each batch has to set up some space for every service and need, so it mustn't be too small.
+  batch_size = (plan.services.count() + plan.needs.items.size) / 48
+  (graph, (closure, timetable)) = parallel.both_complete(
     () => Graph(plan),
-    () => parallel.both_complete(() => Closure(plan), () => plan.changes_by_start()),
+    () => parallel.both_complete(() => Closure(plan), () => Timetable(plan.windows, batch_size)),
   )
 
   reach = Reach(plan, graph)
-  Risks { plan, changes_by_start, graph, reach, closure }
+  Risks { plan, timetable, graph, reach, closure }
 }
 
 // Returns, for each service, which of these changes threaten it.

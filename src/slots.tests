@@ -5,7 +5,7 @@ import ./samples { sample }
 
 fn suggestions_for(plan: Plan) -> List<Suggestion> {
   risks = Risks(plan.packed())
-  findings = collisions.find(risks, risks.changes_by_start)
+  findings = collisions.find(risks, model.ids_below(risks.plan.changes.count()))
   moved = findings.postponed.map(postponement => postponement.change)
   suggest(risks, moved, findings.collisions, findings.bookings)
 }
