@@ -8,15 +8,17 @@ import ./window { Time, Window, first_time, last_time }
 // chain ends in the first entry, which is over before any time that's asked about.
 type Entry { start: Time, end: Time, change: ChangeId, next: u32 }
 
+const no_change: ChangeId = u32.max_value()  // This marks an entry as a doubt.
+
 pub type Bookings {
-  entries: List<Entry> = [Entry { start: first_time, end: first_time, change: 0, next: 0 }],
-  cuts: List<u32>,    // For each link, the changes that cut it.
+  entries: List<Entry> = [Entry { start: first_time, end: first_time, change: no_change, next: 0 }],
+  cuts: List<u32>,    // For each link, the changes that cut it and the doubts about its provider.
   doubts: List<u32>,  // For each service. Whenever it's endangered, it's in doubt.
 }
 
 pub fn Bookings.new(graph: Graph) -> Bookings {
   Bookings {
-    cuts: List.filled(graph.links.size, u32(0)),
+    cuts: List.filled(graph.links.size + 1, u32(0)),
     doubts: List.filled(graph.size(), u32(0)),
   }
 }
@@ -39,11 +41,23 @@ pub inline fn Bookings.cut(edit self, link: LinkId, change: ChangeId, window: Wi
 pub inline fn Bookings.doubt(edit self, service: ServiceId, now: Time, until: Time) -> Bool {
   if until <= max(now, @doubted_until(service)) { return false }
   next = replace(edit @doubts[service], u32(@entries.size))
-  @entries.push(Entry { start: now, end: until, change: 0, next })
+  @entries.push(Entry { start: now, end: until, change: no_change, next })
   true
 }
 
-inline fn Bookings.cut_until(self, link: LinkId) -> Time { @entries[@cuts[link]].end }
+// Notes that the provider of a link is in doubt.
+pub inline fn Bookings.doubt_link(edit self, link: LinkId, window: Window) {
+  @cut(link, no_change, window)
+}
+
+inline fn Bookings.lost_until(self, link: LinkId) -> Time { @entries[@cuts[link]].end }
+
+// Returns whether every alternative of a link's need is cut or in doubt at any time after this one.
+pub inline fn Bookings.may_fail(self, graph: Graph, link: LinkId, now: Time) -> Bool {
+  // One of its neighbors is of the same need, and looking at both is quicker than finding which.
+  max(@lost_until(max(link, 1) - 1), @lost_until(link + 1)) > now
+    and @unmet_until(graph, link, now) > now
+}
 
 pub inline fn Bookings.doubted_until(self, service: ServiceId) -> Time {
   @entries[@doubts[service]].end
@@ -51,7 +65,9 @@ pub inline fn Bookings.doubted_until(self, service: ServiceId) -> Time {
 
 // Visits the cuts that end after a time.
 pub inline fn Bookings.each_cut(self, link: LinkId, after: Time, visit: fn(ChangeId, Time, Time)) {
-  @each_from(@cuts[link], after, entry => visit(entry.change, entry.start, entry.end))
+  @each_from(@cuts[link], after, entry => {
+    if entry.change != no_change { visit(entry.change, entry.start, entry.end) }
+  })
 }
 
 // Visits the periods of doubt that end after a time.
@@ -91,12 +107,11 @@ pub fn Bookings.cut_periods(self, link: LinkId, after: Time) -> List<Window> {
 // Returns a time after which some alternative of a link's need is neither cut nor in doubt. It's
 // the earliest such time, unless that's no later than `now`.
 pub inline fn Bookings.unmet_until(self, graph: Graph, link: LinkId, now: Time) -> Time {
-  need = graph.links[link]
-  var until: Time = last_time, other = link
-  loop {
-    // This link comes last, since callers know that it's lost.
-    other = if other + 1 == need.end { need.first } else { other + 1 }
-    until = min(until, max(@cut_until(other), @doubted_until(graph.links[other].provider)))
-    if until <= now or other == link { return until }
+  var until: Time = last_time
+  for other in graph.links[link].first..graph.links[link].end {
+    until = min(until, @lost_until(other))
+    if until <= now { break }
   }
+
+  until
 }

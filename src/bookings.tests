@@ -13,7 +13,7 @@ test "a link's cuts are found in whatever order they came" (ends: List<u8>, afte
 
   expect bookings.cutters(1, after).sorted() == expected
   expect bookings.cutters(0, after).is_empty()
-  expect bookings.cut_until(1) == (ends.max().map(end => Time(end)) else first_time)
+  expect bookings.lost_until(1) == (ends.max().map(end => Time(end)) else first_time)
 }
 
 test "a doubt is only added if it lasts longer" {

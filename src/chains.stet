@@ -48,6 +48,7 @@ pub fn Examiner.examine(edit self, risks: Risks, take group: List<ChangeId>) -> 
     }
   }
 
+  for service in @waiting { risks.graph.dependents.at(service).prefetch(0) }
   @outage.apply(risks, group)
   @marks.clear()
   @marks.grow_to(@outage.losses.size, :endangered)

@@ -50,7 +50,7 @@ pub fn find(risks: Risks, changes: [ChangeId]) -> Findings {
 
     for link in links { sweep.bookings.cut(link, change, window) }
     for link in links {
-      if sweep.bookings.unmet_until(risks.graph, link, now) > now { failing.push(link) }
+      if sweep.bookings.may_fail(risks.graph, link, now) { failing.push(link) }
     }
 
     if not failing.is_empty() {
@@ -95,14 +95,14 @@ fn Sweep.handle_failing_needs(edit self, risks: Risks, change: ChangeId, links: 
   while next < @spreading.size {
     provider = @spreading[next]
     next += 1
+    until = @bookings.doubted_until(provider)
     for dependent in risks.graph.dependents.at(provider) {
-      until = if dependent.link == required {
-        @bookings.doubted_until(provider)
+      if dependent.link == required {
+        @doubt(dependent.service, now, until)
       } else {
-        @bookings.unmet_until(risks.graph, dependent.link, now)
+        @bookings.doubt_link(dependent.link, Window { start: now, end: until })
+        @doubt(dependent.service, now, @bookings.unmet_until(risks.graph, dependent.link, now))
       }
-
-      @doubt(dependent.service, now, until)
     }
   }
 

@@ -11,37 +11,36 @@ pub data Link { service: ServiceId, provider: ServiceId, first: LinkId, end: Lin
 // A required dependency has this in place of a link.
 pub const required: LinkId = u32.max_value()
 
-pub data Dependent { service: ServiceId, link: LinkId }
+// `partner` is another alternative of the same need, or the provider itself if it's required. It's
+// usually up, which settles the matter without a look at the rest.
+pub data Dependent { service: ServiceId, link: LinkId, partner: ServiceId }
 
 pub type Graph { pub readonly links: List<Link>, pub readonly dependents: Lists<Dependent> }
 
 pub fn Graph.new(plan: Plan) -> Graph {
-  size = plan.services.count()
   var links = List<Link>(), dependents = Lists<Dependent>()
-  for service in 0..ServiceId(size) {
-    plan.each_need(service, (_, alternatives) => {
-      if alternatives.size == 1 { return }
-      first = LinkId(links.size)
-      end = LinkId(links.size + alternatives.size)
-      for provider in alternatives { links.push(Link { service, provider, first, end }) }
-    })
-  }
-
-  dependents.push_groups(size, Dependent { service: 0, link: 0 }, add => {
-    var link: LinkId = 0
-    for service in 0..ServiceId(size) {
+  links.reserve_exact(2 * (plan.needs.items.size - plan.needs.count()))
+  dependents.push_groups(
+    plan.services.count(),
+    Dependent { service: 0, link: 0, partner: 0 },
+    tally => for provider in plan.needs.items { tally(provider) },
+    add => for service in 0..ServiceId(plan.services.count()) {
       plan.each_need(service, (_, alternatives) => {
         if alternatives is [provider] {
-          return add(provider, Dependent { service, link: required })
+          return add(provider, Dependent { service, link: required, partner: provider })
         }
 
+        first = LinkId(links.size)
+        end = LinkId(links.size + alternatives.size)
+        var partner = alternatives[alternatives.size - 1]
         for provider in alternatives {
-          add(provider, Dependent { service, link })
-          link += 1
+          add(provider, Dependent { service, link: LinkId(links.size), partner })
+          links.push(Link { service, provider, first, end })
+          partner = provider
         }
       })
-    }
-  })
+    },
+  )
 
   Graph { links, dependents }
 }

@@ -20,24 +20,26 @@ pub fn Lists.push<T: Plain>(edit self, list: [T]) {
   @close()
 }
 
-// Adds `count` lists. `each` gives every item with the number of its list, and is called twice.
+// Adds `count` lists. `each_group` gives the number of each item's list, and `each_item` then gives
+// the items along with those numbers.
 pub inline fn Lists.push_groups<T: Plain>(
   edit self,
   count: Size,
   filler: T,
-  each: fn(fn(Size, T)),
+  each_group: fn(fn(Size)),
+  each_item: fn(fn(Size, T)),
 ) {
   base = @starts.size
   @starts.grow_by(count, 0)
   edit ends = @starts[base..]
-  each((group, _) => { ends[group] += 1 })
+  each_group(group => { ends[group] += 1 })
 
   // Each list's end begins at its start, and moves up as the list is filled.
   var total = u32(@items.size)
   for edit end in ends { total += replace(edit end, total) }
   @items.grow_to(total, filler)
   edit items = @items[..]
-  each((group, item) => {
+  each_item((group, item) => {
     items[ends[group]] = item
     ends[group] += 1
   })

@@ -31,7 +31,7 @@ pub fn Outage.apply(edit self, risks: Risks, changes: [ChangeId]) {
   @losses.clear()
   for change in changes {
     for service in risks.plan.stops.at(change) {
-      if not @has(service) { @lose(service, :stopped_by(change)) }
+      if not @has(service) { @lose(risks, service, :stopped_by(change)) }
     }
   }
 
@@ -42,15 +42,17 @@ pub fn Outage.apply(edit self, risks: Risks, changes: [ChangeId]) {
     for dependent in risks.graph.dependents.at(provider) {
       if @has(dependent.service) { continue }
       if dependent.link == required {
-        @lose(dependent.service, :requires(provider))
-      } else if risks.graph.alternatives(dependent.link).all(link => @has(link.provider)) {
-        @lose(dependent.service, :no_alternative(dependent.link))
+        @lose(risks, dependent.service, :requires(provider))
+      } else if @has(dependent.partner)
+          and risks.graph.alternatives(dependent.link).all(link => @has(link.provider)) {
+        @lose(risks, dependent.service, :no_alternative(dependent.link))
       }
     }
   }
 }
 
-inline fn Outage.lose(edit self, service: ServiceId, cause: Cause) {
+inline fn Outage.lose(edit self, risks: Risks, service: ServiceId, cause: Cause) {
+  risks.graph.dependents.at(service).prefetch(0)
   @losses.push(Loss { service, cause })
   @ranks[service] = u32(@losses.size)
 }

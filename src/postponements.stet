@@ -43,7 +43,7 @@ pub fn Chooser.judge(
   while next < @suspects.size {
     for dependent in risks.graph.dependents.at(@suspects[next]) {
       if dependent.link == required {
-        @suspect(dependent.service)
+        @suspect(risks, dependent.service)
       } else {
         @try_need(risks, bookings, dependent.link, now)
       }
@@ -65,8 +65,9 @@ pub fn Chooser.judge(
   Postponement { change, culprits }
 }
 
-inline fn Chooser.suspect(edit self, service: ServiceId) {
+inline fn Chooser.suspect(edit self, risks: Risks, service: ServiceId) {
   if @in_doubt.has(service) { return }
+  risks.graph.dependents.at(service).prefetch(0)
   @in_doubt.add(service)
   @suspects.push(service)
 }
@@ -80,7 +81,7 @@ fn Chooser.try_need(edit self, risks: Risks, bookings: Bookings, link: LinkId, n
     if not is_lost { return }
   }
 
-  @suspect(need.service)
+  @suspect(risks, need.service)
   for other in need.first..need.end {
     bookings.each_cut(other, now, (change, _, _) => {
       if @involved.size < 3 and not @moved.has(change) { @involved.push_unique(change) }

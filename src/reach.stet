@@ -38,9 +38,9 @@ pub fn Reach.new(plan: Plan, graph: Graph) -> Reach {
       for column in first..min(first + lanes, width) {
         if column >= graph.size() {
           stops = plan.stops.at(wide_changes[column - graph.size()])
-          for service in stops { strip.stop(service, column - first) }
+          for service in stops { strip.stop(graph, service, column - first) }
         } else if is_stopped[column] {
-          strip.stop(ServiceId(column), column - first)
+          strip.stop(graph, ServiceId(column), column - first)
         }
       }
 
@@ -87,8 +87,9 @@ fn Strip.new(size: Size) -> Strip {
 inline fn Strip.row(self, service: ServiceId) -> Row { @rows[@places[service]] }
 
 // Returns where the row of a service is, and notes that its dependents have to hear of a change.
-inline fn Strip.open(edit self, service: ServiceId) -> Size {
+inline fn Strip.open(edit self, graph: Graph, service: ServiceId) -> Size {
   if @places[service] == 0 {
+    graph.dependents.at(service).prefetch(0)
     @places[service] = u32(@rows.size)
     @rows.push(empty_row)
     @is_waiting.push(false)
@@ -100,8 +101,8 @@ inline fn Strip.open(edit self, service: ServiceId) -> Size {
   place
 }
 
-fn Strip.stop(edit self, service: ServiceId, lane: Lane) {
-  place = @open(service)
+fn Strip.stop(edit self, graph: Graph, service: ServiceId, lane: Lane) {
+  place = @open(graph, service)
   @rows[place].add(lane)
 }
 
@@ -112,18 +113,19 @@ simd fn Strip.close(edit self, graph: Graph) {
     @is_waiting[@places[provider]] = false
     down = @row(provider)
     for dependent in graph.dependents.at(provider) {
-      var lost = down.difference(@row(dependent.service))
+      var lost = down.intersection(@row(dependent.partner)).difference(@row(dependent.service))
+      if lost.is_empty() { continue }
       if dependent.link != required {
         for link in graph.alternatives(dependent.link) {
           lost = lost.intersection(@row(link.provider))
           if lost.is_empty() { break }
         }
+
+        if lost.is_empty() { continue }
       }
 
-      if not lost.is_empty() {
-        place = @open(dependent.service)
-        @rows[place] = @rows[place].union(lost)
-      }
+      place = @open(graph, dependent.service)
+      @rows[place] = @rows[place].union(lost)
     }
   }
 }
@@ -131,8 +133,10 @@ simd fn Strip.close(edit self, graph: Graph) {
 // Lists each column's members, and leaves the strip empty.
 simd fn Strip.move_to(edit self, edit part: Part, graph: Graph) {
   var services = List<ServiceId>(), down = List<(u8, ServiceId)>(), cut = List<(u8, LinkId)>()
+  services.reserve(@rows.size)
+  down.reserve(2 * @rows.size)
+  cut.reserve(2 * @rows.size)
   @has_row.move_to(edit services)
-
   for provider in services {
     row = @row(provider)
     row.each(lane => down.push((u8(lane), provider)))
@@ -142,9 +146,18 @@ simd fn Strip.move_to(edit self, edit part: Part, graph: Graph) {
     }
   }
 
-  part.down.push_groups(lanes, 0, add => for (lane, service) in down { add(lane, service) })
-  part.cut.push_groups(lanes, 0, add => for (lane, link) in cut { add(lane, link) })
+  add_columns(edit part.down, down)
+  add_columns(edit part.cut, cut)
   for service in services { @places[service] = 0 }
   @rows.truncate(1)
   @is_waiting.truncate(1)
+}
+
+fn add_columns(edit columns: Lists<u32>, members: [(u8, u32)]) {
+  columns.push_groups(
+    lanes,
+    0,
+    tally => for (lane, _) in members { tally(lane) },
+    add => for (lane, member) in members { add(lane, member) },
+  )
 }

@@ -74,7 +74,7 @@ fn find_slot(
   planned = risks.plan.windows[change]
   var doubted = List<LinkId>()
   for link in risks.reach.cut(change) {
-    if bookings.unmet_until(risks.graph, link, planned.start) <= planned.start { continue }
+    if not bookings.may_fail(risks.graph, link, planned.start) { continue }
     left = risks.links_left(change, link)
     var all_cut = bookings.cut_periods(left[0], planned.start)
     for other in left[1..] {

@@ -45,11 +45,14 @@ pub simd fn Timetable.new(windows: [Window], least_size: Size) -> Timetable {
     timetable.starts.size - 1
   })
 
-  timetable.batches.push_groups(timetable.starts.size, 0, add => {
-    for change, window in windows {
+  timetable.batches.push_groups(
+    timetable.starts.size,
+    0,
+    tally => for window in windows { tally(batch_of[(window.start - earliest) >> shift]) },
+    add => for change, window in windows {
       add(batch_of[(window.start - earliest) >> shift], ChangeId(change))
-    }
-  })
+    },
+  )
 
   timetable
 }
