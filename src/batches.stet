@@ -17,6 +17,15 @@ pub fn check(risks: Risks, changes: [ChangeId]) -> (List<Collision>, List<Sugges
   (take findings.collisions, suggestions)
 }
 
+// Returns whether the batches' own suggestions can stand as they are.
+pub fn are_settled(timetable: Timetable, separate: [List<Suggestion>]) -> Bool {
+  for at, next in timetable.starts[1..] {
+    if any_ends_after(separate[at], next) { return false }
+  }
+
+  true
+}
+
 // Given each batch's own suggestions, returns those for the whole plan.
 pub fn settle(
   risks: Risks,

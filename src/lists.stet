@@ -62,3 +62,8 @@ pub fn Lists.with_items<T: Plain, U: Plain>(self, take items: List<U>) -> Lists<
 
   Lists { items, starts: @starts }
 }
+
+pub fn Lists.reserve<T: Plain>(edit self, count: Size, items: Size) {
+  @starts.reserve_exact(count)
+  @items.reserve_exact(items)
+}

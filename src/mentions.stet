@@ -46,10 +46,8 @@ pub simd fn look_up(lists: [u8], services: Names, directory: Directory) -> Menti
 
   found.needs = identify(lists, needs, services, directory, edit faults)
   found.stops = identify(lists, stops, services, directory, edit faults)
-  found.flaw = faults.min_by(fault => fault.at).map(fault => Flaw {
-    line: 1 + lists[..fault.at].count(byte => byte == '\n'),
-    mistake: fault.mistake,
-  })
+  found.flaw =
+    faults.min_by(fault => fault.at).map(fault => Flaw.after(lists[..fault.at], fault.mistake))
 
   found
 }

@@ -49,3 +49,8 @@ pub fn Names.extend(edit self, more: Names) {
   @bytes.extend(more.bytes)
   for end in more.starts[1..] { @starts.push(base + end) }
 }
+
+pub fn Names.reserve(edit self, count: Size, bytes: Size) {
+  @starts.reserve_exact(count)
+  @bytes.reserve_exact(bytes)
+}

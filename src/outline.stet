@@ -16,6 +16,10 @@ pub const change_with_stops: u8 = 'c'
 // Lines count from 1 in each piece of the plan.
 pub data Flaw { line: Int, mistake: Mistake }
 
+pub fn Flaw.after(lists: [u8], mistake: Mistake) -> Flaw {
+  Flaw { line: 1 + lists.count(byte => byte == '\n'), mistake }
+}
+
 pub data Outline {
   services: Names = Names(),
   changes: Names = Names(),
@@ -26,39 +30,47 @@ pub data Outline {
   other_flaw: Flaw? = none,  // The first of any other kind.
 }
 
-// The text has to end in a line feed.
-pub simd fn outline(text: [u8]) -> Outline {
-  if text.utf8() is none { return Outline { is_utf8: false } }
-
-  var found = Outline {}, cursor = Cursor { text }, line = 1
-  while cursor.at < text.size {
-    found.add_statement(edit cursor, line) catch mistake {
-      if found.other_flaw is none { found.other_flaw = Flaw { line, mistake } }
-    }
-
-    found.lists.push('\n')
-    cursor.next_line()
-    line += 1
-  }
-
+pub fn Outline.new(text_size: Size) -> Outline {
+  var found = Outline {}
+  found.services.reserve(text_size / 32, text_size / 4)
+  found.changes.reserve(text_size / 60, text_size / 4)
+  found.windows.reserve_exact(text_size / 60)
   found
 }
 
-inline fn Outline.add_statement(edit self, edit cursor: Cursor, line: Int) {
+// The text has to end in a line feed.
+pub simd fn Outline.add_lines(edit self, text: [u8]) {
+  if text.utf8() is none {
+    @is_utf8 = false
+    return
+  }
+
+  var cursor = Cursor { text }
+  while cursor.at < text.size {
+    @add_statement(edit cursor) catch mistake {
+      if @other_flaw is none { @other_flaw = Flaw.after(@lists, mistake) }
+    }
+
+    @lists.push('\n')
+    cursor.next_line()
+  }
+}
+
+inline fn Outline.add_statement(edit self, edit cursor: Cursor) {
   if cursor.accept("change") {
     @add_change(edit cursor)
   } else if cursor.accept("service") {
-    @add_service(edit cursor, line)
+    @add_service(edit cursor)
   } else if cursor.has_word() {
     fail Mistake.unknown_statement
   }
 }
 
-inline fn Outline.add_service(edit self, edit cursor: Cursor, line: Int) {
+inline fn Outline.add_service(edit self, edit cursor: Cursor) {
   name = cursor.word()
   if name.start == name.end { fail Mistake.malformed_service }
   check_word(cursor.text, name) catch mistake {
-    if @name_flaw is none { @name_flaw = Flaw { line, mistake } }
+    if @name_flaw is none { @name_flaw = Flaw.after(@lists, mistake) }
     return
   }
 

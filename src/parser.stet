@@ -5,27 +5,28 @@ import parallel
 import ./directory { Directory }
 import ./mentions { look_up }
 import ./mistakes { BadPlan, Mistake }
-import ./outline { Flaw, Outline, bare_service, change_with_stops, outline, service_with_needs }
+import ./outline { Flaw, Outline, bare_service, change_with_stops, service_with_needs }
 import ./plan { Plan }
 
 // Parses a plan that's already in memory, on one core.
 pub fn parse(input: [u8], chunk_size: Size = 4096) -> Plan {
   var cutter = Cutter {}, draft = Draft {}
   for chunk in input.chunks(chunk_size) {
-    if cutter.add(chunk) is some(piece) { draft.add(outline(piece)) }
+    if cutter.add(chunk) is some(piece) { draft.add(piece.outline()) }
   }
 
-  if cutter.finish() is some(piece) { draft.add(outline(piece)) }
+  if cutter.finish() is some(piece) { draft.add(piece.outline()) }
   draft.finish()
 }
 
 pub fn read_plan(take reader: io.Reader) -> Plan {
+  empty = Draft.with_room(reader.size() else 0)
   (draft, _) = cores.fold_stream(
     Input { reader },
     Input.next,
     :in_order,
-    Draft {},
-    piece => outline(piece),
+    empty,
+    piece => piece.outline(),
     (edit draft, take found) => draft.add(found),
   )
 
@@ -34,7 +35,7 @@ pub fn read_plan(take reader: io.Reader) -> Plan {
 
 type Input { reader: io.Reader, cutter: Cutter = Cutter {} }
 
-fn Input.next(edit self) -> List<u8>? {
+fn Input.next(edit self) -> Piece? {
   while @reader.next() is some(chunk) {
     if @cutter.add(chunk) is some(piece) { return piece }
   }
@@ -42,28 +43,35 @@ fn Input.next(edit self) -> List<u8>? {
   @cutter.finish()
 }
 
-// Turns chunks of input into pieces that are whole lines, each ending in a line feed.
+// Some whole lines, each ending in a line feed. The first may have begun in an earlier chunk of the
+// input, and the others are in `chunk[rest..]`.
+type Piece { first_line: List<u8>, chunk: List<u8>, rest: Size }
+
+fn Piece.outline(self) -> Outline {
+  var found = Outline(@chunk.size)
+  found.add_lines(@first_line)
+  found.add_lines(@chunk[@rest..])
+  found
+}
+
 type Cutter { unfinished: List<u8> = [], has_begun: Bool = false }
 
 const byte_order_mark = "\u{feff}"
 
-fn Cutter.add(edit self, chunk: [u8]) -> List<u8>? {
-  last = chunk.find_last('\n') else {
-    @unfinished.extend(chunk)
-    return none
+fn Cutter.add(edit self, take chunk: List<u8>) -> Piece? {
+  first_end = chunk.find_or_end('\n')
+  @unfinished.extend(chunk.first_items(first_end + 1))
+  last_end = try chunk.find_last('\n')
+  var first_line = replace(edit @unfinished, chunk.split_off(last_end + 1))
+  if not replace(edit @has_begun, true) and first_line.starts_with(byte_order_mark) {
+    first_line.remove_range(0, byte_order_mark.size)
   }
 
-  var piece = replace(edit @unfinished, copy chunk[last + 1..])
-  piece.extend(chunk[..=last])
-  if not replace(edit @has_begun, true) and piece.starts_with(byte_order_mark) {
-    piece.remove_range(0, byte_order_mark.size)
-  }
-
-  piece
+  Piece { first_line, chunk, rest: first_end + 1 }
 }
 
-fn Cutter.finish(edit self) -> List<u8>? {
-  if @unfinished.is_empty() { none } else { @add("\n") }
+fn Cutter.finish(edit self) -> Piece? {
+  if @unfinished.is_empty() { none } else { @add(['\n']) }
 }
 
 // A plan that has its names and windows, but not yet its needs and stops.
@@ -73,6 +81,15 @@ type Draft {
   is_utf8: Bool = true,
   name_flaw: Flaw? = none,
   other_flaw: Flaw? = none,
+}
+
+// Room that isn't used costs nothing, whereas a list that has to grow is copied.
+fn Draft.with_room(input_size: Size) -> Draft {
+  var draft = Draft {}
+  draft.plan.services.reserve(input_size / 32, input_size / 4)
+  draft.plan.changes.reserve(input_size / 60, input_size / 4)
+  draft.plan.windows.reserve_exact(input_size / 60)
+  draft
 }
 
 fn Draft.add(edit self, take found: Outline) {
@@ -98,8 +115,15 @@ fn Draft.finish(take self) -> Plan {
 
   refuse_first([@name_flaw, repeated_service])
 
+  pieces = parallel.map(@lists, lists => look_up(lists, @plan.services, directory))
   var list_flaw: Flaw? = none
-  for piece, found in parallel.map(@lists, lists => look_up(lists, @plan.services, directory)) {
+  @plan.first_needs.reserve_exact(@plan.services.count())
+  @plan.needs.reserve(
+    pieces.sum(found => found.needs.count()),
+    pieces.sum(found => found.needs.items.size),
+  )
+  @plan.stops.reserve(@plan.changes.count(), pieces.sum(found => found.stops.items.size))
+  for piece, found in pieces {
     if list_flaw is none { list_flaw = @locate(piece, found.flaw) }
     for end in found.need_ends { @plan.first_needs.push(u32(@plan.needs.count()) + end) }
     @plan.needs.extend(found.needs)

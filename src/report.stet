@@ -34,7 +34,7 @@ const changes_per_job = 2048
 type Job = check_batch(Size) | list_effects(first: Size)
 
 type Piece =
-  | collisions(text: List<u8>, count: Size, suggestions: List<Suggestion>)
+  | collisions(text: List<u8>, count: Size, suggestions: List<Suggestion>, advice: List<u8>)
   | effects(List<u8>)
 
 fn Job.run(self, risks: Risks) -> Piece {
@@ -43,7 +43,8 @@ fn Job.run(self, risks: Risks) -> Piece {
       (found, suggestions) = batches.check(risks, risks.timetable.batches.at(at))
       var text = List<u8>()
       for collision in found { add_collision(edit text, risks, collision) }
-      :collisions(text, found.size, suggestions)
+      lines = advice(risks.plan, suggestions)
+      :collisions(text, found.size, suggestions, lines)
     }
     :list_effects(first) => {
       :effects(
@@ -57,18 +58,20 @@ type Writer<T> {
   output: T,
   collision_count: Size = 0,
   suggestions: List<List<Suggestion>> = [],  // For each batch so far.
+  advice: List<u8> = [],
   has_effects: Bool = false,
 }
 
 // A section that has no lines is left out, heading and all.
 fn Writer.add<T: Output>(edit self, risks: Risks, take piece: Piece) {
   match take piece {
-    :collisions(text, count, suggestions) => {
+    :collisions(text, count, suggestions, lines) => {
       if count > 0 { @output.write(text) }
       @collision_count += count
       @suggestions.push(suggestions)
+      @advice.append(lines)
       if @suggestions.size == risks.timetable.batches.count() and @collision_count > 0 {
-        @output.write(advice(risks.plan, batches.settle(risks, risks.timetable, @suggestions)))
+        @write_advice(risks)
       }
     }
     :effects(text) => if not text.is_empty() {
@@ -81,10 +84,17 @@ fn Writer.add<T: Output>(edit self, risks: Risks, take piece: Piece) {
   }
 }
 
+fn Writer.write_advice<T: Output>(edit self, risks: Risks) {
+  if not batches.are_settled(risks.timetable, @suggestions) {
+    @advice = advice(risks.plan, batches.settle(risks, risks.timetable, @suggestions))
+  }
+
+  @output.write(concat(["Later slots to try:\n", @advice, "\n"]))
+}
+
 fn advice(plan: Plan, suggestions: [Suggestion]) -> List<u8> {
-  var text = copy "Later slots to try:\n".bytes
+  var text = List<u8>()
   for suggestion in suggestions { add_suggestion(edit text, plan, suggestion) }
-  text.push('\n')
   text
 }
 
