@@ -8,7 +8,9 @@ pub data Cursor { text: [u8], at: Size = 0 }
 pub data Word { start: Size, end: Size, is_plain: Bool }
 
 // Words end at ASCII spaces and comments.
-inline fn ends_word(byte: u8) -> Bool { byte == ' ' or byte == '#' or byte.is_space() }
+inline fn ends_word(byte: u8) -> Bool { byte == ' ' or is_other_end[byte] }
+
+const is_other_end: List<Bool> = List.filled_by(256, byte => byte == '#' or u8(byte).is_space())
 
 inline fn is_plain(byte: u8) -> Bool {
   (byte > ' ') & (byte < 127) & (byte != ',') & (byte != '|') & (byte != '#')
@@ -31,8 +33,7 @@ inline fn Cursor.find(self, is_wanted: fn(u8) -> Bool) -> Size {
 pub inline fn Cursor.peek(self) -> u8 { @text[@at] }
 
 pub inline fn Cursor.skip_spaces(edit self) {
-  if @peek() == ' ' { @at += 1 }
-  while @peek() < ' ' + 1 and @peek() != '\n' and @peek().is_space() { @at += 1 }
+  while @peek() <= ' ' and @peek() != '\n' and @peek().is_space() { @at += 1 }
 }
 
 // Moves to the next word, and returns whether the statement has one.
@@ -50,10 +51,17 @@ pub inline fn Cursor.ahead(self, size: Size) -> [u8]? {
   }
 }
 
-// Moves past the next word if it's this one.
-pub inline fn Cursor.accept(edit self, keyword: Str) -> Bool {
+// Moves past the next word if it's this keyword, which is given with the spaces that it usually
+// has.
+pub inline fn Cursor.accept(edit self, usual: Str) -> Bool {
+  if @at + usual.size < @text.size and @text[@at..@at + usual.size] == usual.bytes {
+    @at += usual.size
+    return true
+  }
+
   @skip_spaces()
-  if not (@ahead(keyword.size) is some(word) and word == keyword.bytes) { return false }
+  keyword = usual.bytes[Int(usual[0] == ' ')..usual.size - 1]
+  if not (@ahead(keyword.size) is some(word) and word == keyword) { return false }
   @at += keyword.size
   true
 }

@@ -57,9 +57,9 @@ pub simd fn Outline.add_lines(edit self, text: [u8]) {
 }
 
 inline fn Outline.add_statement(edit self, edit cursor: Cursor) {
-  if cursor.accept("change") {
+  if cursor.accept("change ") {
     @add_change(edit cursor)
-  } else if cursor.accept("service") {
+  } else if cursor.accept("service ") {
     @add_service(edit cursor)
   } else if cursor.has_word() {
     fail Mistake.unknown_statement
@@ -75,18 +75,18 @@ inline fn Outline.add_service(edit self, edit cursor: Cursor) {
   }
 
   @services.push_part(cursor.text, name.start, name.end)
-  if cursor.accept("needs") { return @add_list(service_with_needs, edit cursor) }
+  if cursor.accept(" needs ") { return @add_list(service_with_needs, edit cursor) }
   @lists.push(bare_service)
   if cursor.has_word() { fail Mistake.malformed_service }
 }
 
 inline fn Outline.add_change(edit self, edit cursor: Cursor) {
   name = cursor.word()
-  if not cursor.accept("from") { fail Mistake.malformed_change }
+  if not cursor.accept(" from ") { fail Mistake.malformed_change }
   (from, start) = read_time(edit cursor)
-  if not cursor.accept("to") { fail Mistake.malformed_change }
+  if not cursor.accept(" to ") { fail Mistake.malformed_change }
   (to, end) = read_time(edit cursor)
-  if not cursor.accept("stops") { fail Mistake.malformed_change }
+  if not cursor.accept(" stops ") { fail Mistake.malformed_change }
 
   check_word(cursor.text, name)
   start_time = start else fail Mistake.bad_time(text_of(cursor.text, from))
