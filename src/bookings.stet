@@ -16,11 +16,14 @@ pub type Bookings {
   doubts: List<u32>,  // For each service. Whenever it's endangered, it's in doubt.
 }
 
-pub fn Bookings.new(graph: Graph) -> Bookings {
-  Bookings {
+pub fn Bookings.new(graph: Graph, expected_entries: Size = 0) -> Bookings {
+  var bookings = Bookings {
     cuts: List.filled(graph.links.size + 1, u32(0)),
     doubts: List.filled(graph.size(), u32(0)),
   }
+
+  bookings.entries.reserve_exact(expected_entries)
+  bookings
 }
 
 pub inline fn Bookings.cut(edit self, link: LinkId, change: ChangeId, window: Window) {

@@ -44,10 +44,11 @@ pub fn Examiner.examine(edit self, risks: Risks, take group: List<ChangeId>) -> 
       @waiting.extend(risks.reach.down(spared))
     } else {
       @outage.apply(risks, group.filter(change => change != spared))
-      for loss in @outage.losses { @waiting.push(loss.service) }
+      for loss in @outage.losses { @sorter.add(loss.service) }
     }
   }
 
+  if group.size > 2 { @sorter.move_to(edit @waiting) }
   for service in @waiting { risks.graph.dependents.at(service).prefetch(0) }
   @outage.apply(risks, group)
   @marks.clear()

@@ -34,15 +34,16 @@ type Sweep {
 // of those to account for every postponement, and every endangered service at every moment.
 // Changes that start together are taken in the order given.
 pub fn find(risks: Risks, changes: [ChangeId]) -> Findings {
+  entries = in_order(risks, changes)
   var sweep = Sweep {
-    bookings: Bookings(risks.graph),
+    bookings: Bookings(risks.graph, 2 * entries.sum(entry => entry.2.size)),
     chooser: Chooser(risks),
     examiner: Examiner(risks),
     explanations: List.filled(risks.graph.size(), u32(0)),
   }
 
   var now: Time = first_time, failing = List<LinkId>()
-  for (change, window, links) in in_order(risks, changes) {
+  for (change, window, links) in entries {
     if window.start > now {
       sweep.find_groups_between(risks, now, window.start)
       now = window.start

@@ -1,8 +1,10 @@
 import cli
+import cores
 import io
 import system
 import ./mistakes { BadPlan }
 import ./parser
+import ./plan { Plan }
 import ./report { Output, write_report }
 import ./risks { Risks }
 
@@ -27,7 +29,7 @@ table Exit    | code: u8 {
 
 fn main() -> u8 {
   options = cli.read<Options>("collide") catch e { return cli.report(e) }
-  plan = parser.read_plan(io.reader_or_stdin(options.plan?.path())) catch e {
+  plan = read_plan(options.plan) catch e {
     return match e {
       io.Error(error) => complain(:bad_input, "{error}")
       BadPlan(problem) => complain(:bad_input, problem.message())
@@ -39,6 +41,15 @@ fn main() -> u8 {
   }
 
   if collision_count > 0 { Exit.collision.code } else { Exit.clear.code }
+}
+
+// A plan of fewer bytes than this is checked sooner than other cores could be started.
+const small_plan = 32 * 1024
+
+fn read_plan(file: cli.FileOrDash?) -> Plan {
+  var reader = io.reader_or_stdin(file?.path())
+  if reader.fill(small_plan) < small_plan { cores.at_most(1) }
+  parser.read_plan(reader)
 }
 
 type StandardOutput {}

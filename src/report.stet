@@ -42,6 +42,7 @@ fn Job.run(self, risks: Risks) -> Piece {
     :check_batch(at) => {
       (found, suggestions) = batches.check(risks, risks.timetable.batches.at(at))
       var text = List<u8>()
+      text.reserve_exact(found.sum(collision => 64 * collision.chains.size))
       for collision in found { add_collision(edit text, risks, collision) }
       lines = advice(risks.plan, suggestions)
       :collisions(text, found.size, suggestions, lines)
@@ -157,6 +158,7 @@ simd fn knock_on_effects(risks: Risks, first: Size, end: Size) -> List<u8> {
   }
 
   var text = List<u8>()
+  text.reserve_exact(256 * count)
   for change in picked[..count] { add_knock_on(edit text, risks, change) }
   text
 }

@@ -28,7 +28,7 @@ pub fn suggest(
   for strip in changes.chunks(lanes) {
     var dangers = collisions_in_reach(risks, strip, collisions)
     for lane, change in strip {
-      slot = find_slot(risks, bookings, change, edit dangers[lane])
+      slot = find_slot(risks, bookings, change, dangers[lane].take())
       if slot is some(window) {
         for link in risks.reach.cut(change) { bookings.cut(link, change, window) }
       }
@@ -69,10 +69,10 @@ fn find_slot(
   risks: Risks,
   bookings: Bookings,
   change: ChangeId,
-  edit dangers: List<Window>,
+  take known_dangers: List<Window>,
 ) -> Window? {
   planned = risks.plan.windows[change]
-  var doubted = List<LinkId>()
+  var dangers = known_dangers, doubted = List<LinkId>()
   for link in risks.reach.cut(change) {
     if not bookings.may_fail(risks.graph, link, planned.start) { continue }
     left = risks.links_left(change, link)
