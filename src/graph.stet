@@ -1,4 +1,5 @@
 // The dependency matrix, in sparse form: for each service, the needs that name it.
+import parallel
 import ./lists { Lists }
 import ./plan { Plan, ServiceId }
 
@@ -18,31 +19,47 @@ pub data Dependent { service: ServiceId, link: LinkId, partner: ServiceId }
 pub type Graph { pub readonly links: List<Link>, pub readonly dependents: Lists<Dependent> }
 
 pub fn Graph.new(plan: Plan) -> Graph {
-  var links = List<Link>(), dependents = Lists<Dependent>()
+  (dependents, links) = parallel.both_complete(() => find_dependents(plan), () => find_links(plan))
+  Graph { links, dependents }
+}
+
+fn find_links(plan: Plan) -> List<Link> {
+  var links = List<Link>()
   links.reserve_exact(2 * (plan.needs.items.size - plan.needs.count()))
+  for service in 0..ServiceId(plan.services.count()) {
+    plan.each_need(service, (_, alternatives) => {
+      if alternatives.size == 1 { return }
+      first = LinkId(links.size)
+      end = LinkId(links.size + alternatives.size)
+      for provider in alternatives { links.push(Link { service, provider, first, end }) }
+    })
+  }
+
+  links
+}
+
+fn find_dependents(plan: Plan) -> Lists<Dependent> {
+  var dependents = Lists<Dependent>(), link: LinkId = 0
   dependents.push_groups(
     plan.services.count(),
     Dependent { service: 0, link: 0, partner: 0 },
     tally => for provider in plan.needs.items { tally(provider) },
     add => for service in 0..ServiceId(plan.services.count()) {
       plan.each_need(service, (_, alternatives) => {
-        if alternatives is [provider] {
-          return add(provider, Dependent { service, link: required, partner: provider })
+        var partner = alternatives[alternatives.size - 1]
+        if alternatives.size == 1 {
+          return add(partner, Dependent { service, link: required, partner })
         }
 
-        first = LinkId(links.size)
-        end = LinkId(links.size + alternatives.size)
-        var partner = alternatives[alternatives.size - 1]
         for provider in alternatives {
-          add(provider, Dependent { service, link: LinkId(links.size), partner })
-          links.push(Link { service, provider, first, end })
-          partner = provider
+          add(provider, Dependent { service, link, partner })
+          (link, partner) = (link + 1, provider)
         }
       })
     },
   )
 
-  Graph { links, dependents }
+  dependents
 }
 
 pub inline fn Graph.size(self) -> Size { @dependents.count() }

@@ -3,7 +3,7 @@ import cores
 import io
 import parallel
 import ./directory { Directory }
-import ./mentions { look_up }
+import ./mentions { Mentions, look_up }
 import ./mistakes { BadPlan, Mistake }
 import ./outline { Flaw, Outline, bare_service, change_with_stops, service_with_needs }
 import ./plan { Plan }
@@ -105,31 +105,25 @@ fn Draft.add(edit self, take found: Outline) {
 // The services' names are checked before all else. After that, the earliest mistake is reported.
 fn Draft.finish(take self) -> Plan {
   if not @is_utf8 { fail BadPlan.not_utf8 }
-  (directory, repeated_change) = parallel.both_complete(
-    () => Directory(@plan.services),
+  ((repeated_service, pieces), repeated_change) = parallel.both_complete(
+    () => {
+      directory = Directory(@plan.services)
+      (
+        directory.first_repeat,
+        parallel.map(@lists, lists => look_up(lists, @plan.services, directory)),
+      )
+    },
     () => Directory(@plan.changes).first_repeat,
   )
-  repeated_service = directory.first_repeat.map(id => {
-    @declared_twice([bare_service, service_with_needs], id, @plan.services.text(id))
-  })
 
-  refuse_first([@name_flaw, repeated_service])
+  refuse_first([
+    @name_flaw,
+    repeated_service.map(
+      id => @declared_twice([bare_service, service_with_needs], id, @plan.services.text(id))
+    ),
+  ])
 
-  pieces = parallel.map(@lists, lists => look_up(lists, @plan.services, directory))
-  var list_flaw: Flaw? = none
-  @plan.first_needs.reserve_exact(@plan.services.count())
-  @plan.needs.reserve(
-    pieces.sum(found => found.needs.count()),
-    pieces.sum(found => found.needs.items.size),
-  )
-  @plan.stops.reserve(@plan.changes.count(), pieces.sum(found => found.stops.items.size))
-  for piece, found in pieces {
-    if list_flaw is none { list_flaw = @locate(piece, found.flaw) }
-    for end in found.need_ends { @plan.first_needs.push(u32(@plan.needs.count()) + end) }
-    @plan.needs.extend(found.needs)
-    @plan.stops.extend(found.stops)
-  }
-
+  list_flaw = @add_mentions(pieces)
   refuse_first([
     @other_flaw,
     list_flaw,
@@ -139,6 +133,25 @@ fn Draft.finish(take self) -> Plan {
   // An export that failed and left nothing mustn't look like a safe plan.
   if @plan.services.count() == 0 { fail BadPlan.no_services }
   take @plan
+}
+
+// Returns the first flaw among them.
+fn Draft.add_mentions(edit self, pieces: [Mentions]) -> Flaw? {
+  var flaw: Flaw? = none
+  @plan.first_needs.reserve_exact(@plan.services.count())
+  @plan.needs.reserve(
+    pieces.sum(found => found.needs.count()),
+    pieces.sum(found => found.needs.items.size),
+  )
+  @plan.stops.reserve(@plan.changes.count(), pieces.sum(found => found.stops.items.size))
+  for piece, found in pieces {
+    if flaw is none { flaw = @locate(piece, found.flaw) }
+    for end in found.need_ends { @plan.first_needs.push(u32(@plan.needs.count()) + end) }
+    @plan.needs.extend(found.needs)
+    @plan.stops.extend(found.stops)
+  }
+
+  flaw
 }
 
 fn refuse_first(flaws: [Flaw?]) {

@@ -21,7 +21,7 @@ pub type Risks {
 
 pub fn Risks.new(take plan: Plan) -> Risks {
   // Each batch has to set up some space for every service and need, so it mustn't be too small.
-  batch_size = (plan.services.count() + plan.needs.items.size) / 48
+  batch_size = (plan.services.count() + plan.needs.items.size) / 96
   (graph, (closure, timetable)) = parallel.both_complete(
     () => Graph(plan),
     () => parallel.both_complete(() => Closure(plan), () => Timetable(plan.windows, batch_size)),
