@@ -1,11 +1,11 @@
 // Closes the dependency matrix, counting every alternative as a dependency.
 //
-// The closure is kept as a product of factors, each of which adds one row to another. They're in an
-// order that finishes a service's row before any dependent reads it, so one pass is enough.
+// The closure is kept as a product of factors, each of which adds two rows to another. They're in
+// an order that finishes a service's row before any dependent reads it, so one pass is enough.
 import ./plan { Plan, ServiceId }
 import ./rows { Row }
 
-type Factor { from: ServiceId, to: ServiceId }
+type Factor { first: ServiceId, second: ServiceId, to: ServiceId }
 
 pub type Closure { factors: List<Factor> }
 
@@ -13,21 +13,25 @@ pub type Closure { factors: List<Factor> }
 // depends on one that was.
 pub simd fn Closure.multiply(self, edit strip: [Row]) {
   for factor in @factors {
-    strip[factor.to] = strip[factor.to].union(strip[factor.from])
+    strip[factor.to] = strip[factor.to].union(strip[factor.first].union(strip[factor.second]))
   }
 }
 
 pub fn Closure.new(plan: Plan) -> Closure {
   var factors = List<Factor>()
-  factors.reserve_exact(plan.needs.items.size + plan.services.count())
+  factors.reserve_exact(plan.needs.items.size / 2 + plan.services.count())
 
   // The members of a cycle all get the same row, which is gathered in the first of them.
   each_component(plan, members => {
     for member in members {
-      for from in plan.providers(member) { factors.push(Factor { from, to: members[0] }) }
+      for pair in plan.providers(member).chunks(2) {
+        factors.push(Factor { first: pair[0], second: pair[pair.size - 1], to: members[0] })
+      }
     }
 
-    for to in members[1..] { factors.push(Factor { from: members[0], to }) }
+    for to in members[1..] {
+      factors.push(Factor { first: members[0], second: members[0], to })
+    }
   })
 
   Closure { factors }

@@ -55,11 +55,13 @@ fn Job.run(self, risks: Risks) -> Piece {
   }
 }
 
+const advice_heading = "Later slots to try:\n"
+
 type Writer<T> {
   output: T,
   collision_count: Size = 0,
   suggestions: List<List<Suggestion>> = [],  // For each batch so far.
-  advice: List<u8> = [],
+  advice: List<u8> = copy advice_heading.bytes,
   has_effects: Bool = false,
 }
 
@@ -87,10 +89,12 @@ fn Writer.add<T: Output>(edit self, risks: Risks, take piece: Piece) {
 
 fn Writer.write_advice<T: Output>(edit self, risks: Risks) {
   if not batches.are_settled(risks.timetable, @suggestions) {
-    @advice = advice(risks.plan, batches.settle(risks, risks.timetable, @suggestions))
+    @advice.truncate(advice_heading.size)
+    @advice.append(advice(risks.plan, batches.settle(risks, risks.timetable, @suggestions)))
   }
 
-  @output.write(concat(["Later slots to try:\n", @advice, "\n"]))
+  @advice.push('\n')
+  @output.write(@advice)
 }
 
 fn advice(plan: Plan, suggestions: [Suggestion]) -> List<u8> {
