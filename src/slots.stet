@@ -106,18 +106,24 @@ fn shared_periods(ours: [Window], theirs: [Window]) -> List<Window> {
 
 // This takes two passes if the dangers are in order of their starts.
 fn earliest_slot(planned: Window, dangers: [Window]) -> Window? {
-  tested claim if result is some(slot) {
+  claim if result is some(slot) {
     slot.start > planned.start and slot.end - slot.start == planned.end - planned.start
   }
 
-  tested claim if result is some(slot) {
+  claim if result is some(slot) {
     every danger in dangers { not danger.overlaps(slot) }
   }
 
   var slot = try planned.moved_to(planned.start + 1)
   loop {
     tried = slot.start
-    for danger in dangers {
+    for at, danger in dangers {
+      // The slot only moves later, so if it hasn't moved, it's clear of all that were looked at.
+      invariant slot.start >= tried
+      invariant if slot.start == tried {
+        every k in 0..at { not dangers[k].overlaps(slot) }
+      }
+
       if danger.overlaps(slot) { slot = try planned.moved_to(danger.end) }
     }
 
