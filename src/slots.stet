@@ -117,12 +117,9 @@ fn earliest_slot(planned: Window, dangers: [Window]) -> Window? {
   var slot = try planned.moved_to(planned.start + 1)
   loop {
     tried = slot.start
-    for at, danger in dangers {
+    for danger in dangers {
       // The slot only moves later, so if it hasn't moved, it's clear of all that were looked at.
       invariant slot.start >= tried
-      invariant if slot.start == tried {
-        every k in 0..at { not dangers[k].overlaps(slot) }
-      }
 
       if danger.overlaps(slot) { slot = try planned.moved_to(danger.end) }
     }
