@@ -8,6 +8,10 @@
   neither. That suits running peers, but would miss an outage if b only forwards to a.
 - **When may a slot be?** SPEC.md gives no working hours, freezes or margins. So a slot may begin
   the moment that another change ends, and may fall in the daytime.
+- **Does "every pair" need a table of all pairs?** Here it doesn't. Changes can only collide where
+  they take alternatives from the same need, so reaches are intersected there, and only for changes
+  that overlap. The closure is never stored whole: its products are taken for the columns that are
+  needed. The report is the same as with the full tables, which took 550 MB for a bank's year.
 
 ## Rules that must always hold
 1. No indirect dependency is missed or made up: the closure is just what a plain graph search finds,
@@ -36,3 +40,5 @@
 - Names are case-sensitive single words, without `,`, `|`, `#` or control characters.
 - A plan is refused at the first mistake that's found. That includes an unknown service, a name
   that's declared twice, a repeat among alternatives or stops, an empty window, and no services.
+- The report is written as it's worked out, but only after the whole plan has been read and accepted.
+  It's complete only if it ends with the line that counts the collisions.

@@ -59,30 +59,39 @@ affect the exit code, and it happens in whichever slot the change runs.
 
 ## How it works
 
-1. src/matrix.stet closes the dependency matrix by Boolean products, in SIMD and on all cores.
-2. src/risks.stet gets each change's reach from the closure, and intersects the reach of every pair
-   by one more product.
-3. src/collisions.stet applies the pairs that intersect and overlap, and then sweeps through time
-   for outages that take three changes or more.
-4. src/postponements.stet chooses which changes move, and src/slots.stet finds their slots.
+1. src/parser.stet reads the plan in pieces, on all cores.
+2. src/reach.stet finds each change's reach by Boolean matrix products in SIMD, 128 columns at a
+   time. That's all that it takes down, however indirectly, and the *links* that it cuts, which are
+   the alternatives that it takes from services that survive.
+3. src/timetable.stet divides the changes at quiet times, into batches that are checked on all
+   cores. Each batch's part of the report is written as soon as its turn comes.
+4. src/collisions.stet sweeps through a batch. It intersects each change's reach with those of all
+   the others under way, and src/chains.stet examines the pairs that meet. The same sweep finds
+   outages that take three changes or more, and src/postponements.stet chooses which changes move.
+5. src/slots.stet finds their slots. It multiplies those changes by the whole dependency closure
+   (src/closure.stet, also in SIMD) to see which collisions are within their reach.
 
-On four cores, 20,000 services and 5,000 changes over 90 nights take about 0.5 s and 230 MB, or 3 s
-if they're packed into four nights. Memory grows with the square of the number of services: 50,000
-of them, with 20,000 changes, take 7 s and 1.6 GB.
+`python3 bench/bank.py` prints a large bank's year, with 28,000 services, 40,000 changes and 1,853
+collisions. On four cores that takes about 10 ms and 17 MB, or 45 ms and 60 MB if it's packed into
+four nights. Ten times the services and changes take 160 ms and 120 MB. A plan with no quiet times
+is one batch, which is swept on one core. Memory grows with the plan, with what each change reaches,
+and with the links cut and the collisions found in a batch.
 
 ## What's proved, and what's tested
 
 Proved, for every input:
 - Two windows overlap just if they share a second, so those that only touch don't.
-- The search for a slot only gives one that starts later than the planned window and is just as
-  long. Every second of it passes the outage check, with all of the bookings that the search was
-  given for that second. The check itself, and gathering the bookings, are only tested.
+- The search for a slot only gives one that starts later than the planned window, is just as long,
+  and overlaps none of the dangerous periods that the search was given. Finding those periods is
+  only tested, and so is that the slot is the earliest, and that one is found if there is one.
 
 Only tested, against plain models on random inputs and on cases written by hand:
 - The closure equals a plain graph search, even with cycles.
 - No endangered service or colliding pair is missed, there are no false alarms, and the chains are
   enough to explain each outage.
 - No choice of suggestions creates a new outage, and taking them all leaves no collision.
+- The report is byte for byte that of the plain version in src/plain/, and a damaged plan is refused
+  for the same mistake.
 
-Reading the plan and wording the report are tested on examples. test/large.sh runs a plan of 20,000
-services, whose answer is known, through the real vector instructions.
+test/large.sh and test/year.sh run large plans, whose answers are known, through the real vector
+instructions and on real cores.
