@@ -119,6 +119,42 @@ pub fn layered_plan(seed: u64) -> Plan {
   plan
 }
 
+// A plan that's several strips wide, with hundreds of services in overlapping neighborhoods. Its
+// changes come in bursts, each in one neighborhood, and leave no quiet time. So more than a strip
+// of them have to move in a single batch.
+pub fn wide_plan(seed: u64) -> Plan {
+  var rng = random.new(seed)
+  all = ids_below(rng.between(130, 640))
+  var plan = Plan { services: [], changes: [] }
+  for id in all {
+    var needs = List<Need>()
+    need_count = if id < 8 or rng.chance(0.3) { 0 } else { rng.between(1, 2) }
+    for _ in 0..need_count {
+      providers = if rng.chance(0.05) { all[..] } else { all[id - 8..].first_items(10) }
+      needs.push(some_of(edit rng, providers, 3))
+    }
+
+    plan.services.push(Service { name: "s{id}", needs })
+  }
+
+  redundant = plan.services.flat_map(service => service.needs.filter(need => need.size > 1))
+  for burst in 0..rng.between(240, 300) {
+    for provider in redundant[rng.below(redundant.size)] {
+      start = 3 * burst + rng.below(2)
+      window = Window { start, end: start + rng.between(2, 6) }
+      var stops: List<ServiceId> = [provider]
+      if rng.chance(0.5) {
+        stops.push_unique(all[(provider + rng.between(1, 9)) % all.size])
+      }
+
+      plan.changes.push(Change { name: "c{plan.changes.size}", window, stops })
+    }
+  }
+
+  rng.shuffle(edit plan.changes)
+  plan
+}
+
 pub fn text_of(plan: Plan) -> Text {
   var text = ""
   for service in plan.services {

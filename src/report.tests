@@ -2,6 +2,7 @@ import ./model
 import ./parser
 import ./plain/checking
 import ./plain/reading
+import ./rows { lanes }
 
 const bank_plan: [u8] = embed "../examples/bank.plan"
 
@@ -24,4 +25,16 @@ test "a small plan's report is the plain version's" (seed: u64) {
 
 test "a layered plan's report is the plain version's" (seed: u64) {
   expect_plain_report(model.text_of(model.layered_plan(seed)))
+}
+
+test "a wide plan's report is the plain version's" (seed: u64) {
+  set_time_limit(120s)
+  expect_plain_report(model.text_of(model.wide_plan(seed)))
+}
+
+test "a wide plan fills a strip with changes that move, and with those that stop several" {
+  plan = model.wide_plan(each(1, 2, 3, 4))
+  risks = Risks(plan.packed())
+  expect batches.check(risks, risks.timetable.batches.at(0)).1.size > lanes
+  expect plan.changes.count(change => change.stops.size > 1) > lanes
 }
