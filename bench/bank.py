@@ -9,6 +9,7 @@ parser.add_argument("--seed", type=int, default=1)
 parser.add_argument("--apps", type=int, default=3000)
 parser.add_argument("--changes", type=int, default=40000)
 parser.add_argument("--nights", type=int, default=52)
+parser.add_argument("--hours-apart", type=int, default=7 * 24, help="from one night to the next")
 parser.add_argument("--uplinks", type=int, default=2, help="switches for each host or array")
 options = parser.parse_args()
 rng = random.Random(options.seed)
@@ -53,7 +54,8 @@ for n in range(options.apps):
 machines = hosts + arrays + switches + halves
 for n in range(options.changes):
     stopped = rng.choice(rng.choices([parts, machines, fronts], [6, 3, 1])[0])
-    night = datetime.datetime(2027, 1, 2, 20) + datetime.timedelta(weeks=rng.randrange(options.nights))
+    hours = options.hours_apart * rng.randrange(options.nights)
+    night = datetime.datetime(2027, 1, 2, 20) + datetime.timedelta(hours=hours)
     start = night + datetime.timedelta(minutes=30 * rng.randint(0, 13))
     end = start + datetime.timedelta(minutes=30 * rng.randint(1, 8))
     print(f"change CHG-{n} from {start:%Y-%m-%dT%H:%MZ} to {end:%Y-%m-%dT%H:%MZ} stops {stopped}")
