@@ -1,6 +1,6 @@
 // The dependency matrix, in sparse form: for each service, the needs that name it.
 import parallel
-import ./lists { Lists }
+import ./lists { Groups, Lists }
 import ./plan { Plan, ServiceId }
 
 // Links are numbered in the order of the plan, so a need's links are neighbors, as are a service's.
@@ -39,27 +39,25 @@ fn find_links(plan: Plan) -> List<Link> {
 }
 
 fn find_dependents(plan: Plan) -> Lists<Dependent> {
-  var dependents = Lists<Dependent>(), link: LinkId = 0
-  dependents.push_groups(
-    plan.services.count(),
-    Dependent { service: 0, link: 0, partner: 0 },
-    tally => for provider in plan.needs.items { tally(provider) },
-    add => for service in 0..ServiceId(plan.services.count()) {
-      plan.each_need(service, (_, alternatives) => {
-        var partner = alternatives[alternatives.size - 1]
-        if alternatives.size == 1 {
-          return add(partner, Dependent { service, link: required, partner })
-        }
+  var sizes = List.filled(plan.services.count(), u32(0)), link: LinkId = 0
+  for provider in plan.needs.items { sizes[provider] += 1 }
 
-        for provider in alternatives {
-          add(provider, Dependent { service, link, partner })
-          (link, partner) = (link + 1, provider)
-        }
-      })
-    },
-  )
+  var dependents = Groups(sizes, Dependent { service: 0, link: 0, partner: 0 })
+  for service in 0..ServiceId(plan.services.count()) {
+    plan.each_need(service, (_, alternatives) => {
+      var partner = alternatives[alternatives.size - 1]
+      if alternatives.size == 1 {
+        return dependents.add(partner, Dependent { service, link: required, partner })
+      }
 
-  dependents
+      for provider in alternatives {
+        dependents.add(provider, Dependent { service, link, partner })
+        (link, partner) = (link + 1, provider)
+      }
+    })
+  }
+
+  dependents.finish()
 }
 
 pub inline fn Graph.size(self) -> Size { @dependents.count() }

@@ -1,12 +1,34 @@
 // Many short lists, packed one after another into a single one.
 
 pub type Lists<T: Plain> { pub readonly items: List<T>, starts: List<u32> }
+  claim @starts.size > 0 and @starts[0] == 0 and ascends(@starts)
+  claim @starts[@starts.size - 1] <= @items.size
+
+pub spec fn ascends(numbers: [u32]) -> Bool {
+  every later in 0..numbers.size {
+    every earlier in 0..later { numbers[earlier] <= numbers[later] }
+  }
+}
+
+// This is `at` for proofs. It's empty where there's no such list.
+pub spec fn Lists.list<T: Plain>(self, index: Int) -> [T] {
+  opaque
+
+  claim 0 <= index < @count() or result.size == 0
+
+  if 0 <= index < @starts.size - 1 { @items[@starts[index]..@starts[index + 1]] } else { [] }
+}
+
+// No item is waiting for `close`.
+pub spec fn Lists.is_closed<T: Plain>(self) -> Bool { @starts[@starts.size - 1] == @items.size }
 
 pub fn Lists.new<T: Plain>() -> Lists<T> { Lists { items: [], starts: [0] } }
 
 pub inline fn Lists.count<T: Plain>(self) -> Size { @starts.size - 1 }
 
 pub inline fn Lists.at<T: Plain>(self, index: Size) -> [T] {
+  claim index < @count() and identical(result, @list(index))
+
   @items[@starts[index]..@starts[index + 1]]
 }
 
@@ -20,37 +42,21 @@ pub fn Lists.push<T: Plain>(edit self, list: [T]) {
   @close()
 }
 
-// Adds `count` lists. `each_group` gives the number of each item's list, and `each_item` then gives
-// the items along with those numbers.
-pub inline fn Lists.push_groups<T: Plain>(
-  edit self,
-  count: Size,
-  filler: T,
-  each_group: fn(fn(Size)),
-  each_item: fn(fn(Size, T)),
-) {
-  base = @starts.size
-  @starts.grow_by(count, 0)
-  edit ends = @starts[base..]
-  each_group(group => { ends[group] += 1 })
-
-  // Each list's end begins at its start, and moves up as the list is filled.
-  var total = u32(@items.size)
-  for edit end in ends { total += replace(edit end, total) }
-  @items.grow_to(total, filler)
-  edit items = @items[..]
-  each_item((group, item) => {
-    items[ends[group]] = item
-    ends[group] += 1
-  })
-}
-
 // Returns the items of several lists that are neighbors.
 pub inline fn Lists.between<T: Plain>(self, first: Size, end: Size) -> [T] {
   @items[@starts[first]..@starts[end]]
 }
 
 pub fn Lists.extend<T: Plain>(edit self, more: Lists<T>) {
+  claim @count() == (old self).count() + more.count()
+  claim if (old self).is_closed() and more.is_closed() { @is_closed() }
+  claim every index in 0..(old self).count() { identical(@list(index), (old self).list(index)) }
+  claim if (old self).is_closed() {
+    every index in (old self).count()..@count() {
+      identical(@list(index), more.list(index - (old self).count()))
+    }
+  }
+
   base = u32(@items.size)
   @items.extend(more.items)
   for end in more.starts[1..] { @starts.push(base + end) }
@@ -66,4 +72,54 @@ pub fn Lists.with_items<T: Plain, U: Plain>(self, take items: List<U>) -> Lists<
 pub fn Lists.reserve<T: Plain>(edit self, count: Size, items: Size) {
   @starts.reserve_exact(count)
   @items.reserve_exact(items)
+}
+
+// Lists whose sizes are known, and that are being filled in any order.
+pub type Groups<T: Plain> { items: List<T>, starts: List<u32>, ends: List<u32> }
+  claim @starts.size == @ends.size + 1 and @starts[0] == 0 and ascends(@starts)
+  claim @starts[@ends.size] == @items.size
+  claim every group, end in @ends { @starts[group] <= end <= @starts[group + 1] }
+
+pub spec fn Groups.count<T: Plain>(self) -> Int { @ends.size }
+
+pub spec fn Groups.list<T: Plain>(self, group: Int) -> [T] {
+  opaque
+
+  if 0 <= group < @ends.size { @items[@starts[group]..@ends[group]] } else { [] }
+}
+
+pub inline fn Groups.new<T: Plain>(sizes: [u32], filler: T) -> Groups<T> {
+  claim result.count() == sizes.size
+  claim every group: Int { result.list(group).size == 0 }
+
+  var starts = List.filled(sizes.size + 1, u32(0)), total: u32 = 0
+  for group, size in sizes {
+    invariant starts[0] == 0 and starts[group] == total and ascends(starts[..group + 1])
+
+    total += size
+    starts[group + 1] = total
+  }
+
+  Groups { items: List.filled(total, filler), ends: copy starts[..sizes.size], starts }
+}
+
+pub inline fn Groups.add<T: Plain>(edit self, group: Size, item: T) {
+  claim group < @count() and @count() == (old self).count()
+  claim identical(@list(group), (old self).list(group) + [item])
+  claim every other: Int {
+    other == group or identical(@list(other), (old self).list(other))
+  }
+
+  end = @ends[group]
+  if end >= @starts[group + 1] { panic("a group has more items than were counted") }
+  @items[end] = item
+  @ends[group] = end + 1
+}
+
+pub inline fn Groups.finish<T: Plain>(take self) -> Lists<T> {
+  claim result.count() == @count() and result.is_closed()
+  claim every group: Int { identical(result.list(group), @list(group)) }
+
+  if @ends != @starts[1..] { panic("a group has fewer items than were counted") }
+  Lists { items: take @items, starts: take @starts }
 }

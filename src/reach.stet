@@ -4,7 +4,7 @@
 // alternative keeps a service up. Those are the only places where it can meet another change.
 import parallel
 import ./graph { Graph, LinkId, required }
-import ./lists { Lists }
+import ./lists { Groups, Lists }
 import ./plan { ChangeId, Plan, ServiceId }
 import ./rows { Lane, Row, empty_row, lanes }
 import ./sets { IdSet, sorted_has }
@@ -154,10 +154,10 @@ simd fn Strip.move_to(edit self, edit part: Part, graph: Graph) {
 }
 
 fn add_columns(edit columns: Lists<u32>, members: [(u8, u32)]) {
-  columns.push_groups(
-    lanes,
-    0,
-    tally => for (lane, _) in members { tally(lane) },
-    add => for (lane, member) in members { add(lane, member) },
-  )
+  var sizes = [u32(0); lanes]
+  for (lane, _) in members { sizes[lane] += 1 }
+
+  var groups = Groups(sizes, u32(0))
+  for (lane, member) in members { groups.add(lane, member) }
+  columns.extend(groups.finish())
 }

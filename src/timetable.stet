@@ -1,5 +1,5 @@
 // Divides a plan's changes at quiet times, into batches that never overlap each other.
-import ./lists { Lists }
+import ./lists { Groups, Lists }
 import ./plan { ChangeId }
 import ./window { Time, Window, first_time, last_time }
 
@@ -45,15 +45,15 @@ pub simd fn Timetable.new(windows: [Window], least_size: Size) -> Timetable {
     timetable.starts.size - 1
   })
 
-  timetable.batches.push_groups(
-    timetable.starts.size,
-    0,
-    tally => for window in windows { tally(batch_of[(window.start - earliest) >> shift]) },
-    add => for change, window in windows {
-      add(batch_of[(window.start - earliest) >> shift], ChangeId(change))
-    },
-  )
+  var sizes = List.filled(timetable.starts.size, u32(0))
+  for at, stretch in stretches { sizes[batch_of[at]] += u32(stretch.count) }
 
+  var batches = Groups(sizes, ChangeId(0))
+  for change, window in windows {
+    batches.add(batch_of[(window.start - earliest) >> shift], ChangeId(change))
+  }
+
+  timetable.batches = batches.finish()
   timetable
 }
 
