@@ -1,88 +1,457 @@
 // Closes the dependency matrix, counting every alternative as a dependency.
 //
-// The closure is kept as a product of factors, each of which adds two rows to another. They're in
-// an order that finishes a service's row before any dependent reads it, so one pass is enough.
+// The closure is kept as a product of factors. They're in an order that finishes a service's row
+// before any dependent reads it, so one pass is enough.
+import ./factors { Factor, Product }
+import ./meaning { depends_directly, depends_on, depends_through, passes_to_dependencies }
 import ./plan { Plan, ServiceId }
-import ./rows { Row }
 
-type Factor { first: ServiceId, second: ServiceId, to: ServiceId }
-
-pub type Closure { factors: List<Factor> }
-
-// Multiplies a strip by the closure. A service is then set in a lane if it was before, or if it
-// depends on one that was.
-pub simd fn Closure.multiply(self, edit strip: [Row]) {
-  for factor in @factors {
-    strip[factor.to] = strip[factor.to].union(strip[factor.first].union(strip[factor.second]))
+// No indirect dependency is missed or made up, even with cycles.
+pub spec fn is_closure(product: Product, plan: Plan) -> Bool {
+  every service: ServiceId {
+    every provider: ServiceId {
+      if service < plan.services.count() {
+        product.carries(provider, service) == depends_on(plan, service, provider)
+      }
+    }
   }
 }
 
-pub fn Closure.new(plan: Plan) -> Closure {
-  var factors = List<Factor>()
-  factors.reserve_exact(plan.needs.items.size / 2 + plan.services.count())
+spec fn makes_up_nothing(product: Product, plan: Plan) -> Bool {
+  opaque
+  every service: ServiceId {
+    every provider: ServiceId {
+      if product.carries(provider, service) { depends_on(plan, service, provider) }
+    }
+  }
+}
 
-  // The members of a cycle all get the same row, which is gathered in the first of them.
-  each_component(plan, members => {
-    for member in members {
-      for pair in plan.providers(member).chunks(2) {
-        factors.push(Factor { first: pair[0], second: pair[pair.size - 1], to: members[0] })
+spec fn misses_nothing(product: Product, plan: Plan, service: ServiceId) -> Bool {
+  opaque
+  every provider: ServiceId {
+    if depends_on(plan, service, provider) { product.carries(provider, service) }
+  }
+}
+
+spec fn has_grown(was: Product, now: Product) -> Bool {
+  every from: ServiceId {
+    every to: ServiceId {
+      if was.carries(from, to) { now.carries(from, to) }
+    }
+  }
+}
+
+// All that was in the row of `source` is now in that of `to`.
+spec fn was_added(was: Product, source: ServiceId, now: Product, to: ServiceId) -> Bool {
+  every from: ServiceId {
+    if was.carries(from, source) { now.carries(from, to) }
+  }
+}
+
+pub fn close(plan: Plan) -> Product {
+  claim is_closure(result, plan)
+
+  prove every service: ServiceId { depends_on(plan, service, service) } by {
+    depends_directly(plan, service, service)
+  }
+
+  count = plan.services.count()
+  var search = Search {
+    product: Product.identity(plan.needs.providers().size / 2 + count),
+    ranks: List.filled(count, unseen),
+  }
+
+  for root in 0..ServiceId(count) {
+    invariant search.is_valid(plan) and search.path.is_empty()
+    invariant every service in 0..root { search.ranks[service] == finished }
+
+    if search.ranks[root] != unseen { continue }
+    if plan.providers(root).all(provider => search.ranks[provider] == finished) {
+      search.finish_alone(plan, root)
+      continue
+    }
+
+    search.begin(plan, root)
+    while not search.path.is_empty() {
+      invariant search.is_valid(plan) and search.ranks[root] != unseen
+      invariant every service in 0..root { search.ranks[service] == finished }
+
+      search.advance(plan)
+    }
+  }
+
+  take search.product
+}
+
+inline fn add_factor(edit product: Product, plan: Plan, factor: Factor) {
+  proved require makes_up_nothing(product, plan)
+  proved require depends_on(plan, factor.to, factor.first),
+    depends_on(plan, factor.to, factor.second)
+  claim makes_up_nothing(product, plan) and has_grown(old product, product)
+  claim was_added(old product, factor.first, product, factor.to)
+  claim was_added(old product, factor.second, product, factor.to)
+
+  prove every from: ServiceId {
+    if depends_on(plan, factor.first, from) { depends_on(plan, factor.to, from) }
+  } by {
+    depends_through(plan, factor.to, factor.first, from)
+  }
+
+  prove every from: ServiceId {
+    if depends_on(plan, factor.second, from) { depends_on(plan, factor.to, from) }
+  } by {
+    depends_through(plan, factor.to, factor.second, from)
+  }
+
+  product.push(factor)
+}
+
+inline fn add_providers(edit product: Product, plan: Plan, member: ServiceId, to: ServiceId) {
+  proved require makes_up_nothing(product, plan), depends_on(plan, to, member)
+  claim makes_up_nothing(product, plan) and has_grown(old product, product)
+  claim every provider: ServiceId {
+    if plan.names(member, provider) { was_added(old product, provider, product, to) }
+  }
+
+  providers = plan.providers(member)
+  prove every provider in providers { depends_on(plan, to, provider) } by {
+    depends_directly(plan, member, provider)
+    depends_through(plan, to, member, provider)
+  }
+
+  var at: Size = 0
+  while at < providers.size {
+    invariant makes_up_nothing(product, plan) and has_grown(old product, product)
+    invariant every done, provider in providers {
+      done >= at or was_added(old product, provider, product, to)
+    }
+
+    second = providers[min(at + 1, providers.size - 1)]
+    add_factor(edit product, plan, Factor { first: providers[at], second, to })
+    at += 2
+  }
+}
+
+// The members of a cycle all get the same row, which is gathered in the first of them.
+inline fn add_component(edit product: Product, plan: Plan, members: [ServiceId]) {
+  proved require makes_up_nothing(product, plan)
+  proved require every one in members {
+    every other in members { depends_on(plan, one, other) }
+  }
+
+  proved require every member in members {
+    every provider: ServiceId {
+      if plan.names(member, provider) {
+        members.has(provider) or misses_nothing(product, plan, provider)
+      }
+    }
+  }
+
+  claim makes_up_nothing(product, plan)
+  claim every member in members { misses_nothing(product, plan, member) }
+  claim every service: ServiceId {
+    if misses_nothing(old product, plan, service) { misses_nothing(product, plan, service) }
+  }
+
+  head = members[0]
+  for done, member in members {
+    invariant makes_up_nothing(product, plan) and has_grown(old product, product)
+    invariant every at in 0..done {
+      every provider: ServiceId {
+        if plan.names(members[at], provider) { was_added(old product, provider, product, head) }
       }
     }
 
-    for to in members[1..] {
-      factors.push(Factor { first: members[0], second: members[0], to })
-    }
-  })
+    add_providers(edit product, plan, member, head)
+  }
 
-  Closure { factors }
+  spec gathered = product
+  proof is_gathered(old product, gathered, plan, members)
+  for at in 1..members.size {
+    invariant makes_up_nothing(product, plan) and has_grown(gathered, product)
+    invariant every done in 0..at { was_added(gathered, head, product, members[done]) }
+
+    add_factor(edit product, plan, Factor { first: head, second: head, to: members[at] })
+  }
+
+  prove every member in members {
+    every from: ServiceId {
+      if depends_on(plan, member, from) { gathered.carries(from, head) }
+    }
+  } by {
+    depends_through(plan, head, member, from)
+  }
+}
+
+proof fn is_gathered(was: Product, now: Product, plan: Plan, members: [ServiceId]) {
+  require members.size > 0
+  require every member in members {
+    every provider: ServiceId {
+      if plan.names(member, provider) {
+        was_added(was, provider, now, members[0])
+          and (members.has(provider) or misses_nothing(was, plan, provider))
+      }
+    }
+  }
+
+  claim has_all_below(now, plan, members[0], members[0])
+
+  head = members[0]
+  prove every service: ServiceId {
+    every provider: ServiceId {
+      every from: ServiceId {
+        if plan.names(service, provider) and depends_on(plan, provider, from) {
+          depends_on(plan, service, from)
+        }
+      }
+    }
+  } by {
+    depends_directly(plan, service, provider)
+    depends_through(plan, service, provider, from)
+  }
+
+  prove every service: ServiceId {
+    if has_all_below(now, plan, service, head) { now.carries(service, head) }
+  } by {
+    depends_directly(plan, service, service)
+  }
+
+  prove every member in members {
+    every provider: ServiceId {
+      if plan.names(member, provider) { now.carries(provider, head) }
+    }
+  } by {
+    prove was.carries(provider, provider)
+  }
+
+  passes_to_dependencies(plan, head, service => {
+    (members.has(service) and now.carries(service, head)) or has_all_below(now, plan, service, head)
+  })
+}
+
+// The row of `to` has all that a service depends on.
+spec fn has_all_below(product: Product, plan: Plan, service: ServiceId, to: ServiceId) -> Bool {
+  every from: ServiceId {
+    if depends_on(plan, service, from) { product.carries(from, to) }
+  }
 }
 
 const unseen: u32 = 0
 const finished = u32.max_value()
 
 // `lowest` is the lowest rank that the service has been found to depend on.
-type Visit { service: ServiceId, next_provider: Size, lowest: u32 }
+type Visit { rank: u32, next_provider: Size, lowest: u32 }
 
-// Visits each largest group of services that all depend on each other, after those that it needs.
+// Finds each largest group of services that all depend on each other, after those that it needs.
 // This is Tarjan's algorithm, where a service's rank is its position in `open`, counting from 1.
-inline fn each_component(plan: Plan, visit: fn([ServiceId])) {
-  var ranks = List.filled(plan.services.count(), unseen)
-  var open = List<ServiceId>(), path = List<Visit>()
-  for root in 0..ServiceId(ranks.size) {
-    if ranks[root] != unseen { continue }
-    if plan.providers(root).all(provider => ranks[provider] == finished) {
-      ranks[root] = finished
-      visit([root])
-      continue
-    }
+type Search {
+  product: Product,
+  ranks: List<u32>,
+  open: List<ServiceId> = [],
+  path: List<Visit> = [],
+}
 
-    path.push(Visit { service: root, next_provider: 0, lowest: finished })
-    while path.pop() is some(step) {
-      service = step.service
-      if ranks[service] == unseen {
-        open.push(service)
-        ranks[service] = u32(open.size)
-      }
+spec fn Search.is_valid(self, plan: Plan) -> Bool {
+  @is_ranked(plan) and is_path(plan, @ranks, @open, @path, @open.size)
+}
 
-      providers = plan.providers(service)
-      var next = step.next_provider, lowest = min(step.lowest, ranks[service])
-      while next < providers.size and ranks[providers[next]] != unseen {
-        lowest = min(lowest, ranks[providers[next]])
-        next += 1
-      }
-
-      if next < providers.size {
-        path.push(Visit { service, next_provider: next + 1, lowest })
-        path.push(Visit { service: providers[next], next_provider: 0, lowest: finished })
-      } else if lowest == ranks[service] {
-        members = open[lowest - 1..]
-        for member in members { ranks[member] = finished }
-        visit(members)
-        open.truncate(lowest - 1)
+spec fn Search.is_ranked(self, plan: Plan) -> Bool {
+  @ranks.size == plan.services.count()
+    and @open.size < finished
+    and makes_up_nothing(@product, plan)
+    and (every at, service in @open { rank_of(@ranks, service) == at + 1 })
+    and (every service: ServiceId {
+      rank = rank_of(@ranks, service)
+      if rank == finished {
+        misses_nothing(@product, plan, service)
       } else {
-        edit caller = path[path.size - 1]
-        caller.lowest = min(caller.lowest, lowest)
+        rank == unseen or (rank <= @open.size and @open[rank - 1] == service)
+      }
+    })
+    and every later in 0..@open.size {
+      every earlier in 0..later + 1 { depends_on(plan, @open[earlier], @open[later]) }
+    }
+}
+
+spec fn rank_of(ranks: [u32], service: ServiceId) -> u32 {
+  if service < ranks.size { ranks[service] } else { unseen }
+}
+
+spec fn have_risen(was: [u32], now: [u32]) -> Bool {
+  was.size == now.size and every service in 0..was.size { was[service] <= now[service] }
+}
+
+// The visits share out `open[..end]`. Each has its own service, and those up to the next visit's.
+spec fn is_path(plan: Plan, ranks: [u32], open: [ServiceId], path: [Visit], end: Int) -> Bool {
+  last = path.last() else return end == 0
+  last.covers(plan, ranks, open, end)
+    and is_path(plan, ranks, open, path[..path.size - 1], last.rank - 1)
+}
+
+// Those services lead back to the one whose rank is `lowest`, and are known to name none below it.
+spec fn Visit.covers(self, plan: Plan, ranks: [u32], open: [ServiceId], end: Int) -> Bool {
+  1 <= @lowest <= @rank <= end <= open.size
+    and depends_on(plan, open[end - 1], open[@lowest - 1])
+    and (every at, provider in plan.provider_list(open[@rank - 1]) {
+      at >= @next_provider or rank_of(ranks, provider) >= @lowest
+    })
+    and every at in @rank..end {
+      every provider: ServiceId {
+        if plan.names(open[at], provider) { rank_of(ranks, provider) >= @lowest }
       }
     }
+}
+
+proof fn path_stays(plan: Plan, was: Search, now: Search, path: [Visit], end: Int) {
+  require is_path(plan, was.ranks, was.open, path, end), have_risen(was.ranks, now.ranks)
+  require end <= was.open.size, end <= now.open.size
+  require every at in 0..end { was.open[at] == now.open[at] }
+  claim is_path(plan, now.ranks, now.open, path, end)
+
+  if path.last() is some(last) {
+    path_stays(plan, was, now, path[..path.size - 1], last.rank - 1)
   }
+}
+
+inline fn Search.finish_alone(edit self, plan: Plan, service: ServiceId) {
+  proved require @is_valid(plan), @path.is_empty()
+  proved require every provider: ServiceId {
+    if plan.names(service, provider) { rank_of(@ranks, provider) == finished }
+  }
+
+  claim @is_valid(plan) and @path.is_empty() and have_risen(old @ranks, @ranks)
+  claim rank_of(@ranks, service) == finished
+
+  proof depends_directly(plan, service, service)
+  @ranks[service] = finished
+  add_component(edit @product, plan, [service])
+}
+
+inline fn Search.begin(edit self, plan: Plan, service: ServiceId) {
+  proved require @is_valid(plan), rank_of(@ranks, service) == unseen
+  proved require @open.size == 0 or depends_on(plan, @open[@open.size - 1], service)
+  claim @is_valid(plan) and have_risen(old @ranks, @ranks) and rank_of(@ranks, service) != unseen
+
+  proof depends_directly(plan, service, service)
+  prove every earlier in @open { depends_on(plan, earlier, service) } by {
+    depends_through(plan, earlier, @open[@open.size - 1], service)
+  }
+
+  @open.push(service)
+  rank = Rank(@open.size)
+  @ranks[service] = rank
+  proof path_stays(plan, old self, self, @path, rank - 1)
+  @path.push(Visit { rank, next_provider: 0, lowest: rank })
+}
+
+type Rank = u32 where unseen < it < finished
+
+// Goes through a visit's providers, as far as the first that's unseen.
+inline fn Search.scan(self, plan: Plan, visit: Visit, providers: [ServiceId]) -> Visit {
+  proved require @is_ranked(plan), visit.covers(plan, @ranks, @open, @open.size)
+  proved require providers == plan.provider_list(@open[visit.rank - 1])
+  claim result.rank == visit.rank and result.covers(plan, @ranks, @open, @open.size)
+  claim if providers.get(result.next_provider) is some(next) { rank_of(@ranks, next) == unseen }
+
+  proof leads_to_providers(plan, self, visit)
+  var next = visit.next_provider, lowest = visit.lowest
+  while next < providers.size and @ranks[providers[next]] != unseen {
+    invariant 1 <= lowest <= visit.lowest
+      and depends_on(plan, @open[@open.size - 1], @open[lowest - 1])
+    invariant every at, provider in providers { at >= next or rank_of(@ranks, provider) >= lowest }
+
+    prove @ranks[providers[next]] == rank_of(@ranks, providers[next])
+    lowest = min(lowest, @ranks[providers[next]])
+    next += 1
+  }
+
+  Visit { rank: visit.rank, next_provider: next, lowest }
+}
+
+proof fn leads_to_providers(plan: Plan, search: Search, visit: Visit) {
+  spec open = search.open
+
+  require search.is_ranked(plan), visit.covers(plan, search.ranks, open, open.size)
+
+  claim every provider in plan.provider_list(open[visit.rank - 1]) {
+    depends_on(plan, open[open.size - 1], provider)
+  } by {
+    depends_through(plan, open[open.size - 1], open[visit.lowest - 1], open[visit.rank - 1])
+    depends_directly(plan, open[visit.rank - 1], provider)
+    depends_through(plan, open[open.size - 1], open[visit.rank - 1], provider)
+  }
+}
+
+inline fn Search.advance(edit self, plan: Plan) {
+  proved require @is_valid(plan)
+  claim @is_valid(plan) and have_risen(old @ranks, @ranks)
+
+  last = @path.pop() else return
+  providers = plan.providers(@open[last.rank - 1])
+  visit = @scan(plan, last, providers)
+  if visit.next_provider < providers.size {
+    proof leads_to_providers(plan, self, visit)
+    @path.push(visit)
+    @begin(plan, providers[visit.next_provider])
+  } else if visit.lowest == visit.rank {
+    @finish(plan, visit)
+  } else {
+    @go_back(plan, visit)
+  }
+}
+
+// The visit has been taken off the path, and has no providers left.
+spec fn Search.has_ended(self, plan: Plan, visit: Visit) -> Bool {
+  @is_ranked(plan)
+    and is_path(plan, @ranks, @open, @path, visit.rank - 1)
+    and visit.covers(plan, @ranks, @open, @open.size)
+    and every provider: ServiceId {
+      if plan.names(@open[visit.rank - 1], provider) { rank_of(@ranks, provider) >= visit.lowest }
+    }
+}
+
+inline fn Search.finish(edit self, plan: Plan, visit: Visit) {
+  proved require @has_ended(plan, visit), visit.lowest == visit.rank
+  claim @is_valid(plan) and have_risen(old @ranks, @ranks)
+
+  members = @open[visit.rank - 1..]
+  prove every one in members {
+    every other in members { depends_on(plan, one, other) }
+  } by {
+    depends_through(plan, one, @open[@open.size - 1], members[0])
+    depends_through(plan, one, members[0], other)
+  }
+
+  prove every service: ServiceId {
+    members.has(service) == (visit.rank <= rank_of(@ranks, service) < finished)
+  }
+
+  add_component(edit @product, plan, members)
+  mark_finished(edit @ranks, members)
+  @open.truncate(visit.rank - 1)
+  proof path_stays(plan, old self, self, @path, visit.rank - 1)
+}
+
+inline fn mark_finished(edit ranks: [u32], members: [ServiceId]) {
+  claim have_risen(old ranks, ranks)
+  claim every service: ServiceId {
+    rank_of(ranks, service)
+      == if members.has(service) { finished } else { rank_of(old ranks, service) }
+  }
+
+  for member in members { ranks[member] = finished }
+}
+
+// Hands the services of a visit over to its caller, which is in a cycle with them.
+inline fn Search.go_back(edit self, plan: Plan, visit: Visit) {
+  proved require @has_ended(plan, visit), visit.lowest < visit.rank
+  claim @is_valid(plan) and @ranks == old @ranks
+
+  caller = @path.pop() else panic("a lower rank is that of an earlier visit")
+  proof {
+    depends_through(plan, @open[@open.size - 1], @open[visit.lowest - 1], @open[visit.rank - 2])
+    depends_through(plan, @open[@open.size - 1], @open[visit.rank - 2], @open[caller.lowest - 1])
+  }
+
+  @path.push(Visit { ..caller, lowest: min(caller.lowest, visit.lowest) })
 }

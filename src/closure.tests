@@ -1,6 +1,7 @@
 import random
 import ./model
 import ./plain/plans
+import ./rows
 
 // A plain depth-first search, which uses no matrices.
 fn search(graph: [List<u32>], start: u32) -> List<u32> {
@@ -25,7 +26,7 @@ fn expect_closure_matches_search(graph: [List<u32>]) {
     for dependent in dependents { plan.services[dependent].needs.push([u32(provider)]) }
   }
 
-  closure = Closure(plan.packed())
+  closure = close(plan.packed())
   nodes = model.ids_below(graph.size)
   for starts in nodes.chunks(rows.lanes) {
     var strip = List.filled(graph.size, rows.empty_row)

@@ -25,7 +25,7 @@ pub fn Graph.new(plan: Plan) -> Graph {
 
 fn find_links(plan: Plan) -> List<Link> {
   var links = List<Link>()
-  links.reserve_exact(2 * (plan.needs.items.size - plan.needs.count()))
+  links.reserve_exact(2 * (plan.needs.providers().size - plan.needs.count()))
   for service in 0..ServiceId(plan.services.count()) {
     plan.each_need(service, (_, alternatives) => {
       if alternatives.size == 1 { return }
@@ -40,7 +40,7 @@ fn find_links(plan: Plan) -> List<Link> {
 
 fn find_dependents(plan: Plan) -> Lists<Dependent> {
   var sizes = List.filled(plan.services.count(), u32(0)), link: LinkId = 0
-  for provider in plan.needs.items { sizes[provider] += 1 }
+  for provider in plan.needs.providers() { sizes[provider] += 1 }
 
   var dependents = Groups(sizes, Dependent { service: 0, link: 0, partner: 0 })
   for service in 0..ServiceId(plan.services.count()) {

@@ -20,7 +20,7 @@ pub spec fn Lists.list<T: Plain>(self, index: Int) -> [T] {
 }
 
 // No item is waiting for `close`.
-pub spec fn Lists.is_closed<T: Plain>(self) -> Bool { @starts[@starts.size - 1] == @items.size }
+pub fn Lists.is_closed<T: Plain>(self) -> Bool { @starts[@starts.size - 1] == @items.size }
 
 pub fn Lists.new<T: Plain>() -> Lists<T> { Lists { items: [], starts: [0] } }
 
@@ -38,12 +38,36 @@ pub inline fn Lists.add<T: Plain>(edit self, item: T) { @items.push(item) }
 pub inline fn Lists.close<T: Plain>(edit self) { @starts.push(u32(@items.size)) }
 
 pub fn Lists.push<T: Plain>(edit self, list: [T]) {
+  claim @count() == (old self).count() + 1 and @is_closed()
+  claim every index in 0..(old self).count() { identical(@list(index), (old self).list(index)) }
+  claim if (old self).is_closed() { identical(@list(@count() - 1), list) }
+
   @items.extend(list)
   @close()
 }
 
+// This is `between` for proofs.
+pub spec fn Lists.span<T: Plain + Equal>(self, first: Int, end: Int) -> [T] {
+  opaque
+
+  if 0 <= first <= end <= @count() { @items[@starts[first]..@starts[end]] } else { [] }
+}
+
+pub proof fn span_has<T: Plain + Equal>(lists: Lists<T>, first: Int, end: Int, item: T) {
+  require 0 <= first, end <= lists.count()
+  decreases max(end, 0)
+  claim lists.span(first, end).has(item) == any index in first..end { lists.list(index).has(item) }
+
+  if first < end {
+    span_has(lists, first, end - 1, item)
+    prove identical(lists.span(first, end), lists.span(first, end - 1) + lists.list(end - 1))
+  }
+}
+
 // Returns the items of several lists that are neighbors.
-pub inline fn Lists.between<T: Plain>(self, first: Size, end: Size) -> [T] {
+pub inline fn Lists.between<T: Plain + Equal>(self, first: Size, end: Size) -> [T] {
+  claim end <= @count() and identical(result, @span(first, end))
+
   @items[@starts[first]..@starts[end]]
 }
 

@@ -4,13 +4,14 @@ import ./directory { Directory }
 import ./lists { Lists }
 import ./mistakes { Mistake, check_name }
 import ./names { Names }
+import ./needs { Needs }
 import ./outline { Flaw, bare_service, change_with_stops, service_with_needs }
 import ./plan { NeedId, ServiceId }
 import ./sets { IdSet }
 
 pub data Mentions {
   need_ends: List<NeedId> = [],  // For each service, how many needs have been read by its end.
-  needs: Lists<ServiceId> = Lists(),
+  needs: Needs = Needs(),
   stops: Lists<ServiceId> = Lists(),
   flaw: Flaw? = none,  // The first. If there's one, the rest means nothing.
 }
@@ -44,10 +45,14 @@ pub simd fn look_up(lists: [u8], services: Names, directory: Directory) -> Menti
     cursor.at += 1
   }
 
-  found.needs = identify(lists, needs, services, directory, edit faults)
+  alternatives = identify(lists, needs, services, directory, edit faults)
   found.stops = identify(lists, stops, services, directory, edit faults)
   found.flaw =
     faults.min_by(fault => fault.at).map(fault => Flaw.after(lists[..fault.at], fault.mistake))
+
+  if found.flaw is none {
+    found.needs = Needs.of(alternatives) else panic("a missing name is a flaw")
+  }
 
   found
 }

@@ -1,6 +1,7 @@
 // Names, packed one after another and known by their positions.
 
 pub type Names { pub readonly bytes: List<u8> = [], pub readonly starts: List<Size> = [0] }
+  claim @starts.size > 0
 
 pub fn Names.new() -> Names { Names {} }
 

@@ -141,7 +141,7 @@ fn Draft.add_mentions(edit self, pieces: [Mentions]) -> Flaw? {
   @plan.first_needs.reserve_exact(@plan.services.count())
   @plan.needs.reserve(
     pieces.sum(found => found.needs.count()),
-    pieces.sum(found => found.needs.items.size),
+    pieces.sum(found => found.needs.providers().size),
   )
   @plan.stops.reserve(@plan.changes.count(), pieces.sum(found => found.stops.items.size))
   for piece, found in pieces {

@@ -1,6 +1,7 @@
 // What the change office supplies, in a few flat lists.
 import ./lists { Lists }
 import ./names { Names }
+import ./needs { Needs }
 import ./window { Window }
 
 // These are positions, in the order of the plan.
@@ -15,7 +16,7 @@ pub data Plan {
   first_needs: List<NeedId> = [0],
 
   // A need is met while any of its alternatives is up. A required dependency has just one.
-  needs: Lists<ServiceId> = Lists(),
+  needs: Needs = Needs(),
 
   // A change takes the services that it stops down for the whole of its window.
   changes: Names = Names(),
@@ -23,11 +24,49 @@ pub data Plan {
   stops: Lists<ServiceId> = Lists(),
 }
 
+pub spec fn Plan.has_need(self, service: ServiceId, need: NeedId) -> Bool {
+  service < @services.count()
+    and service + 1 < @first_needs.size
+    and @first_needs[service] <= need < @first_needs[service + 1] <= @needs.count()
+}
+
+pub spec fn Plan.alternatives(self, need: NeedId) -> [ServiceId] { @needs.lists.list(need) }
+
+// One of a service's needs has this provider among its alternatives.
+pub spec fn Plan.names(self, service: ServiceId, provider: ServiceId) -> Bool {
+  opaque
+
+  any need: NeedId {
+    @has_need(service, need) and @alternatives(need).has(provider)
+  }
+}
+
+// This is `providers` for proofs.
+pub spec fn Plan.provider_list(self, service: ServiceId) -> [ServiceId] {
+  opaque
+
+  claim every provider: ServiceId { result.has(provider) == @names(service, provider) }
+
+  if service >= @services.count() or service + 1 >= @first_needs.size { return [] }
+  (first, end) = (@first_needs[service], @first_needs[service + 1])
+  if end > @needs.count() { return [] }
+  prove every provider: ServiceId {
+    @needs.lists.span(first, end).has(provider) == @names(service, provider)
+  } by {
+    lists.span_has(@needs.lists, first, end, provider)
+  }
+
+  @needs.lists.span(first, end)
+}
+
 pub inline fn Plan.each_need(self, service: Size, visit: fn(NeedId, [ServiceId])) {
   for need in @first_needs[service]..@first_needs[service + 1] { visit(need, @needs.at(need)) }
 }
 
 // Returns the alternatives of all of a service's needs.
-pub inline fn Plan.providers(self, service: Size) -> [ServiceId] {
-  @needs.between(@first_needs[service], @first_needs[service + 1])
+pub inline fn Plan.providers(self, service: ServiceId) -> [ServiceId] {
+  require service < @services.count()
+  claim result == @provider_list(service)
+
+  @needs.lists.between(@first_needs[service], @first_needs[service + 1])
 }

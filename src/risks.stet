@@ -4,7 +4,8 @@
 // Changes *endanger* a service if those of them that threaten it take it down together. Adding a
 // change never hides a danger, even if it stops that service outright. The slots rely on that.
 import parallel
-import ./closure { Closure }
+import ./closure { close }
+import ./factors { Product }
 import ./graph { Graph, LinkId }
 import ./plan { ChangeId, Plan }
 import ./reach { Reach }
@@ -16,15 +17,15 @@ pub type Risks {
   pub readonly timetable: Timetable,
   pub readonly graph: Graph,
   pub readonly reach: Reach,
-  closure: Closure,
+  closure: Product,
 }
 
 pub fn Risks.new(take plan: Plan) -> Risks {
   // Each batch has to set up some space for every service and need, so it mustn't be too small.
-  batch_size = (plan.services.count() + plan.needs.items.size) / 96
+  batch_size = (plan.services.count() + plan.needs.providers().size) / 96
   (graph, (closure, timetable)) = parallel.both_complete(
     () => Graph(plan),
-    () => parallel.both_complete(() => Closure(plan), () => Timetable(plan.windows, batch_size)),
+    () => parallel.both_complete(() => close(plan), () => Timetable(plan.windows, batch_size)),
   )
 
   reach = Reach(plan, graph)

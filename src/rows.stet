@@ -1,6 +1,7 @@
 // A row of a Boolean matrix that's one vector wide. Wider matrices are worked on a strip at a time.
 //
 // These are vector instructions wherever they're inlined into a `simd` function.
+import masks
 import ./sets { each_bit }
 
 const words = 2
@@ -11,23 +12,67 @@ pub type Row { bits: [u64; words] }
 
 pub const empty_row = Row { bits: [0; words] }
 
-pub inline fn Row.has(self, lane: Lane) -> Bool { ((@bits[lane / 64] >> (lane % 64)) & 1) != 0 }
+// This is `has` for proofs, which needn't look at the bits.
+pub spec fn Row.holds(self, lane: Int) -> Bool {
+  opaque
 
-pub inline fn Row.add(edit self, lane: Lane) { @bits[lane / 64] |= u64(1) << (lane % 64) }
+  claim not result or 0 <= lane < lanes
 
-pub inline fn Row.remove(edit self, lane: Lane) { @bits[lane / 64] &= ~(u64(1) << (lane % 64)) }
+  has_bit(@bits[0], lane) or has_bit(@bits[1], lane - 64)
+}
+
+pub proof fn empty_row_holds_nothing() {
+  claim every lane: Int { not empty_row.holds(lane) }
+}
+
+pub inline fn Row.has(self, lane: Lane) -> Bool {
+  claim result == @holds(lane)
+
+  ((@bits[lane / 64] >> (lane % 64)) & 1) != 0
+}
+
+pub inline fn Row.add(edit self, lane: Lane) {
+  claim every other: Lane { @holds(other) == (other == lane or (old self).holds(other)) }
+
+  @bits[lane / 64] |= u64(1) << (lane % 64)
+}
+
+pub inline fn Row.remove(edit self, lane: Lane) {
+  claim every other: Lane { @holds(other) == (other != lane and (old self).holds(other)) }
+
+  @bits[lane / 64] &= ~(u64(1) << (lane % 64))
+}
 
 pub inline fn Row.is_empty(self) -> Bool {
+  claim result == every lane: Lane { not @holds(lane) }
+
   var all_bits: u64 = 0
   for k in 0..words { all_bits |= @bits[k] }
+  prove all_bits == 0
+    or @holds(masks.first_set_bit(@bits[0]))
+    or @holds(64 + masks.first_set_bit(@bits[1]))
   all_bits == 0
 }
 
-pub inline fn Row.union(self, other: Row) -> Row { combine(self, other, (a, b) => a | b) }
+pub inline fn Row.union(self, other: Row) -> Row {
+  claim every lane: Lane { result.holds(lane) == (@holds(lane) or other.holds(lane)) }
 
-pub inline fn Row.intersection(self, other: Row) -> Row { combine(self, other, (a, b) => a & b) }
+  combine(self, other, (a, b) => a | b)
+}
 
-pub inline fn Row.difference(self, other: Row) -> Row { combine(self, other, (a, b) => a & ~b) }
+pub inline fn Row.intersection(self, other: Row) -> Row {
+  claim every lane: Lane { result.holds(lane) == (@holds(lane) and other.holds(lane)) }
+
+  combine(self, other, (a, b) => a & b)
+}
+
+pub inline fn Row.difference(self, other: Row) -> Row {
+  claim every lane: Lane {
+    result.holds(lane) == (@holds(lane) and not other.holds(lane))
+  }
+
+  combine(self, other, (a, b) => a & ~b)
+}
 
 inline fn combine(ours: Row, theirs: Row, operation: fn(u64, u64) -> u64) -> Row {
   var bits = [u64(0); words]
