@@ -68,7 +68,7 @@ fn gather(
   var inquiry = Inquiry { suspects: [service] }, places = Map.of_pairs([(service, Size(0))])
   var suspect: Size = 0
   while suspect < inquiry.suspects.size {
-    var link = risks.graph.first_link(inquiry.suspects[suspect])
+    var link = risks.graph.first_links[inquiry.suspects[suspect]]
     risks.plan.each_need(inquiry.suspects[suspect], (_, providers) => {
       first = link
       if providers.size > 1 { link += LinkId(providers.size) }

@@ -1,5 +1,5 @@
 // What a plan means, in the words that the claims use. None of this is ever run.
-import ./plan { Plan, ServiceId }
+import ./plan { ChangeId, NeedId, Plan, ServiceId }
 
 spec data Walk { services: List<ServiceId> }
 
@@ -69,4 +69,94 @@ pub proof fn passes_to_dependencies(plan: Plan, from: ServiceId, holds: fn(Servi
   } by {
     prove every at in 0..walk.services.size { holds(walk.services[at]) }
   }
+}
+
+// Every alternative for this need of the service is lost.
+pub spec fn is_unmet(
+  plan: Plan,
+  service: ServiceId,
+  need: NeedId,
+  is_lost: fn(ServiceId) -> Bool,
+) -> Bool {
+  plan.has_need(service, need) and every provider in plan.alternatives(need) { is_lost(provider) }
+}
+
+// These losses lead to no others.
+pub spec fn is_settled(plan: Plan, is_lost: fn(ServiceId) -> Bool) -> Bool {
+  every service: ServiceId {
+    every need: NeedId {
+      if is_unmet(plan, service, need, is_lost) { is_lost(service) }
+    }
+  }
+}
+
+spec data Losses { services: List<Int> }
+
+spec fn Losses.follow(self, plan: Plan, stopped: [ServiceId]) -> Bool {
+  (every service in stopped { @services.has(service) })
+    and is_settled(plan, service => @services.has(service))
+}
+
+// A service is down if there's no way to settle without losing it. So a cycle keeps itself up.
+pub spec fn is_down(plan: Plan, stopped: [ServiceId], service: ServiceId) -> Bool {
+  opaque
+
+  claim if stopped.has(service) { result }
+
+  every losses: Losses {
+    if losses.follow(plan, stopped) { losses.services.has(service) }
+  }
+}
+
+pub spec fn is_down_alone(plan: Plan, change: ChangeId, service: ServiceId) -> Bool {
+  is_down(plan, plan.stops.list(change), service)
+}
+
+pub spec fn is_down_under(plan: Plan, group: [ChangeId], service: ServiceId) -> Bool {
+  is_down(plan, stopped_by(plan, group), service)
+}
+
+pub spec fn stopped_by(plan: Plan, group: [ChangeId]) -> [ServiceId] {
+  opaque
+
+  claim every service: ServiceId {
+    result.has(service) == any change in group { plan.stops.list(change).has(service) }
+  }
+
+  group.flat_map(change => plan.stops.list(change))
+}
+
+pub proof fn down_is_settled(plan: Plan, stopped: [ServiceId]) {
+  claim is_settled(plan, service => is_down(plan, stopped, service))
+}
+
+pub proof fn down_is_least(plan: Plan, stopped: [ServiceId], is_lost: fn(ServiceId) -> Bool) {
+  require is_settled(plan, is_lost), every service in stopped { is_lost(service) }
+  claim every service: ServiceId {
+    if is_down(plan, stopped, service) { is_lost(service) }
+  }
+
+  losses = Losses { services: lost_below(1 << 32, is_lost) }
+  prove losses.follow(plan, stopped)
+}
+
+spec fn lost_below(end: Int, is_lost: fn(ServiceId) -> Bool) -> [Int] {
+  opaque
+
+  require 0 <= end <= 1 << 32
+  claim every service: ServiceId { result.has(service) == (service < end and is_lost(service)) }
+
+  if end == 0 { return [] }
+  lost_below(end - 1, is_lost) + if is_lost(ServiceId(end - 1)) { [end - 1] } else { [] }
+}
+
+// Nothing is down while nothing is stopped.
+pub proof fn all_is_up_at_rest(plan: Plan, service: ServiceId) {
+  claim not is_down(plan, [], service)
+
+  prove every need: NeedId {
+    need >= plan.needs.count() or plan.alternatives(need).has(plan.alternatives(need)[0])
+  }
+
+  down_is_least(plan, [], _ => false)
 }

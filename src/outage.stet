@@ -1,6 +1,7 @@
 // Works out what goes down, and why, when some changes are applied together.
-import ./graph { LinkId, required }
-import ./plan { ChangeId, ServiceId }
+import ./graph { Dependent, LinkId, graph_has_need, links_are_alternatives, required }
+import ./meaning { down_is_least, down_is_settled, is_down, is_down_under, is_unmet, stopped_by }
+import ./plan { ChangeId, NeedId, Plan, ServiceId }
 import ./risks { Risks }
 
 pub type Cause =
@@ -15,6 +16,42 @@ pub type Outage {
   pub readonly losses: List<Loss> = [],
   ranks: List<u32>,  // For each service, its position in `losses` counting from 1, or 0 if it's up.
 }
+  claim every at, loss in @losses { @ranks.get(loss.service) is some(rank) and rank == at + 1 }
+  claim every service, rank in @ranks {
+    rank == 0 or (rank <= @losses.size and @losses[rank - 1].service == service)
+  }
+
+// The service is one of the first `count` to be lost.
+spec fn Outage.is_among(self, count: Int, service: ServiceId) -> Bool {
+  service < @ranks.size and 0 < @ranks[service] <= count
+}
+
+pub spec fn Outage.holds(self, service: ServiceId) -> Bool {
+  service < @ranks.size and @ranks[service] != 0
+}
+
+spec fn Outage.is_forced(self, plan: Plan, stopped: [ServiceId]) -> Bool {
+  every service: ServiceId {
+    if @holds(service) { is_down(plan, stopped, service) }
+  }
+}
+
+// All that follows directly from the first `count` losses is lost too.
+spec fn Outage.has_spread(self, plan: Plan, count: Int) -> Bool {
+  every service: ServiceId {
+    every need: NeedId {
+      if is_unmet(plan, service, need, id => @is_among(count, id)) { @holds(service) }
+    }
+  }
+}
+
+spec fn Outage.extends(self, was: Outage) -> Bool {
+  was.losses.size <= @losses.size
+    and @ranks.size == was.ranks.size
+    and every service, rank in @ranks {
+      rank == was.ranks[service] or (was.ranks[service] == 0 and rank > was.losses.size)
+    }
+}
 
 pub fn Outage.new(risks: Risks) -> Outage {
   Outage { ranks: List.filled(risks.graph.size(), u32(0)) }
@@ -27,31 +64,123 @@ pub inline fn Outage.place(self, service: ServiceId) -> Size { @ranks[service] -
 
 // Replaces the outage with that of these changes.
 pub fn Outage.apply(edit self, risks: Risks, changes: [ChangeId]) {
-  for loss in @losses { @ranks[loss.service] = 0 }
-  @losses.clear()
-  for change in changes {
-    for service in risks.plan.stops.at(change) {
-      if not @has(service) { @lose(risks, service, :stopped_by(change)) }
-    }
+  claim every service: ServiceId {
+    @holds(service) == is_down_under(risks.plan, changes, service)
   }
+
+  spec stopped = stopped_by(risks.plan, changes)
+  @clear()
+  @stop(risks, changes)
 
   var next: Size = 0
   while next < @losses.size {
-    provider = @losses[next].service
+    invariant @is_forced(risks.plan, stopped) and @has_spread(risks.plan, next)
+    invariant every service in stopped { @holds(service) }
+
+    @spread(risks, next, proof_only(stopped))
     next += 1
-    for dependent in risks.graph.dependents.at(provider) {
-      if @has(dependent.service) { continue }
-      if dependent.link == required {
-        @lose(risks, dependent.service, :requires(provider))
-      } else if @has(dependent.partner)
-          and risks.graph.alternatives(dependent.link).all(link => @has(link.provider)) {
-        @lose(risks, dependent.service, :no_alternative(dependent.link))
-      }
+  }
+
+  proof down_is_least(risks.plan, stopped, service => @holds(service))
+}
+
+inline fn Outage.clear(edit self) {
+  claim every service: ServiceId { not @holds(service) }
+
+  for done, loss in @losses {
+    invariant @ranks.size == old @ranks.size
+    invariant every service, rank in @ranks {
+      rank == 0 or (rank > done and rank == (old @ranks)[service])
+    }
+
+    @ranks[loss.service] = 0
+  }
+
+  @losses.clear()
+}
+
+inline fn Outage.stop(edit self, risks: Risks, changes: [ChangeId]) {
+  proved require every service: ServiceId { not @holds(service) }
+  claim every service: ServiceId {
+    @holds(service) == stopped_by(risks.plan, changes).has(service)
+  }
+
+  for done, change in changes {
+    invariant every id: ServiceId {
+      @holds(id) == any at in 0..done { risks.plan.stops.list(changes[at]).has(id) }
+    }
+
+    spec before = self
+    stops = risks.plan.stops.at(change)
+    for at, service in stops {
+      invariant every id: ServiceId { @holds(id) == (before.holds(id) or stops[..at].has(id)) }
+
+      if not @has(service) { @lose(risks, service, :stopped_by(change)) }
     }
   }
 }
 
+// Tells the dependents of one loss.
+inline fn Outage.spread(edit self, risks: Risks, place: Size, stopped: ProofOnly<List<ServiceId>>) {
+  proved require @is_forced(risks.plan, stopped), @has_spread(risks.plan, place)
+  claim @is_forced(risks.plan, stopped) and @extends(old self)
+  claim @has_spread(risks.plan, place + 1)
+
+  proof down_is_settled(risks.plan, stopped)
+  provider = @losses[place].service
+  dependents = risks.graph.dependents.at(provider)
+  for done, dependent in dependents {
+    invariant @is_forced(risks.plan, stopped) and @extends(old self)
+    invariant every told in dependents[..done] {
+      every need: NeedId {
+        if told.stands_for(risks.plan, need, provider)
+            and is_unmet(risks.plan, told.service, need, id => (old self).holds(id)) {
+          @holds(told.service)
+        }
+      }
+    }
+
+    if not @has(dependent.service) and @cause(risks, provider, dependent) is some(cause) {
+      prove is_down(risks.plan, stopped, dependent.service)
+      @lose(risks, dependent.service, cause)
+    }
+  }
+
+  prove every service: ServiceId {
+    every need: NeedId {
+      if is_unmet(risks.plan, service, need, id => @is_among(place + 1, id)) { @holds(service) }
+    }
+  } by {
+    graph_has_need(risks.graph, risks.plan, service, need)
+    cases risks.plan.alternatives(need).has(provider)
+  }
+}
+
+// Returns why a dependent of a service that's down is down too, or none if its need is still met.
+inline fn Outage.cause(self, risks: Risks, provider: ServiceId, dependent: Dependent) -> Cause? {
+  proved require @holds(provider)
+  claim every need: NeedId {
+    if dependent.stands_for(risks.plan, need, provider) {
+      (result is not none) == is_unmet(risks.plan, dependent.service, need, id => @holds(id))
+    }
+  } by {
+    links_are_alternatives(risks.graph, risks.plan, dependent, need, provider)
+  }
+
+  if dependent.link == required { return :requires(provider) }
+  if @has(dependent.partner)
+      and risks.graph.alternatives(dependent.link).all(link => @has(link.provider)) {
+    return :no_alternative(dependent.link)
+  }
+
+  none
+}
+
 inline fn Outage.lose(edit self, risks: Risks, service: ServiceId, cause: Cause) {
+  proved require not @holds(service)
+  claim @extends(old self)
+  claim every id: ServiceId { @holds(id) == (id == service or (old self).holds(id)) }
+
   risks.graph.dependents.at(service).prefetch(0)
   @losses.push(Loss { service, cause })
   @ranks[service] = u32(@losses.size)

@@ -24,6 +24,16 @@ pub data Plan {
   stops: Lists<ServiceId> = Lists(),
 }
 
+// The lists agree in their sizes, and each need is that of one service.
+pub simd fn Plan.is_whole(self) -> Bool {
+  @first_needs.size == @services.count() + 1
+    and @first_needs[0] == 0
+    and @first_needs[@services.count()] == @needs.count()
+    and @first_needs.is_sorted()
+    and @windows.size == @changes.count()
+    and @stops.count() == @changes.count()
+}
+
 pub spec fn Plan.has_need(self, service: ServiceId, need: NeedId) -> Bool {
   service < @services.count()
     and service + 1 < @first_needs.size
@@ -58,6 +68,10 @@ pub spec fn Plan.provider_list(self, service: ServiceId) -> [ServiceId] {
 
   @needs.lists.span(first, end)
 }
+
+pub inline fn Plan.first_need(self, service: ServiceId) -> NeedId { @first_needs[service] }
+
+pub inline fn Plan.end_need(self, service: ServiceId) -> NeedId { @first_needs[service + 1] }
 
 pub inline fn Plan.each_need(self, service: Size, visit: fn(NeedId, [ServiceId])) {
   for need in @first_needs[service]..@first_needs[service + 1] { visit(need, @needs.at(need)) }

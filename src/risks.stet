@@ -4,7 +4,7 @@
 // Changes *endanger* a service if those of them that threaten it take it down together. Adding a
 // change never hides a danger, even if it stops that service outright. The slots rely on that.
 import parallel
-import ./closure { close }
+import ./closure { close, is_closure }
 import ./factors { Product }
 import ./graph { Graph, LinkId }
 import ./plan { ChangeId, Plan }
@@ -19,8 +19,12 @@ pub type Risks {
   pub readonly reach: Reach,
   closure: Product,
 }
+  claim @graph.matches(@plan)
+  claim is_closure(@closure, @plan)
 
 pub fn Risks.new(take plan: Plan) -> Risks {
+  require plan.is_whole()
+
   // Each batch has to set up some space for every service and need, so it mustn't be too small.
   batch_size = (plan.services.count() + plan.needs.providers().size) / 96
   (graph, (closure, timetable)) = parallel.both_complete(
