@@ -48,7 +48,11 @@ pub fn Examiner.examine(edit self, risks: Risks, take group: List<ChangeId>) -> 
     }
   }
 
-  if group.size > 2 { @sorter.move_to(edit @waiting) }
+  if group.size > 2 {
+    @sorter.list_in(edit @waiting)
+    @sorter.clear()
+  }
+
   for service in @waiting { risks.graph.dependents.at(service).prefetch(0) }
   @outage.apply(risks, group)
   @marks.clear()

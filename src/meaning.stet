@@ -160,3 +160,9 @@ pub proof fn all_is_up_at_rest(plan: Plan, service: ServiceId) {
 
   down_is_least(plan, [], _ => false)
 }
+
+// A change threatens a service that depends on something it stops, but that survives it alone.
+pub spec fn threatens(plan: Plan, change: ChangeId, service: ServiceId) -> Bool {
+  not is_down_alone(plan, change, service)
+    and any stopped in plan.stops.list(change) { depends_on(plan, service, stopped) }
+}

@@ -2,7 +2,6 @@
 //
 // These are vector instructions wherever they're inlined into a `simd` function.
 import masks
-import ./sets { each_bit }
 
 const words = 2
 pub const lanes = 64 * words
@@ -80,10 +79,20 @@ inline fn combine(ours: Row, theirs: Row, operation: fn(u64, u64) -> u64) -> Row
   Row { bits }
 }
 
-// Visits the lanes that are set, in ascending order. Most rows have few, so empty words are
-// skipped.
-pub inline fn Row.each(self, visit: fn(Lane)) {
-  var used: u64 = 0
-  for k in 0..words { used |= u64(Int(@bits[k] != 0)) << k }
-  each_bit(used, k => each_bit(@bits[k], bit => visit(64 * k + bit)))
+// Removes the lowest lane that's set, and returns it.
+pub inline fn Row.pop(edit self) -> Lane? {
+  claim every lane: Lane { (old self).holds(lane) == (result == lane or @holds(lane)) }
+  claim if result is some(lane) {
+    not @holds(lane)
+  } else {
+    every lane: Lane { not @holds(lane) }
+  }
+
+  (low, high) = (@bits[0], @bits[1])
+  if (low | high) == 0 { return none }
+  @bits = [
+    masks.clear_first_set_bit(low),
+    if low == 0 { masks.clear_first_set_bit(high) } else { high },
+  ]
+  masks.first_set_bit(low) + if low == 0 { masks.first_set_bit(high) } else { 0 }
 }

@@ -5,8 +5,8 @@ fn row_of(members: [Lane]) -> Row {
 }
 
 fn Row.list(self) -> List<Lane> {
-  var members = List<Lane>()
-  @each(lane => members.push(lane))
+  var members = List<Lane>(), left = self
+  while left.pop() is some(lane) { members.push(lane) }
   members
 }
 

@@ -7,7 +7,8 @@ test "a set of ids acts as a Set" (added: List<u8>, removed: List<u8>) {
     expect set.has(id) == expected.has(id) and sorted_has(expected, id) == expected.has(id)
   }
 
-  set.move_to(edit members)
+  set.list_in(edit members)
+  set.clear()
   expect members == expected and set == IdSet(256)
 }
 

@@ -53,13 +53,13 @@ simd fn collisions_in_reach(
     if window.end <= risks.plan.windows[changes[0]].start { continue }
     var meeting = empty_row
     for service in collision.services { meeting = meeting.union(threats[service]) }
-    meeting.each(lane => {
+    while meeting.pop() is some(lane) {
       if edit periods[lane].last() is some(last) and last.end >= window.start {
         last = Window { start: last.start, end: max(last.end, window.end) }
       } else {
         periods[lane].push(window)
       }
-    })
+    }
   }
 
   periods
