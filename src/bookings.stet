@@ -1,89 +1,171 @@
 // Records when each link is cut, and when each service may be down through several changes
 // together.
+import ./diary { Diary, some_change_covers }
 import ./graph { Graph, LinkId }
+import ./periods { any_covers, are_latest_first }
 import ./plan { ChangeId, ServiceId }
-import ./window { Time, Window, first_time, last_time }
+import ./window { Time, Window, last_time }
 
-// Each link and each service has a chain of entries, with those that end last at its head. Every
-// chain ends in the first entry, which is over before any time that's asked about.
-type Entry { start: Time, end: Time, change: ChangeId, next: u32 }
-
-const no_change: ChangeId = u32.max_value()  // This marks an entry as a doubt.
+const no_change: ChangeId = u32.max_value()  // This marks a period as a doubt.
 
 pub type Bookings {
-  entries: List<Entry> = [Entry { start: first_time, end: first_time, change: no_change, next: 0 }],
-  cuts: List<u32>,    // For each link, the changes that cut it and the doubts about its provider.
-  doubts: List<u32>,  // For each service. Whenever it's endangered, it's in doubt.
+  // For each link, the changes that cut it and the doubts about its provider.
+  pub readonly cuts: Diary,
+  pub readonly doubts: Diary,  // For each service. Whenever it's endangered, it's in doubt.
 }
 
-pub fn Bookings.new(graph: Graph, expected_entries: Size = 0) -> Bookings {
-  var bookings = Bookings {
-    cuts: List.filled(graph.links.size + 1, u32(0)),
-    doubts: List.filled(graph.size(), u32(0)),
-  }
-
-  bookings.entries.reserve_exact(expected_entries)
-  bookings
+pub spec fn Bookings.is_cut_by(self, link: Int, change: ChangeId, time: Time) -> Bool {
+  change != no_change and @cuts.has(link, change, time)
 }
 
-pub inline fn Bookings.cut(edit self, link: LinkId, change: ChangeId, window: Window) {
-  added = u32(@entries.size)
-  var next = @cuts[link]
-  if @entries[next].end <= window.end {
-    @cuts[link] = added
-  } else {
-    var before = next
-    while @entries[@entries[before].next].end > window.end { before = @entries[before].next }
-    next = replace(edit @entries[before].next, added)
+pub spec fn Bookings.is_cut(self, link: Int, time: Time) -> Bool {
+  any change: ChangeId { @is_cut_by(link, change, time) }
+}
+
+// The link is cut, or its provider is in doubt.
+pub spec fn Bookings.is_lost(self, link: Int, time: Time) -> Bool { @cuts.covers(link, time) }
+
+pub spec fn Bookings.is_doubted(self, service: ServiceId, time: Time) -> Bool {
+  @doubts.covers(service, time)
+}
+
+// Every alternative of a link's need is lost.
+pub spec fn Bookings.is_failing(self, graph: Graph, link: LinkId, time: Time) -> Bool {
+  graph.has_link(link)
+    and every other in graph.links[link].first..graph.links[link].end { @is_lost(other, time) }
+}
+
+// Nothing has been taken out.
+pub spec fn Bookings.extends(self, was: Bookings) -> Bool {
+  (every link: Int {
+    every time: Time {
+      if was.is_lost(link, time) { @is_lost(link, time) }
+    }
+  })
+    and (every service: ServiceId {
+      every time: Time {
+        if was.is_doubted(service, time) { @is_doubted(service, time) }
+      }
+    })
+    and every link: Int {
+      every change: ChangeId {
+        every time: Time {
+          if was.is_cut_by(link, change, time) { @is_cut_by(link, change, time) }
+        }
+      }
+    }
+}
+
+// These links have been lost for the whole of a window, and nothing else has changed.
+pub spec fn Bookings.has_lost(self, was: Bookings, links: [LinkId], window: Window) -> Bool {
+  @extends(was) and identical(@doubts, was.doubts) and every link: Int {
+    every time: Time {
+      @is_lost(link, time)
+        == (was.is_lost(link, time) or (window.covers(time) and any id in links { id == link }))
+    }
+  }
+}
+
+pub fn Bookings.new(graph: Graph, expected_cuts: Size = 0) -> Bookings {
+  Bookings {
+    cuts: Diary(graph.links.size + 1, expected_cuts + expected_cuts / 2),
+    doubts: Diary(graph.size(), expected_cuts / 2),
+  }
+}
+
+pub inline fn Bookings.cut(edit self, links: [LinkId], change: ChangeId, window: Window) {
+  claim @has_lost(old self, links, window)
+  claim every link in links {
+    every time: Time {
+      if window.covers(time) { @is_cut_by(link, change, time) }
+    }
   }
 
-  @entries.push(Entry { start: window.start, end: window.end, change, next })
+  if change == no_change { panic("there are too many changes") }
+  for done, link in links {
+    invariant @has_lost(old self, links[..done], window)
+    invariant every at in 0..done {
+      every time: Time {
+        if window.covers(time) { @is_cut_by(links[at], change, time) }
+      }
+    }
+
+    @cuts.add(link, change, window)
+  }
 }
 
 // Returns false, and adds nothing, if the service is already in doubt for that long.
 pub inline fn Bookings.doubt(edit self, service: ServiceId, now: Time, until: Time) -> Bool {
+  claim identical(@cuts, old @cuts) and (result or identical(self, old self))
+  claim if (old @doubts).has_no_gaps_from(now) {
+    @doubts.has_no_gaps_from(now) and every id: ServiceId {
+      every time: Time {
+        @is_doubted(id, time)
+          == ((old self).is_doubted(id, time) or (id == service and now <= time < until))
+      }
+    }
+  }
+
   if until <= max(now, @doubted_until(service)) { return false }
-  next = replace(edit @doubts[service], u32(@entries.size))
-  @entries.push(Entry { start: now, end: until, change: no_change, next })
+  @doubts.add(service, no_change, Window { start: now, end: until })
   true
 }
 
 // Notes that the provider of a link is in doubt.
 pub inline fn Bookings.doubt_link(edit self, link: LinkId, window: Window) {
-  @cut(link, no_change, window)
+  claim @has_lost(old self, [link], window)
+
+  @cuts.add(link, no_change, window)
 }
 
-inline fn Bookings.lost_until(self, link: LinkId) -> Time { @entries[@cuts[link]].end }
+inline fn Bookings.lost_until(self, link: LinkId) -> Time { @cuts.until(link) }
 
 // Returns whether every alternative of a link's need is cut or in doubt at any time after this one.
 pub inline fn Bookings.may_fail(self, graph: Graph, link: LinkId, now: Time) -> Bool {
+  claim if graph.has_link(link) and not result {
+    any other in graph.links[link].first..graph.links[link].end {
+      @cuts.last_end(other) <= now or now == last_time
+    }
+  }
+
   // One of its neighbors is of the same need, and looking at both is quicker than finding which.
   max(@lost_until(max(link, 1) - 1), @lost_until(link + 1)) > now
     and @unmet_until(graph, link, now) > now
 }
 
-pub inline fn Bookings.doubted_until(self, service: ServiceId) -> Time {
-  @entries[@doubts[service]].end
-}
+pub inline fn Bookings.doubted_until(self, service: ServiceId) -> Time { @doubts.until(service) }
 
 // Visits the cuts that end after a time.
 pub inline fn Bookings.each_cut(self, link: LinkId, after: Time, visit: fn(ChangeId, Time, Time)) {
-  @each_from(@cuts[link], after, entry => {
-    if entry.change != no_change { visit(entry.change, entry.start, entry.end) }
+  @cuts.each(link, after, (change, start, end) => if change != no_change {
+    visit(change, start, end)
   })
 }
 
 // Visits the periods of doubt that end after a time.
 pub inline fn Bookings.each_doubt(self, service: ServiceId, after: Time, visit: fn(Time, Time)) {
-  @each_from(@doubts[service], after, entry => visit(entry.start, entry.end))
+  @doubts.each(service, after, (_, start, end) => visit(start, end))
 }
 
-inline fn Bookings.each_from(self, head: u32, after: Time, visit: fn(Entry)) {
-  var at = head
-  while @entries[at].end > after {
-    visit(@entries[at])
-    at = @entries[at].next
+// Returns the first time from now that a change which counts cuts the link.
+pub inline fn Bookings.next_cut(
+  self,
+  link: LinkId,
+  now: Time,
+  counts: fn(ChangeId) -> Bool,
+) -> Time {
+  @cuts.free_until(link, now, change => change != no_change and counts(change))
+}
+
+// Returns the first time from now that a service is in doubt.
+pub inline fn Bookings.next_doubt(self, service: ServiceId, now: Time) -> Time {
+  claim every time: Time {
+    if now <= time and @is_doubted(service, time) { result <= time }
+  } by {
+    some_change_covers(@doubts, service, time)
   }
+
+  @doubts.free_until(service, now, _ => true)
 }
 
 // Returns the changes whose cuts end after a time.
@@ -95,23 +177,27 @@ pub fn Bookings.cutters(self, link: LinkId, after: Time) -> List<ChangeId> {
 
 // Returns the periods in which a link is cut, latest first, as far back as some time.
 pub fn Bookings.cut_periods(self, link: LinkId, after: Time) -> List<Window> {
-  var periods = List<Window>()
-  @each_cut(link, after, (_, start, end) => {
-    if edit periods.last() is some(last) and last.start <= end {
-      last = Window { start: min(last.start, start), end: last.end }
-    } else {
-      periods.push(Window { start, end })
-    }
-  })
+  claim are_latest_first(result)
+  claim every time: Time {
+    if time >= after and @is_cut(link, time) { any_covers(result, time) }
+  }
 
-  periods
+  @cuts.periods(link, after, no_change)
 }
 
 // Returns a time after which some alternative of a link's need is neither cut nor in doubt. It's
 // the earliest such time, unless that's no later than `now`.
 pub inline fn Bookings.unmet_until(self, graph: Graph, link: LinkId, now: Time) -> Time {
+  claim link < graph.links.size
+  claim result == last_time or any other in graph.links[link].first..graph.links[link].end {
+    @cuts.last_end(other) == result
+  }
+
   var until: Time = last_time
   for other in graph.links[link].first..graph.links[link].end {
+    invariant until == last_time
+      or any done in graph.links[link].first..other { @cuts.last_end(done) == until }
+
     until = min(until, @lost_until(other))
     if until <= now { break }
   }

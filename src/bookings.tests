@@ -1,4 +1,5 @@
 import ./parser
+import ./window { first_time }
 
 fn empty_bookings() -> Bookings {
   Bookings(Graph(parser.parse("service a\nservice b\nservice db needs a | b")))
@@ -7,7 +8,7 @@ fn empty_bookings() -> Bookings {
 test "a link's cuts are found in whatever order they came" (ends: List<u8>, after: u8) {
   var bookings = empty_bookings(), expected = List<ChangeId>()
   for change, end in ends {
-    bookings.cut(1, ChangeId(change), Window { start: -1, end })
+    bookings.cut([1], ChangeId(change), Window { start: -1, end })
     if end > after { expected.push(ChangeId(change)) }
   }
 

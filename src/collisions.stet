@@ -36,7 +36,7 @@ type Sweep {
 pub fn find(risks: Risks, changes: [ChangeId]) -> Findings {
   entries = in_order(risks, changes)
   var sweep = Sweep {
-    bookings: Bookings(risks.graph, 2 * entries.sum(entry => entry.2.size)),
+    bookings: Bookings(risks.graph, entries.sum(entry => entry.2.size)),
     chooser: Chooser(risks),
     examiner: Examiner(risks),
     explanations: List.filled(risks.graph.size(), u32(0)),
@@ -49,7 +49,7 @@ pub fn find(risks: Risks, changes: [ChangeId]) -> Findings {
       now = window.start
     }
 
-    for link in links { sweep.bookings.cut(link, change, window) }
+    sweep.bookings.cut(links, change, window)
     for link in links {
       if sweep.bookings.may_fail(risks.graph, link, now) { failing.push(link) }
     }

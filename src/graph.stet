@@ -114,6 +114,18 @@ pub spec fn are_first_links(links: [LinkId], plan: Plan) -> Bool {
     and every service, link in links { link == first_link(plan, plan.first_needs[service]) }
 }
 
+// The link is one of several neighbors, which agree that they're those of one need.
+pub spec fn Graph.has_link(self, id: LinkId) -> Bool {
+  @links.get(id) is some(link)
+    and link.first <= id < link.end <= @links.size
+    and link.end - link.first >= 2
+    and every other in link.first..link.end {
+      @links[other].service == link.service
+        and @links[other].first == link.first
+        and @links[other].end == link.end
+    }
+}
+
 pub proof fn graph_has_need(graph: Graph, plan: Plan, service: ServiceId, need: NeedId) {
   require graph.matches(plan), plan.has_need(service, need)
   claim graph.has_need(plan, service, need)

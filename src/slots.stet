@@ -7,6 +7,7 @@ import ./bookings { Bookings }
 import ./chains { Collision }
 import ./culprits
 import ./graph { LinkId }
+import ./periods { are_latest_first, shared_periods }
 import ./plan { ChangeId, ServiceId }
 import ./risks { Risks }
 import ./rows { Row, empty_row, lanes }
@@ -29,9 +30,7 @@ pub fn suggest(
     var dangers = collisions_in_reach(risks, strip, collisions)
     for lane, change in strip {
       slot = find_slot(risks, bookings, change, dangers[lane].take())
-      if slot is some(window) {
-        for link in risks.reach.cut(change) { bookings.cut(link, change, window) }
-      }
+      if slot is some(window) { bookings.cut(risks.reach.cut(change), change, window) }
 
       suggestions.push(Suggestion { change, slot })
     }
@@ -78,6 +77,8 @@ fn find_slot(
     left = risks.links_left(change, link)
     var all_cut = bookings.cut_periods(left[0], planned.start)
     for other in left[1..] {
+      invariant are_latest_first(all_cut)
+
       all_cut = shared_periods(all_cut, bookings.cut_periods(other, planned.start))
     }
 
@@ -91,17 +92,6 @@ fn find_slot(
     danger = hidden_danger(risks, bookings, change, doubted, slot) else return slot
     dangers.push(danger)
   }
-}
-
-// Each list has to be in descending order, with no overlaps.
-fn shared_periods(ours: [Window], theirs: [Window]) -> List<Window> {
-  var shared = List<Window>(), our_next: Size = 0, their_next: Size = 0
-  while ours.get(our_next) is some(our) and theirs.get(their_next) is some(their) {
-    if our.overlaps(their) { shared.push(our.shared_with(their)) }
-    if our.start > their.start { our_next += 1 } else { their_next += 1 }
-  }
-
-  shared
 }
 
 // This takes two passes if the dangers are in order of their starts.
@@ -138,11 +128,7 @@ fn hidden_danger(
   slot: Window,
 ) -> Window? {
   for link in links {
-    var is_in_doubt = false
-    bookings.each_doubt(risks.graph.links[link].provider, slot.start, (start, _) => {
-      if start < slot.end { is_in_doubt = true }
-    })
-
+    is_in_doubt = bookings.next_doubt(risks.graph.links[link].provider, slot.start) < slot.end
     var now = slot.start
     while is_in_doubt and now < slot.end {
       (is_endangered, until) = try_at(risks, bookings, change, risks.graph.links[link].service, now)
