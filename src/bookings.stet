@@ -4,6 +4,7 @@ import ./diary { Diary, some_change_covers }
 import ./graph { Graph, LinkId }
 import ./periods { any_covers, are_latest_first }
 import ./plan { ChangeId, ServiceId }
+import ./reach { Reach }
 import ./window { Time, Window, last_time }
 
 const no_change: ChangeId = u32.max_value()  // This marks a period as a doubt.
@@ -20,6 +21,11 @@ pub spec fn Bookings.is_cut_by(self, link: Int, change: ChangeId, time: Time) ->
 
 pub spec fn Bookings.is_cut(self, link: Int, time: Time) -> Bool {
   any change: ChangeId { @is_cut_by(link, change, time) }
+}
+
+// The change is booked for this time at all the links that it cuts.
+pub spec fn Bookings.has_change(self, reach: Reach, change: ChangeId, time: Time) -> Bool {
+  every link in reach.cut_list(change) { @is_cut_by(link, change, time) }
 }
 
 // The link is cut, or its provider is in doubt.

@@ -7,7 +7,10 @@
 import ./bookings { Bookings }
 import ./chains { Collision, Examiner }
 import ./culprits
-import ./graph { LinkId, required }
+import ./diary { no_gaps_open }
+import ./doubts
+import ./graph { LinkId }
+import ./meaning { is_planned_at }
 import ./plan { ChangeId, ServiceId }
 import ./postponements { Chooser, Postponement }
 import ./risks { Risks }
@@ -26,14 +29,23 @@ type Sweep {
   explanations: List<u32>,
   ends: List<Time> = [first_time],
 
-  watched: List<ServiceId> = [],    // Those that may be in doubt for longer than is explained.
-  spreading: List<ServiceId> = [],  // Those whose dependents have yet to hear of a new doubt.
+  watched: List<ServiceId> = [],  // Those that may be in doubt for longer than is explained.
+}
+
+pub spec fn is_booked_as_planned(risks: Risks, bookings: Bookings, change: ChangeId) -> Bool {
+  every time: Time {
+    if is_planned_at(risks.plan, change, time) { bookings.has_change(risks.reach, change, time) }
+  }
 }
 
 // Finds every pair that collides. There can be exponentially many larger groups, so it finds enough
 // of those to account for every postponement, and every endangered service at every moment.
 // Changes that start together are taken in the order given.
 pub fn find(risks: Risks, changes: [ChangeId]) -> Findings {
+  claim doubts.are_complete(result.bookings, risks.graph)
+  claim every change in changes { is_booked_as_planned(risks, result.bookings, change) }
+  claim every postponement in result.postponed { changes.has(postponement.change) }
+
   entries = in_order(risks, changes)
   var sweep = Sweep {
     bookings: Bookings(risks.graph, entries.sum(entry => entry.2.size)),
@@ -42,21 +54,25 @@ pub fn find(risks: Risks, changes: [ChangeId]) -> Findings {
     explanations: List.filled(risks.graph.size(), u32(0)),
   }
 
-  var now: Time = first_time, failing = List<LinkId>()
-  for (change, window, links) in entries {
+  var now: Time = first_time, failing = List<LinkId>(), doubted = List<ServiceId>()
+  for done, (change, window, links) in entries {
+    invariant doubts.are_complete(sweep.bookings, risks.graph)
+    invariant sweep.bookings.doubts.has_no_gaps_from(now)
+      and every at in done..entries.size { now <= entries[at].1.start }
+    invariant every at in 0..done { is_booked_as_planned(risks, sweep.bookings, entries[at].0) }
+    invariant every postponement in sweep.postponed { changes.has(postponement.change) }
+
+    proof no_gaps_open(sweep.bookings.doubts, now, window.start)
     if window.start > now {
       sweep.find_groups_between(risks, now, window.start)
       now = window.start
     }
 
-    sweep.bookings.cut(links, change, window)
-    for link in links {
-      if sweep.bookings.may_fail(risks.graph, link, now) { failing.push(link) }
-    }
-
+    doubts.book(edit sweep.bookings, risks.graph, change, window, links, edit failing)
     if not failing.is_empty() {
       sweep.handle_failing_needs(risks, change, failing)
-      failing.clear()
+      doubts.raise(edit sweep.bookings, risks.graph, now, failing, edit doubted)
+      sweep.watch(doubted)
     }
   }
 
@@ -71,6 +87,20 @@ pub fn find(risks: Risks, changes: [ChangeId]) -> Findings {
 
 // Gathering these in short loops lets their reads from the large tables overlap.
 fn in_order(risks: Risks, changes: [ChangeId]) -> List<(ChangeId, Window, [LinkId])> {
+  claim every change in changes {
+    any entry in result { entry.0 == change }
+  }
+
+  claim every entry in result {
+    changes.has(entry.0)
+      and risks.plan.windows.get(entry.0) == entry.1
+      and entry.2 == risks.reach.cut_list(entry.0)
+  }
+
+  claim every at in 0..result.size {
+    every earlier in 0..at { result[earlier].1.start <= result[at].1.start }
+  }
+
   var entries = changes.map(change => (change, risks.plan.windows[change], risks.reach.cut(change)))
   for entry in entries { entry.2.prefetch(0) }
   entries.sort_by_int(entry => entry.1.start)
@@ -78,7 +108,11 @@ fn in_order(risks: Risks, changes: [ChangeId]) -> List<(ChangeId, Window, [LinkI
 }
 
 fn Sweep.handle_failing_needs(edit self, risks: Risks, change: ChangeId, links: [LinkId]) {
-  now = risks.plan.windows[change].start
+  claim identical(@bookings, old @bookings)
+  claim every postponement in @postponed {
+    postponement.change == change or (old @postponed).has(postponement)
+  }
+
   for other in @partners(risks, change, links) {
     @add(risks, [min(change, other), max(change, other)])
   }
@@ -87,27 +121,6 @@ fn Sweep.handle_failing_needs(edit self, risks: Risks, change: ChangeId, links: 
     if postponement.culprits.size > 2 { @add(risks, postponement.culprits) }
     @postponed.push(postponement)
   }
-
-  for link in links {
-    @doubt(risks.graph.links[link].service, now, @bookings.unmet_until(risks.graph, link, now))
-  }
-
-  var next: Size = 0
-  while next < @spreading.size {
-    provider = @spreading[next]
-    next += 1
-    until = @bookings.doubted_until(provider)
-    for dependent in risks.graph.dependents.at(provider) {
-      if dependent.link == required {
-        @doubt(dependent.service, now, until)
-      } else {
-        @bookings.doubt_link(dependent.link, Window { start: now, end: until })
-        @doubt(dependent.service, now, @bookings.unmet_until(risks.graph, dependent.link, now))
-      }
-    }
-  }
-
-  @spreading.clear()
 }
 
 // Returns the changes under way that cut all that this one leaves of some need.
@@ -129,10 +142,10 @@ fn Sweep.partners(self, risks: Risks, change: ChangeId, links: [LinkId]) -> List
   partners
 }
 
-inline fn Sweep.doubt(edit self, service: ServiceId, now: Time, until: Time) {
-  if not @bookings.doubt(service, now, until) { return }
-  @spreading.push(service)
-  if until > @explained_until(service) { @watched.push(service) }
+fn Sweep.watch(edit self, doubted: [ServiceId]) {
+  for service in doubted {
+    if @bookings.doubted_until(service) > @explained_until(service) { @watched.push(service) }
+  }
 }
 
 inline fn Sweep.explained_until(self, service: ServiceId) -> Time { @ends[@explanations[service]] }

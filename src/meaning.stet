@@ -1,5 +1,6 @@
 // What a plan means, in the words that the claims use. None of this is ever run.
 import ./plan { ChangeId, NeedId, Plan, ServiceId }
+import ./window { Time }
 
 spec data Walk { services: List<ServiceId> }
 
@@ -165,4 +166,8 @@ pub proof fn all_is_up_at_rest(plan: Plan, service: ServiceId) {
 pub spec fn threatens(plan: Plan, change: ChangeId, service: ServiceId) -> Bool {
   not is_down_alone(plan, change, service)
     and any stopped in plan.stops.list(change) { depends_on(plan, service, stopped) }
+}
+
+pub spec fn is_planned_at(plan: Plan, change: ChangeId, time: Time) -> Bool {
+  plan.windows.get(change) is some(window) and window.start <= time < window.end
 }

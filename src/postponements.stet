@@ -35,6 +35,8 @@ pub fn Chooser.judge(
   change: ChangeId,
   links: [LinkId],
 ) -> Postponement? {
+  claim if result is some(postponement) { postponement.change == change }
+
   now = risks.plan.windows[change].start
   for link in links { @try_need(risks, bookings, link, now) }
   if @suspects.is_empty() { return none }

@@ -1,0 +1,290 @@
+// Puts in doubt every service that the changes under way may take down together.
+//
+// Changes have to be booked in order of their starts.
+import ./bookings { Bookings }
+import ./graph { Dependent, Graph, LinkId, required }
+import ./plan { ChangeId, ServiceId }
+import ./window { Time, Window }
+
+// No doubt is missing, at any time.
+pub spec fn are_complete(bookings: Bookings, graph: Graph) -> Bool {
+  are_raised(bookings, graph) and are_heard(bookings, graph)
+}
+
+// A service is in doubt whenever one of its needs is failing.
+spec fn are_raised(bookings: Bookings, graph: Graph) -> Bool {
+  every link: LinkId {
+    every time: Time { not is_overlooked(bookings, graph, link, time) }
+  }
+}
+
+pub spec fn is_overlooked(bookings: Bookings, graph: Graph, link: LinkId, time: Time) -> Bool {
+  bookings.is_failing(graph, link, time)
+    and not bookings.is_doubted(graph.links[link].service, time)
+}
+
+// Each doubt about a provider has reached its dependents.
+pub spec fn are_heard(bookings: Bookings, graph: Graph) -> Bool {
+  every provider: ServiceId {
+    every time: Time { not is_unheard(bookings, graph, provider, time) }
+  }
+}
+
+pub spec fn is_unheard(bookings: Bookings, graph: Graph, provider: ServiceId, time: Time) -> Bool {
+  bookings.is_doubted(provider, time) and any dependent in graph.dependents.list(provider) {
+    not has_heard(bookings, dependent, time)
+  }
+}
+
+spec fn has_heard(bookings: Bookings, dependent: Dependent, time: Time) -> Bool {
+  if dependent.link == required {
+    bookings.is_doubted(dependent.service, time)
+  } else {
+    bookings.is_lost(dependent.link, time)
+  }
+}
+
+// All that's missing is what follows, from now on, from the needs of these links.
+pub spec fn await_links(bookings: Bookings, graph: Graph, now: Time, links: [LinkId]) -> Bool {
+  every link: LinkId {
+    every time: Time {
+      if is_overlooked(bookings, graph, link, time) {
+        time >= now
+          and any listed in links { graph.links[link].first <= listed < graph.links[link].end }
+      }
+    }
+  }
+}
+
+// The only doubts that are unheard are those, from now on, about the services from `next` on.
+spec fn await_services(
+  bookings: Bookings,
+  graph: Graph,
+  now: Time,
+  services: [ServiceId],
+  next: Int,
+) -> Bool {
+  bookings.doubts.has_no_gaps_from(now) and 0 <= next and every provider: ServiceId {
+    every time: Time {
+      if is_unheard(bookings, graph, provider, time) {
+        time >= now and any at in next..services.size { services[at] == provider }
+      }
+    }
+  }
+}
+
+// Books a change's cuts, and lists in `failing` those whose need may now be failing.
+pub inline fn book(
+  edit bookings: Bookings,
+  graph: Graph,
+  change: ChangeId,
+  window: Window,
+  links: [LinkId],
+  edit failing: List<LinkId>,
+) {
+  proved require are_complete(bookings, graph)
+  claim bookings.extends(old bookings) and identical(bookings.doubts, old bookings.doubts)
+  claim are_heard(bookings, graph) and await_links(bookings, graph, window.start, failing)
+  claim every link in links {
+    every time: Time {
+      if window.covers(time) { bookings.is_cut_by(link, change, time) }
+    }
+  }
+
+  bookings.cut(links, change, window)
+  prove await_links(bookings, graph, window.start, links) by {
+    only_these_fail(old bookings, bookings, graph, links, window)
+  }
+
+  failing.clear()
+  for done, link in links {
+    invariant every at in 0..done {
+      every time: Time {
+        if time >= window.start and bookings.is_failing(graph, links[at], time) {
+          failing.has(links[at])
+        }
+      }
+    }
+
+    if bookings.may_fail(graph, link, window.start) { failing.push(link) }
+  }
+
+  proof neighbors_fail_together(bookings, graph)
+}
+
+proof fn only_these_fail(
+  was: Bookings,
+  now: Bookings,
+  graph: Graph,
+  links: [LinkId],
+  window: Window,
+) {
+  require are_raised(was, graph), now.has_lost(was, links, window)
+  claim await_links(now, graph, window.start, links)
+
+  prove every link: LinkId {
+    every time: Time {
+      if is_overlooked(now, graph, link, time) { not was.is_failing(graph, link, time) }
+    }
+  } by {
+    prove not is_overlooked(was, graph, link, time)
+  }
+}
+
+proof fn neighbors_fail_together(bookings: Bookings, graph: Graph) {
+  claim every link: LinkId {
+    every time: Time {
+      every other: LinkId {
+        if bookings.is_failing(graph, link, time)
+            and graph.links[link].first <= other < graph.links[link].end {
+          bookings.is_failing(graph, other, time)
+        }
+      }
+    }
+  }
+}
+
+// Raises the doubts that follow from the failing links, and lists their services in `doubted`.
+pub inline fn raise(
+  edit bookings: Bookings,
+  graph: Graph,
+  now: Time,
+  failing: [LinkId],
+  edit doubted: List<ServiceId>,
+) {
+  proved require are_heard(bookings, graph), await_links(bookings, graph, now, failing)
+  proved require bookings.doubts.has_no_gaps_from(now)
+  claim are_complete(bookings, graph) and bookings.extends(old bookings)
+  claim bookings.doubts.has_no_gaps_from(now)
+
+  doubted.clear()
+  for done, link in failing {
+    invariant bookings.extends(old bookings) and await_services(bookings, graph, now, doubted, 0)
+    invariant await_links(bookings, graph, now, failing[done..])
+
+    doubt_need(edit bookings, graph, now, link, edit doubted)
+  }
+
+  var next: Size = 0
+  while next < doubted.size {
+    invariant bookings.extends(old bookings) and await_services(bookings, graph, now, doubted, next)
+    invariant are_raised(bookings, graph)
+
+    provider = doubted[next]
+    tell_dependents(edit bookings, graph, now, provider, edit doubted)
+    next += 1
+  }
+}
+
+// Doubts have only been added from now on, and their services have been added to the list.
+spec fn are_listed(
+  was: Bookings,
+  bookings: Bookings,
+  now: Time,
+  before: [ServiceId],
+  after: [ServiceId],
+) -> Bool {
+  bookings.extends(was)
+    and bookings.doubts.has_no_gaps_from(now)
+    and before.is_prefix_of(after)
+    and every service: ServiceId {
+      every time: Time {
+        if bookings.is_doubted(service, time) and not was.is_doubted(service, time) {
+          time >= now and any at in before.size..after.size { after[at] == service }
+        }
+      }
+    }
+}
+
+inline fn tell_dependents(
+  edit bookings: Bookings,
+  graph: Graph,
+  now: Time,
+  provider: ServiceId,
+  edit doubted: List<ServiceId>,
+) {
+  proved require bookings.doubts.has_no_gaps_from(now), are_raised(bookings, graph)
+  claim are_listed(old bookings, bookings, now, old doubted, doubted)
+    and are_raised(bookings, graph)
+  claim every time: Time {
+    if time >= now and (old bookings).is_doubted(provider, time) {
+      not is_unheard(bookings, graph, provider, time)
+    }
+  }
+
+  until = bookings.doubted_until(provider)
+  dependents = graph.dependents.at(provider)
+  for done, dependent in dependents {
+    invariant are_listed(old bookings, bookings, now, old doubted, doubted)
+      and are_raised(bookings, graph)
+    invariant every at in 0..done {
+      every time: Time {
+        if now <= time < until { has_heard(bookings, dependents[at], time) }
+      }
+    }
+
+    spec before = bookings
+    if dependent.link == required {
+      doubt(edit bookings, graph, dependent.service, now, until, edit doubted)
+    } else {
+      window = Window { start: now, end: until }
+      bookings.doubt_link(dependent.link, window)
+      proof only_these_fail(before, bookings, graph, [dependent.link], window)
+      doubt_need(edit bookings, graph, now, dependent.link, edit doubted)
+    }
+  }
+}
+
+// Puts a link's service in doubt for as long as the link's need is failing.
+inline fn doubt_need(
+  edit bookings: Bookings,
+  graph: Graph,
+  now: Time,
+  link: LinkId,
+  edit doubted: List<ServiceId>,
+) {
+  proved require bookings.doubts.has_no_gaps_from(now)
+  claim are_listed(old bookings, bookings, now, old doubted, doubted)
+  claim every other: LinkId {
+    every time: Time {
+      if is_overlooked(bookings, graph, other, time) {
+        is_overlooked(old bookings, graph, other, time)
+          and (time < now or not graph.links[other].first <= link < graph.links[other].end)
+      }
+    }
+  }
+
+  doubt(
+    edit bookings,
+    graph,
+    graph.links[link].service,
+    now,
+    bookings.unmet_until(graph, link, now),
+    edit doubted,
+  )
+}
+
+inline fn doubt(
+  edit bookings: Bookings,
+  graph: Graph,
+  service: ServiceId,
+  now: Time,
+  until: Time,
+  edit doubted: List<ServiceId>,
+) {
+  proved require bookings.doubts.has_no_gaps_from(now)
+  claim are_listed(old bookings, bookings, now, old doubted, doubted)
+  claim every time: Time {
+    if now <= time < until { bookings.is_doubted(service, time) }
+  }
+
+  claim every link: LinkId {
+    every time: Time {
+      if is_overlooked(bookings, graph, link, time) {
+        is_overlooked(old bookings, graph, link, time)
+      }
+    }
+  }
+
+  if bookings.doubt(service, now, until) { doubted.push(service) }
+}
