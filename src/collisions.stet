@@ -198,7 +198,7 @@ fn Sweep.find_groups(edit self, risks: Risks, services: [ServiceId], now: Time) 
 
     match verdict {
       :endangered_by(group) => @add(risks, group)
-      :safe(others) => safe.extend(others)
+      :safe(others, _, _) => safe.extend(others)
     }
   }
 }

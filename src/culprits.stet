@@ -8,8 +8,11 @@ import ./risks { Risks }
 import ./sets { sorted_has }
 
 pub type Verdict =
-  | endangered_by(List<ChangeId>)  // In ascending order, and with none to spare.
-  | safe(List<ServiceId>)          // The service, and any others that turned out to be safe too.
+  // These are in ascending order, and there's none to spare.
+  | endangered_by(List<ChangeId>)
+  // The service and any others that turned out to be safe too. The survivors are all the suspects
+  // that stayed up, without the changes that were left out for taking the service down alone.
+  | safe(services: List<ServiceId>, survivors: List<ServiceId>, left_out: List<ChangeId>)
 
 // An alternative is lost if any of `cutters` is applied, or if the suspect at this place is down.
 type Alternative { cutters: List<ChangeId>, suspect: Size? }
@@ -39,14 +42,13 @@ pub fn judge(
   if not is_down[0] {
     // A suspect that's up is safe too, unless it's threatened by a change that was left out.
     left_out = involved.filter(change => risks.reach.takes_down(change, service))
-    var safe = List<ServiceId>()
+    var survivors = List<ServiceId>()
     for at, suspect in inquiry.suspects {
-      if not is_down[at] and left_out.all(change => risks.reach.takes_down(change, suspect)) {
-        safe.push(suspect)
-      }
+      if not is_down[at] { survivors.push(suspect) }
     }
 
-    return :safe(safe)
+    safe = survivors.filter(id => left_out.all(change => risks.reach.takes_down(change, id)))
+    return :safe(safe, survivors, left_out)
   }
 
   // No change takes the service down alone, so two are always needed.

@@ -16,7 +16,7 @@ fn expect_verdicts_match_model(plan: Plan) {
       )
 
       match verdict {
-        :safe(services) =>
+        :safe(services, _, _) =>
           expect services.has(service) and not services.any(id => endangered.has(id))
         :endangered_by(group) => {
           expect endangered.has(service)

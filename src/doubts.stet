@@ -2,8 +2,8 @@
 //
 // Changes have to be booked in order of their starts.
 import ./bookings { Bookings }
-import ./graph { Dependent, Graph, LinkId, required }
-import ./plan { ChangeId, ServiceId }
+import ./graph { Dependent, Graph, LinkId, first_link, graph_has_need, is_required, required }
+import ./plan { ChangeId, NeedId, Plan, ServiceId }
 import ./window { Time, Window }
 
 // No doubt is missing, at any time.
@@ -41,6 +41,29 @@ spec fn has_heard(bookings: Bookings, dependent: Dependent, time: Time) -> Bool 
     bookings.is_doubted(dependent.service, time)
   } else {
     bookings.is_lost(dependent.link, time)
+  }
+}
+
+pub proof fn doubts_reach_need(
+  bookings: Bookings,
+  graph: Graph,
+  plan: Plan,
+  service: ServiceId,
+  need: NeedId,
+  time: Time,
+) {
+  require graph.matches(plan), are_heard(bookings, graph), plan.has_need(service, need)
+  claim every at, provider in plan.alternatives(need) {
+    if bookings.is_doubted(provider, time) {
+      if is_required(plan, need) {
+        bookings.is_doubted(service, time)
+      } else {
+        bookings.is_lost(first_link(plan, need) + at, time)
+      }
+    }
+  } by {
+    graph_has_need(graph, plan, service, need)
+    prove not is_unheard(bookings, graph, provider, time)
   }
 }
 

@@ -171,3 +171,42 @@ pub spec fn threatens(plan: Plan, change: ChangeId, service: ServiceId) -> Bool 
 pub spec fn is_planned_at(plan: Plan, change: ChangeId, time: Time) -> Bool {
   plan.windows.get(change) is some(window) and window.start <= time < window.end
 }
+
+// Some changes that are under way together.
+pub spec data Group { changes: List<ChangeId> }
+
+pub spec fn Group.takes_down(self, plan: Plan, service: ServiceId) -> Bool {
+  is_down_under(plan, @changes, service)
+}
+
+pub spec fn Group.one_takes_down(self, plan: Plan, service: ServiceId) -> Bool {
+  any change in @changes { is_down_alone(plan, change, service) }
+}
+
+// When a change joins the group, nothing goes down but what that change takes down alone.
+pub spec fn Group.is_safe_with(self, plan: Plan, change: ChangeId) -> Bool {
+  every service: ServiceId {
+    if is_down_under(plan, @changes + [change], service) {
+      @takes_down(plan, service) or is_down_alone(plan, change, service)
+    }
+  }
+}
+
+pub proof fn more_take_down_no_less(plan: Plan, fewer: [ChangeId], more: [ChangeId]) {
+  require every change in fewer { more.has(change) }
+  claim every service: ServiceId {
+    if is_down_under(plan, fewer, service) { is_down_under(plan, more, service) }
+  }
+
+  down_is_settled(plan, stopped_by(plan, more))
+  down_is_least(plan, stopped_by(plan, fewer), id => is_down_under(plan, more, id))
+}
+
+pub proof fn group_takes_what_one_does(plan: Plan, group: Group, service: ServiceId) {
+  claim every change in group.changes {
+    if is_down_alone(plan, change, service) { group.takes_down(plan, service) }
+  } by {
+    down_is_settled(plan, stopped_by(plan, group.changes))
+    down_is_least(plan, plan.stops.list(change), id => group.takes_down(plan, id))
+  }
+}

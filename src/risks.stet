@@ -6,10 +6,10 @@
 import parallel
 import ./closure { close, is_closure }
 import ./factors { Product, is_set }
-import ./graph { Graph, LinkId }
-import ./meaning { depends_on, is_down_alone, threatens }
-import ./plan { ChangeId, Plan, ServiceId }
-import ./reach { Reach }
+import ./graph { Graph, LinkId, first_link, graph_has_need, is_required }
+import ./meaning { all_is_up_at_rest, down_is_settled, is_down, is_down_alone, threatens }
+import ./plan { ChangeId, NeedId, Plan, ServiceId }
+import ./reach { Reach, are_cut, ends_at }
 import ./rows { Lane, Row, empty_row, empty_row_holds_nothing, lanes }
 import ./timetable { Timetable }
 
@@ -20,6 +20,7 @@ pub type Risks {
   pub readonly reach: Reach,
   closure: Product,
 }
+  claim @plan.is_whole()
   claim @graph.matches(@plan)
   claim @reach.matches(@plan, @graph)
   claim is_closure(@closure, @plan)
@@ -106,12 +107,73 @@ inline fn set_lane(edit strip: [Row], services: [ServiceId], only: Lane, value: 
   }
 }
 
+pub inline fn Risks.takes_down(self, change: ChangeId, service: ServiceId) -> Bool {
+  claim result == is_down_alone(@plan, change, service)
+
+  @reach.takes_down(change, service)
+}
+
+// A change that takes down an alternative either cuts its link or takes down the service too.
+pub proof fn is_cut_or_down(risks: Risks, service: ServiceId, need: NeedId) {
+  spec plan = risks.plan
+
+  require plan.has_need(service, need)
+
+  claim every change: ChangeId {
+    every at, provider in plan.alternatives(need) {
+      if is_down_alone(plan, change, provider) and not is_down_alone(plan, change, service) {
+        not is_required(plan, need)
+          and any link in risks.reach.cut_list(change) { link == first_link(plan, need) + at }
+      }
+    }
+  } by {
+    link_is_cut(risks, change, service, need, at)
+  }
+}
+
+proof fn link_is_cut(risks: Risks, change: ChangeId, service: ServiceId, need: NeedId, at: Int) {
+  spec plan = risks.plan
+
+  require plan.has_need(service, need), 0 <= at < plan.alternatives(need).size
+  require is_down_alone(plan, change, plan.alternatives(need)[at]),
+    not is_down_alone(plan, change, service)
+
+  claim not is_required(plan, need)
+  claim any link in risks.reach.cut_list(change) { link == first_link(plan, need) + at }
+
+  (provider, stopped) = (plan.alternatives(need)[at], plan.stops.list(change))
+  all_is_up_at_rest(plan, provider)
+  down_is_settled(plan, stopped)
+  graph_has_need(risks.graph, plan, service, need)
+  prove change < plan.changes.count() and not is_required(plan, need)
+  link = LinkId(first_link(plan, need) + at)
+  prove are_cut(risks.reach.cut_list(change), plan, risks.graph, stopped)
+  prove ends_at(risks.graph.dependents.list(provider), link, id => is_down(plan, stopped, id))
+  prove risks.reach.cut_list(change).has(link) by {
+    unfold are_cut(risks.reach.cut_list(change), plan, risks.graph, stopped)
+  }
+}
+
+// `other` is of the same need as `link`, and its provider survives the change.
+pub spec fn Risks.is_left(self, change: ChangeId, link: LinkId, other: LinkId) -> Bool {
+  @graph.links.get(link) is some(need)
+    and need.first <= other < need.end
+    and @graph.links.get(other) is some(left)
+    and not is_down_alone(@plan, change, left.provider)
+}
+
 // Given a link that a change cuts, returns those of the same need that it doesn't. There's always
 // one.
 pub fn Risks.links_left(self, change: ChangeId, link: LinkId) -> List<LinkId> {
+  claim every other: LinkId { result.has(other) == @is_left(change, link, other) }
+
   var left = List<LinkId>()
-  for other in @graph.links[link].first..@graph.links[link].end {
-    if not @reach.takes_down(change, @graph.links[other].provider) { left.push(other) }
+  for next in @graph.links[link].first..@graph.links[link].end {
+    invariant every other: LinkId {
+      left.has(other) == (other < next and @is_left(change, link, other))
+    }
+
+    if not @takes_down(change, @graph.links[next].provider) { left.push(next) }
   }
 
   left

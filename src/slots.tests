@@ -2,6 +2,7 @@ import ./collisions
 import ./model
 import ./plain/plans { Plan }
 import ./samples { sample }
+import ./window { Time, last_time }
 
 fn suggestions_for(plan: Plan) -> List<Suggestion> {
   risks = Risks(plan.packed())

@@ -32,6 +32,11 @@ pub fn Window.shared_with(self, other: Window) -> Window {
   Window { start: max(@start, other.start), end: min(@end, other.end) }
 }
 
+// This window is later than the planned one, and just as long.
+pub spec fn Window.postpones(self, planned: Window) -> Bool {
+  @start > planned.start and @end - @start == planned.end - planned.start
+}
+
 // Returns none if the window would end after the year 9999.
 pub fn Window.moved_to(self, start: Time) -> Window? {
   claim if result is some(moved) { moved.start == start and moved.end - start == @end - @start }

@@ -1,0 +1,271 @@
+// Searches for one change's slot.
+//
+// A time is dangerous for a change if a service that it threatens would be endangered then. Either
+// a collision already endangers that service, or the change would cut the last alternative of a
+// need.
+part proofs/search
+
+import ./bookings { Bookings }
+import ./culprits
+import ./doubts
+import ./graph { LinkId, end_link, first_link, graph_has_need, is_required }
+import ./meaning { Group, down_is_least, down_is_settled, is_down_alone, is_unmet, stopped_by }
+import ./periods { any_covers, are_latest_first, shared_periods }
+import ./plan { ChangeId, NeedId, Plan, ServiceId }
+import ./risks { Risks, is_cut_or_down }
+import ./survivors { Evidence, is_accounted_for, survives }
+import ./window { Time, Window, last_time }
+
+// The change can join any group that's booked for this time, and add only what it takes down alone.
+pub spec fn can_join(risks: Risks, bookings: Bookings, change: ChangeId, time: Time) -> Bool {
+  opaque
+  every group: Group {
+    if is_accounted_for(risks, bookings, group, time) { group.is_safe_with(risks.plan, change) }
+  }
+}
+
+pub fn find_slot(
+  risks: Risks,
+  bookings: Bookings,
+  change: ChangeId,
+  take known_dangers: List<Window>,
+) -> Window? {
+  claim if result is some(slot) {
+    risks.plan.windows.get(change) is some(window) and slot.postpones(window)
+  }
+
+  claim if result is some(slot) and is_ready(risks, bookings, change) {
+    every time in slot.start..slot.end { can_join(risks, bookings, change, time) }
+  }
+
+  planned = risks.plan.windows[change]
+  var hazards = Hazards(risks, bookings, change, planned.start, known_dangers)
+  spec found = hazards
+  loop {
+    invariant hazards.doubted == found.doubted
+      and every danger in found.dangers { hazards.dangers.has(danger) }
+
+    hazards.dangers.sort_by(danger => danger.start)
+    slot = try earliest_slot(planned, hazards.dangers)
+    danger = hidden_danger(risks, bookings, change, hazards.doubted, slot) else {
+      prove every time in slot.start..slot.end {
+        not is_ready(risks, bookings, change) or can_join(risks, bookings, change, time)
+      } by {
+        clear_time_is_safe(found, risks, bookings, change, planned.start, time)
+      }
+
+      return slot
+    }
+
+    hazards.dangers.push(danger)
+  }
+}
+
+pub spec fn is_ready(risks: Risks, bookings: Bookings, change: ChangeId) -> Bool {
+  doubts.are_heard(bookings, risks.graph)
+    and risks.plan.windows.get(change) is some(planned)
+    and bookings.has_change(risks.reach, change, planned.start)
+}
+
+// The periods that are known to be dangerous, and the links whose providers may add to them.
+type Hazards { dangers: List<Window>, doubted: List<LinkId> = [] }
+
+// Either the need of a link that the change cuts can't fail, or these are all the ways that it can.
+spec fn Hazards.cover(
+  self,
+  risks: Risks,
+  bookings: Bookings,
+  change: ChangeId,
+  after: Time,
+  link: LinkId,
+) -> Bool {
+  if not risks.graph.has_link(link) { return true }
+  need = risks.graph.links[link]
+  (any other in need.first..need.end { bookings.cuts.last_end(other) <= after })
+    or ((every other: LinkId {
+      if risks.is_left(change, link, other) { @doubted.has(other) }
+    })
+      and every time: Time {
+        if time >= after and is_last_cut(risks, bookings, change, link, time) {
+          any_covers(@dangers, time)
+        }
+      })
+}
+
+// All that the change leaves of this link's need is cut by others.
+spec fn is_last_cut(
+  risks: Risks,
+  bookings: Bookings,
+  change: ChangeId,
+  link: LinkId,
+  time: Time,
+) -> Bool {
+  every other: LinkId {
+    if risks.is_left(change, link, other) { bookings.is_cut(other, time) }
+  }
+}
+
+inline fn Hazards.new(
+  risks: Risks,
+  bookings: Bookings,
+  change: ChangeId,
+  after: Time,
+  take dangers: List<Window>,
+) -> Hazards {
+  proved require after < last_time
+  claim every link in risks.reach.cut_list(change) {
+    result.cover(risks, bookings, change, after, link)
+  }
+
+  var hazards = Hazards { dangers }
+  links = risks.reach.cut(change)
+  for done, link in links {
+    invariant every at in 0..done { hazards.cover(risks, bookings, change, after, links[at]) }
+
+    if not bookings.may_fail(risks.graph, link, after) { continue }
+    left = risks.links_left(change, link)
+    hazards.dangers.extend(all_cut_periods(bookings, left, after))
+    hazards.doubted.extend(left)
+  }
+
+  hazards
+}
+
+inline fn all_cut_periods(bookings: Bookings, links: [LinkId], after: Time) -> List<Window> {
+  claim every time: Time {
+    if time >= after and every link in links { bookings.is_cut(link, time) } {
+      any_covers(result, time)
+    }
+  }
+
+  var all_cut = bookings.cut_periods(links[0], after)
+  for at in 1..links.size {
+    invariant are_latest_first(all_cut)
+    invariant every time: Time {
+      if time >= after and every link in links { bookings.is_cut(link, time) } {
+        any_covers(all_cut, time)
+      }
+    }
+
+    all_cut = shared_periods(all_cut, bookings.cut_periods(links[at], after))
+  }
+
+  all_cut
+}
+
+// This takes two passes if the dangers are in order of their starts.
+fn earliest_slot(planned: Window, dangers: [Window]) -> Window? {
+  claim if result is some(slot) { slot.postpones(planned) }
+  claim if result is some(slot) {
+    every danger in dangers { not danger.overlaps(slot) }
+  }
+
+  var slot = try planned.moved_to(planned.start + 1)
+  loop {
+    tried = slot.start
+    for danger in dangers {
+      // The slot only moves later, so if it hasn't moved, it's clear of all that were looked at.
+      invariant slot.start >= tried
+
+      if danger.overlaps(slot) { slot = try planned.moved_to(danger.end) }
+    }
+
+    if slot.start == tried { return slot }
+  }
+}
+
+spec fn hides_nothing(
+  risks: Risks,
+  bookings: Bookings,
+  change: ChangeId,
+  id: LinkId,
+  time: Time,
+) -> Bool {
+  risks.graph.links.get(id) is some(link)
+    and (not bookings.is_doubted(link.provider, time)
+      or survives(risks, bookings, change, link.service, time))
+}
+
+// Looks for a period of the slot in which the change would fail a need because the provider of one
+// of these links is down through other changes together.
+fn hidden_danger(
+  risks: Risks,
+  bookings: Bookings,
+  change: ChangeId,
+  links: [LinkId],
+  slot: Window,
+) -> Window? {
+  claim if result is none {
+    every link in links {
+      every time in slot.start..slot.end { hides_nothing(risks, bookings, change, link, time) }
+    }
+  }
+
+  for done, link in links {
+    invariant every at in 0..done {
+      every time in slot.start..slot.end { hides_nothing(risks, bookings, change, links[at], time) }
+    }
+
+    service = risks.graph.links[link].service
+    is_in_doubt = bookings.next_doubt(risks.graph.links[link].provider, slot.start) < slot.end
+    var now = slot.start
+    while is_in_doubt and now < slot.end {
+      invariant every time in slot.start..now { survives(risks, bookings, change, service, time) }
+
+      (is_endangered, until) = try_at(risks, bookings, change, service, now)
+      if is_endangered { return Window { start: now, end: until } }
+      now = until
+    }
+  }
+
+  none
+}
+
+// Returns whether a service is endangered if the change joins all that's booked at some time, and
+// until when that answer is sure to hold.
+fn try_at(
+  risks: Risks,
+  bookings: Bookings,
+  change: ChangeId,
+  service: ServiceId,
+  now: Time,
+) -> (Bool, Time) {
+  claim result.0 or every time in now..result.1 { survives(risks, bookings, change, service, time) }
+
+  var cut_until: Time = last_time, doubt_until: Time = last_time
+  verdict = culprits.judge(
+    risks,
+    service,
+    link => {
+      var cutters = List<ChangeId>()
+      bookings.each_cut(link, risks.plan.windows[change].start, (other, start, end) => {
+        if other == change or start <= now < end { cutters.push(other) }
+        if end > now {
+          cut_until = min(cut_until, if start > now { start } else { end })
+        }
+      })
+
+      cutters
+    },
+    provider => {
+      var is_in_doubt = false
+      bookings.each_doubt(provider, now, (start, end) => {
+        if start <= now { is_in_doubt = true }
+        doubt_until = min(doubt_until, if start > now { start } else { end })
+      })
+
+      is_in_doubt
+    },
+  )
+
+  :safe(_, survivors, left_out) = verdict else return (true, min(cut_until, doubt_until))
+
+  // The verdict isn't proved, so its evidence goes through a check that is.
+  evidence = Evidence { change, service, survivors: survivors.sorted(), left_out }
+  until = evidence.holds_until(risks, bookings, now)
+  if until <= now {
+    panic("the survivors of a safe verdict meet each other's needs")
+  }
+
+  (false, until)
+}
