@@ -1,13 +1,23 @@
 // Finds later slots for the changes that have to move.
 //
 // A slot endangers nothing new, so the collisions stay the same as slots are booked.
+part proofs/slots
+
 import ./bookings { Bookings }
 import ./chains { Collision }
-import ./plan { ChangeId }
-import ./risks { Risks }
-import ./rows { Row, empty_row, lanes }
-import ./search { find_slot }
-import ./window { Window }
+import ./collisions { is_booked_as_planned }
+import ./doubts
+import ./graph { LinkId, end_link, first_link, graph_has_need, is_required }
+import ./meaning {
+  Group, down_is_least, is_planned_at, is_unmet, more_take_down_no_less, stopped_by,
+}
+import ./plan { ChangeId, NeedId, Plan, ServiceId }
+import ./risks { Risks, is_cut_or_down }
+import ./rows { empty_row, lanes }
+import ./safety { are_later, are_safe_at, has_slot_at, is_booked_at }
+import ./search { can_join, find_slot }
+import ./survivors { is_accounted_for }
+import ./window { Time, Window }
 
 // There's no slot only if it would end after the year 9999.
 pub data Suggestion { change: ChangeId, slot: Window? }
@@ -21,18 +31,84 @@ pub fn suggest(
   collisions: [Collision],
   take bookings: Bookings,
 ) -> List<Suggestion> {
-  var suggestions = List<Suggestion>()
-  for strip in changes.chunks(lanes) {
-    var dangers = collisions_in_reach(risks, strip, collisions)
-    for lane, change in strip {
-      slot = find_slot(risks, bookings, change, dangers[lane].take())
-      if slot is some(window) { bookings.cut(risks.reach.cut(change), change, window) }
-
-      suggestions.push(Suggestion { change, slot })
-    }
+  proved require doubts.are_complete(bookings, risks.graph)
+  proved require every change in changes { is_booked_as_planned(risks, bookings, change) }
+  claim result.size == changes.size
+    and every at, suggestion in result { suggestion.change == changes[at] }
+  claim are_later(risks.plan, result)
+  claim every time: Time {
+    if has_all_planned(risks, bookings, time) { are_safe_at(risks.plan, result, time) }
   }
 
-  suggestions
+  spec planned = bookings
+  var schedule = Schedule { bookings }, dangers = List<List<Window>>()
+  for done, change in changes {
+    invariant schedule.is_sound(risks, planned) and schedule.suggestions.size == done
+    invariant every at, suggestion in schedule.suggestions { suggestion.change == changes[at] }
+
+    lane = done % lanes
+    if lane == 0 {
+      dangers = collisions_in_reach(risks, changes[done..].first_items(lanes), collisions)
+    }
+
+    schedule.add(risks, change, dangers[lane].take(), proof_only(planned))
+  }
+
+  take schedule.suggestions
+}
+
+// That fails only where a slot runs into another batch.
+pub spec fn has_all_planned(risks: Risks, bookings: Bookings, time: Time) -> Bool {
+  every change: ChangeId {
+    if is_planned_at(risks.plan, change, time) { bookings.has_change(risks.reach, change, time) }
+  }
+}
+
+type Schedule { bookings: Bookings, suggestions: List<Suggestion> = [] }
+
+// The slots so far are safe, and have been added to the bookings of the planned windows.
+spec fn Schedule.is_sound(self, risks: Risks, planned: Bookings) -> Bool {
+  doubts.are_complete(planned, risks.graph)
+    and @bookings.extends(planned)
+    and identical(@bookings.doubts, planned.doubts)
+    and are_later(risks.plan, @suggestions)
+    and (every time: Time {
+      every change: ChangeId {
+        if has_slot_at(@suggestions, change, time) {
+          @bookings.has_change(risks.reach, change, time)
+        }
+      }
+    })
+    and every time: Time {
+      if has_all_planned(risks, planned, time) { are_safe_at(risks.plan, @suggestions, time) }
+    }
+}
+
+inline fn Schedule.add(
+  edit self,
+  risks: Risks,
+  change: ChangeId,
+  take dangers: List<Window>,
+  planned: ProofOnly<Bookings>,
+) {
+  proved require @is_sound(risks, planned), is_booked_as_planned(risks, planned, change)
+  claim @is_sound(risks, planned)
+  claim @suggestions.last() is some(last)
+    and last.change == change
+    and @suggestions == old @suggestions + [last]
+
+  added = Suggestion { change, slot: find_slot(risks, @bookings, change, dangers) }
+  prove added.slot is none or search.is_ready(risks, @bookings, change)
+  prove every time: Time {
+    if has_all_planned(risks, planned, time) {
+      are_safe_at(risks.plan, @suggestions + [added], time)
+    }
+  } by {
+    stays_safe(risks, planned, self, added, time)
+  }
+
+  if added.slot is some(slot) { @bookings.cut(risks.reach.cut(change), change, slot) }
+  @suggestions.push(added)
 }
 
 // Returns, for each change, the periods in which a collision endangers a service that it threatens.

@@ -1,0 +1,169 @@
+// What it means for suggested slots to be safe, and what follows from that. None of this is run.
+import ./meaning {
+  Group, is_down_alone, is_down_under, is_planned_at, group_takes_what_one_does,
+  more_take_down_no_less,
+}
+import ./plan { ChangeId, Plan, ServiceId }
+import ./slots { Suggestion }
+import ./window { Time }
+
+pub spec fn are_safe(plan: Plan, suggestions: [Suggestion]) -> Bool {
+  are_later(plan, suggestions) and every time: Time { are_safe_at(plan, suggestions, time) }
+}
+
+pub spec fn are_later(plan: Plan, suggestions: [Suggestion]) -> Bool {
+  every suggestion in suggestions {
+    if suggestion.slot is some(slot) {
+      plan.windows.get(suggestion.change) is some(planned) and slot.postpones(planned)
+    }
+  }
+}
+
+// A change whose slot has this second can join any group of the changes that are booked for it.
+pub spec fn are_safe_at(plan: Plan, suggestions: [Suggestion], time: Time) -> Bool {
+  opaque
+  every change: ChangeId {
+    every group: Group {
+      if has_slot_at(suggestions, change, time) and is_booked_at(plan, suggestions, group, time) {
+        group.is_safe_with(plan, change)
+      }
+    }
+  }
+}
+
+pub spec fn has_slot_at(suggestions: [Suggestion], change: ChangeId, time: Time) -> Bool {
+  any suggestion in suggestions {
+    suggestion.change == change and suggestion.slot is some(slot) and slot.start <= time < slot.end
+  }
+}
+
+// A change counts in both its planned window and its slot.
+pub spec fn is_booked_at(plan: Plan, suggestions: [Suggestion], group: Group, time: Time) -> Bool {
+  every change in group.changes {
+    is_planned_at(plan, change, time) or has_slot_at(suggestions, change, time)
+  }
+}
+
+// Whichever suggestions are taken, a service is only down if the changes that stayed in their
+// planned windows take it down anyway, or if one change does so alone.
+pub proof fn no_choice_creates_an_outage(
+  plan: Plan,
+  suggestions: [Suggestion],
+  time: Time,
+  stayed: [ChangeId],
+  moved: [ChangeId],
+) {
+  require are_safe_at(plan, suggestions, time)
+  require every change in stayed { is_planned_at(plan, change, time) }
+  require every change in moved { has_slot_at(suggestions, change, time) }
+  decreases moved.size
+  claim every service: ServiceId {
+    if is_down_under(plan, stayed + moved, service) {
+      is_down_under(plan, stayed, service)
+        or any change in moved { is_down_alone(plan, change, service) }
+    }
+  }
+
+  if moved.last() is some(last) {
+    others = moved[..moved.size - 1]
+    no_choice_creates_an_outage(plan, suggestions, time, stayed, others)
+    group = Group { changes: stayed + others }
+    joins_safely(plan, suggestions, time, group, last)
+    prove group.changes + [last] == stayed + moved
+  }
+}
+
+proof fn joins_safely(
+  plan: Plan,
+  suggestions: [Suggestion],
+  time: Time,
+  group: Group,
+  change: ChangeId,
+) {
+  require are_safe_at(plan, suggestions, time),
+    has_slot_at(suggestions, change, time),
+    is_booked_at(plan, suggestions, group, time)
+  claim group.is_safe_with(plan, change)
+}
+
+// A new slot that's safe with all that's booked leaves the earlier slots safe too.
+pub proof fn one_more_is_safe(plan: Plan, earlier: [Suggestion], added: Suggestion, time: Time) {
+  require are_safe_at(plan, earlier, time)
+  require every group: Group {
+    if is_booked_at(plan, earlier, group, time) { group.is_safe_with(plan, added.change) }
+  }
+
+  claim are_safe_at(plan, earlier + [added], time)
+
+  all = earlier + [added]
+  prove every change: ChangeId {
+    every group: Group {
+      if has_slot_at(all, change, time) and is_booked_at(plan, all, group, time) {
+        group.is_safe_with(plan, change)
+      }
+    }
+  } by {
+    rest = Group { changes: group.changes.filter(other => other != added.change) }
+    prove is_booked_at(plan, earlier, rest, time)
+    if change == added.change {
+      more_take_down_no_less(plan, rest.changes, group.changes)
+      more_take_down_no_less(plan, group.changes + [change], rest.changes + [change])
+    } else {
+      joins_safely(plan, earlier, time, rest, change)
+      prove is_booked_at(plan, earlier, Group { changes: rest.changes + [change] }, time)
+      order_of_joining_is_free(plan, rest, change, added.change, group)
+    }
+  }
+}
+
+// `group` is `rest`, with or without the second change.
+proof fn order_of_joining_is_free(
+  plan: Plan,
+  rest: Group,
+  first: ChangeId,
+  second: ChangeId,
+  group: Group,
+) {
+  require rest.is_safe_with(plan, first),
+    Group { changes: rest.changes + [first] }.is_safe_with(plan, second)
+  require every change in rest.changes { group.changes.has(change) }
+  require every change in group.changes { change == second or rest.changes.has(change) }
+  claim group.is_safe_with(plan, first)
+
+  more_take_down_no_less(plan, rest.changes, group.changes)
+  if group.changes.has(second) {
+    more_take_down_no_less(plan, group.changes + [first], rest.changes + [first] + [second])
+    prove every service: ServiceId {
+      if is_down_alone(plan, second, service) { group.takes_down(plan, service) }
+    } by {
+      group_takes_what_one_does(plan, group, service)
+    }
+  } else {
+    more_take_down_no_less(plan, group.changes + [first], rest.changes + [first])
+  }
+}
+
+// Only the slots that have a second bear on whether it's safe.
+pub proof fn same_slots_are_safe(
+  plan: Plan,
+  known: [Suggestion],
+  others: [Suggestion],
+  time: Time,
+) {
+  require known.size == 0 or are_safe_at(plan, known, time)
+  require every change: ChangeId {
+    if has_slot_at(others, change, time) { has_slot_at(known, change, time) }
+  }
+
+  claim are_safe_at(plan, others, time)
+
+  prove every change: ChangeId {
+    every group: Group {
+      if has_slot_at(others, change, time) and is_booked_at(plan, others, group, time) {
+        group.is_safe_with(plan, change)
+      }
+    }
+  } by {
+    joins_safely(plan, known, time, group, change)
+  }
+}
