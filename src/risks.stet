@@ -21,6 +21,7 @@ pub type Risks {
   closure: Product,
 }
   claim @plan.is_whole()
+  claim @timetable.divides(@plan.windows)
   claim @graph.matches(@plan)
   claim @reach.matches(@plan, @graph)
   claim is_closure(@closure, @plan)
