@@ -3,27 +3,47 @@
 // No collision spans two batches. A slot may, though, and then those batches are checked as one.
 import ./chains { Collision }
 import ./collisions
-import ./plan { ChangeId }
+import ./lists { span_has }
+import ./meaning { is_planned_at }
+import ./plan { ChangeId, Plan }
 import ./risks { Risks }
+import ./safety { are_later, are_safe, are_safe_at, same_slots_are_safe }
 import ./slots { Suggestion }
 import ./timetable { Timetable }
 import ./window { Time }
 
+// The suggestions are for some of these changes, and are safe whenever no other change is under
+// way.
+pub spec fn are_safe_among(plan: Plan, changes: [ChangeId], suggestions: [Suggestion]) -> Bool {
+  opaque
+  are_later(plan, suggestions)
+    and (every suggestion in suggestions { changes.has(suggestion.change) })
+    and every time: Time {
+      if are_alone_at(plan, changes, time) { are_safe_at(plan, suggestions, time) }
+    }
+}
+
+spec fn are_alone_at(plan: Plan, changes: [ChangeId], time: Time) -> Bool {
+  every change: ChangeId {
+    if is_planned_at(plan, change, time) { changes.has(change) }
+  }
+}
+
 // The suggestions take no account of other batches, until they've been through `settle`.
 pub fn check(risks: Risks, changes: [ChangeId]) -> (List<Collision>, List<Suggestion>) {
+  claim are_safe_among(risks.plan, changes, result.1)
+
   var findings = collisions.find(risks, changes)
   moved = findings.postponed.map(postponement => postponement.change)
   suggestions = slots.suggest(risks, moved, findings.collisions, take findings.bookings)
   (take findings.collisions, suggestions)
 }
 
-// Returns whether the batches' own suggestions can stand as they are.
-pub fn are_settled(timetable: Timetable, separate: [List<Suggestion>]) -> Bool {
-  for at, next in timetable.starts[1..] {
-    if any_ends_after(separate[at], next) { return false }
+// Each list is what `check` gives for the batch at the same place.
+pub spec fn are_checked(plan: Plan, timetable: Timetable, separate: [List<Suggestion>]) -> Bool {
+  every batch, suggestions in separate {
+    are_safe_among(plan, timetable.batches.list(batch), suggestions)
   }
-
-  true
 }
 
 // Given each batch's own suggestions, returns those for the whole plan.
@@ -32,23 +52,142 @@ pub fn settle(
   timetable: Timetable,
   separate: [List<Suggestion>],
 ) -> List<Suggestion> {
-  batches = timetable.batches
+  proved require timetable.divides(risks.plan.windows)
+  claim if are_checked(risks.plan, timetable, separate) { are_safe(risks.plan, result) }
+
   var settled = List<Suggestion>(), first: Size = 0
-  while first < batches.count() {
-    var suggestions = copy separate[first], count: Size = 1
-    while timetable.starts.get(first + count) is some(next) and any_ends_after(suggestions, next) {
-      // Doubling keeps all the tries together within twice the cost of the last.
-      count = min(2 * count, batches.count() - first)
-      suggestions = check(risks, batches.between(first, first + count)).1
+  while first < timetable.batches.count() {
+    invariant first <= timetable.batches.count() and (first > 0 or settled.size == 0)
+    invariant if are_checked(risks.plan, timetable, separate) {
+      are_settled(risks.plan, timetable, 0, first, settled)
+    }
+
+    (suggestions, end) = settle_from(risks, timetable, first, separate[first])
+    proof if are_checked(risks.plan, timetable, separate) {
+      settled_spans_join(risks.plan, timetable, settled, first, suggestions, end)
     }
 
     settled.append(suggestions)
-    first += count
+    first = end
   }
 
   settled
 }
 
+// Takes in later batches until no slot runs past them. Returns the batch that comes next, too.
+fn settle_from(
+  risks: Risks,
+  timetable: Timetable,
+  first: Size,
+  own: [Suggestion],
+) -> (List<Suggestion>, Size) {
+  spec is_checked = are_safe_among(risks.plan, timetable.batches.list(first), own)
+  proved require timetable.divides(risks.plan.windows), first < timetable.batches.count()
+  claim first < result.1 <= timetable.batches.count()
+  claim if is_checked {
+    are_settled(risks.plan, timetable, first, result.1, result.0)
+  }
+
+  batches = timetable.batches
+  prove batches.span(first, first + 1) == batches.list(first)
+  var suggestions = copy own, end = first + 1
+  while timetable.starts.get(end) is some(next) and any_ends_after(suggestions, next) {
+    invariant first < end <= batches.count()
+    invariant if is_checked {
+      are_safe_among(risks.plan, batches.span(first, end), suggestions)
+    }
+
+    // Doubling keeps all the tries together within twice the cost of the last.
+    end = min(first + 2 * (end - first), batches.count())
+    suggestions = check(risks, batches.between(first, end)).1
+  }
+
+  proof if is_checked {
+    span_is_settled(risks.plan, timetable, first, end, suggestions)
+  }
+
+  (suggestions, end)
+}
+
 fn any_ends_after(suggestions: [Suggestion], time: Time) -> Bool {
   suggestions.any(suggestion => suggestion.slot is some(slot) and slot.end > time)
+}
+
+// A batch's time lasts until the next starts. The first has all the time before it too.
+spec fn is_during(timetable: Timetable, first: Int, end: Int, time: Time) -> Bool {
+  first < end
+    and (first == 0 or (timetable.starts.get(first) is some(start) and start <= time))
+    and not (timetable.starts.get(end) is some(next) and next <= time)
+}
+
+// The slots all lie in the time of these batches, and are safe throughout that time.
+spec fn are_settled(
+  plan: Plan,
+  timetable: Timetable,
+  first: Int,
+  end: Int,
+  suggestions: [Suggestion],
+) -> Bool {
+  are_later(plan, suggestions) and every time: Time {
+    if is_during(timetable, first, end, time) {
+      are_safe_at(plan, suggestions, time)
+    } else {
+      every change: ChangeId { not safety.has_slot_at(suggestions, change, time) }
+    }
+  }
+}
+
+proof fn span_is_settled(
+  plan: Plan,
+  timetable: Timetable,
+  first: Int,
+  end: Int,
+  suggestions: [Suggestion],
+) {
+  spec changes = timetable.batches.span(first, end)
+
+  require timetable.divides(plan.windows), 0 <= first < end <= timetable.batches.count()
+  require are_safe_among(plan, changes, suggestions)
+  require if timetable.starts.get(end) is some(next) { not any_ends_after(suggestions, next) }
+
+  claim are_settled(plan, timetable, first, end, suggestions)
+
+  prove every change: ChangeId {
+    changes.has(change) == any batch in first..end { timetable.batches.list(batch).has(change) }
+  } by {
+    span_has(timetable.batches, first, end, change)
+  }
+
+  prove every time: Time {
+    if is_during(timetable, first, end, time) { are_alone_at(plan, changes, time) }
+  }
+
+  prove every change in changes {
+    plan.windows.get(change) is some(window) and timetable.starts[first] <= window.start
+  }
+}
+
+proof fn settled_spans_join(
+  plan: Plan,
+  timetable: Timetable,
+  earlier: [Suggestion],
+  middle: Int,
+  later: [Suggestion],
+  end: Int,
+) {
+  require timetable.divides(plan.windows), 0 <= middle < end <= timetable.batches.count()
+  require are_settled(plan, timetable, 0, middle, earlier),
+    are_settled(plan, timetable, middle, end, later)
+  claim are_settled(plan, timetable, 0, end, earlier + later)
+
+  prove every time: Time {
+    if is_during(timetable, 0, end, time) { are_safe_at(plan, earlier + later, time) }
+  } by {
+    same_slots_are_safe(
+      plan,
+      if is_during(timetable, 0, middle, time) { earlier } else { later },
+      earlier + later,
+      time,
+    )
+  }
 }

@@ -88,9 +88,10 @@ fn Writer.add<T: Output>(edit self, risks: Risks, take piece: Piece) {
 }
 
 fn Writer.write_advice<T: Output>(edit self, risks: Risks) {
-  if not batches.are_settled(risks.timetable, @suggestions) {
+  settled = batches.settle(risks, risks.timetable, @suggestions)
+  if settled != @suggestions.flatten() {
     @advice.truncate(advice_heading.size)
-    @advice.append(advice(risks.plan, batches.settle(risks, risks.timetable, @suggestions)))
+    @advice.append(advice(risks.plan, settled))
   }
 
   @advice.push('\n')
