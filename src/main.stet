@@ -36,11 +36,11 @@ fn main() -> u8 {
     }
   }
 
-  (_, collision_count) = write_report(Risks(plan), StandardOutput {}) catch e {
+  outcome = write_report(Risks(plan), StandardOutput {}) catch e {
     return complain(:lost_output, "output was lost: {e}")
   }
 
-  if collision_count > 0 { Exit.collision.code } else { Exit.clear.code }
+  if outcome.collision_count > 0 { Exit.collision.code } else { Exit.clear.code }
 }
 
 // A plan of fewer bytes than this is checked sooner than other cores could be started.

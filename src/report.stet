@@ -5,14 +5,21 @@ import ./batches
 import ./chains { Collision }
 import ./plan { ChangeId, Plan }
 import ./risks { Risks }
+import ./safety { are_safe }
 import ./sets { sorted_has }
 import ./slots { Suggestion }
 
 // Where the report goes, a piece at a time.
 pub trait Output { write(edit self, text: [u8]) fails io.Error }
 
-// Writes the report while it's being worked out. Returns the output, and the number of collisions.
-pub fn write_report<T: Output + Owned>(risks: Risks, take output: T) -> (T, Size) {
+pub data Outcome<T> { output: T, collision_count: Size, suggestions: List<Suggestion> }
+
+// Writes the report while it's being worked out.
+pub fn write_report<T: Output + Owned>(risks: Risks, take output: T) -> Outcome<T> {
+  // Each slot is later and just as long, and is safe in every second with all that's booked then.
+  // Putting the slots into words is only tested.
+  claim if succeeds { are_safe(risks.plan, result.suggestions) }
+
   var jobs = List.filled_by(risks.timetable.batches.count(), at => Job.check_batch(at))
   for first in 0..risks.plan.changes.count() by changes_per_job { jobs.push(:list_effects(first)) }
 
@@ -26,7 +33,11 @@ pub fn write_report<T: Output + Owned>(risks: Risks, take output: T) -> (T, Size
 
   if writer.has_effects { writer.output.write("\n") }
   writer.output.write(summary(risks.plan, writer.collision_count))
-  (take writer.output, writer.collision_count)
+  Outcome {
+    output: take writer.output,
+    collision_count: writer.collision_count,
+    suggestions: take writer.settled,
+  }
 }
 
 const changes_per_job = 2048
@@ -34,10 +45,23 @@ const changes_per_job = 2048
 type Job = check_batch(Size) | list_effects(first: Size)
 
 type Piece =
-  | collisions(text: List<u8>, count: Size, suggestions: List<Suggestion>, advice: List<u8>)
+  | collisions(
+    batch: Size,
+    text: List<u8>,
+    count: Size,
+    suggestions: List<Suggestion>,
+    advice: List<u8>,
+  )
   | effects(List<u8>)
 
+spec fn Piece.is_from(self, risks: Risks) -> Bool {
+  :collisions(batch, _, _, suggestions, _) = self else return true
+  batches.are_safe_among(risks.plan, risks.timetable.batches.list(batch), suggestions)
+}
+
 fn Job.run(self, risks: Risks) -> Piece {
+  claim result.is_from(risks)
+
   match self {
     :check_batch(at) => {
       (found, suggestions) = batches.check(risks, risks.timetable.batches.at(at))
@@ -45,7 +69,7 @@ fn Job.run(self, risks: Risks) -> Piece {
       text.reserve_exact(found.sum(collision => 64 * collision.chains.size))
       for collision in found { add_collision(edit text, risks, collision) }
       lines = advice(risks.plan, suggestions)
-      :collisions(text, found.size, suggestions, lines)
+      :collisions(at, text, found.size, suggestions, lines)
     }
     :list_effects(first) => {
       :effects(
@@ -63,18 +87,28 @@ type Writer<T> {
   suggestions: List<List<Suggestion>> = [],  // For each batch so far.
   advice: List<u8> = copy advice_heading.bytes,
   has_effects: Bool = false,
+  settled: List<Suggestion> = [],  // Those that have been written.
+}
+
+spec fn Writer.is_sound<T>(self, risks: Risks) -> Bool {
+  opaque
+  batches.are_checked(risks.plan, risks.timetable, @suggestions) and are_safe(risks.plan, @settled)
 }
 
 // A section that has no lines is left out, heading and all.
 fn Writer.add<T: Output>(edit self, risks: Risks, take piece: Piece) {
+  claim if (old self).is_sound(risks) and piece.is_from(risks) { @is_sound(risks) }
+
   match take piece {
-    :collisions(text, count, suggestions, lines) => {
+    :collisions(batch, text, count, suggestions, lines) => {
+      if batch != @suggestions.size { panic("the batches come in order") }
       if count > 0 { @output.write(text) }
       @collision_count += count
       @suggestions.push(suggestions)
       @advice.append(lines)
       if @suggestions.size == risks.timetable.batches.count() and @collision_count > 0 {
-        @write_advice(risks)
+        @settled = batches.settle(risks, risks.timetable, @suggestions)
+        @write_advice(risks.plan)
       }
     }
     :effects(text) => if not text.is_empty() {
@@ -87,11 +121,11 @@ fn Writer.add<T: Output>(edit self, risks: Risks, take piece: Piece) {
   }
 }
 
-fn Writer.write_advice<T: Output>(edit self, risks: Risks) {
-  settled = batches.settle(risks, risks.timetable, @suggestions)
-  if settled != @suggestions.flatten() {
+// The batches have worded their own suggestions already, and those usually stand.
+fn Writer.write_advice<T: Output>(edit self, plan: Plan) {
+  if @settled != @suggestions.flatten() {
     @advice.truncate(advice_heading.size)
-    @advice.append(advice(risks.plan, settled))
+    @advice.append(advice(plan, @settled))
   }
 
   @advice.push('\n')

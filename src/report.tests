@@ -1,6 +1,7 @@
 import ./model
 import ./parser
 import ./plain/checking
+import ./plain/plans { format_window }
 import ./plain/reading
 import ./rows { lanes }
 
@@ -13,7 +14,7 @@ Page is Output {
 }
 
 fn expect_plain_report(input: [u8]) {
-  (page, _) = write_report(Risks(parser.parse(input)), Page {})
+  page = write_report(Risks(parser.parse(input)), Page {}).output
   expect page.text.utf8_lossy() == checking.report(reading.parse(input))
 }
 
@@ -37,4 +38,18 @@ test "a wide plan fills a strip with changes that move, and with those that stop
   risks = Risks(plan.packed())
   expect batches.check(risks, risks.timetable.batches.at(0)).1.size > lanes
   expect plan.changes.count(change => change.stops.size > 1) > lanes
+}
+
+// The claim about slots is about those that are returned.
+test "the slots that are written are those that are returned" (seed: u64) {
+  plan = model.layered_plan(seed)
+  outcome = write_report(Risks(plan.packed()), Page {})
+  text = outcome.output.text.utf8_lossy()
+  advice = (text.cut_text(advice_heading).1 else "").cut_text("\n\n").0
+  lines = outcome.suggestions.map(suggestion => {
+    slot = suggestion.slot else panic("a random plan always has room")
+    "  {plan.changes[suggestion.change].name} {format_window(slot)}"
+  })
+
+  expect advice == lines.join("\n")
 }
