@@ -4,16 +4,19 @@
 // looking up who has cut the other links of the needs that it cuts. Pairs that meet there are
 // examined. Larger groups show up as services that are in doubt for longer than any collision
 // explains.
+import ./accounts { complete_doubts_account_for, is_accounted_for }
 import ./bookings { Bookings }
 import ./chains { Collision, Examiner }
 import ./culprits
 import ./diary { no_gaps_open }
 import ./doubts
 import ./graph { LinkId }
-import ./meaning { is_planned_at }
-import ./plan { ChangeId, ServiceId }
+import ./ledger { Ledger, is_reported }
+import ./meaning { Group, is_planned_at }
+import ./plan { ChangeId, Plan, ServiceId }
 import ./postponements { Chooser, Postponement }
 import ./risks { Risks }
+import ./survivors { is_cleared }
 import ./window { Time, Window, first_time, last_time }
 
 pub data Findings { collisions: List<Collision>, postponed: List<Postponement>, bookings: Bookings }
@@ -22,14 +25,38 @@ type Sweep {
   bookings: Bookings,
   chooser: Chooser,
   examiner: Examiner,
-  found: List<Collision> = [],
+  ledger: Ledger,
   postponed: List<Postponement> = [],
-
-  // For each service, the collision over it that ends last, as a position in `ends`.
-  explanations: List<u32>,
-  ends: List<Time> = [first_time],
-
   watched: List<ServiceId> = [],  // Those that may be in doubt for longer than is explained.
+}
+
+// From this time on, each doubt is either explained or watched.
+spec fn Sweep.is_alert(self, now: Time) -> Bool {
+  @ledger.is_current(now) and every service: ServiceId {
+    every time: Time {
+      if now <= time and @bookings.is_doubted(service, time) {
+        @watched.has(service) or time < @ledger.last_end(service)
+      }
+    }
+  }
+}
+
+// Whatever any group of these changes endangers at this time is in a collision that has that time.
+pub spec fn misses_nothing_at(
+  plan: Plan,
+  changes: [ChangeId],
+  found: [Collision],
+  time: Time,
+) -> Bool {
+  every group: Group {
+    every service: ServiceId {
+      if group.is_under_way(plan, time)
+          and (every change in group.changes { changes.has(change) })
+          and group.endangers(plan, service) {
+        is_reported(found, service, time)
+      }
+    }
+  }
 }
 
 pub spec fn is_booked_as_planned(risks: Risks, bookings: Bookings, change: ChangeId) -> Bool {
@@ -42,6 +69,10 @@ pub spec fn is_booked_as_planned(risks: Risks, bookings: Bookings, change: Chang
 // of those to account for every postponement, and every endangered service at every moment.
 // Changes that start together are taken in the order given.
 pub fn find(risks: Risks, changes: [ChangeId]) -> Findings {
+  claim every time: Time {
+    misses_nothing_at(risks.plan, changes, result.collisions, time)
+  }
+
   claim doubts.are_complete(result.bookings, risks.graph)
   claim every change in changes { is_booked_as_planned(risks, result.bookings, change) }
   claim every postponement in result.postponed { changes.has(postponement.change) }
@@ -51,11 +82,12 @@ pub fn find(risks: Risks, changes: [ChangeId]) -> Findings {
     bookings: Bookings(risks.graph, entries.sum(entry => entry.2.size)),
     chooser: Chooser(risks),
     examiner: Examiner(risks),
-    explanations: List.filled(risks.graph.size(), u32(0)),
+    ledger: Ledger(risks.graph.size()),
   }
 
   var now: Time = first_time, failing = List<LinkId>(), doubted = List<ServiceId>()
   for done, (change, window, links) in entries {
+    invariant sweep.is_alert(now) and sweep.has_swept(risks.plan, changes, now)
     invariant doubts.are_complete(sweep.bookings, risks.graph)
     invariant sweep.bookings.doubts.has_no_gaps_from(now)
       and every at in done..entries.size { now <= entries[at].1.start }
@@ -64,22 +96,22 @@ pub fn find(risks: Risks, changes: [ChangeId]) -> Findings {
 
     proof no_gaps_open(sweep.bookings.doubts, now, window.start)
     if window.start > now {
-      sweep.find_groups_between(risks, now, window.start)
+      sweep.find_groups_between(risks, now, window.start, proof_only(changes))
       now = window.start
     }
 
     doubts.book(edit sweep.bookings, risks.graph, change, window, links, edit failing)
     if not failing.is_empty() {
-      sweep.handle_failing_needs(risks, change, failing)
+      sweep.handle_failing_needs(risks, change, failing, now)
       doubts.raise(edit sweep.bookings, risks.graph, now, failing, edit doubted)
       sweep.watch(doubted)
     }
   }
 
-  sweep.find_groups_between(risks, now, last_time)
-  sweep.found.sort_by(collision => (collision.window.start, collision.changes[..]))
+  sweep.find_groups_between(risks, now, last_time, proof_only(changes))
+  proof meaning.all_is_over_at_last(risks.plan)
   Findings {
-    collisions: take sweep.found,
+    collisions: (take sweep.ledger).finish(),
     postponed: take sweep.postponed,
     bookings: take sweep.bookings,
   }
@@ -107,18 +139,26 @@ fn in_order(risks: Risks, changes: [ChangeId]) -> List<(ChangeId, Window, [LinkI
   entries
 }
 
-fn Sweep.handle_failing_needs(edit self, risks: Risks, change: ChangeId, links: [LinkId]) {
-  claim identical(@bookings, old @bookings)
+fn Sweep.handle_failing_needs(
+  edit self,
+  risks: Risks,
+  change: ChangeId,
+  links: [LinkId],
+  now: Time,
+) {
+  claim @has_added(old self, now)
   claim every postponement in @postponed {
     postponement.change == change or (old @postponed).has(postponement)
   }
 
   for other in @partners(risks, change, links) {
-    @add(risks, [min(change, other), max(change, other)])
+    invariant @has_added(old self, now) and @postponed == old @postponed
+
+    @add(risks, [min(change, other), max(change, other)], now)
   }
 
   if @chooser.judge(risks, @bookings, change, links) is some(postponement) {
-    if postponement.culprits.size > 2 { @add(risks, postponement.culprits) }
+    if postponement.culprits.size > 2 { @add(risks, postponement.culprits, now) }
     @postponed.push(postponement)
   }
 }
@@ -143,52 +183,127 @@ fn Sweep.partners(self, risks: Risks, change: ChangeId, links: [LinkId]) -> List
 }
 
 fn Sweep.watch(edit self, doubted: [ServiceId]) {
+  claim identical(self, Sweep { ..old self, watched: @watched })
+  claim every service in old @watched { @watched.has(service) }
+  claim every service in doubted {
+    @watched.has(service) or @bookings.doubts.last_end(service) <= @ledger.last_end(service)
+  }
+
   for service in doubted {
-    if @bookings.doubted_until(service) > @explained_until(service) { @watched.push(service) }
+    if @bookings.doubted_until(service) > @ledger.explained_until(service) {
+      @watched.push(service)
+    }
   }
 }
 
-inline fn Sweep.explained_until(self, service: ServiceId) -> Time { @ends[@explanations[service]] }
+// Collisions have been added, and the bookings and the watched services are the same.
+spec fn Sweep.has_added(self, was: Sweep, now: Time) -> Bool {
+  identical(@bookings, was.bookings)
+    and @watched == was.watched
+    and @ledger.extends(was.ledger)
+    and (@ledger.is_current(now) or not was.ledger.is_current(now))
+}
 
-fn Sweep.add(edit self, risks: Risks, take group: List<ChangeId>) {
-  collision = @examiner.examine(risks, group)
-  place = u32(@ends.size)
-  @ends.push(collision.window.end)
-  for service in collision.services {
-    if @explained_until(service) < collision.window.end { @explanations[service] = place }
+fn Sweep.add(edit self, risks: Risks, take group: List<ChangeId>, now: Time) {
+  claim @has_added(old self, now) and @postponed == old @postponed
+
+  @ledger.add(@examiner.examine(risks, group), now)
+}
+
+spec fn Sweep.has_swept(self, plan: Plan, changes: [ChangeId], now: Time) -> Bool {
+  every time: Time {
+    if time < now { misses_nothing_at(plan, changes, @ledger.collisions, time) }
   }
-
-  @found.push(collision)
 }
 
 // Finds culprits for each endangered service that no collision explains. No change starts between
 // the two times, but one group may outlast another that explained the same service.
-fn Sweep.find_groups_between(edit self, risks: Risks, start: Time, end: Time) {
+fn Sweep.find_groups_between(
+  edit self,
+  risks: Risks,
+  start: Time,
+  end: Time,
+  changes: ProofOnly<List<ChangeId>>,
+) {
+  proved require start <= end, doubts.are_complete(@bookings, risks.graph)
+  proved require @is_alert(start), @has_swept(risks.plan, changes, start)
+  proved require every change in changes {
+    is_booked_as_planned(risks, @bookings, change)
+      or (risks.plan.windows.get(change) is some(window) and window.start >= end)
+  }
+
+  claim @is_alert(end) and @has_swept(risks.plan, changes, end)
+  claim identical(@bookings, old @bookings) and @postponed == old @postponed
+
+  prove every time: Time {
+    every group: Group {
+      if time < end
+          and group.is_under_way(risks.plan, time)
+          and (every change in group.changes { changes.has(change) }) {
+        is_accounted_for(risks, @bookings, group, time)
+      }
+    }
+  } by {
+    complete_doubts_account_for(risks, @bookings, group, time)
+  }
+
   var now = start
   while now < end and not @watched.is_empty() {
-    var watched = @watched.take()
-    watched.sort()
-    watched.dedup()
-    @find_groups(risks, watched, now)
+    invariant now <= end and @is_alert(now) and @has_swept(risks.plan, changes, now)
+    invariant identical(@bookings, old @bookings) and @postponed == old @postponed
 
-    watched.retain(
-      service => @bookings.doubted_until(service) > max(now, @explained_until(service))
-    )
-    var next = end
-    for service in watched {
-      if @explained_until(service) > now { next = min(next, @explained_until(service)) }
-    }
-
-    @watched = watched
-    now = next
+    @watched.sort()
+    @watched.dedup()
+    @find_groups(risks, now)
+    now = @next_look(now, end)
   }
 }
 
-fn Sweep.find_groups(edit self, risks: Risks, services: [ServiceId], now: Time) {
+// Stops watching the services that need it no more. Returns when an explanation for one of the
+// others runs out, or else `end`.
+inline fn Sweep.next_look(edit self, now: Time, end: Time) -> Time {
+  proved require now < end, @is_alert(now)
+  claim identical(self, Sweep { ..old self, watched: @watched })
+  claim now < result <= end and @is_alert(now)
+  claim every service in @watched {
+    (old @watched).has(service) and not now < @ledger.last_end(service) < result
+  }
+
+  var kept = List<ServiceId>(), next = end
+  kept.reserve_exact(@watched.size)
+  for done, service in @watched {
+    invariant now < next <= end
+    invariant every id in kept { @watched.has(id) and not now < @ledger.last_end(id) < next }
+    invariant every id in @watched[..done] {
+      kept.has(id) or @bookings.doubts.last_end(id) <= max(now, @ledger.last_end(id))
+    }
+
+    until = @ledger.explained_until(service)
+    if @bookings.doubted_until(service) <= max(now, until) { continue }
+    kept.push(service)
+    if until > now { next = min(next, until) }
+  }
+
+  @watched = kept
+  next
+}
+
+fn Sweep.find_groups(edit self, risks: Risks, now: Time) {
+  claim @has_added(old self, now) and @postponed == old @postponed
+  claim every service in @watched {
+    @ledger.last_end(service) > now or is_cleared(risks, @bookings, service, now)
+  }
+
   var safe = Set<ServiceId>()
-  for service in services {
-    if @explained_until(service) > now or @bookings.doubted_until(service) <= now { continue }
-    if safe.has(service) { continue }
+  for done in 0..@watched.size {
+    invariant @has_added(old self, now) and @postponed == old @postponed
+    invariant every id in safe { is_cleared(risks, @bookings, id, now) }
+    invariant every id in @watched[..done] {
+      @ledger.last_end(id) > now or is_cleared(risks, @bookings, id, now)
+    }
+
+    service = @watched[done]
+    if @is_decided(service, safe, now) { continue }
     verdict = culprits.judge(
       risks,
       service,
@@ -197,8 +312,18 @@ fn Sweep.find_groups(edit self, risks: Risks, services: [ServiceId], now: Time) 
     )
 
     match verdict {
-      :endangered_by(group) => @add(risks, group)
-      :safe(others, _, _) => safe.extend(others)
+      :endangered_by(group) => @add(risks, group, now)
+      :safe(survivors) => survivors.clear(risks, @bookings, now, edit safe)
+    }
+
+    if not @is_decided(service, safe, now) {
+      panic("a verdict is about the service that was judged")
     }
   }
+}
+
+inline fn Sweep.is_decided(self, service: ServiceId, safe: Set<ServiceId>, now: Time) -> Bool {
+  @ledger.explained_until(service) > now
+    or @bookings.doubted_until(service) <= now
+    or safe.has(service)
 }

@@ -6,13 +6,11 @@ import ./graph { LinkId }
 import ./plan { ChangeId, ServiceId }
 import ./risks { Risks }
 import ./sets { sorted_has }
+import ./survivors { Survivors }
 
 pub type Verdict =
-  // These are in ascending order, and there's none to spare.
-  | endangered_by(List<ChangeId>)
-  // The service and any others that turned out to be safe too. The survivors are all the suspects
-  // that stayed up, without the changes that were left out for taking the service down alone.
-  | safe(services: List<ServiceId>, survivors: List<ServiceId>, left_out: List<ChangeId>)
+  | endangered_by(List<ChangeId>)  // In ascending order, and with none to spare.
+  | safe(Survivors)
 
 // An alternative is lost if any of `cutters` is applied, or if the suspect at this place is down.
 type Alternative { cutters: List<ChangeId>, suspect: Size? }
@@ -40,15 +38,14 @@ pub fn judge(
   var group = involved.filter(change => not risks.reach.takes_down(change, service))
   is_down = inquiry.down_under(group)
   if not is_down[0] {
-    // A suspect that's up is safe too, unless it's threatened by a change that was left out.
-    left_out = involved.filter(change => risks.reach.takes_down(change, service))
-    var survivors = List<ServiceId>()
+    var services = List<ServiceId>()
     for at, suspect in inquiry.suspects {
-      if not is_down[at] { survivors.push(suspect) }
+      if not is_down[at] { services.push(suspect) }
     }
 
-    safe = survivors.filter(id => left_out.all(change => risks.reach.takes_down(change, id)))
-    return :safe(safe, survivors, left_out)
+    services.sort()
+    left_out = involved.filter(change => risks.reach.takes_down(change, service))
+    return :safe(Survivors { services, left_out })
   }
 
   // No change takes the service down alone, so two are always needed.

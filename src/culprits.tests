@@ -16,8 +16,10 @@ fn expect_verdicts_match_model(plan: Plan) {
       )
 
       match verdict {
-        :safe(services, _, _) =>
+        :safe(survivors) => {
+          services = survivors.safe(risks)
           expect services.has(service) and not services.any(id => endangered.has(id))
+        }
         :endangered_by(group) => {
           expect endangered.has(service)
           expect group.size >= 2 and group.all(change => changes.has(change))

@@ -177,12 +177,13 @@ pub inline fn raise(
 ) {
   proved require are_heard(bookings, graph), await_links(bookings, graph, now, failing)
   proved require bookings.doubts.has_no_gaps_from(now)
-  claim are_complete(bookings, graph) and bookings.extends(old bookings)
-  claim bookings.doubts.has_no_gaps_from(now)
+  claim are_complete(bookings, graph)
+  claim are_listed(old bookings, bookings, now, [], doubted)
 
   doubted.clear()
   for done, link in failing {
-    invariant bookings.extends(old bookings) and await_services(bookings, graph, now, doubted, 0)
+    invariant are_listed(old bookings, bookings, now, [], doubted)
+    invariant await_services(bookings, graph, now, doubted, 0)
     invariant await_links(bookings, graph, now, failing[done..])
 
     doubt_need(edit bookings, graph, now, link, edit doubted)
@@ -190,7 +191,8 @@ pub inline fn raise(
 
   var next: Size = 0
   while next < doubted.size {
-    invariant bookings.extends(old bookings) and await_services(bookings, graph, now, doubted, next)
+    invariant are_listed(old bookings, bookings, now, [], doubted)
+    invariant await_services(bookings, graph, now, doubted, next)
     invariant are_raised(bookings, graph)
 
     provider = doubted[next]

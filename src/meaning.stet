@@ -1,6 +1,6 @@
 // What a plan means, in the words that the claims use. None of this is ever run.
 import ./plan { ChangeId, NeedId, Plan, ServiceId }
-import ./window { Time }
+import ./window { Time, last_time }
 
 spec data Walk { services: List<ServiceId> }
 
@@ -208,5 +208,27 @@ pub proof fn group_takes_what_one_does(plan: Plan, group: Group, service: Servic
   } by {
     down_is_settled(plan, stopped_by(plan, group.changes))
     down_is_least(plan, plan.stops.list(change), id => group.takes_down(plan, id))
+  }
+}
+
+// The group takes the service down, though each of its changes is safe for that service alone.
+pub spec fn Group.endangers(self, plan: Plan, service: ServiceId) -> Bool {
+  @takes_down(plan, service) and not @one_takes_down(plan, service)
+}
+
+pub spec fn Group.is_under_way(self, plan: Plan, time: Time) -> Bool {
+  every change in @changes { is_planned_at(plan, change, time) }
+}
+
+// No window has the last second that there is.
+pub proof fn all_is_over_at_last(plan: Plan) {
+  claim every group: Group {
+    every service: ServiceId {
+      if group.is_under_way(plan, last_time) { not group.takes_down(plan, service) }
+    }
+  } by {
+    all_is_up_at_rest(plan, service)
+    down_is_settled(plan, [])
+    down_is_least(plan, stopped_by(plan, group.changes), id => is_down(plan, [], id))
   }
 }

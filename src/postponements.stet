@@ -110,7 +110,7 @@ fn Chooser.first_culprits(
 
     match take verdict {
       :endangered_by(group) => return group
-      :safe(services, _, _) => for id in services { @in_doubt.remove(id) }
+      :safe(survivors) => for id in survivors.safe(risks) { @in_doubt.remove(id) }
     }
   }
 

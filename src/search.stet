@@ -5,6 +5,7 @@
 // need.
 part proofs/search
 
+import ./accounts { is_accounted_for }
 import ./bookings { Bookings }
 import ./culprits
 import ./doubts
@@ -13,7 +14,7 @@ import ./meaning { Group, down_is_least, down_is_settled, is_down_alone, is_unme
 import ./periods { any_covers, are_latest_first, shared_periods }
 import ./plan { ChangeId, NeedId, Plan, ServiceId }
 import ./risks { Risks, is_cut_or_down }
-import ./survivors { Evidence, is_accounted_for, survives }
+import ./survivors { survives }
 import ./window { Time, Window, last_time }
 
 // The change can join any group that's booked for this time, and add only what it takes down alone.
@@ -258,14 +259,9 @@ fn try_at(
     },
   )
 
-  :safe(_, survivors, left_out) = verdict else return (true, min(cut_until, doubt_until))
-
-  // The verdict isn't proved, so its evidence goes through a check that is.
-  evidence = Evidence { change, service, survivors: survivors.sorted(), left_out }
-  until = evidence.holds_until(risks, bookings, now)
-  if until <= now {
-    panic("the survivors of a safe verdict meet each other's needs")
+  // The verdict isn't proved, so a safe one goes through a check that is.
+  match verdict {
+    :endangered_by(_) => (true, min(cut_until, doubt_until))
+    :safe(survivors) => (false, survivors.last_until(risks, bookings, change, service, now))
   }
-
-  (false, until)
 }

@@ -3,20 +3,17 @@
 // A slot endangers nothing new, so the collisions stay the same as slots are booked.
 part proofs/slots
 
+import ./accounts { complete_doubts_account_for, is_accounted_for }
 import ./bookings { Bookings }
 import ./chains { Collision }
 import ./collisions { is_booked_as_planned }
 import ./doubts
-import ./graph { LinkId, end_link, first_link, graph_has_need, is_required }
-import ./meaning {
-  Group, down_is_least, is_planned_at, is_unmet, more_take_down_no_less, stopped_by,
-}
-import ./plan { ChangeId, NeedId, Plan, ServiceId }
-import ./risks { Risks, is_cut_or_down }
+import ./meaning { Group, is_planned_at, more_take_down_no_less }
+import ./plan { ChangeId }
+import ./risks { Risks }
 import ./rows { empty_row, lanes }
 import ./safety { are_later, are_safe_at, has_slot_at, is_booked_at }
 import ./search { can_join, find_slot }
-import ./survivors { is_accounted_for }
 import ./window { Time, Window }
 
 // There's no slot only if it would end after the year 9999.

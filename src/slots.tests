@@ -1,17 +1,17 @@
 import ./collisions
 import ./model
-import ./plain/plans
+import ./plain/plans { Plan }
 import ./samples { sample }
 import ./window { Time, last_time }
 
-fn suggestions_for(plan: plans.Plan) -> List<Suggestion> {
+fn suggestions_for(plan: Plan) -> List<Suggestion> {
   risks = Risks(plan.packed())
   findings = collisions.find(risks, model.ids_below(risks.plan.changes.count()))
   moved = findings.postponed.map(postponement => postponement.change)
   suggest(risks, moved, findings.collisions, findings.bookings)
 }
 
-fn summary(plan: plans.Plan) -> Text {
+fn summary(plan: Plan) -> Text {
   lines = suggestions_for(plan).map(suggestion => {
     slot = suggestion.slot else return "C{suggestion.change} never"
     "C{suggestion.change} {slot.start}..{slot.end}"
@@ -59,14 +59,12 @@ test "there's no slot after the year 9999" {
 
 fn Suggestion.window(self) -> Window { @slot else panic("a random plan always has room") }
 
-fn after_taking(take plan: plans.Plan, suggestions: [Suggestion]) -> plans.Plan {
+fn after_taking(take plan: Plan, suggestions: [Suggestion]) -> Plan {
   for suggestion in suggestions { plan.changes[suggestion.change].window = suggestion.window() }
   plan
 }
 
-fn down_at(plan: plans.Plan, time: Time) -> Set<u32> {
-  model.down(plan, model.under_way(plan, time))
-}
+fn down_at(plan: Plan, time: Time) -> Set<u32> { model.down(plan, model.under_way(plan, time)) }
 
 test "no choice of suggestions creates a new outage" (seed: u64) {
   plan = model.random_plan(seed)

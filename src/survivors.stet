@@ -1,7 +1,10 @@
-// Confirms that a service stays up when a change joins all that's booked, and finds for how long.
+// Confirms the verdict that a service is safe, and finds how long it stays so.
 //
-// The evidence is a set of *survivors*: services whose needs are each met by another survivor, or
-// by an alternative that's neither cut nor in doubt.
+// The evidence is a set of *survivors*: services whose needs are each met by an alternative that
+// isn't cut, and that's either another survivor or not in doubt.
+part proofs/survivors
+
+import ./accounts { is_accounted_for }
 import ./bookings { Bookings }
 import ./graph { LinkId, first_link, is_required }
 import ./meaning { Group, down_is_least, down_is_settled, is_down_alone, is_unmet, stopped_by }
@@ -10,16 +13,6 @@ import ./risks { Risks, is_cut_or_down }
 import ./sets { sorted_has }
 import ./lists { ascends }
 import ./window { Time, last_time }
-
-// The group is booked for this time, and all that it takes down only together is in doubt.
-pub spec fn is_accounted_for(risks: Risks, bookings: Bookings, group: Group, time: Time) -> Bool {
-  (every change in group.changes { bookings.has_change(risks.reach, change, time) })
-    and every service: ServiceId {
-      if group.takes_down(risks.plan, service) {
-        group.one_takes_down(risks.plan, service) or bookings.is_doubted(service, time)
-      }
-    }
-}
 
 // Each of the service's needs has an alternative that survives both the group and the change.
 pub spec fn has_needs_met(plan: Plan, group: Group, change: ChangeId, service: ServiceId) -> Bool {
@@ -51,33 +44,136 @@ pub spec fn survives(
   }
 }
 
-pub data Evidence {
+// No group that's booked for any time from now on endangers the service.
+pub spec fn is_cleared(risks: Risks, bookings: Bookings, service: ServiceId, now: Time) -> Bool {
+  every time: Time {
+    every group: Group {
+      if now <= time < last_time and is_accounted_for(risks, bookings, group, time) {
+        not group.endangers(risks.plan, service)
+      }
+    }
+  }
+}
+
+// The suspects that stayed up when one was judged, and the changes that were left out because they
+// take that one down alone. Both are in ascending order.
+pub data Survivors { services: List<ServiceId>, left_out: List<ChangeId> }
+
+// A survivor is safe too, unless it's threatened by a change that was left out.
+pub fn Survivors.safe(self, risks: Risks) -> List<ServiceId> {
+  claim every service in result { @vouch_for(risks.plan, service) }
+
+  var safe = List<ServiceId>()
+  for service in @services {
+    if @left_out.all(change => risks.takes_down(change, service)) { safe.push(service) }
+  }
+
+  safe
+}
+
+spec fn Survivors.vouch_for(self, plan: Plan, service: ServiceId) -> Bool {
+  @services.has(service) and every change in @left_out { is_down_alone(plan, change, service) }
+}
+
+// Returns until when a service is sure to survive if a change joins all that's booked.
+pub fn Survivors.last_until(
+  self,
+  risks: Risks,
+  bookings: Bookings,
   change: ChangeId,
   service: ServiceId,
-  survivors: List<ServiceId>,  // In ascending order.
-  left_out: List<ChangeId>,    // These take the service down alone, so their cuts don't count.
+  now: Time,
+) -> Time {
+  require @services.has(service), every other in @left_out { risks.takes_down(other, service) }
+  claim every time in now..result { survives(risks, bookings, change, service, time) }
+
+  cleared = Set<ServiceId>()
+  until = Evidence { survivors: self, cleared, joining: (change, service) }.holds_until(
+    risks, bookings, now,
+  )
+  if until <= now {
+    panic("the survivors of a safe verdict meet each other's needs")
+  }
+
+  until
+}
+
+// Adds the safe services to those that are cleared. Nothing that's booked may start after `now`.
+pub fn Survivors.clear(
+  self,
+  risks: Risks,
+  bookings: Bookings,
+  now: Time,
+  edit cleared: Set<ServiceId>,
+) {
+  proved require every service in cleared { is_cleared(risks, bookings, service, now) }
+  claim every service in cleared { is_cleared(risks, bookings, service, now) }
+
+  until = Evidence { survivors: self, cleared, joining: none }.holds_until(risks, bookings, now)
+  if until < last_time {
+    panic("the survivors of a safe verdict meet each other's needs")
+  }
+
+  cleared.extend(@safe(risks))
+}
+
+type Evidence {
+  survivors: read Survivors,
+  cleared: read Set<ServiceId>,  // These are known to be safe, though they're in doubt.
+  // A change that isn't booked, and a service that has to survive it.
+  joining: (ChangeId, ServiceId)?,
 }
 
 // Returns `now` if the evidence doesn't hold even then.
-pub fn Evidence.holds_until(self, risks: Risks, bookings: Bookings, now: Time) -> Time {
-  require @survivors.is_sorted() and sorted_has(@survivors, @service)
-  require every other in @left_out { risks.takes_down(other, @service) }
-  claim every time in now..result { survives(risks, bookings, @change, @service, time) }
+fn Evidence.holds_until(self, risks: Risks, bookings: Bookings, now: Time) -> Time {
+  require @survivors.services.is_sorted()
+  claim every time: Time {
+    every group: Group {
+      if now <= time < result and @applies_to(risks, bookings, group, time) {
+        @is_borne_out(risks.plan, group)
+      }
+    }
+  } by {
+    survivors_stay_up(self, risks, bookings, group, time)
+  }
 
   var until: Time = last_time
-  for done, survivor in @survivors {
+  for done, survivor in @survivors.services {
     invariant every time in now..until {
-      every at in 0..done { @upholds(risks, bookings, @survivors[at], time) }
+      every at in 0..done { @upholds(risks, bookings, @survivors.services[at], time) }
     }
 
     until = min(until, @upholds_until(risks, bookings, survivor, now))
   }
 
-  prove every time in now..until { survives(risks, bookings, @change, @service, time) } by {
-    evidence_is_enough(self, risks, bookings, time)
-  }
-
   until
+}
+
+spec fn Evidence.applies_to(
+  self,
+  risks: Risks,
+  bookings: Bookings,
+  group: Group,
+  time: Time,
+) -> Bool {
+  is_accounted_for(risks, bookings, group, time)
+    and (every change in group.changes { not @survivors.left_out.has(change) })
+    and every service in @cleared { not group.endangers(risks.plan, service) }
+}
+
+spec fn Evidence.is_borne_out(self, plan: Plan, group: Group) -> Bool {
+  (every survivor in @survivors.services { not group.endangers(plan, survivor) })
+    and if @joining is some((change, service)) and @survivors.services.has(service) {
+      group.one_takes_down(plan, service) or has_needs_met(plan, group, change, service)
+    } else {
+      true
+    }
+}
+
+spec fn Evidence.is_taken(self, plan: Plan, survivor: ServiceId, provider: ServiceId) -> Bool {
+  @joining is some((change, service))
+    and service == survivor
+    and is_down_alone(plan, change, provider)
 }
 
 spec fn Evidence.upholds(
@@ -101,8 +197,10 @@ spec fn Evidence.meets(
   time: Time,
 ) -> Bool {
   any at, provider in risks.plan.alternatives(need) {
-    not (survivor == @service and is_down_alone(risks.plan, @change, provider))
-      and (@survivors.has(provider) or not bookings.is_doubted(provider, time))
+    not @is_taken(risks.plan, survivor, provider)
+      and (@survivors.services.has(provider)
+        or @cleared.has(provider)
+        or not bookings.is_doubted(provider, time))
       and (is_required(risks.plan, need)
         or @spares(bookings, first_link(risks.plan, need) + at, time))
   }
@@ -110,7 +208,7 @@ spec fn Evidence.meets(
 
 spec fn Evidence.spares(self, bookings: Bookings, link: Int, time: Time) -> Bool {
   every other: ChangeId {
-    if bookings.is_cut_by(link, other, time) { @left_out.has(other) }
+    if bookings.is_cut_by(link, other, time) { @survivors.left_out.has(other) }
   }
 }
 
@@ -121,7 +219,7 @@ inline fn Evidence.upholds_until(
   survivor: ServiceId,
   now: Time,
 ) -> Time {
-  proved require ascends(@survivors)
+  proved require ascends(@survivors.services)
   claim every time in now..result { @upholds(risks, bookings, survivor, time) }
 
   plan = risks.plan
@@ -151,7 +249,7 @@ inline fn Evidence.meets_until(
   first: LinkId,
   now: Time,
 ) -> Time {
-  proved require ascends(@survivors), first == first_link(risks.plan, need)
+  proved require ascends(@survivors.services), first == first_link(risks.plan, need)
   claim every time in now..result { @meets(risks, bookings, survivor, need, time) }
 
   alternatives = risks.plan.needs.at(need)
@@ -159,8 +257,13 @@ inline fn Evidence.meets_until(
   for at, provider in alternatives {
     invariant every time in now..latest { @meets(risks, bookings, survivor, need, time) }
 
-    if survivor == @service and risks.takes_down(@change, provider) { continue }
-    sure_until = if sorted_has(@survivors, provider) {
+    if @joining is some((change, service))
+        and service == survivor
+        and risks.takes_down(change, provider) {
+      continue
+    }
+
+    sure_until = if sorted_has(@survivors.services, provider) or @cleared.has(provider) {
       last_time
     } else {
       bookings.next_doubt(provider, now)
@@ -181,93 +284,5 @@ inline fn Evidence.meets_until(
 inline fn Evidence.spares_until(self, bookings: Bookings, link: LinkId, now: Time) -> Time {
   claim every time in now..result { @spares(bookings, link, time) }
 
-  bookings.next_cut(link, now, other => not sorted_has(@left_out, other))
-}
-
-spec fn Evidence.holds(self, risks: Risks, bookings: Bookings, time: Time) -> Bool {
-  @survivors.has(@service)
-    and (every other in @left_out { is_down_alone(risks.plan, other, @service) })
-    and every survivor in @survivors { @upholds(risks, bookings, survivor, time) }
-}
-
-proof fn evidence_is_enough(evidence: Evidence, risks: Risks, bookings: Bookings, time: Time) {
-  require evidence.holds(risks, bookings, time)
-  claim survives(risks, bookings, evidence.change, evidence.service, time)
-
-  prove every group: Group {
-    if is_accounted_for(risks, bookings, group, time)
-        and not group.one_takes_down(risks.plan, evidence.service) {
-      has_needs_met(risks.plan, group, evidence.change, evidence.service)
-    }
-  } by {
-    survivors_stay_up(evidence, risks, bookings, group, time)
-  }
-}
-
-// This is what the group takes down, less the survivors that none of them takes down alone.
-spec fn Evidence.gives_up(self, plan: Plan, group: Group, service: ServiceId) -> Bool {
-  group.takes_down(plan, service)
-    and (not @survivors.has(service) or group.one_takes_down(plan, service))
-}
-
-// What's given up is settled, so nothing else is down.
-proof fn survivors_stay_up(
-  evidence: Evidence,
-  risks: Risks,
-  bookings: Bookings,
-  group: Group,
-  time: Time,
-) {
-  require evidence.holds(risks, bookings, time)
-  require is_accounted_for(risks, bookings, group, time),
-    not group.one_takes_down(risks.plan, evidence.service)
-  claim has_needs_met(risks.plan, group, evidence.change, evidence.service)
-
-  plan = risks.plan
-  prove every survivor in evidence.survivors {
-    every need: NeedId {
-      if plan.has_need(survivor, need) and not group.one_takes_down(plan, survivor) {
-        evidence.keeps_one(plan, group, survivor, need)
-      }
-    }
-  } by {
-    alternative_is_kept(evidence, risks, bookings, group, survivor, need, time)
-  }
-
-  down_is_settled(plan, stopped_by(plan, group.changes))
-  down_is_least(plan, stopped_by(plan, group.changes), id => evidence.gives_up(plan, group, id))
-}
-
-spec fn Evidence.keeps_one(
-  self,
-  plan: Plan,
-  group: Group,
-  survivor: ServiceId,
-  need: NeedId,
-) -> Bool {
-  any provider in plan.alternatives(need) {
-    not @gives_up(plan, group, provider)
-      and not (survivor == @service and is_down_alone(plan, @change, provider))
-  }
-}
-
-proof fn alternative_is_kept(
-  evidence: Evidence,
-  risks: Risks,
-  bookings: Bookings,
-  group: Group,
-  survivor: ServiceId,
-  need: NeedId,
-  time: Time,
-) {
-  require risks.plan.has_need(survivor, need), evidence.survivors.has(survivor)
-  require evidence.holds(risks, bookings, time)
-  require is_accounted_for(risks, bookings, group, time),
-    not group.one_takes_down(risks.plan, evidence.service)
-  claim group.one_takes_down(risks.plan, survivor)
-    or evidence.keeps_one(risks.plan, group, survivor, need)
-
-  prove evidence.meets(risks, bookings, survivor, need, time)
-
-  is_cut_or_down(risks, survivor, need)
+  bookings.next_cut(link, now, other => not sorted_has(@survivors.left_out, other))
 }

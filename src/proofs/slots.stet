@@ -1,71 +1,6 @@
 // Why the bookings account for every group of changes, as one slot after another is added.
 part of slots
 
-// What's in doubt and what the changes take down alone are settled together, so no more is down.
-proof fn complete_doubts_account_for(risks: Risks, bookings: Bookings, group: Group, time: Time) {
-  require doubts.are_complete(bookings, risks.graph)
-  require every change in group.changes { bookings.has_change(risks.reach, change, time) }
-  claim is_accounted_for(risks, bookings, group, time)
-
-  plan = risks.plan
-  prove every service: ServiceId {
-    every need: NeedId {
-      if is_unmet(plan, service, need, id => is_expected(plan, bookings, group, id, time)) {
-        is_expected(plan, bookings, group, service, time)
-      }
-    }
-  } by {
-    unmet_need_is_expected(risks, bookings, group, service, need, time)
-  }
-
-  down_is_least(
-    plan,
-    stopped_by(plan, group.changes),
-    id => is_expected(plan, bookings, group, id, time),
-  )
-}
-
-spec fn is_expected(
-  plan: Plan,
-  bookings: Bookings,
-  group: Group,
-  service: ServiceId,
-  time: Time,
-) -> Bool {
-  group.one_takes_down(plan, service) or bookings.is_doubted(service, time)
-}
-
-proof fn unmet_need_is_expected(
-  risks: Risks,
-  bookings: Bookings,
-  group: Group,
-  service: ServiceId,
-  need: NeedId,
-  time: Time,
-) {
-  spec plan = risks.plan
-
-  require doubts.are_complete(bookings, risks.graph)
-  require every change in group.changes { bookings.has_change(risks.reach, change, time) }
-  require is_unmet(plan, service, need, id => is_expected(plan, bookings, group, id, time))
-
-  claim is_expected(plan, bookings, group, service, time)
-
-  if group.one_takes_down(plan, service) { return }
-  graph_has_need(risks.graph, plan, service, need)
-  is_cut_or_down(risks, service, need)
-  doubts.doubts_reach_need(bookings, risks.graph, plan, service, need, time)
-  prove is_expected(plan, bookings, group, plan.alternatives(need)[0], time)
-  if is_required(plan, need) { return }
-  link = LinkId(first_link(plan, need))
-  prove every other in link..end_link(plan, need) { bookings.is_lost(other, time) } by {
-    prove is_expected(plan, bookings, group, plan.alternatives(need)[other - link], time)
-  }
-
-  prove bookings.is_failing(risks.graph, link, time)
-  prove not doubts.is_overlooked(bookings, risks.graph, link, time)
-}
-
 // Safe slots take down nothing new, so the doubts about the planned windows are still enough.
 proof fn slots_need_no_doubts(
   risks: Risks,
