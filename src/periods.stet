@@ -62,3 +62,16 @@ pub fn shared_periods(ours: [Window], theirs: [Window]) -> List<Window> {
 
   shared
 }
+
+// Joins the window to the last of the periods if they meet, and otherwise adds it to them.
+pub inline fn add_window(edit periods: List<Window>, window: Window) {
+  claim every time: Time {
+    any_covers(periods, time) == (any_covers(old periods, time) or window.covers(time))
+  }
+
+  if edit periods.last() is some(last) and last.start <= window.start <= last.end {
+    last = Window { start: last.start, end: max(last.end, window.end) }
+  } else {
+    periods.push(window)
+  }
+}

@@ -43,6 +43,7 @@ pub fn Risks.new(take plan: Plan) -> Risks {
 // Returns, for each service, which of these changes threaten it.
 pub fn Risks.threats(self, changes: [ChangeId]) -> List<Row> {
   require changes.size <= lanes
+  claim result.size == @plan.services.count()
   claim every service: ServiceId {
     every lane: Lane {
       if service < @plan.services.count() {

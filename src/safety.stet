@@ -1,7 +1,7 @@
 // What it means for suggested slots to be safe, and what follows from that. None of this is run.
 import ./meaning {
   Group, is_down_alone, is_down_under, is_planned_at, group_takes_what_one_does,
-  more_take_down_no_less,
+  more_take_down_no_less, threatens,
 }
 import ./plan { ChangeId, Plan, ServiceId }
 import ./slots { Suggestion }
@@ -19,13 +19,27 @@ pub spec fn are_later(plan: Plan, suggestions: [Suggestion]) -> Bool {
   }
 }
 
-// A change whose slot has this second can join any group of the changes that are booked for it.
+// A change whose slot has this second can join any group of the changes that are booked for it,
+// and is clear of the collisions that are planned for it.
 pub spec fn are_safe_at(plan: Plan, suggestions: [Suggestion], time: Time) -> Bool {
   opaque
+
   every change: ChangeId {
-    every group: Group {
-      if has_slot_at(suggestions, change, time) and is_booked_at(plan, suggestions, group, time) {
-        group.is_safe_with(plan, change)
+    if has_slot_at(suggestions, change, time) {
+      is_calm_for(plan, change, time) and every group: Group {
+        if is_booked_at(plan, suggestions, group, time) { group.is_safe_with(plan, change) }
+      }
+    }
+  }
+}
+
+// The planned windows endanger nothing that the change threatens.
+pub spec fn is_calm_for(plan: Plan, change: ChangeId, time: Time) -> Bool {
+  opaque
+  every group: Group {
+    every service: ServiceId {
+      if group.is_under_way(plan, time) and group.endangers(plan, service) {
+        not threatens(plan, change, service)
       }
     }
   }
@@ -73,6 +87,45 @@ pub proof fn no_choice_creates_an_outage(
   }
 }
 
+// In no second of a slot do any of the changes that are booked then, with or without its own,
+// endanger a service that its change threatens.
+pub proof fn every_second_passes_the_outage_check(
+  plan: Plan,
+  suggestions: [Suggestion],
+  change: ChangeId,
+  time: Time,
+  group: Group,
+  service: ServiceId,
+) {
+  require are_safe(plan, suggestions), has_slot_at(suggestions, change, time)
+  require is_booked_at(plan, suggestions, group, time), threatens(plan, change, service)
+  claim not group.endangers(plan, service)
+
+  only_planned_windows_endanger(plan, suggestions, time, group)
+  prove is_calm_for(plan, change, time)
+}
+
+pub spec fn planned_part(plan: Plan, group: Group, time: Time) -> Group {
+  Group { changes: group.changes.filter(change => is_planned_at(plan, change, time)) }
+}
+
+pub proof fn only_planned_windows_endanger(
+  plan: Plan,
+  suggestions: [Suggestion],
+  time: Time,
+  group: Group,
+) {
+  require are_safe_at(plan, suggestions, time), is_booked_at(plan, suggestions, group, time)
+  claim every service: ServiceId {
+    if group.endangers(plan, service) { planned_part(plan, group, time).endangers(plan, service) }
+  }
+
+  stayed = planned_part(plan, group, time).changes
+  moved = group.changes.filter(change => not is_planned_at(plan, change, time))
+  no_choice_creates_an_outage(plan, suggestions, time, stayed, moved)
+  more_take_down_no_less(plan, group.changes, stayed + moved)
+}
+
 proof fn joins_safely(
   plan: Plan,
   suggestions: [Suggestion],
@@ -88,7 +141,7 @@ proof fn joins_safely(
 
 // A new slot that's safe with all that's booked leaves the earlier slots safe too.
 pub proof fn one_more_is_safe(plan: Plan, earlier: [Suggestion], added: Suggestion, time: Time) {
-  require are_safe_at(plan, earlier, time)
+  require are_safe_at(plan, earlier, time), is_calm_for(plan, added.change, time)
   require every group: Group {
     if is_booked_at(plan, earlier, group, time) { group.is_safe_with(plan, added.change) }
   }

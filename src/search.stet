@@ -35,6 +35,10 @@ pub fn find_slot(
     risks.plan.windows.get(change) is some(window) and slot.postpones(window)
   }
 
+  claim if result is some(slot) {
+    every danger in known_dangers { not danger.overlaps(slot) }
+  }
+
   claim if result is some(slot) and is_ready(risks, bookings, change) {
     every time in slot.start..slot.end { can_join(risks, bookings, change, time) }
   }
@@ -114,13 +118,16 @@ inline fn Hazards.new(
   take dangers: List<Window>,
 ) -> Hazards {
   proved require after < last_time
+  claim every danger in dangers { result.dangers.has(danger) }
   claim every link in risks.reach.cut_list(change) {
     result.cover(risks, bookings, change, after, link)
   }
 
+  spec known = dangers
   var hazards = Hazards { dangers }
   links = risks.reach.cut(change)
   for done, link in links {
+    invariant known.is_prefix_of(hazards.dangers)
     invariant every at in 0..done { hazards.cover(risks, bookings, change, after, links[at]) }
 
     if not bookings.may_fail(risks.graph, link, after) { continue }

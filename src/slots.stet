@@ -7,12 +7,14 @@ import ./accounts { complete_doubts_account_for, is_accounted_for }
 import ./bookings { Bookings }
 import ./chains { Collision }
 import ./collisions { is_booked_as_planned }
+import ./dangers { collisions_in_reach, cover_collisions }
 import ./doubts
+import ./ledger { is_reported }
 import ./meaning { Group, is_planned_at, more_take_down_no_less }
-import ./plan { ChangeId }
+import ./plan { ChangeId, ServiceId }
 import ./risks { Risks }
-import ./rows { empty_row, lanes }
-import ./safety { are_later, are_safe_at, has_slot_at, is_booked_at }
+import ./rows { lanes }
+import ./safety { are_later, are_safe_at, has_slot_at, is_booked_at, is_calm_for }
 import ./search { can_join, find_slot }
 import ./window { Time, Window }
 
@@ -20,8 +22,8 @@ import ./window { Time, Window }
 pub data Suggestion { change: ChangeId, slot: Window? }
 
 // A change that has been given a slot stays booked in its planned window too. The office may then
-// take any of the suggestions and leave the rest. The changes and the collisions have to be in
-// order of their starts.
+// take any of the suggestions and leave the rest. This is quickest if the changes and the
+// collisions are in order of their starts.
 pub fn suggest(
   risks: Risks,
   changes: [ChangeId],
@@ -34,14 +36,21 @@ pub fn suggest(
     and every at, suggestion in result { suggestion.change == changes[at] }
   claim are_later(risks.plan, result)
   claim every time: Time {
-    if has_all_planned(risks, bookings, time) { are_safe_at(risks.plan, result, time) }
+    if Survey { bookings, collisions }.is_whole_at(risks, time) {
+      are_safe_at(risks.plan, result, time)
+    }
   }
 
-  spec planned = bookings
+  spec planned = Survey { bookings, collisions }
   var schedule = Schedule { bookings }, dangers = List<List<Window>>()
   for done, change in changes {
     invariant schedule.is_sound(risks, planned) and schedule.suggestions.size == done
     invariant every at, suggestion in schedule.suggestions { suggestion.change == changes[at] }
+    invariant done % lanes == 0
+      or every at in done..min(done - done % lanes + lanes, changes.size) {
+        dangers.get(at - (done - done % lanes)) is some(periods)
+          and cover_collisions(periods, risks.plan, changes[at], collisions)
+      }
 
     lane = done % lanes
     if lane == 0 {
@@ -54,20 +63,30 @@ pub fn suggest(
   take schedule.suggestions
 }
 
-// That fails only where a slot runs into another batch.
-pub spec fn has_all_planned(risks: Risks, bookings: Bookings, time: Time) -> Bool {
-  every change: ChangeId {
-    if is_planned_at(risks.plan, change, time) { bookings.has_change(risks.reach, change, time) }
-  }
+// What a sweep has found out about the planned windows of its batch.
+pub spec data Survey { bookings: Bookings, collisions: List<Collision> }
+
+// It has all that the whole plan has for this time, as it does until the next batch starts.
+pub spec fn Survey.is_whole_at(self, risks: Risks, time: Time) -> Bool {
+  (every change: ChangeId {
+    if is_planned_at(risks.plan, change, time) { @bookings.has_change(risks.reach, change, time) }
+  })
+    and every group: Group {
+      every service: ServiceId {
+        if group.is_under_way(risks.plan, time) and group.endangers(risks.plan, service) {
+          is_reported(@collisions, service, time)
+        }
+      }
+    }
 }
 
 type Schedule { bookings: Bookings, suggestions: List<Suggestion> = [] }
 
 // The slots so far are safe, and have been added to the bookings of the planned windows.
-spec fn Schedule.is_sound(self, risks: Risks, planned: Bookings) -> Bool {
-  doubts.are_complete(planned, risks.graph)
-    and @bookings.extends(planned)
-    and identical(@bookings.doubts, planned.doubts)
+spec fn Schedule.is_sound(self, risks: Risks, planned: Survey) -> Bool {
+  doubts.are_complete(planned.bookings, risks.graph)
+    and @bookings.extends(planned.bookings)
+    and identical(@bookings.doubts, planned.bookings.doubts)
     and are_later(risks.plan, @suggestions)
     and (every time: Time {
       every change: ChangeId {
@@ -77,7 +96,7 @@ spec fn Schedule.is_sound(self, risks: Risks, planned: Bookings) -> Bool {
       }
     })
     and every time: Time {
-      if has_all_planned(risks, planned, time) { are_safe_at(risks.plan, @suggestions, time) }
+      if planned.is_whole_at(risks, time) { are_safe_at(risks.plan, @suggestions, time) }
     }
 }
 
@@ -86,9 +105,10 @@ inline fn Schedule.add(
   risks: Risks,
   change: ChangeId,
   take dangers: List<Window>,
-  planned: ProofOnly<Bookings>,
+  planned: ProofOnly<Survey>,
 ) {
-  proved require @is_sound(risks, planned), is_booked_as_planned(risks, planned, change)
+  proved require @is_sound(risks, planned), is_booked_as_planned(risks, planned.bookings, change)
+  proved require cover_collisions(dangers, risks.plan, change, planned.collisions)
   claim @is_sound(risks, planned)
   claim @suggestions.last() is some(last)
     and last.change == change
@@ -97,38 +117,11 @@ inline fn Schedule.add(
   added = Suggestion { change, slot: find_slot(risks, @bookings, change, dangers) }
   prove added.slot is none or search.is_ready(risks, @bookings, change)
   prove every time: Time {
-    if has_all_planned(risks, planned, time) {
-      are_safe_at(risks.plan, @suggestions + [added], time)
-    }
+    if planned.is_whole_at(risks, time) { are_safe_at(risks.plan, @suggestions + [added], time) }
   } by {
     stays_safe(risks, planned, self, added, time)
   }
 
   if added.slot is some(slot) { @bookings.cut(risks.reach.cut(change), change, slot) }
   @suggestions.push(added)
-}
-
-// Returns, for each change, the periods in which a collision endangers a service that it threatens.
-simd fn collisions_in_reach(
-  risks: Risks,
-  changes: [ChangeId],
-  collisions: [Collision],
-) -> List<List<Window>> {
-  threats = risks.threats(changes)
-  var periods = List.filled(changes.size, List<Window>())
-  for collision in collisions {
-    window = collision.window
-    if window.end <= risks.plan.windows[changes[0]].start { continue }
-    var meeting = empty_row
-    for service in collision.services { meeting = meeting.union(threats[service]) }
-    while meeting.pop() is some(lane) {
-      if edit periods[lane].last() is some(last) and last.end >= window.start {
-        last = Window { start: last.start, end: max(last.end, window.end) }
-      } else {
-        periods[lane].push(window)
-      }
-    }
-  }
-
-  periods
 }

@@ -4,33 +4,35 @@ part of slots
 // Safe slots take down nothing new, so the doubts about the planned windows are still enough.
 proof fn slots_need_no_doubts(
   risks: Risks,
-  planned: Bookings,
+  planned: Survey,
   schedule: Schedule,
   group: Group,
   time: Time,
 ) {
-  require schedule.is_sound(risks, planned), has_all_planned(risks, planned, time)
+  require schedule.is_sound(risks, planned), planned.is_whole_at(risks, time)
   require is_booked_at(risks.plan, schedule.suggestions, group, time)
   claim is_accounted_for(risks, schedule.bookings, group, time)
 
-  plan = risks.plan
-  stayed = group.changes.filter(change => is_planned_at(plan, change, time))
-  moved = group.changes.filter(change => not is_planned_at(plan, change, time))
-  complete_doubts_account_for(risks, planned, Group { changes: stayed }, time)
-  safety.no_choice_creates_an_outage(plan, schedule.suggestions, time, stayed, moved)
-  more_take_down_no_less(plan, group.changes, stayed + moved)
+  complete_doubts_account_for(
+    risks,
+    planned.bookings,
+    safety.planned_part(risks.plan, group, time),
+    time,
+  )
+  safety.only_planned_windows_endanger(risks.plan, schedule.suggestions, time, group)
 }
 
 proof fn stays_safe(
   risks: Risks,
-  planned: Bookings,
+  planned: Survey,
   schedule: Schedule,
   added: Suggestion,
   time: Time,
 ) {
-  require schedule.is_sound(risks, planned), has_all_planned(risks, planned, time)
+  require schedule.is_sound(risks, planned), planned.is_whole_at(risks, time)
   require if added.slot is some(slot) and slot.covers(time) {
     can_join(risks, schedule.bookings, added.change, time)
+      and is_calm_for(risks.plan, added.change, time)
   }
 
   claim are_safe_at(risks.plan, schedule.suggestions + [added], time)

@@ -1,0 +1,99 @@
+// Finds the collisions that are within reach of the changes that have to move.
+import ./chains { Collision }
+import ./meaning { threatens }
+import ./periods { add_window, any_covers }
+import ./plan { ChangeId, Plan }
+import ./risks { Risks }
+import ./rows { Row, empty_row }
+import ./window { Time, Window, last_time }
+
+// From the change's planned start on, the periods have each collision over a service it threatens.
+pub spec fn cover_collisions(
+  periods: [Window],
+  plan: Plan,
+  change: ChangeId,
+  collisions: [Collision],
+) -> Bool {
+  every collision in collisions {
+    every time: Time {
+      if collision.window.covers(time)
+          and plan.windows.get(change) is some(planned)
+          and planned.start <= time
+          and (any service in collision.services { threatens(plan, change, service) }) {
+        any_covers(periods, time)
+      }
+    }
+  }
+}
+
+// Returns those periods for each of the changes, which have to fit in a strip.
+pub simd fn collisions_in_reach(
+  risks: Risks,
+  changes: [ChangeId],
+  collisions: [Collision],
+) -> List<List<Window>> {
+  claim result.size == changes.size
+  claim every lane, change in changes {
+    cover_collisions(result[lane], risks.plan, change, collisions)
+  }
+
+  var earliest: Time = last_time
+  for done, change in changes {
+    invariant every at in 0..done {
+      risks.plan.windows.get(changes[at]) is some(planned) and earliest <= planned.start
+    }
+
+    earliest = min(earliest, risks.plan.windows[change].start)
+  }
+
+  threats = risks.threats(changes)
+  var periods = List.filled(changes.size, List<Window>())
+  for done, collision in collisions {
+    invariant periods.size == changes.size
+    invariant every lane, change in changes {
+      cover_collisions(periods[lane], risks.plan, change, collisions[..done])
+    }
+
+    if collision.window.end <= earliest { continue }
+    var meeting = empty_row
+    for next, service in collision.services {
+      invariant every at in 0..next {
+        every lane, change in changes {
+          if threatens(risks.plan, change, collision.services[at]) { meeting.holds(lane) }
+        }
+      }
+
+      meeting = meeting.union(threats[service])
+    }
+
+    add_period(edit periods, meeting, collision.window)
+  }
+
+  periods
+}
+
+inline fn add_period(edit periods: List<List<Window>>, row: Row, window: Window) {
+  claim periods.size == old periods.size
+  claim every lane, was in old periods {
+    every time: Time {
+      if any_covers(was, time) or (row.holds(lane) and window.covers(time)) {
+        any_covers(periods[lane], time)
+      }
+    }
+  }
+
+  var left = row
+  while left.pop() is some(next) {
+    invariant periods.size == old periods.size
+    invariant every lane, was in old periods {
+      every time: Time {
+        if any_covers(was, time)
+            or (row.holds(lane) and not left.holds(lane) and window.covers(time)) {
+          any_covers(periods[lane], time)
+        }
+      }
+    }
+
+    add_window(edit periods[next], window)
+  }
+}
