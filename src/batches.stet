@@ -2,10 +2,10 @@
 //
 // No collision spans two batches. A slot may, though, and then those batches are checked as one.
 import ./chains { Collision }
-import ./collisions
+import ./collisions { misses_nothing_at }
 import ./lists { span_has }
-import ./meaning { is_planned_at }
-import ./plan { ChangeId, Plan }
+import ./meaning { Group, is_planned_at }
+import ./plan { ChangeId, Plan, ServiceId }
 import ./risks { Risks }
 import ./safety { are_later, are_safe, are_safe_at, same_slots_are_safe }
 import ./slots { Suggestion }
@@ -31,12 +31,62 @@ spec fn are_alone_at(plan: Plan, changes: [ChangeId], time: Time) -> Bool {
 
 // The suggestions take no account of other batches, until they've been through `settle`.
 pub fn check(risks: Risks, changes: [ChangeId]) -> (List<Collision>, List<Suggestion>) {
+  claim every time: Time { misses_nothing_at(risks.plan, changes, result.0, time) }
   claim are_safe_among(risks.plan, changes, result.1)
 
   var findings = collisions.find(risks, changes)
   moved = findings.postponed.map(postponement => postponement.change)
   suggestions = slots.suggest(risks, moved, findings.collisions, take findings.bookings)
   (take findings.collisions, suggestions)
+}
+
+// No group of these changes ever endangers a service.
+pub spec fn never_collide(plan: Plan, changes: [ChangeId]) -> Bool {
+  opaque
+  every time: Time { misses_nothing_at(plan, changes, [], time) }
+}
+
+// Changes that are under way together are in one batch, so checking each batch misses nothing.
+pub proof fn no_collision_spans_batches(
+  plan: Plan,
+  timetable: Timetable,
+  group: Group,
+  time: Time,
+) {
+  require timetable.divides(plan.windows), group.is_under_way(plan, time), group.changes.size > 0
+  claim any batch in 0..timetable.batches.count() {
+    every change in group.changes { timetable.batches.list(batch).has(change) }
+  }
+
+  prove is_planned_at(plan, group.changes[0], time)
+  prove every batch in 0..timetable.batches.count() {
+    if timetable.batches.list(batch).has(group.changes[0]) {
+      are_alone_at(plan, timetable.batches.list(batch), time)
+    }
+  }
+}
+
+pub proof fn clear_batches_make_a_clear_plan(plan: Plan, timetable: Timetable) {
+  require timetable.divides(plan.windows)
+  require every batch in 0..timetable.batches.count() {
+    never_collide(plan, timetable.batches.list(batch))
+  }
+
+  claim meaning.is_clear(plan)
+
+  prove every time: Time {
+    every group: Group {
+      every service: ServiceId {
+        if group.is_under_way(plan, time) { not group.endangers(plan, service) }
+      }
+    }
+  } by {
+    meaning.no_changes_take_down_nothing(plan, group, service)
+    no_collision_spans_batches(plan, timetable, group, time)
+    prove every batch in 0..timetable.batches.count() {
+      misses_nothing_at(plan, timetable.batches.list(batch), [], time)
+    }
+  }
 }
 
 // Each list is what `check` gives for the batch at the same place.

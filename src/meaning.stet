@@ -227,8 +227,26 @@ pub proof fn all_is_over_at_last(plan: Plan) {
       if group.is_under_way(plan, last_time) { not group.takes_down(plan, service) }
     }
   } by {
-    all_is_up_at_rest(plan, service)
-    down_is_settled(plan, [])
-    down_is_least(plan, stopped_by(plan, group.changes), id => is_down(plan, [], id))
+    no_changes_take_down_nothing(plan, group, service)
+  }
+}
+
+pub proof fn no_changes_take_down_nothing(plan: Plan, group: Group, service: ServiceId) {
+  claim group.changes.size > 0 or not group.takes_down(plan, service)
+
+  if group.changes.size > 0 { return }
+  all_is_up_at_rest(plan, service)
+  down_is_settled(plan, [])
+  down_is_least(plan, stopped_by(plan, group.changes), id => is_down(plan, [], id))
+}
+
+// No changes that are under way together ever endanger a service.
+pub spec fn is_clear(plan: Plan) -> Bool {
+  every time: Time {
+    every group: Group {
+      every service: ServiceId {
+        if group.is_under_way(plan, time) { not group.endangers(plan, service) }
+      }
+    }
   }
 }

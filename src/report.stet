@@ -3,6 +3,7 @@ import cores
 import io
 import ./batches
 import ./chains { Collision }
+import ./meaning { is_clear }
 import ./plan { ChangeId, Plan }
 import ./risks { Risks }
 import ./safety { are_safe }
@@ -20,6 +21,9 @@ pub fn write_report<T: Output + Owned>(risks: Risks, take output: T) -> Outcome<
   // Putting the slots into words is only tested.
   claim if succeeds { are_safe(risks.plan, result.suggestions) }
 
+  // A plan is never called safe if any changes endanger a service, however many it takes.
+  claim if succeeds and result.collision_count == 0 { is_clear(risks.plan) }
+
   var jobs = List.filled_by(risks.timetable.batches.count(), at => Job.check_batch(at))
   for first in 0..risks.plan.changes.count() by changes_per_job { jobs.push(:list_effects(first)) }
 
@@ -30,6 +34,11 @@ pub fn write_report<T: Output + Owned>(risks: Risks, take output: T) -> Outcome<
     job => job.run(risks),
     (edit written, take piece) => written.add(risks, piece),
   )
+
+  if writer.suggestions.size < risks.timetable.batches.count() { panic("every batch is checked") }
+  proof if writer.collision_count == 0 {
+    batches.clear_batches_make_a_clear_plan(risks.plan, risks.timetable)
+  }
 
   if writer.has_effects { writer.output.write("\n") }
   writer.output.write(summary(risks.plan, writer.collision_count))
@@ -55,8 +64,10 @@ type Piece =
   | effects(List<u8>)
 
 spec fn Piece.is_from(self, risks: Risks) -> Bool {
-  :collisions(batch, _, _, suggestions, _) = self else return true
-  batches.are_safe_among(risks.plan, risks.timetable.batches.list(batch), suggestions)
+  :collisions(batch, _, count, suggestions, _) = self else return true
+  changes = risks.timetable.batches.list(batch)
+  batches.are_safe_among(risks.plan, changes, suggestions)
+    and (count > 0 or batches.never_collide(risks.plan, changes))
 }
 
 fn Job.run(self, risks: Risks) -> Piece {
@@ -92,7 +103,11 @@ type Writer<T> {
 
 spec fn Writer.is_sound<T>(self, risks: Risks) -> Bool {
   opaque
-  batches.are_checked(risks.plan, risks.timetable, @suggestions) and are_safe(risks.plan, @settled)
+  batches.are_checked(risks.plan, risks.timetable, @suggestions)
+    and are_safe(risks.plan, @settled)
+    and every batch in 0..@suggestions.size {
+      @collision_count > 0 or batches.never_collide(risks.plan, risks.timetable.batches.list(batch))
+    }
 }
 
 // A section that has no lines is left out, heading and all.
