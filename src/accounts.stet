@@ -75,14 +75,10 @@ proof fn unmet_need_is_expected(
   if group.one_takes_down(plan, service) { return }
   graph_has_need(risks.graph, plan, service, need)
   is_cut_or_down(risks, service, need)
-  doubts.doubts_reach_need(bookings, risks.graph, plan, service, need, time)
   prove is_expected(plan, bookings, group, plan.alternatives(need)[0], time)
   if is_required(plan, need) { return }
   link = LinkId(first_link(plan, need))
   prove every other in link..end_link(plan, need) { bookings.is_lost(other, time) } by {
     prove is_expected(plan, bookings, group, plan.alternatives(need)[other - link], time)
   }
-
-  prove bookings.is_failing(risks.graph, link, time)
-  prove not doubts.is_overlooked(bookings, risks.graph, link, time)
 }

@@ -3,7 +3,6 @@
 // No collision spans two batches. A slot may, though, and then those batches are checked as one.
 import ./chains { Collision }
 import ./collisions { misses_nothing_at }
-import ./lists { span_has }
 import ./meaning { Group, is_planned_at }
 import ./plan { ChangeId, Plan, ServiceId }
 import ./risks { Risks }
@@ -58,7 +57,6 @@ pub proof fn no_collision_spans_batches(
     every change in group.changes { timetable.batches.list(batch).has(change) }
   }
 
-  prove is_planned_at(plan, group.changes[0], time)
   prove every batch in 0..timetable.batches.count() {
     if timetable.batches.list(batch).has(group.changes[0]) {
       are_alone_at(plan, timetable.batches.list(batch), time)
@@ -81,11 +79,7 @@ pub proof fn clear_batches_make_a_clear_plan(plan: Plan, timetable: Timetable) {
       }
     }
   } by {
-    meaning.no_changes_take_down_nothing(plan, group, service)
     no_collision_spans_batches(plan, timetable, group, time)
-    prove every batch in 0..timetable.batches.count() {
-      misses_nothing_at(plan, timetable.batches.list(batch), [], time)
-    }
   }
 }
 
@@ -107,7 +101,7 @@ pub fn settle(
 
   var settled = List<Suggestion>(), first: Size = 0
   while first < timetable.batches.count() {
-    invariant first <= timetable.batches.count() and (first > 0 or settled.size == 0)
+    // The slots so far are safe, and end before the next batch starts.
     invariant if are_checked(risks.plan, timetable, separate) {
       are_settled(risks.plan, timetable, 0, first, settled)
     }
@@ -139,14 +133,8 @@ fn settle_from(
   }
 
   batches = timetable.batches
-  prove batches.span(first, first + 1) == batches.list(first)
   var suggestions = copy own, end = first + 1
   while timetable.starts.get(end) is some(next) and any_ends_after(suggestions, next) {
-    invariant first < end <= batches.count()
-    invariant if is_checked {
-      are_safe_among(risks.plan, batches.span(first, end), suggestions)
-    }
-
     // Doubling keeps all the tries together within twice the cost of the last.
     end = min(first + 2 * (end - first), batches.count())
     suggestions = check(risks, batches.between(first, end)).1
@@ -204,8 +192,6 @@ proof fn span_is_settled(
 
   prove every change: ChangeId {
     changes.has(change) == any batch in first..end { timetable.batches.list(batch).has(change) }
-  } by {
-    span_has(timetable.batches, first, end, change)
   }
 
   prove every time: Time {

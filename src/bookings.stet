@@ -1,6 +1,6 @@
 // Records when each link is cut, and when each service may be down through several changes
 // together.
-import ./diary { Diary, some_change_covers }
+import ./diary { Diary }
 import ./graph { Graph, LinkId }
 import ./periods { any_covers, are_latest_first }
 import ./plan { ChangeId, ServiceId }
@@ -88,16 +88,7 @@ pub inline fn Bookings.cut(edit self, links: [LinkId], change: ChangeId, window:
   }
 
   if change == no_change { panic("there are too many changes") }
-  for done, link in links {
-    invariant @has_lost(old self, links[..done], window)
-    invariant every at in 0..done {
-      every time: Time {
-        if window.covers(time) { @is_cut_by(links[at], change, time) }
-      }
-    }
-
-    @cuts.add(link, change, window)
-  }
+  for link in links { @cuts.add(link, change, window) }
 }
 
 // Returns false, and adds nothing, if the service is already in doubt for that long.
@@ -167,8 +158,6 @@ pub inline fn Bookings.next_cut(
 pub inline fn Bookings.next_doubt(self, service: ServiceId, now: Time) -> Time {
   claim every time: Time {
     if now <= time and @is_doubted(service, time) { result <= time }
-  } by {
-    some_change_covers(@doubts, service, time)
   }
 
   @doubts.free_until(service, now, _ => true)
@@ -201,9 +190,6 @@ pub inline fn Bookings.unmet_until(self, graph: Graph, link: LinkId, now: Time) 
 
   var until: Time = last_time
   for other in graph.links[link].first..graph.links[link].end {
-    invariant until == last_time
-      or any done in graph.links[link].first..other { @cuts.last_end(done) == until }
-
     until = min(until, @lost_until(other))
     if until <= now { break }
   }

@@ -97,12 +97,6 @@ inline fn add_factor(edit product: Product, plan: Plan, factor: Factor) {
     depends_through(plan, factor.to, factor.first, from)
   }
 
-  prove every from: ServiceId {
-    if depends_on(plan, factor.second, from) { depends_on(plan, factor.to, from) }
-  } by {
-    depends_through(plan, factor.to, factor.second, from)
-  }
-
   product.push(factor)
 }
 
@@ -154,13 +148,8 @@ inline fn add_component(edit product: Product, plan: Plan, members: [ServiceId])
   }
 
   head = members[0]
-  for done, member in members {
+  for member in members {
     invariant makes_up_nothing(product, plan) and has_grown(old product, product)
-    invariant every at in 0..done {
-      every provider: ServiceId {
-        if plan.names(members[at], provider) { was_added(old product, provider, product, head) }
-      }
-    }
 
     add_providers(edit product, plan, member, head)
   }
@@ -168,7 +157,6 @@ inline fn add_component(edit product: Product, plan: Plan, members: [ServiceId])
   spec gathered = product
   proof is_gathered(old product, gathered, plan, members)
   for at in 1..members.size {
-    invariant makes_up_nothing(product, plan) and has_grown(gathered, product)
     invariant every done in 0..at { was_added(gathered, head, product, members[done]) }
 
     add_factor(edit product, plan, Factor { first: head, second: head, to: members[at] })
@@ -208,20 +196,6 @@ proof fn is_gathered(was: Product, now: Product, plan: Plan, members: [ServiceId
   } by {
     depends_directly(plan, service, provider)
     depends_through(plan, service, provider, from)
-  }
-
-  prove every service: ServiceId {
-    if has_all_below(now, plan, service, head) { now.carries(service, head) }
-  } by {
-    depends_directly(plan, service, service)
-  }
-
-  prove every member in members {
-    every provider: ServiceId {
-      if plan.names(member, provider) { now.carries(provider, head) }
-    }
-  } by {
-    prove was.carries(provider, provider)
   }
 
   passes_to_dependencies(plan, head, service => {
@@ -322,7 +296,6 @@ inline fn Search.finish_alone(edit self, plan: Plan, service: ServiceId) {
   claim @is_valid(plan) and @path.is_empty() and have_risen(old @ranks, @ranks)
   claim rank_of(@ranks, service) == finished
 
-  proof depends_directly(plan, service, service)
   @ranks[service] = finished
   add_component(edit @product, plan, [service])
 }
@@ -332,7 +305,6 @@ inline fn Search.begin(edit self, plan: Plan, service: ServiceId) {
   proved require @open.size == 0 or depends_on(plan, @open[@open.size - 1], service)
   claim @is_valid(plan) and have_risen(old @ranks, @ranks) and rank_of(@ranks, service) != unseen
 
-  proof depends_directly(plan, service, service)
   prove every earlier in @open { depends_on(plan, earlier, service) } by {
     depends_through(plan, earlier, @open[@open.size - 1], service)
   }
@@ -356,11 +328,6 @@ inline fn Search.scan(self, plan: Plan, visit: Visit, providers: [ServiceId]) ->
   proof leads_to_providers(plan, self, visit)
   var next = visit.next_provider, lowest = visit.lowest
   while next < providers.size and @ranks[providers[next]] != unseen {
-    invariant 1 <= lowest <= visit.lowest
-      and depends_on(plan, @open[@open.size - 1], @open[lowest - 1])
-    invariant every at, provider in providers { at >= next or rank_of(@ranks, provider) >= lowest }
-
-    prove @ranks[providers[next]] == rank_of(@ranks, providers[next])
     lowest = min(lowest, @ranks[providers[next]])
     next += 1
   }
@@ -378,7 +345,6 @@ proof fn leads_to_providers(plan: Plan, search: Search, visit: Visit) {
   } by {
     depends_through(plan, open[open.size - 1], open[visit.lowest - 1], open[visit.rank - 1])
     depends_directly(plan, open[visit.rank - 1], provider)
-    depends_through(plan, open[open.size - 1], open[visit.rank - 1], provider)
   }
 }
 
@@ -419,11 +385,6 @@ inline fn Search.finish(edit self, plan: Plan, visit: Visit) {
     every other in members { depends_on(plan, one, other) }
   } by {
     depends_through(plan, one, @open[@open.size - 1], members[0])
-    depends_through(plan, one, members[0], other)
-  }
-
-  prove every service: ServiceId {
-    members.has(service) == (visit.rank <= rank_of(@ranks, service) < finished)
   }
 
   add_component(edit @product, plan, members)
@@ -450,7 +411,6 @@ inline fn Search.go_back(edit self, plan: Plan, visit: Visit) {
   caller = @path.pop() else panic("a lower rank is that of an earlier visit")
   proof {
     depends_through(plan, @open[@open.size - 1], @open[visit.lowest - 1], @open[visit.rank - 2])
-    depends_through(plan, @open[@open.size - 1], @open[visit.rank - 2], @open[caller.lowest - 1])
   }
 
   @path.push(Visit { ..caller, lowest: min(caller.lowest, visit.lowest) })

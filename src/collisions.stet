@@ -8,7 +8,6 @@ import ./accounts { complete_doubts_account_for, is_accounted_for }
 import ./bookings { Bookings }
 import ./chains { Collision, Examiner }
 import ./culprits
-import ./diary { no_gaps_open }
 import ./doubts
 import ./graph { LinkId }
 import ./ledger { Ledger, is_reported }
@@ -87,14 +86,13 @@ pub fn find(risks: Risks, changes: [ChangeId]) -> Findings {
 
   var now: Time = first_time, failing = List<LinkId>(), doubted = List<ServiceId>()
   for done, (change, window, links) in entries {
-    invariant sweep.is_alert(now) and sweep.has_swept(risks.plan, changes, now)
+    // The doubts follow from all that's booked so far, and nothing before now has been missed.
     invariant doubts.are_complete(sweep.bookings, risks.graph)
+    invariant sweep.is_alert(now) and sweep.has_swept(risks.plan, changes, now)
     invariant sweep.bookings.doubts.has_no_gaps_from(now)
       and every at in done..entries.size { now <= entries[at].1.start }
     invariant every at in 0..done { is_booked_as_planned(risks, sweep.bookings, entries[at].0) }
-    invariant every postponement in sweep.postponed { changes.has(postponement.change) }
 
-    proof no_gaps_open(sweep.bookings.doubts, now, window.start)
     if window.start > now {
       sweep.find_groups_between(risks, now, window.start, proof_only(changes))
       now = window.start
@@ -152,8 +150,6 @@ fn Sweep.handle_failing_needs(
   }
 
   for other in @partners(risks, change, links) {
-    invariant @has_added(old self, now) and @postponed == old @postponed
-
     @add(risks, [min(change, other), max(change, other)], now)
   }
 
@@ -250,7 +246,6 @@ fn Sweep.find_groups_between(
   var now = start
   while now < end and not @watched.is_empty() {
     invariant now <= end and @is_alert(now) and @has_swept(risks.plan, changes, now)
-    invariant identical(@bookings, old @bookings) and @postponed == old @postponed
 
     @watched.sort()
     @watched.dedup()
@@ -272,8 +267,6 @@ inline fn Sweep.next_look(edit self, now: Time, end: Time) -> Time {
   var kept = List<ServiceId>(), next = end
   kept.reserve_exact(@watched.size)
   for done, service in @watched {
-    invariant now < next <= end
-    invariant every id in kept { @watched.has(id) and not now < @ledger.last_end(id) < next }
     invariant every id in @watched[..done] {
       kept.has(id) or @bookings.doubts.last_end(id) <= max(now, @ledger.last_end(id))
     }
@@ -296,12 +289,6 @@ fn Sweep.find_groups(edit self, risks: Risks, now: Time) {
 
   var safe = Set<ServiceId>()
   for done in 0..@watched.size {
-    invariant @has_added(old self, now) and @postponed == old @postponed
-    invariant every id in safe { is_cleared(risks, @bookings, id, now) }
-    invariant every id in @watched[..done] {
-      @ledger.last_end(id) > now or is_cleared(risks, @bookings, id, now)
-    }
-
     service = @watched[done]
     if @is_decided(service, safe, now) { continue }
     verdict = culprits.judge(

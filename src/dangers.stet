@@ -49,7 +49,6 @@ pub simd fn collisions_in_reach(
   threats = risks.threats(changes)
   var periods = List.filled(changes.size, List<Window>())
   for done, collision in collisions {
-    invariant periods.size == changes.size
     invariant every lane, change in changes {
       cover_collisions(periods[lane], risks.plan, change, collisions[..done])
     }
@@ -84,7 +83,6 @@ inline fn add_period(edit periods: List<List<Window>>, row: Row, window: Window)
 
   var left = row
   while left.pop() is some(next) {
-    invariant periods.size == old periods.size
     invariant every lane, was in old periods {
       every time: Time {
         if any_covers(was, time)

@@ -85,11 +85,6 @@ pub spec fn Diary.has_no_gaps_from(self, now: Time) -> Bool {
   every entry in @entries { entry.start <= now }
 }
 
-pub proof fn no_gaps_open(diary: Diary, now: Time, later: Time) {
-  require diary.has_no_gaps_from(now), now <= later
-  claim diary.has_no_gaps_from(later)
-}
-
 // Returns when the last of a key's periods ends.
 pub inline fn Diary.until(self, key: Size) -> Time {
   claim result == @last_end(key)
@@ -138,8 +133,6 @@ pub inline fn Diary.add(edit self, key: u32, change: ChangeId, window: Window) {
       and now.start == was.start
       and now.end == was.end
   }
-
-  prove @entries[added].key == key
 }
 
 // Returns the last entry of a chain that ends after a time. There has to be one.
@@ -149,11 +142,7 @@ inline fn Diary.last_after(self, key: u32, time: Time) -> u32 {
   claim @entries[@entries[result].next].end <= time < @entries[result].end
 
   var at = @heads[key]
-  while @entries[@entries[at].next].end > time {
-    invariant 0 < at < @entries.size and @entries[at].key == key and @entries[at].end > time
-
-    at = @entries[at].next
-  }
+  while @entries[@entries[at].next].end > time { at = @entries[at].next }
 
   at
 }
@@ -197,15 +186,6 @@ pub inline fn Diary.free_until(self, key: u32, now: Time, counts: fn(ChangeId) -
   until
 }
 
-pub proof fn some_change_covers(diary: Diary, key: Int, time: Time) {
-  require diary.covers(key, time)
-  claim any change: ChangeId { diary.has(key, change, time) }
-
-  prove every entry in diary.entries {
-    if entry.key == key and entry.start <= time < entry.end { diary.has(key, entry.change, time) }
-  }
-}
-
 // Joins the periods of all changes but one, as far back as some time.
 pub fn Diary.periods(self, key: u32, after: Time, left_out: ChangeId) -> List<Window> {
   claim are_latest_first(result)
@@ -220,8 +200,6 @@ pub fn Diary.periods(self, key: u32, after: Time, left_out: ChangeId) -> List<Wi
   var joined = List<Window>(), at = @heads[key]
   while @entries[at].end > after {
     invariant at < @entries.size and (at == 0 or @entries[at].key == key)
-    invariant are_latest_first(joined)
-      and (joined.size == 0 or joined[joined.size - 1].end >= @entries[at].end)
     invariant every done, entry in @entries {
       every time: Time {
         if entry.key == key

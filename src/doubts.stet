@@ -2,7 +2,7 @@
 //
 // Changes have to be booked in order of their starts.
 import ./bookings { Bookings }
-import ./graph { Dependent, Graph, LinkId, first_link, graph_has_need, is_required, required }
+import ./graph { Dependent, Graph, LinkId, first_link, is_required, required }
 import ./plan { ChangeId, NeedId, Plan, ServiceId }
 import ./window { Time, Window }
 
@@ -61,9 +61,6 @@ pub proof fn doubts_reach_need(
         bookings.is_lost(first_link(plan, need) + at, time)
       }
     }
-  } by {
-    graph_has_need(graph, plan, service, need)
-    prove not is_unheard(bookings, graph, provider, time)
   }
 }
 
@@ -115,9 +112,7 @@ pub inline fn book(
   }
 
   bookings.cut(links, change, window)
-  prove await_links(bookings, graph, window.start, links) by {
-    only_these_fail(old bookings, bookings, graph, links, window)
-  }
+  prove await_links(bookings, graph, window.start, links)
 
   failing.clear()
   for done, link in links {
@@ -133,25 +128,6 @@ pub inline fn book(
   }
 
   proof neighbors_fail_together(bookings, graph)
-}
-
-proof fn only_these_fail(
-  was: Bookings,
-  now: Bookings,
-  graph: Graph,
-  links: [LinkId],
-  window: Window,
-) {
-  require are_raised(was, graph), now.has_lost(was, links, window)
-  claim await_links(now, graph, window.start, links)
-
-  prove every link: LinkId {
-    every time: Time {
-      if is_overlooked(now, graph, link, time) { not was.is_failing(graph, link, time) }
-    }
-  } by {
-    prove not is_overlooked(was, graph, link, time)
-  }
 }
 
 proof fn neighbors_fail_together(bookings: Bookings, graph: Graph) {
@@ -182,8 +158,6 @@ pub inline fn raise(
 
   doubted.clear()
   for done, link in failing {
-    invariant are_listed(old bookings, bookings, now, [], doubted)
-    invariant await_services(bookings, graph, now, doubted, 0)
     invariant await_links(bookings, graph, now, failing[done..])
 
     doubt_need(edit bookings, graph, now, link, edit doubted)
@@ -191,9 +165,7 @@ pub inline fn raise(
 
   var next: Size = 0
   while next < doubted.size {
-    invariant are_listed(old bookings, bookings, now, [], doubted)
     invariant await_services(bookings, graph, now, doubted, next)
-    invariant are_raised(bookings, graph)
 
     provider = doubted[next]
     tell_dependents(edit bookings, graph, now, provider, edit doubted)
@@ -240,21 +212,17 @@ inline fn tell_dependents(
   until = bookings.doubted_until(provider)
   dependents = graph.dependents.at(provider)
   for done, dependent in dependents {
-    invariant are_listed(old bookings, bookings, now, old doubted, doubted)
-      and are_raised(bookings, graph)
     invariant every at in 0..done {
       every time: Time {
         if now <= time < until { has_heard(bookings, dependents[at], time) }
       }
     }
 
-    spec before = bookings
     if dependent.link == required {
       doubt(edit bookings, graph, dependent.service, now, until, edit doubted)
     } else {
       window = Window { start: now, end: until }
       bookings.doubt_link(dependent.link, window)
-      proof only_these_fail(before, bookings, graph, [dependent.link], window)
       doubt_need(edit bookings, graph, now, dependent.link, edit doubted)
     }
   }

@@ -156,7 +156,6 @@ fn find_links(plan: Plan) -> (List<Link>, List<LinkId>) {
   links.reserve_exact(2 * (plan.needs.providers().size - plan.needs.count()))
   first_links.reserve_exact(plan.services.count())
   for service in 0..ServiceId(plan.services.count()) {
-    invariant first_links.size == service and are_first_links(first_links, plan)
     invariant links.size == first_link(plan, plan.first_needs[service])
     invariant every done: ServiceId {
       every need: NeedId {
@@ -168,7 +167,6 @@ fn find_links(plan: Plan) -> (List<Link>, List<LinkId>) {
     spec before = links
     for need in plan.first_need(service)..plan.end_need(service) {
       invariant links.size == first_link(plan, need) and before.is_prefix_of(links)
-      invariant links.size == before.size or links.size <= required
       invariant every done in plan.first_needs[service]..need {
         has_links(links, plan, service, done)
       }
@@ -238,9 +236,6 @@ fn find_dependents(plan: Plan) -> Lists<Dependent> {
 
   var dependents = Groups(sizes, Dependent { service: 0, link: 0, partner: 0 })
   for service in 0..ServiceId(plan.services.count()) {
-    invariant dependents.count() == plan.services.count() and are_in(dependents, plan)
-    invariant service < plan.first_needs.size
-      and link == first_link(plan, plan.first_needs[service])
     invariant every done: ServiceId {
       every need: NeedId {
         if done < service and plan.has_need(done, need) { list_need(dependents, plan, done, need) }
@@ -281,25 +276,20 @@ inline fn add_dependents(
   var partner = alternatives[alternatives.size - 1]
   if alternatives.size == 1 {
     dependent = Dependent { service, link: required, partner }
-    prove dependent.stands_for(plan, need, partner)
     dependents.add(partner, dependent)
-    prove dependents.list(partner).has(dependent)
     return first
   }
 
   var link = first
   for done, provider in alternatives {
     invariant link == first + done and alternatives.has(partner)
-    invariant have_grown(old dependents, dependents) and are_in(dependents, plan)
     invariant every at in 0..done {
       is_listed(dependents.list(alternatives[at]), plan, service, need, at)
     }
 
     dependent = Dependent { service, link, partner }
     (link, partner) = (link + 1, provider)
-    prove dependent.stands_for(plan, need, provider)
     dependents.add(provider, dependent)
-    prove dependents.list(provider).has(dependent)
   }
 
   link
@@ -330,6 +320,4 @@ pub proof fn links_are_alternatives(
       and link.first <= dependent.link < link.end <= graph.links.size
       and graph.links[link.first..link.end].map(other => other.provider) == plan.alternatives(need)
   }
-
-  graph_has_need(graph, plan, dependent.service, need)
 }

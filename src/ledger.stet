@@ -61,7 +61,6 @@ pub fn Ledger.add(edit self, take collision: Collision, now: Time) {
   place = u32(@ends.size)
   @ends.push(collision.window.end)
   for service in collision.services {
-    invariant @explanations.size == old @explanations.size
     invariant every id, was in old @explanations {
       @explanations[id] == was
         or (@explanations[id] == place

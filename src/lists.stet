@@ -58,10 +58,7 @@ pub proof fn span_has<T: Plain + Equal>(lists: Lists<T>, first: Int, end: Int, i
   decreases max(end, 0)
   claim lists.span(first, end).has(item) == any index in first..end { lists.list(index).has(item) }
 
-  if first < end {
-    span_has(lists, first, end - 1, item)
-    prove identical(lists.span(first, end), lists.span(first, end - 1) + lists.list(end - 1))
-  }
+  if first < end { span_has(lists, first, end - 1, item) }
 }
 
 // Returns the items of several lists that are neighbors.

@@ -1,5 +1,5 @@
 // Turns the rows of a strip into its columns, each as a list.
-import ./lists { Groups, Lists, ascends }
+import ./lists { Groups, Lists }
 import ./rows { Lane, Row, lanes }
 
 // Each mark is a lane, and the number of a row that has it.
@@ -54,7 +54,6 @@ pub fn Marks.columns(self) -> Lists<u32> {
 
   var columns = Groups(sizes, u32(0))
   for done, mark in @marks {
-    invariant columns.count() == lanes
     invariant every lane: Lane { columns.list(lane) == column_of(@marks[..done], lane) }
 
     columns.add(mark.0, mark.1)

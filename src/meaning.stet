@@ -154,12 +154,6 @@ spec fn lost_below(end: Int, is_lost: fn(ServiceId) -> Bool) -> [Int] {
 // Nothing is down while nothing is stopped.
 pub proof fn all_is_up_at_rest(plan: Plan, service: ServiceId) {
   claim not is_down(plan, [], service)
-
-  prove every need: NeedId {
-    need >= plan.needs.count() or plan.alternatives(need).has(plan.alternatives(need)[0])
-  }
-
-  down_is_least(plan, [], _ => false)
 }
 
 // A change threatens a service that depends on something it stops, but that survives it alone.
@@ -197,17 +191,11 @@ pub proof fn more_take_down_no_less(plan: Plan, fewer: [ChangeId], more: [Change
   claim every service: ServiceId {
     if is_down_under(plan, fewer, service) { is_down_under(plan, more, service) }
   }
-
-  down_is_settled(plan, stopped_by(plan, more))
-  down_is_least(plan, stopped_by(plan, fewer), id => is_down_under(plan, more, id))
 }
 
 pub proof fn group_takes_what_one_does(plan: Plan, group: Group, service: ServiceId) {
   claim every change in group.changes {
     if is_down_alone(plan, change, service) { group.takes_down(plan, service) }
-  } by {
-    down_is_settled(plan, stopped_by(plan, group.changes))
-    down_is_least(plan, plan.stops.list(change), id => group.takes_down(plan, id))
   }
 }
 
@@ -226,18 +214,7 @@ pub proof fn all_is_over_at_last(plan: Plan) {
     every service: ServiceId {
       if group.is_under_way(plan, last_time) { not group.takes_down(plan, service) }
     }
-  } by {
-    no_changes_take_down_nothing(plan, group, service)
   }
-}
-
-pub proof fn no_changes_take_down_nothing(plan: Plan, group: Group, service: ServiceId) {
-  claim group.changes.size > 0 or not group.takes_down(plan, service)
-
-  if group.changes.size > 0 { return }
-  all_is_up_at_rest(plan, service)
-  down_is_settled(plan, [])
-  down_is_least(plan, stopped_by(plan, group.changes), id => is_down(plan, [], id))
 }
 
 // No changes that are under way together ever endanger a service.

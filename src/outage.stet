@@ -1,5 +1,5 @@
 // Works out what goes down, and why, when some changes are applied together.
-import ./graph { Dependent, LinkId, graph_has_need, links_are_alternatives, required }
+import ./graph { Dependent, LinkId, graph_has_need, required }
 import ./meaning { down_is_least, down_is_settled, is_down, is_down_under, is_unmet, stopped_by }
 import ./plan { ChangeId, NeedId, Plan, ServiceId }
 import ./risks { Risks }
@@ -87,14 +87,7 @@ pub fn Outage.apply(edit self, risks: Risks, changes: [ChangeId]) {
 inline fn Outage.clear(edit self) {
   claim every service: ServiceId { not @holds(service) }
 
-  for done, loss in @losses {
-    invariant @ranks.size == old @ranks.size
-    invariant every service, rank in @ranks {
-      rank == 0 or (rank > done and rank == (old @ranks)[service])
-    }
-
-    @ranks[loss.service] = 0
-  }
+  for loss in @losses { @ranks[loss.service] = 0 }
 
   @losses.clear()
 }
@@ -105,11 +98,7 @@ inline fn Outage.stop(edit self, risks: Risks, changes: [ChangeId]) {
     @holds(service) == stopped_by(risks.plan, changes).has(service)
   }
 
-  for done, change in changes {
-    invariant every id: ServiceId {
-      @holds(id) == any at in 0..done { risks.plan.stops.list(changes[at]).has(id) }
-    }
-
+  for change in changes {
     spec before = self
     stops = risks.plan.stops.at(change)
     for at, service in stops {
@@ -152,7 +141,6 @@ inline fn Outage.spread(edit self, risks: Risks, place: Size, stopped: ProofOnly
     }
   } by {
     graph_has_need(risks.graph, risks.plan, service, need)
-    cases risks.plan.alternatives(need).has(provider)
   }
 }
 
@@ -163,8 +151,6 @@ inline fn Outage.cause(self, risks: Risks, provider: ServiceId, dependent: Depen
     if dependent.stands_for(risks.plan, need, provider) {
       (result is not none) == is_unmet(risks.plan, dependent.service, need, id => @holds(id))
     }
-  } by {
-    links_are_alternatives(risks.graph, risks.plan, dependent, need, provider)
   }
 
   if dependent.link == required { return :requires(provider) }

@@ -37,7 +37,6 @@ pub fn shared_periods(ours: [Window], theirs: [Window]) -> List<Window> {
 
   var shared = List<Window>(), our_next: Size = 0, their_next: Size = 0
   while ours.get(our_next) is some(our) and theirs.get(their_next) is some(their) {
-    invariant are_latest_first(shared)
     invariant our_next >= ours.size or their_next >= theirs.size or every period in shared {
       period.start >= min(ours[our_next].end, theirs[their_next].end)
     }

@@ -6,7 +6,7 @@ import parallel
 import ./graph { Dependent, Graph, LinkId, required }
 import ./lists { Lists, ascends }
 import ./marks { Marks }
-import ./meaning { is_down, is_down_alone }
+import ./meaning { is_down }
 import ./plan { ChangeId, Plan, ServiceId }
 import ./rows { Lane, Row, empty_row, empty_row_holds_nothing, lanes }
 import ./sets { sorted_has }
@@ -101,9 +101,6 @@ pub fn Reach.new(plan: Plan, graph: Graph) -> Reach {
     layout.width().ceil_div(part_size),
     number => Part(plan, graph, layout, number * part_size),
   )
-  prove every column in columns {
-    parts[column / part_size].has_reach(column % part_size, plan, graph, layout.stops(plan, column))
-  }
 
   Reach { columns, parts }
 }
@@ -119,7 +116,6 @@ fn lay_out(plan: Plan) -> (Layout, List<Column>) {
   var columns = List<Column>()
   columns.reserve_exact(plan.changes.count())
   for change in 0..plan.changes.count() {
-    invariant columns.size == change
     invariant every done, column in columns {
       if column < layout.is_stopped.size {
         layout.is_stopped[column] and plan.stops.list(done) == [column]
@@ -161,12 +157,6 @@ fn Part.new(plan: Plan, graph: Graph, layout: Layout, start: Size) -> Part {
     more = list_columns(strip, graph, services)
     prove every lane: Lane { more.has_reach(lane, plan, graph, stops.at(lane)) } by {
       lane_is_reach(more, strip, lane, services, plan, graph, stops.at(lane))
-    }
-
-    prove every column in first..first + lanes {
-      more.has_reach(column - first, plan, graph, layout.stops(plan, column))
-    } by {
-      prove stops.at(column - first) == layout.stops(plan, column)
     }
 
     strip.clear(services)
@@ -214,11 +204,7 @@ inline fn stop(edit strip: Strip, graph: Graph, services: [ServiceId], only: Lan
   proof empty_row_holds_nothing()
   var row = empty_row
   row.add(only)
-  for done, service in services {
-    invariant are_stopped(old strip, strip, services[..done], only)
-
-    strip.add(graph, service, row)
-  }
+  for service in services { strip.add(graph, service, row) }
 }
 
 spec fn are_stopped(was: Strip, now: Strip, services: [ServiceId], only: Lane) -> Bool {
@@ -292,17 +278,13 @@ proof fn lane_is_reach(
   require lists_down(part.down.list(lane), strip, lane, services)
   require lists_cut(part.cut.list(lane), strip, graph, lane, services)
   claim part.has_reach(lane, plan, graph, stopped)
-
-  unfold are_cut(part.cut.list(lane), plan, graph, stopped)
 }
 
 // Marks the links to the dependents that survive in the lanes where their provider is `down`.
 inline fn mark_cuts(edit cut: Marks, strip: Strip, down: Row, dependents: [Dependent]) {
   claim are_marked(old cut, cut, strip, down, dependents)
 
-  for done, dependent in dependents {
-    invariant are_marked(old cut, cut, strip, down, dependents[..done])
-
+  for dependent in dependents {
     if dependent.link != required {
       cut.add(dependent.link, down.difference(strip.row(dependent.service)))
     }

@@ -10,7 +10,7 @@ import ./graph { Graph, LinkId, first_link, graph_has_need, is_required }
 import ./meaning { all_is_up_at_rest, down_is_settled, is_down, is_down_alone, threatens }
 import ./plan { ChangeId, NeedId, Plan, ServiceId }
 import ./reach { Reach, are_cut, ends_at }
-import ./rows { Lane, Row, empty_row, empty_row_holds_nothing, lanes }
+import ./rows { Lane, Row, empty_row, lanes }
 import ./timetable { Timetable }
 
 pub type Risks {
@@ -53,7 +53,6 @@ pub fn Risks.threats(self, changes: [ChangeId]) -> List<Row> {
     }
   }
 
-  proof empty_row_holds_nothing()
   var strip = List.filled(@graph.size(), empty_row)
   for next, change in changes {
     invariant every service: ServiceId {
@@ -93,18 +92,7 @@ inline fn set_lane(edit strip: [Row], services: [ServiceId], only: Lane, value: 
     }
   }
 
-  for done, service in services {
-    invariant every id: ServiceId {
-      every lane: Lane {
-        is_set(strip, id, lane)
-          == if lane == only and services[..done].has(id) {
-            value
-          } else {
-            is_set(old strip, id, lane)
-          }
-      }
-    }
-
+  for service in services {
     if value { strip[service].add(only) } else { strip[service].remove(only) }
   }
 }
@@ -147,13 +135,9 @@ proof fn link_is_cut(risks: Risks, change: ChangeId, service: ServiceId, need: N
   all_is_up_at_rest(plan, provider)
   down_is_settled(plan, stopped)
   graph_has_need(risks.graph, plan, service, need)
-  prove change < plan.changes.count() and not is_required(plan, need)
   link = LinkId(first_link(plan, need) + at)
   prove are_cut(risks.reach.cut_list(change), plan, risks.graph, stopped)
   prove ends_at(risks.graph.dependents.list(provider), link, id => is_down(plan, stopped, id))
-  prove risks.reach.cut_list(change).has(link) by {
-    unfold are_cut(risks.reach.cut_list(change), plan, risks.graph, stopped)
-  }
 }
 
 // `other` is of the same need as `link`, and its provider survives the change.
@@ -171,10 +155,6 @@ pub fn Risks.links_left(self, change: ChangeId, link: LinkId) -> List<LinkId> {
 
   var left = List<LinkId>()
   for next in @graph.links[link].first..@graph.links[link].end {
-    invariant every other: LinkId {
-      left.has(other) == (other < next and @is_left(change, link, other))
-    }
-
     if not @takes_down(change, @graph.links[next].provider) { left.push(next) }
   }
 

@@ -47,9 +47,6 @@ pub inline fn Row.is_empty(self) -> Bool {
 
   var all_bits: u64 = 0
   for k in 0..words { all_bits |= @bits[k] }
-  prove all_bits == 0
-    or @holds(masks.first_set_bit(@bits[0]))
-    or @holds(64 + masks.first_set_bit(@bits[1]))
   all_bits == 0
 }
 

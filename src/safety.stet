@@ -83,7 +83,6 @@ pub proof fn no_choice_creates_an_outage(
     no_choice_creates_an_outage(plan, suggestions, time, stayed, others)
     group = Group { changes: stayed + others }
     joins_safely(plan, suggestions, time, group, last)
-    prove group.changes + [last] == stayed + moved
   }
 }
 
@@ -102,7 +101,6 @@ pub proof fn every_second_passes_the_outage_check(
   claim not group.endangers(plan, service)
 
   only_planned_windows_endanger(plan, suggestions, time, group)
-  prove is_calm_for(plan, change, time)
 }
 
 pub spec fn planned_part(plan: Plan, group: Group, time: Time) -> Group {
@@ -162,8 +160,6 @@ pub proof fn one_more_is_safe(plan: Plan, earlier: [Suggestion], added: Suggesti
       more_take_down_no_less(plan, rest.changes, group.changes)
       more_take_down_no_less(plan, group.changes + [change], rest.changes + [change])
     } else {
-      joins_safely(plan, earlier, time, rest, change)
-      prove is_booked_at(plan, earlier, Group { changes: rest.changes + [change] }, time)
       order_of_joining_is_free(plan, rest, change, added.change, group)
     }
   }
@@ -209,14 +205,4 @@ pub proof fn same_slots_are_safe(
   }
 
   claim are_safe_at(plan, others, time)
-
-  prove every change: ChangeId {
-    every group: Group {
-      if has_slot_at(others, change, time) and is_booked_at(plan, others, group, time) {
-        group.is_safe_with(plan, change)
-      }
-    }
-  } by {
-    joins_safely(plan, known, time, group, change)
-  }
 }

@@ -11,7 +11,7 @@ import ./culprits
 import ./doubts
 import ./graph { LinkId, end_link, first_link, graph_has_need, is_required }
 import ./meaning { Group, down_is_least, down_is_settled, is_down_alone, is_unmet, stopped_by }
-import ./periods { any_covers, are_latest_first, shared_periods }
+import ./periods { any_covers, shared_periods }
 import ./plan { ChangeId, NeedId, Plan, ServiceId }
 import ./risks { Risks, is_cut_or_down }
 import ./survivors { survives }
@@ -123,11 +123,9 @@ inline fn Hazards.new(
     result.cover(risks, bookings, change, after, link)
   }
 
-  spec known = dangers
   var hazards = Hazards { dangers }
   links = risks.reach.cut(change)
   for done, link in links {
-    invariant known.is_prefix_of(hazards.dangers)
     invariant every at in 0..done { hazards.cover(risks, bookings, change, after, links[at]) }
 
     if not bookings.may_fail(risks.graph, link, after) { continue }
@@ -148,13 +146,6 @@ inline fn all_cut_periods(bookings: Bookings, links: [LinkId], after: Time) -> L
 
   var all_cut = bookings.cut_periods(links[0], after)
   for at in 1..links.size {
-    invariant are_latest_first(all_cut)
-    invariant every time: Time {
-      if time >= after and every link in links { bookings.is_cut(link, time) } {
-        any_covers(all_cut, time)
-      }
-    }
-
     all_cut = shared_periods(all_cut, bookings.cut_periods(links[at], after))
   }
 
@@ -209,11 +200,7 @@ fn hidden_danger(
     }
   }
 
-  for done, link in links {
-    invariant every at in 0..done {
-      every time in slot.start..slot.end { hides_nothing(risks, bookings, change, links[at], time) }
-    }
-
+  for link in links {
     service = risks.graph.links[link].service
     is_in_doubt = bookings.next_doubt(risks.graph.links[link].provider, slot.start) < slot.end
     var now = slot.start

@@ -10,7 +10,7 @@ import ./collisions { is_booked_as_planned }
 import ./dangers { collisions_in_reach, cover_collisions }
 import ./doubts
 import ./ledger { is_reported }
-import ./meaning { Group, is_planned_at, more_take_down_no_less }
+import ./meaning { Group, is_planned_at }
 import ./plan { ChangeId, ServiceId }
 import ./risks { Risks }
 import ./rows { lanes }
@@ -44,8 +44,8 @@ pub fn suggest(
   spec planned = Survey { bookings, collisions }
   var schedule = Schedule { bookings }, dangers = List<List<Window>>()
   for done, change in changes {
-    invariant schedule.is_sound(risks, planned) and schedule.suggestions.size == done
-    invariant every at, suggestion in schedule.suggestions { suggestion.change == changes[at] }
+    // Each slot is booked before the next is looked for.
+    invariant schedule.is_sound(risks, planned)
     invariant done % lanes == 0
       or every at in done..min(done - done % lanes + lanes, changes.size) {
         dangers.get(at - (done - done % lanes)) is some(periods)

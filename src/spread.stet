@@ -1,6 +1,6 @@
 // Spreads losses through the dependency matrix, in all the lanes of a strip at once.
 import ./graph { Dependent, Graph, graph_has_need, links_are_alternatives, required }
-import ./meaning { down_is_least, down_is_settled, is_down, is_settled, is_unmet }
+import ./meaning { down_is_least, is_down, is_settled, is_unmet }
 import ./plan { NeedId, Plan, ServiceId }
 import ./rows { Lane, Row, lanes }
 import ./strip { Strip }
@@ -130,9 +130,7 @@ inline fn tell_dependents(
     graph_has_need(graph, plan, service, need)
   }
 
-  prove every lane: Lane { is_settled(plan, id => is_down(plan, stops.at(lane), id)) } by {
-    down_is_settled(plan, stops.at(lane))
-  }
+  prove every lane: Lane { is_settled(plan, id => is_down(plan, stops.at(lane), id)) }
 
   down = strip.row(provider)
   dependents = graph.dependents.at(provider)

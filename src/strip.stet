@@ -2,7 +2,7 @@
 import ./graph { Graph }
 import ./lists { ascends }
 import ./plan { ServiceId }
-import ./rows { Lane, Row, empty_row, empty_row_holds_nothing }
+import ./rows { Lane, Row, empty_row }
 import ./sets { IdSet }
 
 // Few of the rows have anything in them, so the others all share the first, which stays empty.
@@ -46,7 +46,6 @@ pub spec fn Strip.is_empty(self) -> Bool {
 pub fn Strip.new(size: Size) -> Strip {
   claim result.is_empty()
 
-  proof empty_row_holds_nothing()
   Strip { places: List.filled(size, u32(0)), has_row: IdSet(size) }
 }
 

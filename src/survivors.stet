@@ -225,7 +225,6 @@ inline fn Evidence.upholds_until(
   plan = risks.plan
   var until: Time = last_time, link = risks.graph.first_links[survivor]
   for need in plan.first_need(survivor)..plan.end_need(survivor) {
-    invariant link == first_link(plan, need)
     invariant every time in now..until {
       every done in plan.first_needs[survivor]..need {
         @meets(risks, bookings, survivor, done, time)
@@ -255,8 +254,6 @@ inline fn Evidence.meets_until(
   alternatives = risks.plan.needs.at(need)
   var latest = now
   for at, provider in alternatives {
-    invariant every time in now..latest { @meets(risks, bookings, survivor, need, time) }
-
     if @joining is some((change, service))
         and service == survivor
         and risks.takes_down(change, provider) {

@@ -49,15 +49,6 @@ pub simd fn Timetable.new(windows: [Window], least_size: Size) -> Timetable {
   if windows.is_empty() { return Timetable {} }
   scale = Scale(windows)
   stretches = sum_up(windows, scale)
-  prove every later, second in stretches {
-    every earlier in 0..later {
-      if stretches[earlier].count > 0 and second.count > 0 {
-        stretches[earlier].start <= second.start
-      }
-    }
-  } by {
-    places_are_in_order(scale, second.start, stretches[earlier].start)
-  }
 
   (batch_of, starts) = join(stretches, scale.earliest, least_size)
   var sizes = List.filled(starts.size, u32(0))
@@ -97,10 +88,6 @@ inline fn Scale.place(self, time: Time) -> Int {
   claim result == @place_of(time)
 
   (time - @earliest) >> @shift
-}
-
-proof fn places_are_in_order(scale: Scale, first: Time, second: Time) {
-  claim if scale.earliest <= first <= second { scale.place_of(first) <= scale.place_of(second) }
 }
 
 spec fn is_summed_up(stretches: [Stretch], scale: Scale, window: Window) -> Bool {
