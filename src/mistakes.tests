@@ -1,0 +1,28 @@
+import ./parser
+
+fn refusal(plan: [u8]) -> Text {
+  _ = parser.parse(plan) catch problem { return problem.message() }
+  "accepted"
+}
+
+test refusal {
+  "server a"              => "line 1: expected 'service' or 'change'"
+  "service a uses b"      => "line 1: expected 'service NAME' or 'service NAME needs A, B | C'"
+  "change c"              => "line 1: expected 'change NAME from TIME to TIME stops A, B'"
+  "service a|b"           => "line 1: 'a|b' isn't a name, which is one word without ',' or '|'"
+  "service a\nservice a"  => "line 2: 'a' is declared twice"
+  "service a needs a | a" => "line 1: 'a' is listed twice"
+  [255]                   => "the plan isn't UTF-8"
+}
+
+test "a need with no alternative is refused" {
+  needs = each("", ",", "a,", ", a", "a, , a", "|")
+  expect refusal("service a needs {needs}") == "line 1: a name is missing"
+}
+
+test "a bad window is refused" {
+  expect refusal("service a\nchange c from 2027-01-16T22:00Z to 2027-01-16T22:00Z stops a")
+    == "line 2: a window has to end after it starts"
+  expect refusal("service a\nchange c from noon to 2027-01-16T22:00Z stops a")
+    == "line 2: 'noon' isn't a time like 2027-01-16T22:00Z or 2027-01-16T23:00:30+01:00"
+}
