@@ -69,7 +69,9 @@ affect the exit code, and it happens in whichever slot the change runs.
    the others under way, and src/chains.stet examines the pairs that meet. The same sweep finds
    outages that take three changes or more, and src/postponements.stet chooses which changes move.
 5. src/slots.stet finds their slots. It multiplies those changes by the whole dependency closure
-   (src/closure.stet, also in SIMD) to see which collisions are within their reach.
+   (src/closure.stet, also in SIMD) to see which collisions are within their reach, and
+   src/search.stet looks for a time that's clear. If a slot runs into a later batch,
+   src/batches.stet checks those batches again as one.
 
 `python3 bench/bank.py` prints a large bank's year, with 28,000 services, 40,000 changes and 1,853
 collisions. On four cores that takes about 10 ms and 17 MB, or 45 ms and 60 MB if it's packed into
@@ -79,19 +81,46 @@ and with the links cut and the collisions found in a batch.
 
 ## What's proved, and what's tested
 
-Proved, for every input:
-- Two windows overlap just if they share a second, so those that only touch don't.
-- The search for a slot only gives one that starts later than the planned window, is just as long,
-  and overlaps none of the dangerous periods that the search was given. Finding those periods is
-  only tested, and so is that the slot is the earliest, and that one is found if there is one.
+The claims are in the words of src/meaning.stet and src/safety.stet, which say what a plan means and
+are never run. Changes *endanger* a service if they take it down together, but none does alone.
+
+Proved, for every plan, of the code that the command runs:
+- **Windows.** Two overlap just if they share a second, so those that only touch don't.
+- **Needs.** Every need has at least one alternative (`Needs`).
+- **The closure** has one service depend on another just if a walk through the graph leads there,
+  even with cycles (`close`). The vector code multiplies by it exactly, in every lane (`multiply`).
+- **Each change's reach** is just what it takes down alone, and just the links that it cuts
+  (`Reach.new`). The outage that's worked out for a group of changes is exact too (`Outage.apply`).
+- **No outage is missed.** Whenever changes endanger a service, however many it takes, their batch
+  has a collision with that service and that second (`check`). If a report counts no collision,
+  nothing is ever endangered (`write_report`).
+- **Each suggested slot** is later than the planned window, and just as long. In every second of it,
+  no service is endangered that depends on the change and survives it alone. That's with any or all
+  of the changes that are booked then, in planned windows or other slots, in any batch
+  (`write_report`). So whichever suggestions you take, a service is only down if the changes that
+  stayed take it down anyway, or one change does so alone (`no_choice_creates_an_outage`).
+
+Where the proofs stop:
+- They begin with the plan that the parser gives, and end with the collisions and slots that are
+  handed over to be put into words.
+- They're about runs that finish. That the program never panics or hangs is only tested.
+- They take Stet's word that work on several cores gives the results of a plain loop.
+
+Checked on every run, by tests in the code that the proofs rely on. If one failed, the program would
+panic before the report's last line:
+- src/culprits.stet isn't proved. When it finds a service safe, src/survivors.stet confirms that by a
+  check that is. When it names culprits in the sweep, their collision has to have that service then.
+- The plan's lists agree in their sizes, each grouped list gets the items that were counted for it,
+  and every batch's results arrive, in order.
 
 Only tested, against plain models on random inputs and on cases written by hand:
-- The closure equals a plain graph search, even with cycles.
-- No endangered service or colliding pair is missed, there are no false alarms, and the chains are
-  enough to explain each outage.
-- No choice of suggestions creates a new outage, and taking them all leaves no collision.
-- The report is byte for byte that of the plain version in src/plain/, and a damaged plan is refused
-  for the same mistake.
+- Reading a plan, and refusing a damaged one for the same mistake as the plain version in src/plain/.
+- Every colliding pair is listed, there are no false alarms, and the chains explain each outage.
+- Every change that has to move gets a slot if there is one, that slot is the earliest, and taking
+  them all leaves no collision.
+- The exit code, and the report's words. Those are byte for byte the plain version's on random plans
+  of up to 640 services, with enough changes to move that they fill more than a strip of 128.
 
-test/large.sh and test/year.sh run large plans, whose answers are known, through the real vector
-instructions and on real cores.
+The scripts in test/ run large plans through the real vector instructions and on real cores.
+test/judge.py works from the plan alone. It checks every collision, chain and slot in the bank's year
+and in six more crowded banks, and that no collision is missing, but not that a slot is the earliest.

@@ -5,7 +5,7 @@ import ./window { Time, first_time }
 
 pub spec fn is_reported(collisions: [Collision], service: ServiceId, time: Time) -> Bool {
   any collision in collisions {
-    collision.window.covers(time) and collision.services.has(service)
+    collision.window.start <= time < collision.window.end and collision.services.has(service)
   }
 }
 
