@@ -50,3 +50,17 @@ test "a report that's lost isn't taken for a verdict" with scenarios {
     expect process.wait_for_exit(1m) == 3
   })
 }
+
+test "a name with a # in it doesn't hide the rest of its line" with scenarios {
+  input = """
+    service db-a
+    service db-b
+    service billing-c# needs db-a | db-b
+    change first from 2027-01-16T22:00Z to 2027-01-16T23:00Z stops db-a
+    change second from 2027-01-16T22:00Z to 2027-01-16T23:00Z stops db-b
+    """
+  with_tool(() => {
+    expect run_command("", input: input)
+      == refusal("line 3: 'billing-c#' isn't a name, which is one word without ',', '|' or '#'")
+  })
+}
