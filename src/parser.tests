@@ -142,3 +142,23 @@ test "only the first line may begin with a byte order mark" {
   input = each("\u{feff}service a", "\u{feff}", "\u{feff}\u{feff}service a", "\n\u{feff}service a")
   expect_plain_reading(input, each(1, 2, 4096))
 }
+
+// A plan is never taken for another. This doesn't use the plain version, which could share a slip.
+fn expect_whole_or_refused(input: Str, plan: plans.Plan, chunk_size: Size) {
+  found = parse(input, chunk_size) catch _ { return }
+  expect found == plan.packed()
+}
+
+test "a plan is read in full or refused, whatever is in a name" (seed: u64, odd: Char) {
+  var rng = random.new(seed), plan = model.random_plan(seed)
+  id = rng.below(plan.services.size)
+  name = copy plan.services[id].name
+  for char in List.filled_by(128, byte => Char(u8(byte))) + [odd] {
+    // A space would make two words of it.
+    if char.is_space() { continue }
+    for ending in ["", "1"] {
+      plan.services[id].name = "{name}{char}{ending}"
+      expect_whole_or_refused(model.text_of(plan), plan, rng.between(1, 400))
+    }
+  }
+}
