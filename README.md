@@ -22,7 +22,8 @@ collision, 2 for a plan that it can't read or refuses, and 3 if its output was l
 
 A service is down if a change stops it, or if every alternative for one of its needs is down. A
 change may stop several, as in `stops db-a, network`. Lines can come in any order, and dependencies
-may form cycles. Times are ISO 8601, in whole seconds, and need `Z` or an offset.
+may form cycles. Times are ISO 8601, in whole seconds, and need `Z` or an offset. A `#` begins a
+comment if it's at the start of a line or after a space. Anywhere else it's a mistake.
 
 ## The report
 

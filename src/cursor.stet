@@ -7,10 +7,8 @@ pub data Cursor { text: [u8], at: Size = 0 }
 // Some bytes of the text. It's plain if it's known to be a valid name.
 pub data Word { start: Size, end: Size, is_plain: Bool }
 
-// Words end at ASCII spaces and comments.
-inline fn ends_word(byte: u8) -> Bool { byte == ' ' or is_other_end[byte] }
-
-const is_other_end: List<Bool> = List.filled_by(256, byte => byte == '#' or u8(byte).is_space())
+// Words end only at ASCII spaces. A comment begins with a '#' where a word would.
+inline fn ends_word(byte: u8) -> Bool { byte.is_space() }
 
 inline fn is_plain(byte: u8) -> Bool {
   (byte > ' ') & (byte < 127) & (byte != ',') & (byte != '|') & (byte != '#')
@@ -32,6 +30,10 @@ inline fn Cursor.find(self, is_wanted: fn(u8) -> Bool) -> Size {
 
 pub inline fn Cursor.peek(self) -> u8 { @text[@at] }
 
+inline fn Cursor.is_at_comment(self) -> Bool {
+  @peek() == '#' and (@at == 0 or ends_word(@text[@at - 1]))
+}
+
 pub inline fn Cursor.skip_spaces(edit self) {
   while @peek() <= ' ' and @peek() != '\n' and @peek().is_space() { @at += 1 }
 }
@@ -39,7 +41,7 @@ pub inline fn Cursor.skip_spaces(edit self) {
 // Moves to the next word, and returns whether the statement has one.
 pub inline fn Cursor.has_word(edit self) -> Bool {
   @skip_spaces()
-  @peek() != '\n' and @peek() != '#'
+  @peek() != '\n' and not @is_at_comment()
 }
 
 // Returns the next `size` bytes, without moving past them, if a word ends there.
@@ -77,14 +79,18 @@ pub inline fn Cursor.plain_run(edit self) -> Word {
 // Reads the next word, which is empty if the statement has no more.
 pub inline fn Cursor.word(edit self) -> Word {
   run = @plain_run()
-  if ends_word(@peek()) { return run }
+  if ends_word(@peek()) or @is_at_comment() { return run }
   while not ends_word(@peek()) { @at += 1 }
   Word { start: run.start, end: @at, is_plain: false }
 }
 
 // Moves to the line's comment, or else to its line feed.
 pub inline fn Cursor.finish_statement(edit self) {
-  @at = @find(byte => (byte == '\n') | (byte == '#'))
+  loop {
+    @at = @find(byte => (byte == '\n') | (byte == '#'))
+    if @peek() == '\n' or @is_at_comment() { return }
+    @at += 1
+  }
 }
 
 pub inline fn Cursor.next_line(edit self) {

@@ -28,7 +28,7 @@ fn Mistake.message(self) -> Text {
     :malformed_service => "expected 'service NAME' or 'service NAME needs A, B | C'"
     :malformed_change => "expected 'change NAME from TIME to TIME stops A, B'"
     :missing_name => "a name is missing"
-    :bad_name(text) => "'{text}' isn't a name, which is one word without ',' or '|'"
+    :bad_name(text) => "'{text}' isn't a name, which is one word without ',', '|' or '#'"
     :declared_twice(name) => "'{name}' is declared twice"
     :listed_twice(name) => "'{name}' is listed twice"
     :unknown_service(name) => "no service is named '{name}'"
@@ -40,7 +40,7 @@ fn Mistake.message(self) -> Text {
 pub fn check_name(name: Str) {
   if name.is_empty() { fail Mistake.missing_name }
   for char in name.chars {
-    if char is ',' | '|' or char.is_space() or char.is_unsafe_to_print() {
+    if char is ',' | '|' | '#' or char.is_space() or char.is_unsafe_to_print() {
       fail Mistake.bad_name(name)
     }
   }

@@ -9,7 +9,7 @@ test refusal {
   "server a"              => "line 1: expected 'service' or 'change'"
   "service a uses b"      => "line 1: expected 'service NAME' or 'service NAME needs A, B | C'"
   "change c"              => "line 1: expected 'change NAME from TIME to TIME stops A, B'"
-  "service a|b"           => "line 1: 'a|b' isn't a name, which is one word without ',' or '|'"
+  "service a|b"           => "line 1: 'a|b' isn't a name, which is one word without ',', '|' or '#'"
   "service a\nservice a"  => "line 2: 'a' is declared twice"
   "service a needs a | a" => "line 1: 'a' is listed twice"
   [255]                   => "the plan isn't UTF-8"

@@ -22,6 +22,13 @@ test "a plan may have comments, blank lines, CR LF and names that are declared l
   expect plan == expected.packed()
 }
 
+test "a comment begins at the start of a line or after a space" {
+  comment = each("#", "#why", "# needs b", "## a#b")
+  space = each(" ", "\t")
+  lines = ["", "service a{space}", "service b needs a{space}", "change c {hour} stops a{space}"]
+  expect parse("{comment}\n{lines.join("{comment}\n")}{comment}") == parse(lines.join("\n"))
+}
+
 fn mistake_in(line: Str) -> Mistake? {
   _ = parse("service a\nchange c {hour} stops a\n{line}") catch problem {
     if problem is :on_line(3, mistake) { return mistake }
@@ -41,6 +48,12 @@ test mistake_in {
   "service b needs a b"       => :bad_name("a b")
   "service b,c"               => :bad_name("b,c")
   "service b\u{1b}"           => :bad_name("b\u{1b}")
+  "service b#1 needs a"       => :bad_name("b#1")
+  "service b needs a#1, a"    => :bad_name("a#1")
+  "service b needs a,#1"      => :bad_name("#1")
+  "service #1"                => :malformed_service
+  "change d#1 {hour} stops a" => :bad_name("d#1")
+  "change d {hour} stops a#1" => :bad_name("a#1")
   "service a"                 => :declared_twice("a")
   "service b needs a | a"     => :listed_twice("a")
   "service b needs A"         => :unknown_service("A")

@@ -39,7 +39,8 @@ pub fn parse(input: [u8]) -> Plan {
 // Passes on the words of each line that has any before its comment.
 fn each_statement(text: Str, handle: fn([Str]) fails Mistake) {
   for index, line in text.lines() {
-    words = line.cut('#').0.words().list()
+    var words = line.words().list()
+    words.truncate(words.find_where(word => word.starts_with("#")) else words.size)
     if words.is_empty() { continue }
     handle(words) catch mistake { fail BadPlan.on_line(index + 1, mistake) }
   }
@@ -83,7 +84,7 @@ fn find_services(names: [Str], ids: ServiceIds) -> List<ServiceId> {
 fn check_name(name: Str) {
   if name.is_empty() { fail Mistake.missing_name }
   for char in name.chars {
-    if char is ',' | '|' or char.is_space() or char.is_unsafe_to_print() {
+    if char is ',' | '|' | '#' or char.is_space() or char.is_unsafe_to_print() {
       fail Mistake.bad_name(name)
     }
   }
