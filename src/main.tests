@@ -64,3 +64,13 @@ test "a name with a # in it doesn't hide the rest of its line" with scenarios {
       == refusal("line 3: 'billing-c#' isn't a name, which is one word without ',', '|' or '#'")
   })
 }
+
+test "lines that end in a carriage return don't vanish into a comment" with scenarios {
+  services = "service a\nservice b\nservice db needs a | b\n"
+  night = "from 2027-01-16T22:00Z to 2027-01-16T23:00Z"
+  changes = "# January\rchange first {night} stops a\rchange second {night} stops b\r"
+  with_tool(() => {
+    expect run_command("", input: "{services}{changes}")
+      == refusal("line 4: a comment runs on past a line break that isn't LF or CR LF")
+  })
+}
