@@ -175,3 +175,29 @@ test "a plan is read in full or refused, whatever is in a name" (seed: u64, odd:
     }
   }
 }
+
+// These are all that Unicode has. An editor may show any of them as the end of a line.
+const line_breaks: List<Text> = [
+  "\n",
+  "\r\n",
+  "\r",
+  "\u{b}",
+  "\u{c}",
+  "\u{85}",
+  "\u{2028}",
+  "\u{2029}",
+]
+
+test "a plan is read in full or refused, however its lines end" (seed: u64) {
+  var rng = random.new(seed), input = ""
+  plan = model.random_plan(seed)
+  odd_break = each(line_breaks)
+  for line in model.text_of(plan).lines() {
+    comment = ["", " #", " # café"][rng.below(3)]
+    is_odd = rng.chance(0.15)
+    input.add("{line}{comment}{if is_odd { odd_break[..] } else { "\n" }}")
+  }
+
+  expect_whole_or_refused(input, plan, rng.between(1, 400))
+  if odd_break.ends_with("\n") { expect parse(input) == plan.packed() }
+}
