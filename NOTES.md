@@ -38,6 +38,8 @@
 - A slot never ends after the year 9999. If it would have to, the report says that there's none.
 - Today's date plays no part, so changes in the past are checked like any others.
 - Names are case-sensitive single words, without `,`, `|`, `#` or control characters.
+- Lines end in LF or CR LF. A comment that goes on past any other line break, such as a bare CR, is
+  refused, since an editor may show the rest as lines of the plan.
 - A plan is refused at the first mistake that's found. That includes an unknown service, a name
   that's declared twice, a repeat among alternatives or stops, an empty window, and no services.
 - The report is written as it's worked out, but only after the whole plan has been read and accepted.

@@ -93,9 +93,13 @@ pub inline fn Cursor.finish_statement(edit self) {
   }
 }
 
-pub inline fn Cursor.next_line(edit self) {
+// Moves to the next line, and returns the comment of this one, which may be empty.
+pub inline fn Cursor.next_line(edit self) -> [u8] {
+  if @peek() != '\n' { @finish_statement() }
+  start = @at
   if @peek() != '\n' { @at = @find(byte => byte == '\n') }
   @at += 1
+  @text[start..@at - 1]
 }
 
 pub fn text_of(text: [u8], word: Word) -> Text { text[word.start..word.end].utf8_lossy() }

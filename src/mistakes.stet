@@ -11,6 +11,7 @@ pub type Mistake =
   | unknown_service(Text)
   | bad_time(Text)
   | empty_window
+  | hidden_line
 
 pub type BadPlan = not_utf8 | no_services | on_line(Int, Mistake)
 
@@ -34,6 +35,7 @@ fn Mistake.message(self) -> Text {
     :unknown_service(name) => "no service is named '{name}'"
     :bad_time(text) => "'{text}' isn't a time like 2027-01-16T22:00Z or 2027-01-16T23:00:30+01:00"
     :empty_window => "a window has to end after it starts"
+    :hidden_line => "a comment runs on past a line break that isn't LF or CR LF"
   }
 }
 
@@ -44,4 +46,13 @@ pub fn check_name(name: Str) {
       fail Mistake.bad_name(name)
     }
   }
+}
+
+// An editor may show what follows such a break as a line of the plan, so it mustn't be skipped.
+pub fn hides_a_line(comment: [u8]) -> Bool {
+  for char in (comment.trim_end().utf8() else panic("comments are UTF-8")).chars {
+    if char is '\r' | '\u{b}' | '\u{c}' | '\u{85}' | '\u{2028}' | '\u{2029}' { return true }
+  }
+
+  false
 }

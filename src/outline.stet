@@ -3,7 +3,7 @@
 // A line may name a service that's declared further down, so each list of services is put aside for
 // the second pass. The rest of the text can then be dropped.
 import ./cursor { Cursor, Word, check_word, text_of }
-import ./mistakes { Mistake }
+import ./mistakes { Mistake, hides_a_line }
 import ./names { Names, add_part }
 import ./window { Time, Window, parse_time, parse_usual_time, usual_time_size }
 
@@ -26,8 +26,9 @@ pub data Outline {
   windows: List<Window> = [],
   lists: List<u8> = [],
   is_utf8: Bool = true,
-  name_flaw: Flaw? = none,   // The first in the name of a service.
-  other_flaw: Flaw? = none,  // The first of any other kind.
+  comment_flaw: Flaw? = none,  // The first in a comment.
+  name_flaw: Flaw? = none,     // The first in the name of a service.
+  other_flaw: Flaw? = none,    // The first of any other kind.
 }
 
 pub fn Outline.new(text_size: Size) -> Outline {
@@ -51,8 +52,12 @@ pub simd fn Outline.add_lines(edit self, text: [u8]) {
       if @other_flaw is none { @other_flaw = Flaw.after(@lists, mistake) }
     }
 
+    comment = cursor.next_line()
+    if not comment.is_empty() and @comment_flaw is none and hides_a_line(comment) {
+      @comment_flaw = Flaw.after(@lists, :hidden_line)
+    }
+
     @lists.push('\n')
-    cursor.next_line()
   }
 }
 

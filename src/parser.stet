@@ -79,6 +79,7 @@ type Draft {
   plan: Plan = Plan {},
   lists: List<List<u8>> = [],  // For each piece.
   is_utf8: Bool = true,
+  comment_flaw: Flaw? = none,
   name_flaw: Flaw? = none,
   other_flaw: Flaw? = none,
 }
@@ -97,14 +98,17 @@ fn Draft.add(edit self, take found: Outline) {
   @plan.changes.extend(found.changes)
   @plan.windows.extend(found.windows)
   if not found.is_utf8 { @is_utf8 = false }
+  if @comment_flaw is none { @comment_flaw = @locate(@lists.size, found.comment_flaw) }
   if @name_flaw is none { @name_flaw = @locate(@lists.size, found.name_flaw) }
   if @other_flaw is none { @other_flaw = @locate(@lists.size, found.other_flaw) }
   @lists.push(take found.lists)
 }
 
-// The services' names are checked before all else. After that, the earliest mistake is reported.
+// The comments are checked first, since one could hide a declaration, and then the services' names.
+// After that, the earliest mistake is reported.
 fn Draft.finish(take self) -> Plan {
   if not @is_utf8 { fail BadPlan.not_utf8 }
+  refuse_first([@comment_flaw])
   ((repeated_service, pieces), repeated_change) = parallel.both_complete(
     () => {
       directory = Directory(@plan.services)

@@ -39,29 +39,31 @@ fn mistake_in(line: Str) -> Mistake? {
 }
 
 test mistake_in {
-  "servce b"                  => :unknown_statement
-  "service"                   => :malformed_service
-  "service b wants a"         => :malformed_service
-  "service b needs"           => :missing_name
-  "service b needs a,"        => :missing_name
-  "service b needs a |"       => :missing_name
-  "service b needs a b"       => :bad_name("a b")
-  "service b,c"               => :bad_name("b,c")
-  "service b\u{1b}"           => :bad_name("b\u{1b}")
-  "service b#1 needs a"       => :bad_name("b#1")
-  "service b needs a#1, a"    => :bad_name("a#1")
-  "service b needs a,#1"      => :bad_name("#1")
-  "service #1"                => :malformed_service
-  "change d#1 {hour} stops a" => :bad_name("d#1")
-  "change d {hour} stops a#1" => :bad_name("a#1")
-  "service a"                 => :declared_twice("a")
-  "service b needs a | a"     => :listed_twice("a")
-  "service b needs A"         => :unknown_service("A")
-  "change d {hour}"           => :malformed_change
-  "change d {hour} stops"     => :missing_name
-  "change d {hour} stops a|a" => :bad_name("a|a")
-  "change d {hour} stops b"   => :unknown_service("b")
-  "change c {hour} stops a"   => :declared_twice("c")
+  "servce b"                      => :unknown_statement
+  "service"                       => :malformed_service
+  "service b wants a"             => :malformed_service
+  "service b needs"               => :missing_name
+  "service b needs a,"            => :missing_name
+  "service b needs a |"           => :missing_name
+  "service b needs a b"           => :bad_name("a b")
+  "service b,c"                   => :bad_name("b,c")
+  "service b\u{1b}"               => :bad_name("b\u{1b}")
+  "service b#1 needs a"           => :bad_name("b#1")
+  "service b needs a#1, a"        => :bad_name("a#1")
+  "service b needs a,#1"          => :bad_name("#1")
+  "service #1"                    => :malformed_service
+  "change d#1 {hour} stops a"     => :bad_name("d#1")
+  "change d {hour} stops a#1"     => :bad_name("a#1")
+  "# why\rservice b"              => :hidden_line
+  "service b needs a # why\r\r\n" => none
+  "service a"                     => :declared_twice("a")
+  "service b needs a | a"         => :listed_twice("a")
+  "service b needs A"             => :unknown_service("A")
+  "change d {hour}"               => :malformed_change
+  "change d {hour} stops"         => :missing_name
+  "change d {hour} stops a|a"     => :bad_name("a|a")
+  "change d {hour} stops b"       => :unknown_service("b")
+  "change c {hour} stops a"       => :declared_twice("c")
 }
 
 test "a window needs real times, in order" {
@@ -98,6 +100,7 @@ const scraps: List<Text> = [
   "\r\n",
   "#",
   " # note, a | b",
+  " # note\u{2028}service s1",
   ",",
   "|",
   "é",

@@ -8,6 +8,14 @@ type ServiceIds = Map<Text, ServiceId>
 
 pub fn parse(input: [u8]) -> Plan {
   text = input.utf8() else fail BadPlan.not_utf8
+  for index, line in text.lines() {
+    comment = split_comment(line).1.trim_end()
+    if ["\r", "\u{b}", "\u{c}", "\u{85}", "\u{2028}", "\u{2029}"].any(
+      end => comment.contains(end)
+    ) {
+      fail BadPlan.on_line(index + 1, :hidden_line)
+    }
+  }
 
   // Services are numbered first, so that a line can name one that's declared further down.
   var ids = ServiceIds()
@@ -39,11 +47,18 @@ pub fn parse(input: [u8]) -> Plan {
 // Passes on the words of each line that has any before its comment.
 fn each_statement(text: Str, handle: fn([Str]) fails Mistake) {
   for index, line in text.lines() {
-    var words = line.words().list()
-    words.truncate(words.find_where(word => word.starts_with("#")) else words.size)
+    words = split_comment(line).0.words().list()
     if words.is_empty() { continue }
     handle(words) catch mistake { fail BadPlan.on_line(index + 1, mistake) }
   }
+}
+
+fn split_comment(line: Str) -> (Str, Str) {
+  for at, byte in line.bytes {
+    if byte == '#' and (at == 0 or line[at - 1].is_space()) { return (line[..at], line[at..]) }
+  }
+
+  (line, "")
 }
 
 fn parse_service(words: [Str], ids: ServiceIds) -> Service {
