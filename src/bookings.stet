@@ -117,17 +117,45 @@ pub inline fn Bookings.doubt_link(edit self, link: LinkId, window: Window) {
 
 inline fn Bookings.lost_until(self, link: LinkId) -> Time { @cuts.until(link) }
 
-// Returns whether every alternative of a link's need is cut or in doubt at any time after this one.
-pub inline fn Bookings.may_fail(self, graph: Graph, link: LinkId, now: Time) -> Bool {
-  claim if graph.has_link(link) and not result {
-    any other in graph.links[link].first..graph.links[link].end {
+// The link's need can't fail from now on, or else it's listed, by its first link.
+pub spec fn Bookings.is_met_or_listed(
+  self,
+  graph: Graph,
+  link: LinkId,
+  now: Time,
+  failing: [LinkId],
+) -> Bool {
+  not graph.has_link(link)
+    or failing.has(graph.links[link].first)
+    or any other in graph.links[link].first..graph.links[link].end {
       @cuts.last_end(other) <= now or now == last_time
     }
+}
+
+// Lists those of the links' needs in which every alternative is cut or in doubt at some time from
+// now on.
+pub inline fn Bookings.list_failing(
+  self,
+  graph: Graph,
+  links: [LinkId],
+  now: Time,
+  edit failing: List<LinkId>,
+) {
+  claim every link in links { @is_met_or_listed(graph, link, now, failing) }
+
+  failing.clear()
+  for done, link in links {
+    invariant every at in 0..done {
+      failing.has(links[at]) or @is_met_or_listed(graph, links[at], now, [])
+    }
+
+    // One of its neighbors is of the same need, and looking at both is quicker than finding which.
+    if max(@lost_until(max(link, 1) - 1), @lost_until(link + 1)) > now { failing.push(link) }
   }
 
-  // One of its neighbors is of the same need, and looking at both is quicker than finding which.
-  max(@lost_until(max(link, 1) - 1), @lost_until(link + 1)) > now
-    and @unmet_until(graph, link, now) > now
+  if failing.is_empty() { return }
+  graph.reduce_to_needs(edit failing)
+  failing.retain(link => @unmet_until(graph, link, now) > now)
 }
 
 pub inline fn Bookings.doubted_until(self, service: ServiceId) -> Time { @doubts.until(service) }

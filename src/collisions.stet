@@ -101,7 +101,7 @@ pub fn find(risks: Risks, changes: [ChangeId]) -> Findings {
     doubts.book(edit sweep.bookings, risks.graph, change, window, links, edit failing)
     if not failing.is_empty() {
       sweep.handle_failing_needs(risks, change, failing, now)
-      doubts.raise(edit sweep.bookings, risks.graph, now, failing, edit doubted)
+      doubts.raise(edit sweep.bookings, risks.graph, now, edit failing, edit doubted)
       sweep.watch(doubted)
     }
   }

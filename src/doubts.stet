@@ -93,7 +93,7 @@ spec fn await_services(
   }
 }
 
-// Books a change's cuts, and lists in `failing` those whose need may now be failing.
+// Books a change's cuts, and lists the needs that may now be failing.
 pub inline fn book(
   edit bookings: Bookings,
   graph: Graph,
@@ -114,19 +114,7 @@ pub inline fn book(
   bookings.cut(links, change, window)
   prove await_links(bookings, graph, window.start, links)
 
-  failing.clear()
-  for done, link in links {
-    invariant every at in 0..done {
-      every time: Time {
-        if time >= window.start and bookings.is_failing(graph, links[at], time) {
-          failing.has(links[at])
-        }
-      }
-    }
-
-    if bookings.may_fail(graph, link, window.start) { failing.push(link) }
-  }
-
+  bookings.list_failing(graph, links, window.start, edit failing)
   proof neighbors_fail_together(bookings, graph)
 }
 
@@ -143,12 +131,13 @@ proof fn neighbors_fail_together(bookings: Bookings, graph: Graph) {
   }
 }
 
-// Raises the doubts that follow from the failing links, and lists their services in `doubted`.
+// Raises the doubts that follow from the failing needs, which it uses up, and lists their services
+// in `doubted`. Each round looks at a need once, however many of its alternatives are in doubt.
 pub inline fn raise(
   edit bookings: Bookings,
   graph: Graph,
   now: Time,
-  failing: [LinkId],
+  edit failing: List<LinkId>,
   edit doubted: List<ServiceId>,
 ) {
   proved require are_heard(bookings, graph), await_links(bookings, graph, now, failing)
@@ -157,19 +146,29 @@ pub inline fn raise(
   claim are_listed(old bookings, bookings, now, [], doubted)
 
   doubted.clear()
-  for done, link in failing {
-    invariant await_links(bookings, graph, now, failing[done..])
+  var next: Size = 0, lost = List<LinkId>()
+  while not failing.is_empty() {
+    invariant await_links(bookings, graph, now, failing)
+    invariant await_services(bookings, graph, now, doubted, doubted.size) and next == doubted.size
+    invariant are_listed(old bookings, bookings, now, [], doubted)
 
-    doubt_need(edit bookings, graph, now, link, edit doubted)
-  }
+    for done, link in failing {
+      invariant await_links(bookings, graph, now, failing[done..])
 
-  var next: Size = 0
-  while next < doubted.size {
-    invariant await_services(bookings, graph, now, doubted, next)
+      doubt_need(edit bookings, graph, now, link, edit doubted)
+    }
 
-    provider = doubted[next]
-    tell_dependents(edit bookings, graph, now, provider, edit doubted)
-    next += 1
+    lost.clear()
+    while next < doubted.size {
+      invariant await_services(bookings, graph, now, doubted, next)
+      invariant await_links(bookings, graph, now, lost)
+
+      provider = doubted[next]
+      tell_dependents(edit bookings, graph, now, provider, edit doubted, edit lost)
+      next += 1
+    }
+
+    bookings.list_failing(graph, lost, now, edit failing)
   }
 }
 
@@ -199,10 +198,11 @@ inline fn tell_dependents(
   now: Time,
   provider: ServiceId,
   edit doubted: List<ServiceId>,
+  edit lost: List<LinkId>,
 ) {
-  proved require bookings.doubts.has_no_gaps_from(now), are_raised(bookings, graph)
+  proved require bookings.doubts.has_no_gaps_from(now), await_links(bookings, graph, now, lost)
   claim are_listed(old bookings, bookings, now, old doubted, doubted)
-    and are_raised(bookings, graph)
+    and await_links(bookings, graph, now, lost)
   claim every time: Time {
     if time >= now and (old bookings).is_doubted(provider, time) {
       not is_unheard(bookings, graph, provider, time)
@@ -223,7 +223,7 @@ inline fn tell_dependents(
     } else {
       window = Window { start: now, end: until }
       bookings.doubt_link(dependent.link, window)
-      doubt_need(edit bookings, graph, now, dependent.link, edit doubted)
+      lost.push(dependent.link)
     }
   }
 }

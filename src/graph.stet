@@ -297,6 +297,16 @@ inline fn add_dependents(
 
 pub inline fn Graph.size(self) -> Size { @dependents.count() }
 
+// Replaces links with the first link of each of their needs. Looking at a need takes a step for
+// each alternative, so it mustn't be done again for each alternative that's lost.
+pub fn Graph.reduce_to_needs(self, edit links: List<LinkId>) {
+  claim every link in old links { link < @links.size and links.has(@links[link].first) }
+
+  for edit link in links { link = @links[link].first }
+  links.sort()
+  links.dedup()
+}
+
 // Returns all the links of the need that this one belongs to.
 pub inline fn Graph.alternatives(self, link: LinkId) -> [Link] {
   @links[@links[link].first..@links[link].end]

@@ -1,5 +1,5 @@
 // Works out what goes down, and why, when some changes are applied together.
-import ./graph { Dependent, LinkId, graph_has_need, required }
+import ./graph { Dependent, Link, LinkId, graph_has_need, required }
 import ./meaning { down_is_least, down_is_settled, is_down, is_down_under, is_unmet, stopped_by }
 import ./plan { ChangeId, NeedId, Plan, ServiceId }
 import ./risks { Risks }
@@ -15,6 +15,9 @@ pub data Loss { service: ServiceId, cause: Cause }
 pub type Outage {
   pub readonly losses: List<Loss> = [],
   ranks: List<u32>,  // For each service, its position in `losses` counting from 1, or 0 if it's up.
+
+  // At each need's first link, the place of the alternative that was last found to be up.
+  last_up: List<u32>,
 }
   claim every at, loss in @losses { @ranks.get(loss.service) is some(rank) and rank == at + 1 }
   claim every service, rank in @ranks {
@@ -54,7 +57,10 @@ spec fn Outage.extends(self, was: Outage) -> Bool {
 }
 
 pub fn Outage.new(risks: Risks) -> Outage {
-  Outage { ranks: List.filled(risks.graph.size(), u32(0)) }
+  Outage {
+    ranks: List.filled(risks.graph.size(), u32(0)),
+    last_up: List.filled(risks.graph.links.size, u32(0)),
+  }
 }
 
 pub inline fn Outage.has(self, service: ServiceId) -> Bool { @ranks[service] != 0 }
@@ -145,8 +151,14 @@ inline fn Outage.spread(edit self, risks: Risks, place: Size, stopped: ProofOnly
 }
 
 // Returns why a dependent of a service that's down is down too, or none if its need is still met.
-inline fn Outage.cause(self, risks: Risks, provider: ServiceId, dependent: Dependent) -> Cause? {
+inline fn Outage.cause(
+  edit self,
+  risks: Risks,
+  provider: ServiceId,
+  dependent: Dependent,
+) -> Cause? {
   proved require @holds(provider)
+  claim @losses == old @losses and @ranks == old @ranks
   claim every need: NeedId {
     if dependent.stands_for(risks.plan, need, provider) {
       (result is not none) == is_unmet(risks.plan, dependent.service, need, id => @holds(id))
@@ -154,9 +166,20 @@ inline fn Outage.cause(self, risks: Risks, provider: ServiceId, dependent: Depen
   }
 
   if dependent.link == required { return :requires(provider) }
-  if @has(dependent.partner)
-      and risks.graph.alternatives(dependent.link).all(link => @has(link.provider)) {
-    return :no_alternative(dependent.link)
+  if not @has(dependent.partner) { return none }
+
+  // Going on from where the last look ended passes each lost alternative once, and not each time.
+  links = risks.graph.alternatives(dependent.link)
+  first = links[0].first
+  start = @last_up[first]
+  up = @first_up(links, start) else @first_up(links, 0) else return :no_alternative(dependent.link)
+  @last_up[first] = u32(up)
+  none
+}
+
+inline fn Outage.first_up(self, links: [Link], start: Size) -> Size? {
+  for at in start..links.size {
+    if not @has(links[at].provider) { return at }
   }
 
   none

@@ -26,8 +26,8 @@ pub fn Chooser.new(risks: Risks) -> Chooser {
   Chooser { moved: IdSet(risks.plan.changes.count()), in_doubt: IdSet(risks.graph.size()) }
 }
 
-// The change has to be the last that was booked. `links` are those that it cuts, but may leave out
-// any whose need is still met.
+// The change has to be the last that was booked. `links` has one for each need that it cuts, but
+// may leave out any that's still met.
 pub fn Chooser.judge(
   edit self,
   risks: Risks,
@@ -41,17 +41,22 @@ pub fn Chooser.judge(
   for link in links { @try_need(risks, bookings, link, now) }
   if @suspects.is_empty() { return none }
 
-  var next: Size = 0
+  var next: Size = 0, lost = List<LinkId>()
   while next < @suspects.size {
     for dependent in risks.graph.dependents.at(@suspects[next]) {
       if dependent.link == required {
         @suspect(risks, dependent.service)
       } else {
-        @try_need(risks, bookings, dependent.link, now)
+        lost.push(dependent.link)
       }
     }
 
     next += 1
+    if next == @suspects.size {
+      risks.graph.reduce_to_needs(edit lost)
+      for link in lost { @try_need(risks, bookings, link, now) }
+      lost.clear()
+    }
   }
 
   culprits = if @involved.size == 2 {

@@ -123,12 +123,11 @@ inline fn Hazards.new(
     result.cover(risks, bookings, change, after, link)
   }
 
-  var hazards = Hazards { dangers }
-  links = risks.reach.cut(change)
-  for done, link in links {
-    invariant every at in 0..done { hazards.cover(risks, bookings, change, after, links[at]) }
+  var hazards = Hazards { dangers }, failing = List<LinkId>()
+  bookings.list_failing(risks.graph, risks.reach.cut(change), after, edit failing)
+  for done, link in failing {
+    invariant every at in 0..done { hazards.cover(risks, bookings, change, after, failing[at]) }
 
-    if not bookings.may_fail(risks.graph, link, after) { continue }
     left = risks.links_left(change, link)
     hazards.dangers.extend(all_cut_periods(bookings, left, after))
     hazards.doubted.extend(left)
@@ -200,17 +199,25 @@ fn hidden_danger(
     }
   }
 
+  var tried: ServiceId? = none  // A service's links are neighbors, and one try does for them all.
   for link in links {
+    invariant if tried is some(id) {
+      every time in slot.start..slot.end { survives(risks, bookings, change, id, time) }
+    }
+
     service = risks.graph.links[link].service
     is_in_doubt = bookings.next_doubt(risks.graph.links[link].provider, slot.start) < slot.end
+    if not is_in_doubt or tried == service { continue }
     var now = slot.start
-    while is_in_doubt and now < slot.end {
+    while now < slot.end {
       invariant every time in slot.start..now { survives(risks, bookings, change, service, time) }
 
       (is_endangered, until) = try_at(risks, bookings, change, service, now)
       if is_endangered { return Window { start: now, end: until } }
       now = until
     }
+
+    tried = service
   }
 
   none

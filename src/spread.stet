@@ -123,7 +123,7 @@ inline fn tell_dependents(
   claim every service: ServiceId {
     every need: NeedId {
       if plan.has_need(service, need) and plan.alternatives(need).has(provider) {
-        is_told(old strip, strip, plan, service, need)
+        is_told(strip, plan, service, need)
       }
     }
   } by {
@@ -138,9 +138,7 @@ inline fn tell_dependents(
     invariant is_forced(strip, plan, stops) and has_grown(old strip, strip)
     invariant every told in dependents[..done] {
       every need: NeedId {
-        if told.stands_for(plan, need, provider) {
-          is_told(old strip, strip, plan, told.service, need)
-        }
+        if told.stands_for(plan, need, provider) { is_told(strip, plan, told.service, need) }
       }
     }
 
@@ -154,15 +152,17 @@ inline fn tell_dependents(
   }
 }
 
-// The service is now down in each lane in which this need was unmet.
-spec fn is_told(was: Strip, now: Strip, plan: Plan, service: ServiceId, need: NeedId) -> Bool {
+// The service is down in each lane in which this need is unmet, unless an alternative is waiting.
+spec fn is_told(strip: Strip, plan: Plan, service: ServiceId, need: NeedId) -> Bool {
   every lane: Lane {
-    if is_unmet(plan, service, need, id => was.holds(id, lane)) { now.holds(service, lane) }
+    if is_unmet(plan, service, need, id => strip.holds(id, lane) and not strip.waits(id)) {
+      strip.holds(service, lane)
+    }
   }
 }
 
 // Intersects the rows of a need's alternatives, starting from the lanes in which one is `down`.
-// Returns none if that adds nothing to the dependent's row.
+// Returns none if that adds nothing to the dependent's row, or is left to one that's waiting.
 inline fn newly_lost(
   strip: Strip,
   graph: Graph,
@@ -175,10 +175,18 @@ inline fn newly_lost(
   claim every need: NeedId {
     if dependent.stands_for(plan, need, provider) {
       every lane: Lane {
-        (result is some(lost) and lost.holds(lane))
-          == (down.holds(lane)
-            and not strip.holds(dependent.service, lane)
-            and is_unmet(plan, dependent.service, need, id => strip.holds(id, lane)))
+        if result is some(lost) and lost.holds(lane) {
+          is_unmet(plan, dependent.service, need, id => strip.holds(id, lane))
+        } else {
+          not down.holds(lane)
+            or strip.holds(dependent.service, lane)
+            or not is_unmet(
+              plan,
+              dependent.service,
+              need,
+              id => strip.holds(id, lane) and not strip.waits(id),
+            )
+        }
       }
     }
   } by {
@@ -191,14 +199,21 @@ inline fn newly_lost(
   if dependent.link == required { return left }
   spec first = left
   links = graph.alternatives(dependent.link)
-  for done, link in links {
+  own = Int(dependent.link) - links[0].first
+
+  // Going outward soon meets one that's up or waiting, in whatever order they're lost.
+  for distance in 0..links.size {
     invariant every lane: Lane {
       left.holds(lane)
-        == (first.holds(lane) and every at in 0..done { strip.holds(links[at].provider, lane) })
+        == (first.holds(lane) and every at in 0..links.size {
+          if own - distance < at < own + distance { strip.holds(links[at].provider, lane) }
+        })
     }
 
-    left = left.intersection(strip.row(link.provider))
-    if left.is_empty() { return none }
+    before = links[max(own - distance, 0)].provider
+    after = links[min(own + distance, links.size - 1)].provider
+    left = left.intersection(strip.row(before)).intersection(strip.row(after))
+    if left.is_empty() or strip.is_queued(before) or strip.is_queued(after) { return none }
   }
 
   left

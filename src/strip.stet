@@ -55,6 +55,14 @@ pub inline fn Strip.row(self, service: ServiceId) -> Row {
   @rows[@places[service]]
 }
 
+pub inline fn Strip.is_queued(self, service: ServiceId) -> Bool {
+  claim every lane: Lane {
+    if result and @holds(service, lane) { @waits(service) }
+  }
+
+  @is_waiting[@places[service]]
+}
+
 pub inline fn Strip.add(edit self, graph: Graph, service: ServiceId, more: Row) {
   claim every id: ServiceId {
     every lane: Lane {
