@@ -4,6 +4,8 @@
 // looking up who has cut the other links of the needs that it cuts. Pairs that meet there are
 // examined. Larger groups show up as services that are in doubt for longer than any collision
 // explains.
+part proofs/collisions
+
 import ./accounts { complete_doubts_account_for, is_accounted_for }
 import ./bookings { Bookings }
 import ./chains { Collision, Examiner }
@@ -15,6 +17,7 @@ import ./meaning { Group, is_planned_at }
 import ./plan { ChangeId, Plan, ServiceId }
 import ./postponements { Chooser, Postponement }
 import ./risks { Risks }
+import ./search
 import ./survivors { is_cleared }
 import ./window { Time, Window, first_time, last_time }
 
@@ -27,6 +30,7 @@ type Sweep {
   ledger: Ledger,
   postponed: List<Postponement> = [],
   watched: List<ServiceId> = [],  // Those that may be in doubt for longer than is explained.
+  due: Time = last_time,          // When those next have to be looked at.
 }
 
 // From this time on, each doubt is either explained or watched.
@@ -85,28 +89,35 @@ pub fn find(risks: Risks, changes: [ChangeId]) -> Findings {
   }
 
   var now: Time = first_time, failing = List<LinkId>(), doubted = List<ServiceId>()
+  spec var booked = List<ChangeId>()
   for done, (change, window, links) in entries {
-    // The doubts follow from all that's booked so far, and nothing before now has been missed.
+    // The doubts follow from all that's booked so far, and nothing is missed until a look is due.
     invariant doubts.are_complete(sweep.bookings, risks.graph)
-    invariant sweep.is_alert(now) and sweep.has_swept(risks.plan, changes, now)
+    invariant sweep.is_alert(now) and now <= sweep.due and sweep.has_swept(risks.plan, booked)
     invariant sweep.bookings.doubts.has_no_gaps_from(now)
       and every at in done..entries.size { now <= entries[at].1.start }
-    invariant every at in 0..done { is_booked_as_planned(risks, sweep.bookings, entries[at].0) }
+    invariant every id in booked { is_booked_as_planned(risks, sweep.bookings, id) }
+    invariant every at in 0..done { booked.has(entries[at].0) }
 
     if window.start > now {
-      sweep.find_groups_between(risks, now, window.start, proof_only(changes))
+      sweep.find_groups_until(risks, window.start, proof_only(booked))
       now = window.start
     }
 
     doubts.book(edit sweep.bookings, risks.graph, change, window, links, edit failing)
-    if not failing.is_empty() {
+    if failing.is_empty() {
+      proof bystander_adds_nothing(risks, sweep, booked, change, now)
+    } else {
       sweep.handle_failing_needs(risks, change, failing, now)
       doubts.raise(edit sweep.bookings, risks.graph, now, edit failing, edit doubted)
       sweep.watch(doubted)
+      sweep.due = now
     }
+
+    spec booked = booked + [change]
   }
 
-  sweep.find_groups_between(risks, now, last_time, proof_only(changes))
+  sweep.find_groups_until(risks, last_time, proof_only(booked))
   proof meaning.all_is_over_at_last(risks.plan)
   Findings {
     collisions: (take sweep.ledger).finish(),
@@ -196,6 +207,7 @@ fn Sweep.watch(edit self, doubted: [ServiceId]) {
 spec fn Sweep.has_added(self, was: Sweep, now: Time) -> Bool {
   identical(@bookings, was.bookings)
     and @watched == was.watched
+    and @due == was.due
     and @ledger.extends(was.ledger)
     and (@ledger.is_current(now) or not was.ledger.is_current(now))
 }
@@ -206,35 +218,25 @@ fn Sweep.add(edit self, risks: Risks, take group: List<ChangeId>, now: Time) {
   @ledger.add(@examiner.examine(risks, group), now)
 }
 
-spec fn Sweep.has_swept(self, plan: Plan, changes: [ChangeId], now: Time) -> Bool {
+spec fn Sweep.has_swept(self, plan: Plan, changes: [ChangeId]) -> Bool {
   every time: Time {
-    if time < now { misses_nothing_at(plan, changes, @ledger.collisions, time) }
+    if time < @due { misses_nothing_at(plan, changes, @ledger.collisions, time) }
   }
 }
 
-// Finds culprits for each endangered service that no collision explains. No change starts between
-// the two times, but one group may outlast another that explained the same service.
-fn Sweep.find_groups_between(
-  edit self,
-  risks: Risks,
-  start: Time,
-  end: Time,
-  changes: ProofOnly<List<ChangeId>>,
-) {
-  proved require start <= end, doubts.are_complete(@bookings, risks.graph)
-  proved require @is_alert(start), @has_swept(risks.plan, changes, start)
-  proved require every change in changes {
-    is_booked_as_planned(risks, @bookings, change)
-      or (risks.plan.windows.get(change) is some(window) and window.start >= end)
-  }
-
-  claim @is_alert(end) and @has_swept(risks.plan, changes, end)
+// Finds culprits for each endangered service that no collision explains, until the next change
+// starts. A look is due after a need has failed, and when an explanation runs out, since one group
+// may outlast another that explained the same service.
+fn Sweep.find_groups_until(edit self, risks: Risks, end: Time, changes: ProofOnly<List<ChangeId>>) {
+  proved require doubts.are_complete(@bookings, risks.graph)
+  proved require @is_alert(min(@due, end)), @has_swept(risks.plan, changes)
+  proved require every change in changes { is_booked_as_planned(risks, @bookings, change) }
+  claim @is_alert(end) and end <= @due and @has_swept(risks.plan, changes)
   claim identical(@bookings, old @bookings) and @postponed == old @postponed
 
   prove every time: Time {
     every group: Group {
-      if time < end
-          and group.is_under_way(risks.plan, time)
+      if group.is_under_way(risks.plan, time)
           and (every change in group.changes { changes.has(change) }) {
         is_accounted_for(risks, @bookings, group, time)
       }
@@ -243,28 +245,27 @@ fn Sweep.find_groups_between(
     complete_doubts_account_for(risks, @bookings, group, time)
   }
 
-  var now = start
-  while now < end and not @watched.is_empty() {
-    invariant now <= end and @is_alert(now) and @has_swept(risks.plan, changes, now)
+  while @due < end {
+    invariant @is_alert(min(@due, end)) and @has_swept(risks.plan, changes)
 
     @watched.sort()
     @watched.dedup()
-    @find_groups(risks, now)
-    now = @next_look(now, end)
+    @find_groups(risks, @due)
+    @due = @next_look(@due)
   }
 }
 
 // Stops watching the services that need it no more. Returns when an explanation for one of the
-// others runs out, or else `end`.
-inline fn Sweep.next_look(edit self, now: Time, end: Time) -> Time {
-  proved require now < end, @is_alert(now)
+// others runs out, if any does.
+inline fn Sweep.next_look(edit self, now: Time) -> Time {
+  proved require now < last_time, @is_alert(now)
   claim identical(self, Sweep { ..old self, watched: @watched })
-  claim now < result <= end and @is_alert(now)
+  claim now < result and @is_alert(now)
   claim every service in @watched {
     (old @watched).has(service) and not now < @ledger.last_end(service) < result
   }
 
-  var kept = List<ServiceId>(), next = end
+  var kept = List<ServiceId>(), next: Time = last_time
   kept.reserve_exact(@watched.size)
   for done, service in @watched {
     invariant every id in @watched[..done] {

@@ -106,6 +106,10 @@ pub inline fn book(
   claim bookings.extends(old bookings) and identical(bookings.doubts, old bookings.doubts)
   claim are_heard(bookings, graph) and await_links(bookings, graph, window.start, failing)
   claim every link in links {
+    bookings.is_met_or_listed(graph, link, window.start, failing)
+  }
+
+  claim every link in links {
     every time: Time {
       if window.covers(time) { bookings.is_cut_by(link, change, time) }
     }

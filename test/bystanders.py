@@ -1,5 +1,5 @@
 #!/usr/bin/env python3
-"""Checks that changes which take no part in a long collision don't each pay for its size.
+"""Checks that harmless changes during a long collision don't each pay for its size.
 
 The collision has its applications in each state that the sweep tells apart. A small plan of each
 kind is judged by the rules. A large one takes under a second, but minutes if the applications are

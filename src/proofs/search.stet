@@ -49,6 +49,25 @@ proof fn clear_time_is_safe(
   }
 }
 
+// A change has no hazards if each need that it cuts keeps an alternative from its start on.
+pub proof fn joins_if_no_need_fails(
+  risks: Risks,
+  bookings: Bookings,
+  change: ChangeId,
+  start: Time,
+  time: Time,
+) {
+  require doubts.are_heard(bookings, risks.graph), bookings.has_change(risks.reach, change, start)
+  require start <= time < last_time
+  require every link in risks.reach.cut_list(change) {
+    bookings.is_met_or_listed(risks.graph, link, start, [])
+  }
+
+  claim can_join(risks, bookings, change, time)
+
+  clear_time_is_safe(Hazards { dangers: [] }, risks, bookings, change, start, time)
+}
+
 spec fn fails_only_together(
   plan: Plan,
   group: Group,
