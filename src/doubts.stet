@@ -119,20 +119,6 @@ pub inline fn book(
   prove await_links(bookings, graph, window.start, links)
 
   bookings.list_failing(graph, links, window.start, edit failing)
-  proof neighbors_fail_together(bookings, graph)
-}
-
-proof fn neighbors_fail_together(bookings: Bookings, graph: Graph) {
-  claim every link: LinkId {
-    every time: Time {
-      every other: LinkId {
-        if bookings.is_failing(graph, link, time)
-            and graph.links[link].first <= other < graph.links[link].end {
-          bookings.is_failing(graph, other, time)
-        }
-      }
-    }
-  }
 }
 
 // Raises the doubts that follow from the failing needs, which it uses up, and lists their services

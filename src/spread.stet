@@ -84,7 +84,6 @@ pub simd fn spread(
 
     spec before = strip
     provider = strip.pop() else break
-    spec popped = strip
     tell_dependents(edit strip, graph, provider, plan, stops)
     prove every service: ServiceId {
       every need: NeedId {
@@ -95,7 +94,6 @@ pub simd fn spread(
         }
       }
     } by {
-      prove is_unmet(plan, service, need, id => popped.holds(id, lane))
       if not plan.alternatives(need).has(provider) {
         prove is_unmet(plan, service, need, id => before.holds(id, lane) and not before.waits(id))
       }

@@ -39,6 +39,8 @@ proof fn bystander_adds_nothing(
       complete_doubts_account_for(risks, bookings, others, time)
       search.joins_if_no_need_fails(risks, bookings, change, now, time)
       meaning.more_take_down_no_less(plan, group.changes, others.changes + [change])
+
+      // The change adds only what it takes down alone, which this service isn't.
       prove others.is_safe_with(plan, change)
       prove others.endangers(plan, service)
     }
