@@ -5,9 +5,16 @@
   for each service: a change is safe alone for a service if that service stays up under it. What a
   change takes down by itself counts as planned, and moves with it to a suggested slot.
 - **Can a cycle keep itself up?** Here it can. If a needs b or x, and b needs a, then losing x stops
-  neither. That suits running peers, but would miss an outage if b only forwards to a.
+  neither. That suits running peers, but would miss an outage if b only forwards to a. It also lets
+  a slip such as `service db needs db | db-a | db-b` pass as safe. Should that be refused?
 - **When may a slot be?** SPEC.md gives no working hours, freezes or margins. So a slot may begin
-  the moment that another change ends, and may fall in the daytime.
+  the moment that another change ends, and may fall in the daytime, or in the past if the change did.
+- **Should a plan have to say where it ends?** Here it doesn't. An export that's cut short at the end
+  of a line is checked as far as it goes, and one with services but no changes is called safe. Only
+  the counts in the report's last line show it.
+- **Can a change be for good?** Here every window has an end, and a slot is just as long. So if a
+  service is retired "until 9999", a change that has to move for that gets no slot, even where the
+  retirement could simply start later.
 - **Does "every pair" need a table of all pairs?** Here it doesn't. Changes can only collide where
   they take alternatives from the same need, so reaches are intersected there, and only for changes
   that overlap. The closure is never stored whole: its products are taken for the columns that are
@@ -23,7 +30,7 @@
    named, and follows the chains that are printed.
 5. A suggested slot is later, is just as long, and never creates a new outage, with everything else
    that's under way then, whichever of the other suggestions I take.
-6. If I take all of the suggestions, no collision is left.
+6. If every change that has to move gets a slot, and I take them all, no collision is left.
 7. A plan with a mistake in it, such as a misspelled service, is refused and never called safe.
 
 ## Other rules

@@ -55,8 +55,9 @@ This is the report on examples/bank.plan. Its times are in UTC, and `a -> b` mea
     2 collisions among 6 changes and 12 services.
 
 You can take any of the suggested slots and leave the rest, without creating a new outage. If you
-take them all, no collision is left. What a change takes down alone isn't a collision: it doesn't
-affect the exit code, and it happens in whichever slot the change runs.
+take them all, no collision is left, unless the report says that a change has no safe slot. What a
+change takes down alone isn't a collision: it doesn't affect the exit code, and it happens in
+whichever slot the change runs.
 
 ## How it works
 
@@ -79,6 +80,14 @@ collisions. On four cores that takes about 10 ms and 17 MB, or 45 ms and 60 MB i
 four nights. Ten times the services and changes take 160 ms and 120 MB. A plan with no quiet times
 is one batch, which is swept on one core. Memory grows with the plan, with what each change reaches,
 and with the links cut and the collisions found in a batch.
+
+Three kinds of plan take much longer than their size suggests:
+- A collision that takes very many changes is worked out again without each. One of 2,000 changes,
+  to the hosts of 100 applications, takes 1.5 s.
+- While a collision lasts, what depends on it but is down under one change alone is judged again at
+  each other collision. In the bank, one that lasts a year during 5,000 others takes 5 s.
+- The search for a slot starts again at each collision that has taken down the change's other
+  alternative. Moving 100 changes past 3,650 of those takes 20 s.
 
 ## What's proved, and what's tested
 
@@ -111,11 +120,13 @@ Checked on every run, by tests in the code that the proofs rely on. If one faile
 panic before the report's last line:
 - src/culprits.stet isn't proved. When it finds a service safe, src/survivors.stet confirms that by a
   check that is. When it names culprits in the sweep, their collision has to have that service then.
+- The windows of a collision's changes overlap, by the rule that's proved above.
 - The plan's lists agree in their sizes, each grouped list gets the items that were counted for it,
   and every batch's results arrive, in order.
 
 Only tested, against plain models on random inputs and on cases written by hand:
 - Reading a plan, and refusing a damaged one for the same mistake as the plain version in src/plain/.
+  An odd character in a name, or an odd line break, never makes part of a plan go unread.
 - Every colliding pair is listed, there are no false alarms, and the chains explain each outage.
 - Every change that has to move gets a slot if there is one, that slot is the earliest, and taking
   them all leaves no collision.
@@ -125,3 +136,4 @@ Only tested, against plain models on random inputs and on cases written by hand:
 The scripts in test/ run large plans through the real vector instructions and on real cores.
 test/judge.py works from the plan alone. It checks every collision, chain and slot in the bank's year
 and in six more crowded banks, and that no collision is missing, but not that a slot is the earliest.
+Other scripts set time limits on needs with very many alternatives, and on very long collisions.
