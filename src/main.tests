@@ -1,5 +1,5 @@
 // These tests run the real main on a simulated machine.
-import server/scenarios { CommandResult, run_command, start_command }
+import server/scenarios { CommandResult, run_command, start_command, write_file }
 
 const bank_plan: [u8] = embed "../examples/bank.plan"
 const bank_report: [u8] = embed "../examples/bank.report"
@@ -72,5 +72,29 @@ test "lines that end in a carriage return don't vanish into a comment" with scen
   with_tool(() => {
     expect run_command("", input: "{services}{changes}")
       == refusal("line 4: a comment runs on past a line break that isn't LF or CR LF")
+  })
+}
+
+test "a service that stands in for itself doesn't hide the loss of a pair" with scenarios {
+  input = """
+    service db-a
+    service db-b
+    service db needs db | db-a | db-b
+    change C1 from 2027-01-16T22:00Z to 2027-01-17T01:00Z stops db-a
+    change C2 from 2027-01-16T23:00Z to 2027-01-17T02:00Z stops db-b
+    """
+  with_tool(() => {
+    expect run_command("", input: input)
+      == refusal("line 3: 'db' can't be one of its own alternatives")
+  })
+}
+
+test "a service can't stand in for itself in its last need, even with no changes" with scenarios {
+  cards = "service cards needs network, hsm-1 | hsm-2, mq|cards  # last"
+  others = "service hsm-1\r\nservice hsm-2\r\nservice mq\r\n"
+  with_tool(() => {
+    write_file("march.plan", "# Cards\r\n\r\nservice network\r\n{cards}\r\n{others}")
+    expect run_command("march.plan")
+      == refusal("line 4: 'cards' can't be one of its own alternatives")
   })
 }
