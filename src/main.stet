@@ -27,6 +27,9 @@ table Exit    | code: u8 {
   lost_output | 3
 }
 
+// A plan in which a service stands in for itself never gets a report, so it's never called safe.
+claim before write_report(risks, _) { not risks.plan.has_stand_in() }
+
 fn main() -> u8 {
   options = cli.read<Options>("collide") catch e { return cli.report(e) }
   plan = read_plan(options.plan) catch e {

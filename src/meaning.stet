@@ -58,6 +58,24 @@ pub spec fn is_down(plan: Plan, stopped: [ServiceId], service: ServiceId) -> Boo
   }
 }
 
+// Naming itself never saves a service that has lost all the other alternatives of a need.
+pub proof fn no_service_keeps_itself_up(
+  plan: Plan,
+  stopped: [ServiceId],
+  service: ServiceId,
+  need: NeedId,
+) {
+  require not plan.has_stand_in(), plan.has_need(service, need)
+  require any other in plan.alternatives(need) { other != service }
+  require every other in plan.alternatives(need) {
+    other == service or is_down(plan, stopped, other)
+  }
+
+  claim is_down(plan, stopped, service)
+
+  down_is_settled(plan, stopped)
+}
+
 pub spec fn is_down_alone(plan: Plan, change: ChangeId, service: ServiceId) -> Bool {
   is_down(plan, plan.stops.list(change), service)
 }

@@ -155,6 +155,22 @@ pub fn wide_plan(seed: u64) -> Plan {
   plan
 }
 
+// Any of those plans may have a need such as `db | a | b` for db, which the parser has to refuse.
+// This makes it `a | b, db`, so every service still depends on all that it did.
+pub fn without_stand_ins(take plan: Plan) -> Plan {
+  for id, edit service in plan.services {
+    for at in 0..service.needs.size {
+      others = service.needs[at].filter(provider => provider != id)
+      if 0 < others.size < service.needs[at].size {
+        service.needs[at] = others
+        service.needs.push([ServiceId(id)])
+      }
+    }
+  }
+
+  plan
+}
+
 pub fn text_of(plan: Plan) -> Text {
   var text = ""
   for service in plan.services {

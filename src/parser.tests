@@ -2,6 +2,7 @@ import random
 import ./model
 import ./plain/plans { Change, Service }
 import ./plain/reading
+import ./plan { ServiceId }
 import ./window { Window }
 
 const hour = "from 1970-01-01T00:00Z to 1970-01-01T01:00Z"
@@ -203,4 +204,32 @@ test "a plan is read in full or refused, however its lines end" (seed: u64) {
 
   expect_whole_or_refused(input, plan, rng.between(1, 400))
   if odd_break.ends_with("\n") { expect parse(input) == plan.packed() }
+}
+
+// The lines are shuffled among blank ones and comments, so a service's position isn't its line.
+fn expect_stand_in_refused(edit rng: random.Rng, plan: plans.Plan, name: Str) {
+  var lines = model.text_of(plan).lines().map(line => "{line}") + ["", "# service {name}"]
+  rng.shuffle(edit lines)
+  at = lines.find_where(line => line.starts_with("service {name} ")) else panic("it has needs")
+  _ = parse(lines.join("\n"), rng.between(1, 400)) catch problem {
+    expect problem.message() == "line {at + 1}: '{name}' can't be one of its own alternatives"
+    return
+  }
+
+  panic("it's accepted with '{lines[at]}'")
+}
+
+test "a service may need itself, but can't join the alternatives of any of its needs" (seed: u64) {
+  var rng = random.new(seed)
+  plan = model.without_stand_ins(each(model.random_plan(seed), model.layered_plan(seed)))
+  expect parse(model.text_of(plan)) == plan.packed()
+  for id, service in plan.services {
+    for at, need in service.needs {
+      if need == [ServiceId(id)] { continue }
+      place = rng.between(0, need.size)
+      var slipped = copy plan
+      slipped.services[id].needs[at] = need[..place] + [ServiceId(id)] + need[place..]
+      expect_stand_in_refused(edit rng, slipped, service.name)
+    }
+  }
 }

@@ -51,6 +51,17 @@ pub spec fn Plan.names(self, service: ServiceId, provider: ServiceId) -> Bool {
   }
 }
 
+// The service is one of several alternatives in one of its own needs.
+pub spec fn Plan.stands_in_for_itself(self, service: ServiceId) -> Bool {
+  any need: NeedId {
+    @has_need(service, need) and @alternatives(need).size > 1 and @alternatives(need).has(service)
+  }
+}
+
+pub spec fn Plan.has_stand_in(self) -> Bool {
+  any service: ServiceId { @stands_in_for_itself(service) }
+}
+
 // This is `providers` for proofs.
 pub spec fn Plan.provider_list(self, service: ServiceId) -> [ServiceId] {
   opaque
