@@ -5,8 +5,7 @@
   for each service: a change is safe alone for a service if that service stays up under it. What a
   change takes down by itself counts as planned, and moves with it to a suggested slot.
 - **Can a cycle keep itself up?** Here it can. If a needs b or x, and b needs a, then losing x stops
-  neither. That suits running peers, but would miss an outage if b only forwards to a. It also lets
-  a slip such as `service db needs db | db-a | db-b` pass as safe. Should that be refused?
+  neither. That suits running peers, but would miss an outage if b only forwards to a.
 - **When may a slot be?** SPEC.md gives no working hours, freezes or margins. So a slot may begin
   the moment that another change ends, and may fall in the daytime, or in the past if the change did.
 - **Should a plan have to say where it ends?** Here it doesn't. An export that's cut short at the end
@@ -22,7 +21,7 @@
 
 ## Rules that must always hold
 1. No indirect dependency is missed or made up: the closure is just what a plain graph search finds,
-   even with cycles.
+   even with cycles, and for a service that simply needs itself.
 2. Windows overlap only if they share a moment. One that ends as another begins doesn't overlap it.
 3. If changes that are each safe for a service take it down together, I'm told, however many changes
    it takes.
@@ -32,6 +31,7 @@
    that's under way then, whichever of the other suggestions I take.
 6. If every change that has to move gets a slot, and I take them all, no collision is left.
 7. A plan with a mistake in it, such as a misspelled service, is refused and never called safe.
+8. A plan in which a service is one of several alternatives for itself is never called safe.
 
 ## Other rules
 - Every pair that collides is listed. There can be exponentially many larger groups, so only enough
@@ -49,5 +49,7 @@
   refused, since an editor may show the rest as lines of the plan.
 - A plan is refused at the first mistake that's found. That includes an unknown service, a name
   that's declared twice, a repeat among alternatives or stops, an empty window, and no services.
+  A service that's one of its own alternatives is reported only if there's no other mistake, and of
+  several such services, the first in the plan.
 - The report is written as it's worked out, but only after the whole plan has been read and accepted.
   It's complete only if it ends with the line that counts the collisions.

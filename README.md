@@ -25,6 +25,10 @@ change may stop several, as in `stops db-a, network`. Lines can come in any orde
 may form cycles. Times are ISO 8601, in whole seconds, and need `Z` or an offset. A `#` begins a
 comment if it's at the start of a line or after a space. Anywhere else it's a mistake.
 
+A service can't be one of several alternatives for itself, as in `service db needs db | db-a | db-b`.
+That would keep db up with both databases down, so the plan is refused. A need that's only the
+service itself, as in `service db needs db, db-a | db-b`, hides nothing and is accepted.
+
 ## The report
 
 This is the report on examples/bank.plan. Its times are in UTC, and `a -> b` means that a needs b.
@@ -97,6 +101,10 @@ are never run. Changes *endanger* a service if they take it down together, but n
 Proved, for every plan, of the code that the command runs:
 - **Windows.** Two overlap just if they share a second, so those that only touch don't.
 - **Needs.** Every need has at least one alternative (`Needs`).
+- **No service stands in for itself.** A plan in which a service is one of several alternatives for
+  itself never gets a report (the claim in src/main.stet). So a service that has lost all the other
+  alternatives of a need is down (`no_service_keeps_itself_up`). The search for such a service finds
+  one just if there is one (`Plan.first_stand_in`). The refusal's line and words are only tested.
 - **The closure** has one service depend on another just if a walk through the graph leads there,
   even with cycles (`close`). The vector code multiplies by it exactly, in every lane (`multiply`).
 - **Each change's reach** is just what it takes down alone, and just the links that it cuts

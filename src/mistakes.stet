@@ -8,6 +8,7 @@ pub type Mistake =
   | bad_name(Text)
   | declared_twice(Text)
   | listed_twice(Text)
+  | own_alternative(Text)
   | unknown_service(Text)
   | bad_time(Text)
   | empty_window
@@ -32,6 +33,7 @@ fn Mistake.message(self) -> Text {
     :bad_name(text) => "'{text}' isn't a name, which is one word without ',', '|' or '#'"
     :declared_twice(name) => "'{name}' is declared twice"
     :listed_twice(name) => "'{name}' is listed twice"
+    :own_alternative(name) => "'{name}' can't be one of its own alternatives"
     :unknown_service(name) => "no service is named '{name}'"
     :bad_time(text) => "'{text}' isn't a time like 2027-01-16T22:00Z or 2027-01-16T23:00:30+01:00"
     :empty_window => "a window has to end after it starts"

@@ -6,7 +6,7 @@ import ./directory { Directory }
 import ./mentions { Mentions, look_up }
 import ./mistakes { BadPlan, Mistake }
 import ./outline { Flaw, Outline, bare_service, change_with_stops, service_with_needs }
-import ./plan { Plan }
+import ./plan { ChangeId, Plan, ServiceId }
 
 // Parses a plan that's already in memory, on one core.
 pub fn parse(input: [u8], chunk_size: Size = 4096) -> Plan {
@@ -105,8 +105,11 @@ fn Draft.add(edit self, take found: Outline) {
 }
 
 // The comments are checked first, since one could hide a declaration, and then the services' names.
-// After that, the earliest mistake is reported.
+// After that, the earliest mistake is reported. A service that stands in for itself comes last, as
+// the needs mean nothing until there's no other mistake.
 fn Draft.finish(take self) -> Plan {
+  claim if succeeds { not result.has_stand_in() }
+
   if not @is_utf8 { fail BadPlan.not_utf8 }
   refuse_first([@comment_flaw])
   ((repeated_service, pieces), repeated_change) = parallel.both_complete(
@@ -122,16 +125,18 @@ fn Draft.finish(take self) -> Plan {
 
   refuse_first([
     @name_flaw,
-    repeated_service.map(
-      id => @declared_twice([bare_service, service_with_needs], id, @plan.services.text(id))
-    ),
+    repeated_service.map(id => @service_flaw(id, :declared_twice(@plan.services.text(id)))),
   ])
 
   list_flaw = @add_mentions(pieces)
   refuse_first([
     @other_flaw,
     list_flaw,
-    repeated_change.map(id => @declared_twice([change_with_stops], id, @plan.changes.text(id))),
+    repeated_change.map(id => @change_flaw(id, :declared_twice(@plan.changes.text(id)))),
+  ])
+
+  refuse_first([
+    @plan.first_stand_in().map(id => @service_flaw(id, :own_alternative(@plan.services.text(id)))),
   ])
 
   // An export that failed and left nothing mustn't look like a safe plan.
@@ -173,8 +178,16 @@ fn Draft.locate(self, piece: Size, flaw: Flaw?) -> Flaw? {
   }
 }
 
+fn Draft.service_flaw(self, id: ServiceId, take mistake: Mistake) -> Flaw {
+  Flaw { line: @line_of([bare_service, service_with_needs], id), mistake }
+}
+
+fn Draft.change_flaw(self, id: ChangeId, take mistake: Mistake) -> Flaw {
+  Flaw { line: @line_of([change_with_stops], id), mistake }
+}
+
 // Finds the line of a declaration, given its position among those that have these tags.
-fn Draft.declared_twice(self, tags: [u8], id: u32, name: Str) -> Flaw {
+fn Draft.line_of(self, tags: [u8], id: u32) -> Int {
   lists = @lists.flatten()
   var left = Int(id)
   line = lists.split('\n').list().find_where(list => {
@@ -182,5 +195,5 @@ fn Draft.declared_twice(self, tags: [u8], id: u32, name: Str) -> Flaw {
     left < 0
   })
 
-  Flaw { line: 1 + (line else panic("it was declared")), mistake: :declared_twice(name) }
+  1 + (line else panic("it was declared"))
 }

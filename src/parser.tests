@@ -59,6 +59,10 @@ test mistake_in {
   "service b needs a # why\r\r\n" => none
   "service a"                     => :declared_twice("a")
   "service b needs a | a"         => :listed_twice("a")
+  "service b needs b | a"         => :own_alternative("b")
+  "service b needs b, a | b"      => :own_alternative("b")
+  "service bé needs a|bé"         => :own_alternative("bé")
+  "service b needs b, a, b"       => none
   "service b needs A"             => :unknown_service("A")
   "change d {hour}"               => :malformed_change
   "change d {hour} stops"         => :missing_name
@@ -126,7 +130,9 @@ const scraps: List<Text> = [
 ]
 
 test "a damaged plan is read or refused just as the plain version would" (seed: u64) {
-  var rng = random.new(seed), input = model.text_of(model.random_plan(seed)).into_bytes()
+  drawn = model.random_plan(seed)
+  var rng = random.new(seed)
+  var input = model.text_of(each(drawn, model.without_stand_ins(drawn))).into_bytes()
   for _ in 0..rng.between(0, 4) {
     var at = rng.between(0, input.size)
     if rng.chance(0.6) {
@@ -167,7 +173,7 @@ fn expect_whole_or_refused(input: Str, plan: plans.Plan, chunk_size: Size) {
 }
 
 test "a plan is read in full or refused, whatever is in a name" (seed: u64, odd: Char) {
-  var rng = random.new(seed), plan = model.random_plan(seed)
+  var rng = random.new(seed), plan = model.without_stand_ins(model.random_plan(seed))
   id = rng.below(plan.services.size)
   name = copy plan.services[id].name
   for char in List.filled_by(128, byte => Char(u8(byte))) + [odd] {
@@ -194,7 +200,7 @@ const line_breaks: List<Text> = [
 
 test "a plan is read in full or refused, however its lines end" (seed: u64) {
   var rng = random.new(seed), input = ""
-  plan = model.random_plan(seed)
+  plan = model.without_stand_ins(model.random_plan(seed))
   odd_break = each(line_breaks)
   for line in model.text_of(plan).lines() {
     comment = ["", " #", " # café"][rng.below(3)]

@@ -95,3 +95,18 @@ pub inline fn Plan.providers(self, service: ServiceId) -> [ServiceId] {
 
   @needs.lists.between(@first_needs[service], @first_needs[service + 1])
 }
+
+// Returns the first service that stands in for itself.
+pub fn Plan.first_stand_in(self) -> ServiceId? {
+  require @is_whole()
+  claim if result is some(service) { @stands_in_for_itself(service) } else { not @has_stand_in() }
+
+  for service in 0..ServiceId(@services.count()) {
+    for need in @first_need(service)..@end_need(service) {
+      alternatives = @needs.at(need)
+      if alternatives.size > 1 and alternatives.has(service) { return service }
+    }
+  }
+
+  none
+}

@@ -21,20 +21,20 @@ fn expect_plain_report(input: [u8]) {
 test "the example's report is the plain version's" { expect_plain_report(bank_plan) }
 
 test "a small plan's report is the plain version's" (seed: u64) {
-  expect_plain_report(model.text_of(model.random_plan(seed)))
+  expect_plain_report(model.text_of(model.without_stand_ins(model.random_plan(seed))))
 }
 
 test "a layered plan's report is the plain version's" (seed: u64) {
-  expect_plain_report(model.text_of(model.layered_plan(seed)))
+  expect_plain_report(model.text_of(model.without_stand_ins(model.layered_plan(seed))))
 }
 
 test "a wide plan's report is the plain version's" (seed: u64) {
   set_time_limit(120s)
-  expect_plain_report(model.text_of(model.wide_plan(seed)))
+  expect_plain_report(model.text_of(model.without_stand_ins(model.wide_plan(seed))))
 }
 
 test "a wide plan fills a strip with changes that move, and with those that stop several" {
-  plan = model.wide_plan(each(1, 2, 3, 4))
+  plan = model.without_stand_ins(model.wide_plan(each(1, 2, 3, 4)))
   risks = Risks(plan.packed())
   expect batches.check(risks, risks.timetable.batches.at(0)).1.size > lanes
   expect plan.changes.count(change => change.stops.size > 1) > lanes

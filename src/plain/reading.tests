@@ -39,6 +39,15 @@ pub fn parse(input: [u8]) -> Plan {
     else => fail Mistake.unknown_statement
   })
 
+  each_statement(text, words => {
+    if words is ["service", name, ..] {
+      id = ids.get(name) else panic("it was numbered")
+      if plan.services[id].needs.any(need => need.size >= 2 and need.has(id)) {
+        fail Mistake.own_alternative(name)
+      }
+    }
+  })
+
   // An export that failed and left nothing mustn't look like a safe plan.
   if plan.services.is_empty() { fail BadPlan.no_services }
   plan
