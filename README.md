@@ -144,4 +144,5 @@ Only tested, against plain models on random inputs and on cases written by hand:
 The scripts in test/ run large plans through the real vector instructions and on real cores.
 test/judge.py works from the plan alone. It checks every collision, chain and slot in the bank's year
 and in six more crowded banks, and that no collision is missing, but not that a slot is the earliest.
-Other scripts set time limits on needs with very many alternatives, and on very long collisions.
+Other scripts set time limits on needs with very many alternatives, and on very long collisions, and
+check that a service that stands in for itself is refused at its line in a large plan.

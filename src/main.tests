@@ -76,15 +76,9 @@ test "lines that end in a carriage return don't vanish into a comment" with scen
 }
 
 test "a service that stands in for itself doesn't hide the loss of a pair" with scenarios {
-  input = """
-    service db-a
-    service db-b
-    service db needs db | db-a | db-b
-    change C1 from 2027-01-16T22:00Z to 2027-01-17T01:00Z stops db-a
-    change C2 from 2027-01-16T23:00Z to 2027-01-17T02:00Z stops db-b
-    """
+  services = "service db-a\nservice db-b\nservice db needs db | db-a | db-b"
   with_tool(() => {
-    expect run_command("", input: input)
+    expect run_night(services, "db-a", "db-b")
       == refusal("line 3: 'db' can't be one of its own alternatives")
   })
 }
@@ -96,5 +90,46 @@ test "a service can't stand in for itself in its last need, even with no changes
     write_file("march.plan", "# Cards\r\n\r\nservice network\r\n{cards}\r\n{others}")
     expect run_command("march.plan")
       == refusal("line 4: 'cards' can't be one of its own alternatives")
+  })
+}
+
+// The two changes overlap from 23:00 to 01:00.
+fn run_night(services: Str, first_stop: Str, second_stop: Str) -> CommandResult {
+  input = """
+    {services}
+    change C1 from 2027-01-16T22:00Z to 2027-01-17T01:00Z stops {first_stop}
+    change C2 from 2027-01-16T23:00Z to 2027-01-17T02:00Z stops {second_stop}
+    """
+  run_command("", input: input)
+}
+
+fn lost_database(first_half: Str) -> CommandResult {
+  report = """
+    Collision of C1 + C2 from 2027-01-16T23:00Z to 2027-01-17T01:00Z
+      Endangered: db
+      Chains:
+        db -> {first_half} | db-b
+        {first_half} (stopped by C1)
+        db-b (stopped by C2)
+
+    Later slots to try:
+      C2 from 2027-01-17T01:00Z to 2027-01-17T04:00Z
+
+    1 collision among 2 changes and 3 services.
+    """
+  CommandResult { exit_code: 1, stdout: "{report}\n" }
+}
+
+test "a need that's only the service itself is accepted, and hides nothing" with scenarios {
+  services = "service db-a\nservice db-b\nservice db needs db, db-a | db-b"
+  with_tool(() => {
+    expect run_night(services, "db-a", "db-b") == lost_database("db-a")
+  })
+}
+
+test "an alternative whose name differs only in case is another service" with scenarios {
+  services = "service DB\nservice db-b\nservice db needs DB | db-b"
+  with_tool(() => {
+    expect run_night(services, "DB", "db-b") == lost_database("DB")
   })
 }
