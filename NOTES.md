@@ -4,8 +4,6 @@
 - **What is "safe alone"?** SPEC.md doesn't say which services matter to customers, so it's judged
   for each service: a change is safe alone for a service if that service stays up under it. What a
   change takes down by itself counts as planned, and moves with it to a suggested slot.
-- **Can a cycle keep itself up?** Here it can. If a needs b or x, and b needs a, then losing x stops
-  neither. That suits running peers, but would miss an outage if b only forwards to a.
 - **When may a slot be?** SPEC.md gives no working hours, freezes or margins. So a slot may begin
   the moment that another change ends, and may fall in the daytime, or in the past if the change did.
 - **Should a plan have to say where it ends?** Here it doesn't. An export that's cut short at the end
@@ -24,7 +22,7 @@
    even with cycles, and for a service that simply needs itself.
 2. Windows overlap only if they share a moment. One that ends as another begins doesn't overlap it.
 3. If changes that are each safe for a service take it down together, I'm told, however many changes
-   it takes.
+   it takes. A cycle of two or more services keeps itself up, as README.md describes.
 4. There are no false alarms: each outage that's reported would happen, takes every change that's
    named, and follows the chains that are printed.
 5. A suggested slot is later, is just as long, and never creates a new outage, with everything else

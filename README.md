@@ -29,6 +29,19 @@ A service can't be one of several alternatives for itself, as in `service db nee
 That would keep db up with both databases down, so the plan is refused. A need that's only the
 service itself, as in `service db needs db, db-a | db-b`, hides nothing and is accepted.
 
+**A longer cycle keeps itself up, and can hide an outage.** Two cluster nodes that each need a
+witness or the other node do survive losing the witnesses. Two routers that each need their own
+uplink or the other router don't survive losing both uplinks. But the two are written alike, so the
+routers are called safe too. To have their outage found, make the way through each router a service
+of its own, which needs that router's uplink:
+
+    service uplink-a
+    service uplink-b
+    service router-a needs uplink-a | via-b
+    service router-b needs uplink-b | via-a
+    service via-a needs router-a, uplink-a
+    service via-b needs router-b, uplink-b
+
 ## The report
 
 This is the report on examples/bank.plan. Its times are in UTC, and `a -> b` means that a needs b.
@@ -96,7 +109,8 @@ Three kinds of plan take much longer than their size suggests:
 ## What's proved, and what's tested
 
 The claims are in the words of src/meaning.stet and src/safety.stet, which say what a plan means and
-are never run. Changes *endanger* a service if they take it down together, but none does alone.
+are never run. Changes *endanger* a service if they take it down together, but none does alone. In
+those words too, a longer cycle keeps itself up.
 
 Proved, for every plan, of the code that the command runs:
 - **Windows.** Two overlap just if they share a second, so those that only touch don't.

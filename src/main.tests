@@ -133,3 +133,51 @@ test "an alternative whose name differs only in case is another service" with sc
     expect run_night(services, "DB", "db-b") == lost_database("DB")
   })
 }
+
+// README.md gives this limit, and the next test's way round it.
+test "two nodes that each need a witness or the other keep each other up" with scenarios {
+  services = """
+    service witness-a
+    service witness-b
+    service node-a needs witness-a | node-b
+    service node-b needs witness-b | node-a
+    """
+  with_tool(() => {
+    expect run_night(services, "witness-a", "witness-b")
+      == CommandResult { stdout: "0 collisions among 2 changes and 4 services.\n" }
+  })
+}
+
+test "two routers that each need an uplink or the way through the other lose both" with scenarios {
+  services = """
+    service uplink-a
+    service uplink-b
+    service router-a needs uplink-a | via-b
+    service router-b needs uplink-b | via-a
+    service via-a needs router-a, uplink-a
+    service via-b needs router-b, uplink-b
+    """
+  report = """
+    Collision of C1 + C2 from 2027-01-16T23:00Z to 2027-01-17T01:00Z
+      Endangered: router-a, router-b
+      Chains:
+        router-a -> uplink-a | via-b
+        uplink-a (stopped by C1)
+        via-b -> uplink-b (stopped by C2)
+        router-b -> uplink-b | via-a
+        via-a -> uplink-a (see above)
+
+    Later slots to try:
+      C2 from 2027-01-17T01:00Z to 2027-01-17T04:00Z
+
+    Down under one change alone, and taken as planned:
+      C1 also takes down via-a
+      C2 also takes down via-b
+
+    1 collision among 2 changes and 6 services.
+    """
+  with_tool(() => {
+    expect run_night(services, "uplink-a", "uplink-b")
+      == CommandResult { exit_code: 1, stdout: "{report}\n" }
+  })
+}
