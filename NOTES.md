@@ -1,21 +1,7 @@
 # Notes
 
 ## Open questions
-- **What is "safe alone"?** SPEC.md doesn't say which services matter to customers, so it's judged
-  for each service: a change is safe alone for a service if that service stays up under it. What a
-  change takes down by itself counts as planned, and moves with it to a suggested slot.
-- **When may a slot be?** SPEC.md gives no working hours, freezes or margins. So a slot may begin
-  the moment that another change ends, and may fall in the daytime, or in the past if the change did.
-- **Should a plan have to say where it ends?** Here it doesn't. An export that's cut short at the end
-  of a line is checked as far as it goes, and one with services but no changes is called safe. Only
-  the counts in the report's last line show it.
-- **Can a change be for good?** Here every window has an end, and a slot is just as long. So if a
-  service is retired "until 9999", a change that has to move for that gets no slot, even where the
-  retirement could simply start later.
-- **Does "every pair" need a table of all pairs?** Here it doesn't. Changes can only collide where
-  they take alternatives from the same need, so reaches are intersected there, and only for changes
-  that overlap. The closure is never stored whole: its products are taken for the columns that are
-  needed. The report is the same as with the full tables, which took 550 MB for a bank's year.
+None.
 
 ## Rules that must always hold
 1. No indirect dependency is missed or made up: the closure is just what a plain graph search finds,
@@ -32,16 +18,22 @@
 8. A plan in which a service is one of several alternatives for itself is never called safe.
 
 ## Other rules
-- Every pair that collides is listed. There can be exponentially many larger groups, so only enough
-  are listed to cover each endangered service at each moment, and each change that has to move.
+- "Safe alone" is judged for each service: a change is safe alone for a service that stays up under
+  it. What one change takes down by itself is no collision.
+- Every pair that collides is listed, which needs no table of all pairs. There can be exponentially
+  many larger groups, so only enough are listed to cover each endangered service at each moment, and
+  each change that has to move.
 - A collision is listed even if another change stops the same service outright at that time.
 - Collisions are listed by their start, and names in the order of the plan.
 - Where a service is down for several reasons, its chain shows one.
 - The change that starts last is the one to move, or in a tie the one that's listed last.
 - A slot is the earliest in which no service is endangered that depends on the change and survives
   it alone. Other changes count in both their planned windows and any slots already suggested.
-- A slot never ends after the year 9999. If it would have to, the report says that there's none.
-- Today's date plays no part, so changes in the past are checked like any others.
+- A slot may fall at any hour, and may begin the moment that another change ends.
+- Every window has an end, and a slot is just as long, even for a retirement "until 9999". A slot
+  never ends after the year 9999. If it would have to, the report says that there's none.
+- Today's date plays no part, so changes in the past are checked like any others, and their slots
+  may be in the past too.
 - Names are case-sensitive single words, without `,`, `|`, `#` or control characters.
 - Lines end in LF or CR LF. A comment that goes on past any other line break, such as a bare CR, is
   refused, since an editor may show the rest as lines of the plan.

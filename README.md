@@ -25,6 +25,10 @@ change may stop several, as in `stops db-a, network`. Lines can come in any orde
 may form cycles. Times are ISO 8601, in whole seconds, and need `Z` or an offset. A `#` begins a
 comment if it's at the start of a line or after a space. Anywhere else it's a mistake.
 
+A plan has no end marker, and one with no changes is accepted. So an export that's cut short can be
+called safe. **Compare the counts of changes and services in the report's last line with your
+export's.**
+
 A service can't be one of several alternatives for itself, as in `service db needs db | db-a | db-b`.
 That would keep db up with both databases down, so the plan is refused. A need that's only the
 service itself, as in `service db needs db, db-a | db-b`, hides nothing and is accepted.
