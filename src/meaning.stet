@@ -72,8 +72,6 @@ pub proof fn no_service_keeps_itself_up(
   }
 
   claim is_down(plan, stopped, service)
-
-  down_is_settled(plan, stopped)
 }
 
 pub spec fn is_down_alone(plan: Plan, change: ChangeId, service: ServiceId) -> Bool {
