@@ -4,9 +4,10 @@
 // before any dependent reads it, so one pass is enough.
 part proofs/closure
 
-import ./factors { Factor, Product }
+import ./factors { Factor, Product, is_set, set_lane }
 import ./meaning { depends_directly, depends_on, depends_through, passes_to_dependencies }
-import ./plan { Plan, ServiceId }
+import ./plan { ChangeId, Plan, ServiceId }
+import ./rows { Lane, Row, empty_row, lanes }
 
 // No indirect dependency is missed or made up, even with cycles.
 pub spec fn is_closure(product: Product, plan: Plan) -> Bool {
@@ -52,6 +53,26 @@ pub fn close(plan: Plan) -> Product {
   }
 
   take search.product
+}
+
+// Returns, for each service, which of these changes stop it or something that it depends on.
+pub inline fn dependents_of(closure: Product, plan: Plan, changes: [ChangeId]) -> List<Row> {
+  require changes.size <= lanes
+
+  var strip = List.filled(plan.services.count(), empty_row)
+  for next, change in changes {
+    invariant every service: ServiceId {
+      every lane: Lane {
+        is_set(strip, service, lane)
+          == (lane < next and plan.stops.list(changes[lane]).has(service))
+      }
+    }
+
+    set_lane(edit strip, plan.stops.at(change), next, true)
+  }
+
+  closure.multiply(edit strip)
+  strip
 }
 
 inline fn add_factor(edit product: Product, plan: Plan, factor: Factor) {

@@ -78,3 +78,16 @@ pub simd fn Product.multiply(self, edit strip: [Row]) {
 pub spec fn is_set(strip: [Row], service: ServiceId, lane: Lane) -> Bool {
   service < strip.size and strip[service].holds(lane)
 }
+
+pub inline fn set_lane(edit strip: [Row], services: [ServiceId], only: Lane, value: Bool) {
+  claim every id: ServiceId {
+    every lane: Lane {
+      is_set(strip, id, lane)
+        == if lane == only and services.has(id) { value } else { is_set(old strip, id, lane) }
+    }
+  }
+
+  for service in services {
+    if value { strip[service].add(only) } else { strip[service].remove(only) }
+  }
+}

@@ -1,8 +1,8 @@
 // A slow and obvious model of outages, and small random plans to try it on. It uses the program's
 // types but none of its functions.
 import random
-import ./plain/plans { Change, Need, Plan, Service, format_window }
-import ./plan { ChangeId, ServiceId }
+import ./plain/plans { Change, Need, Plan, Rule, Service, format_window }
+import ./plan { ChangeId, RuleId, ServiceId }
 import ./window { Time, Window }
 
 pub fn ids_below(count: Size) -> List<u32> { List.filled_by(count, id => u32(id)) }
@@ -54,6 +54,47 @@ fn without_alternatives(take plan: Plan) -> Plan {
 pub fn under_way(plan: Plan, time: Time) -> List<ChangeId> {
   ids_below(plan.changes.size).filter(id => {
     plan.changes[id].window.start <= time < plan.changes[id].window.end
+  })
+}
+
+// The rules that bind a change, each with the first of its services that does so.
+pub fn bindings(plan: Plan, change: ChangeId) -> List<(RuleId, ServiceId?)> {
+  var reached = Set.of(plan.changes[change].stops), found = List<(RuleId, ServiceId?)>(), before = 0
+  while plan.rules.size > 0 and replace(edit before, reached.size) < reached.size {
+    for id, service in plan.services {
+      if service.needs.any(need => need.any(provider => reached.has(provider))) {
+        reached.add(ServiceId(id))
+      }
+    }
+  }
+
+  for id, rule in plan.rules {
+    through = rule.services.filter(service => reached.has(service)).first()
+    if rule.services.is_empty() or through is not none { found.push((RuleId(id), through)) }
+  }
+
+  found
+}
+
+pub fn forbids(rule: Rule, time: Time) -> Bool {
+  match rule.kind {
+    :freeze(window) => window.start <= time < window.end
+  }
+}
+
+pub fn breaks(window: Window, rule: Rule) -> Bool {
+  for time in window.start..window.end {
+    if forbids(rule, time) { return true }
+  }
+
+  false
+}
+
+pub fn breaches(plan: Plan) -> List<(ChangeId, RuleId, ServiceId?)> {
+  ids_below(plan.changes.size).flat_map(change => {
+    bindings(plan, change)
+      .filter(((rule, _)) => breaks(plan.changes[change].window, plan.rules[rule]))
+      .map(((rule, through)) => (change, rule, through))
   })
 }
 
@@ -152,6 +193,24 @@ pub fn wide_plan(seed: u64) -> Plan {
   }
 
   rng.shuffle(edit plan.changes)
+  plan
+}
+
+// Adds a few rules to any of those plans.
+pub fn with_calendar(take plan: Plan, seed: u64) -> Plan {
+  var rng = random.new(~seed)
+  last_end = plan.changes.map(change => change.window.end).max() else 0
+  for id in 0..rng.between(1, 4) {
+    start = rng.between(0, last_end + 4)
+    window = Window { start, end: start + rng.between(1, 12) }
+    var services = List<ServiceId>()
+    if rng.chance(0.7) {
+      services = some_of(edit rng, ids_below(plan.services.size), 3)
+    }
+
+    plan.rules.push(Rule { name: "r{id}", kind: :freeze(window), services })
+  }
+
   plan
 }
 

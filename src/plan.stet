@@ -1,4 +1,5 @@
 // What the change office supplies, in a few flat lists.
+import ./calendar { Rule }
 import ./lists { Lists }
 import ./names { Names }
 import ./needs { Needs }
@@ -8,6 +9,7 @@ import ./window { Window }
 pub type ServiceId = u32
 pub type NeedId = u32
 pub type ChangeId = u32
+pub type RuleId = u32
 
 pub data Plan {
   services: Names = Names(),
@@ -22,6 +24,11 @@ pub data Plan {
   changes: Names = Names(),
   windows: List<Window> = [],
   stops: Lists<ServiceId> = Lists(),
+
+  // A rule's scope is the services that it's for. If that's empty, it binds every change.
+  rule_names: Names = Names(),
+  rules: List<Rule> = [],
+  scopes: Lists<ServiceId> = Lists(),
 }
 
 // The lists agree in their sizes, and each need is that of one service.
@@ -32,6 +39,8 @@ pub simd fn Plan.is_whole(self) -> Bool {
     and @first_needs.is_sorted()
     and @windows.size == @changes.count()
     and @stops.count() == @changes.count()
+    and @rule_names.count() == @rules.size
+    and @scopes.count() == @rules.size
 }
 
 pub spec fn Plan.has_need(self, service: ServiceId, need: NeedId) -> Bool {

@@ -1,16 +1,17 @@
-// A plan, with all that's worked out about it that doesn't depend on time.
+// A plan, with all that's worked out about it before the sweep through time.
 //
 // A change *threatens* a service that depends on something it stops, but that survives it alone.
 // Changes *endanger* a service if those of them that threaten it take it down together. Adding a
 // change never hides a danger, even if it stops that service outright. The slots rely on that.
 import parallel
-import ./closure { close, is_closure }
-import ./factors { Product, is_set }
+import ./breaches { Breach, find_breaches }
+import ./closure { close, dependents_of, is_closure }
+import ./factors { Product, is_set, set_lane }
 import ./graph { Graph, LinkId, first_link, graph_has_need, is_required }
 import ./meaning { all_is_up_at_rest, down_is_settled, is_down, is_down_alone, threatens }
 import ./plan { ChangeId, NeedId, Plan, ServiceId }
 import ./reach { Reach, are_cut, ends_at }
-import ./rows { Lane, Row, empty_row, lanes }
+import ./rows { Lane, Row, lanes }
 import ./timetable { Timetable }
 
 pub type Risks {
@@ -18,6 +19,7 @@ pub type Risks {
   pub readonly timetable: Timetable,
   pub readonly graph: Graph,
   pub readonly reach: Reach,
+  pub readonly breaches: List<Breach>,
   closure: Product,
 }
   claim @plan.is_whole()
@@ -37,7 +39,8 @@ pub fn Risks.new(take plan: Plan) -> Risks {
   )
 
   reach = Reach(plan, graph)
-  Risks { plan, timetable, graph, reach, closure }
+  breaches = find_breaches(plan, closure)
+  Risks { plan, timetable, graph, reach, breaches, closure }
 }
 
 // Returns, for each service, which of these changes threaten it.
@@ -53,19 +56,7 @@ pub fn Risks.threats(self, changes: [ChangeId]) -> List<Row> {
     }
   }
 
-  var strip = List.filled(@graph.size(), empty_row)
-  for next, change in changes {
-    invariant every service: ServiceId {
-      every lane: Lane {
-        is_set(strip, service, lane)
-          == (lane < next and @plan.stops.list(changes[lane]).has(service))
-      }
-    }
-
-    set_lane(edit strip, @plan.stops.at(change), next, true)
-  }
-
-  @closure.multiply(edit strip)
+  var strip = dependents_of(@closure, @plan, changes)
   spec reached = strip
   for next, change in changes {
     invariant every service: ServiceId {
@@ -82,19 +73,6 @@ pub fn Risks.threats(self, changes: [ChangeId]) -> List<Row> {
   }
 
   strip
-}
-
-inline fn set_lane(edit strip: [Row], services: [ServiceId], only: Lane, value: Bool) {
-  claim every id: ServiceId {
-    every lane: Lane {
-      is_set(strip, id, lane)
-        == if lane == only and services.has(id) { value } else { is_set(old strip, id, lane) }
-    }
-  }
-
-  for service in services {
-    if value { strip[service].add(only) } else { strip[service].remove(only) }
-  }
 }
 
 pub inline fn Risks.takes_down(self, change: ChangeId, service: ServiceId) -> Bool {

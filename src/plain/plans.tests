@@ -6,7 +6,9 @@ import ../window { Time, Window }
 pub type Need = List<ServiceId> where it.size > 0
 pub data Service { name: Text, needs: List<Need> }
 pub data Change { name: Text, window: Window, stops: List<ServiceId> }
-pub data Plan { services: List<Service>, changes: List<Change> }
+pub type Kind = freeze(Window)
+pub data Rule { name: Text, kind: Kind, services: List<ServiceId> }
+pub data Plan { services: List<Service>, changes: List<Change>, rules: List<Rule> = [] }
 
 // Returns the same plan in the program's own form.
 pub fn Plan.packed(self) -> plan.Plan {
@@ -21,6 +23,14 @@ pub fn Plan.packed(self) -> plan.Plan {
     packed.changes.push(change.name)
     packed.windows.push(change.window)
     packed.stops.push(change.stops)
+  }
+
+  for rule in @rules {
+    packed.rule_names.push(rule.name)
+    packed.scopes.push(rule.services)
+    packed.rules.push(match rule.kind {
+      :freeze(window) => :freeze(window)
+    })
   }
 
   packed
