@@ -11,7 +11,8 @@ fn expect_batches_match_whole(risks: Risks) {
 }
 
 test "checking in batches gives what checking all at once does" (seed: u64) {
-  expect_batches_match_whole(Risks(model.layered_plan(seed).packed()))
+  plan = model.layered_plan(seed)
+  expect_batches_match_whole(Risks(each(plan, model.with_calendar(plan, seed)).packed()))
 }
 
 test "a slot that runs into later batches takes account of them" {

@@ -114,6 +114,10 @@ pub fn find(risks: Risks, changes: [ChangeId]) -> Findings {
       sweep.due = now
     }
 
+    if risks.has_breach(change) and sweep.chooser.move_for_breach(change) is some(postponement) {
+      sweep.postponed.push(postponement)
+    }
+
     spec booked = booked + [change]
   }
 

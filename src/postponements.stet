@@ -1,7 +1,7 @@
 // Chooses which changes have to move.
 //
-// First come, first served: a change stays unless it collides with earlier ones that stay. Those
-// have all begun by its start, so that's the only moment to check.
+// First come, first served: a change stays unless it has a breach, or collides with earlier ones
+// that stay. Those have all begun by its start, so that's the only moment to check.
 import ./bookings { Bookings }
 import ./culprits
 import ./graph { LinkId, required }
@@ -10,7 +10,8 @@ import ./risks { Risks }
 import ./sets { IdSet }
 import ./window { Time }
 
-// `culprits` is a group that collides, of this change and some that stay.
+// `culprits` is a group that collides, of this change and some that stay. It's empty if the
+// change only has a breach.
 pub data Postponement { change: ChangeId, culprits: List<ChangeId> }
 
 pub type Chooser {
@@ -70,6 +71,15 @@ pub fn Chooser.judge(
   @involved.clear()
   @moved.add(change)
   Postponement { change, culprits }
+}
+
+// Moves a change that has a breach, unless it has just been judged to move anyway.
+pub fn Chooser.move_for_breach(edit self, change: ChangeId) -> Postponement? {
+  claim if result is some(postponement) { postponement.change == change }
+
+  if @moved.has(change) { return none }
+  @moved.add(change)
+  Postponement { change, culprits: [] }
 }
 
 inline fn Chooser.suspect(edit self, risks: Risks, service: ServiceId) {

@@ -1,7 +1,8 @@
 import ./collisions
 import ./model
-import ./plain/plans { Plan }
+import ./plain/plans { Plan, Rule }
 import ./samples { sample }
+import ./window { Window }
 
 fn choose(risks: Risks) -> List<Postponement> {
   collisions.find(risks, model.ids_below(risks.plan.changes.count())).postponed
@@ -30,4 +31,13 @@ test "the changes that stay never collide, and no other could have stayed" (seed
     expect postponement.culprits.filter(change => postponed.has(change)) == [postponement.change]
     expect not model.lost_only_together(plan, postponement.culprits).is_empty()
   }
+}
+
+test "a change with a breach moves, once, and makes no other move" {
+  var plan = sample("service db needs a | b", [("a", 0, 5), ("b", 1, 5), ("a", 2, 9), ("c", 8, 9)])
+  expect postponed_in(plan) == [1]
+  plan.rules = [Rule { name: "early", kind: :freeze(Window { start: 0, end: 1 }), services: [] }]
+  expect postponed_in(plan) == [0, 2]
+  plan.rules = [Rule { name: "late", kind: :freeze(Window { start: 8, end: 9 }), services: [] }]
+  expect postponed_in(plan) == [1, 2, 3]
 }

@@ -4,7 +4,7 @@
 // Changes *endanger* a service if those of them that threaten it take it down together. Adding a
 // change never hides a danger, even if it stops that service outright. The slots rely on that.
 import parallel
-import ./breaches { Breach, find_breaches }
+import ./breaches { Binding, Breach, find_bindings, find_breaches }
 import ./closure { close, dependents_of, is_closure }
 import ./factors { Product, is_set, set_lane }
 import ./graph { Graph, LinkId, first_link, graph_has_need, is_required }
@@ -73,6 +73,15 @@ pub fn Risks.threats(self, changes: [ChangeId]) -> List<Row> {
   }
 
   strip
+}
+
+// Returns the rules that bind each of these changes.
+pub fn Risks.bindings(self, changes: [ChangeId]) -> List<List<Binding>> {
+  find_bindings(@plan, @closure, changes)
+}
+
+pub inline fn Risks.has_breach(self, change: ChangeId) -> Bool {
+  @breaches.get(@breaches.partition_point(breach => breach.change < change))?.change == change
 }
 
 pub inline fn Risks.takes_down(self, change: ChangeId, service: ServiceId) -> Bool {

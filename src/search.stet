@@ -7,6 +7,7 @@ part proofs/search
 
 import ./accounts { is_accounted_for }
 import ./bookings { Bookings }
+import ./breaches { Binding }
 import ./culprits
 import ./doubts
 import ./graph { LinkId, end_link, first_link, graph_has_need, is_required }
@@ -29,6 +30,7 @@ pub fn find_slot(
   risks: Risks,
   bookings: Bookings,
   change: ChangeId,
+  bindings: [Binding],
   take known_dangers: List<Window>,
 ) -> Window? {
   claim if result is some(slot) {
@@ -46,6 +48,12 @@ pub fn find_slot(
   planned = risks.plan.windows[change]
   var hazards = Hazards(risks, bookings, change, planned.start, known_dangers)
   spec found = hazards
+  for binding in bindings {
+    match risks.plan.rules[binding.rule] {
+      :freeze(frozen) => hazards.dangers.push(frozen)
+    }
+  }
+
   loop {
     invariant hazards.doubted == found.doubted
       and every danger in found.dangers { hazards.dangers.has(danger) }

@@ -5,6 +5,7 @@ part proofs/slots
 
 import ./accounts { complete_doubts_account_for, is_accounted_for }
 import ./bookings { Bookings }
+import ./breaches { Binding }
 import ./chains { Collision }
 import ./collisions { is_booked_as_planned }
 import ./dangers { collisions_in_reach, cover_collisions }
@@ -43,6 +44,7 @@ pub fn suggest(
 
   spec planned = Survey { bookings, collisions }
   var schedule = Schedule { bookings }, dangers = List<List<Window>>()
+  var bindings = List<List<Binding>>()
   for done, change in changes {
     // Each slot is booked before the next is looked for.
     invariant schedule.is_sound(risks, planned)
@@ -54,10 +56,12 @@ pub fn suggest(
 
     lane = done % lanes
     if lane == 0 {
-      dangers = collisions_in_reach(risks, changes[done..].first_items(lanes), collisions)
+      strip = changes[done..].first_items(lanes)
+      dangers = collisions_in_reach(risks, strip, collisions)
+      bindings = risks.bindings(strip)
     }
 
-    schedule.add(risks, change, dangers[lane].take(), proof_only(planned))
+    schedule.add(risks, change, bindings[lane], dangers[lane].take(), proof_only(planned))
   }
 
   take schedule.suggestions
@@ -104,6 +108,7 @@ inline fn Schedule.add(
   edit self,
   risks: Risks,
   change: ChangeId,
+  bindings: [Binding],
   take dangers: List<Window>,
   planned: ProofOnly<Survey>,
 ) {
@@ -114,7 +119,7 @@ inline fn Schedule.add(
     and last.change == change
     and @suggestions == old @suggestions + [last]
 
-  added = Suggestion { change, slot: find_slot(risks, @bookings, change, dangers) }
+  added = Suggestion { change, slot: find_slot(risks, @bookings, change, bindings, dangers) }
   prove added.slot is none or search.is_ready(risks, @bookings, change)
   prove every time: Time {
     if planned.is_whole_at(risks, time) { are_safe_at(risks.plan, @suggestions + [added], time) }

@@ -1,6 +1,6 @@
 import ./collisions
 import ./model
-import ./plain/plans { Plan }
+import ./plain/plans { Plan, Rule }
 import ./samples { sample }
 import ./window { Time, last_time }
 
@@ -57,6 +57,24 @@ test "there's no slot after the year 9999" {
     == "C1 {last_time - 3}..{last_time}"
 }
 
+fn freeze(start: Time, end: Time, services: List<ServiceId> = []) -> Rule {
+  Rule { name: "f{start}", kind: :freeze(Window { start, end }), services }
+}
+
+test "a slot keeps out of the freezes that bind its change, but may touch them" {
+  var plan = sample(pair, [("a", 0, 5), ("b", 1, 4)])
+  plan.rules = [freeze(11, 20), freeze(7, 8), freeze(5, 99, [2])]
+  expect summary(plan) == "C1 8..11"
+  plan.rules.push(freeze(10, last_time))
+  expect summary(plan) == "C1 never"
+}
+
+// Each test of random plans is run with a calendar and without.
+fn random_plan(seed: u64) -> Plan {
+  plan = model.random_plan(seed)
+  each(plan, model.with_calendar(plan, seed))
+}
+
 fn Suggestion.window(self) -> Window { @slot else panic("a random plan always has room") }
 
 fn after_taking(take plan: Plan, suggestions: [Suggestion]) -> Plan {
@@ -67,7 +85,7 @@ fn after_taking(take plan: Plan, suggestions: [Suggestion]) -> Plan {
 fn down_at(plan: Plan, time: Time) -> Set<u32> { model.down(plan, model.under_way(plan, time)) }
 
 test "no choice of suggestions creates a new outage" (seed: u64) {
-  plan = model.random_plan(seed)
+  plan = random_plan(seed)
   suggestions = suggestions_for(plan)
   for choice in 1..(1 << suggestions.size) {
     taken = model.ids_below(suggestions.size)
@@ -83,27 +101,32 @@ test "no choice of suggestions creates a new outage" (seed: u64) {
   }
 }
 
-test "taking every suggestion leaves no collision" (seed: u64) {
-  plan = model.random_plan(seed)
+test "taking every suggestion leaves no collision or breach" (seed: u64) {
+  plan = random_plan(seed)
   revised = after_taking(plan, suggestions_for(plan))
+  expect model.breaches(revised).is_empty()
   for time in 0..(revised.changes.map(change => change.window.end).max() else 0) {
     expect model.endangered(revised, model.under_way(revised, time)).is_empty()
   }
 }
 
 test "each slot is the first that trying every second would find" (seed: u64) {
-  plan = model.random_plan(seed)
+  plan = random_plan(seed)
   suggestions = suggestions_for(plan)
   for at, suggestion in suggestions {
     revised = after_taking(plan, suggestions[..at])
     threatened = model.threatened(plan, suggestion.change)
     planned = plan.changes[suggestion.change].window
-    var start = planned.start, time = start
+    rules = model.bindings(plan, suggestion.change).map(((rule, _)) => plan.rules[rule])
+    var start = planned.start + 1, time = start
     while time < start + planned.end - planned.start {
       changes =
         Set.of(model.under_way(plan, time) + model.under_way(revised, time) + [suggestion.change])
+      is_forbidden = rules.any(rule => model.forbids(rule, time))
       time += 1
-      if threatened.has_any(Set.of(model.endangered(plan, changes.keys()))) { start = time }
+      if is_forbidden or threatened.has_any(Set.of(model.endangered(plan, changes.keys()))) {
+        start = time
+      }
     }
 
     expect suggestion.window() == Window { start, end: time }
