@@ -14,15 +14,17 @@ import ./risks { Risks }
 //   service db-a
 //   service ledger needs network, db-a | db-b
 //   change CHG-1 from 2027-01-16T22:00Z to 2027-01-17T01:00Z stops db-a
+//   freeze month-end from 2027-01-29T00:00Z to 2027-02-02T00:00Z for ledger
 //
-// Exits with 0 if nothing collides, 1 for a collision, 2 for a bad plan and 3 if output was lost.
+// Exits with 0 if all is clear, 1 for a collision or a breach of the calendar, 2 for a bad plan and
+// 3 if output was lost.
 data Options { plan: cli.FileOrDash? }
 
 Options is cli.Cli { plan as "PLAN" }
 
 table Exit    | code: u8 {
   clear       | 0
-  collision   | 1
+  conflict    | 1
   bad_input   | 2
   lost_output | 3
 }
@@ -43,7 +45,11 @@ fn main() -> u8 {
     return complain(:lost_output, "output was lost: {e}")
   }
 
-  if outcome.collision_count > 0 { Exit.collision.code } else { Exit.clear.code }
+  if outcome.collision_count + outcome.breach_count > 0 {
+    Exit.conflict.code
+  } else {
+    Exit.clear.code
+  }
 }
 
 // A plan of fewer bytes than this is checked sooner than other cores could be started.

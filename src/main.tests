@@ -181,3 +181,46 @@ test "two routers that each need an uplink or the way through the other lose bot
       == CommandResult { exit_code: 1, stdout: "{report}\n" }
   })
 }
+
+const ledger = "service db-a\nservice db-b\nservice ledger needs db-a | db-b"
+const month_end = "freeze month-end from 2027-01-29T00:00Z to 2027-02-02T00:00Z"
+
+fn expect_report(input: Str, exit_code: u8, report: Str) {
+  with_tool(() => {
+    expect run_command("", input: input) == CommandResult { exit_code, stdout: "{report}\n" }
+  })
+}
+
+test "a breach is enough for the exit code to be 1" with scenarios {
+  input = """
+    {month_end} for ledger
+    {ledger}
+    change C1 from 2027-01-30T22:00Z to 2027-01-30T23:00Z stops db-a
+    """
+  report = """
+    Outside the calendar:
+      C1 breaks month-end for ledger
+
+    Later slots to try:
+      C1 from 2027-02-02T00:00Z to 2027-02-02T01:00Z
+
+    0 collisions and 1 breach among 1 change and 3 services.
+    """
+  expect_report(input, 1, report)
+  expect_report(
+    "{ledger}\n{month_end}",
+    0,
+    "0 collisions and 0 breaches among 0 changes and 3 services.",
+  )
+}
+
+test "a freeze for a misspelled service is refused" with scenarios {
+  input = """
+    {ledger}
+    {month_end} for legder
+    change C1 from 2027-01-30T22:00Z to 2027-01-30T23:00Z stops db-a
+    """
+  with_tool(() => {
+    expect run_command("", input: input) == refusal("line 4: no service is named 'legder'")
+  })
+}

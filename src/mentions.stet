@@ -5,7 +5,9 @@ import ./lists { Lists }
 import ./mistakes { Mistake, check_name }
 import ./names { Names }
 import ./needs { Needs }
-import ./outline { Flaw, bare_service, change_with_stops, service_with_needs }
+import ./outline {
+  Flaw, bare_rule, bare_service, change_with_stops, rule_with_scope, service_with_needs,
+}
 import ./plan { NeedId, ServiceId }
 import ./sets { IdSet }
 
@@ -13,6 +15,7 @@ pub data Mentions {
   need_ends: List<NeedId> = [],  // For each service, how many needs have been read by its end.
   needs: Needs = Needs(),
   stops: Lists<ServiceId> = Lists(),
+  scopes: Lists<ServiceId> = Lists(),
   flaw: Flaw? = none,  // The first. If there's one, the rest means nothing.
 }
 
@@ -23,8 +26,8 @@ type Span { start: Size, end: Size }
 type Fault { at: Size, mistake: Mistake }
 
 pub simd fn look_up(lists: [u8], services: Names, directory: Directory) -> Mentions {
-  var found = Mentions {}, needs = Lists<Span>(), stops = Lists<Span>(), faults = List<Fault>()
-  var cursor = Cursor { text: lists }
+  var found = Mentions {}, needs = Lists<Span>(), stops = Lists<Span>(), scopes = Lists<Span>()
+  var faults = List<Fault>(), cursor = Cursor { text: lists }
   while cursor.at < lists.size {
     tag = cursor.peek()
     if tag != '\n' { cursor.at += 1 }
@@ -36,6 +39,10 @@ pub simd fn look_up(lists: [u8], services: Names, directory: Directory) -> Menti
         if cursor.peek() == '\n' { break }
         cursor.at += 1
       }
+    } else if tag == rule_with_scope {
+      read_list(edit cursor, ',', edit scopes, edit faults)
+    } else if tag == bare_rule {
+      scopes.close()
     }
 
     if (tag == service_with_needs) | (tag == bare_service) {
@@ -47,6 +54,10 @@ pub simd fn look_up(lists: [u8], services: Names, directory: Directory) -> Menti
 
   alternatives = identify(lists, needs, services, directory, edit faults)
   found.stops = identify(lists, stops, services, directory, edit faults)
+  if scopes.count() > 0 {
+    found.scopes = identify(lists, scopes, services, directory, edit faults)
+  }
+
   found.flaw =
     faults.min_by(fault => fault.at).map(fault => Flaw.after(lists[..fault.at], fault.mistake))
 

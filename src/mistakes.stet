@@ -4,6 +4,7 @@ pub type Mistake =
   | unknown_statement
   | malformed_service
   | malformed_change
+  | malformed_freeze
   | missing_name
   | bad_name(Text)
   | declared_twice(Text)
@@ -12,6 +13,7 @@ pub type Mistake =
   | unknown_service(Text)
   | bad_time(Text)
   | empty_window
+  | empty_freeze
   | hidden_line
 
 pub type BadPlan = not_utf8 | no_services | on_line(Int, Mistake)
@@ -26,9 +28,10 @@ pub fn BadPlan.message(self) -> Text {
 
 fn Mistake.message(self) -> Text {
   match self {
-    :unknown_statement => "expected 'service' or 'change'"
+    :unknown_statement => "expected 'service', 'change' or 'freeze'"
     :malformed_service => "expected 'service NAME' or 'service NAME needs A, B | C'"
     :malformed_change => "expected 'change NAME from TIME to TIME stops A, B'"
+    :malformed_freeze => "expected 'freeze NAME from TIME to TIME', and perhaps 'for A, B'"
     :missing_name => "a name is missing"
     :bad_name(text) => "'{text}' isn't a name, which is one word without ',', '|' or '#'"
     :declared_twice(name) => "'{name}' is declared twice"
@@ -37,6 +40,7 @@ fn Mistake.message(self) -> Text {
     :unknown_service(name) => "no service is named '{name}'"
     :bad_time(text) => "'{text}' isn't a time like 2027-01-16T22:00Z or 2027-01-16T23:00:30+01:00"
     :empty_window => "a window has to end after it starts"
+    :empty_freeze => "a freeze has to end after it starts"
     :hidden_line => "a comment runs on past a line break that isn't LF or CR LF"
   }
 }

@@ -6,7 +6,7 @@ fn refusal(plan: [u8]) -> Text {
 }
 
 test refusal {
-  "server a"              => "line 1: expected 'service' or 'change'"
+  "server a"              => "line 1: expected 'service', 'change' or 'freeze'"
   "service a uses b"      => "line 1: expected 'service NAME' or 'service NAME needs A, B | C'"
   "change c"              => "line 1: expected 'change NAME from TIME to TIME stops A, B'"
   "service a|b"           => "line 1: 'a|b' isn't a name, which is one word without ',', '|' or '#'"
@@ -25,4 +25,11 @@ test "a bad window is refused" {
     == "line 2: a window has to end after it starts"
   expect refusal("service a\nchange c from noon to 2027-01-16T22:00Z stops a")
     == "line 2: 'noon' isn't a time like 2027-01-16T22:00Z or 2027-01-16T23:00:30+01:00"
+}
+
+test "a bad freeze is refused" {
+  expect refusal("freeze f from 2027-01-16T22:00Z")
+    == "line 1: expected 'freeze NAME from TIME to TIME', and perhaps 'for A, B'"
+  expect refusal("freeze f from 2027-01-16T22:00Z to 2027-01-16T22:00Z")
+    == "line 1: a freeze has to end after it starts"
 }

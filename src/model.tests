@@ -243,6 +243,15 @@ pub fn text_of(plan: Plan) -> Text {
     text.add("change {change.name} {format_window(change.window)} stops {stops}\n")
   }
 
+  for rule in plan.rules {
+    text.add(match rule.kind {
+      :freeze(window) => "freeze {rule.name} {format_window(window)}"
+    })
+
+    scope = rule.services.map(id => plan.services[id].name).join(", ")
+    text.add(if scope.is_empty() { "\n" } else { " for {scope}\n" })
+  }
+
   text
 }
 

@@ -2,9 +2,11 @@
 //
 // A line may name a service that's declared further down, so each list of services is put aside for
 // the second pass. The rest of the text can then be dropped.
+import ./calendar { Rule }
 import ./cursor { Cursor, Word, check_word, text_of }
 import ./mistakes { Mistake, hides_a_line }
 import ./names { Names, add_part }
+import ./rule_lines { RuleLine, read_freeze }
 import ./window { Time, Window, parse_time, parse_usual_time, usual_time_size }
 
 // `lists` has a line for each line of the plan. One that declares something begins with one of
@@ -12,6 +14,8 @@ import ./window { Time, Window, parse_time, parse_usual_time, usual_time_size }
 pub const bare_service: u8 = 's'
 pub const service_with_needs: u8 = 'n'
 pub const change_with_stops: u8 = 'c'
+pub const bare_rule: u8 = 'r'
+pub const rule_with_scope: u8 = 'f'
 
 // Lines count from 1 in each piece of the plan.
 pub data Flaw { line: Int, mistake: Mistake }
@@ -24,6 +28,8 @@ pub data Outline {
   services: Names = Names(),
   changes: Names = Names(),
   windows: List<Window> = [],
+  rule_names: Names = Names(),
+  rules: List<Rule> = [],
   lists: List<u8> = [],
   is_utf8: Bool = true,
   comment_flaw: Flaw? = none,  // The first in a comment.
@@ -67,8 +73,26 @@ inline fn Outline.add_statement(edit self, edit cursor: Cursor) {
   } else if cursor.accept("service ") {
     @add_service(edit cursor)
   } else if cursor.has_word() {
-    fail Mistake.unknown_statement
+    start = cursor.at
+    cursor.finish_statement()
+    @add_calendar_line(cursor.text[start..cursor.at].utf8() else panic("statements are UTF-8"))
   }
+}
+
+fn Outline.add_calendar_line(edit self, statement: Str) {
+  words = statement.words().list()
+  match words[0] {
+    "freeze" => @add_rule(read_freeze(words))
+    else => fail Mistake.unknown_statement
+  }
+}
+
+fn Outline.add_rule(edit self, take line: RuleLine) {
+  @rule_names.push(line.name)
+  @rules.push(take line.rule)
+  scope = line.scope else return @lists.push(bare_rule)
+  @lists.push(rule_with_scope)
+  @lists.extend(scope)
 }
 
 inline fn Outline.add_service(edit self, edit cursor: Cursor) {

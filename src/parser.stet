@@ -5,8 +5,10 @@ import parallel
 import ./directory { Directory }
 import ./mentions { Mentions, look_up }
 import ./mistakes { BadPlan, Mistake }
-import ./outline { Flaw, Outline, bare_service, change_with_stops, service_with_needs }
-import ./plan { ChangeId, Plan, ServiceId }
+import ./outline {
+  Flaw, Outline, bare_rule, bare_service, change_with_stops, rule_with_scope, service_with_needs,
+}
+import ./plan { ChangeId, Plan, RuleId, ServiceId }
 
 // Parses a plan that's already in memory, on one core.
 pub fn parse(input: [u8], chunk_size: Size = 4096) -> Plan {
@@ -74,7 +76,7 @@ fn Cutter.finish(edit self) -> Piece? {
   if @unfinished.is_empty() { none } else { @add(['\n']) }
 }
 
-// A plan that has its names and windows, but not yet its needs and stops.
+// A plan that has its names and windows, but not yet its needs, stops and scopes.
 type Draft {
   plan: Plan = Plan {},
   lists: List<List<u8>> = [],  // For each piece.
@@ -97,6 +99,8 @@ fn Draft.add(edit self, take found: Outline) {
   @plan.services.extend(found.services)
   @plan.changes.extend(found.changes)
   @plan.windows.extend(found.windows)
+  @plan.rule_names.extend(found.rule_names)
+  @plan.rules.append(take found.rules)
   if not found.is_utf8 { @is_utf8 = false }
   if @comment_flaw is none { @comment_flaw = @locate(@lists.size, found.comment_flaw) }
   if @name_flaw is none { @name_flaw = @locate(@lists.size, found.name_flaw) }
@@ -129,10 +133,12 @@ fn Draft.finish(take self) -> Plan {
   ])
 
   list_flaw = @add_mentions(pieces)
+  repeated_rule = Directory(@plan.rule_names).first_repeat
   refuse_first([
     @other_flaw,
     list_flaw,
     repeated_change.map(id => @change_flaw(id, :declared_twice(@plan.changes.text(id)))),
+    repeated_rule.map(id => @rule_flaw(id, :declared_twice(@plan.rule_names.text(id)))),
   ])
 
   refuse_first([
@@ -158,6 +164,7 @@ fn Draft.add_mentions(edit self, pieces: [Mentions]) -> Flaw? {
     for end in found.need_ends { @plan.first_needs.push(u32(@plan.needs.count()) + end) }
     @plan.needs.extend(found.needs)
     @plan.stops.extend(found.stops)
+    @plan.scopes.extend(found.scopes)
   }
 
   flaw
@@ -184,6 +191,10 @@ fn Draft.service_flaw(self, id: ServiceId, take mistake: Mistake) -> Flaw {
 
 fn Draft.change_flaw(self, id: ChangeId, take mistake: Mistake) -> Flaw {
   Flaw { line: @line_of([change_with_stops], id), mistake }
+}
+
+fn Draft.rule_flaw(self, id: RuleId, take mistake: Mistake) -> Flaw {
+  Flaw { line: @line_of([bare_rule, rule_with_scope], id), mistake }
 }
 
 // Finds the line of a declaration, given its position among those that have these tags.

@@ -71,6 +71,23 @@ test mistake_in {
   "change c {hour} stops a"       => :declared_twice("c")
 }
 
+test "a freeze is refused for the same mistakes as a change" {
+  expect mistake_in("freeze c {hour}") is none and mistake_in("freeze a {hour} for a # why") is none
+  expect mistake_in("freeze {each(hour, "f", "f {hour} a", "f from 1970-01-01T00:00Z to")}")
+    == :malformed_freeze
+  expect mistake_in("freeze f|g {hour}") == :bad_name("f|g")
+  expect mistake_in("freeze f from noon to 1970-01-01T00:00Z") == :bad_time("noon")
+  expect mistake_in("freeze f from 1970-01-01T01:00Z to 1970-01-01T00:00Z") == :empty_freeze
+  expect mistake_in("freeze f {hour} for") == :missing_name
+  expect mistake_in("freeze f {hour} for a | a") == :bad_name("a | a")
+  expect mistake_in("freeze f {hour} for a, b") == :unknown_service("b")
+  expect mistake_in("freeze f {hour} for a,a") == :listed_twice("a")
+  expect parse(
+    "freeze f {hour} for a\nservice a\nfreeze f {hour}",
+    each(1, 4096),
+  ) fails BadPlan.on_line(3, :declared_twice("f"))
+}
+
 test "a window needs real times, in order" {
   expect mistake_in("change d from 2027-01-16T22:00 to 2027-01-16T23:00Z stops a")
     == :bad_time("2027-01-16T22:00")
@@ -127,12 +144,15 @@ const scraps: List<Text> = [
   "\nservice a-name-that-is-longer-than-one-block-of-bytes\n",
   "\nchange ",
   "\nservice ",
+  " for ",
+  "\nfreeze r0 {hour}\n",
 ]
 
 test "a damaged plan is read or refused just as the plain version would" (seed: u64) {
   drawn = model.random_plan(seed)
   var rng = random.new(seed)
-  var input = model.text_of(each(drawn, model.without_stand_ins(drawn))).into_bytes()
+  valid = model.without_stand_ins(drawn)
+  var input = model.text_of(each(drawn, valid, model.with_calendar(valid, seed))).into_bytes()
   for _ in 0..rng.between(0, 4) {
     var at = rng.between(0, input.size)
     if rng.chance(0.6) {

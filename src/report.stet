@@ -2,6 +2,7 @@
 import cores
 import io
 import ./batches
+import ./breaches { Breach }
 import ./chains { Collision }
 import ./meaning { is_clear }
 import ./plan { ChangeId, Plan }
@@ -13,7 +14,12 @@ import ./slots { Suggestion }
 // Where the report goes, a piece at a time.
 pub trait Output { write(edit self, text: [u8]) fails io.Error }
 
-pub data Outcome<T> { output: T, collision_count: Size, suggestions: List<Suggestion> }
+pub data Outcome<T> {
+  output: T,
+  collision_count: Size,
+  breach_count: Size,
+  suggestions: List<Suggestion>,
+}
 
 // Writes the report while it's being worked out.
 pub fn write_report<T: Output + Owned>(risks: Risks, take output: T) -> Outcome<T> {
@@ -41,10 +47,11 @@ pub fn write_report<T: Output + Owned>(risks: Risks, take output: T) -> Outcome<
   }
 
   if writer.has_effects { writer.output.write("\n") }
-  writer.output.write(summary(risks.plan, writer.collision_count))
+  writer.output.write(summary(risks.plan, writer.collision_count, risks.breaches.size))
   Outcome {
     output: take writer.output,
     collision_count: writer.collision_count,
+    breach_count: risks.breaches.size,
     suggestions: take writer.settled,
   }
 }
@@ -121,7 +128,12 @@ fn Writer.add<T: Output>(edit self, risks: Risks, take piece: Piece) {
       @collision_count += count
       @suggestions.push(suggestions)
       @advice.append(lines)
-      if @suggestions.size == risks.timetable.batches.count() and @collision_count > 0 {
+      if @suggestions.size == risks.timetable.batches.count()
+          and @collision_count + risks.breaches.size > 0 {
+        if not risks.breaches.is_empty() {
+          @output.write(breach_section(risks.plan, risks.breaches))
+        }
+
         @settled = batches.settle(risks, risks.timetable, @suggestions)
         @write_advice(risks.plan)
       }
@@ -134,6 +146,25 @@ fn Writer.add<T: Output>(edit self, risks: Risks, take piece: Piece) {
       @output.write(text)
     }
   }
+}
+
+fn breach_section(plan: Plan, breaches: [Breach]) -> List<u8> {
+  var text = copy "Outside the calendar:\n".bytes
+  for breach in breaches {
+    text.extend("  ")
+    plan.changes.write(edit text, breach.change)
+    text.extend(" breaks ")
+    plan.rule_names.write(edit text, breach.binding.rule)
+    if breach.binding.through is some(service) {
+      text.extend(" for ")
+      plan.services.write(edit text, service)
+    }
+
+    text.push('\n')
+  }
+
+  text.push('\n')
+  text
 }
 
 // The batches have worded their own suggestions already, and those usually stand.
@@ -240,8 +271,13 @@ inline fn add_knock_on(edit text: List<u8>, risks: Risks, change: ChangeId) {
   text.push('\n')
 }
 
-fn summary(plan: Plan, collision_count: Int) -> Text {
+fn summary(plan: Plan, collision_count: Int, breach_count: Int) -> Text {
+  var found = collision_count.with_noun("collision", "collisions")
+  if not plan.rules.is_empty() {
+    found.add(" and {breach_count.with_noun("breach", "breaches")}")
+  }
+
   changes = plan.changes.count().with_noun("change", "changes")
   services = plan.services.count().with_noun("service", "services")
-  "{collision_count.with_noun("collision", "collisions")} among {changes} and {services}.\n"
+  "{found} among {changes} and {services}.\n"
 }

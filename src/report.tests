@@ -33,6 +33,18 @@ test "a wide plan's report is the plain version's" (seed: u64) {
   expect_plain_report(model.text_of(model.without_stand_ins(model.wide_plan(seed))))
 }
 
+test "a plan with a calendar gets the plain version's report" (seed: u64) {
+  plan = model.without_stand_ins(each(model.random_plan(seed), model.layered_plan(seed)))
+  expect_plain_report(model.text_of(model.with_calendar(plan, seed)))
+}
+
+test "a wide plan with a calendar gets the plain version's report" {
+  set_time_limit(120s)
+  seed: u64 = each(1, 2, 3, 4)
+  plan = model.without_stand_ins(model.wide_plan(seed))
+  expect_plain_report(model.text_of(model.with_calendar(plan, seed)))
+}
+
 test "a wide plan fills a strip with changes that move, and with those that stop several" {
   plan = model.without_stand_ins(model.wide_plan(each(1, 2, 3, 4)))
   risks = Risks(plan.packed())

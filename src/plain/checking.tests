@@ -92,14 +92,17 @@ fn Checker.examine(self, group: [ChangeId]) -> Collision {
   Collision { changes: group, window, services }
 }
 
-// Each change that has to move, with its culprits.
+// Each change that has to move, with its culprits if it has any.
 fn Checker.postponements(self) -> List<(ChangeId, List<ChangeId>)> {
   changes = @plan.changes
   var postponed = List<(ChangeId, List<ChangeId>)>(), staying = List<ChangeId>()
+  breaching = model.breaches(@plan).map(breach => breach.0)
   for change in ids_below(changes.size).sorted_by(id => changes[id].window.start) {
     staying.retain(other => changes[other].window.overlaps(changes[change].window))
     if @endangered_by(change, staying).first() is some(service) {
       postponed.push((change, @culprits(copy staying + [change], service)))
+    } else if breaching.has(change) {
+      postponed.push((change, []))
     } else {
       staying.push(change)
     }
@@ -140,15 +143,35 @@ fn turning_points(windows: [Window]) -> List<Time> {
 
 fn Checker.slot(self, change: ChangeId, bookings: [(ChangeId, Window)]) -> Window? {
   planned = @plan.changes[change].window
-  times = turning_points(bookings.map(booking => booking.1)).filter(time => time >= planned.start)
-  var slot = planned
-  for at, now in times {
-    if now >= slot.end { break }
-    others = bookings.filter(booking => booking.1.covers(now)).map(booking => booking.0)
-    if not @endangered_by(change, others).is_empty() { slot = try planned.moved_to(times[at + 1]) }
+  times = turning_points(bookings.map(booking => booking.1))
+  rules = model.bindings(@plan, change).map(((rule, _)) => @plan.rules[rule])
+  var slot = try planned.moved_to(planned.start + 1)
+  loop {
+    if @end_of_danger(change, bookings, times, slot) is some(end) {
+      slot = try planned.moved_to(end)
+    } else if rules.any(rule => model.breaks(slot, rule)) {
+      slot = try planned.moved_to(slot.start + 1)
+    } else {
+      return slot
+    }
+  }
+}
+
+// Returns the end of the first stretch between turning points that's dangerous during a window.
+fn Checker.end_of_danger(
+  self,
+  change: ChangeId,
+  bookings: [(ChangeId, Window)],
+  times: [Time],
+  window: Window,
+) -> Time? {
+  for at in 1..times.size {
+    if not window.overlaps(Window { start: times[at - 1], end: times[at] }) { continue }
+    others = bookings.filter(booking => booking.1.covers(times[at - 1])).map(booking => booking.0)
+    if not @endangered_by(change, others).is_empty() { return times[at] }
   }
 
-  slot
+  none
 }
 
 fn Checker.names(self, services: [ServiceId], separator: Str) -> Text {
@@ -226,11 +249,22 @@ pub fn report(plan: Plan) -> Text {
     }
   }
 
+  breaches = model.breaches(plan).map(((change, rule, through)) => {
+    ending = if through is some(id) { " for {plan.services[id].name}" } else { "" }
+    "{plan.changes[change].name} breaks {plan.rules[rule].name}{ending}"
+  })
+
+  text.add(section("Outside the calendar:", breaches))
   text.add(section("Later slots to try:", advice))
   text.add(section("Down under one change alone, and taken as planned:", effects))
   changes = plan.changes.size.with_noun("change", "changes")
   services = plan.services.size.with_noun("service", "services")
-  "{text}{found.size.with_noun("collision", "collisions")} among {changes} and {services}.\n"
+  text.add(found.size.with_noun("collision", "collisions"))
+  if plan.rules.size > 0 {
+    text.add(" and {breaches.size.with_noun("breach", "breaches")}")
+  }
+
+  "{text} among {changes} and {services}.\n"
 }
 
 fn section(heading: Str, lines: [Text]) -> Text {

@@ -1,7 +1,7 @@
 // The plain way to read a plan, which the program's parser is compared with.
 import ../mistakes { BadPlan, Mistake }
 import ../plan { ServiceId }
-import ./plans { Change, Need, Plan, Service }
+import ./plans { Change, Need, Plan, Rule, Service }
 import ../window { Time, Window, parse_time }
 
 type ServiceIds = Map<Text, ServiceId>
@@ -36,6 +36,7 @@ pub fn parse(input: [u8]) -> Plan {
       if not change_names.add(change.name) { fail Mistake.declared_twice(change.name) }
       plan.changes.push(change)
     }
+    "freeze" => plan.add_rule(parse_freeze(words, ids))
     else => fail Mistake.unknown_statement
   })
 
@@ -90,6 +91,29 @@ fn parse_change(words: [Str], ids: ServiceIds) -> Change {
   if end <= start { fail Mistake.empty_window }
   list = words[7..].join(" ")
   Change { name, window: Window { start, end }, stops: find_services(list.split(',').list(), ids) }
+}
+
+fn Plan.add_rule(edit self, rule: Rule) {
+  if @rules.any(other => other.name == rule.name) { fail Mistake.declared_twice(rule.name) }
+  @rules.push(rule)
+}
+
+fn parse_freeze(words: [Str], ids: ServiceIds) -> Rule {
+  if not (words is [_, _, "from", _, "to", _] | [_, _, "from", _, "to", _, "for", ..]) {
+    fail Mistake.malformed_freeze
+  }
+
+  check_name(words[1])
+  start = read_time(words[3])
+  end = read_time(words[5])
+  if end <= start { fail Mistake.empty_freeze }
+  Rule { name: words[1], kind: :freeze(Window { start, end }), services: scope(words[6..], ids) }
+}
+
+fn scope(words: [Str], ids: ServiceIds) -> List<ServiceId> {
+  if words.is_empty() { return [] }
+  list = words[1..].join(" ")
+  find_services(list.split(',').list(), ids)
 }
 
 // A repeat is refused because it's likely a slip, such as `db-a | db-a` for a redundant pair.
