@@ -1,6 +1,8 @@
 // A slow and obvious model of outages, and small random plans to try it on. It uses the program's
 // types but none of its functions.
 import random
+import zone { Zone }
+import ./hours { Period }
 import ./plain/plans { Change, Need, Plan, Rule, Service, format_window }
 import ./plan { ChangeId, RuleId, ServiceId }
 import ./window { Time, Window }
@@ -74,6 +76,32 @@ pub fn bindings(plan: Plan, change: ChangeId) -> List<(RuleId, ServiceId?)> {
   }
 
   found
+}
+
+// Tries each day on which a period starts. 1970-01-05 was a Monday.
+pub fn is_within(periods: [Period], clocks: Zone, time: Time) -> Bool {
+  shown = time + clocks.offset_at(Moment.from_seconds(time)).seconds
+  minute = (shown - 4 * 86_400).floor_mod(7 * 86_400) / 60
+  for period in periods {
+    length = period.end - period.start + if period.end > period.start { 0 } else { 1440 }
+    for later in 0..=(period.last_day - period.first_day).floor_mod(7) {
+      start = 1440 * (period.first_day + later) + period.start
+      if (minute - start).floor_mod(7 * 1440) < length { return true }
+    }
+  }
+
+  false
+}
+
+// Its ends are often in the small hours, when clocks change.
+pub fn random_period(edit rng: random.Rng) -> Period {
+  (first_day, last_day) = (rng.below(7), rng.below(7))
+  (start, end) = (random_minute(edit rng), random_minute(edit rng))
+  Period { first_day, last_day, start, end }
+}
+
+fn random_minute(edit rng: random.Rng) -> Int {
+  if rng.chance(0.5) { 30 * rng.below(8) } else { rng.below(1440) }
 }
 
 pub fn forbids(rule: Rule, time: Time) -> Bool {
