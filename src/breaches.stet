@@ -11,7 +11,12 @@ pub data Binding { rule: RuleId, through: ServiceId? }
 
 pub data Breach { change: ChangeId, binding: Binding }
 
-// Returns those of each change, in the order of the rules. The changes have to fit in a strip.
+pub fn has_hours(plan: Plan, bindings: [Binding]) -> Bool {
+  bindings.any(binding => plan.rules[binding.rule] is :hours(_))
+}
+
+// Returns the bindings of each change, in the order of the rules. The changes have to fit in a
+// strip.
 pub fn find_bindings(plan: Plan, closure: Product, changes: [ChangeId]) -> List<List<Binding>> {
   var bindings = List.filled(changes.size, List<Binding>())
   if plan.rules.is_empty() { return bindings }
@@ -52,7 +57,7 @@ fn breaches_from(plan: Plan, closure: Product, first: Size) -> List<Breach> {
   for lane, bindings in find_bindings(plan, closure, changes) {
     change = changes[lane]
     for binding in bindings {
-      if plan.rules[binding.rule].is_broken_by(plan.windows[change]) {
+      if plan.rules[binding.rule].barrier_to(plan.windows[change]) is not none {
         found.push(Breach { change, binding })
       }
     }

@@ -32,6 +32,13 @@ pub type Hours {
   gaps: List<Window>,  // What the periods leave out, in order, in seconds from the start of Monday.
 }
 
+// Zones can only be compared by their names.
+Hours is Equal {
+  fn equals(self, other: Hours) -> Bool {
+    @zone.name() == other.zone.name() and @gaps == other.gaps
+  }
+}
+
 pub fn Hours.new(periods: [Period], take zone: Zone) -> Hours {
   var gaps = List<Window>()
   for minute in 0..week / 60 {

@@ -1,10 +1,7 @@
 import random
-import tzdata
 import ./model
-import ./plain/plans { format_time }
+import ./plain/plans { format_time, zone_named }
 import ./window { first_time, parse_time }
-
-fn zone_named(name: Str) -> Zone { tzdata.load(name) else panic("no such zone") }
 
 fn time_of(text: Str) -> Time { parse_time(text) else panic("no such time") }
 

@@ -3,7 +3,9 @@
 import random
 import zone { Zone }
 import ./hours { Period }
-import ./plain/plans { Change, Need, Plan, Rule, Service, format_window }
+import ./plain/plans {
+  Change, Need, Plan, Rule, Service, clock_text, day_names, format_window, zone_named,
+}
 import ./plan { ChangeId, RuleId, ServiceId }
 import ./window { Time, Window }
 
@@ -107,21 +109,36 @@ fn random_minute(edit rng: random.Rng) -> Int {
 pub fn forbids(rule: Rule, time: Time) -> Bool {
   match rule.kind {
     :freeze(window) => window.start <= time < window.end
+    :hours(periods, clocks) => not is_within(periods, clocks, time)
   }
 }
 
-pub fn breaks(window: Window, rule: Rule) -> Bool {
-  for time in window.start..window.end {
-    if forbids(rule, time) { return true }
+// The hours of a random plan only open and close at multiples of this many seconds.
+const half_hour = 1800
+
+// If a window has a second that the rule forbids, returns a time until which it goes on doing so.
+pub fn forbidden_until(window: Window, rule: Rule) -> Time? {
+  if rule.kind is :freeze(frozen) {
+    return if max(frozen.start, window.start) < min(frozen.end, window.end) {
+      frozen.end
+    } else {
+      none
+    }
   }
 
-  false
+  for time in window.start - window.start % half_hour..window.end by half_hour {
+    if forbids(rule, time) { return time + half_hour }
+  }
+
+  none
 }
 
 pub fn breaches(plan: Plan) -> List<(ChangeId, RuleId, ServiceId?)> {
   ids_below(plan.changes.size).flat_map(change => {
     bindings(plan, change)
-      .filter(((rule, _)) => breaks(plan.changes[change].window, plan.rules[rule]))
+      .filter(
+        ((rule, _)) => forbidden_until(plan.changes[change].window, plan.rules[rule]) is not none
+      )
       .map(((rule, through)) => (change, rule, through))
   })
 }
@@ -224,22 +241,51 @@ pub fn wide_plan(seed: u64) -> Plan {
   plan
 }
 
-// Adds a few rules to any of those plans.
+// Adds a few freezes to any of those plans.
 pub fn with_calendar(take plan: Plan, seed: u64) -> Plan {
   var rng = random.new(~seed)
   last_end = plan.changes.map(change => change.window.end).max() else 0
   for id in 0..rng.between(1, 4) {
     start = rng.between(0, last_end + 4)
     window = Window { start, end: start + rng.between(1, 12) }
-    var services = List<ServiceId>()
-    if rng.chance(0.7) {
-      services = some_of(edit rng, ids_below(plan.services.size), 3)
-    }
-
+    services = random_scope(edit rng, plan)
     plan.rules.push(Rule { name: "r{id}", kind: :freeze(window), services })
   }
 
   plan
+}
+
+fn random_scope(edit rng: random.Rng, plan: Plan) -> List<ServiceId> {
+  if rng.chance(0.7) { some_of(edit rng, ids_below(plan.services.size), 3) } else { [] }
+}
+
+// Makes each second of a plan half an hour, from a Saturday before clocks change, and adds hours.
+pub fn with_hours(take plan: Plan, seed: u64) -> Plan {
+  var rng = random.new(seed ^ 1)
+  saturday = 86_400 * [20_890, 20_904, 21_121][rng.below(3)]  // 13 and 27 March, 30 October 2027.
+  origin = saturday + 20 * 3600
+  for edit change in plan.changes { change.window = stretched(change.window, origin) }
+  for edit rule in plan.rules {
+    if rule.kind is :freeze(window) { rule.kind = :freeze(stretched(window, origin)) }
+  }
+
+  for id in 0..rng.between(1, 2) {
+    periods = List.filled_by(rng.between(1, 3), _ => {
+      period = random_period(edit rng)
+      Period { ..period, start: period.start / 30 * 30, end: period.end / 30 * 30 }
+    })
+
+    clocks = zone_named(["Europe/London", "America/New_York", "Asia/Kolkata"][rng.below(3)])
+    services = random_scope(edit rng, plan)
+    plan.rules.push(Rule { name: "h{id}", kind: :hours(periods, clocks), services })
+  }
+
+  rng.shuffle(edit plan.rules)
+  plan
+}
+
+fn stretched(window: Window, origin: Time) -> Window {
+  Window { start: origin + half_hour * window.start, end: origin + half_hour * window.end }
 }
 
 // Any of those plans may have a need such as `db | a | b` for db, which the parser has to refuse.
@@ -274,6 +320,9 @@ pub fn text_of(plan: Plan) -> Text {
   for rule in plan.rules {
     text.add(match rule.kind {
       :freeze(window) => "freeze {rule.name} {format_window(window)}"
+      :hours(periods, clocks) => {
+        "hours {rule.name} {periods.map(period_text).join(", ")} in {clocks.name() else "?"}"
+      }
     })
 
     scope = rule.services.map(id => plan.services[id].name).join(", ")
@@ -281,6 +330,12 @@ pub fn text_of(plan: Plan) -> Text {
   }
 
   text
+}
+
+fn period_text(period: Period) -> Text {
+  var text = copy day_names[period.first_day]
+  if period.last_day != period.first_day { text.add("-{day_names[period.last_day]}") }
+  "{text} {clock_text(period.start)}-{clock_text(period.end)}"
 }
 
 fn some_of(edit rng: random.Rng, services: [ServiceId], most: Size) -> List<ServiceId> {

@@ -3,6 +3,7 @@ import cores
 import io
 import ./batches
 import ./breaches { Breach }
+import ./calendar { most_days_later }
 import ./chains { Collision }
 import ./meaning { is_clear }
 import ./plan { ChangeId, Plan }
@@ -225,6 +226,9 @@ fn add_suggestion(edit text: List<u8>, plan: Plan, suggestion: Suggestion) {
   text.push(' ')
   match suggestion.slot {
     some(slot) => slot.write(edit text)
+    none if suggestion.has_hours => {
+      text.extend("has no safe slot within its hours in the next {most_days_later} days")
+    }
     none => text.extend("has no safe slot before the end of the year 9999")
   }
 

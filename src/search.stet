@@ -7,11 +7,14 @@ part proofs/search
 
 import ./accounts { is_accounted_for }
 import ./bookings { Bookings }
-import ./breaches { Binding }
+import ./breaches { Binding, has_hours }
+import ./calendar { most_days_later }
 import ./culprits
 import ./doubts
 import ./graph { LinkId, end_link, first_link, graph_has_need, is_required }
+import ./hours { day }
 import ./meaning { Group, down_is_least, down_is_settled, is_down_alone, is_unmet, stopped_by }
+import ./obstacles { Obstacles }
 import ./periods { any_covers, shared_periods }
 import ./plan { ChangeId, NeedId, Plan, ServiceId }
 import ./risks { Risks, is_cut_or_down }
@@ -46,32 +49,32 @@ pub fn find_slot(
   }
 
   planned = risks.plan.windows[change]
-  var hazards = Hazards(risks, bookings, change, planned.start, known_dangers)
-  spec found = hazards
-  for binding in bindings {
-    match risks.plan.rules[binding.rule] {
-      :freeze(frozen) => hazards.dangers.push(frozen)
-    }
+  hazards = Hazards(risks, bookings, change, planned.start, known_dangers)
+  latest = if has_hours(risks.plan, bindings) {
+    planned.start + most_days_later * day
+  } else {
+    last_time
   }
 
-  loop {
-    invariant hazards.doubted == found.doubted
-      and every danger in found.dangers { hazards.dangers.has(danger) }
-
-    hazards.dangers.sort_by(danger => danger.start)
-    slot = try earliest_slot(planned, hazards.dangers)
-    danger = hidden_danger(risks, bookings, change, hazards.doubted, slot) else {
+  var obstacles = Obstacles(risks.plan, bindings, hazards.dangers)
+  var slot = try planned.moved_to(planned.start + 1)
+  while slot.start <= latest {
+    if obstacles.in_way_of(risks.plan, slot) is some(obstacle) {
+      slot = try planned.moved_to(obstacle.end)
+    } else if hidden_danger(risks, bookings, change, hazards.doubted, slot) is some(danger) {
+      slot = try planned.moved_to(danger.end)
+    } else {
       prove every time in slot.start..slot.end {
         not is_ready(risks, bookings, change) or can_join(risks, bookings, change, time)
       } by {
-        clear_time_is_safe(found, risks, bookings, change, planned.start, time)
+        clear_time_is_safe(hazards, risks, bookings, change, planned.start, time)
       }
 
       return slot
     }
-
-    hazards.dangers.push(danger)
   }
+
+  none
 }
 
 pub spec fn is_ready(risks: Risks, bookings: Bookings, change: ChangeId) -> Bool {
@@ -157,27 +160,6 @@ inline fn all_cut_periods(bookings: Bookings, links: [LinkId], after: Time) -> L
   }
 
   all_cut
-}
-
-// This takes two passes if the dangers are in order of their starts.
-fn earliest_slot(planned: Window, dangers: [Window]) -> Window? {
-  claim if result is some(slot) { slot.postpones(planned) }
-  claim if result is some(slot) {
-    every danger in dangers { not danger.overlaps(slot) }
-  }
-
-  var slot = try planned.moved_to(planned.start + 1)
-  loop {
-    tried = slot.start
-    for danger in dangers {
-      // The slot only moves later, so if it hasn't moved, it's clear of all that were looked at.
-      invariant slot.start >= tried
-
-      if danger.overlaps(slot) { slot = try planned.moved_to(danger.end) }
-    }
-
-    if slot.start == tried { return slot }
-  }
 }
 
 spec fn hides_nothing(

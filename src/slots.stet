@@ -5,7 +5,7 @@ part proofs/slots
 
 import ./accounts { complete_doubts_account_for, is_accounted_for }
 import ./bookings { Bookings }
-import ./breaches { Binding }
+import ./breaches { Binding, has_hours }
 import ./chains { Collision }
 import ./collisions { is_booked_as_planned }
 import ./dangers { collisions_in_reach, cover_collisions }
@@ -19,8 +19,9 @@ import ./safety { are_later, are_safe_at, has_slot_at, is_booked_at, is_calm_for
 import ./search { can_join, find_slot }
 import ./window { Time, Window }
 
-// There's no slot only if it would end after the year 9999.
-pub data Suggestion { change: ChangeId, slot: Window? }
+// There's no slot only if it would end after the year 9999, or start too late for a change that
+// has hours to keep.
+pub data Suggestion { change: ChangeId, slot: Window?, has_hours: Bool }
 
 // A change that has been given a slot stays booked in its planned window too. The office may then
 // take any of the suggestions and leave the rest. This is quickest if the changes and the
@@ -119,7 +120,8 @@ inline fn Schedule.add(
     and last.change == change
     and @suggestions == old @suggestions + [last]
 
-  added = Suggestion { change, slot: find_slot(risks, @bookings, change, bindings, dangers) }
+  found = find_slot(risks, @bookings, change, bindings, dangers)
+  added = Suggestion { change, slot: found, has_hours: has_hours(risks.plan, bindings) }
   prove added.slot is none or search.is_ready(risks, @bookings, change)
   prove every time: Time {
     if planned.is_whole_at(risks, time) { are_safe_at(risks.plan, @suggestions + [added], time) }

@@ -1,6 +1,7 @@
 import ./collisions
+import ./hours { Period, day }
 import ./model
-import ./plain/plans { Plan, Rule }
+import ./plain/plans { Plan, Rule, zone_named }
 import ./samples { sample }
 import ./window { Time, last_time }
 
@@ -67,6 +68,17 @@ test "a slot keeps out of the freezes that bind its change, but may touch them" 
   expect summary(plan) == "C1 8..11"
   plan.rules.push(freeze(10, last_time))
   expect summary(plan) == "C1 never"
+}
+
+test "a change with hours may start 366 days later, and not a second more" {
+  always = Period { first_day: 0, last_day: 6, start: 0, end: 0 }
+  hours = Rule { name: "h", kind: :hours([always], zone_named("UTC")), services: [0] }
+  var plan = sample(pair, [("a", 5, 7), ("c", 5, 7)])
+  limit = 5 + 366 * day
+  plan.rules = [hours, freeze(0, limit)]
+  expect summary(plan) == "C0 {limit}..{limit + 2}; C1 {limit}..{limit + 2}"
+  plan.rules = [hours, freeze(0, limit + 1)]
+  expect summary(plan) == "C0 never; C1 {limit + 1}..{limit + 3}"
 }
 
 // Each test of random plans is run with a calendar and without.

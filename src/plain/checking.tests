@@ -146,15 +146,21 @@ fn Checker.slot(self, change: ChangeId, bookings: [(ChangeId, Window)]) -> Windo
   times = turning_points(bookings.map(booking => booking.1))
   rules = model.bindings(@plan, change).map(((rule, _)) => @plan.rules[rule])
   var slot = try planned.moved_to(planned.start + 1)
+  has_hours = @has_hours(change)
   loop {
-    if @end_of_danger(change, bookings, times, slot) is some(end) {
+    if has_hours and slot.start - planned.start > 366 * 86_400 { return none }
+    if rules.filter_map(rule => model.forbidden_until(slot, rule)).first() is some(end) {
       slot = try planned.moved_to(end)
-    } else if rules.any(rule => model.breaks(slot, rule)) {
-      slot = try planned.moved_to(slot.start + 1)
+    } else if @end_of_danger(change, bookings, times, slot) is some(end) {
+      slot = try planned.moved_to(end)
     } else {
       return slot
     }
   }
+}
+
+fn Checker.has_hours(self, change: ChangeId) -> Bool {
+  model.bindings(@plan, change).any(((rule, _)) => @plan.rules[rule].kind is :hours(_, _))
 }
 
 // Returns the end of the first stretch between turning points that's dangerous during a window.
@@ -233,6 +239,8 @@ pub fn report(plan: Plan) -> Text {
     if checker.slot(change, bookings) is some(slot) {
       bookings.push((change, slot))
       advice.push("{name} {format_window(slot)}")
+    } else if checker.has_hours(change) {
+      advice.push("{name} has no safe slot within its hours in the next 366 days")
     } else {
       advice.push("{name} has no safe slot before the end of the year 9999")
     }
