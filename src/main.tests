@@ -224,3 +224,102 @@ test "a freeze for a misspelled service is refused" with scenarios {
     expect run_command("", input: input) == refusal("line 4: no service is named 'legder'")
   })
 }
+
+test "a slot that would run into the day waits for the next night" with scenarios {
+  input = """
+    {ledger}
+    hours nights Mon-Sun 20:00-06:00 in Europe/London
+    change C1 from 2027-01-16T22:00Z to 2027-01-17T04:00Z stops db-a
+    change C2 from 2027-01-16T23:00Z to 2027-01-17T02:00Z stops db-b
+    """
+  report = """
+    Collision of C1 + C2 from 2027-01-16T23:00Z to 2027-01-17T02:00Z
+      Endangered: ledger
+      Chains:
+        ledger -> db-a | db-b
+        db-a (stopped by C1)
+        db-b (stopped by C2)
+
+    Later slots to try:
+      C2 from 2027-01-17T20:00Z to 2027-01-17T23:00Z
+
+    1 collision and 0 breaches among 2 changes and 3 services.
+    """
+  expect_report(input, 1, report)
+}
+
+test "breaches are listed in the order of the plan, and slots by their changes' starts"
+    with scenarios {
+  input = """
+    service san-a
+    service db-a needs san-a
+    service db-b
+    service payments needs db-a | db-b
+    service cards
+    service app needs payments
+    service intranet
+    freeze month-end from 2027-01-29T00:00Z to 2027-02-02T00:00Z for cards, payments
+    hours nights Mon-Sun 20:00-06:00 in Europe/London
+    change C1 from 2027-01-28T22:00Z to 2027-01-29T00:00Z stops db-b
+    change C2 from 2027-01-30T22:00Z to 2027-01-31T00:00Z stops db-b
+    change C3 from 2027-01-29T12:00Z to 2027-01-29T13:00Z stops san-a
+    change C4 from 2027-01-30T22:00Z to 2027-01-30T23:00Z stops app, intranet
+    """
+  report = """
+    Outside the calendar:
+      C2 breaks month-end for payments
+      C3 breaks month-end for payments
+      C3 breaks nights
+
+    Later slots to try:
+      C3 from 2027-02-02T00:00Z to 2027-02-02T01:00Z
+      C2 from 2027-02-02T01:00Z to 2027-02-02T03:00Z
+
+    Down under one change alone, and taken as planned:
+      C3 also takes down db-a
+
+    0 collisions and 3 breaches among 4 changes and 7 services.
+    """
+  expect_report(input, 1, report)
+}
+
+test "a change that's too long for its hours waits for the clocks to go back, or has no slot"
+    with scenarios {
+  input = """
+    service mainframe
+    service san
+    service network
+    hours saturday Sat 22:00-06:00 in Europe/London
+    change C1 from 2027-03-27T22:00Z to 2027-03-28T06:00Z stops mainframe
+    change C2 from 2027-04-10T21:00Z to 2027-04-11T06:00Z stops san
+    change C3 from 2027-04-17T21:00Z to 2027-04-18T07:00Z stops network
+    """
+  report = """
+    Outside the calendar:
+      C1 breaks saturday
+      C2 breaks saturday
+      C3 breaks saturday
+
+    Later slots to try:
+      C1 from 2027-04-03T21:00Z to 2027-04-04T05:00Z
+      C2 from 2027-10-30T21:00Z to 2027-10-31T06:00Z
+      C3 has no safe slot within its hours in the next 366 days
+
+    0 collisions and 3 breaches among 3 changes and 3 services.
+    """
+  expect_report(input, 1, report)
+}
+
+test "a plan that keeps its calendar is clear" with scenarios {
+  input = """
+    {ledger}
+    hours quiet Fri-Mon 20:00-06:00, Sat-Sun 00:00-00:00 in Europe/Berlin for ledger
+    freeze audit from 2027-01-18T05:00Z to 2027-01-18T19:00Z
+    change C1 from 2027-01-15T21:00Z to 2027-01-18T05:00Z stops db-a
+    change C2 from 2027-01-18T19:00Z to 2027-01-19T05:00Z stops db-b
+    """
+  report = """
+    0 collisions and 0 breaches among 2 changes and 3 services.
+    """
+  expect_report(input, 0, report)
+}

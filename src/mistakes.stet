@@ -4,6 +4,7 @@ pub type Mistake =
   | unknown_statement
   | malformed_service
   | malformed_change
+  | malformed_hours
   | malformed_freeze
   | missing_name
   | bad_name(Text)
@@ -11,7 +12,9 @@ pub type Mistake =
   | listed_twice(Text)
   | own_alternative(Text)
   | unknown_service(Text)
+  | unknown_zone(Text)
   | bad_time(Text)
+  | bad_period(Text)
   | empty_window
   | empty_freeze
   | hidden_line
@@ -28,9 +31,10 @@ pub fn BadPlan.message(self) -> Text {
 
 fn Mistake.message(self) -> Text {
   match self {
-    :unknown_statement => "expected 'service', 'change' or 'freeze'"
+    :unknown_statement => "expected 'service', 'change', 'hours' or 'freeze'"
     :malformed_service => "expected 'service NAME' or 'service NAME needs A, B | C'"
     :malformed_change => "expected 'change NAME from TIME to TIME stops A, B'"
+    :malformed_hours => "expected 'hours NAME PERIOD, PERIOD in ZONE', and perhaps 'for A, B'"
     :malformed_freeze => "expected 'freeze NAME from TIME to TIME', and perhaps 'for A, B'"
     :missing_name => "a name is missing"
     :bad_name(text) => "'{text}' isn't a name, which is one word without ',', '|' or '#'"
@@ -38,7 +42,9 @@ fn Mistake.message(self) -> Text {
     :listed_twice(name) => "'{name}' is listed twice"
     :own_alternative(name) => "'{name}' can't be one of its own alternatives"
     :unknown_service(name) => "no service is named '{name}'"
+    :unknown_zone(name) => "no time zone is named '{name}'"
     :bad_time(text) => "'{text}' isn't a time like 2027-01-16T22:00Z or 2027-01-16T23:00:30+01:00"
+    :bad_period(text) => "'{text}' isn't a period like Sat 22:00-06:00 or Mon-Fri 00:00-23:59"
     :empty_window => "a window has to end after it starts"
     :empty_freeze => "a freeze has to end after it starts"
     :hidden_line => "a comment runs on past a line break that isn't LF or CR LF"

@@ -6,7 +6,7 @@ fn refusal(plan: [u8]) -> Text {
 }
 
 test refusal {
-  "server a"              => "line 1: expected 'service', 'change' or 'freeze'"
+  "server a"              => "line 1: expected 'service', 'change', 'hours' or 'freeze'"
   "service a uses b"      => "line 1: expected 'service NAME' or 'service NAME needs A, B | C'"
   "change c"              => "line 1: expected 'change NAME from TIME to TIME stops A, B'"
   "service a|b"           => "line 1: 'a|b' isn't a name, which is one word without ',', '|' or '#'"
@@ -32,4 +32,12 @@ test "a bad freeze is refused" {
     == "line 1: expected 'freeze NAME from TIME to TIME', and perhaps 'for A, B'"
   expect refusal("freeze f from 2027-01-16T22:00Z to 2027-01-16T22:00Z")
     == "line 1: a freeze has to end after it starts"
+}
+
+test "bad hours are refused" {
+  expect refusal("hours h Mon 20:00-06:00")
+    == "line 1: expected 'hours NAME PERIOD, PERIOD in ZONE', and perhaps 'for A, B'"
+  expect refusal("hours h Mon 20:00-24:00 in UTC")
+    == "line 1: 'Mon 20:00-24:00' isn't a period like Sat 22:00-06:00 or Mon-Fri 00:00-23:59"
+  expect refusal("hours h Mon 20:00-06:00 in London") == "line 1: no time zone is named 'London'"
 }

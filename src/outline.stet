@@ -6,7 +6,7 @@ import ./calendar { Rule }
 import ./cursor { Cursor, Word, check_word, text_of }
 import ./mistakes { Mistake, hides_a_line }
 import ./names { Names, add_part }
-import ./rule_lines { RuleLine, read_freeze }
+import ./rule_lines { RuleLine, read_freeze, read_hours }
 import ./window { Time, Window, parse_time, parse_usual_time, usual_time_size }
 
 // `lists` has a line for each line of the plan. One that declares something begins with one of
@@ -82,6 +82,7 @@ inline fn Outline.add_statement(edit self, edit cursor: Cursor) {
 fn Outline.add_calendar_line(edit self, statement: Str) {
   words = statement.words().list()
   match words[0] {
+    "hours" => @add_rule(read_hours(words))
     "freeze" => @add_rule(read_freeze(words))
     else => fail Mistake.unknown_statement
   }

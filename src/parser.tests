@@ -88,6 +88,38 @@ test "a freeze is refused for the same mistakes as a change" {
   ) fails BadPlan.on_line(3, :declared_twice("f"))
 }
 
+test "hours may have any spaces, and names that are keywords" {
+  expect parse(
+    "hours in\tFri-Mon  20:00-06:00 ,Sat 00:00-00:00 in UTC for for # why\r\nservice for"
+  ) == parse("service for\nhours in Fri-Mon 20:00-06:00, Sat-Sat 00:00-00:00 in UTC for for")
+}
+
+test "hours need periods, a zone and a name of their own" {
+  night = "Mon 20:00-06:00"
+  malformed = each("", "h in UTC", "h {night}", "h {night} in", "h {night} in UTC a")
+  expect mistake_in("hours {malformed}") == :malformed_hours
+  expect mistake_in("hours h {night}, in UTC") == :bad_period("")
+  expect mistake_in("hours h {night} in UTC for b") == :unknown_service("b")
+  expect parse("freeze f {hour}\nservice a\nhours f {night} in UTC") fails BadPlan.on_line(
+    3,
+    :declared_twice("f"),
+  )
+}
+
+test "a period's days and times are written in just one way" {
+  days =
+    "{each("mon", "Monday", "Mon-", "-Mon", "Mon-Tue-Wed", "Mon - Tue", "Mon Tue")} 20:00-06:00"
+  times = "Mon {each("20:00", "6:00-07:00", "20:00-24:00", "20:60-21:00", "+1:00-02:00", "20:00:00-21:00")}"
+  period = each(days, times)
+  expect mistake_in("hours h {period} in UTC") == :bad_period(period)
+}
+
+test "a zone is one of IANA's" {
+  name =
+    each("London", "europe/london", "+01:00", "CET-1CEST", "../UTC", "Europe", "Europe/Londoné")
+  expect mistake_in("hours h Mon 20:00-06:00 in {name}") == :unknown_zone(name)
+}
+
 test "a window needs real times, in order" {
   expect mistake_in("change d from 2027-01-16T22:00 to 2027-01-16T23:00Z stops a")
     == :bad_time("2027-01-16T22:00")
@@ -145,6 +177,8 @@ const scraps: List<Text> = [
   "\nchange ",
   "\nservice ",
   " for ",
+  " in ",
+  "-",
   "\nfreeze r0 {hour}\n",
 ]
 
@@ -152,7 +186,8 @@ test "a damaged plan is read or refused just as the plain version would" (seed: 
   drawn = model.random_plan(seed)
   var rng = random.new(seed)
   valid = model.without_stand_ins(drawn)
-  var input = model.text_of(each(drawn, valid, model.with_calendar(valid, seed))).into_bytes()
+  with_rules = model.with_hours(model.with_calendar(valid, seed), seed)
+  var input = model.text_of(each(drawn, valid, with_rules)).into_bytes()
   for _ in 0..rng.between(0, 4) {
     var at = rng.between(0, input.size)
     if rng.chance(0.6) {

@@ -41,9 +41,7 @@ test "a plan with a calendar gets the plain version's report" (seed: u64) {
 test "a plan with hours gets the plain version's report" (seed: u64) {
   set_time_limit(120s)
   drawn = model.without_stand_ins(each(model.random_plan(seed), model.layered_plan(seed)))
-  plan = model.with_hours(model.with_calendar(drawn, seed), seed)
-  expect write_report(Risks(plan.packed()), Page {}).output.text.utf8_lossy()
-    == checking.report(plan)
+  expect_plain_report(model.text_of(model.with_hours(model.with_calendar(drawn, seed), seed)))
 }
 
 test "a wide plan with a calendar gets the plain version's report" {

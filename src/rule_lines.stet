@@ -1,5 +1,7 @@
 // Reads the lines of the office's calendar, given their words. A plan has few of those.
+import tzdata
 import ./calendar { Rule }
+import ./hours { Hours, Minute, Period, Weekday }
 import ./mistakes { Mistake, check_name }
 import ./window { Time, Window, parse_time }
 
@@ -13,6 +15,41 @@ pub fn read_freeze(words: [Str]) -> RuleLine {
   (start, end) = (read_time(from), read_time(to))
   if end <= start { fail Mistake.empty_freeze }
   RuleLine { name, rule: :freeze(Window { start, end }), scope }
+}
+
+pub fn read_hours(words: [Str]) -> RuleLine {
+  [_, name, _, ..] = words else fail Mistake.malformed_hours
+  list_end = 3 + (words[3..].find("in") else fail Mistake.malformed_hours)
+  zone_name = words.get(list_end + 1) else fail Mistake.malformed_hours
+  scope = read_scope(words[list_end + 2..], :malformed_hours)
+  check_name(name)
+  list = words[2..list_end].join(" ")
+  periods =
+    list.split(',').map(part => read_period(part.trim()) else fail Mistake.bad_period(part.trim()))
+  clocks = tzdata.load(zone_name) else fail Mistake.unknown_zone(zone_name)
+  RuleLine { name, rule: :hours(Hours(periods, clocks)), scope }
+}
+
+// Reads one such as `Sat 22:00-06:00` or `Mon-Fri 20:00-06:00`.
+fn read_period(text: Str) -> Period? {
+  (days, some(times)) = text.cut(' ') else return none
+  (first, last) = days.cut('-')
+  (start, some(end)) = times.cut('-') else return none
+  Period {
+    first_day: try read_day(first),
+    last_day: try read_day(last else first),
+    start: try read_minute(start),
+    end: try read_minute(end),
+  }
+}
+
+fn read_day(text: Str) -> Weekday? { ["Mon", "Tue", "Wed", "Thu", "Fri", "Sat", "Sun"].find(text) }
+
+fn read_minute(text: Str) -> Minute? {
+  (hours, some(minutes)) = text.cut(':') else return none
+  if hours.size != 2 or minutes.size != 2 { return none }
+  (hour, minute) = (try hours.parse_digits(10), try minutes.parse_digits(10))
+  if hour < 24 and minute < 60 { 60 * hour + minute } else { none }
 }
 
 fn read_scope(last_words: [Str], if_malformed: Mistake) -> Text? {

@@ -1,7 +1,9 @@
 // The plain way to read a plan, which the program's parser is compared with.
+import tzdata
+import ../hours { Period }
 import ../mistakes { BadPlan, Mistake }
 import ../plan { ServiceId }
-import ./plans { Change, Need, Plan, Rule, Service }
+import ./plans { Change, Need, Plan, Rule, Service, clock_text, day_names }
 import ../window { Time, Window, parse_time }
 
 type ServiceIds = Map<Text, ServiceId>
@@ -36,6 +38,7 @@ pub fn parse(input: [u8]) -> Plan {
       if not change_names.add(change.name) { fail Mistake.declared_twice(change.name) }
       plan.changes.push(change)
     }
+    "hours" => plan.add_rule(parse_hours(words, ids))
     "freeze" => plan.add_rule(parse_freeze(words, ids))
     else => fail Mistake.unknown_statement
   })
@@ -108,6 +111,32 @@ fn parse_freeze(words: [Str], ids: ServiceIds) -> Rule {
   end = read_time(words[5])
   if end <= start { fail Mistake.empty_freeze }
   Rule { name: words[1], kind: :freeze(Window { start, end }), services: scope(words[6..], ids) }
+}
+
+fn parse_hours(words: [Str], ids: ServiceIds) -> Rule {
+  var at = 3
+  while at < words.size and words[at] != "in" { at += 1 }
+  if at >= words.size or not (words[at..] is [_, _] | [_, _, "for", ..]) {
+    fail Mistake.malformed_hours
+  }
+
+  check_name(words[1])
+  list = words[2..at].join(" ")
+  periods = list.split(',').map(text => parse_period(text.trim()))
+  clocks = tzdata.load(words[at + 1]) else fail Mistake.unknown_zone(words[at + 1])
+  Rule { name: words[1], kind: :hours(periods, clocks), services: scope(words[at + 2..], ids) }
+}
+
+const clock_texts: List<Text> = List.filled_by(1440, minute => clock_text(minute))
+
+fn parse_period(text: Str) -> Period {
+  mistake = Mistake.bad_period(text)
+  [day_text, time_text] = text.words().list() else fail mistake
+  days = day_text.split('-').map(name => day_names.find_where(it => it == name) else fail mistake)
+  times =
+    time_text.split('-').map(time => clock_texts.find_where(it => it == time) else fail mistake)
+  if days.size > 2 or times.size != 2 { fail mistake }
+  Period { first_day: days[0], last_day: days[days.size - 1], start: times[0], end: times[1] }
 }
 
 fn scope(words: [Str], ids: ServiceIds) -> List<ServiceId> {
