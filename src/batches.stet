@@ -1,6 +1,7 @@
 // Checks a batch of changes by itself.
 //
-// No collision spans two batches. A slot may, though, and then those batches are checked as one.
+// No collision spans two batches. A slot or its margin may, though, and then those batches are
+// checked as one.
 part proofs/batches
 
 import ./chains { Collision }
@@ -120,7 +121,8 @@ pub fn settle(
   settled
 }
 
-// Takes in later batches until no slot runs past them. Returns the batch that comes next, too.
+// Takes in later batches until no slot comes within a margin of the next. Returns the batch that
+// comes next, too.
 fn settle_from(
   risks: Risks,
   timetable: Timetable,
@@ -136,7 +138,8 @@ fn settle_from(
 
   batches = timetable.batches
   var suggestions = copy own, end = first + 1
-  while timetable.starts.get(end) is some(next) and any_ends_after(suggestions, next) {
+  while timetable.starts.get(end) is some(next)
+      and any_ends_after(suggestions, next - risks.plan.margin) {
     // Doubling keeps all the tries together within twice the cost of the last.
     end = min(first + 2 * (end - first), batches.count())
     suggestions = check(risks, batches.between(first, end)).1
@@ -149,7 +152,7 @@ fn settle_from(
   (suggestions, end)
 }
 
-fn any_ends_after(suggestions: [Suggestion], time: Time) -> Bool {
+fn any_ends_after(suggestions: [Suggestion], time: Int) -> Bool {
   suggestions.any(suggestion => suggestion.slot is some(slot) and slot.end > time)
 }
 

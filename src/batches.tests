@@ -1,8 +1,10 @@
 import ./model
+import ./plain/plans { Rule }
 import ./samples { sample }
+import ./window { Window }
 
 fn expect_batches_match_whole(risks: Risks) {
-  timetable = Timetable(risks.plan.windows, 1)
+  timetable = Timetable(risks.plan.windows, 1, risks.plan.margin)
   batches = timetable.batches
   separate = List.filled_by(batches.count(), at => check(risks, batches.at(at)))
   (found, suggestions) = check(risks, model.ids_below(batches.items.size))
@@ -12,7 +14,21 @@ fn expect_batches_match_whole(risks: Risks) {
 
 test "checking in batches gives what checking all at once does" (seed: u64) {
   plan = model.layered_plan(seed)
-  expect_batches_match_whole(Risks(each(plan, model.with_calendar(plan, seed)).packed()))
+  with_rules = model.with_calendar(plan, seed)
+  expect_batches_match_whole(
+    Risks(each(plan, with_rules, model.with_margin(with_rules, seed)).packed())
+  )
+}
+
+test "a slot's margin takes account of the slots of an earlier batch" {
+  changes: List<(Str, Time, Time)> = [("a", 0, 4), ("b", 30, 34)]
+  var plan = sample("service db needs a | b", changes)
+  plan.rules = [
+    Rule { name: "long", kind: :freeze(Window { start: 0, end: 25 }), services: [0] },
+    Rule { name: "short", kind: :freeze(Window { start: 30, end: 31 }), services: [1] },
+  ]
+  plan.margin = each(0..8)
+  expect_batches_match_whole(Risks(plan.packed()))
 }
 
 test "a slot that runs into later batches takes account of them" {

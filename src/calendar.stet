@@ -4,6 +4,11 @@ import ./window { Window }
 
 pub type Rule = freeze(Window) | hours(Hours)
 
+pub const most_margin_minutes = 1440
+
+// How many seconds a slot has to be safe for, before it starts and after it ends.
+pub type Margin = Int where 0 <= it <= 60 * most_margin_minutes
+
 // If any hours bind a change, its slot has to start within this many days of its planned start.
 pub const most_days_later = 366
 

@@ -7,7 +7,8 @@ import ./risks { Risks }
 import ./rows { Row, empty_row }
 import ./window { Time, Window, last_time }
 
-// From the change's planned start on, the periods have each collision over a service it threatens.
+// From a margin before the change's planned start, the periods have each collision over a service
+// that it threatens.
 pub spec fn cover_collisions(
   periods: [Window],
   plan: Plan,
@@ -18,7 +19,7 @@ pub spec fn cover_collisions(
     every time: Time {
       if collision.window.covers(time)
           and plan.windows.get(change) is some(planned)
-          and planned.start <= time
+          and planned.start - plan.margin <= time
           and (any service in collision.services { threatens(plan, change, service) }) {
         any_covers(periods, time)
       }
@@ -53,7 +54,7 @@ pub simd fn collisions_in_reach(
       cover_collisions(periods[lane], risks.plan, change, collisions[..done])
     }
 
-    if collision.window.end <= earliest { continue }
+    if collision.window.end <= earliest - risks.plan.margin { continue }
     var meeting = empty_row
     for next, service in collision.services {
       invariant every at in 0..next {

@@ -16,6 +16,7 @@ import ./risks { Risks }
 //   change CHG-1 from 2027-01-16T22:00Z to 2027-01-17T01:00Z stops db-a
 //   hours nights Mon-Fri 20:00-06:00, Sat-Sun 00:00-00:00 in Europe/London
 //   freeze month-end from 2027-01-29T00:00Z to 2027-02-02T00:00Z for ledger
+//   margin 30 minutes
 //
 // Exits with 0 if all is clear, 1 for a collision or a breach of the calendar, 2 for a bad plan and
 // 3 if output was lost.

@@ -323,3 +323,79 @@ test "a plan that keeps its calendar is clear" with scenarios {
     """
   expect_report(input, 0, report)
 }
+
+test "a change with a breach moves in place of the one that it collides with" with scenarios {
+  input = """
+    {ledger}
+    hours nights Mon-Sun 20:00-06:00 in Europe/London
+    margin 30 minutes
+    change C1 from 2027-01-16T19:00Z to 2027-01-16T23:00Z stops db-a
+    change C2 from 2027-01-16T21:00Z to 2027-01-16T23:30Z stops db-b
+    """
+  report = """
+    Collision of C1 + C2 from 2027-01-16T21:00Z to 2027-01-16T23:00Z
+      Endangered: ledger
+      Chains:
+        ledger -> db-a | db-b
+        db-a (stopped by C1)
+        db-b (stopped by C2)
+
+    Outside the calendar:
+      C1 breaks nights
+
+    Later slots to try:
+      C1 from 2027-01-17T00:00Z to 2027-01-17T04:00Z
+
+    1 collision and 1 breach among 2 changes and 3 services.
+    """
+  expect_report(input, 1, report)
+}
+
+test "a slot keeps its margin on both sides, though planned windows needn't" with scenarios {
+  input = """
+    {ledger}
+    margin 30 minutes
+    change C1 from 2027-01-16T22:00Z to 2027-01-17T01:00Z stops db-a
+    change C2 from 2027-01-16T23:00Z to 2027-01-17T01:00Z stops db-b
+    change C3 from 2027-01-17T03:45Z to 2027-01-17T04:00Z stops db-a
+    change C4 from 2027-01-16T21:00Z to 2027-01-16T22:00Z stops db-b
+    """
+  report = """
+    Collision of C1 + C2 from 2027-01-16T23:00Z to 2027-01-17T01:00Z
+      Endangered: ledger
+      Chains:
+        ledger -> db-a | db-b
+        db-a (stopped by C1)
+        db-b (stopped by C2)
+
+    Later slots to try:
+      C2 from 2027-01-17T04:30Z to 2027-01-17T06:30Z
+
+    1 collision among 4 changes and 3 services.
+    """
+  expect_report(input, 1, report)
+}
+
+test "a change keeps the hours of every service that depends on it" with scenarios {
+  input = """
+    {ledger}
+    service uk-app needs ledger
+    service us-app needs ledger
+    hours uk Mon-Fri 20:00-06:00 in Europe/London for uk-app
+    hours us Mon-Fri 20:00-06:00 in America/New_York for us-app
+    margin 30 minutes
+    change C1 from 2027-01-18T21:00Z to 2027-01-18T23:00Z stops db-a
+    change C2 from 2027-01-19T02:00Z to 2027-01-19T03:30Z stops db-b
+    change C3 from 2027-01-18T21:00Z to 2027-01-18T23:00Z stops uk-app
+    """
+  report = """
+    Outside the calendar:
+      C1 breaks us for us-app
+
+    Later slots to try:
+      C1 from 2027-01-19T04:00Z to 2027-01-19T06:00Z
+
+    0 collisions and 1 breach among 3 changes and 5 services.
+    """
+  expect_report(input, 1, report)
+}

@@ -6,7 +6,7 @@ fn refusal(plan: [u8]) -> Text {
 }
 
 test refusal {
-  "server a"              => "line 1: expected 'service', 'change', 'hours' or 'freeze'"
+  "server a"              => "line 1: expected 'service', 'change', 'hours', 'freeze' or 'margin'"
   "service a uses b"      => "line 1: expected 'service NAME' or 'service NAME needs A, B | C'"
   "change c"              => "line 1: expected 'change NAME from TIME to TIME stops A, B'"
   "service a|b"           => "line 1: 'a|b' isn't a name, which is one word without ',', '|' or '#'"
@@ -40,4 +40,22 @@ test "bad hours are refused" {
   expect refusal("hours h Mon 20:00-24:00 in UTC")
     == "line 1: 'Mon 20:00-24:00' isn't a period like Sat 22:00-06:00 or Mon-Fri 00:00-23:59"
   expect refusal("hours h Mon 20:00-06:00 in London") == "line 1: no time zone is named 'London'"
+}
+
+test "a bad margin is refused, and so is a second one" {
+  rest = each(
+    "",
+    "30",
+    "30 hours",
+    "1441 minutes",
+    "-1 minutes",
+    "1.5 minutes",
+    "{"9".repeat(30)} minutes",
+    "5 minutes for a",
+  )
+  expect refusal("margin {rest}")
+    == "line 1: expected 'margin N minutes', where N is a whole number from 0 to 1440"
+  expect refusal("margin 0 minutes\nservice a\nmargin 0 minutes\nmargin 1 minutes")
+    == "line 3: a plan can only have one margin"
+  expect refusal("service a\nmargin 1440 minutes") == "accepted"
 }

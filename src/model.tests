@@ -255,6 +255,13 @@ pub fn with_calendar(take plan: Plan, seed: u64) -> Plan {
   plan
 }
 
+// The margin is a few seconds, which a plan's text can't have until `with_hours` has stretched it.
+pub fn with_margin(take plan: Plan, seed: u64) -> Plan {
+  var rng = random.new(seed ^ 2)
+  plan.margin = rng.between(1, 8)
+  plan
+}
+
 fn random_scope(edit rng: random.Rng, plan: Plan) -> List<ServiceId> {
   if rng.chance(0.7) { some_of(edit rng, ids_below(plan.services.size), 3) } else { [] }
 }
@@ -265,6 +272,7 @@ pub fn with_hours(take plan: Plan, seed: u64) -> Plan {
   saturday = 86_400 * [20_890, 20_904, 21_121][rng.below(3)]  // 13 and 27 March, 30 October 2027.
   origin = saturday + 20 * 3600
   for edit change in plan.changes { change.window = stretched(change.window, origin) }
+  plan.margin *= half_hour
   for edit rule in plan.rules {
     if rule.kind is :freeze(window) { rule.kind = :freeze(stretched(window, origin)) }
   }
@@ -317,6 +325,7 @@ pub fn text_of(plan: Plan) -> Text {
     text.add("change {change.name} {format_window(change.window)} stops {stops}\n")
   }
 
+  if plan.margin > 0 { text.add("margin {plan.margin / 60} minutes\n") }
   for rule in plan.rules {
     text.add(match rule.kind {
       :freeze(window) => "freeze {rule.name} {format_window(window)}"

@@ -4,13 +4,13 @@ import ./plan { Plan, RuleId }
 import ./window { Window }
 
 pub type Obstacles {
-  windows: List<Window>,  // Dangers and freezes, in order of their starts.
+  windows: List<Window>,  // Freezes, and dangers with their margins, in order of their starts.
   passed: Size = 0,       // This many of those are over by the start of the last slot tried.
   hours: List<RuleId>,
 }
 
 pub fn Obstacles.new(plan: Plan, bindings: [Binding], dangers: [Window]) -> Obstacles {
-  var windows = copy dangers, hours = List<RuleId>()
+  var windows = dangers.map(danger => danger.widened(plan.margin)), hours = List<RuleId>()
   for binding in bindings {
     match plan.rules[binding.rule] {
       :freeze(frozen) => windows.push(frozen)

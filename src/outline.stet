@@ -2,11 +2,11 @@
 //
 // A line may name a service that's declared further down, so each list of services is put aside for
 // the second pass. The rest of the text can then be dropped.
-import ./calendar { Rule }
+import ./calendar { Margin, Rule }
 import ./cursor { Cursor, Word, check_word, text_of }
 import ./mistakes { Mistake, hides_a_line }
 import ./names { Names, add_part }
-import ./rule_lines { RuleLine, read_freeze, read_hours }
+import ./rule_lines { RuleLine, read_freeze, read_hours, read_margin }
 import ./window { Time, Window, parse_time, parse_usual_time, usual_time_size }
 
 // `lists` has a line for each line of the plan. One that declares something begins with one of
@@ -16,6 +16,7 @@ pub const service_with_needs: u8 = 'n'
 pub const change_with_stops: u8 = 'c'
 pub const bare_rule: u8 = 'r'
 pub const rule_with_scope: u8 = 'f'
+pub const margin_line: u8 = 'm'
 
 // Lines count from 1 in each piece of the plan.
 pub data Flaw { line: Int, mistake: Mistake }
@@ -30,6 +31,7 @@ pub data Outline {
   windows: List<Window> = [],
   rule_names: Names = Names(),
   rules: List<Rule> = [],
+  margins: List<Margin> = [],
   lists: List<u8> = [],
   is_utf8: Bool = true,
   comment_flaw: Flaw? = none,  // The first in a comment.
@@ -84,6 +86,10 @@ fn Outline.add_calendar_line(edit self, statement: Str) {
   match words[0] {
     "hours" => @add_rule(read_hours(words))
     "freeze" => @add_rule(read_freeze(words))
+    "margin" => {
+      @margins.push(read_margin(words))
+      @lists.push(margin_line)
+    }
     else => fail Mistake.unknown_statement
   }
 }

@@ -6,7 +6,8 @@ import ./directory { Directory }
 import ./mentions { Mentions, look_up }
 import ./mistakes { BadPlan, Mistake }
 import ./outline {
-  Flaw, Outline, bare_rule, bare_service, change_with_stops, rule_with_scope, service_with_needs,
+  Flaw, Outline, bare_rule, bare_service, change_with_stops, margin_line, rule_with_scope,
+  service_with_needs,
 }
 import ./plan { ChangeId, Plan, RuleId, ServiceId }
 
@@ -80,6 +81,7 @@ fn Cutter.finish(edit self) -> Piece? {
 type Draft {
   plan: Plan = Plan {},
   lists: List<List<u8>> = [],  // For each piece.
+  margin_count: Size = 0,
   is_utf8: Bool = true,
   comment_flaw: Flaw? = none,
   name_flaw: Flaw? = none,
@@ -101,6 +103,8 @@ fn Draft.add(edit self, take found: Outline) {
   @plan.windows.extend(found.windows)
   @plan.rule_names.extend(found.rule_names)
   @plan.rules.append(take found.rules)
+  if found.margins.first() is some(margin) { @plan.margin = margin }
+  @margin_count += found.margins.size
   if not found.is_utf8 { @is_utf8 = false }
   if @comment_flaw is none { @comment_flaw = @locate(@lists.size, found.comment_flaw) }
   if @name_flaw is none { @name_flaw = @locate(@lists.size, found.name_flaw) }
@@ -139,6 +143,7 @@ fn Draft.finish(take self) -> Plan {
     list_flaw,
     repeated_change.map(id => @change_flaw(id, :declared_twice(@plan.changes.text(id)))),
     repeated_rule.map(id => @rule_flaw(id, :declared_twice(@plan.rule_names.text(id)))),
+    @second_margin(),
   ])
 
   refuse_first([
@@ -195,6 +200,11 @@ fn Draft.change_flaw(self, id: ChangeId, take mistake: Mistake) -> Flaw {
 
 fn Draft.rule_flaw(self, id: RuleId, take mistake: Mistake) -> Flaw {
   Flaw { line: @line_of([bare_rule, rule_with_scope], id), mistake }
+}
+
+fn Draft.second_margin(self) -> Flaw? {
+  if @margin_count < 2 { return none }
+  Flaw { line: @line_of([margin_line], 1), mistake: :second_margin }
 }
 
 // Finds the line of a declaration, given its position among those that have these tags.

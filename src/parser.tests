@@ -178,6 +178,7 @@ const scraps: List<Text> = [
   "\nservice ",
   " for ",
   " in ",
+  "\nmargin 5 minutes\n",
   "-",
   "\nfreeze r0 {hour}\n",
 ]
@@ -186,7 +187,7 @@ test "a damaged plan is read or refused just as the plain version would" (seed: 
   drawn = model.random_plan(seed)
   var rng = random.new(seed)
   valid = model.without_stand_ins(drawn)
-  with_rules = model.with_hours(model.with_calendar(valid, seed), seed)
+  with_rules = model.with_hours(model.with_margin(model.with_calendar(valid, seed), seed), seed)
   var input = model.text_of(each(drawn, valid, with_rules)).into_bytes()
   for _ in 0..rng.between(0, 4) {
     var at = rng.between(0, input.size)

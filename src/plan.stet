@@ -1,5 +1,5 @@
 // What the change office supplies, in a few flat lists.
-import ./calendar { Rule }
+import ./calendar { Margin, Rule }
 import ./lists { Lists }
 import ./names { Names }
 import ./needs { Needs }
@@ -29,6 +29,7 @@ pub data Plan {
   rule_names: Names = Names(),
   rules: List<Rule> = [],
   scopes: Lists<ServiceId> = Lists(),
+  margin: Margin = 0,
 }
 
 // The lists agree in their sizes, and each need is that of one service.

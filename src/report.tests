@@ -41,7 +41,15 @@ test "a plan with a calendar gets the plain version's report" (seed: u64) {
 test "a plan with hours gets the plain version's report" (seed: u64) {
   set_time_limit(120s)
   drawn = model.without_stand_ins(each(model.random_plan(seed), model.layered_plan(seed)))
-  expect_plain_report(model.text_of(model.with_hours(model.with_calendar(drawn, seed), seed)))
+  plan = model.with_calendar(each(drawn, model.with_margin(drawn, seed)), seed)
+  expect_plain_report(model.text_of(model.with_hours(plan, seed)))
+}
+
+test "a plan with a margin gets the plain version's report" (seed: u64) {
+  drawn = model.with_margin(each(model.random_plan(seed), model.layered_plan(seed)), seed)
+  plan = each(drawn, model.with_calendar(drawn, seed))
+  page = write_report(Risks(plan.packed()), Page {}).output
+  expect page.text.utf8_lossy() == checking.report(plan)
 }
 
 test "a wide plan with a calendar gets the plain version's report" {

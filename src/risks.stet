@@ -35,7 +35,10 @@ pub fn Risks.new(take plan: Plan) -> Risks {
   batch_size = (plan.services.count() + plan.needs.providers().size) / 96
   (graph, (closure, timetable)) = parallel.both_complete(
     () => Graph(plan),
-    () => parallel.both_complete(() => close(plan), () => Timetable(plan.windows, batch_size)),
+    () => parallel.both_complete(
+      () => close(plan),
+      () => Timetable(plan.windows, batch_size, plan.margin),
+    ),
   )
 
   reach = Reach(plan, graph)

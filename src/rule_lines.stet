@@ -1,6 +1,6 @@
 // Reads the lines of the office's calendar, given their words. A plan has few of those.
 import tzdata
-import ./calendar { Rule }
+import ./calendar { Margin, Rule, most_margin_minutes }
 import ./hours { Hours, Minute, Period, Weekday }
 import ./mistakes { Mistake, check_name }
 import ./window { Time, Window, parse_time }
@@ -28,6 +28,11 @@ pub fn read_hours(words: [Str]) -> RuleLine {
     list.split(',').map(part => read_period(part.trim()) else fail Mistake.bad_period(part.trim()))
   clocks = tzdata.load(zone_name) else fail Mistake.unknown_zone(zone_name)
   RuleLine { name, rule: :hours(Hours(periods, clocks)), scope }
+}
+
+pub fn read_margin(words: [Str]) -> Margin {
+  [_, digits, "minutes"] = words else fail Mistake.malformed_margin
+  60 * (digits.parse_digits_max(10, most_margin_minutes) else fail Mistake.malformed_margin)
 }
 
 // Reads one such as `Sat 22:00-06:00` or `Mon-Fri 20:00-06:00`.

@@ -49,7 +49,9 @@ pub fn find_slot(
   }
 
   planned = risks.plan.windows[change]
-  hazards = Hazards(risks, bookings, change, planned.start, known_dangers)
+  margin = risks.plan.margin
+  after = planned.widened(margin).start
+  hazards = Hazards(risks, bookings, change, after, known_dangers)
   latest = if has_hours(risks.plan, bindings) {
     planned.start + most_days_later * day
   } else {
@@ -61,13 +63,14 @@ pub fn find_slot(
   while slot.start <= latest {
     if obstacles.in_way_of(risks.plan, slot) is some(obstacle) {
       slot = try planned.moved_to(obstacle.end)
-    } else if hidden_danger(risks, bookings, change, hazards.doubted, slot) is some(danger) {
-      slot = try planned.moved_to(danger.end)
+    } else if hidden_danger(risks, bookings, change, hazards.doubted, slot.widened(margin))
+        is some(danger) {
+      slot = try planned.moved_to(danger.widened(margin).end)
     } else {
       prove every time in slot.start..slot.end {
         not is_ready(risks, bookings, change) or can_join(risks, bookings, change, time)
       } by {
-        clear_time_is_safe(hazards, risks, bookings, change, planned.start, time)
+        clear_time_is_safe(hazards, risks, bookings, change, after, time)
       }
 
       return slot
@@ -230,7 +233,7 @@ fn try_at(
     service,
     link => {
       var cutters = List<ChangeId>()
-      bookings.each_cut(link, risks.plan.windows[change].start, (other, start, end) => {
+      bookings.each_cut(link, min(now, risks.plan.windows[change].start), (other, start, end) => {
         if other == change or start <= now < end { cutters.push(other) }
         if end > now {
           cut_until = min(cut_until, if start > now { start } else { end })

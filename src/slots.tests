@@ -3,7 +3,7 @@ import ./hours { Period, day }
 import ./model
 import ./plain/plans { Plan, Rule, zone_named }
 import ./samples { sample }
-import ./window { Time, last_time }
+import ./window { Time, first_time, last_time }
 
 fn suggestions_for(plan: Plan) -> List<Suggestion> {
   risks = Risks(plan.packed())
@@ -81,10 +81,25 @@ test "a change with hours may start 366 days later, and not a second more" {
   expect summary(plan) == "C0 never; C1 {limit + 1}..{limit + 3}"
 }
 
+test "a margin reaches back before the planned start, and may fall in a freeze" {
+  var plan = sample(pair, [("a", 0, 8), ("b", 10, 13)])
+  (plan.rules, plan.margin) = ([freeze(10, 11), freeze(16, 99)], 5)
+  expect summary(plan) == "C1 13..16"
+}
+
+test "a margin may run past the first and last years" {
+  var plan = sample(pair, [("a", first_time, last_time - 8), ("b", first_time, first_time + 3)])
+  plan.margin = 5
+  expect summary(plan) == "C1 {last_time - 3}..{last_time}"
+  plan.margin = each(6, 86_400)
+  expect summary(plan) == "C1 never"
+}
+
 // Each test of random plans is run with a calendar and without.
 fn random_plan(seed: u64) -> Plan {
   plan = model.random_plan(seed)
-  each(plan, model.with_calendar(plan, seed))
+  with_rules = model.with_calendar(plan, seed)
+  each(plan, with_rules, model.with_margin(with_rules, seed))
 }
 
 fn Suggestion.window(self) -> Window { @slot else panic("a random plan always has room") }
@@ -130,17 +145,20 @@ test "each slot is the first that trying every second would find" (seed: u64) {
     threatened = model.threatened(plan, suggestion.change)
     planned = plan.changes[suggestion.change].window
     rules = model.bindings(plan, suggestion.change).map(((rule, _)) => plan.rules[rule])
-    var start = planned.start + 1, time = start
-    while time < start + planned.end - planned.start {
+    length = planned.end - planned.start
+    var start = planned.start + 1, time = start - plan.margin
+    while time < start + length + plan.margin {
       changes =
         Set.of(model.under_way(plan, time) + model.under_way(revised, time) + [suggestion.change])
-      is_forbidden = rules.any(rule => model.forbids(rule, time))
-      time += 1
-      if is_forbidden or threatened.has_any(Set.of(model.endangered(plan, changes.keys()))) {
-        start = time
+      if threatened.has_any(Set.of(model.endangered(plan, changes.keys())))
+          or (start <= time < start + length and rules.any(rule => model.forbids(rule, time))) {
+        start += 1
+        time = start - plan.margin
+      } else {
+        time += 1
       }
     }
 
-    expect suggestion.window() == Window { start, end: time }
+    expect suggestion.window() == Window { start, end: start + length }
   }
 }

@@ -1,4 +1,5 @@
 // Divides a plan's changes at quiet times, into batches that never overlap each other.
+import ./calendar { Margin }
 import ./lists { Groups, Lists }
 import ./plan { ChangeId }
 import ./window { Time, Window, first_time, last_time }
@@ -42,15 +43,15 @@ spec fn lies_in(starts: [Time], batch: Int, start: Time, end: Time) -> Bool {
     and (batch + 1 == starts.size or end <= starts[batch + 1])
 }
 
-// The last batch may have fewer than `least_size` changes.
-pub simd fn Timetable.new(windows: [Window], least_size: Size) -> Timetable {
+// The last batch may have fewer than `least_size` changes. Batches are more than `margin` apart.
+pub simd fn Timetable.new(windows: [Window], least_size: Size, margin: Margin = 0) -> Timetable {
   claim result.divides(windows)
 
   if windows.is_empty() { return Timetable {} }
   scale = Scale(windows)
   stretches = sum_up(windows, scale)
 
-  (batch_of, starts) = join(stretches, scale.earliest, least_size)
+  (batch_of, starts) = join(stretches, scale.earliest, least_size, margin)
   var sizes = List.filled(starts.size, u32(0))
   for at, stretch in stretches { sizes[batch_of[at]] += u32(stretch.count) }
 
@@ -124,7 +125,12 @@ inline fn sum_up(windows: [Window], scale: Scale) -> List<Stretch> {
 }
 
 // Returns the batch of each stretch, and the start of each batch.
-inline fn join(stretches: [Stretch], earliest: Time, least_size: Size) -> (List<Size>, List<Time>) {
+inline fn join(
+  stretches: [Stretch],
+  earliest: Time,
+  least_size: Size,
+  margin: Margin,
+) -> (List<Size>, List<Time>) {
   proved require every stretch in stretches { stretch.count == 0 or earliest <= stretch.start }
   proved require every later, second in stretches {
     every earlier in 0..later {
@@ -156,7 +162,7 @@ inline fn join(stretches: [Stretch], earliest: Time, least_size: Size) -> (List<
     // A gap that has room for any of the batch's changes is likely to hold all of its slots.
     if next.count > 0
         and batch.count >= max(least_size, 1)
-        and next.start - batch.end >= batch.longest {
+        and next.start - batch.end >= batch.longest + 2 * margin {
       starts.push(next.start)
       batch = Stretch {}
     }

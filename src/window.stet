@@ -44,6 +44,12 @@ pub fn Window.moved_to(self, start: Time) -> Window? {
   Window { start, end: try Time.of(start + (@end - @start)) }
 }
 
+// Adds some seconds at each end. Nothing ever happens outside the years 0 to 9999, so it stops
+// there.
+pub fn Window.widened(self, margin: Size) -> Window {
+  Window { start: max(@start - margin, first_time), end: min(@end + margin, last_time) }
+}
+
 pub const usual_time_size = 17
 
 // Reads the form 2027-01-16T22:00Z quickly. For any other, which may still be a time, returns none.

@@ -152,7 +152,7 @@ fn Checker.slot(self, change: ChangeId, bookings: [(ChangeId, Window)]) -> Windo
     if rules.filter_map(rule => model.forbidden_until(slot, rule)).first() is some(end) {
       slot = try planned.moved_to(end)
     } else if @end_of_danger(change, bookings, times, slot) is some(end) {
-      slot = try planned.moved_to(end)
+      slot = try planned.moved_to(Time.of(end + @plan.margin) else return none)
     } else {
       return slot
     }
@@ -163,7 +163,8 @@ fn Checker.has_hours(self, change: ChangeId) -> Bool {
   model.bindings(@plan, change).any(((rule, _)) => @plan.rules[rule].kind is :hours(_, _))
 }
 
-// Returns the end of the first stretch between turning points that's dangerous during a window.
+// Returns the end of the first stretch between turning points that's dangerous during a window or
+// its margins.
 fn Checker.end_of_danger(
   self,
   change: ChangeId,
@@ -172,7 +173,10 @@ fn Checker.end_of_danger(
   window: Window,
 ) -> Time? {
   for at in 1..times.size {
-    if not window.overlaps(Window { start: times[at - 1], end: times[at] }) { continue }
+    if times[at] <= window.start - @plan.margin or times[at - 1] >= window.end + @plan.margin {
+      continue
+    }
+
     others = bookings.filter(booking => booking.1.covers(times[at - 1])).map(booking => booking.0)
     if not @endangered_by(change, others).is_empty() { return times[at] }
   }

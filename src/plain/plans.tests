@@ -10,11 +10,17 @@ pub data Service { name: Text, needs: List<Need> }
 pub data Change { name: Text, window: Window, stops: List<ServiceId> }
 pub type Kind = freeze(Window) | hours(List<Period>, Zone)
 pub data Rule { name: Text, kind: Kind, services: List<ServiceId> }
-pub data Plan { services: List<Service>, changes: List<Change>, rules: List<Rule> = [] }
+
+pub data Plan {
+  services: List<Service>,
+  changes: List<Change>,
+  rules: List<Rule> = [],
+  margin: Size = 0,
+}
 
 // Returns the same plan in the program's own form.
 pub fn Plan.packed(self) -> plan.Plan {
-  var packed = plan.Plan {}
+  var packed = plan.Plan { margin: @margin }
   for service in @services {
     packed.services.push(service.name)
     for need in service.needs { packed.needs.push(need) }

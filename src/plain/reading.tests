@@ -30,7 +30,7 @@ pub fn parse(input: [u8]) -> Plan {
     }
   })
 
-  var plan = Plan { services: [], changes: [] }, change_names = Set<Text>()
+  var plan = Plan { services: [], changes: [] }, change_names = Set<Text>(), has_margin = false
   each_statement(text, words => match words[0] {
     "service" => plan.services.push(parse_service(words, ids))
     "change" => {
@@ -40,6 +40,12 @@ pub fn parse(input: [u8]) -> Plan {
     }
     "hours" => plan.add_rule(parse_hours(words, ids))
     "freeze" => plan.add_rule(parse_freeze(words, ids))
+    "margin" => {
+      [_, number, "minutes"] = words else fail Mistake.malformed_margin
+      if not (number.to_u64() is some(0..=1440)) { fail Mistake.malformed_margin }
+      if replace(edit has_margin, true) { fail Mistake.second_margin }
+      plan.margin = 60 * (number.to_int() else panic("it's a number"))
+    }
     else => fail Mistake.unknown_statement
   })
 
