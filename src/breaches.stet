@@ -57,7 +57,7 @@ fn breaches_from(plan: Plan, closure: Product, first: Size) -> List<Breach> {
   for lane, bindings in find_bindings(plan, closure, changes) {
     change = changes[lane]
     for binding in bindings {
-      if plan.rules[binding.rule].barrier_to(plan.windows[change]) is not none {
+      if plan.rules[binding.rule].is_broken_by(plan.windows[change]) {
         found.push(Breach { change, binding })
       }
     }

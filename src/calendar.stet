@@ -12,10 +12,9 @@ pub type Margin = Int where 0 <= it <= 60 * most_margin_minutes
 // If any hours bind a change, its slot has to start within this many days of its planned start.
 pub const most_days_later = 366
 
-// If the window breaks the rule, returns a stretch of time that overlaps it and isn't allowed.
-pub fn Rule.barrier_to(self, window: Window) -> Window? {
+pub fn Rule.is_broken_by(self, window: Window) -> Bool {
   match self {
-    :freeze(frozen) => if frozen.overlaps(window) { frozen } else { none }
-    :hours(hours) => hours.first_gap(window)
+    :freeze(frozen) => frozen.overlaps(window)
+    :hours(hours) => hours.first_gap(window) is not none
   }
 }

@@ -4,7 +4,7 @@ import ./periods { add_window }
 import ./window { Time, Window, last_time }
 
 pub const day = 24 * 60 * 60
-const week = 7 * day
+pub const week = 7 * day
 
 pub type Weekday = Int where 0 <= it < 7       // Monday is 0.
 pub type Minute = Int where 0 <= it < 24 * 60  // From midnight.
@@ -51,8 +51,8 @@ pub fn Hours.new(periods: [Period], take zone: Zone) -> Hours {
 }
 
 // 1970 began on a Thursday.
-fn second_of_week(time: Time, offset: zone.OffsetSeconds) -> Size {
-  (time + offset + 3 * day).floor_mod(week)
+fn second_of_week(clocks: Zone, time: Time) -> Size {
+  (time + clocks.offset_at(Moment.from_seconds(time)).seconds + 3 * day).floor_mod(week)
 }
 
 // Returns a stretch of time outside the hours, which begins at the window's first such second.
@@ -62,8 +62,7 @@ pub fn Hours.first_gap(self, window: Window) -> Window? {
 
   var now = window.start
   while now < window.end {
-    (offset, clock_change) = @offset_from(now)
-    second = second_of_week(now, offset)
+    (second, clock_change) = (second_of_week(@zone, now), @next_clock_change(now))
     next = @gaps.get(@gaps.partition_point(gap => gap.end <= second))
     if next is some(gap) and gap.start <= second {
       return Window { start: now, end: min(now + gap.end - second, clock_change) }
@@ -75,9 +74,7 @@ pub fn Hours.first_gap(self, window: Window) -> Window? {
   none
 }
 
-// Returns the zone's offset from UTC, and until when it has that offset.
-fn Hours.offset_from(self, now: Time) -> (zone.OffsetSeconds, Time) {
-  moment = Moment.from_seconds(now)
-  change = @zone.next_change(moment)?.seconds() else last_time
-  (@zone.offset_at(moment).seconds, min(change, last_time))
+// Returns until when the zone has the offset from UTC that it has now.
+pub fn Hours.next_clock_change(self, now: Time) -> Time {
+  min(@zone.next_change(Moment.from_seconds(now))?.seconds() else last_time, last_time)
 }

@@ -1,15 +1,23 @@
 // What a change's slot has to keep clear of, as far as that's known before the search.
 import ./breaches { Binding }
+import ./calendar { most_days_later }
+import ./hours { Hours, day, week }
 import ./plan { Plan, RuleId }
-import ./window { Window }
+import ./window { Time, Window, last_time }
 
 pub type Obstacles {
   windows: List<Window>,  // Freezes, and dangers with their margins, in order of their starts.
   passed: Size = 0,       // This many of those are over by the start of the last slot tried.
   hours: List<RuleId>,
+  latest_start: Int,
 }
 
-pub fn Obstacles.new(plan: Plan, bindings: [Binding], dangers: [Window]) -> Obstacles {
+pub fn Obstacles.new(
+  plan: Plan,
+  planned: Window,
+  bindings: [Binding],
+  dangers: [Window],
+) -> Obstacles {
   var windows = dangers.map(danger => danger.widened(plan.margin)), hours = List<RuleId>()
   for binding in bindings {
     match plan.rules[binding.rule] {
@@ -19,19 +27,64 @@ pub fn Obstacles.new(plan: Plan, bindings: [Binding], dangers: [Window]) -> Obst
   }
 
   windows.sort_by(window => window.start)
-  Obstacles { windows, hours }
+  latest_start = if hours.is_empty() { last_time } else { planned.start + most_days_later * day }
+  Obstacles { windows, hours, latest_start }
 }
 
-// Returns one that overlaps the slot, which mustn't be earlier than the last that was tried.
-pub fn Obstacles.in_way_of(edit self, plan: Plan, slot: Window) -> Window? {
-  while @windows.get(@passed) is some(next) and next.start < slot.end {
-    if next.end > slot.start { return next }
-    @passed += 1
-  }
+// Moves a slot later until it's clear of them all. It mustn't start before the last one returned.
+pub fn Obstacles.first_clear(edit self, plan: Plan, from: Window) -> Window? {
+  var slot = from
+  loop {
+    slot = try @first_in_hours(plan, slot)
+    tried = slot.start
+    while @windows.get(@passed) is some(next) and next.start < slot.end {
+      if next.end > slot.start { slot = try slot.moved_to(next.end) }
+      @passed += 1
+    }
 
-  for rule in @hours {
-    if plan.rules[rule].barrier_to(slot) is some(gap) { return gap }
+    if slot.start == tried { return slot }
+  }
+}
+
+fn Obstacles.first_in_hours(edit self, plan: Plan, from: Window) -> Window? {
+  var slot = from, since = from.start
+  while slot.start <= @latest_start {
+    gap = @gap_in(plan, slot) else return slot
+    slot = try slot.moved_to(gap.end)
+
+    // If no start in a whole week fits, then none does until the slot takes in a change of clocks.
+    if slot.start - since >= week {
+      length = slot.end - slot.start
+      since = max(slot.start, @next_clock_change(plan, since) - length + 1)
+      slot = try slot.moved_to(since)
+    }
   }
 
   none
+}
+
+fn Obstacles.gap_in(edit self, plan: Plan, slot: Window) -> Window? {
+  for at in 0..@hours.size {
+    gap = hours_of(plan, @hours[at]).first_gap(slot) else continue
+
+    // Of many hours, the same few tend to be in the way night after night, so those go first.
+    @hours.insert(0, @hours.remove(at))
+    return gap
+  }
+
+  none
+}
+
+fn Obstacles.next_clock_change(self, plan: Plan, now: Time) -> Time {
+  var first: Time = last_time
+  for rule in @hours {
+    first = min(first, hours_of(plan, rule).next_clock_change(now))
+  }
+
+  first
+}
+
+fn hours_of(plan: Plan, rule: RuleId) -> read Hours {
+  :hours(hours) = plan.rules[rule] else panic("freezes are among the windows")
+  hours
 }

@@ -7,12 +7,10 @@ part proofs/search
 
 import ./accounts { is_accounted_for }
 import ./bookings { Bookings }
-import ./breaches { Binding, has_hours }
-import ./calendar { most_days_later }
+import ./breaches { Binding }
 import ./culprits
 import ./doubts
 import ./graph { LinkId, end_link, first_link, graph_has_need, is_required }
-import ./hours { day }
 import ./meaning { Group, down_is_least, down_is_settled, is_down_alone, is_unmet, stopped_by }
 import ./obstacles { Obstacles }
 import ./periods { any_covers, shared_periods }
@@ -52,21 +50,11 @@ pub fn find_slot(
   margin = risks.plan.margin
   after = planned.widened(margin).start
   hazards = Hazards(risks, bookings, change, after, known_dangers)
-  latest = if has_hours(risks.plan, bindings) {
-    planned.start + most_days_later * day
-  } else {
-    last_time
-  }
-
-  var obstacles = Obstacles(risks.plan, bindings, hazards.dangers)
+  var obstacles = Obstacles(risks.plan, planned, bindings, hazards.dangers)
   var slot = try planned.moved_to(planned.start + 1)
-  while slot.start <= latest {
-    if obstacles.in_way_of(risks.plan, slot) is some(obstacle) {
-      slot = try planned.moved_to(obstacle.end)
-    } else if hidden_danger(risks, bookings, change, hazards.doubted, slot.widened(margin))
-        is some(danger) {
-      slot = try planned.moved_to(danger.widened(margin).end)
-    } else {
+  loop {
+    slot = try obstacles.first_clear(risks.plan, slot)
+    danger = hidden_danger(risks, bookings, change, hazards.doubted, slot.widened(margin)) else {
       prove every time in slot.start..slot.end {
         not is_ready(risks, bookings, change) or can_join(risks, bookings, change, time)
       } by {
@@ -75,9 +63,9 @@ pub fn find_slot(
 
       return slot
     }
-  }
 
-  none
+    slot = try slot.moved_to(danger.widened(margin).end)
+  }
 }
 
 pub spec fn is_ready(risks: Risks, bookings: Bookings, change: ChangeId) -> Bool {

@@ -3,7 +3,7 @@ import ./hours { Period, day }
 import ./model
 import ./plain/plans { Plan, Rule, zone_named }
 import ./samples { sample }
-import ./window { Time, first_time, last_time }
+import ./window { Time, first_time, last_time, parse_time }
 
 fn suggestions_for(plan: Plan) -> List<Suggestion> {
   risks = Risks(plan.packed())
@@ -79,6 +79,32 @@ test "a change with hours may start 366 days later, and not a second more" {
   expect summary(plan) == "C0 {limit}..{limit + 2}; C1 {limit}..{limit + 2}"
   plan.rules = [hours, freeze(0, limit + 1)]
   expect summary(plan) == "C0 never; C1 {limit + 1}..{limit + 3}"
+}
+
+fn time_of(text: Str) -> Time { parse_time(text) else panic("no such time") }
+
+test "two zones' hours may only meet in the weeks between their changes of clocks" {
+  start = time_of("2027-01-04T00:00Z")
+  var plan = sample(pair, [("a", start, start + 3600)])
+  evening = Period { first_day: 2, last_day: 2, start: 20 * 60, end: 21 * 60 }
+  afternoon = Period { ..evening, start: 16 * 60, end: 17 * 60 }
+  plan.rules = [
+    Rule { name: "uk", kind: :hours([evening], zone_named("Europe/London")), services: [] },
+    Rule { name: "us", kind: :hours([afternoon], zone_named("America/New_York")), services: [] },
+  ]
+  expect suggestions_for(plan)[0].window().start == time_of("2027-03-17T20:00Z")
+  plan.rules.push(freeze(start, time_of("2027-03-25T00:00Z")))
+  expect suggestions_for(plan)[0].window().start == time_of("2027-11-03T20:00Z")
+}
+
+test "a slot that only fits the longest night may end a second after the clocks go back" {
+  start = time_of("2027-06-01T00:00Z")
+  var plan = sample(pair, [("a", start, start + 3 * 3600 + 1)])
+  night = Period { first_day: 5, last_day: 5, start: 23 * 60, end: 2 * 60 }
+  plan.rules = [
+    Rule { name: "h", kind: :hours([night], zone_named("Europe/London")), services: [] },
+  ]
+  expect suggestions_for(plan)[0].window().end == time_of("2027-10-31T01:00:01Z")
 }
 
 test "a margin reaches back before the planned start, and may fall in a freeze" {
