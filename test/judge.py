@@ -9,8 +9,10 @@ import functools
 import itertools
 import re
 import sys
+import zoneinfo
 
 needs, windows, stops = {}, {}, {}
+rules = {}  # For each, a test of whether a window breaks it, and its services.
 dependents = collections.defaultdict(list)
 
 
@@ -18,9 +20,37 @@ def seconds(time):
     return int(datetime.datetime.fromisoformat(time.replace("Z", "+00:00")).timestamp())
 
 
+def read_freeze(words):
+    first, last = seconds(words[1]), seconds(words[3])
+    return lambda start, end: start < last and first < end
+
+
+def read_hours(words):
+    days, zone, minutes = "Mon Tue Wed Thu Fri Sat Sun".split(), zoneinfo.ZoneInfo(words[-1]), set()
+    for first, last, *clock in re.findall(r"(\w{3})(?:-(\w{3}))? (..):(..)-(..):(..)", " ".join(words)):
+        start, end = (60 * int(clock[at]) + int(clock[at + 1]) for at in (0, 2))
+        for later in range((days.index(last or first) - days.index(first)) % 7 + 1):
+            midnight = 1440 * (days.index(first) + later)
+            minutes.update((midnight + m) % 10080 for m in range(start, end + 1440 * (end <= start)))
+
+    @functools.cache
+    def is_open(minute):
+        shown = datetime.datetime.fromtimestamp(60 * minute, zone)
+        return 1440 * shown.weekday() + 60 * shown.hour + shown.minute in minutes
+
+    return lambda start, end: not all(map(is_open, range(start // 60, (end + 59) // 60)))
+
+
 def read_plan(path):
     for line in open(path):
         kind, name, *rest = line.split()
+        if kind == "margin":
+            continue
+        if kind in ("hours", "freeze"):
+            text, _, scope = " ".join(rest).partition(" for ")
+            read = read_hours if kind == "hours" else read_freeze
+            rules[name] = read(text.split()), scope.split(", ") if scope else []
+            continue
         if kind == "change":
             windows[name] = seconds(rest[1]), seconds(rest[3])
             stops[name] = "".join(rest[5:]).split(",")
@@ -158,6 +188,13 @@ def judge_slots(slots, times):
         assert not endangered(changes), f"a collision is left at {time}"
 
 
+def breaches(change, window):
+    for name, (is_broken_by, scope) in rules.items():
+        through = [service for service in scope if not dependencies(service).isdisjoint(stops[change])]
+        if (through or not scope) and is_broken_by(*window):
+            yield f"{change} breaks {name}" + (f" for {through[0]}" if through else "")
+
+
 def judge(report):
     collisions = [
         (set(group.split(" + ")), (seconds(start), seconds(end)), set(names.split(", ")), chains.splitlines())
@@ -173,12 +210,18 @@ def judge(report):
     judge_collisions(collisions, times)
     judge_slots(slots, times)
 
+    listed = re.findall(r"^  (\S+ breaks .+)$", report, re.M)
+    assert listed == [line for change in windows for line in breaches(change, windows[change])], "the breaches"
+    left = [line for change, window in (windows | slots).items() for line in breaches(change, window)]
+    assert not left, f"with every slot taken, {left[0]}"
+
     effects = re.findall(r"^  (\S+) also takes down (.+)$", report, re.M)
     assert [(change, set(names.split(", "))) for change, names in effects] == [
         (change, lost) for change in stops if (lost := down_alone(change) - set(stops[change]))
     ], "what's down under one change alone"
+    counts = f"{len(collisions):,} collisions" + (f" and {len(listed):,} breaches" if rules else "")
     assert report.endswith(
-        f"\n{len(collisions):,} collisions among {len(stops):,} changes and {len(needs):,} services.\n"
+        f"\n{counts} among {len(stops):,} changes and {len(needs):,} services.\n"
     ), "the last line"
 
 
