@@ -9,7 +9,7 @@ import ./collisions { misses_nothing_at }
 import ./meaning { Group, is_planned_at }
 import ./plan { ChangeId, Plan, ServiceId }
 import ./risks { Risks }
-import ./safety { are_later, are_safe, are_safe_at, same_slots_are_safe }
+import ./safety { are_allowed, are_safe, are_safe_at, same_slots_are_safe }
 import ./slots { Suggestion }
 import ./timetable { Timetable }
 import ./window { Time }
@@ -18,7 +18,7 @@ import ./window { Time }
 // way.
 pub spec fn are_safe_among(plan: Plan, changes: [ChangeId], suggestions: [Suggestion]) -> Bool {
   opaque
-  are_later(plan, suggestions)
+  are_allowed(plan, suggestions)
     and (every suggestion in suggestions { changes.has(suggestion.change) })
     and every time: Time {
       if are_alone_at(plan, changes, time) { are_safe_at(plan, suggestions, time) }
@@ -171,7 +171,7 @@ spec fn are_settled(
   end: Int,
   suggestions: [Suggestion],
 ) -> Bool {
-  are_later(plan, suggestions) and every time: Time {
+  are_allowed(plan, suggestions) and every time: Time {
     if is_during(timetable, first, end, time) {
       are_safe_at(plan, suggestions, time)
     } else {

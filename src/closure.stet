@@ -5,7 +5,7 @@
 part proofs/closure
 
 import ./factors { Factor, Product, is_set, set_lane }
-import ./meaning { depends_directly, depends_on, depends_through, passes_to_dependencies }
+import ./meaning { depends_directly, depends_on, depends_through, passes_to_dependencies, reaches }
 import ./plan { ChangeId, Plan, ServiceId }
 import ./rows { Lane, Row, empty_row, lanes }
 
@@ -58,6 +58,16 @@ pub fn close(plan: Plan) -> Product {
 // Returns, for each service, which of these changes stop it or something that it depends on.
 pub inline fn dependents_of(closure: Product, plan: Plan, changes: [ChangeId]) -> List<Row> {
   require changes.size <= lanes
+  proved require is_closure(closure, plan)
+  claim result.size == plan.services.count()
+  claim every service: ServiceId {
+    every lane: Lane {
+      if service < plan.services.count() {
+        is_set(result, service, lane)
+          == (lane < changes.size and reaches(plan, changes[lane], service))
+      }
+    }
+  }
 
   var strip = List.filled(plan.services.count(), empty_row)
   for next, change in changes {

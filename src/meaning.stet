@@ -1,8 +1,8 @@
 // What a plan means, in the words that the claims use. None of this is ever run.
 part proofs/meaning
 
-import ./plan { ChangeId, NeedId, Plan, ServiceId }
-import ./window { Time, last_time }
+import ./plan { ChangeId, NeedId, Plan, RuleId, ServiceId }
+import ./window { Time, Window, last_time }
 
 spec data Walk { services: List<ServiceId> }
 
@@ -98,6 +98,27 @@ pub spec fn threatens(plan: Plan, change: ChangeId, service: ServiceId) -> Bool 
     and any stopped in plan.stops.list(change) { depends_on(plan, service, stopped) }
 }
 
+// The change stops the service, or something that it depends on.
+pub spec fn reaches(plan: Plan, change: ChangeId, service: ServiceId) -> Bool {
+  any stopped in plan.stops.list(change) { depends_on(plan, service, stopped) }
+}
+
+pub spec fn binds(plan: Plan, rule: RuleId, change: ChangeId) -> Bool {
+  rule < plan.rules.size
+    and (plan.scopes.list(rule).size == 0
+      or any service in plan.scopes.list(rule) { reaches(plan, change, service) })
+}
+
+// The rule binds the change, and forbids some second of this window.
+pub spec fn breaks(plan: Plan, change: ChangeId, window: Window, rule: RuleId) -> Bool {
+  binds(plan, rule, change) and plan.rules[rule].forbids_part_of(window)
+}
+
+pub spec fn keeps_calendar(plan: Plan, change: ChangeId, window: Window) -> Bool {
+  opaque
+  every rule: RuleId { not breaks(plan, change, window, rule) }
+}
+
 pub spec fn is_planned_at(plan: Plan, change: ChangeId, time: Time) -> Bool {
   plan.windows.get(change) is some(window) and window.start <= time < window.end
 }
@@ -139,5 +160,11 @@ pub spec fn is_clear(plan: Plan) -> Bool {
         if group.is_under_way(plan, time) { not group.endangers(plan, service) }
       }
     }
+  }
+}
+
+pub spec fn has_no_breach(plan: Plan) -> Bool {
+  every change: ChangeId {
+    if plan.windows.get(change) is some(window) { keeps_calendar(plan, change, window) }
   }
 }

@@ -12,12 +12,44 @@ pub type Obstacles {
   latest_start: Int,
 }
 
+pub spec fn Obstacles.leave_clear(self, plan: Plan, slot: Window) -> Bool {
+  (every window in @windows { not window.overlaps(slot) }) and @are_in_hours(plan, slot)
+}
+
+spec fn Obstacles.are_in_hours(self, plan: Plan, slot: Window) -> Bool {
+  every id: RuleId {
+    if @hours.has(id) {
+      plan.rules.get(id) is some(rule) and not rule.forbids_part_of(slot)
+    }
+  }
+}
+
+pub spec fn Obstacles.are_same(self, other: Obstacles) -> Bool {
+  @windows == other.windows and every id: RuleId { @hours.has(id) == other.hours.has(id) }
+}
+
+pub spec fn Obstacles.are_ready_for(self, slot: Window) -> Bool {
+  every at, window in @windows {
+    (at >= @passed or window.end <= slot.start)
+      and every earlier in 0..at { @windows[earlier].start <= window.start }
+  }
+}
+
 pub fn Obstacles.new(
   plan: Plan,
   planned: Window,
   bindings: [Binding],
   dangers: [Window],
 ) -> Obstacles {
+  claim every slot: Window { result.are_ready_for(slot) }
+  claim every slot: Window {
+    if result.leave_clear(plan, slot) {
+      (every danger in dangers { not danger.overlaps(slot) }) and every binding in bindings {
+        plan.rules.get(binding.rule) is some(rule) and not rule.forbids_part_of(slot)
+      }
+    }
+  }
+
   var windows = dangers.map(danger => danger.widened(plan.margin)), hours = List<RuleId>()
   for binding in bindings {
     match plan.rules[binding.rule] {
@@ -31,10 +63,20 @@ pub fn Obstacles.new(
   Obstacles { windows, hours, latest_start }
 }
 
+spec fn is_moved(slot: Window, from: Window) -> Bool { slot == from or slot.postpones(from) }
+
 // Moves a slot later until it's clear of them all. It mustn't start before the last one returned.
 pub fn Obstacles.first_clear(edit self, plan: Plan, from: Window) -> Window? {
+  proved require @are_ready_for(from)
+  claim @are_same(old self)
+  claim if result is some(slot) {
+    is_moved(slot, from) and @are_ready_for(slot) and @leave_clear(plan, slot)
+  }
+
   var slot = from
   loop {
+    invariant @are_same(old self) and is_moved(slot, from) and @are_ready_for(slot)
+
     slot = try @first_in_hours(plan, slot)
     tried = slot.start
     while @windows.get(@passed) is some(next) and next.start < slot.end {
@@ -47,6 +89,9 @@ pub fn Obstacles.first_clear(edit self, plan: Plan, from: Window) -> Window? {
 }
 
 fn Obstacles.first_in_hours(edit self, plan: Plan, from: Window) -> Window? {
+  claim @are_same(old self) and @passed == old @passed
+  claim if result is some(slot) { is_moved(slot, from) and @are_in_hours(plan, slot) }
+
   var slot = from, since = from.start
   while slot.start <= @latest_start {
     gap = @gap_in(plan, slot) else return slot
@@ -64,6 +109,9 @@ fn Obstacles.first_in_hours(edit self, plan: Plan, from: Window) -> Window? {
 }
 
 fn Obstacles.gap_in(edit self, plan: Plan, slot: Window) -> Window? {
+  claim @are_same(old self) and @passed == old @passed
+  claim if result is some(gap) { gap.end > slot.start } else { @are_in_hours(plan, slot) }
+
   for at in 0..@hours.size {
     gap = hours_of(plan, @hours[at]).first_gap(slot) else continue
 

@@ -5,7 +5,7 @@ import ./batches
 import ./breaches { Breach }
 import ./calendar { most_days_later }
 import ./chains { Collision }
-import ./meaning { is_clear }
+import ./meaning { has_no_breach, is_clear }
 import ./plan { ChangeId, Plan }
 import ./risks { Risks }
 import ./safety { are_safe }
@@ -24,12 +24,15 @@ pub data Outcome<T> {
 
 // Writes the report while it's being worked out.
 pub fn write_report<T: Output + Owned>(risks: Risks, take output: T) -> Outcome<T> {
-  // Each slot is later and just as long, and is safe in every second with all that's booked then.
-  // Putting the slots into words is only tested.
+  // Each slot is later and just as long, breaks no rule that binds its change, and is safe in every
+  // second with all that's booked then. Putting the slots into words is only tested.
   claim if succeeds { are_safe(risks.plan, result.suggestions) }
 
   // A plan is never called safe if any changes endanger a service, however many it takes.
   claim if succeeds and result.collision_count == 0 { is_clear(risks.plan) }
+
+  // Nor is it if any change breaks a rule that binds it.
+  claim if succeeds { (result.breach_count == 0) == has_no_breach(risks.plan) }
 
   var jobs = List.filled_by(risks.timetable.batches.count(), at => Job.check_batch(at))
   for first in 0..risks.plan.changes.count() by changes_per_job { jobs.push(:list_effects(first)) }
@@ -48,11 +51,11 @@ pub fn write_report<T: Output + Owned>(risks: Risks, take output: T) -> Outcome<
   }
 
   if writer.has_effects { writer.output.write("\n") }
-  writer.output.write(summary(risks.plan, writer.collision_count, risks.breaches.size))
+  writer.output.write(summary(risks.plan, writer.collision_count, risks.breach_count()))
   Outcome {
     output: take writer.output,
     collision_count: writer.collision_count,
-    breach_count: risks.breaches.size,
+    breach_count: risks.breach_count(),
     suggestions: take writer.settled,
   }
 }
@@ -130,7 +133,7 @@ fn Writer.add<T: Output>(edit self, risks: Risks, take piece: Piece) {
       @suggestions.push(suggestions)
       @advice.append(lines)
       if @suggestions.size == risks.timetable.batches.count()
-          and @collision_count + risks.breaches.size > 0 {
+          and @collision_count + risks.breach_count() > 0 {
         if not risks.breaches.is_empty() {
           @output.write(breach_section(risks.plan, risks.breaches))
         }

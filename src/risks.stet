@@ -4,11 +4,16 @@
 // Changes *endanger* a service if those of them that threaten it take it down together. Adding a
 // change never hides a danger, even if it stops that service outright. The slots rely on that.
 import parallel
-import ./breaches { Binding, Breach, find_bindings, find_breaches }
+import ./breaches {
+  Binding, Breach, are_bindings, are_breaches, find_bindings, find_breaches, is_listed,
+}
 import ./closure { close, dependents_of, is_closure }
 import ./factors { Product, is_set, set_lane }
 import ./graph { Graph, LinkId, first_link, graph_has_need, is_required }
-import ./meaning { all_is_up_at_rest, down_is_settled, is_down, is_down_alone, threatens }
+import ./meaning {
+  all_is_up_at_rest, down_is_settled, has_no_breach, is_down, is_down_alone, keeps_calendar,
+  threatens,
+}
 import ./plan { ChangeId, NeedId, Plan, ServiceId }
 import ./reach { Reach, are_cut, ends_at }
 import ./rows { Lane, Row, lanes }
@@ -27,6 +32,7 @@ pub type Risks {
   claim @graph.matches(@plan)
   claim @reach.matches(@plan, @graph)
   claim is_closure(@closure, @plan)
+  claim are_breaches(@breaches, @plan, 0, @plan.windows.size)
 
 pub fn Risks.new(take plan: Plan) -> Risks {
   require plan.is_whole()
@@ -80,7 +86,23 @@ pub fn Risks.threats(self, changes: [ChangeId]) -> List<Row> {
 
 // Returns the rules that bind each of these changes.
 pub fn Risks.bindings(self, changes: [ChangeId]) -> List<List<Binding>> {
+  claim result.size == changes.size
+  claim every lane, change in changes {
+    are_bindings(result[lane], @plan, change, @plan.rules.size)
+  }
+
   find_bindings(@plan, @closure, changes)
+}
+
+pub fn Risks.breach_count(self) -> Size {
+  claim (result == 0) == has_no_breach(@plan)
+
+  prove if @breaches.first() is some(first) {
+    is_listed(@breaches, first.change, first.binding.rule)
+      and not keeps_calendar(@plan, first.change, @plan.windows[first.change])
+  }
+
+  @breaches.size
 }
 
 pub inline fn Risks.has_breach(self, change: ChangeId) -> Bool {

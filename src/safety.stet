@@ -2,7 +2,7 @@
 part proofs/safety
 
 import ./meaning {
-  Group, is_down_alone, is_down_under, is_planned_at, group_takes_what_one_does,
+  Group, is_down_alone, is_down_under, is_planned_at, group_takes_what_one_does, keeps_calendar,
   more_take_down_no_less, threatens,
 }
 import ./plan { ChangeId, Plan, ServiceId }
@@ -10,13 +10,16 @@ import ./slots { Suggestion }
 import ./window { Time }
 
 pub spec fn are_safe(plan: Plan, suggestions: [Suggestion]) -> Bool {
-  are_later(plan, suggestions) and every time: Time { are_safe_at(plan, suggestions, time) }
+  are_allowed(plan, suggestions) and every time: Time { are_safe_at(plan, suggestions, time) }
 }
 
-pub spec fn are_later(plan: Plan, suggestions: [Suggestion]) -> Bool {
+// Each slot is later and just as long, and breaks no rule that binds its change.
+pub spec fn are_allowed(plan: Plan, suggestions: [Suggestion]) -> Bool {
   every suggestion in suggestions {
     if suggestion.slot is some(slot) {
-      plan.windows.get(suggestion.change) is some(planned) and slot.postpones(planned)
+      plan.windows.get(suggestion.change) is some(planned)
+        and slot.postpones(planned)
+        and keeps_calendar(plan, suggestion.change, slot)
     }
   }
 }

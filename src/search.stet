@@ -7,11 +7,13 @@ part proofs/search
 
 import ./accounts { is_accounted_for }
 import ./bookings { Bookings }
-import ./breaches { Binding }
+import ./breaches { Binding, are_bindings }
 import ./culprits
 import ./doubts
 import ./graph { LinkId, end_link, first_link, graph_has_need, is_required }
-import ./meaning { Group, down_is_least, down_is_settled, is_down_alone, is_unmet, stopped_by }
+import ./meaning {
+  Group, down_is_least, down_is_settled, is_down_alone, is_unmet, keeps_calendar, stopped_by,
+}
 import ./obstacles { Obstacles }
 import ./periods { any_covers, shared_periods }
 import ./plan { ChangeId, NeedId, Plan, ServiceId }
@@ -34,10 +36,12 @@ pub fn find_slot(
   bindings: [Binding],
   take known_dangers: List<Window>,
 ) -> Window? {
+  proved require are_bindings(bindings, risks.plan, change, risks.plan.rules.size)
   claim if result is some(slot) {
     risks.plan.windows.get(change) is some(window) and slot.postpones(window)
   }
 
+  claim if result is some(slot) { keeps_calendar(risks.plan, change, slot) }
   claim if result is some(slot) {
     every danger in known_dangers { not danger.overlaps(slot) }
   }
@@ -52,7 +56,10 @@ pub fn find_slot(
   hazards = Hazards(risks, bookings, change, after, known_dangers)
   var obstacles = Obstacles(risks.plan, planned, bindings, hazards.dangers)
   var slot = try planned.moved_to(planned.start + 1)
+  spec all = obstacles
   loop {
+    invariant slot.postpones(planned) and obstacles.are_same(all) and obstacles.are_ready_for(slot)
+
     slot = try obstacles.first_clear(risks.plan, slot)
     danger = hidden_danger(risks, bookings, change, hazards.doubted, slot.widened(margin)) else {
       prove every time in slot.start..slot.end {
@@ -174,6 +181,7 @@ fn hidden_danger(
   links: [LinkId],
   slot: Window,
 ) -> Window? {
+  claim if result is some(danger) { danger.end > slot.start }
   claim if result is none {
     every link in links {
       every time in slot.start..slot.end { hides_nothing(risks, bookings, change, link, time) }

@@ -5,7 +5,7 @@ part proofs/slots
 
 import ./accounts { complete_doubts_account_for, is_accounted_for }
 import ./bookings { Bookings }
-import ./breaches { Binding, has_hours }
+import ./breaches { Binding, are_bindings, has_hours }
 import ./chains { Collision }
 import ./collisions { is_booked_as_planned }
 import ./dangers { collisions_in_reach, cover_collisions }
@@ -15,7 +15,7 @@ import ./meaning { Group, is_planned_at }
 import ./plan { ChangeId, ServiceId }
 import ./risks { Risks }
 import ./rows { lanes }
-import ./safety { are_later, are_safe_at, has_slot_at, is_booked_at, is_calm_for }
+import ./safety { are_allowed, are_safe_at, has_slot_at, is_booked_at, is_calm_for }
 import ./search { can_join, find_slot }
 import ./window { Time, Window }
 
@@ -36,7 +36,7 @@ pub fn suggest(
   proved require every change in changes { is_booked_as_planned(risks, bookings, change) }
   claim result.size == changes.size
     and every at, suggestion in result { suggestion.change == changes[at] }
-  claim are_later(risks.plan, result)
+  claim are_allowed(risks.plan, result)
   claim every time: Time {
     if Survey { bookings, collisions }.is_whole_at(risks, time) {
       are_safe_at(risks.plan, result, time)
@@ -53,6 +53,8 @@ pub fn suggest(
       or every at in done..min(done - done % lanes + lanes, changes.size) {
         dangers.get(at - (done - done % lanes)) is some(periods)
           and cover_collisions(periods, risks.plan, changes[at], collisions)
+          and bindings.get(at - (done - done % lanes)) is some(list)
+          and are_bindings(list, risks.plan, changes[at], risks.plan.rules.size)
       }
 
     lane = done % lanes
@@ -92,7 +94,7 @@ spec fn Schedule.is_sound(self, risks: Risks, planned: Survey) -> Bool {
   doubts.are_complete(planned.bookings, risks.graph)
     and @bookings.extends(planned.bookings)
     and identical(@bookings.doubts, planned.bookings.doubts)
-    and are_later(risks.plan, @suggestions)
+    and are_allowed(risks.plan, @suggestions)
     and (every time: Time {
       every change: ChangeId {
         if has_slot_at(@suggestions, change, time) {
@@ -115,6 +117,7 @@ inline fn Schedule.add(
 ) {
   proved require @is_sound(risks, planned), is_booked_as_planned(risks, planned.bookings, change)
   proved require cover_collisions(dangers, risks.plan, change, planned.collisions)
+  proved require are_bindings(bindings, risks.plan, change, risks.plan.rules.size)
   claim @is_sound(risks, planned)
   claim @suggestions.last() is some(last)
     and last.change == change

@@ -10,8 +10,8 @@ spec fn Hazards.are_clear(
   time: Time,
 ) -> Bool {
   after <= time
-    and doubts.are_heard(bookings, risks.graph)
-    and bookings.has_change(risks.reach, change, after)
+    and is_ready(risks, bookings, change)
+    and after <= risks.plan.windows[change].start
     and (every link in risks.reach.cut_list(change) {
       @cover(risks, bookings, change, after, link)
     })
@@ -57,7 +57,7 @@ pub proof fn joins_if_no_need_fails(
   start: Time,
   time: Time,
 ) {
-  require doubts.are_heard(bookings, risks.graph), bookings.has_change(risks.reach, change, start)
+  require is_ready(risks, bookings, change), start == risks.plan.windows[change].start
   require start <= time < last_time
   require every link in risks.reach.cut_list(change) {
     bookings.is_met_or_listed(risks.graph, link, start, [])
@@ -113,7 +113,7 @@ proof fn no_need_fails(
     prove every other in first_link(plan, need)..end_link(plan, need) {
       provider = links[other].provider
       if is_down_alone(plan, change, provider) {
-        bookings.is_lost(other, after)
+        bookings.is_lost(other, plan.windows[change].start)
       } else {
         bookings.is_lost(other, time)
           and (bookings.is_cut(other, time) or bookings.is_doubted(provider, time))
