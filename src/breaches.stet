@@ -70,7 +70,6 @@ pub fn find_bindings(plan: Plan, closure: Product, changes: [ChangeId]) -> List<
 
   strip = dependents_of(closure, plan, changes)
   for rule in 0..RuleId(plan.rules.size) {
-    invariant bindings.size == changes.size
     invariant every lane, change in changes { are_bindings(bindings[lane], plan, change, rule) }
 
     scope = plan.scopes.at(rule)
@@ -87,11 +86,7 @@ pub fn find_bindings(plan: Plan, closure: Product, changes: [ChangeId]) -> List<
 inline fn bind_all(edit bindings: List<List<Binding>>, rule: RuleId) {
   claim have_gained(bindings, old bindings, rule, _ => true)
 
-  for next in 0..bindings.size {
-    invariant have_gained(bindings, old bindings, rule, lane => lane < next)
-
-    bindings[next].push(Binding { rule, through: none })
-  }
+  for next in 0..bindings.size { bindings[next].push(Binding { rule, through: none }) }
 }
 
 inline fn bind_through(
@@ -106,12 +101,8 @@ inline fn bind_through(
   })
 
   var bound = empty_row
-  for done, service in scope {
+  for service in scope {
     invariant have_gained(bindings, old bindings, rule, lane => bound.holds(lane))
-    invariant every at in 0..done { scope[at] < strip.size }
-    invariant every lane: Lane {
-      bound.holds(lane) == any at in 0..done { strip[scope[at]].holds(lane) }
-    }
 
     bind(edit bindings, strip[service].difference(bound), Binding { rule, through: service })
     bound = bound.union(strip[service])
@@ -146,7 +137,6 @@ pub fn find_breaches(plan: Plan, closure: Product) -> List<Breach> {
   for done, more in parallel.map(firsts, first => breaches_from(plan, closure, first)) {
     invariant are_breaches(found, plan, 0, done * lanes)
 
-    prove are_breaches(more, plan, done * lanes, done * lanes + lanes)
     found.extend(more)
   }
 

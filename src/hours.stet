@@ -100,6 +100,7 @@ pub fn Hours.first_gap(self, window: Window) -> Window? {
 
   var now = window.start
   while now < window.end {
+    // Each step stays within one opening, and stops where the clocks change.
     invariant window.start <= now and every time in window.start..now { @allow(time) }
 
     (second, clock_change) = (second_of_week(@zone, now), @next_clock_change(now))

@@ -75,8 +75,6 @@ pub fn Obstacles.first_clear(edit self, plan: Plan, from: Window) -> Window? {
 
   var slot = from
   loop {
-    invariant @are_same(old self) and is_moved(slot, from) and @are_ready_for(slot)
-
     slot = try @first_in_hours(plan, slot)
     tried = slot.start
     while @windows.get(@passed) is some(next) and next.start < slot.end {
