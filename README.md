@@ -2,13 +2,13 @@
 
 Finds planned changes that are safe alone but cause an outage together, as when two teams each take
 down half of a redundant pair on the same night. It prints the endangered services, the dependency
-chains responsible and a later slot to try.
+chains responsible and a later slot to try. It also holds changes and slots to the office's calendar.
 
     stet build -o tmp/collide
     tmp/collide examples/bank.plan
 
-With no file, or `-`, it reads standard input. It exits with 0 if nothing collides, 1 for a
-collision, 2 for a plan that it can't read or refuses, and 3 if its output was lost.
+With no file, or `-`, it reads standard input. It exits with 0 if all is clear, 1 for a collision
+or a breach of the calendar, 2 for a plan that it can't read or refuses, and 3 if its output was lost.
 
 ## The plan
 
@@ -46,6 +46,32 @@ of its own, which needs that router's uplink:
     service via-a needs router-a, uplink-a
     service via-b needs router-b, uplink-b
 
+## The calendar
+
+These lines are optional, and can go anywhere in a plan:
+
+    hours nights Mon-Fri 20:00-06:00, Sat-Sun 00:00-00:00 in Europe/London
+    freeze month-end from 2027-01-29T00:00Z to 2027-02-02T00:00Z for payments, cards
+    margin 30 minutes
+
+Hours and freezes are *rules*, and there may be many, all named differently. One that ends with `for`
+binds each change that stops one of those services, or anything that one depends on, however
+indirectly, even one alternative of several. Without `for`, it binds every change.
+
+- A window breaks a **freeze** if they overlap. Touching is fine.
+- A window breaks **hours** if any second of it is outside all their periods, as the clocks in that
+  IANA zone show it. So a night is shorter when the clocks go forward, and longer when they go back.
+  A period starts on one day, or on each day of a range, which may wrap, as in `Fri-Mon`. Times run
+  from 00:00 to 23:59. A period includes its start but not its end, and an end that's no later than
+  its start is on the next day.
+- With a **margin**, of 0 to 1440 minutes, a slot also has to be safe for that long before and after,
+  as if its change ran then too. Other changes count in their planned windows and in the slots that
+  are listed before it, without margins. A margin may fall outside the calendar, and never makes
+  planned windows collide.
+
+The zones are built into the program, from Stet's copy of IANA's database. **If a country changes
+its clocks' rules, build the program again with a newer Stet.**
+
 ## The report
 
 This is the report on examples/bank.plan. Its times are in UTC, and `a -> b` means that a needs b.
@@ -75,9 +101,21 @@ This is the report on examples/bank.plan. Its times are in UTC, and `a -> b` mea
 
     2 collisions among 6 changes and 12 services.
 
+Breaches of the calendar come between the collisions and the slots. After `for` is the first service
+in the rule's list through which it binds the change. If the plan has any rules, the last line counts
+the breaches too.
+
+    Outside the calendar:
+      C2 breaks nights
+      C2 breaks month-end for payments
+
+A change with a breach has to move, so it makes no other change move, though its collisions are still
+listed. A slot is the earliest that's later, just as long, safe, and breaks no rule that binds its
+change. If any hours bind the change, it has to start within 366 days of the planned start.
+
 You can take any of the suggested slots and leave the rest, without creating a new outage. If you
-take them all, no collision is left, unless the report says that a change has no safe slot. What a
-change takes down alone isn't a collision: it doesn't affect the exit code, and it happens in
+take them all, no collision or breach is left, unless the report says that a change has no safe slot.
+What a change takes down alone isn't a collision: it doesn't affect the exit code, and it happens in
 whichever slot the change runs.
 
 ## How it works
@@ -85,15 +123,16 @@ whichever slot the change runs.
 1. src/parser.stet reads the plan in pieces, on all cores.
 2. src/reach.stet finds each change's reach by Boolean matrix products in SIMD, 128 columns at a
    time. That's all that it takes down, however indirectly, and the *links* that it cuts, which are
-   the alternatives that it takes from services that survive.
+   the alternatives that it takes from services that survive. src/breaches.stet multiplies the changes
+   by the whole dependency closure (src/closure.stet, also in SIMD) to see which rules bind them.
 3. src/timetable.stet divides the changes at quiet times, into batches that are checked on all
    cores. Each batch's part of the report is written as soon as its turn comes.
 4. src/collisions.stet sweeps through a batch. It intersects each change's reach with those of all
    the others under way, and src/chains.stet examines the pairs that meet. The same sweep finds
    outages that take three changes or more, and src/postponements.stet chooses which changes move.
-5. src/slots.stet finds their slots. It multiplies those changes by the whole dependency closure
-   (src/closure.stet, also in SIMD) to see which collisions are within their reach, and
-   src/search.stet looks for a time that's clear. If a slot runs into a later batch,
+5. src/slots.stet finds their slots. It multiplies those changes by the closure to see which
+   collisions are within their reach, and src/search.stet looks for a time that's clear of those and
+   of the calendar (src/obstacles.stet). If a slot or its margin runs into a later batch,
    src/batches.stet checks those batches again as one.
 
 `python3 bench/bank.py` prints a large bank's year, with 28,000 services, 40,000 changes and 1,853
@@ -102,13 +141,17 @@ four nights. Ten times the services and changes take 160 ms and 120 MB. A plan w
 is one batch, which is swept on one core. Memory grows with the plan, with what each change reaches,
 and with the links cut and the collisions found in a batch.
 
+With the calendar above, and a freeze each month, that year takes under 0.1 s. It takes 0.5 s if all
+40,000 changes have to move, and 1 to 3 s with thousands of rules. Slots that run into later batches
+are found on one core, so moving 330,000 changes of the larger bank past one freeze takes 20 s.
+
 Three kinds of plan take much longer than their size suggests:
 - A collision that takes very many changes is worked out again without each. One of 2,000 changes,
   to the hosts of 100 applications, takes 1.5 s.
 - While a collision lasts, what depends on it but is down under one change alone is judged again at
   each other collision. In the bank, one that lasts a year during 5,000 others takes 5 s.
-- The search for a slot starts again at each collision that has taken down the change's other
-  alternative. Moving 100 changes past 3,650 of those takes 20 s.
+- At each collision that has taken down a change's other alternative, the search for its slot looks
+  through all the later ones. Moving 100 changes past 3,650 of those takes 20 s.
 
 ## What's proved, and what's tested
 
@@ -130,6 +173,10 @@ Proved, for every plan, of the code that the command runs:
 - **No outage is missed.** Whenever changes endanger a service, however many it takes, their batch
   has a collision with that service and that second (`check`). If a report counts no collision,
   nothing is ever endangered (`write_report`).
+- **Every breach is found,** and none is made up. A change is listed with a rule just if the rule
+  binds it and forbids some second of its window (the claim on `Risks`). A report counts no breach
+  just if there's none (`write_report`).
+- **No slot breaks a rule** that binds its change, in any second (`write_report`).
 - **Each suggested slot** is later than the planned window, and just as long. In every second of it,
   no service is endangered that depends on the change and survives it alone. That's with any or all
   of the changes that are booked then, in planned windows or other slots, in any batch
@@ -137,10 +184,13 @@ Proved, for every plan, of the code that the command runs:
   stayed take it down anyway, or one change does so alone (`no_choice_creates_an_outage`).
 
 Where the proofs stop:
-- They begin with the plan that the parser gives, and end with the collisions and slots that are
-  handed over to be put into words.
+- They begin with the plan that the parser gives, and end with the collisions, breaches and slots that
+  are handed over to be put into words.
 - They're about runs that finish. That the program never panics or hangs is only tested.
-- They take Stet's word that work on several cores gives the results of a plain loop.
+- They take Stet's word that work on several cores gives the results of a plain loop, and for each
+  zone's offsets from UTC.
+- The claims about hours share two short functions with the code, so those are only tested: which
+  minutes of the week a period has, and where in the week the clocks are at a given second.
 
 Checked on every run, by tests in the code that the proofs rely on. If one failed, the program would
 panic before the report's last line:
@@ -155,12 +205,16 @@ Only tested, against plain models on random inputs and on cases written by hand:
   An odd character in a name, or an odd line break, never makes part of a plan go unread.
 - Every colliding pair is listed, there are no false alarms, and the chains explain each outage.
 - Every change that has to move gets a slot if there is one, that slot is the earliest, and taking
-  them all leaves no collision.
+  them all leaves no collision or breach.
+- Margins, the limit of 366 days, which changes have to move, the order of the breaches, and the
+  service that's named after `for`.
 - The exit code, and the report's words. Those are byte for byte the plain version's on random plans
   of up to 640 services, with enough changes to move that they fill more than a strip of 128.
 
 The scripts in test/ run large plans through the real vector instructions and on real cores.
 test/judge.py works from the plan alone. It checks every collision, chain and slot in the bank's year
 and in six more crowded banks, and that no collision is missing, but not that a slot is the earliest.
+It also checks the breaches and slots of a bank with a calendar by Python's own time zones, but not
+their margins. test/calendar.sh sets a time limit on the bank's year with four different calendars.
 Other scripts set time limits on needs with very many alternatives, and on very long collisions, and
 check that a service that stands in for itself is refused at its line in a large plan.
