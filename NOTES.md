@@ -1,9 +1,9 @@
 # Notes
 
 ## Open questions
-- Should a slot's margin be kept safe from the slots that are suggested after it? The ticket has
-  other changes count "without margins", so it isn't. That makes no difference to a pair. But where
-  an outage takes three changes, a later slot may complete it within an earlier slot's margin.
+- What if a slot isn't safe at the next mark? The ticket puts a slot off "to the next mark", but
+  there it may run into another change, a freeze or the end of its hours. Rules 5, 6 and 9 come
+  first, so it goes on to the first mark that will do, which may be days later, or it has no slot.
 
 ## Rules that must always hold
 1. No indirect dependency is missed or made up: the closure is just what a plain graph search finds,
@@ -19,7 +19,8 @@
 7. A plan with a mistake in it, such as a misspelled service, is refused and never called safe.
 8. A plan in which a service is one of several alternatives for itself is never called safe.
 9. Every breach of hours or a freeze is reported, and no slot ever breaks a rule that binds its change.
-10. A plan with no hours, freeze or margin pays nothing for them, in its report or in time.
+10. A plan with no hours, freeze, margin or rounding pays nothing for them, in its report or in time.
+11. If slots are rounded, each starts on a mark, and is just as long as its planned window.
 
 ## Other rules
 - "Safe alone" is judged for each service: a change is safe alone for a service that stays up under
@@ -35,6 +36,13 @@
 - A slot is the earliest in which no service is endangered that depends on the change and survives
   it alone. Other changes count in both their planned windows and any slots already suggested.
   That has to hold for the margin before and after it too, and it breaks no rule that binds it.
+- Other changes count without their margins. So where an outage takes three changes, a later slot
+  may complete it within an earlier slot's margin.
+- A rounded slot is the earliest of those that start on a mark. Its margin, the 366 days and the year
+  9999 go by its rounded times, and so do the slots that are suggested after it. If only times between
+  marks would do, the report says in its usual words that there's no safe slot.
+- Rounding changes only the slots. Planned windows, the other sections, the last line and the exit
+  code are as they'd be without it.
 - Unless hours bind its change, a slot may fall at any hour. With no margin, it may begin the moment
   that another change ends. A margin keeps no distance from a freeze or the end of the hours.
 - If hours bind a change, its slot may start up to 366 days of 24 hours after its planned start, and
@@ -48,7 +56,7 @@
 - Names are case-sensitive single words, without `,`, `|`, `#` or control characters.
 - Hours and freezes share one set of names, apart from those of services and of changes.
 - Days and zones are case-sensitive, times of day have two digits each side of the colon, and a
-  margin is always in `minutes`, even if it's 1.
+  margin or rounding is always in `minutes`, even if it's 1.
 - Lines end in LF or CR LF. A comment that goes on past any other line break, such as a bare CR, is
   refused, since an editor may show the rest as lines of the plan.
 - A plan is refused at the first mistake that's found. That includes an unknown service, a name
