@@ -121,6 +121,14 @@ test "a margin may run past the first and last years" {
   expect summary(plan) == "C1 never"
 }
 
+// If C0 overran to the end of its margin, all three would be down at 24.
+test "a slot takes no account of an earlier slot's margin" {
+  changes: List<(Str, Time, Time)> = [("a", 0, 3), ("b", 1, 4), ("c", 24, 40)]
+  var plan = sample("service db needs a | b | c", changes)
+  (plan.rules, plan.margin) = ([freeze(0, 20, [0]), freeze(0, 24, [1])], 2)
+  expect summary(plan) == "C0 20..23; C1 24..27"
+}
+
 // Each test of random plans is run with a calendar and without.
 fn random_plan(seed: u64) -> Plan {
   plan = model.random_plan(seed)
