@@ -15,9 +15,8 @@ fn expect_batches_match_whole(risks: Risks) {
 test "checking in batches gives what checking all at once does" (seed: u64) {
   plan = model.layered_plan(seed)
   with_rules = model.with_calendar(plan, seed)
-  expect_batches_match_whole(
-    Risks(each(plan, with_rules, model.with_margin(with_rules, seed)).packed())
-  )
+  drawn = each(plan, with_rules, model.with_margin(with_rules, seed))
+  expect_batches_match_whole(Risks(each(drawn, model.with_rounding(drawn, seed)).packed()))
 }
 
 test "a slot's margin takes account of the slots of an earlier batch" {

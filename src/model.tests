@@ -262,6 +262,13 @@ pub fn with_margin(take plan: Plan, seed: u64) -> Plan {
   plan
 }
 
+// The marks are some units of this many seconds apart. A plan's text can only have whole minutes.
+pub fn with_rounding(take plan: Plan, seed: u64, unit: Size = 1) -> Plan {
+  var rng = random.new(seed ^ 3)
+  plan.rounding = unit * [2, 3, 4, 5, 6, 12, 20, 60][rng.below(8)]
+  plan
+}
+
 fn random_scope(edit rng: random.Rng, plan: Plan) -> List<ServiceId> {
   if rng.chance(0.7) { some_of(edit rng, ids_below(plan.services.size), 3) } else { [] }
 }

@@ -78,7 +78,7 @@ pub fn Obstacles.first_clear(edit self, plan: Plan, from: Window) -> Window? {
     slot = try @first_in_hours(plan, slot)
     tried = slot.start
     while @windows.get(@passed) is some(next) and next.start < slot.end {
-      if next.end > slot.start { slot = try slot.moved_to(next.end) }
+      if next.end > slot.start { slot = try slot.moved_to_mark(next.end, plan.rounding) }
       @passed += 1
     }
 
@@ -93,13 +93,13 @@ fn Obstacles.first_in_hours(edit self, plan: Plan, from: Window) -> Window? {
   var slot = from, since = from.start
   while slot.start <= @latest_start {
     gap = @gap_in(plan, slot) else return slot
-    slot = try slot.moved_to(gap.end)
+    slot = try slot.moved_to_mark(gap.end, plan.rounding)
 
-    // If no start in a whole week fits, then none does until the slot takes in a change of clocks.
+    // If no mark in a whole week fits, then none does until the slot takes in a change of clocks.
     if slot.start - since >= week {
       length = slot.end - slot.start
       since = max(slot.start, @next_clock_change(plan, since) - length + 1)
-      slot = try slot.moved_to(since)
+      slot = try slot.moved_to_mark(since, plan.rounding)
     }
   }
 

@@ -3,7 +3,7 @@ import ./calendar { Margin, Rule }
 import ./lists { Lists }
 import ./names { Names }
 import ./needs { Needs }
-import ./window { Window }
+import ./window { Rounding, Window }
 
 // These are positions, in the order of the plan.
 pub type ServiceId = u32
@@ -30,6 +30,7 @@ pub data Plan {
   rules: List<Rule> = [],
   scopes: Lists<ServiceId> = Lists(),
   margin: Margin = 0,
+  rounding: Rounding = 1,
 }
 
 // The lists agree in their sizes, and each need is that of one service.

@@ -52,6 +52,13 @@ test "a plan with a margin gets the plain version's report" (seed: u64) {
   expect page.text.utf8_lossy() == checking.report(plan)
 }
 
+test "a plan with marks gets the plain version's report" (seed: u64) {
+  drawn = model.with_rounding(each(model.random_plan(seed), model.layered_plan(seed)), seed)
+  plan = each(drawn, model.with_margin(model.with_calendar(drawn, seed), seed))
+  page = write_report(Risks(plan.packed()), Page {}).output
+  expect page.text.utf8_lossy() == checking.report(plan)
+}
+
 test "a wide plan with a calendar gets the plain version's report" {
   set_time_limit(120s)
   seed: u64 = each(1, 2, 3, 4)

@@ -2,7 +2,7 @@
 //
 // A time is dangerous for a change if a service that it threatens would be endangered then. Either
 // a collision already endangers that service, or the change would cut the last alternative of a
-// need.
+// need. The search only tries marks, since a slot that was rounded afterward might not be safe.
 part proofs/search
 
 import ./accounts { is_accounted_for }
@@ -51,11 +51,11 @@ pub fn find_slot(
   }
 
   planned = risks.plan.windows[change]
-  margin = risks.plan.margin
+  (margin, rounding) = (risks.plan.margin, risks.plan.rounding)
   after = planned.widened(margin).start
   hazards = Hazards(risks, bookings, change, after, known_dangers)
   var obstacles = Obstacles(risks.plan, planned, bindings, hazards.dangers)
-  var slot = try planned.moved_to(planned.start + 1)
+  var slot = try planned.moved_to_mark(planned.start + 1, rounding)
   spec all = obstacles
   loop {
     invariant slot.postpones(planned) and obstacles.are_same(all) and obstacles.are_ready_for(slot)
@@ -71,7 +71,7 @@ pub fn find_slot(
       return slot
     }
 
-    slot = try slot.moved_to(danger.widened(margin).end)
+    slot = try slot.moved_to_mark(danger.widened(margin).end, rounding)
   }
 }
 

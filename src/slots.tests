@@ -129,11 +129,73 @@ test "a slot takes no account of an earlier slot's margin" {
   expect summary(plan) == "C0 20..23; C1 24..27"
 }
 
-// Each test of random plans is run with a calendar and without.
+test "a slot that's put off to its mark doesn't run into another change" {
+  var plan = sample(pair, [("a", 0, 7), ("b", 1, 5), ("a", 14, 21)])
+  plan.rounding = 5
+  expect summary(plan) == "C1 10..14"
+  plan.rounding = 6
+  expect summary(plan) == "C1 24..28"
+}
+
+test "a slot that's put off to its mark keeps its margin, and keeps out of a freeze" {
+  var plan = sample(pair, [("a", 0, 7), ("b", 1, 4), ("a", 14, 21)])
+  (plan.margin, plan.rounding) = (2, 5)
+  expect summary(plan) == "C1 25..28"
+  plan.rules = [freeze(27, 31)]
+  expect summary(plan) == "C1 35..38"
+}
+
+test "a slot takes account of the earlier slots where they've been put off to" {
+  services = "service db needs a | b, a | c, b | c"
+  var plan = sample(services, [("a", 0, 7), ("b", 0, 3), ("c", 0, 3)])
+  plan.rounding = 10
+  expect summary(plan) == "C1 10..13; C2 20..23"
+}
+
+test "a slot is put off to a later mark before 1970 too" {
+  var plan = sample(pair, [("a", -20, -7), ("b", -19, -16)])
+  plan.rounding = 5
+  expect summary(plan) == "C1 -5..-2"
+}
+
+test "a slot isn't put off past the year 9999" {
+  var plan = sample(pair, [("a", 0, last_time - 4), ("b", 1, 5)])
+  plan.rounding = 5
+  expect summary(plan) == "C1 {last_time - 4}..{last_time}"
+  plan.rounding = each(4, 3600)
+  expect summary(plan) == "C1 never"
+}
+
+test "a slot isn't put off past its 366 days" {
+  always = Period { first_day: 0, last_day: 6, start: 0, end: 0 }
+  hours = Rule { name: "h", kind: :hours([always], zone_named("UTC")), services: [] }
+  var plan = sample(pair, [("a", 5, 7)])
+  limit = 5 + 366 * day
+  (plan.rules, plan.rounding) = ([hours, freeze(0, limit - 1)], 5)
+  expect summary(plan) == "C0 {limit}..{limit + 2}"
+  plan.rounding = 6
+  expect summary(plan) == "C0 never"
+}
+
+test "a slot that only fits its hours between marks waits for the longest night, or has none" {
+  start = time_of("2027-06-01T12:00Z")
+  var plan = sample(pair, [("a", start, start + 8 * 3600)])
+  night = Period { first_day: 0, last_day: 6, start: 22 * 60 + 30, end: 6 * 60 + 30 }
+  plan.rules = [
+    Rule { name: "h", kind: :hours([night], zone_named("Europe/London")), services: [] },
+  ]
+  plan.rounding = 3600
+  expect suggestions_for(plan)[0].window().start == time_of("2027-10-30T22:00Z")
+  plan.rules[0].kind = :hours([night], zone_named("UTC"))
+  expect summary(plan) == "C0 never"
+}
+
+// Each test of random plans is run with a calendar and without, and with marks and without.
 fn random_plan(seed: u64) -> Plan {
   plan = model.random_plan(seed)
   with_rules = model.with_calendar(plan, seed)
-  each(plan, with_rules, model.with_margin(with_rules, seed))
+  drawn = each(plan, with_rules, model.with_margin(with_rules, seed))
+  each(drawn, model.with_rounding(drawn, seed))
 }
 
 fn Suggestion.window(self) -> Window { @slot else panic("a random plan always has room") }
@@ -184,7 +246,8 @@ test "each slot is the first that trying every second would find" (seed: u64) {
     while time < start + length + plan.margin {
       changes =
         Set.of(model.under_way(plan, time) + model.under_way(revised, time) + [suggestion.change])
-      if threatened.has_any(Set.of(model.endangered(plan, changes.keys())))
+      if start % plan.rounding != 0
+          or threatened.has_any(Set.of(model.endangered(plan, changes.keys())))
           or (start <= time < start + length and rules.any(rule => model.forbids(rule, time))) {
         start += 1
         time = start - plan.margin

@@ -44,6 +44,16 @@ pub fn Window.moved_to(self, start: Time) -> Window? {
   Window { start, end: try Time.of(start + (@end - @start)) }
 }
 
+// Slots start on marks that are this many seconds apart, from each whole hour in UTC. Where slots
+// aren't rounded, every second is a mark.
+pub type Rounding = Int where 1 <= it <= 3600 and 3600 % it == 0
+
+// Starts the window on the first mark that's no earlier than a time.
+pub fn Window.moved_to_mark(self, earliest: Time, rounding: Rounding) -> Window? {
+  if rounding == 1 { return @moved_to(earliest) }  // A plan without marks pays for no division.
+  @moved_to(try Time.of(earliest.round_up(rounding)))
+}
+
 // Adds some seconds at each end. Nothing ever happens outside the years 0 to 9999, so it stops
 // there.
 pub fn Window.widened(self, margin: Size) -> Window {

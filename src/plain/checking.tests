@@ -149,7 +149,10 @@ fn Checker.slot(self, change: ChangeId, bookings: [(ChangeId, Window)]) -> Windo
   has_hours = @has_hours(change)
   loop {
     if has_hours and slot.start - planned.start > 366 * 86_400 { return none }
-    if rules.filter_map(rule => model.forbidden_until(slot, rule)).first() is some(end) {
+    past_mark = slot.start.floor_mod(3600) % @plan.rounding
+    if past_mark > 0 {
+      slot = try planned.moved_to(Time.of(slot.start - past_mark + @plan.rounding) else return none)
+    } else if rules.filter_map(rule => model.forbidden_until(slot, rule)).first() is some(end) {
       slot = try planned.moved_to(end)
     } else if @end_of_danger(change, bookings, times, slot) is some(end) {
       slot = try planned.moved_to(Time.of(end + @plan.margin) else return none)

@@ -16,11 +16,12 @@ pub data Plan {
   changes: List<Change>,
   rules: List<Rule> = [],
   margin: Size = 0,
+  rounding: Size = 1,
 }
 
 // Returns the same plan in the program's own form.
 pub fn Plan.packed(self) -> plan.Plan {
-  var packed = plan.Plan { margin: @margin }
+  var packed = plan.Plan { margin: @margin, rounding: @rounding }
   for service in @services {
     packed.services.push(service.name)
     for need in service.needs { packed.needs.push(need) }
