@@ -17,6 +17,7 @@ import ./risks { Risks }
 //   hours nights Mon-Fri 20:00-06:00, Sat-Sun 00:00-00:00 in Europe/London
 //   freeze month-end from 2027-01-29T00:00Z to 2027-02-02T00:00Z for ledger
 //   margin 30 minutes
+//   round slots to 15 minutes
 //
 // Exits with 0 if all is clear, 1 for a collision or a breach of the calendar, 2 for a bad plan and
 // 3 if output was lost.

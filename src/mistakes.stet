@@ -8,6 +8,8 @@ pub type Mistake =
   | malformed_freeze
   | malformed_margin
   | second_margin
+  | malformed_rounding
+  | second_rounding
   | missing_name
   | bad_name(Text)
   | declared_twice(Text)
@@ -33,13 +35,17 @@ pub fn BadPlan.message(self) -> Text {
 
 fn Mistake.message(self) -> Text {
   match self {
-    :unknown_statement => "expected 'service', 'change', 'hours', 'freeze' or 'margin'"
+    :unknown_statement => "expected 'service', 'change', 'hours', 'freeze', 'margin' or 'round'"
     :malformed_service => "expected 'service NAME' or 'service NAME needs A, B | C'"
     :malformed_change => "expected 'change NAME from TIME to TIME stops A, B'"
     :malformed_hours => "expected 'hours NAME PERIOD, PERIOD in ZONE', and perhaps 'for A, B'"
     :malformed_freeze => "expected 'freeze NAME from TIME to TIME', and perhaps 'for A, B'"
     :malformed_margin => "expected 'margin N minutes', where N is a whole number from 0 to 1440"
     :second_margin => "a plan can only have one margin"
+    :malformed_rounding => {
+      "expected 'round slots to N minutes', where N is 1, 2, 3, 4, 5, 6, 10, 12, 15, 20, 30 or 60"
+    }
+    :second_rounding => "a plan can only have one 'round slots' line"
     :missing_name => "a name is missing"
     :bad_name(text) => "'{text}' isn't a name, which is one word without ',', '|' or '#'"
     :declared_twice(name) => "'{name}' is declared twice"

@@ -6,7 +6,6 @@ fn refusal(plan: [u8]) -> Text {
 }
 
 test refusal {
-  "server a"              => "line 1: expected 'service', 'change', 'hours', 'freeze' or 'margin'"
   "service a uses b"      => "line 1: expected 'service NAME' or 'service NAME needs A, B | C'"
   "change c"              => "line 1: expected 'change NAME from TIME to TIME stops A, B'"
   "service a|b"           => "line 1: 'a|b' isn't a name, which is one word without ',', '|' or '#'"
@@ -14,6 +13,9 @@ test refusal {
   "service a needs a | a" => "line 1: 'a' is listed twice"
   [255]                   => "the plan isn't UTF-8"
 }
+
+expect refusal("server a")
+  == "line 1: expected 'service', 'change', 'hours', 'freeze', 'margin' or 'round'"
 
 test "a need with no alternative is refused" {
   needs = each("", ",", "a,", ", a", "a, , a", "|")
@@ -58,4 +60,26 @@ test "a bad margin is refused, and so is a second one" {
   expect refusal("margin 0 minutes\nservice a\nmargin 0 minutes\nmargin 1 minutes")
     == "line 3: a plan can only have one margin"
   expect refusal("service a\nmargin 1440 minutes") == "accepted"
+}
+
+test "a bad rounding is refused, and so is a second one" {
+  rest = each(
+    "",
+    "slots to 15",
+    "to 15 minutes",
+    "changes to 15 minutes",
+    "slots to 1 minute",
+    "slots to 1 hours",
+    "slots to -15 minutes",
+    "slots to +15 minutes",
+    "slots to 7.5 minutes",
+    "slots to {"9".repeat(30)} minutes",
+    "slots to 15 minutes for a",
+  )
+  numbers = "1, 2, 3, 4, 5, 6, 10, 12, 15, 20, 30 or 60"
+  expect refusal("round {rest}")
+    == "line 1: expected 'round slots to N minutes', where N is {numbers}"
+  line = "round slots to 1 minutes"
+  expect refusal("margin 0 minutes\n{line}\nservice a\n{line}\n{line}")
+    == "line 4: a plan can only have one 'round slots' line"
 }

@@ -333,6 +333,7 @@ pub fn text_of(plan: Plan) -> Text {
   }
 
   if plan.margin > 0 { text.add("margin {plan.margin / 60} minutes\n") }
+  if plan.rounding > 1 { text.add("round slots to {plan.rounding / 60} minutes\n") }
   for rule in plan.rules {
     text.add(match rule.kind {
       :freeze(window) => "freeze {rule.name} {format_window(window)}"

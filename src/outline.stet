@@ -6,8 +6,8 @@ import ./calendar { Margin, Rule }
 import ./cursor { Cursor, Word, check_word, text_of }
 import ./mistakes { Mistake, hides_a_line }
 import ./names { Names, add_part }
-import ./rule_lines { RuleLine, read_freeze, read_hours, read_margin }
-import ./window { Time, Window, parse_time, parse_usual_time, usual_time_size }
+import ./rule_lines { RuleLine, read_freeze, read_hours, read_margin, read_rounding }
+import ./window { Rounding, Time, Window, parse_time, parse_usual_time, usual_time_size }
 
 // `lists` has a line for each line of the plan. One that declares something begins with one of
 // these.
@@ -17,6 +17,7 @@ pub const change_with_stops: u8 = 'c'
 pub const bare_rule: u8 = 'r'
 pub const rule_with_scope: u8 = 'f'
 pub const margin_line: u8 = 'm'
+pub const rounding_line: u8 = 'o'
 
 // Lines count from 1 in each piece of the plan.
 pub data Flaw { line: Int, mistake: Mistake }
@@ -32,6 +33,7 @@ pub data Outline {
   rule_names: Names = Names(),
   rules: List<Rule> = [],
   margins: List<Margin> = [],
+  roundings: List<Rounding> = [],
   lists: List<u8> = [],
   is_utf8: Bool = true,
   comment_flaw: Flaw? = none,  // The first in a comment.
@@ -89,6 +91,10 @@ fn Outline.add_calendar_line(edit self, statement: Str) {
     "margin" => {
       @margins.push(read_margin(words))
       @lists.push(margin_line)
+    }
+    "round" => {
+      @roundings.push(read_rounding(words))
+      @lists.push(rounding_line)
     }
     else => fail Mistake.unknown_statement
   }

@@ -6,8 +6,8 @@ import ./directory { Directory }
 import ./mentions { Mentions, look_up }
 import ./mistakes { BadPlan, Mistake }
 import ./outline {
-  Flaw, Outline, bare_rule, bare_service, change_with_stops, margin_line, rule_with_scope,
-  service_with_needs,
+  Flaw, Outline, bare_rule, bare_service, change_with_stops, margin_line, rounding_line,
+  rule_with_scope, service_with_needs,
 }
 import ./plan { ChangeId, Plan, RuleId, ServiceId }
 
@@ -82,6 +82,7 @@ type Draft {
   plan: Plan = Plan {},
   lists: List<List<u8>> = [],  // For each piece.
   margin_count: Size = 0,
+  rounding_count: Size = 0,
   is_utf8: Bool = true,
   comment_flaw: Flaw? = none,
   name_flaw: Flaw? = none,
@@ -105,6 +106,8 @@ fn Draft.add(edit self, take found: Outline) {
   @plan.rules.append(take found.rules)
   if found.margins.first() is some(margin) { @plan.margin = margin }
   @margin_count += found.margins.size
+  if found.roundings.first() is some(rounding) { @plan.rounding = rounding }
+  @rounding_count += found.roundings.size
   if not found.is_utf8 { @is_utf8 = false }
   if @comment_flaw is none { @comment_flaw = @locate(@lists.size, found.comment_flaw) }
   if @name_flaw is none { @name_flaw = @locate(@lists.size, found.name_flaw) }
@@ -144,6 +147,7 @@ fn Draft.finish(take self) -> Plan {
     repeated_change.map(id => @change_flaw(id, :declared_twice(@plan.changes.text(id)))),
     repeated_rule.map(id => @rule_flaw(id, :declared_twice(@plan.rule_names.text(id)))),
     @second_margin(),
+    @second_rounding(),
   ])
 
   refuse_first([
@@ -205,6 +209,11 @@ fn Draft.rule_flaw(self, id: RuleId, take mistake: Mistake) -> Flaw {
 fn Draft.second_margin(self) -> Flaw? {
   if @margin_count < 2 { return none }
   Flaw { line: @line_of([margin_line], 1), mistake: :second_margin }
+}
+
+fn Draft.second_rounding(self) -> Flaw? {
+  if @rounding_count < 2 { return none }
+  Flaw { line: @line_of([rounding_line], 1), mistake: :second_rounding }
 }
 
 // Finds the line of a declaration, given its position among those that have these tags.

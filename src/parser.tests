@@ -120,6 +120,16 @@ test "a zone is one of IANA's" {
   expect mistake_in("hours h Mon 20:00-06:00 in {name}") == :unknown_zone(name)
 }
 
+test "slots can be rounded to just the numbers of minutes that divide an hour" {
+  minutes = each(0..=121)
+  line = "round slots to {minutes} minutes"
+  if [1, 2, 3, 4, 5, 6, 10, 12, 15, 20, 30, 60].has(minutes) {
+    expect parse("{line}\nservice a").rounding == 60 * minutes
+  } else {
+    expect mistake_in(line) == :malformed_rounding
+  }
+}
+
 test "a window needs real times, in order" {
   expect mistake_in("change d from 2027-01-16T22:00 to 2027-01-16T23:00Z stops a")
     == :bad_time("2027-01-16T22:00")
@@ -179,6 +189,7 @@ const scraps: List<Text> = [
   " for ",
   " in ",
   "\nmargin 5 minutes\n",
+  "\nround slots to 5 minutes\n",
   "-",
   "\nfreeze r0 {hour}\n",
 ]
@@ -188,7 +199,8 @@ test "a damaged plan is read or refused just as the plain version would" (seed: 
   var rng = random.new(seed)
   valid = model.without_stand_ins(drawn)
   with_rules = model.with_hours(model.with_margin(model.with_calendar(valid, seed), seed), seed)
-  var input = model.text_of(each(drawn, valid, with_rules)).into_bytes()
+  rounded = model.with_rounding(with_rules, seed, 60)
+  var input = model.text_of(each(drawn, valid, with_rules, rounded)).into_bytes()
   for _ in 0..rng.between(0, 4) {
     var at = rng.between(0, input.size)
     if rng.chance(0.6) {

@@ -59,6 +59,27 @@ test "a plan with marks gets the plain version's report" (seed: u64) {
   expect page.text.utf8_lossy() == checking.report(plan)
 }
 
+test "a plan with marks and hours gets the plain version's report" (seed: u64) {
+  set_time_limit(120s)
+  drawn = model.without_stand_ins(each(model.random_plan(seed), model.layered_plan(seed)))
+  plan = model.with_hours(model.with_calendar(model.with_margin(drawn, seed), seed), seed)
+  expect_plain_report(model.text_of(model.with_rounding(plan, seed, 60)))
+}
+
+// Returns the number of slots, and all the other sections.
+fn all_but_slots(plan: plans.Plan) -> (Size, Text) {
+  outcome = write_report(Risks(plan.packed()), Page {})
+  text = outcome.output.text.utf8_lossy()
+  (before, rest) = text.cut_text(advice_heading)
+  (outcome.suggestions.size, "{before}{(rest else "").cut_text("\n\n").1 else ""}")
+}
+
+test "rounding changes nothing but the slots" (seed: u64) {
+  drawn = model.layered_plan(seed)
+  plan = each(drawn, model.with_margin(model.with_calendar(drawn, seed), seed))
+  expect all_but_slots(model.with_rounding(plan, seed)) == all_but_slots(plan)
+}
+
 test "a wide plan with a calendar gets the plain version's report" {
   set_time_limit(120s)
   seed: u64 = each(1, 2, 3, 4)

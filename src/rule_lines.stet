@@ -3,7 +3,7 @@ import tzdata
 import ./calendar { Margin, Rule, most_margin_minutes }
 import ./hours { Hours, Minute, Period, Weekday }
 import ./mistakes { Mistake, check_name }
-import ./window { Time, Window, parse_time }
+import ./window { Rounding, Time, Window, parse_time }
 
 // `scope` is the list that comes after `for`. Its services are looked up in the second pass.
 pub data RuleLine { name: Text, rule: Rule, scope: Text? }
@@ -33,6 +33,12 @@ pub fn read_hours(words: [Str]) -> RuleLine {
 pub fn read_margin(words: [Str]) -> Margin {
   [_, digits, "minutes"] = words else fail Mistake.malformed_margin
   60 * (digits.parse_digits_max(10, most_margin_minutes) else fail Mistake.malformed_margin)
+}
+
+pub fn read_rounding(words: [Str]) -> Rounding {
+  [_, "slots", "to", digits, "minutes"] = words else fail Mistake.malformed_rounding
+  minutes = digits.parse_digits_max(10, 60) else fail Mistake.malformed_rounding
+  Rounding.of(60 * minutes) else fail Mistake.malformed_rounding
 }
 
 // Reads one such as `Sat 22:00-06:00` or `Mon-Fri 20:00-06:00`.

@@ -46,6 +46,15 @@ pub fn parse(input: [u8]) -> Plan {
       if replace(edit has_margin, true) { fail Mistake.second_margin }
       plan.margin = 60 * (number.to_int() else panic("it's a number"))
     }
+    "round" => {
+      [_, "slots", "to", number, "minutes"] = words else fail Mistake.malformed_rounding
+      if not (number.to_u64() is some(1..=6 | 10 | 12 | 15 | 20 | 30 | 60)) {
+        fail Mistake.malformed_rounding
+      }
+
+      if plan.rounding > 1 { fail Mistake.second_rounding }
+      plan.rounding = 60 * (number.to_int() else panic("it's a number"))
+    }
     else => fail Mistake.unknown_statement
   })
 
