@@ -37,11 +37,28 @@ python3 "$here/../bench/bank.py" --apps 50 --changes 3000 --nights 160 --hours-a
 check "$office"
 python3 "$here/judge.py" plan report
 
+check "$office
+round slots to 60 minutes"
+python3 "$here/judge.py" plan report
+
 python3 "$here/../bench/bank.py" --nights 364 --hours-apart 24 > bank
 check "$office"
 expect_lines 5000 '^  CHG-[0-9]* from'
 expect_slots_to_clear
 STET_CORES=1 "$PROGRAM" plan | cmp - report
+
+# Rounding changes nothing but the slots.
+sed '/^Later slots to try:$/,/^$/d' report > unrounded
+check "$office
+round slots to 20 minutes"
+sed '/^Later slots to try:$/,/^$/d' report | cmp - unrounded
+expect_lines 5000 '^  CHG-[0-9]* from [^ ]*:[024]0Z to'
+expect_slots_to_clear
+
+# No mark is ever within these hours.
+check 'hours short Mon-Sun 20:10-20:50 in Europe/London
+round slots to 60 minutes'
+expect_lines 40000 'has no safe slot within its hours in the next 366 days$'
 
 check "$nights
 freeze year from 2027-01-01T00:00Z to 2028-01-02T00:00Z

@@ -14,6 +14,7 @@ import zoneinfo
 needs, windows, stops = {}, {}, {}
 rules = {}  # For each, a test of whether a window breaks it, and its services.
 dependents = collections.defaultdict(list)
+marks = set(range(3600))  # The seconds of an hour at which a slot may start.
 
 
 def seconds(time):
@@ -45,6 +46,9 @@ def read_plan(path):
     for line in open(path):
         kind, name, *rest = line.split()
         if kind == "margin":
+            continue
+        if kind == "round":
+            marks.intersection_update(range(0, 3600, 60 * int(rest[1])))
             continue
         if kind in ("hours", "freeze"):
             text, _, scope = " ".join(rest).partition(" for ")
@@ -172,6 +176,7 @@ def judge_slots(slots, times):
     for change, (start, end) in slots.items():
         planned = windows[change]
         assert start > planned[0] and end - start == planned[1] - planned[0], f"the slot of {change}"
+        assert start % 3600 in marks, f"the slot of {change} starts between marks"
         booked.book([(change, (start, end))])
 
     # More changes never endanger less, so this covers every choice of suggestions.
