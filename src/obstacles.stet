@@ -3,7 +3,7 @@ import ./breaches { Binding }
 import ./calendar { most_days_later }
 import ./hours { Hours, day, week }
 import ./plan { Plan, RuleId }
-import ./window { Time, Window, last_time }
+import ./window { Time, Window, is_mark, last_time }
 
 pub type Obstacles {
   windows: List<Window>,  // Freezes, and dangers with their margins, in order of their starts.
@@ -63,14 +63,16 @@ pub fn Obstacles.new(
   Obstacles { windows, hours, latest_start }
 }
 
-spec fn is_moved(slot: Window, from: Window) -> Bool { slot == from or slot.postpones(from) }
+spec fn is_moved(plan: Plan, slot: Window, from: Window) -> Bool {
+  slot == from or (slot.postpones(from) and is_mark(slot.start, plan.rounding))
+}
 
 // Moves a slot later until it's clear of them all. It mustn't start before the last one returned.
 pub fn Obstacles.first_clear(edit self, plan: Plan, from: Window) -> Window? {
   proved require @are_ready_for(from)
   claim @are_same(old self)
   claim if result is some(slot) {
-    is_moved(slot, from) and @are_ready_for(slot) and @leave_clear(plan, slot)
+    is_moved(plan, slot, from) and @are_ready_for(slot) and @leave_clear(plan, slot)
   }
 
   var slot = from
@@ -88,7 +90,7 @@ pub fn Obstacles.first_clear(edit self, plan: Plan, from: Window) -> Window? {
 
 fn Obstacles.first_in_hours(edit self, plan: Plan, from: Window) -> Window? {
   claim @are_same(old self) and @passed == old @passed
-  claim if result is some(slot) { is_moved(slot, from) and @are_in_hours(plan, slot) }
+  claim if result is some(slot) { is_moved(plan, slot, from) and @are_in_hours(plan, slot) }
 
   var slot = from, since = from.start
   while slot.start <= @latest_start {

@@ -24,8 +24,8 @@ pub data Outcome<T> {
 
 // Writes the report while it's being worked out.
 pub fn write_report<T: Output + Owned>(risks: Risks, take output: T) -> Outcome<T> {
-  // Each slot is later and just as long, breaks no rule that binds its change, and is safe in every
-  // second with all that's booked then. Putting the slots into words is only tested.
+  // Each slot is later and just as long, starts on a mark, breaks no rule that binds its change,
+  // and is safe in every second with all that's booked then. Putting it into words is only tested.
   claim if succeeds { are_safe(risks.plan, result.suggestions) }
 
   // A plan is never called safe if any changes endanger a service, however many it takes.

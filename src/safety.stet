@@ -7,18 +7,19 @@ import ./meaning {
 }
 import ./plan { ChangeId, Plan, ServiceId }
 import ./slots { Suggestion }
-import ./window { Time }
+import ./window { Time, is_mark }
 
 pub spec fn are_safe(plan: Plan, suggestions: [Suggestion]) -> Bool {
   are_allowed(plan, suggestions) and every time: Time { are_safe_at(plan, suggestions, time) }
 }
 
-// Each slot is later and just as long, and breaks no rule that binds its change.
+// Each slot is later and just as long, starts on a mark, and breaks no rule that binds its change.
 pub spec fn are_allowed(plan: Plan, suggestions: [Suggestion]) -> Bool {
   every suggestion in suggestions {
     if suggestion.slot is some(slot) {
       plan.windows.get(suggestion.change) is some(planned)
         and slot.postpones(planned)
+        and is_mark(slot.start, plan.rounding)
         and keeps_calendar(plan, suggestion.change, slot)
     }
   }

@@ -19,7 +19,7 @@ import ./periods { any_covers, shared_periods }
 import ./plan { ChangeId, NeedId, Plan, ServiceId }
 import ./risks { Risks, is_cut_or_down }
 import ./survivors { survives }
-import ./window { Time, Window, last_time }
+import ./window { Time, Window, is_mark, last_time }
 
 // The change can join any group that's booked for this time, and add only what it takes down alone.
 pub spec fn can_join(risks: Risks, bookings: Bookings, change: ChangeId, time: Time) -> Bool {
@@ -41,6 +41,7 @@ pub fn find_slot(
     risks.plan.windows.get(change) is some(window) and slot.postpones(window)
   }
 
+  claim if result is some(slot) { is_mark(slot.start, risks.plan.rounding) }
   claim if result is some(slot) { keeps_calendar(risks.plan, change, slot) }
   claim if result is some(slot) {
     every danger in known_dangers { not danger.overlaps(slot) }
@@ -59,6 +60,7 @@ pub fn find_slot(
   spec all = obstacles
   loop {
     invariant slot.postpones(planned) and obstacles.are_same(all) and obstacles.are_ready_for(slot)
+    invariant is_mark(slot.start, rounding)
 
     slot = try obstacles.first_clear(risks.plan, slot)
     danger = hidden_danger(risks, bookings, change, hazards.doubted, slot.widened(margin)) else {

@@ -48,8 +48,22 @@ pub fn Window.moved_to(self, start: Time) -> Window? {
 // aren't rounded, every second is a mark.
 pub type Rounding = Int where 1 <= it <= 3600 and 3600 % it == 0
 
+pub spec fn is_mark(time: Time, rounding: Rounding) -> Bool {
+  opaque
+  time.floor_mod(3600) % rounding == 0
+}
+
 // Starts the window on the first mark that's no earlier than a time.
 pub fn Window.moved_to_mark(self, earliest: Time, rounding: Rounding) -> Window? {
+  claim if result is some(moved) {
+    is_mark(moved.start, rounding)
+      and earliest <= moved.start < earliest + rounding
+      and moved.end - moved.start == @end - @start
+  }
+
+  // It stays where it's asked for, if that's a mark.
+  claim if is_mark(earliest, rounding) { result == @moved_to(earliest) }
+
   if rounding == 1 { return @moved_to(earliest) }  // A plan without marks pays for no division.
   @moved_to(try Time.of(earliest.round_up(rounding)))
 }
