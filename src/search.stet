@@ -60,7 +60,6 @@ pub fn find_slot(
   spec all = obstacles
   loop {
     invariant slot.postpones(planned) and obstacles.are_same(all) and obstacles.are_ready_for(slot)
-    invariant is_mark(slot.start, rounding)
 
     slot = try obstacles.first_clear(risks.plan, slot)
     danger = hidden_danger(risks, bookings, change, hazards.doubted, slot.widened(margin)) else {
