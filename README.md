@@ -72,6 +72,22 @@ indirectly, even one alternative of several. Without `for`, it binds every chang
 The zones are built into the program, from Stet's copy of IANA's database. **If a country changes
 its clocks' rules, build the program again with a newer Stet.**
 
+## Rounded slots
+
+If your booking form only takes some starts, add one line like this, anywhere in a plan:
+
+    round slots to 15 minutes
+
+The number is 1, 2, 3, 4, 5, 6, 10, 12, 15, 20, 30 or 60. It sets *marks* that many minutes apart,
+from each whole hour in UTC, whatever zone your hours are in. A slot that would start between two
+marks is put off to the next, and its end by just as much. So 01:07 to 03:27 becomes 01:15 to 03:35.
+
+**If it wouldn't be safe there, or would break a rule, it goes on to the first mark that will do.**
+Its margin counts too. So a slot may move by more than rounding it by hand would, even to another
+night, and a change that only fits its hours between marks has no slot.
+
+The line changes only the slots. Planned windows aren't rounded, and may start between marks.
+
 ## The report
 
 This is the report on examples/bank.plan. Its times are in UTC, and `a -> b` means that a needs b.
@@ -111,7 +127,8 @@ the breaches too.
 
 A change with a breach has to move, so it makes no other change move, though its collisions are still
 listed. A slot is the earliest that's later, just as long, safe, and breaks no rule that binds its
-change. If any hours bind the change, it has to start within 366 days of the planned start.
+change. If slots are rounded, it's the earliest of those that start on a mark. If any hours bind the
+change, it has to start within 366 days of the planned start.
 
 You can take any of the suggested slots and leave the rest, without creating a new outage. If you
 take them all, no collision or breach is left, unless the report says that a change has no safe slot.
@@ -177,6 +194,8 @@ Proved, for every plan, of the code that the command runs:
   binds it and forbids some second of its window (the claim on `Risks`). A report counts no breach
   just if there's none (`write_report`).
 - **No slot breaks a rule** that binds its change, in any second (`write_report`).
+- **Every slot starts on a mark,** if slots are rounded (`write_report`). All that's proved of slots
+  here is proved of their rounded times.
 - **Each suggested slot** is later than the planned window, and just as long. In every second of it,
   no service is endangered that depends on the change and survives it alone. That's with any or all
   of the changes that are booked then, in planned windows or other slots, in any batch
@@ -208,13 +227,15 @@ Only tested, against plain models on random inputs and on cases written by hand:
   them all leaves no collision or breach.
 - Margins, the limit of 366 days, which changes have to move, the order of the breaches, and the
   service that's named after `for`.
+- A rounded slot is at the first mark that will do, and rounding changes nothing but the slots.
 - The exit code, and the report's words. Those are byte for byte the plain version's on random plans
   of up to 640 services, with enough changes to move that they fill more than a strip of 128.
 
 The scripts in test/ run large plans through the real vector instructions and on real cores.
 test/judge.py works from the plan alone. It checks every collision, chain and slot in the bank's year
 and in six more crowded banks, and that no collision is missing, but not that a slot is the earliest.
-It also checks the breaches and slots of a bank with a calendar by Python's own time zones, but not
-their margins. test/calendar.sh sets a time limit on the bank's year with four different calendars.
+It also checks the breaches and slots of a bank with a calendar by Python's own time zones, with and
+without rounding, but not their margins. test/calendar.sh sets a time limit on the bank's year with
+six different calendars, two of which round their slots.
 Other scripts set time limits on needs with very many alternatives, and on very long collisions, and
 check that a service that stands in for itself is refused at its line in a large plan.
