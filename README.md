@@ -172,9 +172,9 @@ Three kinds of plan take much longer than their size suggests:
 
 ## What's proved, and what's tested
 
-The claims are in the words of src/meaning.stet and src/safety.stet, which say what a plan means and
-are never run. Changes *endanger* a service if they take it down together, but none does alone. In
-those words too, a longer cycle keeps itself up.
+Changes *endanger* a service if they take it down together, but none does alone. The proofs go by
+the plan as it's written, so **they don't cover an outage that a longer cycle hides,** as with the
+routers above. src/meaning.stet and src/safety.stet define the words that the claims use.
 
 Proved, for every plan, of the code that the command runs:
 - **Windows.** Two overlap just if they share a second, so those that only touch don't.
@@ -183,38 +183,40 @@ Proved, for every plan, of the code that the command runs:
   itself never gets a report (the claim in src/main.stet). So a service that has lost all the other
   alternatives of a need is down (`no_service_keeps_itself_up`). The search for such a service finds
   one just if there is one (`Plan.first_stand_in`). The refusal's line and words are only tested.
-- **The closure** has one service depend on another just if a walk through the graph leads there,
-  even with cycles (`close`). The vector code multiplies by it exactly, in every lane (`multiply`).
-- **Each change's reach** is just what it takes down alone, and just the links that it cuts
-  (`Reach.new`). The outage that's worked out for a group of changes is exact too (`Outage.apply`).
-- **No outage is missed.** Whenever changes endanger a service, however many it takes, their batch
-  has a collision with that service and that second (`check`). If a report counts no collision,
-  nothing is ever endangered (`write_report`).
-- **Every breach is found,** and none is made up. A change is listed with a rule just if the rule
+- **Indirect dependencies** are just those that a plain graph search finds, even with cycles
+  (`close`). The vector code that applies them is exact too (`multiply`).
+- **What goes down** is worked out exactly, for each change alone (`Reach.new`) and for a group of
+  changes (`Outage.apply`). So are the alternatives that a change takes from services that survive.
+- **No endangered service is missed.** In every second that changes endanger a service, however many
+  it takes, a collision is found with that service and that second (`check`). If a report counts no
+  collision, nothing is ever endangered (`write_report`). That a collision names the right changes
+  is only tested.
+- **Every breach is found,** and none is made up. A change has a breach of a rule just if the rule
   binds it and forbids some second of its window (the claim on `Risks`). A report counts no breach
   just if there's none (`write_report`).
-- **No slot breaks a rule** that binds its change, in any second (`write_report`).
-- **Every slot starts on a mark,** if slots are rounded (`write_report`). All that's proved of slots
-  here is proved of their rounded times.
-- **Each suggested slot** is later than the planned window, and just as long. In every second of it,
-  no service is endangered that depends on the change and survives it alone. That's with any or all
-  of the changes that are booked then, in planned windows or other slots, in any batch
-  (`write_report`). So whichever suggestions you take, a service is only down if the changes that
-  stayed take it down anyway, or one change does so alone (`no_choice_creates_an_outage`).
+- **Each slot is later and just as long** as its planned window. It breaks no rule that binds its
+  change, and it starts on a mark if slots are rounded (`write_report`).
+- **No slot creates an outage,** rounded or not. Whichever suggestions you take, a service is only
+  down if the changes that stayed take it down anyway, or one change does so alone
+  (`no_choice_creates_an_outage`). Nor does a slot fall in a collision over a service that depends on
+  its change and survives that change alone (`write_report`). This is proved for the slot itself.
+  Its margin is only tested, and so is that a change gets a slot at all.
 
 Where the proofs stop:
-- They begin with the plan that the parser gives, and end with the collisions, breaches and slots that
-  are handed over to be put into words.
+- They begin once the plan has been read, and end with the collisions, breaches and slots that are
+  found. That the report prints just those is only tested. That includes replacing the slots that
+  were worded early, when they turn out to run into a later batch.
+- Whether a given second is within some hours is only tested. The claims and the code share the
+  functions that say which minutes of the week a period has, and where in the week the clocks are.
 - They're about runs that finish. That the program never panics or hangs is only tested.
 - They take Stet's word that work on several cores gives the results of a plain loop, and for each
   zone's offsets from UTC.
-- The claims about hours share two short functions with the code, so those are only tested: which
-  minutes of the week a period has, and where in the week the clocks are at a given second.
 
 Checked on every run, by tests in the code that the proofs rely on. If one failed, the program would
 panic before the report's last line:
-- src/culprits.stet isn't proved. When it finds a service safe, src/survivors.stet confirms that by a
-  check that is. When it names culprits in the sweep, their collision has to have that service then.
+- src/culprits.stet, which picks the changes to blame for a service, isn't proved. When it finds the
+  service safe, a proved check in src/survivors.stet confirms that. When it blames some changes for a
+  service that no collision explains yet, their collision has to have that service at that time.
 - The windows of a collision's changes overlap, by the rule that's proved above.
 - The plan's lists agree in their sizes, each grouped list gets the items that were counted for it,
   and every batch's results arrive, in order.
