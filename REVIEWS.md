@@ -48,3 +48,56 @@ README.md or NOTES.md names each of these gaps. I saw each one, and each could h
 
 A later slot can also complete a three-change outage within an earlier slot's margin. I saw that,
 but the last ticket settles it, so it needs no decision.
+
+## 2027-01-09, at 077014d: one bug, of speed
+
+### Bug: slots take minutes when many services each name the same redundant pair
+
+This plan has 28,000 applications behind two firewalls, which are changed in turn on most nights:
+
+    awk 'BEGIN {
+      print "service fw-a\nservice fw-b"
+      print "hours nights Mon-Fri 20:00-06:00 in Europe/London"
+      for (a = 0; a < 28000; a++) print "service app-" a " needs fw-a | fw-b"
+      for (n = 0; n < 336; n++) {
+        day = sprintf("2027-%02d-%02dT", 1 + int(n / 28), 1 + n % 28)
+        print "change A-" n " from " day "20:00Z to " day "21:00Z stops fw-a"
+        print "change B-" n " from " day "22:00Z to " day "23:00Z stops fw-b"
+      }
+    }' > plan
+
+**The right answer** is a 13 KB report, with 192 breaches and their slots, within seconds. The plan
+has as many services as README.md's bank, and 672 changes to its 40,000, and README.md gives that bank
+0.5 s when every change has to move. It writes its needs as README.md's first example does. It has
+no collision, so it's none of the three kinds of plan that README.md calls slow.
+
+**The program** printed the right report, but took **109 s and 890 MB** on an idle machine with four
+cores. With `service fw needs fw-a | fw-b`, and each application needing `fw`, it prints the same
+breaches and slots in 0.01 s and 13 MB. Other forms of the same plan:
+
+| Plan | Changes that move | Time |
+|-|-|-|
+| without the hours | 0 | 0.2 s |
+| with a freeze for January 2027 in place of the hours | 56 | 70 s |
+| without the hours, and each `B` starting at 20:30, so that it collides | 336 | 204 s, or 1 s with `fw` |
+| with 10,000 applications | 192 | 16 s |
+
+It shows in the bank's year too (`--nights 364 --hours-apart 24`, with hours, a freeze and a margin).
+With `fw-a | fw-b` added to its hosts, arrays and applications' services, and those two changed
+nightly, it took 6 s, or 12 s with one retirement "until 9999". With `fw`, both take about 0.1 s.
+
+### What else I tried, and found nothing in
+
+- 1,290 random banks of up to 4,000 changes, with calendars, margins and rounding, and 740,000 slots
+  in all. Each report stayed the same on one core, with up to 400,000 idle services added to change
+  the batches, with its kinds of line interleaved and respaced, and with long accented names. Those
+  without hours were also moved back 400 years. Where every change that had to move got a slot, taking
+  them all cleared the plan. A mistake put at a random line was always refused at that line.
+- Pipes that don't block, stopping and resuming the program, closed input or output, output that hits
+  a size limit, a report added to its own plan, odd arguments, and lines of only Unicode spaces.
+- A plan replaced while it was read, 100 times by renaming and 100 by rewriting. Each run gave the
+  right report or was refused. A rewrite can still be read cut short, which is gap 1 above.
+- Other large shapes: rings, ladders, grids, waves of 100 hosts, the core switches changed 700 times,
+  and 40,000 changes to one pair. Each took under 5 s.
+
+The five gaps above are still for the owner to decide. I have none to add.
