@@ -2,7 +2,7 @@ import ./parser
 import ./window { first_time }
 
 fn empty_bookings() -> Bookings {
-  Bookings(Graph(parser.parse("service a\nservice b\nservice db needs a | b")))
+  Bookings(Graph(parser.parse("service a\nservice b\nservice db needs a | b\n")))
 }
 
 test "a link's cuts are found in whatever order they came" (ends: List<u8>, after: u8) {

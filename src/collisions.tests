@@ -87,7 +87,7 @@ test "each of many pairs is found though its service is stopped outright" {
     }
   }
 
-  found = collisions_in(reading.parse("{text}service spare"))
+  found = collisions_in(reading.parse("{text}service spare\n"))
   expect found.flat_map(collision => collision.services)
     == model.ids_below(70).filter(n => n % 3 != 0).map(n => ServiceId(3 * n))
 }

@@ -25,7 +25,7 @@ test "the halves of a pair may be changed back to back" with scenarios {
     change second from 2027-01-16T18:00-05:00 to 2027-01-16T19:00-05:00 stops b
     """
   with_tool(() => {
-    expect run_command("", input: input)
+    expect run_command("", input: "{input}\n")
       == CommandResult { stdout: "0 collisions among 2 changes and 3 services.\n" }
   })
 }
@@ -100,7 +100,7 @@ fn run_night(services: Str, first_stop: Str, second_stop: Str) -> CommandResult 
     change C1 from 2027-01-16T22:00Z to 2027-01-17T01:00Z stops {first_stop}
     change C2 from 2027-01-16T23:00Z to 2027-01-17T02:00Z stops {second_stop}
     """
-  run_command("", input: input)
+  run_command("", input: "{input}\n")
 }
 
 fn lost_database(first_half: Str) -> CommandResult {
@@ -187,7 +187,7 @@ const month_end = "freeze month-end from 2027-01-29T00:00Z to 2027-02-02T00:00Z"
 
 fn expect_report(input: Str, exit_code: u8, report: Str) {
   with_tool(() => {
-    expect run_command("", input: input) == CommandResult { exit_code, stdout: "{report}\n" }
+    expect run_command("", input: "{input}\n") == CommandResult { exit_code, stdout: "{report}\n" }
   })
 }
 
@@ -421,7 +421,7 @@ test "a slot between two marks is put off to the next" with scenarios {
     1 collision among 2 changes and 3 services.
     """
   with_tool(() => {
-    write_file("night.plan", input)
+    write_file("night.plan", "{input}\n")
     expect run_command("night.plan") == CommandResult { exit_code: 1, stdout: "{report}\n" }
   })
 }
@@ -517,7 +517,7 @@ const between_marks = """
   """
 
 test "a planned window between marks is no breach" with scenarios {
-  input = "{ledger}\nround slots to 15 minutes\n{between_marks}\n"
+  input = "{ledger}\nround slots to 15 minutes\n{between_marks}"
   expect_report(input, 0, "0 collisions among 2 changes and 3 services.")
 }
 

@@ -59,7 +59,7 @@ test "a bad margin is refused, and so is a second one" {
     == "line 1: expected 'margin N minutes', where N is a whole number from 0 to 1440"
   expect refusal("margin 0 minutes\nservice a\nmargin 0 minutes\nmargin 1 minutes")
     == "line 3: a plan can only have one margin"
-  expect refusal("service a\nmargin 1440 minutes") == "accepted"
+  expect refusal("service a\nmargin 1440 minutes\n") == "accepted"
 }
 
 test "a bad rounding is refused, and so is a second one" {

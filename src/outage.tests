@@ -11,7 +11,7 @@ fn lost_without(stops: Str) -> Text {
     service both needs a, b
     service ping needs pong | a
     service pong needs ping, either
-    change c from 2027-01-16T22:00Z to 2027-01-16T23:00Z stops {stops}
+    change c from 2027-01-16T22:00Z to 2027-01-16T23:00Z stops {stops}\n
     """)
   risks = Risks(plan)
   var outage = Outage(risks)

@@ -9,7 +9,7 @@ const hour = "from 1970-01-01T00:00Z to 1970-01-01T01:00Z"
 
 test "a plan may have comments, blank lines, CR LF and names that are declared later" {
   plan = parse(
-    "change c {hour} stops a,b # why\r\n\n service app\tneeds a|b , app\nservice a\nservice b"
+    "change c {hour} stops a,b # why\r\n\n service app\tneeds a|b , app\nservice a\nservice b\n"
   )
   expected = plans.Plan {
     services: [
@@ -27,11 +27,11 @@ test "a comment begins at the start of a line or after a space" {
   comment = each("#", "#why", "# needs b", "## a#b")
   space = each(" ", "\t")
   lines = ["", "service a{space}", "service b needs a{space}", "change c {hour} stops a{space}"]
-  expect parse("{comment}\n{lines.join("{comment}\n")}{comment}") == parse(lines.join("\n"))
+  expect parse("{comment}\n{lines.join("{comment}\n")}{comment}\n") == parse("{lines.join("\n")}\n")
 }
 
 fn mistake_in(line: Str) -> Mistake? {
-  _ = parse("service a\nchange c {hour} stops a\n{line}") catch problem {
+  _ = parse("service a\nchange c {hour} stops a\n{line}\n") catch problem {
     if problem is :on_line(3, mistake) { return mistake }
     return none
   }
@@ -90,8 +90,8 @@ test "a freeze is refused for the same mistakes as a change" {
 
 test "hours may have any spaces, and names that are keywords" {
   expect parse(
-    "hours in\tFri-Mon  20:00-06:00 ,Sat 00:00-00:00 in UTC for for # why\r\nservice for"
-  ) == parse("service for\nhours in Fri-Mon 20:00-06:00, Sat-Sat 00:00-00:00 in UTC for for")
+    "hours in\tFri-Mon  20:00-06:00 ,Sat 00:00-00:00 in UTC for for # why\r\nservice for\n"
+  ) == parse("service for\nhours in Fri-Mon 20:00-06:00, Sat-Sat 00:00-00:00 in UTC for for\n")
 }
 
 test "hours need periods, a zone and a name of their own" {
@@ -124,7 +124,7 @@ test "slots can be rounded to just the numbers of minutes that divide an hour" {
   minutes = each(0..=121)
   line = "round slots to {minutes} minutes"
   if [1, 2, 3, 4, 5, 6, 10, 12, 15, 20, 30, 60].has(minutes) {
-    expect parse("{line}\nservice a").rounding == 60 * minutes
+    expect parse("{line}\nservice a\n").rounding == 60 * minutes
   } else {
     expect mistake_in(line) == :malformed_rounding
   }
@@ -226,12 +226,12 @@ test "a repeat is found in a list of any length" {
   names = List.filled_by(size, id => "s{id}")
   services = names.map(name => "service {name}\n").join("")
   repeat = each("", " | s0", " | s{size - 1}")
-  expect_plain_reading("{services}service all needs {names.join(" | ")}{repeat}", 4096)
+  expect_plain_reading("{services}service all needs {names.join(" | ")}{repeat}\n", 4096)
 }
 
 test "only the first line may begin with a byte order mark" {
   input = each("\u{feff}service a", "\u{feff}", "\u{feff}\u{feff}service a", "\n\u{feff}service a")
-  expect_plain_reading(input, each(1, 2, 4096))
+  expect_plain_reading("{input}{each("", "\n")}", each(1, 2, 4096))
 }
 
 // A plan is never taken for another. This doesn't use the plain version, which could share a slip.

@@ -6,7 +6,7 @@ import ./window { Time, Window }
 
 // Each change is the service that it stops, its start and its end. Services a to e need nothing.
 pub fn sample(services: Str, changes: [(Str, Time, Time)]) -> Plan {
-  var plan = reading.parse("service a\nservice b\nservice c\nservice d\nservice e\n{services}")
+  var plan = reading.parse("service a\nservice b\nservice c\nservice d\nservice e\n{services}\n")
   for id, (name, start, end) in changes {
     stopped =
       plan.services.find_where(service => service.name == name) else panic("no such service")
