@@ -531,3 +531,57 @@ test "marks that don't divide an hour are refused, and so is a second rounding" 
       == refusal("line 7: a plan can only have one 'round slots' line")
   })
 }
+
+// Without its last two bytes, B stops db-1, and nothing collides.
+const export = """
+  service db-1
+  service db-12
+  service db-2
+  service ledger needs db-2 | db-12
+  change A from 2027-01-16T22:00Z to 2027-01-16T23:00Z stops db-2
+  change B from 2027-01-16T22:00Z to 2027-01-16T23:00Z stops db-12\n
+  """
+
+fn cut_short(line: Int) -> CommandResult {
+  refusal("line {line}: the last line has no line break, so the plan may have been cut short")
+}
+
+test "an export that's cut within its last name isn't called safe" with scenarios {
+  with_tool(() => {
+    expect run_command("", input: export[..export.size - 2]) == cut_short(6)
+  })
+}
+
+test "an export that's cut in a comment, in spaces or after a CR is refused" with scenarios {
+  with_tool(() => {
+    write_file("export.plan", "{export}\n# The second wee")
+    expect run_command("export.plan") == cut_short(8)
+    expect run_command("", input: "{export}  ") == cut_short(7)
+    expect run_command("-", input: export.replace("\n", "\r\n").trim_suffix("\n")) == cut_short(6)
+  })
+}
+
+test "a cut export with another mistake is refused for that one" with scenarios {
+  input = export[..export.size - 2].replace("needs db-2", "needs db-3")
+  with_tool(() => {
+    expect run_command("", input: input) == refusal("line 4: no service is named 'db-3'")
+    expect run_command("", input: "# Janu") == refusal("the plan has no services")
+  })
+}
+
+test "a whole export may end in CR LF" with scenarios {
+  report = """
+    Collision of A + B from 2027-01-16T22:00Z to 2027-01-16T23:00Z
+      Endangered: ledger
+      Chains:
+        ledger -> db-2 | db-12
+        db-2 (stopped by A)
+        db-12 (stopped by B)
+
+    Later slots to try:
+      B from 2027-01-16T23:00Z to 2027-01-17T00:00Z
+
+    1 collision among 2 changes and 4 services.
+    """
+  expect_report("{export.replace("\n", "\r\n")}# The end\r", 1, report)
+}
