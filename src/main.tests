@@ -1,5 +1,7 @@
 // These tests run the real main on a simulated machine.
+import random
 import server/scenarios { CommandResult, run_command, start_command, write_file }
+import ./model
 
 const bank_plan: [u8] = embed "../examples/bank.plan"
 const bank_report: [u8] = embed "../examples/bank.report"
@@ -584,4 +586,27 @@ test "a whole export may end in CR LF" with scenarios {
     1 collision among 2 changes and 4 services.
     """
   expect_report("{export.replace("\n", "\r\n")}# The end\r", 1, report)
+}
+
+// This doesn't use the plain version, which could share a slip.
+test "a plan that ends in the middle of a line never gets a report" (seed: u64) with scenarios {
+  var rng = random.new(seed), read_so_far = ""
+  drawn = model.with_calendar(model.without_stand_ins(model.random_plan(seed)), seed)
+  plan = model.with_rounding(model.with_hours(model.with_margin(drawn, seed), seed), seed, 60)
+  with_tool(() => {
+    for index, statement in "{model.text_of(plan)}\n".lines() {
+      line = "{statement}{["", "  ", " # why", "\r"][rng.below(4)]}"
+      if not line.is_empty() {
+        kept = if rng.chance(0.3) { line.size } else { rng.between(1, line.size) }
+        input = "{read_so_far}{line[..kept]}"
+        ended = run_command("", input: "{input}\n")
+        expected = if ended.exit_code == 2 { ended } else { cut_short(index + 1) }
+        write_file("cut.plan", input)
+        expect run_command(["-", "cut.plan"][rng.below(2)], input: input) == expected
+        expect expected.stdout.is_empty()
+      }
+
+      read_so_far.add("{line}\n")
+    }
+  })
 }

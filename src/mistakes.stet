@@ -22,6 +22,7 @@ pub type Mistake =
   | empty_window
   | empty_freeze
   | hidden_line
+  | unfinished_line
 
 pub type BadPlan = not_utf8 | no_services | on_line(Int, Mistake)
 
@@ -58,6 +59,7 @@ fn Mistake.message(self) -> Text {
     :empty_window => "a window has to end after it starts"
     :empty_freeze => "a freeze has to end after it starts"
     :hidden_line => "a comment runs on past a line break that isn't LF or CR LF"
+    :unfinished_line => "the last line has no line break, so the plan may have been cut short"
   }
 }
 

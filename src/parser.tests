@@ -219,6 +219,7 @@ test "a damaged plan is read or refused just as the plain version would" (seed: 
   }
 
   expect_plain_reading(input, rng.between(1, 400))
+  expect_plain_reading(input[..rng.between(0, input.size)], rng.between(1, 400))
 }
 
 test "a repeat is found in a list of any length" {

@@ -69,6 +69,7 @@ pub fn parse(input: [u8]) -> Plan {
 
   // An export that failed and left nothing mustn't look like a safe plan.
   if plan.services.is_empty() { fail BadPlan.no_services }
+  if not text.ends_with("\n") { fail BadPlan.on_line(text.lines().size, :unfinished_line) }
   plan
 }
 
