@@ -21,6 +21,7 @@
 9. Every breach of hours or a freeze is reported, and no slot ever breaks a rule that binds its change.
 10. A plan with no hours, freeze, margin or rounding pays nothing for them, in its report or in time.
 11. If slots are rounded, each starts on a mark, and is just as long as its planned window.
+12. A plan that ends in the middle of a line never gets a report.
 
 ## Other rules
 - "Safe alone" is judged for each service: a change is safe alone for a service that stays up under
@@ -62,7 +63,8 @@
 - A plan is refused at the first mistake that's found. That includes an unknown service, a name
   that's declared twice, a repeat among alternatives, stops or a rule's services, an empty window,
   and no services.
-  A service that's one of its own alternatives is reported only if there's no other mistake, and of
-  several such services, the first in the plan.
+  A service that's one of its own alternatives is reported only if there's none of those, and of
+  several such services, the first in the plan. A last line with no line feed is reported only if
+  the plan would be accepted with one, so a cut in a word may be refused as that word's mistake.
 - The report is written as it's worked out, but only after the whole plan has been read and accepted.
   It's complete only if it ends with the line that counts the collisions.

@@ -25,9 +25,13 @@ change may stop several, as in `stops db-a, network`. Lines can come in any orde
 may form cycles. Times are ISO 8601, in whole seconds, and need `Z` or an offset. A `#` begins a
 comment if it's at the start of a line or after a space. Anywhere else it's a mistake.
 
-A plan has no end marker, and one with no changes is accepted. So an export that's cut short can be
-called safe. **Compare the counts of changes and services in the report's last line with your
-export's.**
+The last line has to end in a line feed, even if it's a comment or only spaces. Otherwise the plan
+may have been cut short, and it's refused.
+
+But a plan has no end marker, and one with no changes is accepted. So an export that's cut between
+two lines can still be called safe. **Compare the counts of changes and services in the report's last
+line with your export's.** The counts don't show a lost `hours`, `freeze`, `margin` or `round slots`
+line, so **have your export put those first.**
 
 A service can't be one of several alternatives for itself, as in `service db needs db | db-a | db-b`.
 That would keep db up with both databases down, so the plan is refused. A need that's only the
@@ -224,6 +228,7 @@ panic before the report's last line:
 Only tested, against plain models on random inputs and on cases written by hand:
 - Reading a plan, and refusing a damaged one for the same mistake as the plain version in src/plain/.
   An odd character in a name, or an odd line break, never makes part of a plan go unread.
+- A plan that ends in the middle of a line never gets a report.
 - Every colliding pair is listed, there are no false alarms, and the chains explain each outage.
 - Every change that has to move gets a slot if there is one, that slot is the earliest, and taking
   them all leaves no collision or breach.
@@ -240,4 +245,5 @@ It also checks the breaches and slots of a bank with a calendar by Python's own 
 without rounding, but not their margins. test/calendar.sh sets a time limit on the bank's year with
 six different calendars, two of which round their slots.
 Other scripts set time limits on needs with very many alternatives, and on very long collisions, and
-check that a service that stands in for itself is refused at its line in a large plan.
+check that a large plan is refused at the right line if it's cut short, or if a service stands in for
+itself.

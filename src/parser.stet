@@ -19,12 +19,12 @@ pub fn parse(input: [u8], chunk_size: Size = 4096) -> Plan {
   }
 
   if cutter.finish() is some(piece) { draft.add(piece.outline()) }
-  draft.finish()
+  draft.finish(cutter.ended_mid_line)
 }
 
 pub fn read_plan(take reader: io.Reader) -> Plan {
   empty = Draft.with_room(reader.size() else 0)
-  (draft, _) = cores.fold_stream(
+  (draft, input) = cores.fold_stream(
     Input { reader },
     Input.next,
     :in_order,
@@ -33,7 +33,7 @@ pub fn read_plan(take reader: io.Reader) -> Plan {
     (edit draft, take found) => draft.add(found),
   )
 
-  draft.finish()
+  draft.finish(input.cutter.ended_mid_line)
 }
 
 type Input { reader: io.Reader, cutter: Cutter = Cutter {} }
@@ -57,7 +57,7 @@ fn Piece.outline(self) -> Outline {
   found
 }
 
-type Cutter { unfinished: List<u8> = [], has_begun: Bool = false }
+type Cutter { unfinished: List<u8> = [], has_begun: Bool = false, ended_mid_line: Bool = false }
 
 const byte_order_mark = "\u{feff}"
 
@@ -73,8 +73,11 @@ fn Cutter.add(edit self, take chunk: List<u8>) -> Piece? {
   Piece { first_line, chunk, rest: first_end + 1 }
 }
 
+// A last line with no line feed is still read, since any other mistake comes before that one.
 fn Cutter.finish(edit self) -> Piece? {
-  if @unfinished.is_empty() { none } else { @add(['\n']) }
+  if @unfinished.is_empty() { return none }
+  @ended_mid_line = true
+  @add(['\n'])
 }
 
 // A plan that has its names and windows, but not yet its needs, stops and scopes.
@@ -116,9 +119,9 @@ fn Draft.add(edit self, take found: Outline) {
 }
 
 // The comments are checked first, since one could hide a declaration, and then the services' names.
-// After that, the earliest mistake is reported. A service that stands in for itself comes last, as
-// the needs mean nothing until there's no other mistake.
-fn Draft.finish(take self) -> Plan {
+// After that, the earliest mistake is reported. A service that stands in for itself comes later, as
+// the needs mean nothing until those are mended. A missing line feed comes last.
+fn Draft.finish(take self, ended_mid_line: Bool) -> Plan {
   claim if succeeds { not result.has_stand_in() }
 
   if not @is_utf8 { fail BadPlan.not_utf8 }
@@ -156,6 +159,12 @@ fn Draft.finish(take self) -> Plan {
 
   // An export that failed and left nothing mustn't look like a safe plan.
   if @plan.services.count() == 0 { fail BadPlan.no_services }
+
+  // Nor must one that was cut short, whose last line may still read as a whole one.
+  if ended_mid_line {
+    fail BadPlan.on_line(@lines_in(@lists.size), :unfinished_line)
+  }
+
   take @plan
 }
 
@@ -188,10 +197,12 @@ fn refuse_first(flaws: [Flaw?]) {
 // Counts a flaw's line from the top of the plan, and not of its piece.
 fn Draft.locate(self, piece: Size, flaw: Flaw?) -> Flaw? {
   found = try flaw
-  Flaw {
-    ..found,
-    line: found.line + @lists[..piece].sum(lists => lists.count(byte => byte == '\n')),
-  }
+  Flaw { ..found, line: found.line + @lines_in(piece) }
+}
+
+// Counts the lines in this many pieces, from the first.
+fn Draft.lines_in(self, piece_count: Size) -> Int {
+  @lists[..piece_count].sum(lists => lists.count(byte => byte == '\n'))
 }
 
 fn Draft.service_flaw(self, id: ServiceId, take mistake: Mistake) -> Flaw {
