@@ -610,3 +610,44 @@ test "a plan that ends in the middle of a line never gets a report" (seed: u64) 
     }
   })
 }
+
+test "a change that only fits its hours between marks is told of the marks" with scenarios {
+  input = """
+    service a
+    hours n Mon-Sun 22:00-02:00 in Asia/Kolkata
+    round slots to 60 minutes
+    change A from 2027-01-16T02:00Z to 2027-01-16T06:00Z stops a
+    change B from 2027-01-16T03:00Z to 2027-01-16T06:00Z stops a
+    """
+  report = """
+    Outside the calendar:
+      A breaks n
+      B breaks n
+
+    Later slots to try:
+      A has no safe slot on a 60-minute mark within its hours in the next 366 days
+      B from 2027-01-16T17:00Z to 2027-01-16T20:00Z
+
+    0 collisions and 2 breaches among 2 changes and 1 service.
+    """
+  expect_report(input, 1, report)
+}
+
+test "marks are named even if they're a minute apart, and weren't in the way" with scenarios {
+  input = """
+    service mainframe
+    round slots to 1 minutes
+    freeze retired from 2027-01-01T00:00Z to 9999-12-31T23:30Z
+    change A from 2027-01-16T02:00Z to 2027-01-16T06:00Z stops mainframe
+    """
+  report = """
+    Outside the calendar:
+      A breaks retired
+
+    Later slots to try:
+      A has no safe slot on a 1-minute mark before the end of the year 9999
+
+    0 collisions and 1 breach among 1 change and 1 service.
+    """
+  expect_report(input, 1, report)
+}
