@@ -1,9 +1,11 @@
+import random
 import ./model
 import ./parser
 import ./plain/checking
 import ./plain/plans { format_window }
 import ./plain/reading
 import ./rows { lanes }
+import ./window { Window, last_time }
 
 const bank_plan: [u8] = embed "../examples/bank.plan"
 
@@ -64,6 +66,49 @@ test "a plan with marks and hours gets the plain version's report" (seed: u64) {
   drawn = model.without_stand_ins(each(model.random_plan(seed), model.layered_plan(seed)))
   plan = model.with_hours(model.with_calendar(model.with_margin(drawn, seed), seed), seed)
   expect_plain_report(model.text_of(model.with_rounding(plan, seed, 60)))
+}
+
+// One change, which a freeze moves. That may last until about as late as a slot can start, and
+// hours may be in the way too.
+fn cornered_plan(seed: u64) -> plans.Plan {
+  var rng = random.new(seed)
+  var plan = model.with_hours(model.without_stand_ins(model.layered_plan(seed)), seed)
+  if rng.chance(0.5) { plan.rules.clear() }
+  plan.changes.truncate(1)
+  planned = plan.changes[0].window
+  room = planned.end - planned.start + rng.between(-600, 3600)
+  frozen = Window {
+    start: planned.start,
+    end: if rng.chance(0.5) { last_time - room } else { planned.end },
+  }
+
+  plan.rules.push(plans.Rule { name: "f", kind: :freeze(frozen), services: [] })
+  plan
+}
+
+fn advice_for(input: Str) -> Text {
+  text = write_report(Risks(parser.parse(input)), Page {}).output.text.utf8_lossy()
+  (text.cut_text(advice_heading).1 else panic("the change has to move")).cut('\n').0
+}
+
+test "a change is only told that it has no safe slot at all if it has none" (seed: u64) {
+  text = model.text_of(cornered_plan(seed))
+  unrounded = advice_for(text)
+  expect not unrounded.contains("mark")
+  for minutes in [1, 2, 3, 4, 5, 6, 10, 12, 15, 20, 30, 60] {
+    line = advice_for("{text}round slots to {minutes} minutes\n")
+    if not line.contains("no safe slot") { continue }
+    expect line.contains("no safe slot on a {minutes}-minute mark ")
+    if unrounded.contains("no safe slot") {
+      expect line.replace(" on a {minutes}-minute mark", "") == unrounded
+    }
+  }
+}
+
+test "a plan with little room for a slot gets the plain version's report" (seed: u64) {
+  set_time_limit(120s)
+  plan = cornered_plan(seed)
+  expect_plain_report(model.text_of(each(plan, model.with_rounding(plan, seed, 60))))
 }
 
 // Returns the number of slots, and all the other sections.

@@ -58,7 +58,7 @@ expect_slots_to_clear
 # No mark is ever within these hours.
 check 'hours short Mon-Sun 20:10-20:50 in Europe/London
 round slots to 60 minutes'
-expect_lines 40000 'has no safe slot within its hours in the next 366 days$'
+expect_lines 40000 'has no safe slot on a 60-minute mark within its hours in the next 366 days$'
 
 check "$nights
 freeze year from 2027-01-01T00:00Z to 2028-01-02T00:00Z

@@ -241,15 +241,16 @@ pub fn report(plan: Plan) -> Text {
 
   var bookings = ids_below(plan.changes.size).map(id => (id, plan.changes[id].window))
   var advice = List<Text>()
+  marks = if plan.rounding == 1 { "" } else { " on a {plan.rounding / 60}-minute mark" }
   for (change, _) in checker.postponements() {
     name = plan.changes[change].name
     if checker.slot(change, bookings) is some(slot) {
       bookings.push((change, slot))
       advice.push("{name} {format_window(slot)}")
     } else if checker.has_hours(change) {
-      advice.push("{name} has no safe slot within its hours in the next 366 days")
+      advice.push("{name} has no safe slot{marks} within its hours in the next 366 days")
     } else {
-      advice.push("{name} has no safe slot before the end of the year 9999")
+      advice.push("{name} has no safe slot{marks} before the end of the year 9999")
     }
   }
 
