@@ -1,9 +1,7 @@
 # Notes
 
 ## Open questions
-- What if a slot isn't safe at the next mark? The ticket puts a slot off "to the next mark", but
-  there it may run into another change, a freeze or the end of its hours. Rules 5, 6 and 9 come
-  first, so it goes on to the first mark that will do, which may be days later, or it has no slot.
+None.
 
 ## Rules that must always hold
 1. No indirect dependency is missed or made up: the closure is just what a plain graph search finds,
@@ -40,8 +38,7 @@
 - Other changes count without their margins. So where an outage takes three changes, a later slot
   may complete it within an earlier slot's margin.
 - A rounded slot is the earliest of those that start on a mark. Its margin, the 366 days and the year
-  9999 go by its rounded times, and so do the slots that are suggested after it. If only times between
-  marks would do, the report says in its usual words that there's no safe slot.
+  9999 go by its rounded times, and so do the slots that are suggested after it.
 - Rounding changes only the slots. Planned windows, the other sections, the last line and the exit
   code are as they'd be without it.
 - Unless hours bind its change, a slot may fall at any hour. With no margin, it may begin the moment

@@ -88,7 +88,11 @@ marks is put off to the next, and its end by just as much. So 01:07 to 03:27 bec
 
 **If it wouldn't be safe there, or would break a rule, it goes on to the first mark that will do.**
 Its margin counts too. So a slot may move by more than rounding it by hand would, even to another
-night, and a change that only fits its hours between marks has no slot.
+night, and a change that only fits its hours between marks has no slot. Only marks are tried, so a
+line that says there's no slot always names them, whatever was in the way:
+
+    A has no safe slot on a 60-minute mark within its hours in the next 366 days
+    A has no safe slot on a 60-minute mark before the end of the year 9999
 
 The line changes only the slots. Planned windows aren't rounded, and may start between marks.
 

@@ -229,10 +229,17 @@ fn add_suggestion(edit text: List<u8>, plan: Plan, suggestion: Suggestion) {
   text.push(' ')
   match suggestion.slot {
     some(slot) => slot.write(edit text)
-    none if suggestion.has_hours => {
-      text.extend("has no safe slot within its hours in the next {most_days_later} days")
+    none => {
+      text.extend("has no safe slot ")
+
+      // Only marks were tried, so there may be a safe slot between two of them.
+      if plan.rounding > 1 { text.extend("on a {plan.rounding / 60}-minute mark ") }
+      if suggestion.has_hours {
+        text.extend("within its hours in the next {most_days_later} days")
+      } else {
+        text.extend("before the end of the year 9999")
+      }
     }
-    none => text.extend("has no safe slot before the end of the year 9999")
   }
 
   text.push('\n')
