@@ -651,3 +651,30 @@ test "marks are named even if they're a minute apart, and weren't in the way" wi
     """
   expect_report(input, 1, report)
 }
+
+test "applications that each name one pair get slots that keep its halves apart" with scenarios {
+  input = """
+    service fw-a
+    service fw-b
+    service app-1 needs fw-a | fw-b
+    service app-2 needs fw-a | fw-b
+    service app-3 needs fw-a | fw-b
+    hours nights Mon-Fri 20:00-06:00 in Europe/London
+    change A-1 from 2027-01-02T20:00Z to 2027-01-02T21:00Z stops fw-a
+    change B-1 from 2027-01-02T22:00Z to 2027-01-02T23:00Z stops fw-b
+    change A-2 from 2027-01-04T21:00Z to 2027-01-04T22:00Z stops fw-a
+    change B-2 from 2027-01-04T22:00Z to 2027-01-04T23:00Z stops fw-b
+    """
+  report = """
+    Outside the calendar:
+      A-1 breaks nights
+      B-1 breaks nights
+
+    Later slots to try:
+      A-1 from 2027-01-04T20:00Z to 2027-01-04T21:00Z
+      B-1 from 2027-01-04T22:00Z to 2027-01-04T23:00Z
+
+    0 collisions and 2 breaches among 4 changes and 5 services.
+    """
+  expect_report(input, 1, report)
+}

@@ -241,6 +241,25 @@ pub fn wide_plan(seed: u64) -> Plan {
   plan
 }
 
+// Adds dozens of services that share some of the plan's needs, in any order. A few of them are
+// stopped by a change too, which sets them apart from the others.
+pub fn with_crowd(take plan: Plan, seed: u64) -> Plan {
+  var rng = random.new(seed ^ 4)
+  redundant = plan.services.flat_map(service => service.needs.filter(need => need.size > 1))
+  if redundant.is_empty() or plan.changes.is_empty() { return plan }
+  shared = List.filled_by(rng.between(1, 3), _ => redundant[rng.below(redundant.size)])
+  for _ in 0..rng.between(20, 50) {
+    var alternatives = shared[rng.below(shared.size)].list()
+    id = ServiceId(plan.services.size)
+    if rng.chance(0.1) { alternatives.push_unique(ServiceId(rng.below(id))) }
+    rng.shuffle(edit alternatives)
+    plan.services.push(Service { name: "s{id}", needs: [alternatives] })
+    if rng.chance(0.1) { plan.changes[rng.below(plan.changes.size)].stops.push(id) }
+  }
+
+  plan
+}
+
 // Adds a few freezes to any of those plans.
 pub fn with_calendar(take plan: Plan, seed: u64) -> Plan {
   var rng = random.new(~seed)

@@ -68,6 +68,16 @@ test "a plan with marks and hours gets the plain version's report" (seed: u64) {
   expect_plain_report(model.text_of(model.with_rounding(plan, seed, 60)))
 }
 
+test "a plan with a crowd of services that share needs gets the plain version's report" (
+  seed: u64,
+) {
+  set_time_limit(120s)
+  drawn = model.with_crowd(each(model.random_plan(seed), model.layered_plan(seed)), seed)
+  plan = each(drawn, model.with_margin(model.with_calendar(drawn, seed), seed))
+  page = write_report(Risks(plan.packed()), Page {}).output
+  expect page.text.utf8_lossy() == checking.report(plan)
+}
+
 // One change, which a freeze moves. That may last until about as late as a slot can start, and
 // hours may be in the way too.
 fn cornered_plan(seed: u64) -> plans.Plan {
