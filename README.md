@@ -157,8 +157,9 @@ whichever slot the change runs.
    outages that take three changes or more, and src/postponements.stet chooses which changes move.
 5. src/slots.stet finds their slots. It multiplies those changes by the closure to see which
    collisions are within their reach, and src/search.stet looks for a time that's clear of those and
-   of the calendar (src/obstacles.stet). If a slot or its margin runs into a later batch,
-   src/batches.stet checks those batches again as one.
+   of the calendar (src/obstacles.stet). Links that are cut alike are followed through time just once
+   (src/bookings.stet). If a slot or its margin runs into a later batch, src/batches.stet checks
+   those batches again as one.
 
 `python3 bench/bank.py` prints a large bank's year, with 28,000 services, 40,000 changes and 1,853
 collisions. On four cores that takes about 10 ms and 17 MB, or 45 ms and 60 MB if it's packed into
@@ -170,13 +171,21 @@ With the calendar above, and a freeze each month, that year takes under 0.1 s. I
 40,000 changes have to move, and 1 to 3 s with thousands of rules. Slots that run into later batches
 are found on one core, so moving 330,000 changes of the larger bank past one freeze takes 20 s.
 
-Three kinds of plan take much longer than their size suggests:
+Many services may name the same pair. With 28,000 of them, and both halves changed nightly for a year,
+the slots take about 1 s and 450 MB. It's 3 s and 800 MB if they collide every night, which makes a
+report of 370 MB.
+
+Four kinds of plan take much longer than their size suggests:
 - A collision that takes very many changes is worked out again without each. One of 2,000 changes,
   to the hosts of 100 applications, takes 1.5 s.
 - While a collision lasts, what depends on it but is down under one change alone is judged again at
   each other collision. In the bank, one that lasts a year during 5,000 others takes 5 s.
 - At each collision that has taken down a change's other alternative, the search for its slot looks
   through all the later ones. Moving 100 changes past 3,650 of those takes 20 s.
+- If a change takes alternatives from thousands of services, and what's left to each is down at
+  different times, its search looks through the later changes for each. Give each of those 28,000
+  services a pair of its own, behind the nightly pair and on 3,000 hosts that are changed too, and it
+  takes 15 s. Give each a third alternative with its own change, and freeze the year, and it's 90 s.
 
 ## What's proved, and what's tested
 
@@ -248,6 +257,6 @@ and in six more crowded banks, and that no collision is missing, but not that a 
 It also checks the breaches and slots of a bank with a calendar by Python's own time zones, with and
 without rounding, but not their margins. test/calendar.sh sets a time limit on the bank's year with
 six different calendars, two of which round their slots.
-Other scripts set time limits on needs with very many alternatives, and on very long collisions, and
-check that a large plan is refused at the right line if it's cut short, or if a service stands in for
-itself.
+Other scripts set time limits on needs with very many alternatives, on very long collisions, and on
+the slots when many services share their alternatives. They also check that a large plan is refused
+at the right line if it's cut short, or if a service stands in for itself.

@@ -25,3 +25,40 @@ test "a doubt is only added if it lasts longer" {
   bookings.each_doubt(2, 4, (start, end) => periods.add("{start}..{end} "))
   expect periods == "2..7 0..5 "
 }
+
+type Cut { links: [Bool; 4], end: u8 }
+
+test "links are merged just if they're twins, and each keeps its own cuts" (
+  cuts: List<Cut>,
+  since: u8,
+) {
+  graph = Graph(parser.parse("service a\nservice b\nservice db needs a | b, b | a\n"))
+  links: List<LinkId> = [0, 1, 2, 3]
+  var plain = Bookings(graph)
+  for change, cut in cuts {
+    plain.cut(links.filter(link => cut.links[link]), ChangeId(change), Window {
+      start: -1,
+      end: cut.end,
+    })
+  }
+
+  var merged = copy plain
+  merged.merge_twins(graph, links, since)
+  for one in links {
+    for other in links {
+      expect (merged.key(one) == merged.key(other))
+        == (plain.cutters(one, since) == plain.cutters(other, since))
+    }
+  }
+
+  for change, cut in cuts {
+    if cut.end <= since { continue }
+    slot = Window { start: 0, end: Int(cut.end) + 1 }
+    plain.cut(links.filter(link => cut.links[link]), ChangeId(change), slot)
+    merged.add_slot(links.filter(link => cut.links[link]), ChangeId(change), slot)
+  }
+
+  for link in links {
+    expect merged.cutters(link, since) == plain.cutters(link, since)
+  }
+}

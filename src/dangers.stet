@@ -27,6 +27,20 @@ pub spec fn cover_collisions(
   }
 }
 
+// Returns the first time that bears on the slot of any of these changes.
+pub fn search_start(plan: Plan, changes: [ChangeId]) -> Time {
+  claim every change in changes {
+    plan.windows.get(change) is some(planned) and result <= planned.widened(plan.margin).start
+  }
+
+  var first: Time = last_time
+  for change in changes {
+    first = min(first, plan.windows[change].widened(plan.margin).start)
+  }
+
+  first
+}
+
 // Returns those periods for each of the changes, which have to fit in a strip.
 pub simd fn collisions_in_reach(
   risks: Risks,
@@ -38,15 +52,7 @@ pub simd fn collisions_in_reach(
     cover_collisions(result[lane], risks.plan, change, collisions)
   }
 
-  var earliest: Time = last_time
-  for done, change in changes {
-    invariant every at in 0..done {
-      risks.plan.windows.get(changes[at]) is some(planned) and earliest <= planned.start
-    }
-
-    earliest = min(earliest, risks.plan.windows[change].start)
-  }
-
+  since = search_start(risks.plan, changes)
   threats = risks.threats(changes)
   var periods = List.filled(changes.size, List<Window>())
   for done, collision in collisions {
@@ -54,7 +60,7 @@ pub simd fn collisions_in_reach(
       cover_collisions(periods[lane], risks.plan, change, collisions[..done])
     }
 
-    if collision.window.end <= earliest - risks.plan.margin { continue }
+    if collision.window.end <= since { continue }
     var meeting = empty_row
     for next, service in collision.services {
       invariant every at in 0..next {

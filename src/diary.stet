@@ -186,6 +186,53 @@ pub inline fn Diary.free_until(self, key: u32, now: Time, counts: fn(ChangeId) -
   until
 }
 
+// From this time on, whatever is under the key is under the other too.
+pub spec fn Diary.is_within(self, key: Int, other: Int, since: Time) -> Bool {
+  every time: Time {
+    time < since
+      or ((not @covers(key, time) or @covers(other, time)) and every change: ChangeId {
+        if @has(key, change, time) { @has(other, change, time) }
+      })
+  }
+}
+
+// Returns whether two keys have the same entries, as far back as some time.
+pub fn Diary.are_alike(self, key: u32, other: u32, after: Time) -> Bool {
+  claim if result { @is_within(key, other, after) }
+
+  var at = @heads[key], other_at = @heads[other]
+  while @entries[at].end > after {
+    invariant at < @entries.size and (at == 0 or @entries[at].key == key)
+    invariant other_at < @entries.size and (other_at == 0 or @entries[other_at].key == other)
+    invariant every done, entry in @entries {
+      if entry.key == key and is_behind(@entries, at, done) {
+        any twin in @entries { twin.key == other and twin.is_like(entry) }
+      }
+    }
+
+    if not @entries[other_at].is_like(@entries[at]) { return false }
+    (at, other_at) = (@entries[at].next, @entries[other_at].next)
+  }
+
+  @entries[other_at].end <= after
+}
+
+inline fn Entry.is_like(self, other: Entry) -> Bool {
+  @start == other.start and @end == other.end and @change == other.change
+}
+
+// Keys that are alike have the same digest, and others seldom do.
+pub fn Diary.digest(self, key: u32, after: Time) -> u64 {
+  var digest: u64 = 0
+  @each(key, after, (change, start, end) => {
+    for part in [Int(change), start, end] {
+      digest = (digest ^ u64.wrap(part)) *% 0x9e37_79b9_7f4a_7c15
+    }
+  })
+
+  digest
+}
+
 // Joins the periods of all changes but one, as far back as some time.
 pub fn Diary.periods(self, key: u32, after: Time, left_out: ChangeId) -> List<Window> {
   claim are_latest_first(result)

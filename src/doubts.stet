@@ -4,7 +4,7 @@
 import ./bookings { Bookings }
 import ./graph { Dependent, Graph, LinkId, first_link, is_required, required }
 import ./plan { ChangeId, NeedId, Plan, ServiceId }
-import ./window { Time, Window }
+import ./window { Time, Window, first_time }
 
 // No doubt is missing, at any time.
 pub spec fn are_complete(bookings: Bookings, graph: Graph) -> Bool {
@@ -13,7 +13,7 @@ pub spec fn are_complete(bookings: Bookings, graph: Graph) -> Bool {
 
 // A service is in doubt whenever one of its needs is failing.
 spec fn are_raised(bookings: Bookings, graph: Graph) -> Bool {
-  every link: LinkId {
+  not bookings.is_merged() and every link: LinkId {
     every time: Time { not is_overlooked(bookings, graph, link, time) }
   }
 }
@@ -25,8 +25,14 @@ pub spec fn is_overlooked(bookings: Bookings, graph: Graph, link: LinkId, time: 
 
 // Each doubt about a provider has reached its dependents.
 pub spec fn are_heard(bookings: Bookings, graph: Graph) -> Bool {
+  are_heard_since(bookings, graph, first_time)
+}
+
+pub spec fn are_heard_since(bookings: Bookings, graph: Graph, since: Time) -> Bool {
   every provider: ServiceId {
-    every time: Time { not is_unheard(bookings, graph, provider, time) }
+    every time: Time {
+      time < since or not is_unheard(bookings, graph, provider, time)
+    }
   }
 }
 
@@ -52,7 +58,7 @@ pub proof fn doubts_reach_need(
   need: NeedId,
   time: Time,
 ) {
-  require graph.matches(plan), are_heard(bookings, graph), plan.has_need(service, need)
+  require graph.matches(plan), are_heard_since(bookings, graph, time), plan.has_need(service, need)
   claim every at, provider in plan.alternatives(need) {
     if bookings.is_doubted(provider, time) {
       if is_required(plan, need) {
@@ -66,7 +72,7 @@ pub proof fn doubts_reach_need(
 
 // All that's missing is what follows, from now on, from the needs of these links.
 pub spec fn await_links(bookings: Bookings, graph: Graph, now: Time, links: [LinkId]) -> Bool {
-  every link: LinkId {
+  not bookings.is_merged() and every link: LinkId {
     every time: Time {
       if is_overlooked(bookings, graph, link, time) {
         time >= now
@@ -171,6 +177,7 @@ spec fn are_listed(
   after: [ServiceId],
 ) -> Bool {
   bookings.extends(was)
+    and bookings.is_merged() == was.is_merged()
     and bookings.doubts.has_no_gaps_from(now)
     and before.is_prefix_of(after)
     and every service: ServiceId {

@@ -77,8 +77,8 @@ pub fn find_slot(
 }
 
 pub spec fn is_ready(risks: Risks, bookings: Bookings, change: ChangeId) -> Bool {
-  doubts.are_heard(bookings, risks.graph)
-    and risks.plan.windows.get(change) is some(planned)
+  risks.plan.windows.get(change) is some(planned)
+    and doubts.are_heard_since(bookings, risks.graph, planned.start)
     and bookings.has_change(risks.reach, change, planned.start)
 }
 
@@ -96,7 +96,7 @@ spec fn Hazards.cover(
 ) -> Bool {
   if not risks.graph.has_link(link) { return true }
   need = risks.graph.links[link]
-  (any other in need.first..need.end { bookings.cuts.last_end(other) <= after })
+  (any other in need.first..need.end { bookings.cuts.last_end(bookings.key_of(other)) <= after })
     or ((every other: LinkId {
       if risks.is_left(change, link, other) { @doubted.has(other) }
     })
@@ -133,29 +133,43 @@ inline fn Hazards.new(
     result.cover(risks, bookings, change, after, link)
   }
 
-  var hazards = Hazards { dangers }, failing = List<LinkId>()
+  var hazards = Hazards { dangers }, failing = List<LinkId>(), seen = Set<List<u32>>()
   bookings.list_failing(risks.graph, risks.reach.cut(change), after, edit failing)
   for done, link in failing {
     invariant every at in 0..done { hazards.cover(risks, bookings, change, after, failing[at]) }
+    invariant every keys in seen { cover_all_cut(hazards.dangers, bookings, keys, after) }
 
     left = risks.links_left(change, link)
-    hazards.dangers.extend(all_cut_periods(bookings, left, after))
     hazards.doubted.extend(left)
+
+    // Needs that are left with twins fail in the same periods. Most have none, and skip the lookup.
+    keys = bookings.keys_of(left)
+    if keys == left or seen.add(keys) {
+      hazards.dangers.extend(all_cut_periods(bookings, keys, after))
+    }
+
+    prove cover_all_cut(hazards.dangers, bookings, keys, after)
+    prove hazards.cover(risks, bookings, change, after, link)
   }
 
   hazards
 }
 
-inline fn all_cut_periods(bookings: Bookings, links: [LinkId], after: Time) -> List<Window> {
-  claim every time: Time {
-    if time >= after and every link in links { bookings.is_cut(link, time) } {
-      any_covers(result, time)
+// The periods have every later time at which the links of all these keys are cut.
+spec fn cover_all_cut(periods: [Window], bookings: Bookings, keys: [u32], after: Time) -> Bool {
+  every time: Time {
+    if time >= after and every key in keys { bookings.is_key_cut(key, time) } {
+      any_covers(periods, time)
     }
   }
+}
 
-  var all_cut = bookings.cut_periods(links[0], after)
-  for at in 1..links.size {
-    all_cut = shared_periods(all_cut, bookings.cut_periods(links[at], after))
+inline fn all_cut_periods(bookings: Bookings, keys: [u32], after: Time) -> List<Window> {
+  claim cover_all_cut(result, bookings, keys, after)
+
+  var all_cut = bookings.cut_periods(keys[0], after)
+  for at in 1..keys.size {
+    all_cut = shared_periods(all_cut, bookings.cut_periods(keys[at], after))
   }
 
   all_cut

@@ -8,8 +8,9 @@ import ./bookings { Bookings }
 import ./breaches { Binding, are_bindings, has_hours }
 import ./chains { Collision }
 import ./collisions { is_booked_as_planned }
-import ./dangers { collisions_in_reach, cover_collisions }
+import ./dangers { collisions_in_reach, cover_collisions, search_start }
 import ./doubts
+import ./graph { LinkId }
 import ./ledger { is_reported }
 import ./meaning { Group, is_planned_at }
 import ./plan { ChangeId, ServiceId }
@@ -17,7 +18,8 @@ import ./risks { Risks }
 import ./rows { lanes }
 import ./safety { are_allowed, are_safe_at, has_slot_at, is_booked_at, is_calm_for }
 import ./search { can_join, find_slot }
-import ./window { Time, Window }
+import ./sets { IdSet }
+import ./window { Time, Window, first_time }
 
 // There's no slot only if it would end after the year 9999, or start too late for a change that
 // has hours to keep.
@@ -49,6 +51,7 @@ pub fn suggest(
   for done, change in changes {
     // Each slot is booked before the next is looked for.
     invariant schedule.is_sound(risks, planned)
+    invariant every at in done..changes.size { schedule.reaches_back_to(risks, changes[at]) }
     invariant done % lanes == 0
       or every at in done..min(done - done % lanes + lanes, changes.size) {
         dangers.get(at - (done - done % lanes)) is some(periods)
@@ -62,6 +65,10 @@ pub fn suggest(
       strip = changes[done..].first_items(lanes)
       dangers = collisions_in_reach(risks, strip, collisions)
       bindings = risks.bindings(strip)
+    }
+
+    if cuts_many(risks, change) and not schedule.bookings.is_merged() {
+      schedule.merge_twins(risks, changes[done..], proof_only(planned))
     }
 
     schedule.add(risks, change, bindings[lane], dangers[lane].take(), proof_only(planned))
@@ -87,17 +94,27 @@ pub spec fn Survey.is_whole_at(self, risks: Risks, time: Time) -> Bool {
     }
 }
 
-type Schedule { bookings: Bookings, suggestions: List<Suggestion> = [] }
+type Schedule {
+  bookings: Bookings,
+  since: ProofOnly<Time> = proof_only(first_time),  // The bookings only hold from this time on.
+  suggestions: List<Suggestion> = [],
+}
+
+spec fn Schedule.reaches_back_to(self, risks: Risks, change: ChangeId) -> Bool {
+  every time: Time {
+    if is_planned_at(risks.plan, change, time) { @since <= time }
+  }
+}
 
 // The slots so far are safe, and have been added to the bookings of the planned windows.
 spec fn Schedule.is_sound(self, risks: Risks, planned: Survey) -> Bool {
   doubts.are_complete(planned.bookings, risks.graph)
-    and @bookings.extends(planned.bookings)
+    and @bookings.extends_since(planned.bookings, @since)
     and identical(@bookings.doubts, planned.bookings.doubts)
     and are_allowed(risks.plan, @suggestions)
     and (every time: Time {
       every change: ChangeId {
-        if has_slot_at(@suggestions, change, time) {
+        if @since <= time and has_slot_at(@suggestions, change, time) {
           @bookings.has_change(risks.reach, change, time)
         }
       }
@@ -116,9 +133,10 @@ inline fn Schedule.add(
   planned: ProofOnly<Survey>,
 ) {
   proved require @is_sound(risks, planned), is_booked_as_planned(risks, planned.bookings, change)
+  proved require @reaches_back_to(risks, change)
   proved require cover_collisions(dangers, risks.plan, change, planned.collisions)
   proved require are_bindings(bindings, risks.plan, change, risks.plan.rules.size)
-  claim @is_sound(risks, planned)
+  claim @is_sound(risks, planned) and @since == old @since
   claim @suggestions.last() is some(last)
     and last.change == change
     and @suggestions == old @suggestions + [last]
@@ -132,6 +150,39 @@ inline fn Schedule.add(
     stays_safe(risks, planned, self, added, time)
   }
 
-  if added.slot is some(slot) { @bookings.cut(risks.reach.cut(change), change, slot) }
+  if added.slot is some(slot) { @bookings.add_slot(risks.reach.cut(change), change, slot) }
   @suggestions.push(added)
+}
+
+// Merges twins for the changes that are still to get a slot, as far back as their searches go.
+fn Schedule.merge_twins(edit self, risks: Risks, changes: [ChangeId], planned: ProofOnly<Survey>) {
+  proved require @is_sound(risks, planned), not @bookings.is_merged()
+  proved require every change in changes { @reaches_back_to(risks, change) }
+  claim @is_sound(risks, planned) and @suggestions == old @suggestions
+  claim every change in changes { @reaches_back_to(risks, change) }
+
+  since = search_start(risks.plan, changes)
+  @bookings.merge_twins(risks.graph, links_at_stake(risks, changes), since)
+  @since = proof_only(max(@since, since))
+}
+
+// For a change that cuts fewer links than this, looking for twins costs more than it saves.
+const many_links = 16
+
+fn cuts_many(risks: Risks, change: ChangeId) -> Bool { risks.reach.cut(change).size >= many_links }
+
+// Returns all the links of each need that's cut by one of these changes that cuts many.
+fn links_at_stake(risks: Risks, changes: [ChangeId]) -> List<LinkId> {
+  var listed = IdSet(risks.graph.links.size), links = List<LinkId>()
+  for change in changes.filter(change => cuts_many(risks, change)) {
+    for link in risks.reach.cut(change) {
+      if listed.has(link) { continue }
+      for other in risks.graph.links[link].first..risks.graph.links[link].end {
+        listed.add(other)
+        links.push(other)
+      }
+    }
+  }
+
+  links
 }

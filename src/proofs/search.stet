@@ -9,9 +9,8 @@ spec fn Hazards.are_clear(
   after: Time,
   time: Time,
 ) -> Bool {
-  after <= time
-    and is_ready(risks, bookings, change)
-    and after <= risks.plan.windows[change].start
+  is_ready(risks, bookings, change)
+    and after <= risks.plan.windows[change].start <= time
     and (every link in risks.reach.cut_list(change) {
       @cover(risks, bookings, change, after, link)
     })

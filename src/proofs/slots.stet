@@ -10,7 +10,7 @@ proof fn slots_need_no_doubts(
   time: Time,
 ) {
   require schedule.is_sound(risks, planned), planned.is_whole_at(risks, time)
-  require is_booked_at(risks.plan, schedule.suggestions, group, time)
+  require is_booked_at(risks.plan, schedule.suggestions, group, time), schedule.since <= time
   claim is_accounted_for(risks, schedule.bookings, group, time)
 
   complete_doubts_account_for(
@@ -31,7 +31,8 @@ proof fn stays_safe(
 ) {
   require schedule.is_sound(risks, planned), planned.is_whole_at(risks, time)
   require if added.slot is some(slot) and slot.covers(time) {
-    can_join(risks, schedule.bookings, added.change, time)
+    schedule.since <= time
+      and can_join(risks, schedule.bookings, added.change, time)
       and is_calm_for(risks.plan, added.change, time)
   }
 
