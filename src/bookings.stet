@@ -123,6 +123,7 @@ pub fn Bookings.merge_twins(edit self, graph: Graph, links: [LinkId], since: Tim
 
   var keys = List.filled_by(graph.links.size, link => u32(link)), firsts = Map<u64, LinkId>()
   for link in links {
+    // The digest only proposes a twin, so no link loses a period if two digests agree by chance.
     invariant every id, key in keys { @cuts.is_within(id, key, since) }
 
     twin = firsts.get_or_insert(@cuts.digest(link, since), link)

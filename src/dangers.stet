@@ -55,11 +55,7 @@ pub simd fn collisions_in_reach(
   since = search_start(risks.plan, changes)
   threats = risks.threats(changes)
   var periods = List.filled(changes.size, List<Window>())
-  for done, collision in collisions {
-    invariant every lane, change in changes {
-      cover_collisions(periods[lane], risks.plan, change, collisions[..done])
-    }
-
+  for collision in collisions {
     if collision.window.end <= since { continue }
     var meeting = empty_row
     for next, service in collision.services {

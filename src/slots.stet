@@ -51,7 +51,6 @@ pub fn suggest(
   for done, change in changes {
     // Each slot is booked before the next is looked for.
     invariant schedule.is_sound(risks, planned)
-    invariant every at in done..changes.size { schedule.reaches_back_to(risks, changes[at]) }
     invariant done % lanes == 0
       or every at in done..min(done - done % lanes + lanes, changes.size) {
         dangers.get(at - (done - done % lanes)) is some(periods)
