@@ -101,3 +101,5 @@ nightly, it took 6 s, or 12 s with one retirement "until 9999". With `fw`, both 
   and 40,000 changes to one pair. Each took under 5 s.
 
 The five gaps above are still for the owner to decide. I have none to add.
+
+Since then, the owner has settled gaps 1 and 4, as README.md describes, and this bug has been fixed.
