@@ -1,20 +1,18 @@
 // These tests run the real main on a simulated machine.
 import random
 import server/scenarios { CommandResult, run_command, start_command, write_file }
+import ./command/helpers { ledger, one_night, refusal, report, run_plan, with_tool }
 import ./model
 
 const bank_plan: [u8] = embed "../examples/bank.plan"
 const bank_report: [u8] = embed "../examples/bank.report"
 
-fn with_tool(scene: fn()) {
-  scenarios.run(main, autostart: false, files: [("bank.plan", bank_plan.utf8_lossy())], scene)
-}
-
 test "the bank's plan gets its report, from a file or standard input" with scenarios {
-  expected = CommandResult { exit_code: 1, stdout: bank_report.utf8_lossy() }
+  expected = report(1, bank_report.utf8_lossy().trim_suffix("\n"))
   with_tool(() => {
+    write_file("bank.plan", bank_plan)
     expect run_command("bank.plan") == expected
-    expect run_command("-", input: bank_plan.utf8_lossy()) == expected
+    expect run_command("-", input: bank_plan) == expected
   })
 }
 
@@ -26,14 +24,7 @@ test "the halves of a pair may be changed back to back" with scenarios {
     change first from 2027-01-16T22:00Z to 2027-01-16T23:00Z stops a
     change second from 2027-01-16T18:00-05:00 to 2027-01-16T19:00-05:00 stops b
     """
-  with_tool(() => {
-    expect run_command("", input: "{input}\n")
-      == CommandResult { stdout: "0 collisions among 2 changes and 3 services.\n" }
-  })
-}
-
-fn refusal(message: Str) -> CommandResult {
-  CommandResult { exit_code: 2, stderr: "collide: {message}\n" }
+  expect run_plan(input) == report(0, "0 collisions among 2 changes and 3 services.")
 }
 
 test "a plan that's missing, empty or wrong is refused" with scenarios {
@@ -47,6 +38,7 @@ test "a plan that's missing, empty or wrong is refused" with scenarios {
 
 test "a report that's lost isn't taken for a verdict" with scenarios {
   with_tool(() => {
+    write_file("bank.plan", bank_plan)
     process = start_command("bank.plan")
     process.close_output()
     expect process.wait_for_exit(1m) == 3
@@ -79,10 +71,8 @@ test "lines that end in a carriage return don't vanish into a comment" with scen
 
 test "a service that stands in for itself doesn't hide the loss of a pair" with scenarios {
   services = "service db-a\nservice db-b\nservice db needs db | db-a | db-b"
-  with_tool(() => {
-    expect run_night(services, "db-a", "db-b")
-      == refusal("line 3: 'db' can't be one of its own alternatives")
-  })
+  expect run_plan(one_night(services, "db-a", "db-b"))
+    == refusal("line 3: 'db' can't be one of its own alternatives")
 }
 
 test "a service can't stand in for itself in its last need, even with no changes" with scenarios {
@@ -95,18 +85,8 @@ test "a service can't stand in for itself in its last need, even with no changes
   })
 }
 
-// The two changes overlap from 23:00 to 01:00.
-fn run_night(services: Str, first_stop: Str, second_stop: Str) -> CommandResult {
-  input = """
-    {services}
-    change C1 from 2027-01-16T22:00Z to 2027-01-17T01:00Z stops {first_stop}
-    change C2 from 2027-01-16T23:00Z to 2027-01-17T02:00Z stops {second_stop}
-    """
-  run_command("", input: "{input}\n")
-}
-
 fn lost_database(first_half: Str) -> CommandResult {
-  report = """
+  expected = """
     Collision of C1 + C2 from 2027-01-16T23:00Z to 2027-01-17T01:00Z
       Endangered: db
       Chains:
@@ -119,21 +99,17 @@ fn lost_database(first_half: Str) -> CommandResult {
 
     1 collision among 2 changes and 3 services.
     """
-  CommandResult { exit_code: 1, stdout: "{report}\n" }
+  report(1, expected)
 }
 
 test "a need that's only the service itself is accepted, and hides nothing" with scenarios {
   services = "service db-a\nservice db-b\nservice db needs db, db-a | db-b"
-  with_tool(() => {
-    expect run_night(services, "db-a", "db-b") == lost_database("db-a")
-  })
+  expect run_plan(one_night(services, "db-a", "db-b")) == lost_database("db-a")
 }
 
 test "an alternative whose name differs only in case is another service" with scenarios {
   services = "service DB\nservice db-b\nservice db needs DB | db-b"
-  with_tool(() => {
-    expect run_night(services, "DB", "db-b") == lost_database("DB")
-  })
+  expect run_plan(one_night(services, "DB", "db-b")) == lost_database("DB")
 }
 
 // README.md gives this limit, and the next test's way round it.
@@ -144,10 +120,8 @@ test "two nodes that each need a witness or the other keep each other up" with s
     service node-a needs witness-a | node-b
     service node-b needs witness-b | node-a
     """
-  with_tool(() => {
-    expect run_night(services, "witness-a", "witness-b")
-      == CommandResult { stdout: "0 collisions among 2 changes and 4 services.\n" }
-  })
+  expect run_plan(one_night(services, "witness-a", "witness-b"))
+    == report(0, "0 collisions among 2 changes and 4 services.")
 }
 
 test "two routers that each need an uplink or the way through the other lose both" with scenarios {
@@ -159,7 +133,7 @@ test "two routers that each need an uplink or the way through the other lose bot
     service via-a needs router-a, uplink-a
     service via-b needs router-b, uplink-b
     """
-  report = """
+  expected = """
     Collision of C1 + C2 from 2027-01-16T23:00Z to 2027-01-17T01:00Z
       Endangered: router-a, router-b
       Chains:
@@ -178,20 +152,10 @@ test "two routers that each need an uplink or the way through the other lose bot
 
     1 collision among 2 changes and 6 services.
     """
-  with_tool(() => {
-    expect run_night(services, "uplink-a", "uplink-b")
-      == CommandResult { exit_code: 1, stdout: "{report}\n" }
-  })
+  expect run_plan(one_night(services, "uplink-a", "uplink-b")) == report(1, expected)
 }
 
-const ledger = "service db-a\nservice db-b\nservice ledger needs db-a | db-b"
 const month_end = "freeze month-end from 2027-01-29T00:00Z to 2027-02-02T00:00Z"
-
-fn expect_report(input: Str, exit_code: u8, report: Str) {
-  with_tool(() => {
-    expect run_command("", input: "{input}\n") == CommandResult { exit_code, stdout: "{report}\n" }
-  })
-}
 
 test "a breach is enough for the exit code to be 1" with scenarios {
   input = """
@@ -199,7 +163,7 @@ test "a breach is enough for the exit code to be 1" with scenarios {
     {ledger}
     change C1 from 2027-01-30T22:00Z to 2027-01-30T23:00Z stops db-a
     """
-  report = """
+  expected = """
     Outside the calendar:
       C1 breaks month-end for ledger
 
@@ -208,12 +172,9 @@ test "a breach is enough for the exit code to be 1" with scenarios {
 
     0 collisions and 1 breach among 1 change and 3 services.
     """
-  expect_report(input, 1, report)
-  expect_report(
-    "{ledger}\n{month_end}",
-    0,
-    "0 collisions and 0 breaches among 0 changes and 3 services.",
-  )
+  expect run_plan(input) == report(1, expected)
+  expect run_plan("{ledger}\n{month_end}")
+    == report(0, "0 collisions and 0 breaches among 0 changes and 3 services.")
 }
 
 test "a freeze for a misspelled service is refused" with scenarios {
@@ -234,7 +195,7 @@ test "a slot that would run into the day waits for the next night" with scenario
     change C1 from 2027-01-16T22:00Z to 2027-01-17T04:00Z stops db-a
     change C2 from 2027-01-16T23:00Z to 2027-01-17T02:00Z stops db-b
     """
-  report = """
+  expected = """
     Collision of C1 + C2 from 2027-01-16T23:00Z to 2027-01-17T02:00Z
       Endangered: ledger
       Chains:
@@ -247,7 +208,7 @@ test "a slot that would run into the day waits for the next night" with scenario
 
     1 collision and 0 breaches among 2 changes and 3 services.
     """
-  expect_report(input, 1, report)
+  expect run_plan(input) == report(1, expected)
 }
 
 test "breaches are listed in the order of the plan, and slots by their changes' starts"
@@ -267,7 +228,7 @@ test "breaches are listed in the order of the plan, and slots by their changes' 
     change C3 from 2027-01-29T12:00Z to 2027-01-29T13:00Z stops san-a
     change C4 from 2027-01-30T22:00Z to 2027-01-30T23:00Z stops app, intranet
     """
-  report = """
+  expected = """
     Outside the calendar:
       C2 breaks month-end for payments
       C3 breaks month-end for payments
@@ -282,7 +243,7 @@ test "breaches are listed in the order of the plan, and slots by their changes' 
 
     0 collisions and 3 breaches among 4 changes and 7 services.
     """
-  expect_report(input, 1, report)
+  expect run_plan(input) == report(1, expected)
 }
 
 test "a change that's too long for its hours waits for the clocks to go back, or has no slot"
@@ -296,7 +257,7 @@ test "a change that's too long for its hours waits for the clocks to go back, or
     change C2 from 2027-04-10T21:00Z to 2027-04-11T06:00Z stops san
     change C3 from 2027-04-17T21:00Z to 2027-04-18T07:00Z stops network
     """
-  report = """
+  expected = """
     Outside the calendar:
       C1 breaks saturday
       C2 breaks saturday
@@ -309,7 +270,7 @@ test "a change that's too long for its hours waits for the clocks to go back, or
 
     0 collisions and 3 breaches among 3 changes and 3 services.
     """
-  expect_report(input, 1, report)
+  expect run_plan(input) == report(1, expected)
 }
 
 test "a plan that keeps its calendar is clear" with scenarios {
@@ -320,10 +281,7 @@ test "a plan that keeps its calendar is clear" with scenarios {
     change C1 from 2027-01-15T21:00Z to 2027-01-18T05:00Z stops db-a
     change C2 from 2027-01-18T19:00Z to 2027-01-19T05:00Z stops db-b
     """
-  report = """
-    0 collisions and 0 breaches among 2 changes and 3 services.
-    """
-  expect_report(input, 0, report)
+  expect run_plan(input) == report(0, "0 collisions and 0 breaches among 2 changes and 3 services.")
 }
 
 test "a change with a breach moves in place of the one that it collides with" with scenarios {
@@ -334,7 +292,7 @@ test "a change with a breach moves in place of the one that it collides with" wi
     change C1 from 2027-01-16T19:00Z to 2027-01-16T23:00Z stops db-a
     change C2 from 2027-01-16T21:00Z to 2027-01-16T23:30Z stops db-b
     """
-  report = """
+  expected = """
     Collision of C1 + C2 from 2027-01-16T21:00Z to 2027-01-16T23:00Z
       Endangered: ledger
       Chains:
@@ -350,7 +308,7 @@ test "a change with a breach moves in place of the one that it collides with" wi
 
     1 collision and 1 breach among 2 changes and 3 services.
     """
-  expect_report(input, 1, report)
+  expect run_plan(input) == report(1, expected)
 }
 
 test "a slot keeps its margin on both sides, though planned windows needn't" with scenarios {
@@ -362,7 +320,7 @@ test "a slot keeps its margin on both sides, though planned windows needn't" wit
     change C3 from 2027-01-17T03:45Z to 2027-01-17T04:00Z stops db-a
     change C4 from 2027-01-16T21:00Z to 2027-01-16T22:00Z stops db-b
     """
-  report = """
+  expected = """
     Collision of C1 + C2 from 2027-01-16T23:00Z to 2027-01-17T01:00Z
       Endangered: ledger
       Chains:
@@ -375,7 +333,7 @@ test "a slot keeps its margin on both sides, though planned windows needn't" wit
 
     1 collision among 4 changes and 3 services.
     """
-  expect_report(input, 1, report)
+  expect run_plan(input) == report(1, expected)
 }
 
 test "a change keeps the hours of every service that depends on it" with scenarios {
@@ -390,7 +348,7 @@ test "a change keeps the hours of every service that depends on it" with scenari
     change C2 from 2027-01-19T02:00Z to 2027-01-19T03:30Z stops db-b
     change C3 from 2027-01-18T21:00Z to 2027-01-18T23:00Z stops uk-app
     """
-  report = """
+  expected = """
     Outside the calendar:
       C1 breaks us for us-app
 
@@ -399,7 +357,7 @@ test "a change keeps the hours of every service that depends on it" with scenari
 
     0 collisions and 1 breach among 3 changes and 5 services.
     """
-  expect_report(input, 1, report)
+  expect run_plan(input) == report(1, expected)
 }
 
 test "a slot between two marks is put off to the next" with scenarios {
@@ -409,7 +367,7 @@ test "a slot between two marks is put off to the next" with scenarios {
     change C1 from 2027-01-16T22:00Z to 2027-01-17T01:07Z stops db-a
     change C2 from 2027-01-16T23:10Z to 2027-01-17T01:30Z stops db-b
     """
-  report = """
+  expected = """
     Collision of C1 + C2 from 2027-01-16T23:10Z to 2027-01-17T01:07Z
       Endangered: ledger
       Chains:
@@ -424,7 +382,7 @@ test "a slot between two marks is put off to the next" with scenarios {
     """
   with_tool(() => {
     write_file("night.plan", "{input}\n")
-    expect run_command("night.plan") == CommandResult { exit_code: 1, stdout: "{report}\n" }
+    expect run_command("night.plan") == report(1, expected)
   })
 }
 
@@ -435,7 +393,7 @@ test "a slot that starts on a mark stays there, and planned windows aren't round
     change C2 from 2027-01-16T23:10Z to 2027-01-17T00:15Z stops db-b
     round slots to 20 minutes  # for the booking form
     """
-  report = """
+  expected = """
     Collision of C1 + C2 from 2027-01-16T23:10Z to 2027-01-17T00:15Z
       Endangered: ledger
       Chains:
@@ -448,7 +406,7 @@ test "a slot that starts on a mark stays there, and planned windows aren't round
 
     1 collision among 2 changes and 3 services.
     """
-  expect_report(input, 1, report)
+  expect run_plan(input) == report(1, expected)
 }
 
 test "a slot is put off for a second, after its margin" with scenarios {
@@ -459,7 +417,7 @@ test "a slot is put off for a second, after its margin" with scenarios {
     change C1 from 2027-01-16T22:00Z to 2027-01-17T01:00:01Z stops db-a
     change C2 from 2027-01-16T23:00Z to 2027-01-16T23:45:30Z stops db-b
     """
-  report = """
+  expected = """
     Collision of C1 + C2 from 2027-01-16T23:00Z to 2027-01-16T23:45:30Z
       Endangered: ledger
       Chains:
@@ -472,7 +430,7 @@ test "a slot is put off for a second, after its margin" with scenarios {
 
     1 collision among 2 changes and 3 services.
     """
-  expect_report(input, 1, report)
+  expect run_plan(input) == report(1, expected)
 }
 
 test "a slot is rounded to a whole minute after a freeze" with scenarios {
@@ -482,7 +440,7 @@ test "a slot is rounded to a whole minute after a freeze" with scenarios {
     round slots to 1 minutes
     change C1 from 2027-01-30T22:00Z to 2027-01-31T00:00Z stops db-a
     """
-  report = """
+  expected = """
     Outside the calendar:
       C1 breaks month-end for ledger
 
@@ -491,7 +449,7 @@ test "a slot is rounded to a whole minute after a freeze" with scenarios {
 
     0 collisions and 1 breach among 1 change and 3 services.
     """
-  expect_report(input, 1, report)
+  expect run_plan(input) == report(1, expected)
 }
 
 test "marks go by UTC, and not by the zone of the hours" with scenarios {
@@ -501,7 +459,7 @@ test "marks go by UTC, and not by the zone of the hours" with scenarios {
     round slots to 60 minutes
     change C1 from 2027-01-18T09:00Z to 2027-01-18T11:00Z stops db-a
     """
-  report = """
+  expected = """
     Outside the calendar:
       C1 breaks nights
 
@@ -510,7 +468,7 @@ test "marks go by UTC, and not by the zone of the hours" with scenarios {
 
     0 collisions and 1 breach among 1 change and 3 services.
     """
-  expect_report(input, 1, report)
+  expect run_plan(input) == report(1, expected)
 }
 
 const between_marks = """
@@ -520,18 +478,16 @@ const between_marks = """
 
 test "a planned window between marks is no breach" with scenarios {
   input = "{ledger}\nround slots to 15 minutes\n{between_marks}"
-  expect_report(input, 0, "0 collisions among 2 changes and 3 services.")
+  expect run_plan(input) == report(0, "0 collisions among 2 changes and 3 services.")
 }
 
 test "marks that don't divide an hour are refused, and so is a second rounding" with scenarios {
   numbers = "1, 2, 3, 4, 5, 6, 10, 12, 15, 20, 30 or 60"
   line = "round slots to 15 minutes"
-  with_tool(() => {
-    expect run_command("", input: "{ledger}\nround slots to 45 minutes\n{between_marks}\n")
-      == refusal("line 4: expected 'round slots to N minutes', where N is {numbers}")
-    expect run_command("", input: "{ledger}\n{line}\n{between_marks}\n{line}\n")
-      == refusal("line 7: a plan can only have one 'round slots' line")
-  })
+  expect run_plan("{ledger}\nround slots to 45 minutes\n{between_marks}")
+    == refusal("line 4: expected 'round slots to N minutes', where N is {numbers}")
+  expect run_plan("{ledger}\n{line}\n{between_marks}\n{line}")
+    == refusal("line 7: a plan can only have one 'round slots' line")
 }
 
 // Without its last two bytes, B stops db-1, and nothing collides.
@@ -572,7 +528,7 @@ test "a cut export with another mistake is refused for that one" with scenarios 
 }
 
 test "a whole export may end in CR LF" with scenarios {
-  report = """
+  expected = """
     Collision of A + B from 2027-01-16T22:00Z to 2027-01-16T23:00Z
       Endangered: ledger
       Chains:
@@ -585,7 +541,7 @@ test "a whole export may end in CR LF" with scenarios {
 
     1 collision among 2 changes and 4 services.
     """
-  expect_report("{export.replace("\n", "\r\n")}# The end\r", 1, report)
+  expect run_plan("{export.replace("\n", "\r\n")}# The end\r") == report(1, expected)
 }
 
 // This doesn't use the plain version, which could share a slip.
@@ -619,7 +575,7 @@ test "a change that only fits its hours between marks is told of the marks" with
     change A from 2027-01-16T02:00Z to 2027-01-16T06:00Z stops a
     change B from 2027-01-16T03:00Z to 2027-01-16T06:00Z stops a
     """
-  report = """
+  expected = """
     Outside the calendar:
       A breaks n
       B breaks n
@@ -630,7 +586,7 @@ test "a change that only fits its hours between marks is told of the marks" with
 
     0 collisions and 2 breaches among 2 changes and 1 service.
     """
-  expect_report(input, 1, report)
+  expect run_plan(input) == report(1, expected)
 }
 
 test "marks are named even if they're a minute apart, and weren't in the way" with scenarios {
@@ -640,7 +596,7 @@ test "marks are named even if they're a minute apart, and weren't in the way" wi
     freeze retired from 2027-01-01T00:00Z to 9999-12-31T23:30Z
     change A from 2027-01-16T02:00Z to 2027-01-16T06:00Z stops mainframe
     """
-  report = """
+  expected = """
     Outside the calendar:
       A breaks retired
 
@@ -649,7 +605,7 @@ test "marks are named even if they're a minute apart, and weren't in the way" wi
 
     0 collisions and 1 breach among 1 change and 1 service.
     """
-  expect_report(input, 1, report)
+  expect run_plan(input) == report(1, expected)
 }
 
 test "applications that each name one pair get slots that keep its halves apart" with scenarios {
@@ -665,7 +621,7 @@ test "applications that each name one pair get slots that keep its halves apart"
     change A-2 from 2027-01-04T21:00Z to 2027-01-04T22:00Z stops fw-a
     change B-2 from 2027-01-04T22:00Z to 2027-01-04T23:00Z stops fw-b
     """
-  report = """
+  expected = """
     Outside the calendar:
       A-1 breaks nights
       B-1 breaks nights
@@ -676,5 +632,5 @@ test "applications that each name one pair get slots that keep its halves apart"
 
     0 collisions and 2 breaches among 4 changes and 5 services.
     """
-  expect_report(input, 1, report)
+  expect run_plan(input) == report(1, expected)
 }
