@@ -1,5 +1,5 @@
 // What the command says about plans with freezes, hours or a margin.
-import server/scenarios { run_command }
+import server/scenarios { run_command, write_file }
 import ./helpers { ledger, refusal, report, run_plan, with_tool }
 
 const month_end = "freeze month-end from 2027-01-29T00:00Z to 2027-02-02T00:00Z"
@@ -68,6 +68,38 @@ test "breaches are listed in the order of the plan, and slots by their changes' 
     0 collisions and 3 breaches among 4 changes and 7 services.
     """
   expect run_plan(input) == report(1, expected)
+}
+
+test "a slot keeps clear of the changes of a later night" with scenarios {
+  input = """
+    {ledger}
+    freeze month-end from 2027-01-29T00:00Z to 2027-02-05T22:00Z for db-a
+    change C1 from 2027-01-30T22:00Z to 2027-01-31T00:00Z stops db-a
+    change C2 from 2027-02-05T23:00Z to 2027-02-06T01:00Z stops db-b
+    change C3 from 2027-02-20T22:00Z to 2027-02-21T00:00Z stops db-b
+    change C4 from 2027-02-20T23:00Z to 2027-02-21T00:30Z stops db-a
+    """
+  expected = """
+    Collision of C3 + C4 from 2027-02-20T23:00Z to 2027-02-21T00:00Z
+      Endangered: ledger
+      Chains:
+        ledger -> db-a | db-b
+        db-a (stopped by C4)
+        db-b (stopped by C3)
+
+    Outside the calendar:
+      C1 breaks month-end for db-a
+
+    Later slots to try:
+      C1 from 2027-02-06T01:00Z to 2027-02-06T03:00Z
+      C4 from 2027-02-21T00:00Z to 2027-02-21T01:30Z
+
+    1 collision and 1 breach among 4 changes and 3 services.
+    """
+  with_tool(() => {
+    write_file("february.plan", "{input}\n")
+    expect run_command("february.plan") == report(1, expected)
+  })
 }
 
 test "a change with a breach moves in place of the one that it collides with" with scenarios {
@@ -205,6 +237,36 @@ test "applications that each name one pair get slots that keep its halves apart"
       B-1 from 2027-01-04T22:00Z to 2027-01-04T23:00Z
 
     0 collisions and 2 breaches among 4 changes and 5 services.
+    """
+  expect run_plan(input) == report(1, expected)
+}
+
+test "a slot keeps clear of the one service in a crowd that has another alternative"
+    with scenarios {
+  pairs = ["fw-a | fw-b", "fw-b | fw-a"]
+  apps = List.filled_by(20, at => "service app-{at + 1} needs {pairs[at % 2]}")
+  input = """
+    service fw-a
+    service fw-b
+    service vpn
+    {apps.join("\n")}
+    service remote needs fw-a | vpn
+    freeze audit from 2027-01-16T00:00Z to 2027-01-17T00:00Z
+    margin 15 minutes
+    change A from 2027-01-16T20:00Z to 2027-01-16T21:00Z stops fw-a
+    change B from 2027-01-16T22:00Z to 2027-01-16T23:00Z stops fw-b
+    change V from 2027-01-17T00:30Z to 2027-01-17T01:00Z stops vpn
+    """
+  expected = """
+    Outside the calendar:
+      A breaks audit
+      B breaks audit
+
+    Later slots to try:
+      A from 2027-01-17T01:15Z to 2027-01-17T02:15Z
+      B from 2027-01-17T00:00Z to 2027-01-17T01:00Z
+
+    0 collisions and 2 breaches among 3 changes and 24 services.
     """
   expect run_plan(input) == report(1, expected)
 }

@@ -1,6 +1,6 @@
 // What the command says about plans with no calendar.
 import server/scenarios { CommandResult }
-import ./helpers { one_night, report, run_plan }
+import ./helpers { ledger, one_night, report, run_plan }
 
 fn lost_database(first_half: Str) -> CommandResult {
   expected = """
@@ -28,6 +28,73 @@ test "the halves of a pair may be changed back to back" with scenarios {
     change second from 2027-01-16T18:00-05:00 to 2027-01-16T19:00-05:00 stops b
     """
   expect run_plan(input) == report(0, "0 collisions among 2 changes and 3 services.")
+}
+
+test "three changes collide though their times are written with different offsets" with scenarios {
+  input = """
+    service hsm-1
+    service hsm-2
+    service hsm-3
+    service cards needs hsm-1 | hsm-2 | hsm-3
+    service atm needs cards
+    change H1 from 2027-01-23T20:00Z to 2027-01-23T23:00Z stops hsm-1
+    change H2 from 2027-01-23T22:00+01:00 to 2027-01-24T01:00+01:00 stops hsm-2
+    change H3 from 2027-01-23T17:00-05:00 to 2027-01-23T19:00-05:00 stops hsm-3
+    """
+  expected = """
+    Collision of H1 + H2 + H3 from 2027-01-23T22:00Z to 2027-01-23T23:00Z
+      Endangered: cards, atm
+      Chains:
+        atm -> cards -> hsm-1 | hsm-2 | hsm-3
+        hsm-1 (stopped by H1)
+        hsm-2 (stopped by H2)
+        hsm-3 (stopped by H3)
+
+    Later slots to try:
+      H3 from 2027-01-23T23:00Z to 2027-01-24T01:00Z
+
+    1 collision among 3 changes and 5 services.
+    """
+  expect run_plan(input) == report(1, expected)
+}
+
+test "a change that stops a service outright doesn't hide a collision over it" with scenarios {
+  input = """
+    {ledger}
+    change L from 2027-01-16T21:00Z to 2027-01-17T03:00Z stops ledger
+    change A from 2027-01-16T22:00Z to 2027-01-17T00:00Z stops db-a
+    change B from 2027-01-16T22:00Z to 2027-01-16T23:00Z stops db-b
+    """
+  expected = """
+    Collision of A + B from 2027-01-16T22:00Z to 2027-01-16T23:00Z
+      Endangered: ledger
+      Chains:
+        ledger -> db-a | db-b
+        db-a (stopped by A)
+        db-b (stopped by B)
+
+    Later slots to try:
+      B from 2027-01-17T00:00Z to 2027-01-17T01:00Z
+
+    1 collision among 3 changes and 3 services.
+    """
+  expect run_plan(input) == report(1, expected)
+}
+
+test "one change that stops both halves of a pair is no collision" with scenarios {
+  input = """
+    \u{feff}{ledger}
+    service café needs ledger
+    change BOTH from 2027-01-16T22:00Z to 2027-01-17T01:00Z stops db-b, db-a
+    change ONE from 2027-01-16T23:00Z to 2027-01-17T02:00Z stops db-a
+    """
+  expected = """
+    Down under one change alone, and taken as planned:
+      BOTH also takes down ledger, café
+
+    0 collisions among 2 changes and 4 services.
+    """
+  expect run_plan(input) == report(0, expected)
 }
 
 test "a need that's only the service itself is accepted, and hides nothing" with scenarios {

@@ -41,3 +41,37 @@ test "a service can't stand in for itself in its last need, even with no changes
       == refusal("line 4: 'cards' can't be one of its own alternatives")
   })
 }
+
+test "a comment that hides a line comes before a service that's declared twice" with scenarios {
+  input = """
+    service a
+    service a
+    # January\rservice b
+    """
+  expect run_plan(input)
+    == refusal("line 3: a comment runs on past a line break that isn't LF or CR LF")
+}
+
+test "a service that's declared twice comes before other mistakes on earlier lines" with scenarios {
+  input = """
+    service a
+    service db needs a | nowhere
+    margin 5 minutes
+    margin 5 minutes
+    service a
+    """
+  expect run_plan(input) == refusal("line 5: 'a' is declared twice")
+}
+
+test "of other mistakes the earliest is given, and a stand-in comes after them all" with scenarios {
+  input = """
+    margin 0 minutes
+    service a
+    service db needs db | a
+    round slots to 5 minutes
+    margin 0 minutes
+    round slots to 5 minutes
+    change C from 2027-01-16T22:00Z to 2027-01-16T23:00Z stops nowhere
+    """
+  expect run_plan(input) == refusal("line 5: a plan can only have one margin")
+}
