@@ -1,5 +1,6 @@
 import ./model
 import ./plain/plans
+import ./random_plans { layered_plan, wide_plan, with_calendar }
 import ./risks { Risks }
 import ./samples { sample }
 import ./window { Window }
@@ -27,6 +28,6 @@ test "a rule binds a change through the first of its services that depends on wh
 }
 
 test "the breaches are those that a plain search finds" (seed: u64) {
-  plan = model.with_calendar(each(model.layered_plan(seed), model.wide_plan(seed)), seed)
+  plan = with_calendar(each(layered_plan(seed), wide_plan(seed)), seed)
   expect breaches_in(plan) == model.breaches(plan)
 }

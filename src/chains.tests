@@ -1,9 +1,10 @@
 import ./collisions
 import ./model
 import ./plain/plans
+import ./random_plans { small_plan }
 
 test "the chains alone are enough to show that each outage happens" (seed: u64) {
-  plan = model.random_plan(seed)
+  plan = small_plan(seed)
   risks = Risks(plan.packed())
   for collision in collisions.find(risks, model.ids_below(risks.plan.changes.count())).collisions {
     // This gets only the dependencies and stops that the chains mention.

@@ -1,6 +1,7 @@
 import ./model
 import ./plain/plans
 import ./plain/reading
+import ./random_plans { horizon, small_plan }
 import ./samples { sample }
 
 fn collisions_in(plan: plans.Plan) -> List<Collision> {
@@ -46,9 +47,9 @@ test "a change that stops a service outright doesn't hide a collision over it" {
 }
 
 test "no outage is missed" (seed: u64) {
-  plan = model.random_plan(seed)
+  plan = small_plan(seed)
   found = collisions_in(plan)
-  for time in 0..model.horizon {
+  for time in 0..horizon {
     changes = model.under_way(plan, time)
     current = found.filter(collision => collision.window.start <= time < collision.window.end)
     expect Set.of(current.flat_map(collision => collision.services))
@@ -64,13 +65,13 @@ test "no outage is missed" (seed: u64) {
 }
 
 test "there are no false alarms or repeats" (seed: u64) {
-  plan = model.random_plan(seed)
+  plan = small_plan(seed)
   found = collisions_in(plan)
   expect Set.of(found.map(collision => collision.changes)).size == found.size
   for collision in found {
     expect collision.changes.size >= 2 and not collision.services.is_empty()
     expect collision.services == model.lost_only_together(plan, collision.changes)
-    for time in 0..model.horizon {
+    for time in 0..horizon {
       is_under_way = collision.changes.all(change => model.under_way(plan, time).has(change))
       expect is_under_way == (collision.window.start <= time < collision.window.end)
     }

@@ -1,9 +1,10 @@
 import ./model
 import ./plain/plans { Plan }
+import ./random_plans { horizon, layered_plan, small_plan }
 
 fn expect_verdicts_match_model(plan: Plan) {
   risks = Risks(plan.packed())
-  for time in 0..model.horizon {
+  for time in 0..horizon {
     changes = model.under_way(plan, time)
     endangered = model.endangered(plan, changes)
     is_strict = time % 2 == 0  // Doubting too much has to do no harm.
@@ -31,9 +32,7 @@ fn expect_verdicts_match_model(plan: Plan) {
 }
 
 test "the endangered services match the model, and each has culprits" (seed: u64) {
-  expect_verdicts_match_model(model.random_plan(seed))
+  expect_verdicts_match_model(small_plan(seed))
 }
 
-test "they do in a larger plan too" (seed: u64) {
-  expect_verdicts_match_model(model.layered_plan(seed))
-}
+test "they do in a larger plan too" (seed: u64) { expect_verdicts_match_model(layered_plan(seed)) }

@@ -1,6 +1,7 @@
 import random
 import ./model
 import ./plain/plans { format_time, zone_named }
+import ./random_plans { random_period }
 import ./window { first_time, parse_time }
 
 fn time_of(text: Str) -> Time { parse_time(text) else panic("no such time") }
@@ -50,7 +51,7 @@ const zones: List<Text> = [
 test "a gap begins at the first second that the clocks show outside every period" (seed: u64) {
   var rng = random.new(seed)
   clocks = zone_named(each(zones))
-  periods = List.filled_by(rng.between(1, 4), _ => model.random_period(edit rng))
+  periods = List.filled_by(rng.between(1, 4), _ => random_period(edit rng))
   era = [first_time, 0, time_of("2011-10-01T00:00Z"), last_time - 200 * day][rng.below(4)]
   change = clocks.next_change(Moment.from_seconds(era))?.seconds() else era
   start = max(change - rng.below(4 * 3600), first_time)

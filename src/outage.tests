@@ -1,5 +1,6 @@
 import ./model
 import ./parser
+import ./random_plans { horizon, small_plan }
 
 fn Outage.down(self) -> List<ServiceId> { model.ids_below(@ranks.size).filter(id => @has(id)) }
 
@@ -27,10 +28,10 @@ test lost_without {
 }
 
 test "an outage matches the model, and each loss follows from earlier ones" (seed: u64) {
-  plan = model.random_plan(seed)
+  plan = small_plan(seed)
   risks = Risks(plan.packed())
   var outage = Outage(risks)
-  for time in 0..model.horizon {
+  for time in 0..horizon {
     changes = model.under_way(plan, time)
     outage.apply(risks, changes)
     expect Set.of(outage.down()) == model.down(plan, changes)

@@ -1,8 +1,11 @@
 import random
-import ./model
 import ./plain/plans { Change, Service }
 import ./plain/reading
 import ./plan { ServiceId }
+import ./random_plans {
+  layered_plan, small_plan, with_calendar, with_hours, with_margin, with_rounding,
+  without_stand_ins,
+}
 import ./window { Window }
 
 const hour = "from 1970-01-01T00:00Z to 1970-01-01T01:00Z"
@@ -195,12 +198,12 @@ const scraps: List<Text> = [
 ]
 
 test "a damaged plan is read or refused just as the plain version would" (seed: u64) {
-  drawn = model.random_plan(seed)
+  drawn = small_plan(seed)
   var rng = random.new(seed)
-  valid = model.without_stand_ins(drawn)
-  with_rules = model.with_hours(model.with_margin(model.with_calendar(valid, seed), seed), seed)
-  rounded = model.with_rounding(with_rules, seed, 60)
-  var input = model.text_of(each(drawn, valid, with_rules, rounded)).into_bytes()
+  valid = without_stand_ins(drawn)
+  with_rules = with_hours(with_margin(with_calendar(valid, seed), seed), seed)
+  rounded = with_rounding(with_rules, seed, 60)
+  var input = each(drawn, valid, with_rules, rounded).text().into_bytes()
   for _ in 0..rng.between(0, 4) {
     var at = rng.between(0, input.size)
     if rng.chance(0.6) {
@@ -242,7 +245,7 @@ fn expect_whole_or_refused(input: Str, plan: plans.Plan, chunk_size: Size) {
 }
 
 test "a plan is read in full or refused, whatever is in a name" (seed: u64, odd: Char) {
-  var rng = random.new(seed), plan = model.without_stand_ins(model.random_plan(seed))
+  var rng = random.new(seed), plan = without_stand_ins(small_plan(seed))
   id = rng.below(plan.services.size)
   name = copy plan.services[id].name
   for char in List.filled_by(128, byte => Char(u8(byte))) + [odd] {
@@ -250,7 +253,7 @@ test "a plan is read in full or refused, whatever is in a name" (seed: u64, odd:
     if char.is_space() { continue }
     for ending in ["", "1"] {
       plan.services[id].name = "{name}{char}{ending}"
-      expect_whole_or_refused(model.text_of(plan), plan, rng.between(1, 400))
+      expect_whole_or_refused(plan.text(), plan, rng.between(1, 400))
     }
   }
 }
@@ -269,9 +272,9 @@ const line_breaks: List<Text> = [
 
 test "a plan is read in full or refused, however its lines end" (seed: u64) {
   var rng = random.new(seed), input = ""
-  plan = model.without_stand_ins(model.random_plan(seed))
+  plan = without_stand_ins(small_plan(seed))
   odd_break = each(line_breaks)
-  for line in model.text_of(plan).lines() {
+  for line in plan.text().lines() {
     comment = ["", " #", " # café"][rng.below(3)]
     is_odd = rng.chance(0.15)
     input.add("{line}{comment}{if is_odd { odd_break[..] } else { "\n" }}")
@@ -283,7 +286,7 @@ test "a plan is read in full or refused, however its lines end" (seed: u64) {
 
 // The lines are shuffled among blank ones and comments, so a service's position isn't its line.
 fn expect_stand_in_refused(edit rng: random.Rng, plan: plans.Plan, name: Str) {
-  var lines = model.text_of(plan).lines().map(line => "{line}") + ["", "# service {name}"]
+  var lines = plan.text().lines().map(line => "{line}") + ["", "# service {name}"]
   rng.shuffle(edit lines)
   at = lines.find_where(line => line.starts_with("service {name} ")) else panic("it has needs")
   _ = parse(lines.join("\n"), rng.between(1, 400)) catch problem {
@@ -296,8 +299,8 @@ fn expect_stand_in_refused(edit rng: random.Rng, plan: plans.Plan, name: Str) {
 
 test "a service may need itself, but can't join the alternatives of any of its needs" (seed: u64) {
   var rng = random.new(seed)
-  plan = model.without_stand_ins(each(model.random_plan(seed), model.layered_plan(seed)))
-  expect parse(model.text_of(plan)) == plan.packed()
+  plan = without_stand_ins(each(small_plan(seed), layered_plan(seed)))
+  expect parse(plan.text()) == plan.packed()
   for id, service in plan.services {
     for at, need in service.needs {
       if need == [ServiceId(id)] { continue }

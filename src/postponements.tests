@@ -1,6 +1,7 @@
 import ./collisions
 import ./model
 import ./plain/plans { Plan, Rule }
+import ./random_plans { horizon, small_plan }
 import ./samples { sample }
 import ./window { Window }
 
@@ -20,9 +21,9 @@ test "the change that starts later moves, or in a tie the one that's listed late
 }
 
 test "the changes that stay never collide, and no other could have stayed" (seed: u64) {
-  plan = model.random_plan(seed)
+  plan = small_plan(seed)
   postponed = postponed_in(plan)
-  for time in 0..model.horizon {
+  for time in 0..horizon {
     staying = model.under_way(plan, time).filter(change => not postponed.has(change))
     expect model.endangered(plan, staying).is_empty()
   }

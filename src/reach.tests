@@ -1,5 +1,6 @@
 import ./model
 import ./plain/plans { Change, Service }
+import ./random_plans { layered_plan, small_plan }
 import ./window { Window }
 
 fn expect_reach_matches_model(plan: plans.Plan) {
@@ -17,8 +18,8 @@ fn expect_reach_matches_model(plan: plans.Plan) {
 }
 
 test "each change's reach matches the model" (seed: u64) {
-  expect_reach_matches_model(model.random_plan(seed))
-  expect_reach_matches_model(model.layered_plan(seed))
+  expect_reach_matches_model(small_plan(seed))
+  expect_reach_matches_model(layered_plan(seed))
 }
 
 test "a matrix that's wider than one core's part is closed throughout" {

@@ -1,9 +1,12 @@
 import random
-import ./model
 import ./parser
 import ./plain/checking
 import ./plain/plans { format_window }
 import ./plain/reading
+import ./random_plans {
+  layered_plan, small_plan, wide_plan, with_calendar, with_crowd, with_hours, with_margin,
+  with_rounding, without_stand_ins,
+}
 import ./rows { lanes }
 import ./window { Window, last_time }
 
@@ -23,57 +26,57 @@ fn expect_plain_report(input: [u8]) {
 test "the example's report is the plain version's" { expect_plain_report(bank_plan) }
 
 test "a small plan's report is the plain version's" (seed: u64) {
-  expect_plain_report(model.text_of(model.without_stand_ins(model.random_plan(seed))))
+  expect_plain_report(without_stand_ins(small_plan(seed)).text())
 }
 
 test "a layered plan's report is the plain version's" (seed: u64) {
-  expect_plain_report(model.text_of(model.without_stand_ins(model.layered_plan(seed))))
+  expect_plain_report(without_stand_ins(layered_plan(seed)).text())
 }
 
 test "a wide plan's report is the plain version's" (seed: u64) {
   set_time_limit(120s)
-  expect_plain_report(model.text_of(model.without_stand_ins(model.wide_plan(seed))))
+  expect_plain_report(without_stand_ins(wide_plan(seed)).text())
 }
 
 test "a plan with a calendar gets the plain version's report" (seed: u64) {
-  plan = model.without_stand_ins(each(model.random_plan(seed), model.layered_plan(seed)))
-  expect_plain_report(model.text_of(model.with_calendar(plan, seed)))
+  plan = without_stand_ins(each(small_plan(seed), layered_plan(seed)))
+  expect_plain_report(with_calendar(plan, seed).text())
 }
 
 test "a plan with hours gets the plain version's report" (seed: u64) {
   set_time_limit(120s)
-  drawn = model.without_stand_ins(each(model.random_plan(seed), model.layered_plan(seed)))
-  plan = model.with_calendar(each(drawn, model.with_margin(drawn, seed)), seed)
-  expect_plain_report(model.text_of(model.with_hours(plan, seed)))
+  drawn = without_stand_ins(each(small_plan(seed), layered_plan(seed)))
+  plan = with_calendar(each(drawn, with_margin(drawn, seed)), seed)
+  expect_plain_report(with_hours(plan, seed).text())
 }
 
 test "a plan with a margin gets the plain version's report" (seed: u64) {
-  drawn = model.with_margin(each(model.random_plan(seed), model.layered_plan(seed)), seed)
-  plan = each(drawn, model.with_calendar(drawn, seed))
+  drawn = with_margin(each(small_plan(seed), layered_plan(seed)), seed)
+  plan = each(drawn, with_calendar(drawn, seed))
   page = write_report(Risks(plan.packed()), Page {}).output
   expect page.text.utf8_lossy() == checking.report(plan)
 }
 
 test "a plan with marks gets the plain version's report" (seed: u64) {
-  drawn = model.with_rounding(each(model.random_plan(seed), model.layered_plan(seed)), seed)
-  plan = each(drawn, model.with_margin(model.with_calendar(drawn, seed), seed))
+  drawn = with_rounding(each(small_plan(seed), layered_plan(seed)), seed)
+  plan = each(drawn, with_margin(with_calendar(drawn, seed), seed))
   page = write_report(Risks(plan.packed()), Page {}).output
   expect page.text.utf8_lossy() == checking.report(plan)
 }
 
 test "a plan with marks and hours gets the plain version's report" (seed: u64) {
   set_time_limit(120s)
-  drawn = model.without_stand_ins(each(model.random_plan(seed), model.layered_plan(seed)))
-  plan = model.with_hours(model.with_calendar(model.with_margin(drawn, seed), seed), seed)
-  expect_plain_report(model.text_of(model.with_rounding(plan, seed, 60)))
+  drawn = without_stand_ins(each(small_plan(seed), layered_plan(seed)))
+  plan = with_hours(with_calendar(with_margin(drawn, seed), seed), seed)
+  expect_plain_report(with_rounding(plan, seed, 60).text())
 }
 
 test "a plan with a crowd of services that share needs gets the plain version's report" (
   seed: u64,
 ) {
   set_time_limit(120s)
-  drawn = model.with_crowd(each(model.random_plan(seed), model.layered_plan(seed)), seed)
-  plan = each(drawn, model.with_margin(model.with_calendar(drawn, seed), seed))
+  drawn = with_crowd(each(small_plan(seed), layered_plan(seed)), seed)
+  plan = each(drawn, with_margin(with_calendar(drawn, seed), seed))
   page = write_report(Risks(plan.packed()), Page {}).output
   expect page.text.utf8_lossy() == checking.report(plan)
 }
@@ -82,7 +85,7 @@ test "a plan with a crowd of services that share needs gets the plain version's 
 // hours may be in the way too.
 fn cornered_plan(seed: u64) -> plans.Plan {
   var rng = random.new(seed)
-  var plan = model.with_hours(model.without_stand_ins(model.layered_plan(seed)), seed)
+  var plan = with_hours(without_stand_ins(layered_plan(seed)), seed)
   if rng.chance(0.5) { plan.rules.clear() }
   plan.changes.truncate(1)
   planned = plan.changes[0].window
@@ -102,7 +105,7 @@ fn advice_for(input: Str) -> Text {
 }
 
 test "a change is only told that it has no safe slot at all if it has none" (seed: u64) {
-  text = model.text_of(cornered_plan(seed))
+  text = cornered_plan(seed).text()
   unrounded = advice_for(text)
   expect not unrounded.contains("mark")
   for minutes in [1, 2, 3, 4, 5, 6, 10, 12, 15, 20, 30, 60] {
@@ -118,7 +121,7 @@ test "a change is only told that it has no safe slot at all if it has none" (see
 test "a plan with little room for a slot gets the plain version's report" (seed: u64) {
   set_time_limit(120s)
   plan = cornered_plan(seed)
-  expect_plain_report(model.text_of(each(plan, model.with_rounding(plan, seed, 60))))
+  expect_plain_report(each(plan, with_rounding(plan, seed, 60)).text())
 }
 
 // Returns the number of slots, and all the other sections.
@@ -130,20 +133,20 @@ fn all_but_slots(plan: plans.Plan) -> (Size, Text) {
 }
 
 test "rounding changes nothing but the slots" (seed: u64) {
-  drawn = model.layered_plan(seed)
-  plan = each(drawn, model.with_margin(model.with_calendar(drawn, seed), seed))
-  expect all_but_slots(model.with_rounding(plan, seed)) == all_but_slots(plan)
+  drawn = layered_plan(seed)
+  plan = each(drawn, with_margin(with_calendar(drawn, seed), seed))
+  expect all_but_slots(with_rounding(plan, seed)) == all_but_slots(plan)
 }
 
 test "a wide plan with a calendar gets the plain version's report" {
   set_time_limit(120s)
   seed: u64 = each(1, 2, 3, 4)
-  plan = model.without_stand_ins(model.wide_plan(seed))
-  expect_plain_report(model.text_of(model.with_calendar(plan, seed)))
+  plan = without_stand_ins(wide_plan(seed))
+  expect_plain_report(with_calendar(plan, seed).text())
 }
 
 test "a wide plan fills a strip with changes that move, and with those that stop several" {
-  plan = model.without_stand_ins(model.wide_plan(each(1, 2, 3, 4)))
+  plan = without_stand_ins(wide_plan(each(1, 2, 3, 4)))
   risks = Risks(plan.packed())
   expect batches.check(risks, risks.timetable.batches.at(0)).1.size > lanes
   expect plan.changes.count(change => change.stops.size > 1) > lanes
@@ -151,7 +154,7 @@ test "a wide plan fills a strip with changes that move, and with those that stop
 
 // The claim about slots is about those that are returned.
 test "the slots that are written are those that are returned" (seed: u64) {
-  plan = model.layered_plan(seed)
+  plan = layered_plan(seed)
   outcome = write_report(Risks(plan.packed()), Page {})
   text = outcome.output.text.utf8_lossy()
   advice = (text.cut_text(advice_heading).1 else "").cut_text("\n\n").0

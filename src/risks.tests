@@ -1,7 +1,8 @@
 import ./model
+import ./random_plans { layered_plan }
 
 test "a change threatens just the services that it reaches and that survive it" (seed: u64) {
-  plan = model.layered_plan(seed)
+  plan = layered_plan(seed)
   changes = model.ids_below(plan.changes.size)
   threats = Risks(plan.packed()).threats(changes)
   for change in changes {

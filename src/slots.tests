@@ -2,6 +2,7 @@ import ./collisions
 import ./hours { Period, day }
 import ./model
 import ./plain/plans { Plan, Rule, zone_named }
+import ./random_plans { small_plan, with_calendar, with_margin, with_rounding }
 import ./samples { sample }
 import ./window { Time, first_time, last_time, parse_time }
 
@@ -192,10 +193,10 @@ test "a slot that only fits its hours between marks waits for the longest night,
 
 // Each test of random plans is run with a calendar and without, and with marks and without.
 fn random_plan(seed: u64) -> Plan {
-  plan = model.random_plan(seed)
-  with_rules = model.with_calendar(plan, seed)
-  drawn = each(plan, with_rules, model.with_margin(with_rules, seed))
-  each(drawn, model.with_rounding(drawn, seed))
+  plan = small_plan(seed)
+  with_rules = with_calendar(plan, seed)
+  drawn = each(plan, with_rules, with_margin(with_rules, seed))
+  each(drawn, with_rounding(drawn, seed))
 }
 
 fn Suggestion.window(self) -> Window { @slot else panic("a random plan always has room") }

@@ -1,7 +1,9 @@
 // Plans that end in the middle of a line.
 import random
 import server/scenarios { CommandResult, run_command, write_file }
-import ../model
+import ../random_plans {
+  small_plan, with_calendar, with_hours, with_margin, with_rounding, without_stand_ins,
+}
 import ./helpers { refusal, report, run_plan, with_tool }
 
 // Without its last two bytes, B stops db-1, and nothing collides.
@@ -61,10 +63,10 @@ test "a cut export with another mistake is refused for that one" with scenarios 
 // This doesn't use the plain version, which could share a slip.
 test "a plan that ends in the middle of a line never gets a report" (seed: u64) with scenarios {
   var rng = random.new(seed), read_so_far = ""
-  drawn = model.with_calendar(model.without_stand_ins(model.random_plan(seed)), seed)
-  plan = model.with_rounding(model.with_hours(model.with_margin(drawn, seed), seed), seed, 60)
+  drawn = with_calendar(without_stand_ins(small_plan(seed)), seed)
+  plan = with_rounding(with_hours(with_margin(drawn, seed), seed), seed, 60)
   with_tool(() => {
-    for index, statement in "{model.text_of(plan)}\n".lines() {
+    for index, statement in "{plan.text()}\n".lines() {
       line = "{statement}{["", "  ", " # why", "\r"][rng.below(4)]}"
       if not line.is_empty() {
         kept = if rng.chance(0.3) { line.size } else { rng.between(1, line.size) }

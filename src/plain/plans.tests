@@ -46,6 +46,43 @@ pub fn Plan.packed(self) -> plan.Plan {
   packed
 }
 
+// Returns the lines that an office would write for it.
+pub fn Plan.text(self) -> Text {
+  var text = ""
+  for service in @services {
+    needs = service.needs.map(need => need.map(id => @services[id].name).join(" | "))
+    text.add("service {service.name}{if needs.size > 0 { " needs " } else { "" }}")
+    text.add("{needs.join(", ")}\n")
+  }
+
+  for change in @changes {
+    stops = change.stops.map(id => @services[id].name).join(", ")
+    text.add("change {change.name} {format_window(change.window)} stops {stops}\n")
+  }
+
+  if @margin > 0 { text.add("margin {@margin / 60} minutes\n") }
+  if @rounding > 1 { text.add("round slots to {@rounding / 60} minutes\n") }
+  for rule in @rules {
+    text.add(match rule.kind {
+      :freeze(window) => "freeze {rule.name} {format_window(window)}"
+      :hours(periods, clocks) => {
+        "hours {rule.name} {periods.map(period_text).join(", ")} in {clocks.name() else "?"}"
+      }
+    })
+
+    scope = rule.services.map(id => @services[id].name).join(", ")
+    text.add(if scope.is_empty() { "\n" } else { " for {scope}\n" })
+  }
+
+  text
+}
+
+fn period_text(period: Period) -> Text {
+  var text = copy day_names[period.first_day]
+  if period.last_day != period.first_day { text.add("-{day_names[period.last_day]}") }
+  "{text} {clock_text(period.start)}-{clock_text(period.end)}"
+}
+
 pub fn zone_named(name: Str) -> Zone { tzdata.load(name) else panic("no such zone") }
 
 pub fn format_time(time: Time) -> Text {
