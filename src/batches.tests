@@ -1,6 +1,6 @@
 import ./model
 import ./plain/plans { Rule }
-import ./random_plans { layered_plan, with_calendar, with_margin, with_rounding }
+import ./random_plans { layered_plan, with_each_calendar }
 import ./samples { sample }
 import ./window { Window }
 
@@ -14,10 +14,7 @@ fn expect_batches_match_whole(risks: Risks) {
 }
 
 test "checking in batches gives what checking all at once does" (seed: u64) {
-  plan = layered_plan(seed)
-  with_rules = with_calendar(plan, seed)
-  drawn = each(plan, with_rules, with_margin(with_rules, seed))
-  expect_batches_match_whole(Risks(each(drawn, with_rounding(drawn, seed)).packed()))
+  expect_batches_match_whole(Risks(with_each_calendar(layered_plan(seed), seed).packed()))
 }
 
 test "a slot's margin takes account of the slots of an earlier batch" {

@@ -1,6 +1,6 @@
 import ./model
 import ./plain/plans
-import ./random_plans { layered_plan, wide_plan, with_calendar }
+import ./random_plans { layered_plan, wide_plan, with_extras }
 import ./risks { Risks }
 import ./samples { sample }
 import ./window { Window }
@@ -28,6 +28,6 @@ test "a rule binds a change through the first of its services that depends on wh
 }
 
 test "the breaches are those that a plain search finds" (seed: u64) {
-  plan = with_calendar(each(layered_plan(seed), wide_plan(seed)), seed)
+  plan = with_extras(each(layered_plan(seed), wide_plan(seed)), seed, freezes: true)
   expect breaches_in(plan) == model.breaches(plan)
 }

@@ -2,10 +2,7 @@ import random
 import ./plain/plans { Change, Service }
 import ./plain/reading
 import ./plan { ServiceId }
-import ./random_plans {
-  layered_plan, small_plan, with_calendar, with_hours, with_margin, with_rounding,
-  without_stand_ins,
-}
+import ./random_plans { layered_plan, small_plan, with_extras, without_stand_ins }
 import ./window { Window }
 
 const hour = "from 1970-01-01T00:00Z to 1970-01-01T01:00Z"
@@ -201,8 +198,8 @@ test "a damaged plan is read or refused just as the plain version would" (seed: 
   drawn = small_plan(seed)
   var rng = random.new(seed)
   valid = without_stand_ins(drawn)
-  with_rules = with_hours(with_margin(with_calendar(valid, seed), seed), seed)
-  rounded = with_rounding(with_rules, seed, 60)
+  with_rules = with_extras(valid, seed, freezes: true, margin: true, hours: true)
+  rounded = with_extras(valid, seed, freezes: true, margin: true, hours: true, rounding: true)
   var input = each(drawn, valid, with_rules, rounded).text().into_bytes()
   for _ in 0..rng.between(0, 4) {
     var at = rng.between(0, input.size)

@@ -104,6 +104,22 @@ pub fn wide_plan(seed: u64) -> Plan {
   plan
 }
 
+// Any of those plans may have a need such as `db | a | b` for db, which the parser has to refuse.
+// This makes it `a | b, db`, so every service still depends on all that it did.
+pub fn without_stand_ins(take plan: Plan) -> Plan {
+  for id, edit service in plan.services {
+    for at in 0..service.needs.size {
+      others = service.needs[at].filter(provider => provider != id)
+      if 0 < others.size < service.needs[at].size {
+        service.needs[at] = others
+        service.needs.push([ServiceId(id)])
+      }
+    }
+  }
+
+  plan
+}
+
 // Adds dozens of services that share some of the plan's needs, in any order. A few of them are
 // stopped by a change too, which sets them apart from the others.
 pub fn with_crowd(take plan: Plan, seed: u64) -> Plan {
@@ -123,9 +139,36 @@ pub fn with_crowd(take plan: Plan, seed: u64) -> Plan {
   plan
 }
 
-// Adds a few freezes to any of those plans.
-pub fn with_calendar(take plan: Plan, seed: u64) -> Plan {
-  var rng = random.new(~seed)
+// Adds the optional lines that are asked for to any of those plans. Each is drawn apart from the
+// others, so with one seed it's the same whatever else is asked for.
+//
+// Hours stretch each second of the plan to half an hour. Without them, a margin or a rounding is a
+// few seconds, which a plan's text can't have.
+pub fn with_extras(
+  take plan: Plan,
+  seed: u64,
+  freezes: Bool = false,
+  margin: Bool = false,
+  hours: Bool = false,
+  rounding: Bool = false,
+) -> Plan {
+  if freezes { add_freezes(edit plan, random.new(~seed)) }
+  if margin { plan.margin = random_margin(random.new(seed ^ 2)) }
+  if hours { add_hours(edit plan, random.new(seed ^ 1)) }
+  if rounding {
+    plan.rounding = random_rounding(random.new(seed ^ 3)) * if hours { 60 } else { 1 }
+  }
+
+  plan
+}
+
+// Runs a test with no extras, with freezes, and with a margin too, each with marks and without.
+pub fn with_each_calendar(take plan: Plan, seed: u64) -> Plan {
+  (freezes, margin) = each((false, false), (true, false), (true, true))
+  with_extras(plan, seed, freezes: freezes, margin: margin, rounding: each(false, true))
+}
+
+fn add_freezes(edit plan: Plan, take rng: random.Rng) {
   last_end = plan.changes.map(change => change.window.end).max() else 0
   for id in 0..rng.between(1, 4) {
     start = rng.between(0, last_end + 4)
@@ -133,22 +176,41 @@ pub fn with_calendar(take plan: Plan, seed: u64) -> Plan {
     services = random_scope(edit rng, plan)
     plan.rules.push(Rule { name: "r{id}", kind: :freeze(window), services })
   }
-
-  plan
 }
 
-// The margin is a few seconds, which a plan's text can't have until `with_hours` has stretched it.
-pub fn with_margin(take plan: Plan, seed: u64) -> Plan {
-  var rng = random.new(seed ^ 2)
-  plan.margin = rng.between(1, 8)
-  plan
+fn random_margin(take rng: random.Rng) -> Size { rng.between(1, 8) }
+
+fn random_rounding(take rng: random.Rng) -> Size { [2, 3, 4, 5, 6, 12, 20, 60][rng.below(8)] }
+
+// The plan is moved to a Saturday before clocks change.
+fn add_hours(edit plan: Plan, take rng: random.Rng) {
+  saturday = 86_400 * [20_890, 20_904, 21_121][rng.below(3)]  // 13 and 27 March, 30 October 2027.
+  stretch(edit plan, saturday + 20 * 3600)
+  for id in 0..rng.between(1, 2) {
+    periods = List.filled_by(rng.between(1, 3), _ => {
+      period = random_period(edit rng)
+      Period { ..period, start: period.start / 30 * 30, end: period.end / 30 * 30 }
+    })
+
+    clocks = zone_named(["Europe/London", "America/New_York", "Asia/Kolkata"][rng.below(3)])
+    services = random_scope(edit rng, plan)
+    plan.rules.push(Rule { name: "h{id}", kind: :hours(periods, clocks), services })
+  }
+
+  rng.shuffle(edit plan.rules)
 }
 
-// The marks are some units of this many seconds apart. A plan's text can only have whole minutes.
-pub fn with_rounding(take plan: Plan, seed: u64, unit: Size = 1) -> Plan {
-  var rng = random.new(seed ^ 3)
-  plan.rounding = unit * [2, 3, 4, 5, 6, 12, 20, 60][rng.below(8)]
-  plan
+// Makes each second of a plan half an hour, from some time on.
+fn stretch(edit plan: Plan, origin: Time) {
+  for edit change in plan.changes { change.window = stretched(change.window, origin) }
+  plan.margin *= half_hour
+  for edit rule in plan.rules {
+    if rule.kind is :freeze(window) { rule.kind = :freeze(stretched(window, origin)) }
+  }
+}
+
+fn stretched(window: Window, origin: Time) -> Window {
+  Window { start: origin + half_hour * window.start, end: origin + half_hour * window.end }
 }
 
 fn random_scope(edit rng: random.Rng, plan: Plan) -> List<ServiceId> {
@@ -164,52 +226,6 @@ pub fn random_period(edit rng: random.Rng) -> Period {
 
 fn random_minute(edit rng: random.Rng) -> Int {
   if rng.chance(0.5) { 30 * rng.below(8) } else { rng.below(1440) }
-}
-
-// Makes each second of a plan half an hour, from a Saturday before clocks change, and adds hours.
-pub fn with_hours(take plan: Plan, seed: u64) -> Plan {
-  var rng = random.new(seed ^ 1)
-  saturday = 86_400 * [20_890, 20_904, 21_121][rng.below(3)]  // 13 and 27 March, 30 October 2027.
-  origin = saturday + 20 * 3600
-  for edit change in plan.changes { change.window = stretched(change.window, origin) }
-  plan.margin *= half_hour
-  for edit rule in plan.rules {
-    if rule.kind is :freeze(window) { rule.kind = :freeze(stretched(window, origin)) }
-  }
-
-  for id in 0..rng.between(1, 2) {
-    periods = List.filled_by(rng.between(1, 3), _ => {
-      period = random_period(edit rng)
-      Period { ..period, start: period.start / 30 * 30, end: period.end / 30 * 30 }
-    })
-
-    clocks = zone_named(["Europe/London", "America/New_York", "Asia/Kolkata"][rng.below(3)])
-    services = random_scope(edit rng, plan)
-    plan.rules.push(Rule { name: "h{id}", kind: :hours(periods, clocks), services })
-  }
-
-  rng.shuffle(edit plan.rules)
-  plan
-}
-
-fn stretched(window: Window, origin: Time) -> Window {
-  Window { start: origin + half_hour * window.start, end: origin + half_hour * window.end }
-}
-
-// Any of those plans may have a need such as `db | a | b` for db, which the parser has to refuse.
-// This makes it `a | b, db`, so every service still depends on all that it did.
-pub fn without_stand_ins(take plan: Plan) -> Plan {
-  for id, edit service in plan.services {
-    for at in 0..service.needs.size {
-      others = service.needs[at].filter(provider => provider != id)
-      if 0 < others.size < service.needs[at].size {
-        service.needs[at] = others
-        service.needs.push([ServiceId(id)])
-      }
-    }
-  }
-
-  plan
 }
 
 fn some_of(edit rng: random.Rng, services: [ServiceId], most: Size) -> List<ServiceId> {

@@ -4,8 +4,7 @@ import ./plain/checking
 import ./plain/plans { format_window }
 import ./plain/reading
 import ./random_plans {
-  layered_plan, small_plan, wide_plan, with_calendar, with_crowd, with_hours, with_margin,
-  with_rounding, without_stand_ins,
+  layered_plan, small_plan, wide_plan, with_crowd, with_extras, without_stand_ins,
 }
 import ./rows { lanes }
 import ./window { Window, last_time }
@@ -40,26 +39,27 @@ test "a wide plan's report is the plain version's" (seed: u64) {
 
 test "a plan with a calendar gets the plain version's report" (seed: u64) {
   plan = without_stand_ins(each(small_plan(seed), layered_plan(seed)))
-  expect_plain_report(with_calendar(plan, seed).text())
+  expect_plain_report(with_extras(plan, seed, freezes: true).text())
 }
 
 test "a plan with hours gets the plain version's report" (seed: u64) {
   set_time_limit(120s)
   drawn = without_stand_ins(each(small_plan(seed), layered_plan(seed)))
-  plan = with_calendar(each(drawn, with_margin(drawn, seed)), seed)
-  expect_plain_report(with_hours(plan, seed).text())
+  plan = with_extras(drawn, seed, freezes: true, margin: each(false, true), hours: true)
+  expect_plain_report(plan.text())
 }
 
 test "a plan with a margin gets the plain version's report" (seed: u64) {
-  drawn = with_margin(each(small_plan(seed), layered_plan(seed)), seed)
-  plan = each(drawn, with_calendar(drawn, seed))
+  drawn = each(small_plan(seed), layered_plan(seed))
+  plan = with_extras(drawn, seed, freezes: each(false, true), margin: true)
   page = write_report(Risks(plan.packed()), Page {}).output
   expect page.text.utf8_lossy() == checking.report(plan)
 }
 
 test "a plan with marks gets the plain version's report" (seed: u64) {
-  drawn = with_rounding(each(small_plan(seed), layered_plan(seed)), seed)
-  plan = each(drawn, with_margin(with_calendar(drawn, seed), seed))
+  drawn = each(small_plan(seed), layered_plan(seed))
+  has_calendar = each(false, true)
+  plan = with_extras(drawn, seed, freezes: has_calendar, margin: has_calendar, rounding: true)
   page = write_report(Risks(plan.packed()), Page {}).output
   expect page.text.utf8_lossy() == checking.report(plan)
 }
@@ -67,8 +67,8 @@ test "a plan with marks gets the plain version's report" (seed: u64) {
 test "a plan with marks and hours gets the plain version's report" (seed: u64) {
   set_time_limit(120s)
   drawn = without_stand_ins(each(small_plan(seed), layered_plan(seed)))
-  plan = with_hours(with_calendar(with_margin(drawn, seed), seed), seed)
-  expect_plain_report(with_rounding(plan, seed, 60).text())
+  plan = with_extras(drawn, seed, freezes: true, margin: true, hours: true, rounding: true)
+  expect_plain_report(plan.text())
 }
 
 test "a plan with a crowd of services that share needs gets the plain version's report" (
@@ -76,16 +76,17 @@ test "a plan with a crowd of services that share needs gets the plain version's 
 ) {
   set_time_limit(120s)
   drawn = with_crowd(each(small_plan(seed), layered_plan(seed)), seed)
-  plan = each(drawn, with_margin(with_calendar(drawn, seed), seed))
+  plan = each(drawn, with_extras(drawn, seed, freezes: true, margin: true))
   page = write_report(Risks(plan.packed()), Page {}).output
   expect page.text.utf8_lossy() == checking.report(plan)
 }
 
 // One change, which a freeze moves. That may last until about as late as a slot can start, and
 // hours may be in the way too.
-fn cornered_plan(seed: u64) -> plans.Plan {
+fn cornered_plan(seed: u64, rounding: Bool = false) -> plans.Plan {
   var rng = random.new(seed)
-  var plan = with_hours(without_stand_ins(layered_plan(seed)), seed)
+  var plan =
+    with_extras(without_stand_ins(layered_plan(seed)), seed, hours: true, rounding: rounding)
   if rng.chance(0.5) { plan.rules.clear() }
   plan.changes.truncate(1)
   planned = plan.changes[0].window
@@ -120,8 +121,7 @@ test "a change is only told that it has no safe slot at all if it has none" (see
 
 test "a plan with little room for a slot gets the plain version's report" (seed: u64) {
   set_time_limit(120s)
-  plan = cornered_plan(seed)
-  expect_plain_report(each(plan, with_rounding(plan, seed, 60)).text())
+  expect_plain_report(cornered_plan(seed, rounding: each(false, true)).text())
 }
 
 // Returns the number of slots, and all the other sections.
@@ -133,16 +133,16 @@ fn all_but_slots(plan: plans.Plan) -> (Size, Text) {
 }
 
 test "rounding changes nothing but the slots" (seed: u64) {
-  drawn = layered_plan(seed)
-  plan = each(drawn, with_margin(with_calendar(drawn, seed), seed))
-  expect all_but_slots(with_rounding(plan, seed)) == all_but_slots(plan)
+  has_calendar = each(false, true)
+  plan = with_extras(layered_plan(seed), seed, freezes: has_calendar, margin: has_calendar)
+  expect all_but_slots(with_extras(plan, seed, rounding: true)) == all_but_slots(plan)
 }
 
 test "a wide plan with a calendar gets the plain version's report" {
   set_time_limit(120s)
   seed: u64 = each(1, 2, 3, 4)
   plan = without_stand_ins(wide_plan(seed))
-  expect_plain_report(with_calendar(plan, seed).text())
+  expect_plain_report(with_extras(plan, seed, freezes: true).text())
 }
 
 test "a wide plan fills a strip with changes that move, and with those that stop several" {

@@ -2,7 +2,7 @@ import ./collisions
 import ./hours { Period, day }
 import ./model
 import ./plain/plans { Plan, Rule, zone_named }
-import ./random_plans { small_plan, with_calendar, with_margin, with_rounding }
+import ./random_plans { small_plan, with_each_calendar }
 import ./samples { sample }
 import ./window { Time, first_time, last_time, parse_time }
 
@@ -191,14 +191,6 @@ test "a slot that only fits its hours between marks waits for the longest night,
   expect summary(plan) == "C0 never"
 }
 
-// Each test of random plans is run with a calendar and without, and with marks and without.
-fn random_plan(seed: u64) -> Plan {
-  plan = small_plan(seed)
-  with_rules = with_calendar(plan, seed)
-  drawn = each(plan, with_rules, with_margin(with_rules, seed))
-  each(drawn, with_rounding(drawn, seed))
-}
-
 fn Suggestion.window(self) -> Window { @slot else panic("a random plan always has room") }
 
 fn after_taking(take plan: Plan, suggestions: [Suggestion]) -> Plan {
@@ -209,7 +201,7 @@ fn after_taking(take plan: Plan, suggestions: [Suggestion]) -> Plan {
 fn down_at(plan: Plan, time: Time) -> Set<u32> { model.down(plan, model.under_way(plan, time)) }
 
 test "no choice of suggestions creates a new outage" (seed: u64) {
-  plan = random_plan(seed)
+  plan = with_each_calendar(small_plan(seed), seed)
   suggestions = suggestions_for(plan)
   for choice in 1..(1 << suggestions.size) {
     taken = model.ids_below(suggestions.size)
@@ -226,7 +218,7 @@ test "no choice of suggestions creates a new outage" (seed: u64) {
 }
 
 test "taking every suggestion leaves no collision or breach" (seed: u64) {
-  plan = random_plan(seed)
+  plan = with_each_calendar(small_plan(seed), seed)
   revised = after_taking(plan, suggestions_for(plan))
   expect model.breaches(revised).is_empty()
   for time in 0..(revised.changes.map(change => change.window.end).max() else 0) {
@@ -235,7 +227,7 @@ test "taking every suggestion leaves no collision or breach" (seed: u64) {
 }
 
 test "each slot is the first that trying every second would find" (seed: u64) {
-  plan = random_plan(seed)
+  plan = with_each_calendar(small_plan(seed), seed)
   suggestions = suggestions_for(plan)
   for at, suggestion in suggestions {
     revised = after_taking(plan, suggestions[..at])

@@ -1,9 +1,7 @@
 // Plans that end in the middle of a line.
 import random
 import server/scenarios { CommandResult, run_command, write_file }
-import ../random_plans {
-  small_plan, with_calendar, with_hours, with_margin, with_rounding, without_stand_ins,
-}
+import ../random_plans { small_plan, with_extras, without_stand_ins }
 import ./helpers { refusal, report, run_plan, with_tool }
 
 // Without its last two bytes, B stops db-1, and nothing collides.
@@ -63,8 +61,8 @@ test "a cut export with another mistake is refused for that one" with scenarios 
 // This doesn't use the plain version, which could share a slip.
 test "a plan that ends in the middle of a line never gets a report" (seed: u64) with scenarios {
   var rng = random.new(seed), read_so_far = ""
-  drawn = with_calendar(without_stand_ins(small_plan(seed)), seed)
-  plan = with_rounding(with_hours(with_margin(drawn, seed), seed), seed, 60)
+  drawn = without_stand_ins(small_plan(seed))
+  plan = with_extras(drawn, seed, freezes: true, margin: true, hours: true, rounding: true)
   with_tool(() => {
     for index, statement in "{plan.text()}\n".lines() {
       line = "{statement}{["", "  ", " # why", "\r"][rng.below(4)]}"
