@@ -1,8 +1,6 @@
 import ./model
-import ./plain/plans { Rule }
 import ./random_plans { layered_plan, with_each_calendar }
-import ./samples { sample }
-import ./window { Window }
+import ./samples { freeze, sample }
 
 fn expect_batches_match_whole(risks: Risks) {
   timetable = Timetable(risks.plan.windows, 1, risks.plan.margin)
@@ -20,10 +18,7 @@ test "checking in batches gives what checking all at once does" (seed: u64) {
 test "a slot's margin takes account of the slots of an earlier batch" {
   changes: List<(Str, Time, Time)> = [("a", 0, 4), ("b", 30, 34)]
   var plan = sample("service db needs a | b", changes)
-  plan.rules = [
-    Rule { name: "long", kind: :freeze(Window { start: 0, end: 25 }), services: [0] },
-    Rule { name: "short", kind: :freeze(Window { start: 30, end: 31 }), services: [1] },
-  ]
+  plan.rules = [freeze(0, 25, [0]), freeze(30, 31, [1])]
   plan.margin = each(0..8)
   expect_batches_match_whole(Risks(plan.packed()))
 }

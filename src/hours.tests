@@ -2,9 +2,8 @@ import random
 import ./model
 import ./plain/plans { format_time, zone_named }
 import ./random_plans { random_period }
-import ./window { first_time, parse_time }
-
-fn time_of(text: Str) -> Time { parse_time(text) else panic("no such time") }
+import ./samples { time_of }
+import ./window { first_time }
 
 // Returns when a period that's open at `from` closes in London.
 fn closing(period: Period, from: Str) -> Text {

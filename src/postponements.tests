@@ -1,9 +1,8 @@
 import ./collisions
 import ./model
-import ./plain/plans { Plan, Rule }
+import ./plain/plans { Plan }
 import ./random_plans { horizon, small_plan }
-import ./samples { sample }
-import ./window { Window }
+import ./samples { freeze, sample }
 
 fn choose(risks: Risks) -> List<Postponement> {
   collisions.find(risks, model.ids_below(risks.plan.changes.count())).postponed
@@ -37,8 +36,8 @@ test "the changes that stay never collide, and no other could have stayed" (seed
 test "a change with a breach moves, once, and makes no other move" {
   var plan = sample("service db needs a | b", [("a", 0, 5), ("b", 1, 5), ("a", 2, 9), ("c", 8, 9)])
   expect postponed_in(plan) == [1]
-  plan.rules = [Rule { name: "early", kind: :freeze(Window { start: 0, end: 1 }), services: [] }]
+  plan.rules = [freeze(0, 1)]
   expect postponed_in(plan) == [0, 2]
-  plan.rules = [Rule { name: "late", kind: :freeze(Window { start: 8, end: 9 }), services: [] }]
+  plan.rules = [freeze(8, 9)]
   expect postponed_in(plan) == [1, 2, 3]
 }

@@ -7,7 +7,8 @@ import ./random_plans {
   layered_plan, small_plan, wide_plan, with_crowd, with_extras, without_stand_ins,
 }
 import ./rows { lanes }
-import ./window { Window, last_time }
+import ./samples { freeze }
+import ./window { Time, last_time }
 
 const bank_plan: [u8] = embed "../examples/bank.plan"
 
@@ -50,12 +51,8 @@ fn cornered_plan(seed: u64, rounding: Bool = false) -> plans.Plan {
   plan.changes.truncate(1)
   planned = plan.changes[0].window
   room = planned.end - planned.start + rng.between(-600, 3600)
-  frozen = Window {
-    start: planned.start,
-    end: if rng.chance(0.5) { last_time - room } else { planned.end },
-  }
-
-  plan.rules.push(plans.Rule { name: "f", kind: :freeze(frozen), services: [] })
+  end: Time = if rng.chance(0.5) { last_time - room } else { planned.end }
+  plan.rules.push(freeze(planned.start, end))
   plan
 }
 

@@ -1,8 +1,9 @@
-// Builds small plans for the tests that are written by hand.
-import ./plain/plans { Change, Plan }
+// Builds small plans and their rules for the tests that are written by hand.
+import ./hours { Period }
+import ./plain/plans { Change, Plan, Rule, zone_named }
 import ./plain/reading
 import ./plan { ServiceId }
-import ./window { Time, Window }
+import ./window { Time, Window, parse_time }
 
 // Each change is the service that it stops, its start and its end. Services a to e need nothing.
 pub fn sample(services: Str, changes: [(Str, Time, Time)]) -> Plan {
@@ -19,3 +20,13 @@ pub fn sample(services: Str, changes: [(Str, Time, Time)]) -> Plan {
 
   plan
 }
+
+pub fn freeze(start: Time, end: Time, services: List<ServiceId> = []) -> Rule {
+  Rule { name: "f{start}", kind: :freeze(Window { start, end }), services }
+}
+
+pub fn hours_in(zone: Str, period: Period, services: List<ServiceId> = []) -> Rule {
+  Rule { name: zone, kind: :hours([period], zone_named(zone)), services }
+}
+
+pub fn time_of(text: Str) -> Time { parse_time(text) else panic("no such time") }

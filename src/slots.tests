@@ -1,10 +1,10 @@
 import ./collisions
 import ./hours { Period, day }
 import ./model
-import ./plain/plans { Plan, Rule, zone_named }
+import ./plain/plans { Plan }
 import ./random_plans { small_plan, with_each_calendar }
-import ./samples { sample }
-import ./window { Time, first_time, last_time, parse_time }
+import ./samples { freeze, hours_in, sample, time_of }
+import ./window { Time, first_time, last_time }
 
 fn suggestions_for(plan: Plan) -> List<Suggestion> {
   risks = Risks(plan.packed())
@@ -22,7 +22,17 @@ fn summary(plan: Plan) -> Text {
   lines.join("; ")
 }
 
+fn Suggestion.window(self) -> Window { @slot else panic("a random plan always has room") }
+
+fn after_taking(take plan: Plan, suggestions: [Suggestion]) -> Plan {
+  for suggestion in suggestions { plan.changes[suggestion.change].window = suggestion.window() }
+  plan
+}
+
+fn down_at(plan: Plan, time: Time) -> Set<u32> { model.down(plan, model.under_way(plan, time)) }
+
 const pair = "service db needs a | b"
+const always = Period { first_day: 0, last_day: 6, start: 0, end: 0 }
 
 test "a slot fills a gap that's just long enough, and skips one that isn't" {
   expect summary(sample(pair, [("a", 0, 5), ("b", 1, 4), ("a", 8, 20)])) == "C1 5..8"
@@ -59,10 +69,6 @@ test "there's no slot after the year 9999" {
     == "C1 {last_time - 3}..{last_time}"
 }
 
-fn freeze(start: Time, end: Time, services: List<ServiceId> = []) -> Rule {
-  Rule { name: "f{start}", kind: :freeze(Window { start, end }), services }
-}
-
 test "a slot keeps out of the freezes that bind its change, but may touch them" {
   var plan = sample(pair, [("a", 0, 5), ("b", 1, 4)])
   plan.rules = [freeze(11, 20), freeze(7, 8), freeze(5, 99, [2])]
@@ -72,8 +78,7 @@ test "a slot keeps out of the freezes that bind its change, but may touch them" 
 }
 
 test "a change with hours may start 366 days later, and not a second more" {
-  always = Period { first_day: 0, last_day: 6, start: 0, end: 0 }
-  hours = Rule { name: "h", kind: :hours([always], zone_named("UTC")), services: [0] }
+  hours = hours_in("UTC", always, [0])
   var plan = sample(pair, [("a", 5, 7), ("c", 5, 7)])
   limit = 5 + 366 * day
   plan.rules = [hours, freeze(0, limit)]
@@ -82,17 +87,12 @@ test "a change with hours may start 366 days later, and not a second more" {
   expect summary(plan) == "C0 never; C1 {limit + 1}..{limit + 3}"
 }
 
-fn time_of(text: Str) -> Time { parse_time(text) else panic("no such time") }
-
 test "two zones' hours may only meet in the weeks between their changes of clocks" {
   start = time_of("2027-01-04T00:00Z")
   var plan = sample(pair, [("a", start, start + 3600)])
   evening = Period { first_day: 2, last_day: 2, start: 20 * 60, end: 21 * 60 }
   afternoon = Period { ..evening, start: 16 * 60, end: 17 * 60 }
-  plan.rules = [
-    Rule { name: "uk", kind: :hours([evening], zone_named("Europe/London")), services: [] },
-    Rule { name: "us", kind: :hours([afternoon], zone_named("America/New_York")), services: [] },
-  ]
+  plan.rules = [hours_in("Europe/London", evening), hours_in("America/New_York", afternoon)]
   expect suggestions_for(plan)[0].window().start == time_of("2027-03-17T20:00Z")
   plan.rules.push(freeze(start, time_of("2027-03-25T00:00Z")))
   expect suggestions_for(plan)[0].window().start == time_of("2027-11-03T20:00Z")
@@ -102,9 +102,7 @@ test "a slot that only fits the longest night may end a second after the clocks 
   start = time_of("2027-06-01T00:00Z")
   var plan = sample(pair, [("a", start, start + 3 * 3600 + 1)])
   night = Period { first_day: 5, last_day: 5, start: 23 * 60, end: 2 * 60 }
-  plan.rules = [
-    Rule { name: "h", kind: :hours([night], zone_named("Europe/London")), services: [] },
-  ]
+  plan.rules = [hours_in("Europe/London", night)]
   expect suggestions_for(plan)[0].window().end == time_of("2027-10-31T01:00:01Z")
 }
 
@@ -168,8 +166,7 @@ test "a slot isn't put off past the year 9999" {
 }
 
 test "a slot isn't put off past its 366 days" {
-  always = Period { first_day: 0, last_day: 6, start: 0, end: 0 }
-  hours = Rule { name: "h", kind: :hours([always], zone_named("UTC")), services: [] }
+  hours = hours_in("UTC", always)
   var plan = sample(pair, [("a", 5, 7)])
   limit = 5 + 366 * day
   (plan.rules, plan.rounding) = ([hours, freeze(0, limit - 1)], 5)
@@ -182,23 +179,12 @@ test "a slot that only fits its hours between marks waits for the longest night,
   start = time_of("2027-06-01T12:00Z")
   var plan = sample(pair, [("a", start, start + 8 * 3600)])
   night = Period { first_day: 0, last_day: 6, start: 22 * 60 + 30, end: 6 * 60 + 30 }
-  plan.rules = [
-    Rule { name: "h", kind: :hours([night], zone_named("Europe/London")), services: [] },
-  ]
+  plan.rules = [hours_in("Europe/London", night)]
   plan.rounding = 3600
   expect suggestions_for(plan)[0].window().start == time_of("2027-10-30T22:00Z")
-  plan.rules[0].kind = :hours([night], zone_named("UTC"))
+  plan.rules = [hours_in("UTC", night)]
   expect summary(plan) == "C0 never"
 }
-
-fn Suggestion.window(self) -> Window { @slot else panic("a random plan always has room") }
-
-fn after_taking(take plan: Plan, suggestions: [Suggestion]) -> Plan {
-  for suggestion in suggestions { plan.changes[suggestion.change].window = suggestion.window() }
-  plan
-}
-
-fn down_at(plan: Plan, time: Time) -> Set<u32> { model.down(plan, model.under_way(plan, time)) }
 
 test "no choice of suggestions creates a new outage" (seed: u64) {
   plan = with_each_calendar(small_plan(seed), seed)
