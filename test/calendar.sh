@@ -1,8 +1,7 @@
 #!/bin/sh
 # Runs banks with a calendar through the built program. The whole year has to take a few seconds at
 # most, however many changes move. judge.py is slower, so it gets a smaller bank.
-set -eu
-here=$(dirname "$0")
+. "$(dirname "$0")/helpers.sh"
 
 nights='hours nights Mon-Fri 20:00-06:00, Sat-Sun 00:00-00:00 in Europe/London'
 office="$nights
@@ -13,45 +12,46 @@ margin 30 minutes"
 
 # Adds some lines to the bank's plan, and expects a report within the time limit.
 check() {
+  echo "with: $1" | head -n 5
   { cat bank; echo "$1"; } > plan
-  code=0
-  timeout 15 "$PROGRAM" plan > report || code=$?
-  [ "$code" = 1 ] || { echo "expected exit code 1 within 15 s, but got $code for: $1"; exit 1; }
+  expect_exit 1 "$PROGRAM" plan
 }
 
 expect_lines() {
   count=$(grep -c "$2" report)
-  [ "$count" -ge "$1" ] || { echo "expected at least $1 lines like '$2', but got $count"; exit 1; }
+  [ "$count" -ge "$1" ] || fail "expected at least $1 lines like '$2', but got $count"
 }
+
+without_slots() { sed '/^Later slots to try:$/,/^$/d' "$1"; }
 
 # With every slot taken, the plan is clear.
 expect_slots_to_clear() {
-  awk 'NR == FNR { if ($2 == "from") { from[$1] = $3; to[$1] = $5 }; next }
-    $1 == "change" && $2 in from { $4 = from[$2]; $6 = to[$2] }
-    { print }' report plan > revised
-  "$PROGRAM" revised > second
-  tail -n 1 second | grep -q '^0 collisions and 0 breaches among'
+  take_every_slot
+  expect_exit 0 "$PROGRAM" plan
+  tail -n 1 report | grep -q '^0 collisions and 0 breaches among'
 }
 
-python3 "$here/../bench/bank.py" --apps 50 --changes 3000 --nights 160 --hours-apart 48 > bank
+print_bank --apps 50 --changes 3000 --nights 160 --hours-apart 48 > bank
 check "$office"
-python3 "$here/judge.py" plan report
+judge_report
 
 check "$office
 round slots to 60 minutes"
-python3 "$here/judge.py" plan report
+judge_report
 
-python3 "$here/../bench/bank.py" --nights 364 --hours-apart 24 > bank
+print_bank --nights 364 --hours-apart 24 > bank
 check "$office"
 expect_lines 5000 '^  CHG-[0-9]* from'
+mv report on_all_cores
+expect_exit 1 env STET_CORES=1 "$PROGRAM" plan
+cmp on_all_cores report
 expect_slots_to_clear
-STET_CORES=1 "$PROGRAM" plan | cmp - report
 
 # Rounding changes nothing but the slots.
-sed '/^Later slots to try:$/,/^$/d' report > unrounded
+without_slots on_all_cores > other_sections
 check "$office
 round slots to 20 minutes"
-sed '/^Later slots to try:$/,/^$/d' report | cmp - unrounded
+without_slots report | cmp - other_sections
 expect_lines 5000 '^  CHG-[0-9]* from [^ ]*:[024]0Z to'
 expect_slots_to_clear
 

@@ -2,7 +2,7 @@
 # Runs a year of nightly changes to two firewalls, which each of 28,000 applications names itself.
 # Each plan takes a few seconds at most. The checksums are those of the reports that the program gave
 # when it looked through the whole year for each application, less their last lines.
-set -eu
+. "$(dirname "$0")/helpers.sh"
 
 # Takes a line of the calendar, and the times at which fw-b is stopped and started again.
 write_plan() {
@@ -17,13 +17,11 @@ write_plan() {
   }' > plan
 }
 
-# The limit is on processor time, since other scripts run beside this one.
+# Takes the counts in the report's last line, and the checksum of the rest.
 expect_report() {
-  code=0
-  (ulimit -t 15; exec "$PROGRAM" plan > report) || code=$?
-  [ "$code" = 1 ] || { echo "$1: expected exit code 1 within 15 s, but got $code"; exit 1; }
-  [ "$(tail -n 1 report)" = "$1 among 672 changes and 28,002 services." ]
-  [ "$(head -n -1 report | cksum)" = "$2" ] || { echo "$1: the report has changed"; exit 1; }
+  expect_exit 1 "$PROGRAM" plan
+  expect_last_line "$1 among 672 changes and 28,002 services."
+  expect_checksum "$2" head -n -1 report
   rm report
 }
 

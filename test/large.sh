@@ -1,6 +1,6 @@
 #!/bin/sh
 # Runs a large plan through the built program, and so through the real vector instructions.
-set -eu
+. "$(dirname "$0")/helpers.sh"
 
 # Each of 100 systems has a redundant pair under a ring of 198 services. Their lines are interleaved,
 # so that a system's bits are spread over a whole row. The halves are changed in turn, back to back,
@@ -31,14 +31,10 @@ BEGIN {
   print "100 collisions among 5,000 changes and 20,000 services." > "expected"
 }'
 
-code=0
-"$PROGRAM" plan > report || code=$?
-[ "$code" = 1 ]
+expect_exit 1 "$PROGRAM" plan
 grep -E '^(Collision|  Endangered|  late|[0-9])' report | diff expected -
 
 # With every suggestion taken, the plan is clear.
-awk 'NR == FNR { if ($2 == "from") { from[$1] = $3; to[$1] = $5 }; next }
-  $1 == "change" && $2 in from { $4 = from[$2]; $6 = to[$2] }
-  { print }' report plan > revised
-"$PROGRAM" revised > report
+take_every_slot
+expect_exit 0 "$PROGRAM" plan
 echo '0 collisions among 5,000 changes and 20,000 services.' | diff - report

@@ -1,7 +1,7 @@
 #!/bin/sh
 # Runs a year of routine changes during two that were given the wrong year for their end. Those two
 # collide, and one of them also takes 30,000 applications down alone. That takes well under a second.
-set -eu
+. "$(dirname "$0")/helpers.sh"
 
 awk 'function at(n) { return sprintf("2027-%02d-%02dT%02d:%02dZ", 1 + int(n / 4032), 1 + int(n / 144) % 28, int(n / 6) % 24, n % 6 * 10) }
 BEGIN {
@@ -12,8 +12,6 @@ BEGIN {
   for (n = 0; n < 40000; n++) print "change CHG-" n " from " at(n) " to " at(n + 6) " stops printer"
 }' > plan
 
-code=0
-timeout 15 "$PROGRAM" plan > report || code=$?
-[ "$code" = 1 ] || { echo "expected exit code 1 within 15 s, but got $code"; exit 1; }
+expect_exit 1 "$PROGRAM" plan
 grep -qx '  Endangered: dns' report
-[ "$(tail -n 1 report)" = '1 collision among 40,002 changes and 30,005 services.' ]
+expect_last_line '1 collision among 40,002 changes and 30,005 services.'

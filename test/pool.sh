@@ -1,7 +1,7 @@
 #!/bin/sh
 # Runs a cluster of 1,000 hosts in two racks, on any of which each of 100 applications can run. The
 # racks are changed together once a month. That takes well under a second.
-set -eu
+. "$(dirname "$0")/helpers.sh"
 
 awk 'BEGIN {
   print "service rack-0\nservice rack-1"
@@ -15,8 +15,6 @@ awk 'BEGIN {
       printf "change CHG-%d-%d from 2027-%02d-01T20:00Z to 2027-%02d-01T21:00Z stops rack-%d\n", month, r, month, month, r
 }' > plan
 
-code=0
-STET_CORES=1 timeout 15 "$PROGRAM" plan > report || code=$?
-[ "$code" = 1 ] || { echo "expected exit code 1 within 15 s, but got $code"; exit 1; }
+expect_exit 1 env STET_CORES=1 "$PROGRAM" plan
 [ "$(grep -c '^  CHG-.*-1 from 2027-..-01T21:00Z to 2027-..-01T22:00Z$' report)" = 12 ]
-[ "$(tail -n 1 report)" = '12 collisions among 24 changes and 1,102 services.' ]
+expect_last_line '12 collisions among 24 changes and 1,102 services.'

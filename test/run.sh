@@ -1,21 +1,9 @@
 #!/bin/sh
-# Tests the output and exit codes of the built program, $PROGRAM. It runs in an empty folder.
-set -eu
-
-# Runs a command, saves what it prints in the files out and err, and checks its exit code.
-expect_exit() {
-  expected_code=$1
-  shift
-  code=0
-  "$@" > out 2> err || code=$?
-  if [ "$code" != "$expected_code" ]; then
-    echo "$*: expected exit code $expected_code, but got $code: $(cat err)"
-    exit 1
-  fi
-}
+# Tests the output and exit codes of the built program.
+. "$(dirname "$0")/helpers.sh"
 
 expect_text() {
-  grep -qF -- "$2" "$1" || { echo "expected '$2' in $1, but got: $(cat "$1")"; exit 1; }
+  grep -qF -- "$2" "$1" || fail "expected '$2' in $1, but got: $(cat "$1")"
 }
 
 cat > plan <<END
@@ -25,14 +13,14 @@ service db needs a | b
 change first from 2027-01-16T22:00Z to 2027-01-16T23:00Z stops a
 END
 expect_exit 0 "$PROGRAM" plan
-expect_text out '0 collisions'
+expect_text report '0 collisions'
 
 echo 'change second from 2027-01-16T22:30Z to 2027-01-16T23:30Z stops b' >> plan
 expect_exit 1 "$PROGRAM" < plan
-expect_text out 'Collision of first + second from 2027-01-16T22:30Z to 2027-01-16T23:00Z'
+expect_text report 'Collision of first + second from 2027-01-16T22:30Z to 2027-01-16T23:00Z'
 
 expect_exit 2 "$PROGRAM" missing
-expect_text err 'no such file or folder'
+expect_text error 'no such file or folder'
 
 expect_exit 0 "$PROGRAM" --help
-expect_text out usage
+expect_text report usage
