@@ -6,12 +6,10 @@ kind is judged by the rules. A large one takes under a second, but minutes if th
 looked at again whenever a bystander starts.
 """
 import datetime
-import os
-import subprocess
-import sys
 
-LARGE, LIMIT = 200_000, 20
-JUDGE = os.path.join(os.path.dirname(os.path.abspath(__file__)), "judge.py")
+from helpers import expect_exit, judge_report
+
+LARGE = 200_000
 
 # What the applications need, and each long change: what it stops, and how many thirds it lasts.
 SHAPES = {
@@ -27,7 +25,7 @@ def change(name, start, end, stops):
     return f"change {name} from {times[0].isoformat()}Z to {times[1].isoformat()}Z stops {stops}"
 
 
-def write_plan(size, needs, long_changes):
+def plan_lines(size, needs, long_changes):
     lines = [f"service {name}" for name in ["a", "b", "c", "d", "e", "left", "right"]]
     lines += ["service pair needs a | b", "service trio needs a | b | c"]
     lines += ["service other-pair needs d | e", "service bystander needs left | right"]
@@ -35,25 +33,11 @@ def write_plan(size, needs, long_changes):
     lines += [change(f"LONG-{n}", 0, size * thirds // 3, stops) for n, (stops, thirds) in enumerate(long_changes)]
     lines += [change(f"SHORT-{name}", size // 2, size // 2 + 5, name) for name in "de"]
     lines += [change(f"CHG-{n}", n, n + 1, ["left", "right"][n % 2]) for n in range(size)]
-    with open("plan", "w") as plan:
-        plan.write("\n".join(lines) + "\n")
-
-
-def finishes():
-    with open("report", "w") as report:
-        try:
-            run = subprocess.run([os.environ["PROGRAM"], "plan"], stdout=report, timeout=LIMIT)
-        except subprocess.TimeoutExpired:
-            return False
-    assert run.returncode == 1, f"exit code {run.returncode}"
-    return True
+    return lines
 
 
 for name, shape in SHAPES.items():
-    write_plan(30, *shape)
-    assert finishes()
-    subprocess.run([sys.executable, JUDGE, "plan", "report"], check=True)
-
-    write_plan(LARGE, *shape)
-    if not finishes():
-        sys.exit(f"{name}: {LARGE:,} applications and bystanders took over {LIMIT} s")
+    print(name, flush=True)
+    expect_exit(1, plan_lines(30, *shape))
+    judge_report()
+    expect_exit(1, plan_lines(LARGE, *shape))

@@ -6,13 +6,10 @@ a few applications is judged by the rules. A crowd of them has to get the same s
 second or two, but minutes if each application's alternatives are followed through the year.
 """
 import itertools
-import os
-import resource
-import subprocess
-import sys
 
-FEW, CROWD, LIMIT = 6, 18_000, 15
-JUDGE = os.path.join(os.path.dirname(os.path.abspath(__file__)), "judge.py")
+from helpers import expect_exit, judge_report
+
+FEW, CROWD = 6, 18_000
 
 # The lines for application {n}, which take turns, and the hours at which each machine is stopped.
 APP = "service app-{n} needs "
@@ -38,19 +35,12 @@ def slots(size, apps, nightly, calendar):
     for month, day, (name, hours) in itertools.product(range(1, 13), range(1, 29), nightly.items()):
         start, end = (f"2027-{month:02}-{day:02}T{hour:02}:00Z" for hour in hours)
         lines.append(f"change {name}-{month}-{day} from {start} to {end} stops {name}")
-    with open("plan", "w") as plan:
-        plan.write("\n".join(lines) + "\n")
-
-    # The limit is on processor time, since other scripts run beside this one.
-    with open("report", "w") as report:
-        limit = lambda: resource.setrlimit(resource.RLIMIT_CPU, (LIMIT, LIMIT))
-        code = subprocess.run([os.environ["PROGRAM"], "plan"], stdout=report, preexec_fn=limit).returncode
-    assert code == 1, f"{size:,} applications: expected exit code 1 within {LIMIT} s, but got {code}"
+    expect_exit(1, lines)
     return open("report").read().split("Later slots to try:\n")[1].split("\n\n")[0]
 
 
 for shape, calendar in itertools.product(SHAPES, CALENDARS):
     print(f"{shape}, with {calendar}", flush=True)
     expected = slots(FEW, *SHAPES[shape], CALENDARS[calendar])
-    subprocess.run([sys.executable, JUDGE, "plan", "report"], check=True)
+    judge_report()
     assert slots(CROWD, *SHAPES[shape], CALENDARS[calendar]) == expected, "the crowd got other slots"

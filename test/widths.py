@@ -6,13 +6,11 @@ each kind is judged by the rules. A wide one takes about a second, but minutes i
 the whole need for each alternative that's lost.
 """
 import itertools
-import os
 import random
-import subprocess
-import sys
 
-WIDE, LIMIT = 300_000, 20
-JUDGE = os.path.join(os.path.dirname(os.path.abspath(__file__)), "judge.py")
+from helpers import expect_exit, judge_report
+
+WIDE = 300_000
 
 # What the first and second halves of the hosts need. Changes stop a and b, and then c and d.
 SHAPES = {
@@ -28,7 +26,7 @@ ORDERS = {
 }
 
 
-def write_plan(width, needs, order):
+def plan_lines(width, needs, order):
     hosts = [f"h{n}" for n in range(width)]
     lines = [f"service {name}" for name in ["a", "b", "c", "d", "spare"]]
     lines += [f"service {host} needs {needs[2 * n // width]}" for n, host in enumerate(hosts)]
@@ -42,25 +40,11 @@ def write_plan(width, needs, order):
     for name, start, end in [("a", 0, 2), ("b", 1, 3), ("c", 2, 5), ("d", 2, 6), ("spare", 9, 10)]:
         window = f"from 2027-01-16T{start:02}:00Z to 2027-01-16T{end:02}:00Z"
         lines.append(f"change CHG-{name} {window} stops {name}")
-    with open("plan", "w") as plan:
-        plan.write("\n".join(lines) + "\n")
-
-
-def finishes():
-    with open("report", "w") as report:
-        try:
-            run = subprocess.run([os.environ["PROGRAM"], "plan"], stdout=report, timeout=LIMIT)
-        except subprocess.TimeoutExpired:
-            return False
-    assert run.returncode == 1, f"exit code {run.returncode}"
-    return True
+    return lines
 
 
 for shape, order in itertools.product(SHAPES, ORDERS):
-    write_plan(40, SHAPES[shape], ORDERS[order])
-    assert finishes()
-    subprocess.run([sys.executable, JUDGE, "plan", "report"], check=True)
-
-    write_plan(WIDE, SHAPES[shape], ORDERS[order])
-    if not finishes():
-        sys.exit(f"{shape}, {order}: {WIDE:,} alternatives took over {LIMIT} s")
+    print(f"{shape}, {order}", flush=True)
+    expect_exit(1, plan_lines(40, SHAPES[shape], ORDERS[order]))
+    judge_report()
+    expect_exit(1, plan_lines(WIDE, SHAPES[shape], ORDERS[order]))
