@@ -10,7 +10,7 @@ import ./plan { ChangeId, ServiceId }
 import ./reach { Reach }
 import ./window { Time, Window, first_time, last_time }
 
-const no_change: ChangeId = u32.max_value()  // This marks a period as a doubt.
+const no_change: ChangeId = u32.max_value()  // A doubt is booked as if it were this change's.
 
 pub type Bookings {
   // For each link, the changes that cut it and the doubts about its provider.

@@ -18,13 +18,13 @@ pub data Collision {
 // alternatives of a need are traced in other chains. There's no cause if it was given earlier.
 pub data Step { service: ServiceId, cause: Cause? }
 
-type Mark = spared | endangered | traced
+type Status = spared | endangered | traced
 
 // The working space, which is kept from one collision to the next.
 pub type Examiner {
   outage: Outage,
   sorter: IdSet,
-  marks: List<Mark> = [],  // For each loss.
+  statuses: List<Status> = [],  // For each loss.
   waiting: List<ServiceId> = [],
   steps: List<Step> = [],
 }
@@ -55,12 +55,12 @@ pub fn Examiner.examine(edit self, risks: Risks, take group: List<ChangeId>) -> 
 
   for service in @waiting { risks.graph.dependents.at(service).prefetch(0) }
   @outage.apply(risks, group)
-  @marks.clear()
-  @marks.grow_to(@outage.losses.size, :endangered)
-  for service in @waiting { @marks[@outage.place(service)] = :spared }
+  @statuses.clear()
+  @statuses.grow_to(@outage.losses.size, :endangered)
+  for service in @waiting { @statuses[@outage.place(service)] = :spared }
   @waiting.clear()
   for place, loss in @outage.losses {
-    if @marks[place] is :endangered { @waiting.push(loss.service) }
+    if @statuses[place] is :endangered { @waiting.push(loss.service) }
   }
 
   var services = copy @waiting
@@ -73,11 +73,11 @@ pub fn Examiner.examine(edit self, risks: Risks, take group: List<ChangeId>) -> 
 fn Examiner.trace(edit self, risks: Risks) -> List<Step> {
   @steps.clear()
   while @waiting.pop() is some(first) {
-    if @marks[@outage.place(first)] is :traced { continue }
+    if @statuses[@outage.place(first)] is :traced { continue }
     var service = first
     loop {
       place = @outage.place(service)
-      if replace(edit @marks[place], :traced) is :traced {
+      if replace(edit @statuses[place], :traced) is :traced {
         @steps.push(Step { service, cause: none })
         break
       }

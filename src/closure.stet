@@ -266,12 +266,12 @@ inline fn Search.finish(edit self, plan: Plan, visit: Visit) {
   }
 
   add_component(edit @product, plan, members)
-  mark_finished(edit @ranks, members)
+  set_finished(edit @ranks, members)
   @open.truncate(visit.rank - 1)
   proof path_stays(plan, old self, self, @path, visit.rank - 1)
 }
 
-inline fn mark_finished(edit ranks: [u32], members: [ServiceId]) {
+inline fn set_finished(edit ranks: [u32], members: [ServiceId]) {
   claim have_risen(old ranks, ranks)
   claim every service: ServiceId {
     rank_of(ranks, service)

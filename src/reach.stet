@@ -5,13 +5,13 @@
 import parallel
 import ./graph { Dependent, Graph, LinkId, required }
 import ./lists { Lists, ascends }
-import ./marks { Marks }
 import ./meaning { is_down }
 import ./plan { ChangeId, Plan, ServiceId }
 import ./rows { Lane, Row, empty_row, empty_row_holds_nothing, lanes }
 import ./sets { sorted_has }
 import ./spread { Stops, is_start, spread }
 import ./strip { Strip }
+import ./transpose { Transpose }
 
 // The list has just the services that are down, in ascending order.
 pub spec fn are_down(services: [ServiceId], plan: Plan, stopped: [ServiceId]) -> Bool {
@@ -225,7 +225,7 @@ simd fn list_columns(strip: Strip, graph: Graph, services: [ServiceId]) -> Part 
     lists_cut(result.cut.list(lane), strip, graph, lane, services)
   }
 
-  var down = Marks(2 * services.size), cut = Marks(2 * services.size)
+  var down = Transpose(2 * services.size), cut = Transpose(2 * services.size)
   for done, provider in services {
     invariant every lane: Lane { lists_down(down.column(lane), strip, lane, services[..done]) }
     invariant every lane: Lane {
@@ -234,7 +234,7 @@ simd fn list_columns(strip: Strip, graph: Graph, services: [ServiceId]) -> Part 
 
     row = strip.row(provider)
     down.add(provider, row)
-    mark_cuts(edit cut, strip, row, graph.dependents.at(provider))
+    add_cuts(edit cut, strip, row, graph.dependents.at(provider))
   }
 
   Part { down: down.columns(), cut: cut.columns() }
@@ -280,9 +280,9 @@ proof fn lane_is_reach(
   claim part.has_reach(lane, plan, graph, stopped)
 }
 
-// Marks the links to the dependents that survive in the lanes where their provider is `down`.
-inline fn mark_cuts(edit cut: Marks, strip: Strip, down: Row, dependents: [Dependent]) {
-  claim are_marked(old cut, cut, strip, down, dependents)
+// Adds the links to the dependents that survive in the lanes where their provider is `down`.
+inline fn add_cuts(edit cut: Transpose, strip: Strip, down: Row, dependents: [Dependent]) {
+  claim have_gained_cuts(old cut, cut, strip, down, dependents)
 
   for dependent in dependents {
     if dependent.link != required {
@@ -291,9 +291,9 @@ inline fn mark_cuts(edit cut: Marks, strip: Strip, down: Row, dependents: [Depen
   }
 }
 
-spec fn are_marked(
-  was: Marks,
-  now: Marks,
+spec fn have_gained_cuts(
+  was: Transpose,
+  now: Transpose,
   strip: Strip,
   down: Row,
   dependents: [Dependent],

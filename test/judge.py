@@ -110,7 +110,7 @@ def endangered(changes):
     return {service for service in lost if is_lost(service, stoppers[service], set())}
 
 
-class Calendar:
+class Timeline:
     """What's booked at each of the times when anything starts or ends."""
 
     def __init__(self, times):
@@ -146,7 +146,7 @@ def judge_chains(group, services, chains):
 
 def judge_collisions(collisions, times):
     assert len({frozenset(group) for group, *_ in collisions}) == len(collisions), "a repeat"
-    explained = Calendar(times)
+    explained = Timeline(times)
     for group, window, services, chains in collisions:
         starts, ends = zip(*(windows[change] for change in group))
         assert window == (max(starts), min(ends)) and window[0] < window[1], f"the time of {group}"
@@ -156,7 +156,7 @@ def judge_collisions(collisions, times):
         explained.book((service, window) for service in services)
 
     listed, tried = {frozenset(group) for group, *_ in collisions}, set()
-    for time, changes in Calendar(times).book(windows.items()).at.items():
+    for time, changes in Timeline(times).book(windows.items()).at.items():
         assert explained.at[time] == endangered(changes), f"what's endangered at {time}"
 
         # The first service that a pair takes down together has lost a provider to each of them.
@@ -172,7 +172,7 @@ def judge_collisions(collisions, times):
 
 
 def judge_slots(slots, times):
-    booked = Calendar(times).book(windows.items())
+    booked = Timeline(times).book(windows.items())
     for change, (start, end) in slots.items():
         planned = windows[change]
         assert start > planned[0] and end - start == planned[1] - planned[0], f"the slot of {change}"
@@ -180,8 +180,8 @@ def judge_slots(slots, times):
         booked.book([(change, (start, end))])
 
     # More changes never endanger less, so this covers every choice of suggestions.
-    planned = Calendar(times).book(windows.items())
-    for time, moved in Calendar(times).book(slots.items()).at.items():
+    planned = Timeline(times).book(windows.items())
+    for time, moved in Timeline(times).book(slots.items()).at.items():
         services = endangered(booked.at[time])
         assert services == endangered(planned.at[time] - moved), f"a new outage at {time}"
         for service, change in itertools.product(services, moved):
@@ -189,7 +189,7 @@ def judge_slots(slots, times):
                 f"{service} is endangered in the slot of {change}"
             )
 
-    for time, changes in Calendar(times).book((windows | slots).items()).at.items():
+    for time, changes in Timeline(times).book((windows | slots).items()).at.items():
         assert not endangered(changes), f"a collision is left at {time}"
 
 

@@ -2,28 +2,28 @@
 import ./lists { Groups, Lists }
 import ./rows { Lane, Row, lanes }
 
-// Each mark is a lane, and the number of a row that has it.
-pub type Marks { marks: List<(u8, u32)> }
+// Each bit that's set is kept as its lane and the number of its row.
+pub type Transpose { bits: List<(u8, u32)> }
 
-pub spec fn Marks.column(self, lane: Int) -> [u32] {
+pub spec fn Transpose.column(self, lane: Int) -> [u32] {
   opaque
-  column_of(@marks, lane)
+  column_of(@bits, lane)
 }
 
-spec fn column_of(marks: [(u8, u32)], lane: Int) -> [u32] {
-  last = marks.last() else return []
-  column_of(marks[..marks.size - 1], lane) + if last.0 == lane { [last.1] } else { [] }
+spec fn column_of(bits: [(u8, u32)], lane: Int) -> [u32] {
+  last = bits.last() else return []
+  column_of(bits[..bits.size - 1], lane) + if last.0 == lane { [last.1] } else { [] }
 }
 
-pub inline fn Marks.new(expected_size: Size) -> Marks {
+pub inline fn Transpose.new(expected_size: Size) -> Transpose {
   claim every lane: Lane { result.column(lane) == [] }
 
-  var marks = List<(u8, u32)>()
-  marks.reserve(expected_size)
-  Marks { marks }
+  var bits = List<(u8, u32)>()
+  bits.reserve(expected_size)
+  Transpose { bits }
 }
 
-pub inline fn Marks.add(edit self, number: u32, row: Row) {
+pub inline fn Transpose.add(edit self, number: u32, row: Row) {
   claim every lane: Lane {
     @column(lane)
       == if row.holds(lane) { (old self).column(lane) + [number] } else { (old self).column(lane) }
@@ -41,22 +41,22 @@ pub inline fn Marks.add(edit self, number: u32, row: Row) {
         }
     }
 
-    @marks.push((u8(next), number))
+    @bits.push((u8(next), number))
   }
 }
 
-pub fn Marks.columns(self) -> Lists<u32> {
+pub fn Transpose.columns(self) -> Lists<u32> {
   claim result.count() == lanes and result.is_closed()
   claim every lane: Lane { result.list(lane) == @column(lane) }
 
   var sizes = [u32(0); lanes]
-  for (lane, _) in @marks { sizes[lane] += 1 }
+  for (lane, _) in @bits { sizes[lane] += 1 }
 
   var columns = Groups(sizes, u32(0))
-  for done, mark in @marks {
-    invariant every lane: Lane { columns.list(lane) == column_of(@marks[..done], lane) }
+  for done, bit in @bits {
+    invariant every lane: Lane { columns.list(lane) == column_of(@bits[..done], lane) }
 
-    columns.add(mark.0, mark.1)
+    columns.add(bit.0, bit.1)
   }
 
   columns.finish()
