@@ -2,13 +2,13 @@
 // together.
 //
 // Links are *twins* if they're cut and in doubt alike, as when many services name the same pair.
-// The search for slots merges twins under one key, so as to go through their periods just once.
+// The search for slots merges twins under one key, so as to go through their windows just once.
 import ./diary { Diary }
 import ./graph { Graph, LinkId }
-import ./periods { any_covers, are_latest_first }
 import ./plan { ChangeId, ServiceId }
 import ./reach { Reach }
 import ./window { Time, Window, first_time, last_time }
+import ./window_lists { any_covers, are_latest_first }
 
 const no_change: ChangeId = u32.max_value()  // A doubt is booked as if it were this change's.
 
@@ -123,7 +123,7 @@ pub fn Bookings.merge_twins(edit self, graph: Graph, links: [LinkId], since: Tim
 
   var keys = List.filled_by(graph.links.size, link => u32(link)), firsts = Map<u64, LinkId>()
   for link in links {
-    // The digest only proposes a twin, so no link loses a period if two digests agree by chance.
+    // The digest only proposes a twin, so no link loses a window if two digests agree by chance.
     invariant every id, key in keys { @cuts.is_within(id, key, since) }
 
     twin = firsts.get_or_insert(@cuts.digest(link, since), link)
@@ -240,7 +240,7 @@ pub inline fn Bookings.each_cut(self, link: LinkId, after: Time, visit: fn(Chang
   })
 }
 
-// Visits the periods of doubt that end after a time.
+// Visits the windows of doubt that end after a time.
 pub inline fn Bookings.each_doubt(self, service: ServiceId, after: Time, visit: fn(Time, Time)) {
   @doubts.each(service, after, (_, start, end) => visit(start, end))
 }
@@ -271,14 +271,14 @@ pub fn Bookings.cutters(self, link: LinkId, after: Time) -> List<ChangeId> {
   changes
 }
 
-// Returns the periods in which a key's links are cut, latest first, as far back as some time.
-pub fn Bookings.cut_periods(self, key: u32, after: Time) -> List<Window> {
+// Returns the windows in which a key's links are cut, latest first, as far back as some time.
+pub fn Bookings.cut_windows(self, key: u32, after: Time) -> List<Window> {
   claim are_latest_first(result)
   claim every time: Time {
     if time >= after and @is_key_cut(key, time) { any_covers(result, time) }
   }
 
-  @cuts.periods(key, after, no_change)
+  @cuts.windows(key, after, no_change)
 }
 
 // Returns a time after which some alternative of a link's need is neither cut nor in doubt. It's

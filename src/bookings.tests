@@ -18,12 +18,12 @@ test "a link's cuts are found in whatever order they came" (ends: List<u8>, afte
 }
 
 test "a doubt is only added if it lasts longer" {
-  var bookings = empty_bookings(), periods = ""
+  var bookings = empty_bookings(), windows = ""
   expect bookings.doubt(2, 0, 5) and not bookings.doubt(2, 1, 5) and bookings.doubt(2, 2, 7)
   expect not bookings.doubt(2, 9, 9)
 
-  bookings.each_doubt(2, 4, (start, end) => periods.add("{start}..{end} "))
-  expect periods == "2..7 0..5 "
+  bookings.each_doubt(2, 4, (start, end) => windows.add("{start}..{end} "))
+  expect windows == "2..7 0..5 "
 }
 
 type Cut { links: [Bool; 4], end: u8 }

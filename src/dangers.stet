@@ -1,16 +1,16 @@
 // Finds the collisions that are within reach of the changes that have to move.
 import ./chains { Collision }
 import ./meaning { threatens }
-import ./periods { add_window, any_covers }
 import ./plan { ChangeId, Plan }
 import ./risks { Risks }
 import ./rows { Row, empty_row }
 import ./window { Time, Window, last_time }
+import ./window_lists { add_window, any_covers }
 
-// From a margin before the change's planned start, the periods have each collision over a service
+// From a margin before the change's planned start, the windows have each collision over a service
 // that it threatens.
 pub spec fn cover_collisions(
-  periods: [Window],
+  windows: [Window],
   plan: Plan,
   change: ChangeId,
   collisions: [Collision],
@@ -21,7 +21,7 @@ pub spec fn cover_collisions(
           and plan.windows.get(change) is some(planned)
           and planned.start - plan.margin <= time
           and (any service in collision.services { threatens(plan, change, service) }) {
-        any_covers(periods, time)
+        any_covers(windows, time)
       }
     }
   }
@@ -41,7 +41,7 @@ pub fn search_start(plan: Plan, changes: [ChangeId]) -> Time {
   first
 }
 
-// Returns those periods for each of the changes, which have to fit in a strip.
+// Returns those windows for each of the changes, which have to fit in a strip.
 pub simd fn collisions_in_reach(
   risks: Risks,
   changes: [ChangeId],
@@ -54,7 +54,7 @@ pub simd fn collisions_in_reach(
 
   since = search_start(risks.plan, changes)
   threats = risks.threats(changes)
-  var periods = List.filled(changes.size, List<Window>())
+  var windows = List.filled(changes.size, List<Window>())
   for collision in collisions {
     if collision.window.end <= since { continue }
     var meeting = empty_row
@@ -68,33 +68,33 @@ pub simd fn collisions_in_reach(
       meeting = meeting.union(threats[service])
     }
 
-    add_period(edit periods, meeting, collision.window)
+    add_to_lanes(edit windows, meeting, collision.window)
   }
 
-  periods
+  windows
 }
 
-inline fn add_period(edit periods: List<List<Window>>, row: Row, window: Window) {
-  claim periods.size == old periods.size
-  claim every lane, was in old periods {
+inline fn add_to_lanes(edit windows: List<List<Window>>, row: Row, window: Window) {
+  claim windows.size == old windows.size
+  claim every lane, was in old windows {
     every time: Time {
       if any_covers(was, time) or (row.holds(lane) and window.covers(time)) {
-        any_covers(periods[lane], time)
+        any_covers(windows[lane], time)
       }
     }
   }
 
   var left = row
   while left.pop() is some(next) {
-    invariant every lane, was in old periods {
+    invariant every lane, was in old windows {
       every time: Time {
         if any_covers(was, time)
             or (row.holds(lane) and not left.holds(lane) and window.covers(time)) {
-          any_covers(periods[lane], time)
+          any_covers(windows[lane], time)
         }
       }
     }
 
-    add_window(edit periods[next], window)
+    add_window(edit windows[next], window)
   }
 }

@@ -1,7 +1,7 @@
-// Keeps any number of periods under each key, and the change that each is for.
-import ./periods { are_latest_first, any_covers }
+// Keeps any number of windows under each key, and the change that each is for.
 import ./plan { ChangeId }
 import ./window { Time, Window, first_time, last_time }
+import ./window_lists { are_latest_first, any_covers }
 
 // Each key has a chain of entries, with those that end last at its head. Every chain ends in the
 // first entry, which has no key and is over before any time that's asked about.
@@ -79,13 +79,13 @@ pub fn Diary.new(keys: Size, expected_entries: Size) -> Diary {
   Diary { entries, heads: List.filled(keys, u32(0)) }
 }
 
-// From this time on, each key is covered until its last period ends.
+// From this time on, each key is covered until its last window ends.
 pub spec fn Diary.has_no_gaps_from(self, now: Time) -> Bool {
   opaque
   every entry in @entries { entry.start <= now }
 }
 
-// Returns when the last of a key's periods ends.
+// Returns when the last of a key's windows ends.
 pub inline fn Diary.until(self, key: Size) -> Time {
   claim result == @last_end(key)
   claim every now: Time {
@@ -147,7 +147,7 @@ inline fn Diary.last_after(self, key: u32, time: Time) -> u32 {
   at
 }
 
-// Visits the periods that end after a time.
+// Visits the windows that end after a time.
 pub inline fn Diary.each(self, key: u32, after: Time, visit: fn(ChangeId, Time, Time)) {
   var at = @heads[key]
   while @entries[at].end > after {
@@ -157,7 +157,7 @@ pub inline fn Diary.each(self, key: u32, after: Time, visit: fn(ChangeId, Time, 
   }
 }
 
-// Returns the first time from now that's in the period of a change that counts.
+// Returns the first time from now that's in the window of a change that counts.
 pub inline fn Diary.free_until(self, key: u32, now: Time, counts: fn(ChangeId) -> Bool) -> Time {
   claim every time: Time {
     every change: ChangeId {
@@ -233,8 +233,8 @@ pub fn Diary.digest(self, key: u32, after: Time) -> u64 {
   digest
 }
 
-// Joins the periods of all changes but one, as far back as some time.
-pub fn Diary.periods(self, key: u32, after: Time, left_out: ChangeId) -> List<Window> {
+// Joins the windows of all changes but one, as far back as some time.
+pub fn Diary.windows(self, key: u32, after: Time, left_out: ChangeId) -> List<Window> {
   claim are_latest_first(result)
   claim every time: Time {
     every change: ChangeId {
@@ -260,7 +260,7 @@ pub fn Diary.periods(self, key: u32, after: Time, left_out: ChangeId) -> List<Wi
 
     entry = @entries[at]
     if entry.change != left_out {
-      periods.join(edit joined, Window { start: entry.start, end: entry.end })
+      window_lists.join(edit joined, Window { start: entry.start, end: entry.end })
     }
 
     at = entry.next

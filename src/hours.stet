@@ -1,7 +1,7 @@
 // Weekly periods, as the clocks of some zone show them.
 import zone { Zone }
-import ./periods { add_window, any_covers }
 import ./window { Time, Window, last_time }
+import ./window_lists { add_window, any_covers }
 
 pub const day = 24 * 60 * 60
 pub const week = 7 * day

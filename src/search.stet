@@ -15,11 +15,11 @@ import ./meaning {
   Group, down_is_least, down_is_settled, is_down_alone, is_unmet, keeps_calendar, stopped_by,
 }
 import ./obstacles { Obstacles }
-import ./periods { any_covers, shared_periods }
 import ./plan { ChangeId, NeedId, Plan, ServiceId }
 import ./risks { Risks, is_cut_or_down }
 import ./survivors { survives }
 import ./window { Time, Window, is_mark, last_time }
+import ./window_lists { any_covers, shared_windows }
 
 // The change can join any group that's booked for this time, and add only what it takes down alone.
 pub spec fn can_join(risks: Risks, bookings: Bookings, change: ChangeId, time: Time) -> Bool {
@@ -82,7 +82,7 @@ pub spec fn is_ready(risks: Risks, bookings: Bookings, change: ChangeId) -> Bool
     and bookings.has_change(risks.reach, change, planned.start)
 }
 
-// The periods that are known to be dangerous, and the links whose providers may add to them.
+// The windows that are known to be dangerous, and the links whose providers may add to them.
 type Hazards { dangers: List<Window>, doubted: List<LinkId> = [] }
 
 // Either the need of a link that the change cuts can't fail, or these are all the ways that it can.
@@ -142,10 +142,10 @@ inline fn Hazards.new(
     left = risks.links_left(change, link)
     hazards.doubted.extend(left)
 
-    // Needs that are left with twins fail in the same periods. Most have none, and skip the lookup.
+    // Needs that are left with twins fail in the same windows. Most have none, and skip the lookup.
     keys = bookings.keys_of(left)
     if keys == left or seen.add(keys) {
-      hazards.dangers.extend(all_cut_periods(bookings, keys, after))
+      hazards.dangers.extend(all_cut_windows(bookings, keys, after))
     }
 
     prove cover_all_cut(hazards.dangers, bookings, keys, after)
@@ -155,21 +155,21 @@ inline fn Hazards.new(
   hazards
 }
 
-// The periods have every later time at which the links of all these keys are cut.
-spec fn cover_all_cut(periods: [Window], bookings: Bookings, keys: [u32], after: Time) -> Bool {
+// The windows have every later time at which the links of all these keys are cut.
+spec fn cover_all_cut(windows: [Window], bookings: Bookings, keys: [u32], after: Time) -> Bool {
   every time: Time {
     if time >= after and every key in keys { bookings.is_key_cut(key, time) } {
-      any_covers(periods, time)
+      any_covers(windows, time)
     }
   }
 }
 
-inline fn all_cut_periods(bookings: Bookings, keys: [u32], after: Time) -> List<Window> {
+inline fn all_cut_windows(bookings: Bookings, keys: [u32], after: Time) -> List<Window> {
   claim cover_all_cut(result, bookings, keys, after)
 
-  var all_cut = bookings.cut_periods(keys[0], after)
+  var all_cut = bookings.cut_windows(keys[0], after)
   for at in 1..keys.size {
-    all_cut = shared_periods(all_cut, bookings.cut_periods(keys[at], after))
+    all_cut = shared_windows(all_cut, bookings.cut_windows(keys[at], after))
   }
 
   all_cut
@@ -187,7 +187,7 @@ spec fn hides_nothing(
       or survives(risks, bookings, change, link.service, time))
 }
 
-// Looks for a period of the slot in which the change would fail a need because the provider of one
+// Looks for a part of the slot in which the change would fail a need because the provider of one
 // of these links is down through other changes together.
 fn hidden_danger(
   risks: Risks,

@@ -53,8 +53,8 @@ pub fn suggest(
     invariant schedule.is_sound(risks, planned)
     invariant done % lanes == 0
       or every at in done..min(done - done % lanes + lanes, changes.size) {
-        dangers.get(at - (done - done % lanes)) is some(periods)
-          and cover_collisions(periods, risks.plan, changes[at], collisions)
+        dangers.get(at - (done - done % lanes)) is some(windows)
+          and cover_collisions(windows, risks.plan, changes[at], collisions)
           and bindings.get(at - (done - done % lanes)) is some(list)
           and are_bindings(list, risks.plan, changes[at], risks.plan.rules.size)
       }
