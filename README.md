@@ -156,7 +156,7 @@ whichever slot the change runs.
    the others under way, and src/chains.stet examines the pairs that meet. The same sweep finds
    outages that take three changes or more, and src/postponements.stet chooses which changes move.
 5. src/slots.stet finds their slots. It multiplies those changes by the closure to see which
-   collisions are within their reach, and src/search.stet looks for a time that's clear of those and
+   collisions each has to avoid, and src/search.stet looks for a time that's clear of those and
    of the calendar (src/obstacles.stet). Links that are cut alike are followed through time just once
    (src/bookings.stet). If a slot or its margin runs into a later batch, src/batches.stet checks
    those batches again as one.

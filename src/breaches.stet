@@ -2,7 +2,7 @@
 import parallel
 import ./closure { dependents_of, is_closure }
 import ./factors { Product }
-import ./meaning { binds, breaks, reaches }
+import ./meaning { affects, binds, breaks }
 import ./plan { ChangeId, Plan, RuleId, ServiceId }
 import ./rows { Lane, Row, empty_row, lanes }
 

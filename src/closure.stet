@@ -5,7 +5,7 @@
 part proofs/closure
 
 import ./factors { Factor, Product, is_set, set_lane }
-import ./meaning { depends_directly, depends_on, depends_through, passes_to_dependencies, reaches }
+import ./meaning { affects, depends_directly, depends_on, depends_through, passes_to_dependencies }
 import ./plan { ChangeId, Plan, ServiceId }
 import ./rows { Lane, Row, empty_row, lanes }
 
@@ -64,7 +64,7 @@ pub inline fn dependents_of(closure: Product, plan: Plan, changes: [ChangeId]) -
     every lane: Lane {
       if service < plan.services.count() {
         is_set(result, service, lane)
-          == (lane < changes.size and reaches(plan, changes[lane], service))
+          == (lane < changes.size and affects(plan, changes[lane], service))
       }
     }
   }

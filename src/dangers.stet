@@ -1,4 +1,4 @@
-// Finds the collisions that are within reach of the changes that have to move.
+// Finds the collisions that a slot has to avoid: those over a service that its change threatens.
 import ./chains { Collision }
 import ./meaning { threatens }
 import ./plan { ChangeId, Plan }
@@ -42,7 +42,7 @@ pub fn search_start(plan: Plan, changes: [ChangeId]) -> Time {
 }
 
 // Returns those windows for each of the changes, which have to fit in a strip.
-pub simd fn collisions_in_reach(
+pub simd fn collisions_to_avoid(
   risks: Risks,
   changes: [ChangeId],
   collisions: [Collision],

@@ -92,21 +92,22 @@ pub spec fn stopped_by(plan: Plan, group: [ChangeId]) -> [ServiceId] {
   group.flat_map(change => plan.stops.list(change))
 }
 
+// A change affects a service if it stops it, or anything that it depends on. That goes further than
+// its *reach*, which stops at a service that survives.
+pub spec fn affects(plan: Plan, change: ChangeId, service: ServiceId) -> Bool {
+  any stopped in plan.stops.list(change) { depends_on(plan, service, stopped) }
+}
+
 // A change threatens a service that depends on something it stops, but that survives it alone.
 pub spec fn threatens(plan: Plan, change: ChangeId, service: ServiceId) -> Bool {
   not is_down_alone(plan, change, service)
     and any stopped in plan.stops.list(change) { depends_on(plan, service, stopped) }
 }
 
-// The change stops the service, or something that it depends on.
-pub spec fn reaches(plan: Plan, change: ChangeId, service: ServiceId) -> Bool {
-  any stopped in plan.stops.list(change) { depends_on(plan, service, stopped) }
-}
-
 pub spec fn binds(plan: Plan, rule: RuleId, change: ChangeId) -> Bool {
   rule < plan.rules.size
     and (plan.scopes.list(rule).size == 0
-      or any service in plan.scopes.list(rule) { reaches(plan, change, service) })
+      or any service in plan.scopes.list(rule) { affects(plan, change, service) })
 }
 
 // The rule binds the change, and forbids some second of this window.

@@ -36,12 +36,12 @@ pub fn lost_only_together(plan: Plan, group: [ChangeId]) -> List<ServiceId> {
   })
 }
 
-// The services that a change reaches, but that survive it.
+// The services that a change affects, but that survive it.
 pub fn threatened(plan: Plan, change: ChangeId) -> Set<ServiceId> {
   down(without_alternatives(plan), [change]).difference(down(plan, [change]))
 }
 
-// A change reaches what it would take down if no dependency had an alternative.
+// A change affects what it would take down if no dependency had an alternative.
 fn without_alternatives(take plan: Plan) -> Plan {
   for edit service in plan.services {
     providers = service.needs.flat_map(need => need.list())
@@ -60,17 +60,19 @@ pub fn under_way(plan: Plan, time: Time) -> List<ChangeId> {
 
 // The rules that bind a change, each with the first of its services that does so.
 pub fn bindings(plan: Plan, change: ChangeId) -> List<(RuleId, ServiceId?)> {
-  var reached = Set.of(plan.changes[change].stops), found = List<(RuleId, ServiceId?)>(), before = 0
-  while plan.rules.size > 0 and replace(edit before, reached.size) < reached.size {
+  var affected = Set.of(plan.changes[change].stops)
+  var found = List<(RuleId, ServiceId?)>()
+  var before = 0
+  while plan.rules.size > 0 and replace(edit before, affected.size) < affected.size {
     for id, service in plan.services {
-      if service.needs.any(need => need.any(provider => reached.has(provider))) {
-        reached.add(ServiceId(id))
+      if service.needs.any(need => need.any(provider => affected.has(provider))) {
+        affected.add(ServiceId(id))
       }
     }
   }
 
   for id, rule in plan.rules {
-    through = rule.services.filter(service => reached.has(service)).first()
+    through = rule.services.filter(service => affected.has(service)).first()
     if rule.services.is_empty() or through is not none { found.push((RuleId(id), through)) }
   }
 

@@ -66,12 +66,12 @@ pub fn Risks.threats(self, changes: [ChangeId]) -> List<Row> {
   }
 
   var strip = dependents_of(@closure, @plan, changes)
-  spec reached = strip
+  spec affected = strip
   for next, change in changes {
     invariant every service: ServiceId {
       every lane: Lane {
         is_set(strip, service, lane)
-          == (is_set(reached, service, lane)
+          == (is_set(affected, service, lane)
             and not (lane < next and is_down_alone(@plan, changes[lane], service)))
       }
     }

@@ -1,7 +1,7 @@
 import ./model
 import ./random_plans { layered_plan }
 
-test "a change threatens just the services that it reaches and that survive it" (seed: u64) {
+test "a change threatens just the services that it affects and that survive it" (seed: u64) {
   plan = layered_plan(seed)
   changes = model.ids_below(plan.changes.size)
   threats = Risks(plan.packed()).threats(changes)

@@ -8,7 +8,7 @@ import ./bookings { Bookings }
 import ./breaches { Binding, are_bindings, has_hours }
 import ./chains { Collision }
 import ./collisions { is_booked_as_planned }
-import ./dangers { collisions_in_reach, cover_collisions, search_start }
+import ./dangers { collisions_to_avoid, cover_collisions, search_start }
 import ./doubts
 import ./graph { LinkId }
 import ./ledger { is_reported }
@@ -62,7 +62,7 @@ pub fn suggest(
     lane = done % lanes
     if lane == 0 {
       strip = changes[done..].first_items(lanes)
-      dangers = collisions_in_reach(risks, strip, collisions)
+      dangers = collisions_to_avoid(risks, strip, collisions)
       bindings = risks.bindings(strip)
     }
 

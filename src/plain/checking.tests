@@ -23,14 +23,14 @@ fn Checker.new(plan: Plan) -> Checker {
 
   var checker = Checker { plan, dependents, threatened: [] }
   for id, change in plan.changes {
-    var reach = Set.of(change.stops), waiting = change.stops.list()
+    var affected = Set.of(change.stops), waiting = change.stops.list()
     while waiting.pop() is some(provider) {
       for (service, _) in checker.dependents[provider] {
-        if reach.add(service) { waiting.push(service) }
+        if affected.add(service) { waiting.push(service) }
       }
     }
 
-    checker.threatened.push(reach.difference(Set.of(checker.outage([ChangeId(id)]).keys())))
+    checker.threatened.push(affected.difference(Set.of(checker.outage([ChangeId(id)]).keys())))
   }
 
   checker
