@@ -3,7 +3,8 @@ import ./breaches { Binding }
 import ./calendar { most_days_later }
 import ./hours { Hours, day, week }
 import ./plan { Plan, RuleId }
-import ./window { Time, Window, is_mark, last_time }
+import ./rounding { is_mark, moved_to_mark }
+import ./window { Time, Window, last_time }
 
 pub type Obstacles {
   windows: List<Window>,  // Freezes, and dangers with their margins, in order of their starts.
@@ -80,7 +81,7 @@ pub fn Obstacles.first_clear(edit self, plan: Plan, from: Window) -> Window? {
     slot = try @first_in_hours(plan, slot)
     tried = slot.start
     while @windows.get(@passed) is some(next) and next.start < slot.end {
-      if next.end > slot.start { slot = try slot.moved_to_mark(next.end, plan.rounding) }
+      if next.end > slot.start { slot = try moved_to_mark(slot, next.end, plan.rounding) }
       @passed += 1
     }
 
@@ -95,13 +96,13 @@ fn Obstacles.first_in_hours(edit self, plan: Plan, from: Window) -> Window? {
   var slot = from, since = from.start
   while slot.start <= @latest_start {
     gap = @gap_in(plan, slot) else return slot
-    slot = try slot.moved_to_mark(gap.end, plan.rounding)
+    slot = try moved_to_mark(slot, gap.end, plan.rounding)
 
     // If no mark in a whole week fits, then none does until the slot takes in a change of clocks.
     if slot.start - since >= week {
       length = slot.end - slot.start
       since = max(slot.start, @next_clock_change(plan, since) - length + 1)
-      slot = try slot.moved_to_mark(since, plan.rounding)
+      slot = try moved_to_mark(slot, since, plan.rounding)
     }
   }
 

@@ -6,8 +6,10 @@ import ./calendar { Margin, Rule }
 import ./cursor { Cursor, Word, check_word, text_of }
 import ./mistakes { Mistake, hides_a_line }
 import ./names { Names, add_part }
+import ./rounding { Rounding }
 import ./rule_lines { RuleLine, read_freeze, read_hours, read_margin, read_rounding }
-import ./window { Rounding, Time, Window, parse_time, parse_usual_time, usual_time_size }
+import ./timestamps { parse_time, parse_usual_time, usual_time_size }
+import ./window { Time, Window }
 
 // `lists` has a line for each line of the plan. One that declares something begins with one of
 // these.

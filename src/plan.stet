@@ -3,7 +3,8 @@ import ./calendar { Margin, Rule }
 import ./lists { Lists }
 import ./names { Names }
 import ./needs { Needs }
-import ./window { Rounding, Window }
+import ./rounding { Rounding, no_rounding }
+import ./window { Window }
 
 // These are positions, in the order of the plan.
 pub type ServiceId = u32
@@ -30,7 +31,7 @@ pub data Plan {
   rules: List<Rule> = [],
   scopes: Lists<ServiceId> = Lists(),
   margin: Margin = 0,
-  rounding: Rounding = 1,
+  rounding: Rounding = no_rounding,
 }
 
 // The lists agree in their sizes, and each need is that of one service.

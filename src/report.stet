@@ -8,9 +8,11 @@ import ./chains { Collision }
 import ./meaning { has_no_breach, is_clear }
 import ./plan { ChangeId, Plan }
 import ./risks { Risks }
+import ./rounding { no_rounding }
 import ./safety { are_safe }
 import ./sets { sorted_has }
 import ./slots { Suggestion }
+import ./timestamps { write_window }
 
 // Where the report goes, a piece at a time.
 pub trait Output { write(edit self, text: [u8]) fails io.Error }
@@ -193,7 +195,7 @@ simd fn add_collision(edit text: List<u8>, risks: Risks, collision: Collision) {
   text.extend("Collision of ")
   plan.changes.write_all(edit text, collision.changes, " + ")
   text.push(' ')
-  collision.window.write(edit text)
+  write_window(edit text, collision.window)
   text.extend("\n  Endangered: ")
   plan.services.write_all(edit text, collision.services, ", ")
   text.extend("\n  Chains:\n    ")
@@ -228,12 +230,12 @@ fn add_suggestion(edit text: List<u8>, plan: Plan, suggestion: Suggestion) {
   plan.changes.write(edit text, suggestion.change)
   text.push(' ')
   match suggestion.slot {
-    some(slot) => slot.write(edit text)
+    some(slot) => write_window(edit text, slot)
     none => {
       text.extend("has no safe slot ")
 
       // Only marks were tried, so there may be a safe slot between two of them.
-      if plan.rounding > 1 { text.extend("on a {plan.rounding / 60}-minute mark ") }
+      if plan.rounding != no_rounding { text.extend("on a {plan.rounding / 60}-minute mark ") }
       if suggestion.has_hours {
         text.extend("within its hours in the next {most_days_later} days")
       } else {

@@ -3,7 +3,9 @@ import tzdata
 import ./calendar { Margin, Rule, most_margin_minutes }
 import ./hours { Hours, Minute, Period, Weekday }
 import ./mistakes { Mistake, check_name }
-import ./window { Rounding, Time, Window, parse_time }
+import ./rounding { Rounding }
+import ./timestamps { parse_time }
+import ./window { Time, Window }
 
 // `scope` is the list that comes after `for`. Its services are looked up in the second pass.
 pub data RuleLine { name: Text, rule: Rule, scope: Text? }

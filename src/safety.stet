@@ -6,8 +6,9 @@ import ./meaning {
   more_take_down_no_less, threatens,
 }
 import ./plan { ChangeId, Plan, ServiceId }
+import ./rounding { is_mark }
 import ./slots { Suggestion }
-import ./window { Time, is_mark }
+import ./window { Time }
 
 pub spec fn are_safe(plan: Plan, suggestions: [Suggestion]) -> Bool {
   are_allowed(plan, suggestions) and every time: Time { are_safe_at(plan, suggestions, time) }

@@ -3,7 +3,8 @@ import ./hours { Period }
 import ./plain/plans { Change, Plan, Rule, zone_named }
 import ./plain/reading
 import ./plan { ServiceId }
-import ./window { Time, Window, parse_time }
+import ./timestamps { parse_time }
+import ./window { Time, Window }
 
 // Each change is the service that it stops, its start and its end. Services a to e need nothing.
 pub fn sample(services: Str, changes: [(Str, Time, Time)]) -> Plan {

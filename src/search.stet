@@ -17,8 +17,9 @@ import ./meaning {
 import ./obstacles { Obstacles }
 import ./plan { ChangeId, NeedId, Plan, ServiceId }
 import ./risks { Risks, is_cut_or_down }
+import ./rounding { is_mark, moved_to_mark }
 import ./survivors { survives }
-import ./window { Time, Window, is_mark, last_time }
+import ./window { Time, Window, last_time }
 import ./window_lists { any_covers, shared_windows }
 
 // The change can join any group that's booked for this time, and add only what it takes down alone.
@@ -56,7 +57,7 @@ pub fn find_slot(
   after = planned.widened(margin).start
   hazards = Hazards(risks, bookings, change, after, known_dangers)
   var obstacles = Obstacles(risks.plan, planned, bindings, hazards.dangers)
-  var slot = try planned.moved_to_mark(planned.start + 1, rounding)
+  var slot = try moved_to_mark(planned, planned.start + 1, rounding)
   spec all = obstacles
   loop {
     invariant slot.postpones(planned) and obstacles.are_same(all) and obstacles.are_ready_for(slot)
@@ -72,7 +73,7 @@ pub fn find_slot(
       return slot
     }
 
-    slot = try slot.moved_to_mark(danger.widened(margin).end, rounding)
+    slot = try moved_to_mark(slot, danger.widened(margin).end, rounding)
   }
 }
 

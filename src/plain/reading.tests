@@ -4,7 +4,8 @@ import ../hours { Period }
 import ../mistakes { BadPlan, Mistake }
 import ../plan { ServiceId }
 import ./plans { Change, Need, Plan, Rule, Service, clock_text, day_names }
-import ../window { Time, Window, parse_time }
+import ../timestamps { parse_time }
+import ../window { Time, Window }
 
 type ServiceIds = Map<Text, ServiceId>
 
