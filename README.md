@@ -216,7 +216,7 @@ Proved, for every plan, of the code that the command runs:
 - **No slot creates an outage,** rounded or not. Whichever suggestions you take, a service is only
   down if the changes that stayed take it down anyway, or one change does so alone
   (`no_choice_creates_an_outage`). Nor does a slot fall in a collision over a service that depends on
-  its change and survives that change alone (`write_report`). This is proved for the slot itself.
+  its change and survives that change alone (`no_slot_falls_in_a_collision`). This is proved for the slot itself.
   Its margin is only tested, and so is that a change gets a slot at all.
 
 Where the proofs stop:

@@ -94,8 +94,9 @@ pub proof fn no_choice_creates_an_outage(
 }
 
 // In no second of a slot do any of the changes that are booked then, with or without its own,
-// endanger a service that its change threatens.
-pub proof fn every_second_passes_the_outage_check(
+// endanger a service that its change threatens. No other proof calls this. It's here for the
+// reader, as the spec's promise that a slot "is checked with all simultaneous changes applied".
+pub proof fn no_slot_falls_in_a_collision(
   plan: Plan,
   suggestions: [Suggestion],
   change: ChangeId,
