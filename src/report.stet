@@ -1,18 +1,13 @@
-// Checks a plan, and words what it finds.
+// Checks a plan, and writes its report.
 import cores
 import io
 import ./batches
-import ./breaches { Breach }
-import ./calendar { most_days_later }
-import ./chains { Collision }
 import ./meaning { has_no_breach, is_clear }
-import ./plan { ChangeId, Plan }
+import ./plan { Plan }
 import ./risks { Risks }
-import ./rounding { no_rounding }
 import ./safety { are_safe }
-import ./sets { sorted_has }
 import ./slots { Suggestion }
-import ./timestamps { write_window }
+import ./wording
 
 // Where the report goes, a piece at a time.
 pub trait Output { write(edit self, text: [u8]) fails io.Error }
@@ -53,7 +48,7 @@ pub fn write_report<T: Output + Owned>(risks: Risks, take output: T) -> Outcome<
   }
 
   if writer.has_effects { writer.output.write("\n") }
-  writer.output.write(summary(risks.plan, writer.collision_count, risks.breach_count()))
+  writer.output.write(wording.last_line(risks.plan, writer.collision_count, risks.breach_count()))
   Outcome {
     output: take writer.output,
     collision_count: writer.collision_count,
@@ -89,27 +84,23 @@ fn Job.run(self, risks: Risks) -> Piece {
   match self {
     :check_batch(at) => {
       (found, suggestions) = batches.check(risks, risks.timetable.batches.at(at))
-      var text = List<u8>()
-      text.reserve_exact(found.sum(collision => 64 * collision.chains.size))
-      for collision in found { add_collision(edit text, risks, collision) }
-      lines = advice(risks.plan, suggestions)
+      text = wording.collision_sections(risks, found)
+      lines = wording.slot_lines(risks.plan, suggestions)
       :collisions(at, text, found.size, suggestions, lines)
     }
     :list_effects(first) => {
       :effects(
-        knock_on_effects(risks, first, min(first + changes_per_job, risks.plan.changes.count()))
+        wording.effect_lines(risks, first, min(first + changes_per_job, risks.plan.changes.count()))
       )
     }
   }
 }
 
-const advice_heading = "Later slots to try:\n"
-
 type Writer<T> {
   output: T,
   collision_count: Size = 0,
   suggestions: List<List<Suggestion>> = [],  // For each batch so far.
-  advice: List<u8> = copy advice_heading.bytes,
+  advice: List<u8> = copy wording.slot_heading.bytes,
   has_effects: Bool = false,
   settled: List<Suggestion> = [],  // Those that have been written.
 }
@@ -137,7 +128,9 @@ fn Writer.add<T: Output>(edit self, risks: Risks, take piece: Piece) {
       if @suggestions.size == risks.timetable.batches.count()
           and @collision_count + risks.breach_count() > 0 {
         if not risks.breaches.is_empty() {
-          @output.write(breach_section(risks.plan, risks.breaches))
+          @output.write(wording.breach_heading)
+          @output.write(wording.breach_lines(risks.plan, risks.breaches))
+          @output.write("\n")
         }
 
         @settled = batches.settle(risks, risks.timetable, @suggestions)
@@ -145,155 +138,20 @@ fn Writer.add<T: Output>(edit self, risks: Risks, take piece: Piece) {
       }
     }
     :effects(text) => if not text.is_empty() {
-      if not replace(edit @has_effects, true) {
-        @output.write("Down under one change alone, and taken as planned:\n")
-      }
+      if not replace(edit @has_effects, true) { @output.write(wording.effect_heading) }
 
       @output.write(text)
     }
   }
 }
 
-fn breach_section(plan: Plan, breaches: [Breach]) -> List<u8> {
-  var text = copy "Outside the calendar:\n".bytes
-  for breach in breaches {
-    text.extend("  ")
-    plan.changes.write(edit text, breach.change)
-    text.extend(" breaks ")
-    plan.rule_names.write(edit text, breach.binding.rule)
-    if breach.binding.through is some(service) {
-      text.extend(" for ")
-      plan.services.write(edit text, service)
-    }
-
-    text.push('\n')
-  }
-
-  text.push('\n')
-  text
-}
-
 // The batches have worded their own suggestions already, and those usually stand.
 fn Writer.write_advice<T: Output>(edit self, plan: Plan) {
   if @settled != @suggestions.flatten() {
-    @advice.truncate(advice_heading.size)
-    @advice.append(advice(plan, @settled))
+    @advice.truncate(wording.slot_heading.size)
+    @advice.append(wording.slot_lines(plan, @settled))
   }
 
   @advice.push('\n')
   @output.write(@advice)
-}
-
-fn advice(plan: Plan, suggestions: [Suggestion]) -> List<u8> {
-  var text = List<u8>()
-  for suggestion in suggestions { add_suggestion(edit text, plan, suggestion) }
-  text
-}
-
-simd fn add_collision(edit text: List<u8>, risks: Risks, collision: Collision) {
-  plan = risks.plan
-  text.extend("Collision of ")
-  plan.changes.write_all(edit text, collision.changes, " + ")
-  text.push(' ')
-  write_window(edit text, collision.window)
-  text.extend("\n  Endangered: ")
-  plan.services.write_all(edit text, collision.services, ", ")
-  text.extend("\n  Chains:\n    ")
-  for step in collision.chains {
-    plan.services.write(edit text, step.service)
-    match step.cause {
-      some(:requires(_)) => text.extend(" -> ")
-      none => text.extend(" (see above)\n    ")
-      some(:stopped_by(change)) => {
-        text.extend(" (stopped by ")
-        plan.changes.write(edit text, change)
-        text.extend(")\n    ")
-      }
-      some(:no_alternative(need)) => {
-        for at, link in risks.graph.alternatives(need) {
-          if at == 0 { text.extend(" -> ") } else { text.extend(" | ") }
-          plan.services.write(edit text, link.provider)
-        }
-
-        text.extend("\n    ")
-      }
-    }
-  }
-
-  // A blank line takes the place of the indent for another chain.
-  text.truncate(text.size - 4)
-  text.push('\n')
-}
-
-fn add_suggestion(edit text: List<u8>, plan: Plan, suggestion: Suggestion) {
-  text.extend("  ")
-  plan.changes.write(edit text, suggestion.change)
-  text.push(' ')
-  match suggestion.slot {
-    some(slot) => write_window(edit text, slot)
-    none => {
-      text.extend("has no safe slot ")
-
-      // Only marks were tried, so there may be a safe slot between two of them.
-      if plan.rounding != no_rounding { text.extend("on a {plan.rounding / 60}-minute mark ") }
-      if suggestion.has_hours {
-        text.extend("within its hours in the next {most_days_later} days")
-      } else {
-        text.extend("before the end of the year 9999")
-      }
-    }
-  }
-
-  text.push('\n')
-}
-
-// These aren't collisions, but a reader mustn't take "no collisions" to mean that they stay up.
-simd fn knock_on_effects(risks: Risks, first: Size, end: Size) -> List<u8> {
-  // Picking the changes first takes no branch, so the reads of their reaches overlap.
-  var picked = List.filled(end - first, ChangeId(0)), count: Size = 0
-  for change in ChangeId(first)..ChangeId(end) {
-    down = risks.reach.down(change)
-    down.prefetch(0)
-    picked[count] = change
-    count += Int(down.size > risks.plan.stops.at(change).size)
-  }
-
-  var text = List<u8>()
-  text.reserve_exact(256 * count)
-  for change in picked[..count] { add_knock_on(edit text, risks, change) }
-  text
-}
-
-inline fn add_knock_on(edit text: List<u8>, risks: Risks, change: ChangeId) {
-  plan = risks.plan
-  down = risks.reach.down(change)
-  stops = plan.stops.at(change)
-  text.extend("  ")
-  plan.changes.write(edit text, change)
-  text.extend(" also takes down ")
-  if stops is [stopped] {
-    for service in down {
-      if service == stopped { continue }
-      plan.services.write(edit text, service)
-      text.extend(", ")
-    }
-
-    text.truncate(text.size - 2)
-  } else {
-    sorted_stops = stops.sorted()
-    plan.services.write_all(edit text, down.filter(id => not sorted_has(sorted_stops, id)), ", ")
-  }
-
-  text.push('\n')
-}
-
-fn summary(plan: Plan, collision_count: Int, breach_count: Int) -> Text {
-  var found = collision_count.with_noun("collision", "collisions")
-  if not plan.rules.is_empty() {
-    found.add(" and {breach_count.with_noun("breach", "breaches")}")
-  }
-
-  changes = plan.changes.count().with_noun("change", "changes")
-  services = plan.services.count().with_noun("service", "services")
-  "{found} among {changes} and {services}.\n"
 }
