@@ -3,6 +3,7 @@ import ./parser
 import ./plain/checking
 import ./plain/plans { format_window }
 import ./plain/reading
+import ./plan { Plan }
 import ./random_plans {
   layered_plan, small_plan, wide_plan, with_crowd, with_extras, without_stand_ins,
 }
