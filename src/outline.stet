@@ -2,11 +2,10 @@
 //
 // A line may name a service that's declared further down, so each list of services is put aside for
 // the second pass. The rest of the text can then be dropped.
-import ./calendar { Margin, Rule }
 import ./cursor { Cursor, Word, check_word, text_of }
+import ./declarations { Declarations, Setting }
 import ./mistakes { Mistake, hides_a_line }
-import ./names { Names, add_part }
-import ./rounding { Rounding }
+import ./names { add_part }
 import ./rule_lines { RuleLine, read_freeze, read_hours, read_margin, read_rounding }
 import ./timestamps { parse_time, parse_usual_time, usual_time_size }
 import ./window { Time, Window }
@@ -18,8 +17,7 @@ pub const service_with_needs: u8 = 'n'
 pub const change_with_stops: u8 = 'c'
 pub const bare_rule: u8 = 'r'
 pub const rule_with_scope: u8 = 'f'
-pub const margin_line: u8 = 'm'
-pub const rounding_line: u8 = 'o'
+pub const setting_line: u8 = 'o'
 
 // Lines count from 1 in each piece of the plan.
 pub data Flaw { line: Int, mistake: Mistake }
@@ -29,26 +27,12 @@ pub fn Flaw.after(lists: [u8], mistake: Mistake) -> Flaw {
 }
 
 pub data Outline {
-  services: Names = Names(),
-  changes: Names = Names(),
-  windows: List<Window> = [],
-  rule_names: Names = Names(),
-  rules: List<Rule> = [],
-  margins: List<Margin> = [],
-  roundings: List<Rounding> = [],
+  declared: Declarations,
   lists: List<u8> = [],
   is_utf8: Bool = true,
   comment_flaw: Flaw? = none,  // The first in a comment.
   name_flaw: Flaw? = none,     // The first in the name of a service.
   other_flaw: Flaw? = none,    // The first of any other kind.
-}
-
-pub fn Outline.new(text_size: Size) -> Outline {
-  var found = Outline {}
-  found.services.reserve(text_size / 32, text_size / 4)
-  found.changes.reserve(text_size / 60, text_size / 4)
-  found.windows.reserve_exact(text_size / 60)
-  found
 }
 
 // The text has to end in a line feed.
@@ -90,21 +74,20 @@ fn Outline.add_calendar_line(edit self, statement: Str) {
   match words[0] {
     "hours" => @add_rule(read_hours(words))
     "freeze" => @add_rule(read_freeze(words))
-    "margin" => {
-      @margins.push(read_margin(words))
-      @lists.push(margin_line)
-    }
-    "round" => {
-      @roundings.push(read_rounding(words))
-      @lists.push(rounding_line)
-    }
+    "margin" => @add_setting(:margin(read_margin(words)))
+    "round" => @add_setting(:rounding(read_rounding(words)))
     else => fail Mistake.unknown_statement
   }
 }
 
+fn Outline.add_setting(edit self, setting: Setting) {
+  @declared.settings.push(setting)
+  @lists.push(setting_line)
+}
+
 fn Outline.add_rule(edit self, take line: RuleLine) {
-  @rule_names.push(line.name)
-  @rules.push(take line.rule)
+  @declared.rule_names.push(line.name)
+  @declared.rules.push(take line.rule)
   scope = line.scope else return @lists.push(bare_rule)
   @lists.push(rule_with_scope)
   @lists.extend(scope)
@@ -118,7 +101,7 @@ inline fn Outline.add_service(edit self, edit cursor: Cursor) {
     return
   }
 
-  @services.push_part(cursor.text, name.start, name.end)
+  @declared.services.push_part(cursor.text, name.start, name.end)
   if cursor.accept(" needs ") { return @add_list(service_with_needs, edit cursor) }
   @lists.push(bare_service)
   if cursor.has_word() { fail Mistake.malformed_service }
@@ -136,8 +119,8 @@ inline fn Outline.add_change(edit self, edit cursor: Cursor) {
   start_time = start else fail Mistake.bad_time(text_of(cursor.text, from))
   end_time = end else fail Mistake.bad_time(text_of(cursor.text, to))
   if end_time <= start_time { fail Mistake.empty_window }
-  @changes.push_part(cursor.text, name.start, name.end)
-  @windows.push(Window { start: start_time, end: end_time })
+  @declared.changes.push_part(cursor.text, name.start, name.end)
+  @declared.windows.push(Window { start: start_time, end: end_time })
   @add_list(change_with_stops, edit cursor)
 }
 

@@ -2,12 +2,13 @@
 import cores
 import io
 import parallel
+import ./declarations { Declarations }
 import ./directory { Directory }
 import ./mentions { Mentions, look_up }
 import ./mistakes { BadPlan, Mistake }
 import ./outline {
-  Flaw, Outline, bare_rule, bare_service, change_with_stops, margin_line, rounding_line,
-  rule_with_scope, service_with_needs,
+  Flaw, Outline, bare_rule, bare_service, change_with_stops, rule_with_scope, service_with_needs,
+  setting_line,
 }
 import ./plan { ChangeId, Plan, RuleId, ServiceId }
 
@@ -23,7 +24,7 @@ pub fn parse(input: [u8], chunk_size: Size = 4096) -> Plan {
 }
 
 pub fn read_plan(take reader: io.Reader) -> Plan {
-  empty = Draft.with_room(reader.size() else 0)
+  empty = Draft { declared: Declarations.with_room(reader.size() else 0) }
   (draft, input) = cores.fold_stream(
     Input { reader },
     Input.next,
@@ -51,7 +52,7 @@ fn Input.next(edit self) -> Piece? {
 type Piece { first_line: List<u8>, chunk: List<u8>, rest: Size }
 
 fn Piece.outline(self) -> Outline {
-  var found = Outline(@chunk.size)
+  var found = Outline { declared: Declarations.with_room(@chunk.size) }
   found.add_lines(@first_line)
   found.add_lines(@chunk[@rest..])
   found
@@ -82,35 +83,16 @@ fn Cutter.finish(edit self) -> Piece? {
 
 // A plan that has its names and windows, but not yet its needs, stops and scopes.
 type Draft {
-  plan: Plan = Plan {},
+  declared: Declarations = Declarations {},
   lists: List<List<u8>> = [],  // For each piece.
-  margin_count: Size = 0,
-  rounding_count: Size = 0,
   is_utf8: Bool = true,
   comment_flaw: Flaw? = none,
   name_flaw: Flaw? = none,
   other_flaw: Flaw? = none,
 }
 
-// Room that isn't used costs nothing, whereas a list that has to grow is copied.
-fn Draft.with_room(input_size: Size) -> Draft {
-  var draft = Draft {}
-  draft.plan.services.reserve(input_size / 32, input_size / 4)
-  draft.plan.changes.reserve(input_size / 60, input_size / 4)
-  draft.plan.windows.reserve_exact(input_size / 60)
-  draft
-}
-
 fn Draft.add(edit self, take found: Outline) {
-  @plan.services.extend(found.services)
-  @plan.changes.extend(found.changes)
-  @plan.windows.extend(found.windows)
-  @plan.rule_names.extend(found.rule_names)
-  @plan.rules.append(take found.rules)
-  if found.margins.first() is some(margin) { @plan.margin = margin }
-  @margin_count += found.margins.size
-  if found.roundings.first() is some(rounding) { @plan.rounding = rounding }
-  @rounding_count += found.roundings.size
+  @declared.extend(take found.declared)
   if not found.is_utf8 { @is_utf8 = false }
   if @comment_flaw is none { @comment_flaw = @locate(@lists.size, found.comment_flaw) }
   if @name_flaw is none { @name_flaw = @locate(@lists.size, found.name_flaw) }
@@ -128,64 +110,75 @@ fn Draft.finish(take self, ended_mid_line: Bool) -> Plan {
   refuse_first([@comment_flaw])
   ((repeated_service, pieces), repeated_change) = parallel.both_complete(
     () => {
-      directory = Directory(@plan.services)
+      directory = Directory(@declared.services)
       (
         directory.first_repeat,
-        parallel.map(@lists, lists => look_up(lists, @plan.services, directory)),
+        parallel.map(@lists, lists => look_up(lists, @declared.services, directory)),
       )
     },
-    () => Directory(@plan.changes).first_repeat,
+    () => Directory(@declared.changes).first_repeat,
   )
 
   refuse_first([
     @name_flaw,
-    repeated_service.map(id => @service_flaw(id, :declared_twice(@plan.services.text(id)))),
+    repeated_service.map(id => @service_flaw(id, :declared_twice(@declared.services.text(id)))),
   ])
 
-  list_flaw = @add_mentions(pieces)
-  repeated_rule = Directory(@plan.rule_names).first_repeat
+  repeated_rule = Directory(@declared.rule_names).first_repeat
   refuse_first([
     @other_flaw,
-    list_flaw,
-    repeated_change.map(id => @change_flaw(id, :declared_twice(@plan.changes.text(id)))),
-    repeated_rule.map(id => @rule_flaw(id, :declared_twice(@plan.rule_names.text(id)))),
-    @second_margin(),
-    @second_rounding(),
+    @first_flaw(pieces),
+    repeated_change.map(id => @change_flaw(id, :declared_twice(@declared.changes.text(id)))),
+    repeated_rule.map(id => @rule_flaw(id, :declared_twice(@declared.rule_names.text(id)))),
+    @declared.repeated_setting().map(at => @setting_flaw(at)),
   ])
 
+  plan = assemble(replace(edit @declared, Declarations {}), pieces)
   refuse_first([
-    @plan.first_stand_in().map(id => @service_flaw(id, :own_alternative(@plan.services.text(id)))),
+    plan.first_stand_in().map(id => @service_flaw(id, :own_alternative(plan.services.text(id)))),
   ])
 
   // An export that failed and left nothing mustn't look like a safe plan.
-  if @plan.services.count() == 0 { fail BadPlan.no_services }
+  if plan.services.count() == 0 { fail BadPlan.no_services }
 
   // Nor must one that was cut short, whose last line may still read as a whole one.
   if ended_mid_line {
     fail BadPlan.on_line(@lines_in(@lists.size), :unfinished_line)
   }
 
-  take @plan
+  plan
 }
 
 // Returns the first flaw among them.
-fn Draft.add_mentions(edit self, pieces: [Mentions]) -> Flaw? {
-  var flaw: Flaw? = none
-  @plan.first_needs.reserve_exact(@plan.services.count())
-  @plan.needs.reserve(
+fn Draft.first_flaw(self, pieces: [Mentions]) -> Flaw? {
+  piece = try pieces.find_where(found => found.flaw is not none)
+  @locate(piece, pieces[piece].flaw)
+}
+
+fn assemble(take declared: Declarations, pieces: [Mentions]) -> Plan {
+  Declarations { services, changes, windows, rule_names, rules, settings } = take declared
+  var plan = Plan { services, changes, windows, rule_names, rules }
+  for setting in settings {
+    match setting {
+      :margin(margin) => plan.margin = margin
+      :rounding(rounding) => plan.rounding = rounding
+    }
+  }
+
+  plan.first_needs.reserve_exact(plan.services.count())
+  plan.needs.reserve(
     pieces.sum(found => found.needs.count()),
     pieces.sum(found => found.needs.providers().size),
   )
-  @plan.stops.reserve(@plan.changes.count(), pieces.sum(found => found.stops.items.size))
-  for piece, found in pieces {
-    if flaw is none { flaw = @locate(piece, found.flaw) }
-    for end in found.need_ends { @plan.first_needs.push(u32(@plan.needs.count()) + end) }
-    @plan.needs.extend(found.needs)
-    @plan.stops.extend(found.stops)
-    @plan.scopes.extend(found.scopes)
+  plan.stops.reserve(plan.changes.count(), pieces.sum(found => found.stops.items.size))
+  for found in pieces {
+    for end in found.need_ends { plan.first_needs.push(u32(plan.needs.count()) + end) }
+    plan.needs.extend(found.needs)
+    plan.stops.extend(found.stops)
+    plan.scopes.extend(found.scopes)
   }
 
-  flaw
+  plan
 }
 
 fn refuse_first(flaws: [Flaw?]) {
@@ -217,18 +210,12 @@ fn Draft.rule_flaw(self, id: RuleId, take mistake: Mistake) -> Flaw {
   Flaw { line: @line_of([bare_rule, rule_with_scope], id), mistake }
 }
 
-fn Draft.second_margin(self) -> Flaw? {
-  if @margin_count < 2 { return none }
-  Flaw { line: @line_of([margin_line], 1), mistake: :second_margin }
-}
-
-fn Draft.second_rounding(self) -> Flaw? {
-  if @rounding_count < 2 { return none }
-  Flaw { line: @line_of([rounding_line], 1), mistake: :second_rounding }
+fn Draft.setting_flaw(self, at: Size) -> Flaw {
+  Flaw { line: @line_of([setting_line], at), mistake: @declared.settings[at].mistake_if_repeated() }
 }
 
 // Finds the line of a declaration, given its position among those that have these tags.
-fn Draft.line_of(self, tags: [u8], id: u32) -> Int {
+fn Draft.line_of(self, tags: [u8], id: Size) -> Int {
   lists = @lists.flatten()
   var left = Int(id)
   line = lists.split('\n').list().find_where(list => {
