@@ -1,13 +1,12 @@
 // The second of the parser's two passes, which looks up the services that an outline lists.
 import ./cursor { Cursor }
 import ./directory { Directory }
+import ./flaws { Flaws }
 import ./lists { Lists }
 import ./mistakes { Mistake, check_name }
 import ./names { Names }
 import ./needs { Needs }
-import ./outline {
-  Flaw, bare_rule, bare_service, change_with_stops, rule_with_scope, service_with_needs,
-}
+import ./outline { bare_rule, bare_service, change_with_stops, rule_with_scope, service_with_needs }
 import ./plan { NeedId, ServiceId }
 import ./sets { IdSet }
 
@@ -16,7 +15,7 @@ pub data Mentions {
   needs: Needs = Needs(),
   stops: Lists<ServiceId> = Lists(),
   scopes: Lists<ServiceId> = Lists(),
-  flaw: Flaw? = none,  // The first. If there's one, the rest means nothing.
+  flaws: Flaws = Flaws(),  // If there's any, the rest means nothing.
 }
 
 // Where a name is in the outline.
@@ -58,10 +57,10 @@ pub simd fn look_up(lists: [u8], services: Names, directory: Directory) -> Menti
     found.scopes = identify(lists, scopes, services, directory, edit faults)
   }
 
-  found.flaw =
-    faults.min_by(fault => fault.at).map(fault => Flaw.after(lists[..fault.at], fault.mistake))
-
-  if found.flaw is none {
+  if faults.min_by(fault => fault.at) is some(first) {
+    line = 1 + lists[..first.at].count(byte => byte == '\n')
+    found.flaws.add(:statement, :on_line(line, first.mistake))
+  } else {
     found.needs = Needs.of(alternatives) else panic("a missing name is a flaw")
   }
 

@@ -4,6 +4,7 @@
 // the second pass. The rest of the text can then be dropped.
 import ./cursor { Cursor, Word, check_word, text_of }
 import ./declarations { Declarations, Setting }
+import ./flaws { Flaws, Rank }
 import ./mistakes { Mistake, hides_a_line }
 import ./names { add_part }
 import ./rule_lines { RuleLine, read_freeze, read_hours, read_margin, read_rounding }
@@ -19,42 +20,38 @@ pub const bare_rule: u8 = 'r'
 pub const rule_with_scope: u8 = 'f'
 pub const setting_line: u8 = 'o'
 
-// Lines count from 1 in each piece of the plan.
-pub data Flaw { line: Int, mistake: Mistake }
-
-pub fn Flaw.after(lists: [u8], mistake: Mistake) -> Flaw {
-  Flaw { line: 1 + lists.count(byte => byte == '\n'), mistake }
-}
+pub const service_tags = [bare_service, service_with_needs]
+pub const change_tags = [change_with_stops]
+pub const rule_tags = [bare_rule, rule_with_scope]
 
 pub data Outline {
   declared: Declarations,
+  flaws: Flaws = Flaws(),
   lists: List<u8> = [],
-  is_utf8: Bool = true,
-  comment_flaw: Flaw? = none,  // The first in a comment.
-  name_flaw: Flaw? = none,     // The first in the name of a service.
-  other_flaw: Flaw? = none,    // The first of any other kind.
+  line_count: Size = 0,
+}
+
+pub fn Outline.new(text_size: Size) -> Outline {
+  Outline { declared: Declarations.with_room(text_size) }
 }
 
 // The text has to end in a line feed.
 pub simd fn Outline.add_lines(edit self, text: [u8]) {
-  if text.utf8() is none {
-    @is_utf8 = false
-    return
-  }
+  if text.utf8() is none { return @flaws.add(:encoding, :not_utf8) }
 
   var cursor = Cursor { text }
   while cursor.at < text.size {
-    @add_statement(edit cursor) catch mistake {
-      if @other_flaw is none { @other_flaw = Flaw.after(@lists, mistake) }
-    }
-
+    @add_statement(edit cursor) catch mistake { @add_flaw(:statement, mistake) }
     comment = cursor.next_line()
-    if not comment.is_empty() and @comment_flaw is none and hides_a_line(comment) {
-      @comment_flaw = Flaw.after(@lists, :hidden_line)
-    }
-
+    if not comment.is_empty() and hides_a_line(comment) { @add_flaw(:comment, :hidden_line) }
     @lists.push('\n')
+    @line_count += 1
   }
+}
+
+// Adds one on the line that's being read.
+fn Outline.add_flaw(edit self, rank: Rank, take mistake: Mistake) {
+  @flaws.add(rank, :on_line(@line_count + 1, mistake))
 }
 
 inline fn Outline.add_statement(edit self, edit cursor: Cursor) {
@@ -96,11 +93,7 @@ fn Outline.add_rule(edit self, take line: RuleLine) {
 inline fn Outline.add_service(edit self, edit cursor: Cursor) {
   name = cursor.word()
   if name.start == name.end { fail Mistake.malformed_service }
-  check_word(cursor.text, name) catch mistake {
-    if @name_flaw is none { @name_flaw = Flaw.after(@lists, mistake) }
-    return
-  }
-
+  check_word(cursor.text, name) catch mistake { return @add_flaw(:service_name, mistake) }
   @declared.services.push_part(cursor.text, name.start, name.end)
   if cursor.accept(" needs ") { return @add_list(service_with_needs, edit cursor) }
   @lists.push(bare_service)

@@ -1,4 +1,5 @@
 import random
+import ./mistakes { BadPlan, Mistake }
 import ./plain/plans { Change, Service }
 import ./plain/reading
 import ./plan { ServiceId }
