@@ -1,5 +1,5 @@
 // Why the doubts of a sweep include every service that's endangered. None of this is run.
-import ./bookings { Bookings }
+import ./bookings { Bookings, WindowBook }
 import ./doubts
 import ./graph { LinkId, end_link, first_link, graph_has_need, is_required }
 import ./meaning { Group, down_is_least, is_unmet, stopped_by }
@@ -18,17 +18,12 @@ pub spec fn is_accounted_for(risks: Risks, bookings: Bookings, group: Group, tim
 }
 
 // What's in doubt and what the changes take down alone are settled together, so no more is down.
-pub proof fn complete_doubts_account_for(
-  risks: Risks,
-  bookings: Bookings,
-  group: Group,
-  time: Time,
-) {
-  require doubts.are_complete(bookings, risks.graph)
-  require every change in group.changes { bookings.has_change(risks.reach, change, time) }
-  claim is_accounted_for(risks, bookings, group, time)
+pub proof fn complete_doubts_account_for(risks: Risks, book: WindowBook, group: Group, time: Time) {
+  require doubts.are_complete(book, risks.graph)
+  require every change in group.changes { book.bookings.has_change(risks.reach, change, time) }
+  claim is_accounted_for(risks, book.bookings, group, time)
 
-  plan = risks.plan
+  (plan, bookings) = (risks.plan, book.bookings)
   prove every service: ServiceId {
     every need: NeedId {
       if is_unmet(plan, service, need, id => is_expected(plan, bookings, group, id, time)) {
@@ -36,7 +31,7 @@ pub proof fn complete_doubts_account_for(
       }
     }
   } by {
-    unmet_need_is_expected(risks, bookings, group, service, need, time)
+    unmet_need_is_expected(risks, book, group, service, need, time)
   }
 
   down_is_least(
@@ -58,15 +53,16 @@ spec fn is_expected(
 
 proof fn unmet_need_is_expected(
   risks: Risks,
-  bookings: Bookings,
+  book: WindowBook,
   group: Group,
   service: ServiceId,
   need: NeedId,
   time: Time,
 ) {
   spec plan = risks.plan
+  spec bookings = book.bookings
 
-  require doubts.are_complete(bookings, risks.graph)
+  require doubts.are_complete(book, risks.graph)
   require every change in group.changes { bookings.has_change(risks.reach, change, time) }
   require is_unmet(plan, service, need, id => is_expected(plan, bookings, group, id, time))
 

@@ -38,7 +38,7 @@ pub fn check(risks: Risks, changes: [ChangeId]) -> (List<Collision>, List<Sugges
 
   var findings = collisions.find(risks, changes)
   moved = findings.postponed.map(postponement => postponement.change)
-  suggestions = slots.suggest(risks, moved, findings.collisions, take findings.bookings)
+  suggestions = slots.suggest(risks, moved, findings.collisions, take findings.book)
   (take findings.collisions, suggestions)
 }
 

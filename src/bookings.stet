@@ -1,12 +1,15 @@
 // Records when each link is cut, and when each service may be down through several changes
 // together.
 //
-// Links are *twins* if they're cut and in doubt alike, as when many services name the same pair.
-// The search for slots merges twins under one key, so as to go through their windows just once.
+// Bookings can only be asked about. The sweep adds to them through a WindowBook, and the search for
+// slots then takes them over in a SlotBook.
+part window_book, slot_book
+
 import ./diary { Diary }
 import ./graph { Graph, LinkId }
 import ./plan { ChangeId, ServiceId }
 import ./reach { Reach }
+import ./twins { CutKey, Twins }
 import ./window { Time, Window, first_time, last_time }
 import ./window_lists { any_covers, are_latest_first }
 
@@ -15,26 +18,19 @@ const no_change: ChangeId = u32.max_value()  // A doubt is booked as if it were 
 pub type Bookings {
   // For each link, the changes that cut it and the doubts about its provider.
   pub readonly cuts: Diary,
+  pub readonly twins: Twins = Twins(),  // Each link's key in `cuts`.
   pub readonly doubts: Diary,  // For each service. Whenever it's endangered, it's in doubt.
 
-  keys: List<u32> = [],  // Each link's key in `cuts`. While this is empty, that's its own number.
+  // The cuts are only known from this time on.
+  pub readonly since: ProofOnly<Time> = proof_only(first_time),
 }
-
-pub fn Bookings.is_merged(self) -> Bool { not @keys.is_empty() }
-
-// This is `key` for proofs.
-pub spec fn Bookings.key_of(self, link: Int) -> Int {
-  if @keys.get(link) is some(key) { key } else { link }
-}
-
-inline fn Bookings.key(self, link: LinkId) -> u32 { @keys.get(link) else link }
 
 pub spec fn Bookings.is_cut_by(self, link: Int, change: ChangeId, time: Time) -> Bool {
-  change != no_change and @cuts.has(@key_of(link), change, time)
+  change != no_change and @cuts.has(@twins.key_of(link), change, time)
 }
 
 pub spec fn Bookings.is_cut(self, link: Int, time: Time) -> Bool {
-  @is_key_cut(@key_of(link), time)
+  @is_key_cut(@twins.key_of(link), time)
 }
 
 pub spec fn Bookings.is_key_cut(self, key: Int, time: Time) -> Bool {
@@ -48,7 +44,7 @@ pub spec fn Bookings.has_change(self, reach: Reach, change: ChangeId, time: Time
 
 // The link is cut, or its provider is in doubt.
 pub spec fn Bookings.is_lost(self, link: Int, time: Time) -> Bool {
-  @cuts.covers(@key_of(link), time)
+  @cuts.covers(@twins.key_of(link), time)
 }
 
 pub spec fn Bookings.is_doubted(self, service: ServiceId, time: Time) -> Bool {
@@ -61,16 +57,14 @@ pub spec fn Bookings.is_failing(self, graph: Graph, link: LinkId, time: Time) ->
     and every other in graph.links[link].first..graph.links[link].end { @is_lost(other, time) }
 }
 
-// Nothing has been taken out.
-pub spec fn Bookings.extends(self, was: Bookings) -> Bool { @extends_since(was, first_time) }
-
-// That's so for the cuts from some time on, and for all doubts.
-pub spec fn Bookings.extends_since(self, was: Bookings, since: Time) -> Bool {
-  (every link: Int {
-    every time: Time {
-      if since <= time and was.is_lost(link, time) { @is_lost(link, time) }
-    }
-  })
+// Nothing has been taken out, as far back as these go.
+pub spec fn Bookings.extends(self, was: Bookings) -> Bool {
+  was.since <= @since
+    and (every link: Int {
+      every time: Time {
+        if @since <= time and was.is_lost(link, time) { @is_lost(link, time) }
+      }
+    })
     and (every service: ServiceId {
       every time: Time {
         if was.is_doubted(service, time) { @is_doubted(service, time) }
@@ -79,116 +73,13 @@ pub spec fn Bookings.extends_since(self, was: Bookings, since: Time) -> Bool {
     and every link: Int {
       every change: ChangeId {
         every time: Time {
-          if since <= time and was.is_cut_by(link, change, time) { @is_cut_by(link, change, time) }
+          if @since <= time and was.is_cut_by(link, change, time) { @is_cut_by(link, change, time) }
         }
       }
     }
 }
 
-// These links have been lost for the whole of a window, and nothing else has changed.
-pub spec fn Bookings.has_lost(self, was: Bookings, links: [LinkId], window: Window) -> Bool {
-  @extends(was) and identical(@doubts, was.doubts) and not @is_merged() and every link: Int {
-    every time: Time {
-      @is_lost(link, time)
-        == (was.is_lost(link, time) or (window.covers(time) and any id in links { id == link }))
-    }
-  }
-}
-
-pub fn Bookings.new(graph: Graph, expected_cuts: Size = 0) -> Bookings {
-  Bookings {
-    cuts: Diary(graph.links.size + 1, expected_cuts + expected_cuts / 2),
-    doubts: Diary(graph.size(), expected_cuts / 2),
-  }
-}
-
-pub inline fn Bookings.cut(edit self, links: [LinkId], change: ChangeId, window: Window) {
-  proved require not @is_merged()
-  claim @has_lost(old self, links, window)
-  claim every link in links {
-    every time: Time {
-      if window.covers(time) { @is_cut_by(link, change, time) }
-    }
-  }
-
-  if change == no_change { panic("there are too many changes") }
-  for link in links { @cuts.add(link, change, window) }
-}
-
-// Merges those of these links that are twins from some time on. After that, nothing earlier may be
-// asked about, and only a change that's already booked beyond that time may get a slot.
-pub fn Bookings.merge_twins(edit self, graph: Graph, links: [LinkId], since: Time) {
-  proved require not @is_merged()
-  claim @extends_since(old self, since) and identical(@doubts, old @doubts)
-
-  var keys = List.filled_by(graph.links.size, link => u32(link)), firsts = Map<u64, LinkId>()
-  for link in links {
-    // The digest only proposes a twin, so no link loses a window if two digests agree by chance.
-    invariant every id, key in keys { @cuts.is_within(id, key, since) }
-
-    twin = firsts.get_or_insert(@cuts.digest(link, since), link)
-    if twin != link and @cuts.are_alike(link, twin, since) { keys[link] = twin }
-  }
-
-  @keys = keys
-}
-
-// Returns the keys of some links, in ascending order and with no repeats.
-pub fn Bookings.keys_of(self, links: [LinkId]) -> List<u32> {
-  claim every link in links {
-    any key in result { key == @key_of(link) }
-  }
-
-  claim every key in result {
-    any link in links { key == @key_of(link) }
-  }
-
-  var keys = links.map(link => @key(link))
-  keys.sort()
-  keys.dedup()
-  keys
-}
-
-// Books a change for a second time. It cuts all the twins of each link that it cuts.
-pub fn Bookings.add_slot(edit self, links: [LinkId], change: ChangeId, slot: Window) {
-  claim @extends(old self) and identical(@doubts, old @doubts)
-  claim every link in links {
-    every time: Time {
-      if slot.covers(time) { @is_cut_by(link, change, time) }
-    }
-  }
-
-  if change == no_change { panic("there are too many changes") }
-  for key in @keys_of(links) { @cuts.add(key, change, slot) }
-}
-
-// Returns false, and adds nothing, if the service is already in doubt for that long.
-pub inline fn Bookings.doubt(edit self, service: ServiceId, now: Time, until: Time) -> Bool {
-  claim identical(self, Bookings { ..old self, doubts: @doubts })
-    and (result or identical(self, old self))
-  claim if (old @doubts).has_no_gaps_from(now) {
-    @doubts.has_no_gaps_from(now) and every id: ServiceId {
-      every time: Time {
-        @is_doubted(id, time)
-          == ((old self).is_doubted(id, time) or (id == service and now <= time < until))
-      }
-    }
-  }
-
-  if until <= max(now, @doubted_until(service)) { return false }
-  @doubts.add(service, no_change, Window { start: now, end: until })
-  true
-}
-
-// Notes that the provider of a link is in doubt.
-pub inline fn Bookings.doubt_link(edit self, link: LinkId, window: Window) {
-  proved require not @is_merged()
-  claim @has_lost(old self, [link], window)
-
-  @cuts.add(link, no_change, window)
-}
-
-inline fn Bookings.lost_until(self, link: LinkId) -> Time { @cuts.until(@key(link)) }
+inline fn Bookings.lost_until(self, link: LinkId) -> Time { @cuts.until(@twins.key(link).number) }
 
 // The link's need can't fail from now on, or else it's listed, by its first link.
 pub spec fn Bookings.is_met_or_listed(
@@ -201,7 +92,7 @@ pub spec fn Bookings.is_met_or_listed(
   not graph.has_link(link)
     or failing.has(graph.links[link].first)
     or any other in graph.links[link].first..graph.links[link].end {
-      @cuts.last_end(@key_of(other)) <= now or now == last_time
+      @cuts.last_end(@twins.key_of(other)) <= now or now == last_time
     }
 }
 
@@ -235,7 +126,7 @@ pub inline fn Bookings.doubted_until(self, service: ServiceId) -> Time { @doubts
 
 // Visits the cuts that end after a time.
 pub inline fn Bookings.each_cut(self, link: LinkId, after: Time, visit: fn(ChangeId, Time, Time)) {
-  @cuts.each(@key(link), after, (change, start, end) => if change != no_change {
+  @cuts.each(@twins.key(link).number, after, (change, start, end) => if change != no_change {
     visit(change, start, end)
   })
 }
@@ -252,7 +143,7 @@ pub inline fn Bookings.next_cut(
   now: Time,
   counts: fn(ChangeId) -> Bool,
 ) -> Time {
-  @cuts.free_until(@key(link), now, change => change != no_change and counts(change))
+  @cuts.free_until(@twins.key(link).number, now, change => change != no_change and counts(change))
 }
 
 // Returns the first time from now that a service is in doubt.
@@ -272,13 +163,13 @@ pub fn Bookings.cutters(self, link: LinkId, after: Time) -> List<ChangeId> {
 }
 
 // Returns the windows in which a key's links are cut, latest first, as far back as some time.
-pub fn Bookings.cut_windows(self, key: u32, after: Time) -> List<Window> {
+pub fn Bookings.cut_windows(self, key: CutKey, after: Time) -> List<Window> {
   claim are_latest_first(result)
   claim every time: Time {
-    if time >= after and @is_key_cut(key, time) { any_covers(result, time) }
+    if time >= after and @is_key_cut(key.number, time) { any_covers(result, time) }
   }
 
-  @cuts.windows(key, after, no_change)
+  @cuts.windows(key.number, after, no_change)
 }
 
 // Returns a time after which some alternative of a link's need is neither cut nor in doubt. It's
@@ -286,7 +177,7 @@ pub fn Bookings.cut_windows(self, key: u32, after: Time) -> List<Window> {
 pub inline fn Bookings.unmet_until(self, graph: Graph, link: LinkId, now: Time) -> Time {
   claim link < graph.links.size
   claim result == last_time or any other in graph.links[link].first..graph.links[link].end {
-    @cuts.last_end(@key_of(other)) == result
+    @cuts.last_end(@twins.key_of(other)) == result
   }
 
   var until: Time = last_time

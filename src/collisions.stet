@@ -7,7 +7,7 @@
 part proofs/collisions
 
 import ./accounts { complete_doubts_account_for, is_accounted_for }
-import ./bookings { Bookings }
+import ./bookings { Bookings, WindowBook }
 import ./chains { Collision, Examiner }
 import ./culprits
 import ./doubts
@@ -21,10 +21,10 @@ import ./search
 import ./survivors { is_cleared }
 import ./window { Time, Window, first_time, last_time }
 
-pub data Findings { collisions: List<Collision>, postponed: List<Postponement>, bookings: Bookings }
+pub data Findings { collisions: List<Collision>, postponed: List<Postponement>, book: WindowBook }
 
 type Sweep {
-  bookings: Bookings,
+  book: WindowBook,
   chooser: Chooser,
   examiner: Examiner,
   ledger: Ledger,
@@ -37,7 +37,7 @@ type Sweep {
 spec fn Sweep.is_alert(self, now: Time) -> Bool {
   @ledger.is_current(now) and every service: ServiceId {
     every time: Time {
-      if now <= time and @bookings.is_doubted(service, time) {
+      if now <= time and @book.bookings.is_doubted(service, time) {
         @watched.has(service) or time < @ledger.last_end(service)
       }
     }
@@ -76,13 +76,13 @@ pub fn find(risks: Risks, changes: [ChangeId]) -> Findings {
     misses_nothing_at(risks.plan, changes, result.collisions, time)
   }
 
-  claim doubts.are_complete(result.bookings, risks.graph)
-  claim every change in changes { is_booked_as_planned(risks, result.bookings, change) }
+  claim doubts.are_complete(result.book, risks.graph)
+  claim every change in changes { is_booked_as_planned(risks, result.book.bookings, change) }
   claim every postponement in result.postponed { changes.has(postponement.change) }
 
   entries = in_order(risks, changes)
   var sweep = Sweep {
-    bookings: Bookings(risks.graph, entries.sum(entry => entry.2.size)),
+    book: WindowBook(risks.graph, entries.sum(entry => entry.2.size)),
     chooser: Chooser(risks),
     examiner: Examiner(risks),
     ledger: Ledger(risks.graph.size()),
@@ -92,11 +92,11 @@ pub fn find(risks: Risks, changes: [ChangeId]) -> Findings {
   spec var booked = List<ChangeId>()
   for done, (change, window, links) in entries {
     // The doubts follow from all that's booked so far, and nothing is missed until a look is due.
-    invariant doubts.are_complete(sweep.bookings, risks.graph)
+    invariant doubts.are_complete(sweep.book, risks.graph)
     invariant sweep.is_alert(now) and now <= sweep.due and sweep.has_swept(risks.plan, booked)
-    invariant sweep.bookings.doubts.has_no_gaps_from(now)
+    invariant sweep.book.bookings.doubts.has_no_gaps_from(now)
       and every at in done..entries.size { now <= entries[at].1.start }
-    invariant every id in booked { is_booked_as_planned(risks, sweep.bookings, id) }
+    invariant every id in booked { is_booked_as_planned(risks, sweep.book.bookings, id) }
     invariant every at in 0..done { booked.has(entries[at].0) }
 
     if window.start > now {
@@ -104,12 +104,12 @@ pub fn find(risks: Risks, changes: [ChangeId]) -> Findings {
       now = window.start
     }
 
-    doubts.book(edit sweep.bookings, risks.graph, change, window, links, edit failing)
+    doubts.add_change(edit sweep.book, risks.graph, change, window, links, edit failing)
     if failing.is_empty() {
       proof bystander_adds_nothing(risks, sweep, booked, change, now)
     } else {
       sweep.handle_failing_needs(risks, change, failing, now)
-      doubts.raise(edit sweep.bookings, risks.graph, now, edit failing, edit doubted)
+      doubts.raise(edit sweep.book, risks.graph, now, edit failing, edit doubted)
       sweep.watch(doubted)
       sweep.due = now
     }
@@ -126,7 +126,7 @@ pub fn find(risks: Risks, changes: [ChangeId]) -> Findings {
   Findings {
     collisions: (take sweep.ledger).finish(),
     postponed: take sweep.postponed,
-    bookings: take sweep.bookings,
+    book: take sweep.book,
   }
 }
 
@@ -168,7 +168,7 @@ fn Sweep.handle_failing_needs(
     @add(risks, [min(change, other), max(change, other)], now)
   }
 
-  if @chooser.judge(risks, @bookings, change, links) is some(postponement) {
+  if @chooser.judge(risks, @book.bookings, change, links) is some(postponement) {
     if postponement.culprits.size > 2 { @add(risks, postponement.culprits, now) }
     @postponed.push(postponement)
   }
@@ -179,7 +179,7 @@ fn Sweep.partners(self, risks: Risks, change: ChangeId, links: [LinkId]) -> List
   var partners = List<ChangeId>()
   for link in links {
     left = risks.links_left(change, link)
-    @bookings.each_cut(left[0], risks.plan.windows[change].start, (partner, _, _) => {
+    @book.bookings.each_cut(left[0], risks.plan.windows[change].start, (partner, _, _) => {
       if left[1..].all(
         other => risks.reach.takes_down(partner, risks.graph.links[other].provider)
       ) {
@@ -197,11 +197,11 @@ fn Sweep.watch(edit self, doubted: [ServiceId]) {
   claim identical(self, Sweep { ..old self, watched: @watched })
   claim every service in old @watched { @watched.has(service) }
   claim every service in doubted {
-    @watched.has(service) or @bookings.doubts.last_end(service) <= @ledger.last_end(service)
+    @watched.has(service) or @book.bookings.doubts.last_end(service) <= @ledger.last_end(service)
   }
 
   for service in doubted {
-    if @bookings.doubted_until(service) > @ledger.explained_until(service) {
+    if @book.bookings.doubted_until(service) > @ledger.explained_until(service) {
       @watched.push(service)
     }
   }
@@ -209,7 +209,7 @@ fn Sweep.watch(edit self, doubted: [ServiceId]) {
 
 // Collisions have been added, and the bookings and the watched services are the same.
 spec fn Sweep.has_added(self, was: Sweep, now: Time) -> Bool {
-  identical(@bookings, was.bookings)
+  identical(@book, was.book)
     and @watched == was.watched
     and @due == was.due
     and @ledger.extends(was.ledger)
@@ -232,21 +232,21 @@ spec fn Sweep.has_swept(self, plan: Plan, changes: [ChangeId]) -> Bool {
 // starts. A look is due after a need has failed, and when an explanation runs out, since one group
 // may outlast another that explained the same service.
 fn Sweep.find_groups_until(edit self, risks: Risks, end: Time, changes: ProofOnly<List<ChangeId>>) {
-  proved require doubts.are_complete(@bookings, risks.graph)
+  proved require doubts.are_complete(@book, risks.graph)
   proved require @is_alert(min(@due, end)), @has_swept(risks.plan, changes)
-  proved require every change in changes { is_booked_as_planned(risks, @bookings, change) }
+  proved require every change in changes { is_booked_as_planned(risks, @book.bookings, change) }
   claim @is_alert(end) and end <= @due and @has_swept(risks.plan, changes)
-  claim identical(@bookings, old @bookings) and @postponed == old @postponed
+  claim identical(@book, old @book) and @postponed == old @postponed
 
   prove every time: Time {
     every group: Group {
       if group.is_under_way(risks.plan, time)
           and (every change in group.changes { changes.has(change) }) {
-        is_accounted_for(risks, @bookings, group, time)
+        is_accounted_for(risks, @book.bookings, group, time)
       }
     }
   } by {
-    complete_doubts_account_for(risks, @bookings, group, time)
+    complete_doubts_account_for(risks, @book, group, time)
   }
 
   while @due < end {
@@ -273,11 +273,11 @@ inline fn Sweep.next_look(edit self, now: Time) -> Time {
   kept.reserve_exact(@watched.size)
   for done, service in @watched {
     invariant every id in @watched[..done] {
-      kept.has(id) or @bookings.doubts.last_end(id) <= max(now, @ledger.last_end(id))
+      kept.has(id) or @book.bookings.doubts.last_end(id) <= max(now, @ledger.last_end(id))
     }
 
     until = @ledger.explained_until(service)
-    if @bookings.doubted_until(service) <= max(now, until) { continue }
+    if @book.bookings.doubted_until(service) <= max(now, until) { continue }
     kept.push(service)
     if until > now { next = min(next, until) }
   }
@@ -289,7 +289,7 @@ inline fn Sweep.next_look(edit self, now: Time) -> Time {
 fn Sweep.find_groups(edit self, risks: Risks, now: Time) {
   claim @has_added(old self, now) and @postponed == old @postponed
   claim every service in @watched {
-    @ledger.last_end(service) > now or is_cleared(risks, @bookings, service, now)
+    @ledger.last_end(service) > now or is_cleared(risks, @book.bookings, service, now)
   }
 
   var safe = Set<ServiceId>()
@@ -299,13 +299,13 @@ fn Sweep.find_groups(edit self, risks: Risks, now: Time) {
     verdict = culprits.judge(
       risks,
       service,
-      link => @bookings.cutters(link, now),
-      id => @bookings.doubted_until(id) > now and not safe.has(id),
+      link => @book.bookings.cutters(link, now),
+      id => @book.bookings.doubted_until(id) > now and not safe.has(id),
     )
 
     match verdict {
       :endangered_by(group) => @add(risks, group, now)
-      :safe(survivors) => survivors.clear(risks, @bookings, now, edit safe)
+      :safe(survivors) => survivors.clear(risks, @book.bookings, now, edit safe)
     }
 
     if not @is_decided(service, safe, now) {
@@ -316,6 +316,6 @@ fn Sweep.find_groups(edit self, risks: Risks, now: Time) {
 
 inline fn Sweep.is_decided(self, service: ServiceId, safe: Set<ServiceId>, now: Time) -> Bool {
   @ledger.explained_until(service) > now
-    or @bookings.doubted_until(service) <= now
+    or @book.bookings.doubted_until(service) <= now
     or safe.has(service)
 }

@@ -19,6 +19,7 @@ import ./plan { ChangeId, NeedId, Plan, ServiceId }
 import ./risks { Risks, is_cut_or_down }
 import ./rounding { is_mark, moved_to_mark }
 import ./survivors { survives }
+import ./twins { CutKey }
 import ./window { Time, Window, last_time }
 import ./window_lists { any_covers, shared_windows }
 
@@ -79,7 +80,8 @@ pub fn find_slot(
 
 pub spec fn is_ready(risks: Risks, bookings: Bookings, change: ChangeId) -> Bool {
   risks.plan.windows.get(change) is some(planned)
-    and doubts.are_heard_since(bookings, risks.graph, planned.start)
+    and bookings.since <= planned.start
+    and doubts.are_heard(bookings, risks.graph)
     and bookings.has_change(risks.reach, change, planned.start)
 }
 
@@ -97,7 +99,9 @@ spec fn Hazards.cover(
 ) -> Bool {
   if not risks.graph.has_link(link) { return true }
   need = risks.graph.links[link]
-  (any other in need.first..need.end { bookings.cuts.last_end(bookings.key_of(other)) <= after })
+  (any other in need.first..need.end {
+    bookings.cuts.last_end(bookings.twins.key_of(other)) <= after
+  })
     or ((every other: LinkId {
       if risks.is_left(change, link, other) { @doubted.has(other) }
     })
@@ -134,7 +138,7 @@ inline fn Hazards.new(
     result.cover(risks, bookings, change, after, link)
   }
 
-  var hazards = Hazards { dangers }, failing = List<LinkId>(), seen = Set<List<u32>>()
+  var hazards = Hazards { dangers }, failing = List<LinkId>(), seen = Set<List<CutKey>>()
   bookings.list_failing(risks.graph, risks.reach.cut(change), after, edit failing)
   for done, link in failing {
     invariant every at in 0..done { hazards.cover(risks, bookings, change, after, failing[at]) }
@@ -144,8 +148,8 @@ inline fn Hazards.new(
     hazards.doubted.extend(left)
 
     // Needs that are left with twins fail in the same windows. Most have none, and skip the lookup.
-    keys = bookings.keys_of(left)
-    if keys == left or seen.add(keys) {
+    keys = bookings.twins.keys_of(left)
+    if left.all(other => bookings.twins.has_own_key(other)) or seen.add(keys) {
       hazards.dangers.extend(all_cut_windows(bookings, keys, after))
     }
 
@@ -157,15 +161,15 @@ inline fn Hazards.new(
 }
 
 // The windows have every later time at which the links of all these keys are cut.
-spec fn cover_all_cut(windows: [Window], bookings: Bookings, keys: [u32], after: Time) -> Bool {
+spec fn cover_all_cut(windows: [Window], bookings: Bookings, keys: [CutKey], after: Time) -> Bool {
   every time: Time {
-    if time >= after and every key in keys { bookings.is_key_cut(key, time) } {
+    if time >= after and every key in keys { bookings.is_key_cut(key.number, time) } {
       any_covers(windows, time)
     }
   }
 }
 
-inline fn all_cut_windows(bookings: Bookings, keys: [u32], after: Time) -> List<Window> {
+inline fn all_cut_windows(bookings: Bookings, keys: [CutKey], after: Time) -> List<Window> {
   claim cover_all_cut(result, bookings, keys, after)
 
   var all_cut = bookings.cut_windows(keys[0], after)

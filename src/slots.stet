@@ -4,7 +4,7 @@
 part proofs/slots
 
 import ./accounts { complete_doubts_account_for, is_accounted_for }
-import ./bookings { Bookings }
+import ./bookings { SlotBook, WindowBook }
 import ./breaches { Binding, are_bindings, has_hours }
 import ./chains { Collision }
 import ./collisions { is_booked_as_planned }
@@ -19,7 +19,7 @@ import ./rows { lanes }
 import ./safety { are_allowed, are_safe_at, has_slot_at, is_booked_at, is_calm_for }
 import ./search { can_join, find_slot }
 import ./sets { IdSet }
-import ./window { Time, Window, first_time }
+import ./window { Time, Window }
 
 // There's no slot only if it would end after the year 9999, or start too late for a change that
 // has hours to keep.
@@ -32,22 +32,23 @@ pub fn suggest(
   risks: Risks,
   changes: [ChangeId],
   collisions: [Collision],
-  take bookings: Bookings,
+  take book: WindowBook,
 ) -> List<Suggestion> {
-  proved require doubts.are_complete(bookings, risks.graph)
-  proved require every change in changes { is_booked_as_planned(risks, bookings, change) }
+  proved require doubts.are_complete(book, risks.graph)
+  proved require every change in changes { is_booked_as_planned(risks, book.bookings, change) }
   claim result.size == changes.size
     and every at, suggestion in result { suggestion.change == changes[at] }
   claim are_allowed(risks.plan, result)
   claim every time: Time {
-    if Survey { bookings, collisions }.is_whole_at(risks, time) {
+    if Survey { book, collisions }.is_whole_at(risks, time) {
       are_safe_at(risks.plan, result, time)
     }
   }
 
-  spec planned = Survey { bookings, collisions }
-  var schedule = Schedule { bookings }, dangers = List<List<Window>>()
+  spec planned = Survey { book, collisions }
+  var schedule = Schedule { book: SlotBook(book) }, dangers = List<List<Window>>()
   var bindings = List<List<Binding>>()
+  first_wide = changes.find_where(change => cuts_many(risks, change))
   for done, change in changes {
     // Each slot is booked before the next is looked for.
     invariant schedule.is_sound(risks, planned)
@@ -66,7 +67,7 @@ pub fn suggest(
       bindings = risks.bindings(strip)
     }
 
-    if cuts_many(risks, change) and not schedule.bookings.is_merged() {
+    if done == first_wide {
       schedule.merge_twins(risks, changes[done..], proof_only(planned))
     }
 
@@ -77,12 +78,14 @@ pub fn suggest(
 }
 
 // What a sweep has found out about the planned windows of its batch.
-pub spec data Survey { bookings: Bookings, collisions: List<Collision> }
+pub spec data Survey { book: WindowBook, collisions: List<Collision> }
 
 // It has all that the whole plan has for this time, as it does until the next batch starts.
 pub spec fn Survey.is_whole_at(self, risks: Risks, time: Time) -> Bool {
   (every change: ChangeId {
-    if is_planned_at(risks.plan, change, time) { @bookings.has_change(risks.reach, change, time) }
+    if is_planned_at(risks.plan, change, time) {
+      @book.bookings.has_change(risks.reach, change, time)
+    }
   })
     and every group: Group {
       every service: ServiceId {
@@ -93,28 +96,24 @@ pub spec fn Survey.is_whole_at(self, risks: Risks, time: Time) -> Bool {
     }
 }
 
-type Schedule {
-  bookings: Bookings,
-  since: ProofOnly<Time> = proof_only(first_time),  // The bookings only hold from this time on.
-  suggestions: List<Suggestion> = [],
-}
+type Schedule { book: SlotBook, suggestions: List<Suggestion> = [] }
 
-spec fn Schedule.reaches_back_to(self, risks: Risks, change: ChangeId) -> Bool {
+spec fn Schedule.goes_back_to(self, risks: Risks, change: ChangeId) -> Bool {
   every time: Time {
-    if is_planned_at(risks.plan, change, time) { @since <= time }
+    if is_planned_at(risks.plan, change, time) { @book.bookings.since <= time }
   }
 }
 
 // The slots so far are safe, and have been added to the bookings of the planned windows.
 spec fn Schedule.is_sound(self, risks: Risks, planned: Survey) -> Bool {
-  doubts.are_complete(planned.bookings, risks.graph)
-    and @bookings.extends_since(planned.bookings, @since)
-    and identical(@bookings.doubts, planned.bookings.doubts)
+  doubts.are_complete(planned.book, risks.graph)
+    and @book.bookings.extends(planned.book.bookings)
+    and identical(@book.bookings.doubts, planned.book.bookings.doubts)
     and are_allowed(risks.plan, @suggestions)
     and (every time: Time {
       every change: ChangeId {
-        if @since <= time and has_slot_at(@suggestions, change, time) {
-          @bookings.has_change(risks.reach, change, time)
+        if @book.bookings.since <= time and has_slot_at(@suggestions, change, time) {
+          @book.bookings.has_change(risks.reach, change, time)
         }
       }
     })
@@ -131,38 +130,38 @@ inline fn Schedule.add(
   take dangers: List<Window>,
   planned: ProofOnly<Survey>,
 ) {
-  proved require @is_sound(risks, planned), is_booked_as_planned(risks, planned.bookings, change)
-  proved require @reaches_back_to(risks, change)
+  proved require @is_sound(risks, planned),
+    is_booked_as_planned(risks, planned.book.bookings, change)
+  proved require @goes_back_to(risks, change)
   proved require cover_collisions(dangers, risks.plan, change, planned.collisions)
   proved require are_bindings(bindings, risks.plan, change, risks.plan.rules.size)
-  claim @is_sound(risks, planned) and @since == old @since
+  claim @is_sound(risks, planned) and @book.bookings.since == old @book.bookings.since
   claim @suggestions.last() is some(last)
     and last.change == change
     and @suggestions == old @suggestions + [last]
 
-  found = find_slot(risks, @bookings, change, bindings, dangers)
+  found = find_slot(risks, @book.bookings, change, bindings, dangers)
   added = Suggestion { change, slot: found, has_hours: has_hours(risks.plan, bindings) }
-  prove added.slot is none or search.is_ready(risks, @bookings, change)
+  prove added.slot is none or search.is_ready(risks, @book.bookings, change)
   prove every time: Time {
     if planned.is_whole_at(risks, time) { are_safe_at(risks.plan, @suggestions + [added], time) }
   } by {
     stays_safe(risks, planned, self, added, time)
   }
 
-  if added.slot is some(slot) { @bookings.add_slot(risks.reach.cut(change), change, slot) }
+  if added.slot is some(slot) { @book.add(risks.reach.cut(change), change, slot) }
   @suggestions.push(added)
 }
 
 // Merges twins for the changes that are still to get a slot, as far back as their searches go.
 fn Schedule.merge_twins(edit self, risks: Risks, changes: [ChangeId], planned: ProofOnly<Survey>) {
-  proved require @is_sound(risks, planned), not @bookings.is_merged()
-  proved require every change in changes { @reaches_back_to(risks, change) }
+  proved require @is_sound(risks, planned)
+  proved require every change in changes { @goes_back_to(risks, change) }
   claim @is_sound(risks, planned) and @suggestions == old @suggestions
-  claim every change in changes { @reaches_back_to(risks, change) }
+  claim every change in changes { @goes_back_to(risks, change) }
 
   since = search_start(risks.plan, changes)
-  @bookings.merge_twins(risks.graph, links_at_stake(risks, changes), since)
-  @since = proof_only(max(@since, since))
+  @book.merge_twins(risks.graph, links_at_stake(risks, changes), since)
 }
 
 // For a change that cuts fewer links than this, looking for twins costs more than it saves.

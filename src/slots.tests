@@ -10,7 +10,7 @@ fn suggestions_for(plan: Plan) -> List<Suggestion> {
   risks = Risks(plan.packed())
   findings = collisions.find(risks, model.ids_below(risks.plan.changes.count()))
   moved = findings.postponed.map(postponement => postponement.change)
-  suggest(risks, moved, findings.collisions, findings.bookings)
+  suggest(risks, moved, findings.collisions, findings.book)
 }
 
 fn summary(plan: Plan) -> Text {

@@ -10,9 +10,9 @@ proof fn bystander_adds_nothing(
   now: Time,
 ) {
   spec plan = risks.plan
-  spec bookings = sweep.bookings
+  spec bookings = sweep.book.bookings
 
-  require doubts.are_complete(bookings, risks.graph), sweep.has_swept(plan, booked)
+  require doubts.are_complete(sweep.book, risks.graph), sweep.has_swept(plan, booked)
   require every id in booked { is_booked_as_planned(risks, bookings, id) }
   require is_booked_as_planned(risks, bookings, change)
   require plan.windows.get(change) is some(window) and window.start == now
@@ -36,7 +36,7 @@ proof fn bystander_adds_nothing(
   } by {
     if group.changes.has(change) {
       others = Group { changes: group.changes.filter(id => id != change) }
-      complete_doubts_account_for(risks, bookings, others, time)
+      complete_doubts_account_for(risks, sweep.book, others, time)
       search.joins_if_no_need_fails(risks, bookings, change, now, time)
       meaning.more_take_down_no_less(plan, group.changes, others.changes + [change])
 

@@ -10,12 +10,13 @@ proof fn slots_need_no_doubts(
   time: Time,
 ) {
   require schedule.is_sound(risks, planned), planned.is_whole_at(risks, time)
-  require is_booked_at(risks.plan, schedule.suggestions, group, time), schedule.since <= time
-  claim is_accounted_for(risks, schedule.bookings, group, time)
+  require is_booked_at(risks.plan, schedule.suggestions, group, time),
+    schedule.book.bookings.since <= time
+  claim is_accounted_for(risks, schedule.book.bookings, group, time)
 
   complete_doubts_account_for(
     risks,
-    planned.bookings,
+    planned.book,
     safety.planned_part(risks.plan, group, time),
     time,
   )
@@ -31,8 +32,8 @@ proof fn stays_safe(
 ) {
   require schedule.is_sound(risks, planned), planned.is_whole_at(risks, time)
   require if added.slot is some(slot) and slot.covers(time) {
-    schedule.since <= time
-      and can_join(risks, schedule.bookings, added.change, time)
+    schedule.book.bookings.since <= time
+      and can_join(risks, schedule.book.bookings, added.change, time)
       and is_calm_for(risks.plan, added.change, time)
   }
 
