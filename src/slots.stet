@@ -5,17 +5,17 @@ part proofs/slots
 
 import ./accounts { complete_doubts_account_for, is_accounted_for }
 import ./bookings { SlotBook, WindowBook }
-import ./breaches { Binding, are_bindings, has_hours }
+import ./breaches { has_hours }
 import ./chains { Collision }
 import ./collisions { is_booked_as_planned }
-import ./dangers { collisions_to_avoid, cover_collisions, search_start }
+import ./dangers { search_start }
 import ./doubts
 import ./graph { LinkId }
 import ./ledger { is_reported }
 import ./meaning { Group, is_planned_at }
+import ./movers { Mover, Movers }
 import ./plan { ChangeId, ServiceId }
 import ./risks { Risks }
-import ./rows { lanes }
 import ./safety { are_allowed, are_safe_at, has_slot_at, is_booked_at, is_calm_for }
 import ./search { can_join, find_slot }
 import ./sets { IdSet }
@@ -46,32 +46,15 @@ pub fn suggest(
   }
 
   spec planned = Survey { book, collisions }
-  var schedule = Schedule { book: SlotBook(book) }, dangers = List<List<Window>>()
-  var bindings = List<List<Binding>>()
-  first_wide = changes.find_where(change => cuts_many(risks, change))
-  for done, change in changes {
-    // Each slot is booked before the next is looked for.
-    invariant schedule.is_sound(risks, planned)
-    invariant done % lanes == 0
-      or every at in done..min(done - done % lanes + lanes, changes.size) {
-        dangers.get(at - (done - done % lanes)) is some(windows)
-          and cover_collisions(windows, risks.plan, changes[at], collisions)
-          and bindings.get(at - (done - done % lanes)) is some(list)
-          and are_bindings(list, risks.plan, changes[at], risks.plan.rules.size)
-      }
+  var schedule = Schedule { book: SlotBook(book) }, movers = Movers(changes, collisions)
 
-    lane = done % lanes
-    if lane == 0 {
-      strip = changes[done..].first_items(lanes)
-      dangers = collisions_to_avoid(risks, strip, collisions)
-      bindings = risks.bindings(strip)
-    }
-
-    if done == first_wide {
-      schedule.merge_twins(risks, changes[done..], proof_only(planned))
-    }
-
-    schedule.add(risks, change, bindings[lane], dangers[lane].take(), proof_only(planned))
+  // Twins are only of use from the first change that cuts many links. The later they're compared
+  // from, the more of them there are.
+  first_wide = changes.find_where(change => cuts_many(risks, change)) else changes.size
+  schedule.add_until(risks, edit movers, first_wide, proof_only(planned))
+  if first_wide < changes.size {
+    schedule.merge_twins(risks, changes[first_wide..], proof_only(planned))
+    schedule.add_until(risks, edit movers, changes.size, proof_only(planned))
   }
 
   take schedule.suggestions
@@ -122,24 +105,48 @@ spec fn Schedule.is_sound(self, risks: Risks, planned: Survey) -> Bool {
     }
 }
 
-inline fn Schedule.add(
+// The suggestions are for the movers that have had their turn, and the others can still have it.
+spec fn Schedule.keeps_up_with(self, risks: Risks, movers: Movers, planned: Survey) -> Bool {
+  movers.are_ready(risks.plan)
+    and movers.collisions == planned.collisions
+    and @suggestions.size == movers.done <= movers.changes.size
+    and (every at, suggestion in @suggestions { suggestion.change == movers.changes[at] })
+    and every at in movers.done..movers.changes.size {
+      is_booked_as_planned(risks, planned.book.bookings, movers.changes[at])
+        and @goes_back_to(risks, movers.changes[at])
+    }
+}
+
+// Each slot is booked before the next is looked for.
+fn Schedule.add_until(
   edit self,
   risks: Risks,
-  change: ChangeId,
-  bindings: [Binding],
-  take dangers: List<Window>,
+  edit movers: Movers,
+  end: Size,
   planned: ProofOnly<Survey>,
 ) {
-  proved require @is_sound(risks, planned),
-    is_booked_as_planned(risks, planned.book.bookings, change)
-  proved require @goes_back_to(risks, change)
-  proved require cover_collisions(dangers, risks.plan, change, planned.collisions)
-  proved require are_bindings(bindings, risks.plan, change, risks.plan.rules.size)
+  require movers.done <= end <= movers.changes.size
+  proved require @is_sound(risks, planned), @keeps_up_with(risks, movers, planned)
+  claim @is_sound(risks, planned) and @keeps_up_with(risks, movers, planned)
+  claim movers.done == end and movers.changes == old movers.changes
+
+  while movers.done < end {
+    invariant @is_sound(risks, planned) and @keeps_up_with(risks, movers, planned)
+
+    @add(risks, movers.next(risks), planned)
+  }
+}
+
+inline fn Schedule.add(edit self, risks: Risks, take mover: Mover, planned: ProofOnly<Survey>) {
+  proved require @is_sound(risks, planned), @goes_back_to(risks, mover.change)
+  proved require is_booked_as_planned(risks, planned.book.bookings, mover.change)
+  proved require mover.is_briefed(risks.plan, planned.collisions)
   claim @is_sound(risks, planned) and @book.bookings.since == old @book.bookings.since
   claim @suggestions.last() is some(last)
-    and last.change == change
+    and last.change == mover.change
     and @suggestions == old @suggestions + [last]
 
+  Mover { change, bindings, dangers } = take mover
   found = find_slot(risks, @book.bookings, change, bindings, dangers)
   added = Suggestion { change, slot: found, has_hours: has_hours(risks.plan, bindings) }
   prove added.slot is none or search.is_ready(risks, @book.bookings, change)

@@ -3,6 +3,7 @@ import ./hours { Period, day }
 import ./model
 import ./plain/plans { Plan }
 import ./random_plans { small_plan, with_each_calendar }
+import ./rows { lanes }
 import ./samples { freeze, hours_in, sample, time_of }
 import ./window { Time, first_time, last_time }
 
