@@ -48,8 +48,9 @@
 - Of changes that collide and have no breach, the one that starts last is the one to move, or in a
   tie the one that's listed last.
 - A time is safe for a slot if no service is endangered then that depends on the change and survives
-  it alone. Other changes count without their margins. So where an outage takes three changes, a later
-  slot may complete it within an earlier slot's margin.
+  it alone. Other changes count in both their planned windows and any slots already suggested, but
+  without their margins. So where an outage takes three changes, a later slot may complete it within
+  an earlier slot's margin.
 - Unless hours bind its change, a slot may fall at any hour. With no margin, it may begin the moment
   that another change ends.
 - Every window has an end, and a slot is just as long, even for a retirement "until 9999". A slot
