@@ -159,6 +159,7 @@ inline fn add_component(edit product: Product, plan: Plan, members: [ServiceId])
   spec gathered = product
   proof is_gathered(old product, gathered, plan, members)
   for at in 1..members.size {
+    // The head's row has been passed to each member so far.
     invariant every done in 0..at { was_added(gathered, head, product, members[done]) }
 
     add_factor(edit product, plan, Factor { first: head, second: head, to: members[at] })

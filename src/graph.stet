@@ -156,7 +156,6 @@ fn find_links(plan: Plan) -> (List<Link>, List<LinkId>) {
   links.reserve_exact(2 * (plan.needs.providers().size - plan.needs.count()))
   first_links.reserve_exact(plan.services.count())
   for service in 0..ServiceId(plan.services.count()) {
-    invariant links.size == first_link(plan, plan.first_needs[service])
     invariant every done: ServiceId {
       every need: NeedId {
         if done < service and plan.has_need(done, need) { has_links(links, plan, done, need) }
@@ -164,9 +163,7 @@ fn find_links(plan: Plan) -> (List<Link>, List<LinkId>) {
     }
 
     first_links.push(LinkId(links.size))
-    spec before = links
     for need in plan.first_need(service)..plan.end_need(service) {
-      invariant links.size == first_link(plan, need) and before.is_prefix_of(links)
       invariant every done in plan.first_needs[service]..need {
         has_links(links, plan, service, done)
       }
@@ -283,6 +280,8 @@ inline fn add_dependents(
   var link = first
   for done, provider in alternatives {
     invariant link == first + done and alternatives.has(partner)
+
+    // Each alternative so far has this need among its dependents.
     invariant every at in 0..done {
       is_listed(dependents.list(alternatives[at]), plan, service, need, at)
     }

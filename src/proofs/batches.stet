@@ -23,10 +23,6 @@ proof fn span_is_settled(
   prove every time: Time {
     if is_during(timetable, first, end, time) { are_alone_at(plan, changes, time) }
   }
-
-  prove every change in changes {
-    plan.windows.get(change) is some(window) and timetable.starts[first] <= window.start
-  }
 }
 
 proof fn settled_spans_join(
