@@ -8,6 +8,13 @@ import ./window { Window }
 // A plan may have one of each.
 pub type Setting = margin(Margin) | rounding(Rounding)
 
+fn Setting.is_repeated_by(self, later: Setting) -> Bool {
+  match self {
+    :margin(_) => later is :margin(_)
+    :rounding(_) => later is :rounding(_)
+  }
+}
+
 pub fn Setting.mistake_if_repeated(self) -> Mistake {
   match self {
     :margin(_) => :second_margin
@@ -50,10 +57,8 @@ pub fn Declarations.extend(edit self, take later: Declarations) {
 
 // Returns the position of the first setting that's of the same kind as an earlier one.
 pub fn Declarations.repeated_setting(self) -> Size? {
-  var kinds = List<Mistake>()
   for at, setting in @settings {
-    if kinds.has(setting.mistake_if_repeated()) { return at }
-    kinds.push(setting.mistake_if_repeated())
+    if @settings[..at].any(earlier => earlier.is_repeated_by(setting)) { return at }
   }
 
   none

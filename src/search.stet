@@ -147,7 +147,8 @@ inline fn Hazards.new(
     left = risks.links_left(change, link)
     hazards.doubted.extend(left)
 
-    // Needs that are left with twins fail in the same windows. Most have none, and skip the lookup.
+    // Needs that are left with twins fail in the same windows. Most are left with links that
+    // have their own keys, and skip the lookup.
     keys = bookings.twins.keys_of(left)
     if left.all(other => bookings.twins.has_own_key(other)) or seen.add(keys) {
       hazards.dangers.extend(all_cut_windows(bookings, keys, after))
